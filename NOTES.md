@@ -1,0 +1,33 @@
+# Notes
+
+## Open questions
+1. **When does a first-round pledge fail?** The spec says that failed pledges return in full, but not whether a lot has failed when it's short after the first round. Here it fails only when the rescue round ends. Until then its first-round pledges stay on it, so the shortfall that everyone sees is the real price of saving it. The cost is that a team can't move credit off a hopeless lot.
+2. **Who sees pledges once a round has closed?** The spec only hides them until then. Here everyone who is signed in sees each team's amounts, so that anyone can check a charge.
+3. **May the organizer bid?** Here she may be on one team, like anyone else, and then sees that team's pledges alone. Everyone can see who is on each team.
+
+## Rules that must always hold
+Who may do what:
+- A **visitor** sees nothing. People get an account by invitation.
+- **Anyone signed in** sees the teams, the lots, each team's credit, and the pledges of rounds that have closed.
+- A **team's member** also sees and changes that team's pledges while a round is open.
+- An **organizer** also invites people, manages teams, prepares an auction, and opens and closes its rounds. An **admin** is an organizer who also gives out roles.
+
+Lots and credit:
+- Lines that differ only in numbers and identifiers are one lot, and its volume is the sum of theirs.
+- The teams never hold more credit than there is storage.
+- Once bidding opens, the lots and the credit never change.
+
+Pledges:
+- A team never commits more than it holds, even when two colleagues bid at once.
+- Only a team's own members change its pledges, and only before the round's deadline.
+- Nobody, including the organizer, sees another team's pledges before the round closes.
+- Nobody gets round that by changing teams. While a round is open nobody leaves a team, and only its own members can add someone to it. An organizer can still give an empty team its first member.
+
+Results:
+- A lot is kept exactly when its pledges cover its volume.
+- There's one sealed round and then one rescue round. A closed round never reopens, and its pledges never change.
+- A lot that's kept in the first round stays kept, at the same charges.
+- Covering the shortfall in the rescue round always saves a lot.
+- Pledges on a removed lot return in full.
+- On a kept lot the excess returns in proportion to the pledges, so the charges equal the volume kept.
+- No team is charged more than it pledged, or more than its credit.
