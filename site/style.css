@@ -21,3 +21,5 @@ h2 { font-size: 1.3rem }
 .sign-in-again > .row { order: -1 }
 .sign-in-again::backdrop { background: var(--background) }
 fieldset[name=code] { display: contents }
+.team > form.row { margin-top: auto; flex-wrap: nowrap }
+.members { display: grid; gap: 0.5rem; margin: 0; padding: 0; list-style: none }

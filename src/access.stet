@@ -1,6 +1,20 @@
 // Who may see and do what. Queries and mutations ask these functions, and don't test the user
 // themselves. An export that takes `Staff` is for organizers alone.
+import calls
 import server/backend { User }
 import ./roles { Role }
+import ./state { State }
 
 pub fn is_organizer(user: User) -> Bool { user.role >= Role.organizer.rank() }
+
+// ## Teams
+
+// Returns why `user` may not add someone to this team, or none if they may.
+pub fn seating_refusal(db: State, user: User, team_id: Str) -> Str? {
+  if db.team_of(user.id) == team_id or is_organizer(user) { return none }
+  "Only an organizer or one of the team's members can add someone to it."
+}
+
+pub fn check_may_seat(db: State, user: User, team_id: Str) {
+  if seating_refusal(db, user, team_id) is some(reason) { fail calls.forbidden(reason) }
+}

@@ -9,7 +9,7 @@ pub State is saved_state.Stored {
 
   fn rules(before: State, after: State, edit tx: saved_state.Tx) {
     // A new table won't compile until it's listed here.
-    State { names, teams } = after
+    State { names, teams, seats } = after
     is_organizer = tx.role >= Role.organizer.rank()
 
     only_own_name = names.all_changes(before.names, (user_id, _, _) => user_id == tx.user_id)
@@ -18,5 +18,11 @@ pub State is saved_state.Stored {
     same_teams = teams.all_changes(before.teams, (_, _, _) => false)
     kept_teams = tx.keeps_rule("only an organizer can change the teams", is_organizer or same_teams)
     proved require kept_teams
+
+    seats_are_fair = seats.all_changes(before.seats, (_, old_seat, new_seat) => {
+      is_organizer or (old_seat is none and new_seat?.team_id == before.team_of(tx.user_id))
+    })
+
+    tx.guard_rule("only an organizer or a teammate can put someone on a team", seats_are_fair)
   }
 }

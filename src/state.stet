@@ -15,13 +15,26 @@ pub type TeamName = Text
 
 pub data Team { name: TeamName }
 
+pub data Seat { team_id: Text }
+pub data SeatIndexes { team: store.Index<Text> }
+
+pub SeatIndexes is store.Indexes<Text, Seat> {
+  fn add_keys(edit self, _user_id: Text, seat: Seat) { @team.add(seat.team_id) }
+}
+
 pub type State {
   // By user id. These are shown to others, and email addresses aren't.
   pub names: store.Table<Text, UserName> = store.Table(),
   pub teams: store.Table<Text, Team> = store.Table(),  // by id
+
+  // By user id, so nobody is on two teams.
+  pub seats: store.Table<Text, Seat, store.InMemory, SeatIndexes> = store.Table(),
 }
 
 pub State is store.Tables
+
+pub fn State.team_of(self, user_id: Str) -> Text? { @seats.get(user_id)?.team_id }
+pub fn State.team_size(self, team_id: Str) -> Int { @seats.count_by(it => it.team, team_id) }
 
 pub const database = saved_state.Database<State>.new()
 

@@ -19,3 +19,23 @@ test "only an organizer can change the teams" {
   expect is_allowed(State {}, "olga", db => db.teams.put("red", Team { name: "Red" }))
   expect not is_allowed(State {}, "ann", db => db.teams.put("red", Team { name: "Red" }))
 }
+
+// Ann is on Red, and Bo is on Blue.
+fn two_teams() -> State {
+  var db = State {}
+  for (user_id, team_id) in [("ann", "red"), ("bo", "blue")] {
+    db.names.put(user_id, "Someone")
+    db.teams.put(team_id, Team { name: "A team" })
+    db.seats.put(user_id, Seat { team_id })
+  }
+
+  db
+}
+
+test "only an organizer or a teammate can put someone on a team" {
+  on_red = Seat { team_id: "red" }
+  expect is_allowed(two_teams(), each("olga", "ann"), db => db.seats.put("cy", on_red))
+  expect not is_allowed(two_teams(), each("bo", "cy"), db => db.seats.put("cy", on_red))
+  expect not is_allowed(two_teams(), "ann", db => db.seats.put("bo", on_red))
+  expect not is_allowed(two_teams(), each("ann", "cy"), db => db.seats.remove("bo"))
+}

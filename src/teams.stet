@@ -1,28 +1,87 @@
-// The teams that share the log store.
-import calls
+// The teams that share the log store, and who is on each.
+import calls { Edit }
 import unicode
 import server/backend { Staff, Tx, User }
 import ./access
-import ./state { State, Team }
+import ./account
+import ./state { Seat, State, Team }
 
 pub type TeamName = state.TeamName
 
-pub data ListedTeam { key id: Text, name: TeamName }
-pub data Roster { teams: List<ListedTeam>, may_manage: Bool }
+pub data Colleague { key id: Text, name: Text }
+
+pub data ListedTeam {
+  key id: Text,
+  name: TeamName,
+  members: List<Colleague>,
+  is_mine: Bool,
+  may_add: Bool,
+}
+
+pub data Roster { teams: List<ListedTeam>, unseated: List<Colleague>, may_manage: Bool }
 
 export query roster(user: User, db: State) -> Roster {
-  teams = db.teams.all().map(row => ListedTeam { id: row.key(), name: row.value().name })
-  Roster { teams, may_manage: access.is_organizer(user) }
+  teams = db.teams.all().map(row => ListedTeam {
+    id: row.key(),
+    name: row.value().name,
+    members: colleagues(db, db.seats.all_with_key(it => it.team, row.key()).keys()),
+    is_mine: db.team_of(user.id) == row.key(),
+    may_add: access.seating_refusal(db, user, row.key()) is none,
+  })
+
+  unseated = colleagues(db, db.names.all().keys().filter(id => not db.seats.has(id)))
+  Roster { teams, unseated, may_manage: access.is_organizer(user) }
+}
+
+fn colleagues(db: State, user_ids: [Text]) -> List<Colleague> {
+  named = user_ids.map(id => Colleague { id, name: account.name_of(db, id) })
+  named.sorted_by(colleague => unicode.name_key(colleague.name))
 }
 
 export mutation add(_: Staff, edit db: State, edit tx: Tx, name: TeamName) -> Text {
-  if id_by_name(db, name) is not none {
-    fail calls.invalid("There's already a team with that name.", field: "name")
-  }
-
   id = tx.new_id()
+  check_name_is_free(db, id, name)
   db.teams.insert(id, Team { name })
   id
+}
+
+export mutation rename(_: Staff, edit db: State, id: Text, name: Edit<TeamName>) -> TeamName {
+  new_name = name.over(find(db, id).name)
+  check_name_is_free(db, id, new_name)
+  db.teams.put(id, Team { name: new_name })
+  new_name
+}
+
+export mutation remove(_: Staff, edit db: State, id: Text) {
+  if db.team_size(id) > 0 { fail calls.invalid("That team still has members.") }
+  db.teams.remove(id)
+}
+
+export mutation seat(user: User, edit db: State, team_id: Text, user_id: Text) {
+  access.check_may_seat(db, user, team_id)
+  _ = find(db, team_id)
+  if not db.names.has(user_id) {
+    fail calls.not_found("That person no longer has an account.")
+  }
+
+  if db.seats.has(user_id) { fail calls.invalid("That person is already on a team.") }
+  db.seats.insert(user_id, Seat { team_id })
+}
+
+// Naming the team keeps a screen that's out of date from taking someone off their new one.
+export mutation unseat(_: Staff, edit db: State, team_id: Text, user_id: Text) {
+  if db.team_of(user_id) != team_id { fail calls.invalid("That person has already left the team.") }
+  db.seats.remove(user_id)
+}
+
+fn find(db: State, id: Str) -> Team {
+  db.teams.get(id) else fail calls.not_found("That team has been removed.")
+}
+
+fn check_name_is_free(db: State, id: Str, name: Str) {
+  if id_by_name(db, name) is some(holder) and holder != id {
+    fail calls.invalid("There's already a team with that name.", field: "name")
+  }
 }
 
 pub fn id_by_name(db: State, name: Str) -> Text? {

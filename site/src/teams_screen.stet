@@ -1,5 +1,10 @@
-// The teams.
-import ../../src/teams
+// The teams, and who is on each.
+import avatar { Avatar }
+import editing { Draft }
+import icons { Icon }
+import locale
+import widgets/menus
+import ../../src/teams { ListedTeam, Roster }
 import ./layout { Shell }
 
 view TeamsScreen() at "/" in Shell {
@@ -15,10 +20,14 @@ view TeamsScreen() at "/" in Shell {
   </header>
   if @roster.teams.is_empty() { <p class="empty">"There are no teams yet."</p> }
   <div class="teams">
-    for team in @roster.teams {
-      <article class="card stack team"><h2>{team.name}</h2></article>
-    }
+    for team in @roster.teams { <TeamCard team={team} roster={@roster}/> }
   </div>
+  <p class="muted">
+    if not @roster.unseated.is_empty() {
+      <span>"Not on a team: {locale.list(@roster.unseated.map(person => copy person.name))}."</span>
+    }
+    if @roster.may_manage { " " <a href="/people">"Invite more people"</a> }
+  </p>
 }
 
 view NewTeamForm() {
@@ -31,5 +40,85 @@ view NewTeamForm() {
   >
     <div><input name="name" aria-label="New team" placeholder="New team" required/></div>
     <button class="primary">"Add team"</button>
+  </form>
+}
+
+view TeamCard(team: ListedTeam, roster: Roster) {
+  var is_renaming = false
+
+  <article class="card stack team" aria-label={team.name}>
+    if @is_renaming {
+      <RenameForm team={team} on.close={@is_renaming = false}/>
+    } else {
+      <div class="row">
+        <h2>{team.name}</h2>
+        if team.is_mine { <span class="badge primary">"Your team"</span> }
+        if roster.may_manage {
+          <menus.Menu class="ghost icon small end" aria-label="Change {team.name}">
+            view label() { <Icon name={icons.ellipsis}/> }
+            <menus.MenuItem on.click={@is_renaming = true}>"Rename"</menus.MenuItem>
+            <menus.MenuItem on.click={await Server.teams.remove(team.id)}>"Remove"</menus.MenuItem>
+          </menus.Menu>
+        }
+      </div>
+    }
+    <Members team={team} may_remove={roster.may_manage}/>
+    if team.may_add and not roster.unseated.is_empty() { <SeatForm team={team} roster={roster}/> }
+  </article>
+}
+
+view Members(team: ListedTeam, may_remove: Bool) {
+  if team.members.is_empty() { <p class="muted">"Nobody can bid for this team yet."</p> }
+  <ul class="members">
+    for member in team.members {
+      <li class="row">
+        <Avatar name={member.name}/>
+        <span class="name">{member.name}</span>
+        if may_remove {
+          <button
+            class="ghost icon small end"
+            aria-label="Take {member.name} off {team.name}"
+            on.click={await Server.teams.unseat(team.id, member.id)}
+          >
+            <Icon name={icons.x}/>
+          </button>
+        }
+      </li>
+    }
+  </ul>
+}
+
+view SeatForm(team: ListedTeam, roster: Roster) {
+  <form
+    class="row"
+    on.submit={
+      await Server.teams.seat(team.id, form)
+      form.reset()
+    }
+  >
+    <select name="user_id" aria-label="New member of {team.name}" required>
+      <option value="">"Choose someone…"</option>
+      for person in roster.unseated { <option value={person.id}>{person.name}</option> }
+    </select>
+    <button aria-label="Add to {team.name}">"Add"</button>
+  </form>
+}
+
+view RenameForm(team: ListedTeam, on.close) {
+  var draft = Draft.of(team.name)
+
+  <form
+    edits={edit @draft}
+    key={team.id}
+    on.submit={
+      await Server.teams.rename(team.id, form)
+      on.close()
+    }
+  >
+    <div><input aria-label="Team name" value={edit @draft} required autofocus/></div>
+    <footer>
+      <button class="primary">"Save"</button>
+      <button type="button" on.click={on.close()}>"Cancel"</button>
+    </footer>
   </form>
 }
