@@ -31,3 +31,10 @@ Results:
 - Pledges on a removed lot return in full.
 - On a kept lot the excess returns in proportion to the pledges, so the charges equal the volume kept.
 - No team is charged more than it pledged, or more than its credit.
+
+## Other rules that a user would notice
+- Everything is counted in whole megabytes a day, and 1 GB is 1,000 MB. A lot's lines are added up and then rounded up, to at least 1 MB.
+- Any word with a digit in it counts as a number or an identifier, so lines with the statuses 200 and 500 are one lot. So do UUIDs, email addresses, and the values of fields such as `user=` and `order_id=`.
+- A paste may have up to 400 KB and make up to 500 lots, and a line may have up to 2,000 bytes. A lot keeps three of its lines as examples.
+- A line such as `# Checkout` starts a section. A lot belongs to the section where it first appears.
+- A person is on one team at most, and no two teams have the same name.

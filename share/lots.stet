@@ -1,0 +1,108 @@
+// Turns the lines that an organizer pastes into lots. The page previews them with the same code
+// that the server saves them with.
+import ./patterns
+import ./volumes { Megabytes, bytes_in_megabyte, max_megabytes }
+
+// Nobody could bid on more than this, and every screen lists them all.
+pub const max_lots = 500
+const max_line_size = 2_000
+const max_examples = 3
+
+pub type Paste = Text
+  where it.size <= 400_000, "That's over 400 KB. A few samples of each line will do."
+
+pub data Lot {
+  key number: Int,
+  section: Text,
+  pattern: Text,
+  examples: List<Text>,
+  line_count: Int,
+  volume: Megabytes,
+}
+
+pub data Reading { lots: List<Lot>, problems: List<Text> }
+
+data Sample { bytes: Int, text: Text }
+
+// The lines that have one pattern.
+data Group { section: Text, examples: List<Text> = [], line_count: Int = 0, bytes: Int = 0 }
+
+// Each line has a daily volume and then a sample, or else is a heading such as "# Checkout".
+pub fn read(paste: Str) -> Reading {
+  var groups = Map<Text, Group>(), problems = List<Text>(), section = "General"
+  for index, line in paste.lines() {
+    if line.is_blank() { continue }
+    if line.trim().strip_prefix("#") is some(heading) {
+      if not heading.is_blank() { section = heading.trim().first_bytes(80) }
+      continue
+    }
+
+    add_line(edit groups, section, line.trim()) catch problem {
+      problems.push("Line {index + 1} {problem.reason}.")
+    }
+  }
+
+  Reading { lots: numbered(groups), problems }
+}
+
+table Problem | reason: Str {
+  no_volume   | "doesn't begin with a daily volume, such as 250 MB or 1.5 GB"
+  no_sample   | "has a volume but no sample"
+  too_long    | "is longer than 2,000 bytes"
+  too_large   | "brings its lot to more than a petabyte a day"
+  too_many    | "would make more than 500 lots"
+}
+
+fn add_line(edit groups: Map<Text, Group>, section: Str, line: Str) {
+  if line.size > max_line_size { fail Problem.too_long }
+  sample = read_sample(line) else fail Problem.no_volume
+  if sample.text.is_empty() { fail Problem.no_sample }
+
+  pattern = patterns.pattern_of(sample.text)
+  if groups.size >= max_lots and not groups.has(pattern) { fail Problem.too_many }
+  room = max_megabytes * bytes_in_megabyte - (groups.get(pattern)?.bytes else 0)
+  if sample.bytes > room { fail Problem.too_large }
+
+  edit group = groups.get_or_insert(pattern, Group { section })
+  group.bytes += sample.bytes
+  group.line_count += 1
+  if group.examples.size < max_examples and not group.examples.has(sample.text) {
+    group.examples.push(sample.text)
+  }
+}
+
+const number_bytes = ascii_set("0123456789.,")
+const separators = ascii_set(" \t,|")
+
+fn read_sample(line: Str) -> Sample? {
+  number_end = line.bytes.skip(0, number_bytes)
+  (number, after_number) = (line[..number_end], line[number_end..])
+  rest = after_number.trim()
+  unit_end = rest.bytes.find_in(separators) else rest.size
+  if volumes.read_bytes(number, rest[..unit_end]) is some(bytes) {
+    return Sample { bytes, text: rest[rest.bytes.skip(unit_end, separators)..] }
+  }
+
+  // A spreadsheet's column needs no unit. Any other bare number may be the start of a log line.
+  if not after_number.starts_with("\t") { return none }
+  Sample { bytes: try volumes.read_bytes(number, "MB"), text: rest }
+}
+
+// Sections stay in the order that they were pasted in, and each has its largest lot first.
+fn numbered(groups: Map<Text, Group>) -> List<Lot> {
+  var lots = groups.map((pattern, group) => Lot {
+    number: 0,
+    section: group.section,
+    pattern,
+    examples: group.examples,
+    line_count: group.line_count,
+    volume: max(1, group.bytes.ceil_div(bytes_in_megabyte)),
+  })
+
+  sections = lots.map(lot => copy lot.section)
+  lots.sort_by(lot => (sections.find(lot.section) else panic("it's listed"), -lot.volume))
+  for index in 0..lots.size { lots[index].number = index + 1 }
+  lots
+}
+
+pub fn total_volume(lots: [Lot]) -> Int { lots.sum(lot => Int(lot.volume)) }

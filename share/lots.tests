@@ -1,0 +1,62 @@
+fn summary(paste: Str) -> List<Text> {
+  read(paste).lots.map(lot => "{lot.number} {lot.section}: {lot.pattern} = {lot.volume}")
+}
+
+test "lines that differ only in numbers and identifiers are one lot, with their volumes added" {
+  paste = """
+    40 MB cache miss for user=ann
+    1.5 GB GET /health 200 3ms
+    60 MB cache miss for user=bo
+    500 MB GET /health 503 1,200ms
+    """
+
+  expect summary(paste)
+    == ["1 General: GET /health <*> <*> = 2000", "2 General: cache miss for user=<*> = 100"]
+  expect read(paste).lots[1].examples == ["cache miss for user=ann", "cache miss for user=bo"]
+}
+
+test "a lot is in the section where it first appears, and sections keep their order" {
+  expect summary("# Web\n1 MB a 1\n# Mail\n7 MB b\n2 MB a 2\n\n# Web\n5 MB c")
+    == ["1 Web: c = 5", "2 Web: a <*> = 3", "3 Mail: b = 7"]
+}
+
+test "a volume can be written in several ways" {
+  volume =
+    each("1200 MB ", "1,200MB ", "1.2 GB\t", "1.2gb/day | ", "1200000 KB,", "1200\t", "1200\tMB\t")
+  expect summary("{volume}ping\r\n") == ["1 General: ping = 1200"]
+}
+
+test "a lot's volume is rounded up once, after its lines are added" {
+  expect summary("400 KB a 1\n400 KB a 2\n400 KB a 3\n0 KB b")
+    == ["1 General: a <*> = 2", "2 General: b = 1"]
+}
+
+test "a line with no clear volume is a problem, and the rest are still read" {
+  line = each("GET /", "200 GET /", "2027-01-08 up", "1,5 GB a", "-5 MB a", "5 MiB a", "MB a", "é")
+  expect read("1 MB a\n\n{line}").problems
+    == ["Line 3 doesn't begin with a daily volume, such as 250 MB or 1.5 GB."]
+  expect read("1 MB a\n\n{line}").lots.size == 1
+}
+
+test "the limits are explained" {
+  expect read("5 MB").problems == ["Line 1 has a volume but no sample."]
+  expect read("5 MB {"x".repeat(1_996)}").problems == ["Line 1 is longer than 2,000 bytes."]
+  expect read("1000 TB a\n1 KB a").problems
+    == ["Line 2 brings its lot to more than a petabyte a day."]
+
+  lines = List.filled_by(501, i => "1 MB {"x".repeat(i + 1)}")
+  expect read(lines.join("\n")).problems == ["Line 501 would make more than 500 lots."]
+}
+
+test "no volume is lost or counted twice" (lines: List<(u16, Text)>) {
+  pasted =
+    lines.map(((volume, text)) => "{Int(volume) + 1} MB x{text.replace("\n", " ").first_bytes(99)}")
+  reading = read(pasted.join("\n"))
+  expect reading.problems.is_empty()
+  expect total_volume(reading.lots) == lines.sum(line => Int(line.0) + 1)
+  expect reading.lots.sum(lot => lot.line_count) == lines.size
+}
+
+test "any text can be read" (start: Text, rest: Text) {
+  expect read("{start}\n1{rest}\n1 MB{rest}").lots.all(lot => lot.volume >= 1)
+}
