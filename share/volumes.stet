@@ -11,10 +11,10 @@ pub const bytes_in_megabyte = 1_000_000
 type Thousandths = Decimal(3)
 
 table Unit | bytes: Int {
-  kb | 1_000
-  mb | 1_000_000
-  gb | 1_000_000_000
-  tb | 1_000_000_000_000
+  kb       | 1_000
+  mb       | 1_000_000
+  gb       | 1_000_000_000
+  tb       | 1_000_000_000_000
 }
 
 // Reads a number and its unit, such as "1,200" and "MB" or "1.5" and "gb/day".

@@ -1,0 +1,99 @@
+// What's true of a whole auction, given what settlement.stet proves of each lot.
+import ../share/lots { Lot }
+import ./ledger { Ledger, Revealed, revealed_pledge }
+
+spec fn pledged_in(round: Revealed, book: Ledger, place: Size) -> Int {
+  book.lots.sum(lot => Int(revealed_pledge(round, book.credits[place].team_id, lot)))
+}
+
+// A team that keeps within its credit in the first round starts the rescue round with no debt, and
+// with at least all that it didn't pledge.
+pub proof fn first_round_leaves_no_debt(book: Ledger, place: Size) {
+  require place < book.credits.size and book.rescue.is_empty()
+  claim book.spendable(place) >= book.credits[place].amount - pledged_in(book.first, book, place)
+}
+
+// A team that keeps within what's spendable in the rescue round is never charged more than its
+// credit, whatever the other teams do.
+pub proof fn rescue_round_leaves_no_debt(book: Ledger, rescue: Revealed, place: Size) {
+  require place < book.credits.size and book.rescue.is_empty()
+  require pledged_in(rescue, book, place) <= book.spendable(place)
+  claim Ledger { ..book, rescue }.charged(place) <= book.credits[place].amount
+
+  closed = Ledger { ..book, rescue }
+  team_id = book.credits[place].team_id
+  prove every lot in book.lots {
+    closed.outcome(lot).charges[place]
+      <= tied_up(book, lot, place) + revealed_pledge(rescue, team_id, lot)
+  } by {
+    rescue_adds_at_most_its_pledge(book, rescue, lot, place)
+  }
+
+  prove closed.charged(place)
+    <= book.lots.sum(lot => tied_up(book, lot, place) + revealed_pledge(rescue, team_id, lot))
+  prove book.lots.sum(lot => tied_up(book, lot, place))
+    == book.charged(place) + book.standing(place)
+}
+
+spec fn tied_up(book: Ledger, lot: Lot, place: Size) -> Int {
+  outcome = book.outcome(lot)
+  if outcome.verdict is :short { outcome.pledges[place] } else { outcome.charges[place] }
+}
+
+proof fn rescue_adds_at_most_its_pledge(book: Ledger, rescue: Revealed, lot: Lot, place: Size) {
+  require place < book.credits.size and book.rescue.is_empty()
+  claim Ledger { ..book, rescue }.outcome(lot).charges[place]
+    <= tied_up(book, lot, place) + revealed_pledge(rescue, book.credits[place].team_id, lot)
+
+  prove book.credits.map(credit => revealed_pledge(book.rescue, credit.team_id, lot)).sum() == 0
+
+  if book.outcome(lot).verdict is :kept { a_kept_lot_stays_kept(book, rescue, lot) }
+}
+
+// Nothing in the rescue round changes the verdict or the charges of a lot that's already kept.
+pub proof fn a_kept_lot_stays_kept(book: Ledger, rescue: Revealed, lot: Lot) {
+  require book.outcome(lot).verdict is :kept
+  claim Ledger { ..book, rescue }.outcome(lot) == book.outcome(lot)
+}
+
+// The teams' charges add up to the volume that's kept, whenever the lots can be settled without
+// overflowing.
+pub proof fn charges_equal_volume_kept(book: Ledger) {
+  require every lot in book.lots { book.outcome(lot) returns _ }
+  claim range_list(0, book.credits.size).sum(place => bill(book, book.lots.size, place))
+    == book.volume_kept()
+  claim every place in 0..book.credits.size {
+    book.charged(place) == bill(book, book.lots.size, place)
+  }
+
+  bills_add_up(book, book.lots.size)
+}
+
+// This is `Ledger.charged` for the first `count` lots, in numbers that can't overflow.
+spec fn bill(book: Ledger, count: Size, place: Int) -> Int {
+  require count <= book.lots.size
+
+  book.lots[..count].sum(lot => entry(book.outcome(lot).charges, place))
+}
+
+proof fn bills_add_up(book: Ledger, count: Size) {
+  require count <= book.lots.size
+  require every lot in book.lots { book.outcome(lot) returns _ }
+  claim range_list(0, book.credits.size).sum(place => bill(book, count, place))
+    == book.lots[..count].sum(lot => if book.is_short(lot) { 0 } else { Int(lot.volume) })
+
+  if count > 0 {
+    bills_add_up(book, count - 1)
+    charges = book.outcome(book.lots[count - 1]).charges
+    entries_add_up(charges)
+    prove every place in range_list(0, book.credits.size) {
+      bill(book, count, place) == bill(book, count - 1, place) + entry(charges, place)
+    }
+  }
+}
+
+spec fn entry(amounts: [Size], place: Int) -> Int { amounts.get(place) else 0 }
+
+proof fn entries_add_up(amounts: [Size]) {
+  claim range_list(0, amounts.size).sum(place => entry(amounts, place)) == amounts.sum()
+}
