@@ -3,7 +3,7 @@
 import calls
 import server/backend { User }
 import ./roles { Role }
-import ./state { State }
+import ./state { Auction, State }
 
 pub fn is_organizer(user: User) -> Bool { user.role >= Role.organizer.rank() }
 
@@ -17,4 +17,21 @@ pub fn seating_refusal(db: State, user: User, team_id: Str) -> Str? {
 
 pub fn check_may_seat(db: State, user: User, team_id: Str) {
   if seating_refusal(db, user, team_id) is some(reason) { fail calls.forbidden(reason) }
+}
+
+// ## Auctions
+
+// Anyone who is signed in may read an auction, since it holds no sealed pledges.
+pub fn auction(db: State, id: Str) -> Auction {
+  db.auctions.get(id)
+    else fail calls.not_found("There's no such auction. It may have been deleted.")
+}
+
+pub fn draft(db: State, id: Str) -> Auction {
+  found = auction(db, id)
+  if found.stage is not :draft {
+    fail calls.invalid("Bidding has opened, so this auction can no longer be changed.")
+  }
+
+  found
 }

@@ -4,6 +4,8 @@ part rules
 import server/members
 import server/saved_state
 import server/store
+import ../share/volumes { Megabytes }
+import ./ledger { Ledger }
 import ./roles { Role }
 
 // A form shows the message that follows each `where`.
@@ -12,6 +14,9 @@ pub type UserName = Text
 
 pub type TeamName = Text
   where not it.is_blank() and it.char_count() <= 40, "Enter a team name of up to 40 characters."
+
+pub type Title = Text
+  where not it.is_blank() and it.char_count() <= 60, "Enter a title of up to 60 characters."
 
 pub data Team { name: TeamName }
 
@@ -22,6 +27,17 @@ pub SeatIndexes is store.Indexes<Text, Seat> {
   fn add_keys(edit self, _user_id: Text, seat: Seat) { @team.add(seat.team_id) }
 }
 
+pub type Round = first | rescue
+pub type Stage = draft | bidding(round: Round, closes_at: Moment) | settled(at: Moment)
+
+// Anyone who is signed in may see all of this.
+pub data Auction {
+  title: Title,
+  stage: Stage = :draft,
+  storage: Megabytes = 0,
+  ledger: Ledger = Ledger {},
+}
+
 pub type State {
   // By user id. These are shown to others, and email addresses aren't.
   pub names: store.Table<Text, UserName> = store.Table(),
@@ -29,6 +45,7 @@ pub type State {
 
   // By user id, so nobody is on two teams.
   pub seats: store.Table<Text, Seat, store.InMemory, SeatIndexes> = store.Table(),
+  pub auctions: store.Table<Text, Auction> = store.Table(),  // by id
 }
 
 pub State is store.Tables

@@ -39,3 +39,8 @@ test "only an organizer or a teammate can put someone on a team" {
   expect not is_allowed(two_teams(), "ann", db => db.seats.put("bo", on_red))
   expect not is_allowed(two_teams(), each("ann", "cy"), db => db.seats.remove("bo"))
 }
+
+test "only an organizer can change an auction" {
+  expect is_allowed(State {}, "olga", db => db.auctions.put("q1", Auction { title: "Q1" }))
+  expect not is_allowed(State {}, "ann", db => db.auctions.put("q1", Auction { title: "Q1" }))
+}

@@ -15,7 +15,7 @@ pub fn seated(organizer: TestClient, name: Str, team_id: Str) -> TestClient {
 
 test "an organizer adds teams, but not the same one twice" with test_tabs {
   play(() => {
-    tab = signed_in("admin").open_tab("/")
+    tab = signed_in("admin").open_tab("/teams")
     for name in ["Payments", "Search", " payments"] {
       tab.type("New team", name)
       tab.click("Add team")
@@ -29,7 +29,7 @@ test "an organizer adds teams, but not the same one twice" with test_tabs {
 test "a member can't add a team" with test_tabs {
   play(() => {
     ann = joined("ann")
-    expect not ann.open_tab("/").is_visible("Add team")
+    expect not ann.open_tab("/teams").is_visible("Add team")
     expect ann.send(Server.teams.add("Mine")) fails e and e.kind is :forbidden
   })
 }
@@ -38,7 +38,7 @@ test "an organizer fills, renames, empties and removes a team" with test_tabs {
   play(() => {
     (admin, _, _) = (signed_in("admin"), invited("bo"), invited("ann"))
     _ = admin.send(Server.teams.add("Red"))
-    tab = admin.open_tab("/")
+    tab = admin.open_tab("/teams")
     for name in ["bo", "ann"] {
       tab.type("New member of Red", name)
       tab.click("Add to Red")

@@ -33,7 +33,10 @@ pub view Shell(children: view()) in Layout {
     <header>
       <a class="brand" href="/"><Icon name={icons.wrench}/>"Log Retention Auction"</a>
       <nav>
-        <a href="/" aria-current={if @section == "teams" { "page" }}>
+        <a href="/" aria-current={if @section == "auctions" { "page" }}>
+          <Icon name={icons.gavel}/>"Auctions"
+        </a>
+        <a href="/teams" aria-current={if @section == "teams" { "page" }}>
           <Icon name={icons.users}/>"Teams"
         </a>
         if @is_organizer {

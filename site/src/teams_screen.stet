@@ -7,7 +7,7 @@ import widgets/menus
 import ../../src/teams { ListedTeam, Roster }
 import ./layout { Shell }
 
-view TeamsScreen() at "/" in Shell {
+view TeamsScreen() at "/teams" in Shell {
   live roster = await Server.teams.roster()
 
   <title>"Teams"</title>

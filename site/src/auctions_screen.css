@@ -1,0 +1,10 @@
+.auctions > li { position: relative; padding-block: 1rem }
+.auctions a { color: inherit; text-decoration: none }
+.auctions a::after { content: ""; position: absolute; inset: 0 }
+.auctions a:hover { color: var(--primary-text) }
+.auctions button { position: relative }
+
+.how { display: grid; grid-template-columns: repeat(auto-fit, minmax(13rem, 1fr)); gap: 1.5rem; padding: 0; list-style: none }
+.how li { margin: 0; counter-increment: step; color: var(--muted-foreground) }
+.how h3 { margin-bottom: 0.4rem; color: var(--foreground); font-size: 1.1rem }
+.how h3::before { content: counter(step) ". "; color: var(--primary-text) }

@@ -1,0 +1,38 @@
+import test_tabs { css }
+import server/scenarios { anonymous }
+import ./account { joined, signed_in }
+import ./main { play }
+
+with scenarios
+
+test "an organizer starts auctions, and deletes one that hasn't opened" with test_tabs {
+  play(() => {
+    admin = signed_in("admin")
+    tab = admin.open_tab("/")
+    expect tab.is_visible("No auction has been set up yet.")
+    for title in ["Q1", "Q2"] {
+      tab.type("Title", title)
+      tab.click("New auction")
+      tab.visit("/")
+    }
+
+    expect tab.texts(css(".auctions h2")) == ["Q2", "Q1"]
+    tab.click("Delete Q2")
+    tab.click("Delete")
+    expect tab.texts(css(".auctions h2")) == ["Q1"]
+  })
+}
+
+test "a member sees the auctions but can't add or delete one, and a visitor sees none"
+    with test_tabs {
+  play(() => {
+    (id, ann) = (signed_in("admin").send(Server.auctions.create("Q1")), joined("ann"))
+    tab = ann.open_tab("/")
+    expect tab.is_visible("Q1")
+      and not tab.is_visible("New auction")
+      and not tab.is_visible("Delete Q1")
+    expect ann.send(Server.auctions.create("Mine")) fails e and e.kind is :forbidden
+    expect ann.send(Server.auctions.delete(id)) fails e and e.kind is :forbidden
+    expect anonymous().send(Server.auctions.list()) fails e and e.kind is :signed_out
+  })
+}
