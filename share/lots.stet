@@ -5,11 +5,9 @@ import ./volumes { Megabytes, bytes_in_megabyte, max_megabytes }
 
 // Nobody could bid on more than this, and every screen lists them all.
 pub const max_lots = 500
+const max_paste_size = 400_000
 const max_line_size = 2_000
 const max_examples = 3
-
-pub type Paste = Text
-  where it.size <= 400_000, "That's over 400 KB. A few samples of each line will do."
 
 pub data Lot {
   key number: Int,
@@ -29,6 +27,13 @@ data Group { section: Text, examples: List<Text> = [], line_count: Int = 0, byte
 
 // Each line has a daily volume and then a sample, or else is a heading such as "# Checkout".
 pub fn read(paste: Str) -> Reading {
+  if paste.size > max_paste_size {
+    return Reading {
+      lots: [],
+      problems: ["That's over 400 KB. A few samples of each line will do."],
+    }
+  }
+
   var groups = Map<Text, Group>(), problems = List<Text>(), section = "General"
   for index, line in paste.lines() {
     if line.is_blank() { continue }

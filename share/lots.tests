@@ -39,6 +39,8 @@ test "a line with no clear volume is a problem, and the rest are still read" {
 }
 
 test "the limits are explained" {
+  expect read(" ".repeat(400_001)).problems
+    == ["That's over 400 KB. A few samples of each line will do."]
   expect read("5 MB").problems == ["Line 1 has a volume but no sample."]
   expect read("5 MB {"x".repeat(1_996)}").problems == ["Line 1 is longer than 2,000 bytes."]
   expect read("1000 TB a\n1 KB a").problems

@@ -13,6 +13,7 @@ test "each route keeps users apart" with scenarios {
     :shared("/_calls/account/join"),
     :shared("/_calls/reset/*"),
     :shared("/_calls/auctions/list"),
+    :shared("/_calls/auctions/one"),
     :shared("/_calls/teams/roster"),
     :shared("/_calls/teams/seat"),
   ])
@@ -50,8 +51,8 @@ fn set_up_users(name: Str) -> Customer {
     people: [user],
     staff: [copy admin, copy clerk],  // They may see every user's data.
     staff_only: [
-      "/_calls/people/*", "/_calls/auctions/create", "/_calls/auctions/delete", "/_calls/teams/add",
-      "/_calls/teams/rename", "/_calls/teams/remove", "/_calls/teams/unseat",
+      "/_calls/people/*", "/_calls/setup/*", "/_calls/auctions/create", "/_calls/auctions/delete",
+      "/_calls/teams/add", "/_calls/teams/rename", "/_calls/teams/remove", "/_calls/teams/unseat",
     ],
     refused: [(signed_out, "/_calls/account/my_name"), (clerk, only_for_admins)],
     leavers: [(leaver, admin.new_call(Server.people.set_disabled(leaver_id, true)))],

@@ -35,6 +35,10 @@ export query list(_user: User, db: State) -> List<Summary> {
   db.auctions.all().reversed().map(row => Summary(row.key(), row.value()))
 }
 
+export query one(_user: User, db: State, id: Text) -> Summary {
+  Summary(id, access.auction(db, id))
+}
+
 export mutation create(_: Staff, edit db: State, edit tx: Tx, title: Title) -> Text {
   id = tx.new_id()
   db.auctions.insert(id, Auction { title })
@@ -44,4 +48,5 @@ export mutation create(_: Staff, edit db: State, edit tx: Tx, title: Title) -> T
 export mutation delete(_: Staff, edit db: State, id: Text) {
   _ = access.draft(db, id)
   db.auctions.remove(id)
+  db.pastes.remove(id)
 }

@@ -9,7 +9,7 @@ pub State is saved_state.Stored {
 
   fn rules(before: State, after: State, edit tx: saved_state.Tx) {
     // A new table won't compile until it's listed here.
-    State { names, teams, seats, auctions } = after
+    State { names, teams, seats, auctions, pastes } = after
     is_organizer = tx.role >= Role.organizer.rank()
 
     only_own_name = names.all_changes(before.names, (user_id, _, _) => user_id == tx.user_id)
@@ -26,6 +26,7 @@ pub State is saved_state.Stored {
     tx.guard_rule("only an organizer or a teammate can put someone on a team", seats_are_fair)
 
     same_auctions = auctions.all_changes(before.auctions, (_, _, _) => false)
+      and pastes.all_changes(before.pastes, (_, _, _) => false)
     tx.guard_rule("only an organizer can change an auction", is_organizer or same_auctions)
   }
 }

@@ -46,6 +46,9 @@ pub type State {
   // By user id, so nobody is on two teams.
   pub seats: store.Table<Text, Seat, store.InMemory, SeatIndexes> = store.Table(),
   pub auctions: store.Table<Text, Auction> = store.Table(),  // by id
+
+  // The lines that each auction's lots were made from, by auction id.
+  pub pastes: store.Table<Text, Text> = store.Table(),
 }
 
 pub State is store.Tables

@@ -4,6 +4,7 @@ import calls { CallError }
 import site
 import ./layout { Layout, Plain }
 import ./account_screen
+import ./auction_screen
 import ./auctions_screen
 import ./people_screen
 import ./reset_screens

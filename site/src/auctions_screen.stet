@@ -1,5 +1,6 @@
 // The first screen lists the auctions, and says how one works.
 import icons { Icon }
+import router
 import widgets/dialog
 import ../../share/volumes
 import ../../src/account
@@ -31,8 +32,9 @@ view NewAuctionForm() {
   <form
     class="row"
     on.submit={
-      _ = await Server.auctions.create(form)
+      id = await Server.auctions.create(form)
       form.reset()
+      router.push("/auctions/{id}")
     }
   >
     <div>

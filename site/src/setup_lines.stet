@@ -1,0 +1,88 @@
+// Where an organizer pastes sample lines, and sees the lots that they make as she types.
+import editing { Draft }
+import fields
+import extra/code_view
+import extra/data_table
+import ../../share/lots { Lot }
+import ../../share/sample
+import ../../share/volumes
+import ./lot_parts { LotNumber, Pattern }
+import ../../src/setup
+
+const max_problems_shown = 5
+
+pub view LinesForm(id: Text, paste: Text) {
+  var draft = Draft.of(paste)
+  live reading = lots.read(@draft.text())
+  live is_changed = @draft.text() != paste
+
+  <p class="muted">
+    "Give each line its daily volume first, as in " <code>"250 MB cache miss for key 81f2"</code>
+    ". Lines that differ only in numbers and identifiers become one lot. A line such as "
+    <code>"# Checkout"</code>
+    " starts a section. Everyone will see these lines, so leave out secrets."
+  </p>
+  <form edits={edit @draft} key={id} on.submit={await Server.setup.save_lines(id, form)}>
+    <div class="paste">
+      <code_view.DraftCodeField value={edit @draft} aria-label="Sample lines" data-never-store=""/>
+    </div>
+    if not @reading.problems.is_empty() { <Problems problems={@reading.problems}/> }
+    <div class="row">
+      <button class.primary={@is_changed}>"Save lots"</button>
+      if @draft.text().is_blank() {
+        <button type="button" on.click={@draft.set(sample.lines)}>"Use sample lines"</button>
+      }
+      <span class="muted lot-totals" role="status">{totals(@reading.lots)}</span>
+      if @is_changed { <span class="badge warning">"Not saved yet"</span> }
+    </div>
+  </form>
+  if not @reading.lots.is_empty() { <Preview found={@reading.lots}/> }
+}
+
+fn totals(found: [Lot]) -> Text {
+  line_count = found.sum(lot => lot.line_count).with_noun("line", "lines")
+  volume = volumes.show(lots.total_volume(found))
+  "{line_count} in {found.size.with_noun("lot", "lots")}, {volume} a day"
+}
+
+view Problems(problems: List<Text>) {
+  <div class="alert warning stack problems">
+    for i in 0..min(problems.size, max_problems_shown) { <p>{problems[i]}</p> }
+    if problems.size > max_problems_shown {
+      <p>"And {problems.size - max_problems_shown} more."</p>
+    }
+  </div>
+}
+
+data PreviewRow { number: Int, pattern: Text, section: Text, line_count: Int, volume: Int }
+
+PreviewRow is fields.Fields
+
+view Preview(found: List<Lot>) {
+  live rows = found.map(lot => PreviewRow {
+    number: lot.number,
+    pattern: lot.pattern,
+    section: lot.section,
+    line_count: lot.line_count,
+    volume: lot.volume,
+  })
+
+  live columns = [
+    data_table.column("number", "Lot", cell_class: "card-top"),
+    data_table.column("pattern", "Log line", cell_class: "wrap"),
+    data_table.column("section", "Section"),
+    data_table.column("line_count", "Lines"),
+    data_table.column("volume", "MB a day"),
+  ]
+  live table = data_table.table(@rows, row => "{row.number}", @columns, is_paged: false)
+
+  <data_table.Table table={@table} label="Lots" class="preview" style.max-height="24rem">
+    view cell(row, field) {
+      match field {
+        "number" => <LotNumber number={row.number}/>
+        "pattern" => <Pattern text={row.pattern}/>
+        else => "{@table.cell_text(row, field)}"
+      }
+    }
+  </data_table.Table>
+}
