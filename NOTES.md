@@ -38,3 +38,4 @@ Results:
 - A paste may have up to 400 KB and make up to 500 lots, and a line may have up to 2,000 bytes. A lot keeps three of its lines as examples.
 - A line such as `# Checkout` starts a section. A lot belongs to the section where it first appears.
 - A person is on one team at most, and no two teams have the same name.
+- A team can't be removed while it has members, or credit in any auction. Some storage may be left undivided.

@@ -3,6 +3,7 @@ import server/scenarios
 import ./account { joined, signed_in }
 import ./main { play }
 import ./auctions
+import ./teams
 
 with scenarios
 
@@ -53,5 +54,43 @@ test "a paste can't replace one that its writer hasn't seen, or come from a memb
     expect joined("ann").send(pasting) fails e and e.kind is :forbidden
     _ = admin.send(Server.setup.save_lines(id, Edit.of("", "1 MB early")))
     expect admin.send(pasting) fails e and e.code == "changed_elsewhere"
+  })
+}
+
+test "an organizer divides the storage, and can't give out more than there is" with test_tabs {
+  play(() => {
+    admin = signed_in("admin")
+    for name in ["Red", "Blue", "Green"] { _ = admin.send(Server.teams.add(name)) }
+    id = admin.send(Server.auctions.create("Q1"))
+    tab = admin.open_tab("/auctions/{id}")
+    tab.type("Storage, in MB a day", "1000")
+    tab.click("Split evenly")
+    expect [tab.value("Red"), tab.value("Blue"), tab.value("Green")] == ["334", "333", "333"]
+
+    tab.type("Blue", "400")
+    expect tab.is_visible("67 MB more than the storage")
+    tab.click("Save credit")
+    expect tab.is_visible("The teams' credit is 67 MB more than the storage.")
+
+    tab.type("Green", "0")
+    tab.click("Save credit")
+    expect tab.is_visible("266 MB left to give out") and not tab.is_visible("Not saved yet")
+    saved = admin.send(Server.setup.current(id)).division
+    expect saved.storage == 1000
+      and saved.credits.map(credit => Int(credit.amount)) == [334, 400, 0]
+  })
+}
+
+test "credit goes once to each real team, which then can't be removed" {
+  play(() => {
+    admin = signed_in("admin")
+    (red, id) = (admin.send(Server.teams.add("Red")), admin.send(Server.auctions.create("Q1")))
+    credits = [copy red, copy red, "made-up"].map(team_id => Credit { team_id, amount: 10 })
+    seen = admin.send(Server.setup.current(id)).division
+    _ = admin.send(Server.setup.save_division(id, Edit.of(seen, Division { storage: 50, credits })))
+    expect admin.send(Server.setup.current(id)).division.credits
+      == [Credit { team_id: red, amount: 10 }]
+    expect admin.send(Server.teams.remove(red)) fails e
+      and e.message == "That team has credit in Q1, so it has to stay."
   })
 }

@@ -36,7 +36,7 @@ pub data Auction {
   stage: Stage = :draft,
   storage: Megabytes = 0,
   ledger: Ledger = Ledger {},
-}
+} where ledger.total_credit() <= storage
 
 pub type State {
   // By user id. These are shown to others, and email addresses aren't.

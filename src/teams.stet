@@ -54,6 +54,12 @@ export mutation rename(_: Staff, edit db: State, id: Text, name: Edit<TeamName>)
 
 export mutation remove(_: Staff, edit db: State, id: Text) {
   if db.team_size(id) > 0 { fail calls.invalid("That team still has members.") }
+  for auction in db.auctions.all().values() {
+    if auction.ledger.place_of(id) is not none {
+      fail calls.invalid("That team has credit in {auction.title}, so it has to stay.")
+    }
+  }
+
   db.teams.remove(id)
 }
 

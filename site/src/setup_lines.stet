@@ -22,10 +22,13 @@ pub view LinesForm(id: Text, paste: Text) {
     <code>"# Checkout"</code>
     " starts a section. Everyone will see these lines, so leave out secrets."
   </p>
-  <form edits={edit @draft} key={id} on.submit={await Server.setup.save_lines(id, form)}>
-    <div class="paste">
-      <code_view.DraftCodeField value={edit @draft} aria-label="Sample lines" data-never-store=""/>
-    </div>
+  <form
+    class="full"
+    edits={edit @draft}
+    key={id}
+    on.submit={await Server.setup.save_lines(id, form)}
+  >
+    <code_view.DraftCodeField value={edit @draft} aria-label="Sample lines" data-never-store=""/>
     if not @reading.problems.is_empty() { <Problems problems={@reading.problems}/> }
     <div class="row">
       <button class.primary={@is_changed}>"Save lots"</button>
@@ -68,21 +71,23 @@ view Preview(found: List<Lot>) {
   })
 
   live columns = [
-    data_table.column("number", "Lot", cell_class: "card-top"),
+    data_table.column("number", "Lot", width: 72, cell_class: "card-top"),
     data_table.column("pattern", "Log line", cell_class: "wrap"),
-    data_table.column("section", "Section"),
-    data_table.column("line_count", "Lines"),
-    data_table.column("volume", "MB a day"),
+    data_table.column("section", "Section", width: 200),
+    data_table.column("line_count", "Lines", width: 90),
+    data_table.column("volume", "MB a day", width: 120),
   ]
-  live table = data_table.table(@rows, row => "{row.number}", @columns, is_paged: false)
+  live table = data_table.table(@rows, row => "{row.number}", @columns)
 
-  <data_table.Table table={@table} label="Lots" class="preview" style.max-height="24rem">
+  <data_table.Table table={@table} label="Lots" class="preview">
     view cell(row, field) {
       match field {
         "number" => <LotNumber number={row.number}/>
         "pattern" => <Pattern text={row.pattern}/>
+        "volume" => "{row.volume.with_commas()}"
         else => "{@table.cell_text(row, field)}"
       }
     }
   </data_table.Table>
+  if @table.page_count > 1 { <data_table.Footer table={@table}/> }
 }
