@@ -25,3 +25,4 @@ fieldset[name=code] { display: contents }
 .members { display: grid; gap: 0.5rem; margin: 0; padding: 0; list-style: none }
 .credit-fields { display: grid; grid-template-columns: repeat(auto-fill, minmax(10.5rem, 1fr)); gap: 1rem }
 form.full { max-width: none; --code-min-height: 9rem; --code-max-height: 20rem }
+.schedule { align-items: start; gap: 1rem }

@@ -11,8 +11,17 @@ pub fn is_organizer(user: User) -> Bool { user.role >= Role.organizer.rank() }
 
 // Returns why `user` may not add someone to this team, or none if they may.
 pub fn seating_refusal(db: State, user: User, team_id: Str) -> Str? {
-  if db.team_of(user.id) == team_id or is_organizer(user) { return none }
-  "Only an organizer or one of the team's members can add someone to it."
+  if db.team_of(user.id) == team_id { return none }
+  if not is_organizer(user) {
+    return "Only an organizer or one of the team's members can add someone to it."
+  }
+
+  // An empty team has no pledges to give away, and nobody else to add its first member.
+  if db.is_bidding() and db.team_size(team_id) > 0 {
+    return "While a round is open, only the team's own members can add someone to it."
+  }
+
+  none
 }
 
 pub fn check_may_seat(db: State, user: User, team_id: Str) {

@@ -51,8 +51,9 @@ fn set_up_users(name: Str) -> Customer {
     people: [user],
     staff: [copy admin, copy clerk],  // They may see every user's data.
     staff_only: [
-      "/_calls/people/*", "/_calls/setup/*", "/_calls/auctions/create", "/_calls/auctions/delete",
-      "/_calls/teams/add", "/_calls/teams/rename", "/_calls/teams/remove", "/_calls/teams/unseat",
+      "/_calls/people/*", "/_calls/rounds/*", "/_calls/setup/*", "/_calls/auctions/create",
+      "/_calls/auctions/delete", "/_calls/teams/add", "/_calls/teams/rename",
+      "/_calls/teams/remove", "/_calls/teams/unseat",
     ],
     refused: [(signed_out, "/_calls/account/my_name"), (clerk, only_for_admins)],
     leavers: [(leaver, admin.new_call(Server.people.set_disabled(leaver_id, true)))],

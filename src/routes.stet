@@ -6,6 +6,7 @@ import ./account_mail
 import ./auctions
 import ./people
 import ./reset
+import ./rounds
 import ./setup
 import ./state { database }
 import ./teams
@@ -23,6 +24,7 @@ pub fn add(edit router: backend.Router) {
   auctions.add_routes(edit router)
   people.add_routes(edit router)
   reset.add_routes(edit router)
+  rounds.add_routes(edit router)
   setup.add_routes(edit router)
   teams.add_routes(edit router)
   backend.add_sign_out(edit router, database)

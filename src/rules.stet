@@ -12,6 +12,8 @@ pub State is saved_state.Stored {
     State { names, teams, seats, auctions, pastes } = after
     is_organizer = tx.role >= Role.organizer.rank()
 
+    // ## People and teams
+
     only_own_name = names.all_changes(before.names, (user_id, _, _) => user_id == tx.user_id)
     tx.guard_rule("only an organizer can set someone else's name", is_organizer or only_own_name)
 
@@ -19,14 +21,36 @@ pub State is saved_state.Stored {
     kept_teams = tx.keeps_rule("only an organizer can change the teams", is_organizer or same_teams)
     proved require kept_teams
 
-    seats_are_fair = seats.all_changes(before.seats, (_, old_seat, new_seat) => {
-      is_organizer or (old_seat is none and new_seat?.team_id == before.team_of(tx.user_id))
+    // Otherwise an organizer could read a team's pledges by joining it, or by adding a friend.
+    seats_are_fair = seats.all_changes(before.seats, (user_id, old_seat, new_seat) => {
+      is_free_to_seat = is_organizer and not before.is_bidding()
+      seat = new_seat else return is_free_to_seat or (is_organizer and not names.has(user_id))
+      is_by_teammate = before.team_of(tx.user_id) == seat.team_id
+      is_first_member = is_organizer and before.team_size(seat.team_id) == 0
+      is_free_to_seat or (old_seat is none and (is_by_teammate or is_first_member))
     })
 
-    tx.guard_rule("only an organizer or a teammate can put someone on a team", seats_are_fair)
+    tx.guard_rule("only a team decides who joins it during a round", seats_are_fair)
+
+    // ## Auctions
 
     same_auctions = auctions.all_changes(before.auctions, (_, _, _) => false)
       and pastes.all_changes(before.pastes, (_, _, _) => false)
     tx.guard_rule("only an organizer can change an auction", is_organizer or same_auctions)
+
+    terms_are_fixed = auctions.all_changes(before.auctions, (_, old_auction, new_auction) => {
+      was = old_auction else return true
+      was.stage is :draft or (new_auction is some(auction) and has_same_terms(was, auction))
+    })
+
+    kept_terms =
+      tx.keeps_rule("once bidding opens, the lots and the credit never change", terms_are_fixed)
+    proved require kept_terms
   }
+}
+
+fn has_same_terms(was: Auction, auction: Auction) -> Bool {
+  was.storage == auction.storage
+    and was.ledger.lots == auction.ledger.lots
+    and was.ledger.credits == auction.ledger.credits
 }

@@ -13,7 +13,9 @@ pub data Division { storage: Megabytes, credits: List<Credit> }
 pub data TeamInfo { key id: Text, name: Text, member_count: Int }
 pub data Setup { paste: Text, division: Division, teams: List<TeamInfo> }
 
-export query current(_: Staff, db: State, id: Text) -> Setup {
+export query current(_: Staff, db: State, id: Text) -> Setup { Setup(db, id) }
+
+pub fn Setup.new(db: State, id: Str) -> Setup {
   auction = access.auction(db, id)
   teams = db.teams.all().map(row => TeamInfo {
     id: row.key(),

@@ -4,6 +4,7 @@ part rules
 import server/members
 import server/saved_state
 import server/store
+import ../share/rescue_lengths { RescueLength }
 import ../share/volumes { Megabytes }
 import ./ledger { Ledger }
 import ./roles { Role }
@@ -35,8 +36,17 @@ pub data Auction {
   title: Title,
   stage: Stage = :draft,
   storage: Megabytes = 0,
+  rescue_length: RescueLength = :day,
   ledger: Ledger = Ledger {},
 } where ledger.total_credit() <= storage
+
+pub data AuctionIndexes { stage: store.Index<Text> }
+
+pub AuctionIndexes is store.Indexes<Text, Auction> {
+  fn add_keys(edit self, _id: Text, auction: Auction) {
+    if auction.stage is :bidding(_, _) { @stage.add("bidding") }
+  }
+}
 
 pub type State {
   // By user id. These are shown to others, and email addresses aren't.
@@ -45,7 +55,8 @@ pub type State {
 
   // By user id, so nobody is on two teams.
   pub seats: store.Table<Text, Seat, store.InMemory, SeatIndexes> = store.Table(),
-  pub auctions: store.Table<Text, Auction> = store.Table(),  // by id
+  // by id
+  pub auctions: store.Table<Text, Auction, store.InMemory, AuctionIndexes> = store.Table(),
 
   // The lines that each auction's lots were made from, by auction id.
   pub pastes: store.Table<Text, Text> = store.Table(),
@@ -55,6 +66,8 @@ pub State is store.Tables
 
 pub fn State.team_of(self, user_id: Str) -> Text? { @seats.get(user_id)?.team_id }
 pub fn State.team_size(self, team_id: Str) -> Int { @seats.count_by(it => it.team, team_id) }
+
+pub fn State.is_bidding(self) -> Bool { @auctions.count_by(it => it.stage, "bidding") > 0 }
 
 pub const database = saved_state.Database<State>.new()
 

@@ -1,5 +1,6 @@
 // These tests break each rule in rules.stet on purpose. The mutations never do, so nothing else
 // would notice if a rule were weakened or removed.
+import ./ledger { Credit, lot_of }
 
 // Olga is an organizer, and everyone else is a member.
 fn is_allowed(before: State, user_id: Str, make_edit: fn(edit State)) -> Bool {
@@ -43,4 +44,46 @@ test "only an organizer or a teammate can put someone on a team" {
 test "only an organizer can change an auction" {
   expect is_allowed(State {}, "olga", db => db.auctions.put("q1", Auction { title: "Q1" }))
   expect not is_allowed(State {}, "ann", db => db.auctions.put("q1", Auction { title: "Q1" }))
+}
+
+// Lot 1 is 100 MB and lot 2 is 80 MB. Each team has 60 MB of credit.
+fn at_stage(stage: Stage) -> State {
+  credits = ["red", "blue"].map(team_id => Credit { team_id, amount: 60 })
+  book = Ledger { lots: [lot_of(1, 100), lot_of(2, 80)], credits }
+  var db = two_teams()
+  db.auctions.put("q1", Auction { title: "Q1", stage, storage: 200, ledger: book })
+  db
+}
+
+// Every change here is made at the epoch.
+fn open_round(round: Round) -> Stage { :bidding(round, Moment.epoch() + 1h) }
+
+fn edit_auction(edit db: State, make_edit: fn(edit Auction)) {
+  _ = db.auctions.update("q1", auction => make_edit(edit auction))
+}
+
+test "during a round, an organizer can only give an empty team its first member" {
+  (during, on_red) = (at_stage(open_round(each(:first, :rescue))), Seat { team_id: "red" })
+  expect is_allowed(at_stage(:draft), "olga", db => db.seats.put("bo", on_red))
+  expect is_allowed(during, "ann", db => db.seats.put("cy", on_red))
+  expect is_allowed(during, "olga", db => db.seats.put("cy", Seat { team_id: "empty" }))
+  expect not is_allowed(during, "olga", db => db.seats.put("olga", on_red))
+  expect not is_allowed(during, "olga", db => db.seats.put("bo", Seat { team_id: "empty" }))
+  expect not is_allowed(during, "olga", db => db.seats.remove("ann"))
+}
+
+test "once bidding opens, the lots and the credit never change" {
+  stage = each(Stage.draft, open_round(:first), :settled(Moment.epoch()))
+  (before, is_draft) = (at_stage(stage), stage is :draft)
+  expect is_allowed(before, "olga", db => db.auctions.remove("q1")) == is_draft
+  expect is_allowed(before, "olga", db => edit_auction(edit db, it => {
+    it.ledger.lots[0].volume = 1
+  })) == is_draft
+
+  expect is_allowed(before, "olga", db => edit_auction(edit db, it => {
+    it.ledger.credits[0].amount = 1
+  })) == is_draft
+
+  expect is_allowed(before, "olga", db => edit_auction(edit db, it => { it.storage = 300 }))
+    == is_draft
 }

@@ -18,7 +18,12 @@ pub data ListedTeam {
   may_add: Bool,
 }
 
-pub data Roster { teams: List<ListedTeam>, unseated: List<Colleague>, may_manage: Bool }
+pub data Roster {
+  teams: List<ListedTeam>,
+  unseated: List<Colleague>,
+  may_manage: Bool,
+  is_bidding: Bool,
+}
 
 export query roster(user: User, db: State) -> Roster {
   teams = db.teams.all().map(row => ListedTeam {
@@ -30,7 +35,7 @@ export query roster(user: User, db: State) -> Roster {
   })
 
   unseated = colleagues(db, db.names.all().keys().filter(id => not db.seats.has(id)))
-  Roster { teams, unseated, may_manage: access.is_organizer(user) }
+  Roster { teams, unseated, may_manage: access.is_organizer(user), is_bidding: db.is_bidding() }
 }
 
 fn colleagues(db: State, user_ids: [Text]) -> List<Colleague> {
@@ -76,6 +81,10 @@ export mutation seat(user: User, edit db: State, team_id: Text, user_id: Text) {
 
 // Naming the team keeps a screen that's out of date from taking someone off their new one.
 export mutation unseat(_: Staff, edit db: State, team_id: Text, user_id: Text) {
+  if db.is_bidding() {
+    fail calls.invalid("Nobody can leave a team while a round is open.")
+  }
+
   if db.team_of(user_id) != team_id { fail calls.invalid("That person has already left the team.") }
   db.seats.remove(user_id)
 }

@@ -13,7 +13,7 @@ view AuctionScreen(id: Text) at "/auctions/{id}" in Shell {
     <h1>{@auction.title}</h1>
     <Progress stage={@auction.stage}/>
   </header>
-  if @is_organizer { <SetupSteps id={id}/> }
+  if @is_organizer and @auction.stage is :draft { <SetupSteps id={id}/> }
 }
 
 const step_names: [Str] = ["Prepare", "Sealed round", "Rescue round", "Manual"]

@@ -4,11 +4,17 @@ import ../../share/volumes
 import ../../src/setup { Setup }
 import ./layout { Field }
 
-pub view CreditForm(id: Text, saved: Setup) {
+pub view CreditForm(id: Text, saved: Setup, on.unsaved: Bool) {
   var draft = Draft.of(saved.division)
   live storage = @draft.storage.value() else 0
   live left = @storage - @draft.credits.sum(credit => Int(credit.amount.value() else 0))
   live is_changed = @draft.value() != saved.division
+
+  task report_changes {
+    restart on @is_changed
+
+    on.unsaved(@is_changed)
+  }
 
   // What doesn't divide evenly goes to the first teams, a megabyte each.
   fn split_evenly() {

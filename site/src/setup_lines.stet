@@ -11,10 +11,16 @@ import ../../src/setup
 
 const max_problems_shown = 5
 
-pub view LinesForm(id: Text, paste: Text) {
+pub view LinesForm(id: Text, paste: Text, on.unsaved: Bool) {
   var draft = Draft.of(paste)
   live reading = lots.read(@draft.text())
   live is_changed = @draft.text() != paste
+
+  task report_changes {
+    restart on @is_changed
+
+    on.unsaved(@is_changed)
+  }
 
   <p class="muted">
     "Give each line its daily volume first, as in " <code>"250 MB cache miss for key 81f2"</code>

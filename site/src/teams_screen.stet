@@ -18,6 +18,11 @@ view TeamsScreen() at "/teams" in Shell {
     </hgroup>
     if @roster.may_manage { <NewTeamForm/> }
   </header>
+  if @roster.is_bidding {
+    <p class="alert">
+      "A round is open. To keep pledges sealed, nobody can leave a team until the auction is settled, and only a team's own members can add to it."
+    </p>
+  }
   if @roster.teams.is_empty() { <p class="empty">"There are no teams yet."</p> }
   <div class="teams">
     for team in @roster.teams { <TeamCard team={team} roster={@roster}/> }
@@ -62,7 +67,7 @@ view TeamCard(team: ListedTeam, roster: Roster) {
         }
       </div>
     }
-    <Members team={team} may_remove={roster.may_manage}/>
+    <Members team={team} may_remove={roster.may_manage and not roster.is_bidding}/>
     if team.may_add and not roster.unseated.is_empty() { <SeatForm team={team} roster={roster}/> }
   </article>
 }

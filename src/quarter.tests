@@ -1,0 +1,69 @@
+// The auction that most scenes use.
+//
+//     Lot 1  health check  600 MB      Red    500 MB of credit  Ann
+//     Lot 2  cache miss    300 MB      Blue   300 MB            Bo
+//     Lot 3  card declined 200 MB      Green  100 MB            nobody
+//     Lot 4  webhook sent  100 MB      and 100 MB of the storage isn't given out
+import calls { Edit, ExportCall, Seen }
+import server/scenarios { TestClient }
+import ./account { signed_in }
+import ./auctions
+import ./ledger { Credit }
+import ./rounds
+import ./setup { Division }
+import ./teams { seated }
+
+pub data Quarter {
+  id: Text,
+  red: Text,
+  blue: Text,
+  green: Text,
+  admin: TestClient,
+  ann: TestClient,
+  bo: TestClient,
+}
+
+const lines = """
+  # Web
+  600 MB health check 1
+  300 MB cache miss 2
+  # Payments
+  150 MB card 3 declined
+  50 MB card 4 declined
+  100 MB webhook 5 sent
+  """
+
+pub fn prepared() -> Quarter {
+  admin = signed_in("admin")
+  team_ids = ["Red", "Blue", "Green"].map(name => admin.send(Server.teams.add(name)))
+  [red, blue, green] = team_ids else panic("three were added")
+  id = admin.send(Server.auctions.create("Q1"))
+  _ = admin.send(Server.setup.save_lines(id, Edit.of("", lines)))
+
+  credits: List<Credit> = [
+    Credit { team_id: red, amount: 500 },
+    Credit { team_id: blue, amount: 300 },
+    Credit { team_id: green, amount: 100 },
+  ]
+  undivided = admin.send(Server.setup.current(id)).division
+  _ = admin.send(Server.setup.save_division(id, Edit.of(undivided, Division {
+    storage: 1000,
+    credits,
+  })))
+
+  (ann, bo) = (seated(admin, "ann", red), seated(admin, "bo", blue))
+  Quarter { id, red, blue, green, admin, ann, bo }
+}
+
+// The first round closes in two hours, and the rescue round lasts for one.
+pub fn opened() -> Quarter {
+  quarter = prepared()
+  quarter.admin.send(quarter.opening(Clock.now() + 2h))
+  quarter
+}
+
+pub fn Quarter.opening(self, closes_at: Moment) -> ExportCall<()> {
+  Server.rounds.open(@id, Seen.of(@admin.send(Server.setup.current(@id))), closes_at, :hour)
+}
+
+pub fn Quarter.address(self) -> Text { "/auctions/{@id}" }
