@@ -2,8 +2,9 @@
 // themselves. An export that takes `Staff` is for organizers alone.
 import calls
 import server/backend { User }
+import server/private_rows
 import ./roles { Role }
-import ./state { Auction, State }
+import ./state { Auction, Round, Sheet, State }
 
 pub fn is_organizer(user: User) -> Bool { user.role >= Role.organizer.rank() }
 
@@ -43,4 +44,40 @@ pub fn draft(db: State, id: Str) -> Auction {
   }
 
   found
+}
+
+// ## Pledges
+
+// Returns the user's team and its place in the ledger, if they may pledge in this auction.
+pub fn bidder(db: State, user: User, bid_in: Auction) -> (Text, Size) {
+  team_id = db.team_of(user.id) else fail calls.forbidden("You have to be on a team to pledge.")
+  place = bid_in.ledger.place_of(team_id)
+    else fail calls.forbidden("Your team has no credit in this auction.")
+  (team_id, place)
+}
+
+pub fn check_round_is_open(bid_in: Auction, round: Round, now: Moment) {
+  claim succeeds
+    == (bid_in.stage is :bidding(current, deadline) and current == round and now < deadline)
+
+  if bid_in.stage is :draft or (round is :rescue and bid_in.stage is :bidding(:first, _)) {
+    fail calls.invalid("That round hasn't opened yet.")
+  }
+
+  if bid_in.stage is :bidding(open_round, closes_at) and open_round == round and now < closes_at {
+    return
+  }
+
+  fail calls.invalid("That round has closed, so nothing was changed.")
+}
+
+// This is the only way for a query or a mutation to read sealed pledges, whatever the user's role.
+pub fn own_sheet(db: State, user: User, auction_id: Str) -> Sheet {
+  claim result == Sheet {}
+    or (db.seats.row(user.id) is some(seat)
+      and db.sheets.row((Text(auction_id), seat.team_id))?.owner == seat.team_id)
+
+  team_id = db.team_of(user.id) else return Sheet {}
+  stored = db.sheets.get((auction_id, team_id)) else return Sheet {}
+  stored.read(private_rows.read_as(team_id)) else Sheet {}
 }

@@ -1,15 +1,23 @@
+import calls { Edit, Seen }
 import server/access_test { Customer }
-import server/scenarios { anonymous }
+import server/scenarios { TestClient, anonymous }
 import server/two_worlds
 import ./account { joined, signed_in }
+import ./ledger { Credit }
 import ./main { play }
 import ./people { invited }
+import ./quarter { opened }
+import ./setup { Division }
+import ./teams { seated }
+import ./auctions
+import ./rounds
+import ./pledges
 
 // This fails if a user can see or change what's another's, or use what's only for organizers. It
 // finds each export by itself. What's meant for everyone is listed as `:shared`.
 test "each route keeps users apart" with scenarios {
   set_time_limit(5m)
-  access_test.run(play, set_up_users, [
+  access_test.run(play_with_auction, set_up_users, [
     :shared("/_calls/account/join"),
     :shared("/_calls/reset/*"),
     :shared("/_calls/auctions/list"),
@@ -34,6 +42,29 @@ test "only an organizer can tell what a member's email address is" with scenario
   })
 }
 
+test "nobody outside a team can tell what it has pledged, or whether it has" with scenarios {
+  set_time_limit(5m)
+  two_worlds.run(play, worlds => {
+    q = opened()
+    _ = q.bo.send(q.pledge(:first, 2, 100))
+    outsiders = [copy q.admin, copy q.bo, anonymous()]
+    _ = worlds.secretly(
+      owner: q.ann,
+      outsiders: outsiders,
+      () => q.ann.post_call(q.pledge(:first, 2, 250)),
+    )
+
+    // Lot 2 is now covered in one world, and not in the other.
+    _ = q.bo.send(q.pledge(:first, 2, 120, was: 100))
+  })
+}
+
+const only_for_organizers: List<Text> = [
+  "/_calls/people/*", "/_calls/rounds/*", "/_calls/setup/*", "/_calls/auctions/create",
+  "/_calls/auctions/delete", "/_calls/teams/add", "/_calls/teams/rename", "/_calls/teams/remove",
+  "/_calls/teams/unseat",
+]
+
 // List what a lower role may use after `except`, so that a route that's added later is refused too.
 const only_for_admins = """
   /_calls/people/* except /_calls/people/list /_calls/people/invite /_calls/people/withdraw
@@ -43,19 +74,49 @@ const only_for_admins = """
 // This is called for each of two users, on one server. If the test can't make an export work, it
 // prints a line to add here, and a release waits for that.
 fn set_up_users(name: Str) -> Customer {
-  (user, signed_out, admin) = (joined(name), joined("old-{name}"), signed_in("admin"))
+  (signed_out, admin) = (joined("old-{name}"), signed_in("admin"))
+  user = pledging_member(admin, name)
   expect signed_out.post("/_calls/sign_out", "").status() == 204
   ((clerk, _), (leaver, leaver_id)) =
     (invited("clerk-{name}", :organizer), invited("left-{name}", :organizer))
   Customer {
     people: [user],
     staff: [copy admin, copy clerk],  // They may see every user's data.
-    staff_only: [
-      "/_calls/people/*", "/_calls/rounds/*", "/_calls/setup/*", "/_calls/auctions/create",
-      "/_calls/auctions/delete", "/_calls/teams/add", "/_calls/teams/rename",
-      "/_calls/teams/remove", "/_calls/teams/unseat",
-    ],
+    staff_only: only_for_organizers,
     refused: [(signed_out, "/_calls/account/my_name"), (clerk, only_for_admins)],
     leavers: [(leaver, admin.new_call(Server.people.set_disabled(leaver_id, true)))],
   }
+}
+
+// Starts a server with an auction that's open, and a team in it for each of the two users.
+fn play_with_auction(scene: fn()) {
+  play(() => {
+    admin = signed_in("admin")
+    credits = access_test.names.map(name => Credit {
+      team_id: admin.send(Server.teams.add(name)),
+      amount: 4,
+    })
+
+    id = admin.send(Server.auctions.create("Q1"))
+    _ = admin.send(Server.setup.save_lines(id, Edit.of("", "5 MB ping")))
+    undivided = admin.send(Server.setup.current(id)).division
+    _ = admin.send(Server.setup.save_division(id, Edit.of(undivided, Division {
+      storage: 8,
+      credits,
+    })))
+
+    seen = Seen.of(admin.send(Server.setup.current(id)))
+    admin.send(Server.rounds.open(id, seen, Clock.now() + 168h, :day))
+    scene()
+  })
+}
+
+// Returns the only member of the team with that name, who has made a pledge.
+fn pledging_member(admin: TestClient, name: Str) -> TestClient {
+  roster = admin.send(Server.teams.roster())
+  team = roster.teams.first_where(it => it.name == name) else panic("each user has a team")
+  member = seated(admin, name, team.id)
+  oldest = member.send(Server.auctions.list()).last() else panic("one was opened")
+  _ = member.send(Server.pledges.set(oldest.id, :first, 1, Edit.of(0, 3)))
+  member
 }

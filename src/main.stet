@@ -10,11 +10,16 @@ import server/compression
 import server/config
 import server/earlier_pages
 import server/http
+import server/private_rows
 import server/saved_state
+import ./access
 import ./ledger_proofs  // so that a release proves them
 import ./people
 import ./routes
 import ./state { database }
+
+// Only these can look inside a team's sealed pledges: the team itself, and the rules.
+claim never uses private_rows.read_as except [access.own_sheet, state.State.rules]
 
 fn main() {
   system.private_file_modes()  // so that this machine's other users can't read what it saves

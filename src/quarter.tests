@@ -6,11 +6,14 @@
 //     Lot 4  webhook sent  100 MB      and 100 MB of the storage isn't given out
 import calls { Edit, ExportCall, Seen }
 import server/scenarios { TestClient }
+import ../share/volumes { Megabytes }
 import ./account { signed_in }
 import ./auctions
 import ./ledger { Credit }
+import ./pledges { Wallet }
 import ./rounds
 import ./setup { Division }
+import ./state { Round }
 import ./teams { seated }
 
 pub data Quarter {
@@ -67,3 +70,18 @@ pub fn Quarter.opening(self, closes_at: Moment) -> ExportCall<()> {
 }
 
 pub fn Quarter.address(self) -> Text { "/auctions/{@id}" }
+
+// The call for a lot on which the caller's team has pledged `was` so far in this round.
+pub fn Quarter.pledge(
+  self,
+  round: Round,
+  lot_number: Int,
+  amount: Int,
+  was: Int = 0,
+) -> ExportCall<Megabytes> {
+  Server.pledges.set(@id, round, lot_number, Edit.of(Megabytes(was), Megabytes(amount)))
+}
+
+pub fn Quarter.wallet(self, member: TestClient) -> Wallet {
+  member.send(Server.pledges.wallet(@id)) else panic("they have no credit")
+}

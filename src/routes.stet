@@ -5,6 +5,7 @@ import ./account
 import ./account_mail
 import ./auctions
 import ./people
+import ./pledges
 import ./reset
 import ./rounds
 import ./setup
@@ -23,6 +24,7 @@ pub fn add(edit router: backend.Router) {
   account.add_routes(edit router)
   auctions.add_routes(edit router)
   people.add_routes(edit router)
+  pledges.add_routes(edit router)
   reset.add_routes(edit router)
   rounds.add_routes(edit router)
   setup.add_routes(edit router)

@@ -9,7 +9,7 @@ pub State is saved_state.Stored {
 
   fn rules(before: State, after: State, edit tx: saved_state.Tx) {
     // A new table won't compile until it's listed here.
-    State { names, teams, seats, auctions, pastes } = after
+    State { names, teams, seats, auctions, pastes, sheets } = after
     is_organizer = tx.role >= Role.organizer.rank()
 
     // ## People and teams
@@ -46,6 +46,32 @@ pub State is saved_state.Stored {
     kept_terms =
       tx.keeps_rule("once bidding opens, the lots and the credit never change", terms_are_fixed)
     proved require kept_terms
+
+    // ## Pledges
+
+    by_members = sheets.all_changes(before.sheets, ((_, team_id), _, new_sheet) => {
+      new_sheet?.owner == team_id and before.team_of(tx.user_id) == team_id
+    })
+
+    kept_members = tx.keeps_rule("only a team's members change its pledges", by_members)
+    proved require kept_members
+
+    in_time = sheets.all_changes(before.sheets, ((id, _), _, new_sheet) => {
+      new_sheet is none
+        or (auctions.get(id)?.stage is some(:bidding(_, closes_at)) and tx.now < closes_at)
+    })
+
+    kept_deadline = tx.keeps_rule("pledges are only made before the deadline", in_time)
+    proved require kept_deadline
+
+    within_credit = sheets.all_changes(before.sheets, ((id, team_id), _, new_sheet) => {
+      stored = new_sheet else return true
+      sheet = stored.read(private_rows.read_as(team_id)) else return false
+      auctions.get(id) is some(auction) and can_afford(auction.ledger, team_id, sheet.pledges)
+    })
+
+    kept_credit = tx.keeps_rule("a team never commits more than it holds", within_credit)
+    proved require kept_credit
   }
 }
 
@@ -53,4 +79,8 @@ fn has_same_terms(was: Auction, auction: Auction) -> Bool {
   was.storage == auction.storage
     and was.ledger.lots == auction.ledger.lots
     and was.ledger.credits == auction.ledger.credits
+}
+
+fn can_afford(book: Ledger, team_id: Str, pledges: Pledges) -> Bool {
+  book.place_of(team_id) is some(place) and book.total(pledges) <= book.spendable(place)
 }

@@ -2,11 +2,12 @@
 part rules
 
 import server/members
+import server/private_rows { Private }
 import server/saved_state
 import server/store
 import ../share/rescue_lengths { RescueLength }
 import ../share/volumes { Megabytes }
-import ./ledger { Ledger }
+import ./ledger { Ledger, Pledges }
 import ./roles { Role }
 
 // A form shows the message that follows each `where`.
@@ -40,6 +41,9 @@ pub data Auction {
   ledger: Ledger = Ledger {},
 } where ledger.total_credit() <= storage
 
+// One team's pledges in the round that's open. `authors` has who last set each, by lot number.
+pub data Sheet { pledges: Pledges = Map(), authors: Map<Int, Text> = Map() }
+
 pub data AuctionIndexes { stage: store.Index<Text> }
 
 pub AuctionIndexes is store.Indexes<Text, Auction> {
@@ -60,11 +64,15 @@ pub type State {
 
   // The lines that each auction's lots were made from, by auction id.
   pub pastes: store.Table<Text, Text> = store.Table(),
+
+  // By auction id and team id. Each is owned by its team, and main.stet says who can look inside.
+  pub sheets: store.Table<(Text, Text), Private<Sheet>> = store.Table(),
 }
 
 pub State is store.Tables
 
 pub fn State.team_of(self, user_id: Str) -> Text? { @seats.get(user_id)?.team_id }
+pub fn State.team_name(self, team_id: Str) -> Text { @teams.get(team_id)?.name else "" }
 pub fn State.team_size(self, team_id: Str) -> Int { @seats.count_by(it => it.team, team_id) }
 
 pub fn State.is_bidding(self) -> Bool { @auctions.count_by(it => it.stage, "bidding") > 0 }

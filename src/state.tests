@@ -1,6 +1,6 @@
 // These tests break each rule in rules.stet on purpose. The mutations never do, so nothing else
 // would notice if a rule were weakened or removed.
-import ./ledger { Credit, lot_of }
+import ./ledger { Credit, lot_of, pledges_of }
 
 // Olga is an organizer, and everyone else is a member.
 fn is_allowed(before: State, user_id: Str, make_edit: fn(edit State)) -> Bool {
@@ -86,4 +86,27 @@ test "once bidding opens, the lots and the credit never change" {
 
   expect is_allowed(before, "olga", db => edit_auction(edit db, it => { it.storage = 300 }))
     == is_draft
+}
+
+fn force_pledges(edit db: State, team_id: Str, amounts: [(Int, Megabytes)]) {
+  db.sheets.put(("q1", team_id), Private(team_id, Sheet { pledges: pledges_of(amounts) }))
+}
+
+test "only a team's members change its pledges" {
+  var before = at_stage(open_round(:first))
+  force_pledges(edit before, "red", [(1, 10)])
+  expect is_allowed(before, "ann", db => force_pledges(edit db, "red", [(1, 20)]))
+  expect not is_allowed(before, each("bo", "olga"), db => force_pledges(edit db, "red", [(1, 20)]))
+  expect not is_allowed(before, each("bo", "olga"), db => db.sheets.remove(("q1", "red")))
+}
+
+test "pledges are only made before the deadline" {
+  stage = each(Stage.draft, :bidding(:first, Moment.epoch()), :settled(Moment.epoch()))
+  expect not is_allowed(at_stage(stage), "ann", db => force_pledges(edit db, "red", [(1, 20)]))
+}
+
+test "a team never commits more than it holds" {
+  before = at_stage(open_round(:first))
+  expect is_allowed(before, "ann", db => force_pledges(edit db, "red", [(1, 30), (2, 30)]))
+  expect not is_allowed(before, "ann", db => force_pledges(edit db, "red", [(1, 30), (2, 31)]))
 }

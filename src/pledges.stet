@@ -1,0 +1,108 @@
+// A team's sealed pledges. Nothing here looks at another team's, so no answer or refusal can give
+// them away.
+import calls { Edit }
+import server/backend { Tx, User }
+import server/private_rows { Private }
+import server/store
+import ../share/lots { Lot }
+import ../share/volumes { Megabytes }
+import ./access
+import ./ledger { Ledger, Pledges, pledge_on }
+import ./state { Round, Sheet, State }
+
+pub data OwnPledge { key lot_number: Int, amount: Megabytes, author: Text }
+
+// The credit is all accounted for, as `charged`, `standing`, `sealed` or `free`.
+pub data Wallet {
+  team_name: Text,
+  credit: Int,
+  charged: Int,
+  standing: Int,
+  sealed: Int,
+  free: Int,
+  pledges: List<OwnPledge>,
+}
+
+// This is none unless the user is on a team that has credit.
+export query wallet(user: User, db: State, id: Text) -> Wallet? {
+  book = access.auction(db, id).ledger
+  team_id = try db.team_of(user.id)
+  place = try book.place_of(team_id)
+  sheet = access.own_sheet(db, user, id)
+  Wallet {
+    team_name: db.team_name(team_id),
+    credit: book.credits[place].amount,
+    charged: book.charged(place),
+    standing: book.standing(place),
+    sealed: book.total(sheet.pledges),
+    free: book.spendable(place) - book.total(sheet.pledges),
+    pledges: listed(sheet, db.names),
+  }
+}
+
+fn listed(sheet: Sheet, names: store.Table<Text, state.UserName>) -> List<OwnPledge> {
+  sheet.pledges.map((lot_number, amount) => OwnPledge {
+    lot_number,
+    amount,
+    author: names.get(sheet.authors.get(lot_number) else "") else "",
+  })
+}
+
+// An amount of 0 withdraws the pledge. Naming the round keeps a late pledge out of the next one,
+// and the Edit keeps it from replacing a colleague's unseen.
+export mutation set(
+  user: User,
+  edit db: State,
+  edit tx: Tx,
+  id: Text,
+  round: Round,
+  lot_number: Int,
+  change: Edit<Megabytes>,
+) -> Megabytes {
+  auction = access.auction(db, id)
+  (team_id, place) = access.bidder(db, user, auction)
+  access.check_round_is_open(auction, round, tx.now)
+  lot = lot_needing_pledges(auction.ledger, lot_number)
+
+  var sheet = access.own_sheet(db, user, id)
+  amount = change.over(pledge_on(sheet.pledges, lot))
+  sheet.pledges = with_pledge(auction.ledger, place, sheet.pledges, lot, amount)
+  sheet.authors[lot_number] = user.id
+  db.sheets.put((id, team_id), Private(team_id, sheet))
+  amount
+}
+
+fn lot_needing_pledges(book: Ledger, number: Int) -> Lot {
+  lot = book.lots.first_where(it => it.number == number)
+    else fail calls.not_found("There's no such lot.")
+  if not book.is_short(lot) { fail calls.invalid("Lot {number} is already kept.") }
+  lot
+}
+
+fn with_pledge(
+  book: Ledger,
+  place: Size,
+  pledges: Pledges,
+  lot: Lot,
+  amount: Megabytes,
+) -> Pledges {
+  require place < book.credits.size
+  claim if succeeds {
+    book.total(result) <= book.spendable(place) and pledge_on(result, lot) == amount
+  }
+
+  claim if succeeds {
+    every other: Int {
+      other == lot.number or result.get(other) == pledges.get(other)
+    }
+  }
+
+  var changed = copy pledges
+  if amount == 0 { _ = changed.swap_remove(lot.number) } else { changed[lot.number] = amount }
+  excess = book.total(changed) - book.spendable(place)
+  if excess > 0 {
+    fail calls.invalid("Your team has only {volumes.show(amount - excess)} left for this lot.")
+  }
+
+  changed
+}
