@@ -39,3 +39,7 @@ Results:
 - A line such as `# Checkout` starts a section. A lot belongs to the section where it first appears.
 - A person is on one team at most, and no two teams have the same name.
 - A team can't be removed while it has members, or credit in any auction. Some storage may be left undivided.
+- Each round closes at its deadline. An organizer can move that or close the round early. The rescue round's length is counted from when the first round really closes, and it's skipped if no lot is short.
+- A team has one pledge on a lot in each round, which any of its members can change or withdraw. It may be more than the lot needs.
+- A rescued lot's excess is shared by the pledges of both rounds.
+- Each charge is within 1 MB of the team's exact share. It's rounded down and the fraction is carried to the next team, in the order that the teams were added.

@@ -56,19 +56,17 @@ pub fn bidder(db: State, user: User, bid_in: Auction) -> (Text, Size) {
   (team_id, place)
 }
 
-pub fn check_round_is_open(bid_in: Auction, round: Round, now: Moment) {
+// This goes by the clock too, since the job that closes a round may run a little late.
+pub fn deadline_of_open_round(bid_in: Auction, round: Round, now: Moment) -> Moment {
   claim succeeds
     == (bid_in.stage is :bidding(current, deadline) and current == round and now < deadline)
 
-  if bid_in.stage is :draft or (round is :rescue and bid_in.stage is :bidding(:first, _)) {
-    fail calls.invalid("That round hasn't opened yet.")
+  match bid_in.stage {
+    :bidding(open_round, closes_at) if open_round == round and now < closes_at => closes_at
+    :bidding(:first, _) if round is :rescue => fail calls.invalid("That round hasn't opened yet.")
+    :draft => fail calls.invalid("That round hasn't opened yet.")
+    else => fail calls.invalid("That round has closed, so nothing was changed.")
   }
-
-  if bid_in.stage is :bidding(open_round, closes_at) and open_round == round and now < closes_at {
-    return
-  }
-
-  fail calls.invalid("That round has closed, so nothing was changed.")
 }
 
 // This is the only way for a query or a mutation to read sealed pledges, whatever the user's role.

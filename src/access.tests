@@ -44,7 +44,9 @@ test "only an organizer can tell what a member's email address is" with scenario
 
 test "nobody outside a team can tell what it has pledged, or whether it has" with scenarios {
   set_time_limit(5m)
-  two_worlds.run(play, worlds => {
+
+  // Closing the round is meant to reveal the pledges.
+  two_worlds.run(play, except: ["POST /_calls/rounds/close"], worlds => {
     q = opened()
     _ = q.bo.send(q.pledge(:first, 2, 100))
     outsiders = [copy q.admin, copy q.bo, anonymous()]

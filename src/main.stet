@@ -15,11 +15,17 @@ import server/saved_state
 import ./access
 import ./ledger_proofs  // so that a release proves them
 import ./people
+import ./rounds
 import ./routes
 import ./state { database }
 
-// Only these can look inside a team's sealed pledges: the team itself, and the rules.
-claim never uses private_rows.read_as except [access.own_sheet, state.State.rules]
+// Only these can look inside a team's sealed pledges: the team itself, the change that closes the
+// round, and the rules.
+claim never uses private_rows.read_as except [
+  access.own_sheet,
+  rounds.close_round,
+  state.State.rules,
+]
 
 fn main() {
   system.private_file_modes()  // so that this machine's other users can't read what it saves

@@ -61,7 +61,7 @@ export mutation set(
 ) -> Megabytes {
   auction = access.auction(db, id)
   (team_id, place) = access.bidder(db, user, auction)
-  access.check_round_is_open(auction, round, tx.now)
+  _ = access.deadline_of_open_round(auction, round, tx.now)
   lot = lot_needing_pledges(auction.ledger, lot_number)
 
   var sheet = access.own_sheet(db, user, id)

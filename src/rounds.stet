@@ -1,10 +1,13 @@
 // Opening and closing an auction's rounds.
-import calls { Seen }
+import calls { Edit, Seen }
 import server/backend { Staff, Tx }
+import server/jobs
+import server/private_rows
 import ../share/rescue_lengths { RescueLength }
 import ./access
+import ./ledger { Revealed }
 import ./setup { Setup }
-import ./state { Auction, State }
+import ./state { Auction, Round, State, database }
 
 // This can't be undone, so it's refused if the lines or the credit aren't what the organizer saw.
 export mutation open(
@@ -30,8 +33,72 @@ export mutation open(
   db.auctions.put(id, Auction { ..auction, stage: :bidding(:first, closes_at), rescue_length })
 }
 
+export mutation move_deadline(
+  _: Staff,
+  edit db: State,
+  edit tx: Tx,
+  id: Text,
+  round: Round,
+  change: Edit<Moment>,
+) -> Moment {
+  auction = access.auction(db, id)
+  closes_at = change.over(access.deadline_of_open_round(auction, round, tx.now))
+  check_is_ahead(closes_at, tx.now)
+  db.auctions.put(id, Auction { ..auction, stage: :bidding(round, closes_at) })
+  closes_at
+}
+
 fn check_is_ahead(closes_at: Moment, now: Moment) {
   if closes_at <= now {
     fail calls.invalid("That time has already passed.", field: "closes_at")
+  }
+}
+
+// Naming the round keeps two organizers who both close the first from closing the rescue round too.
+export mutation close(_: Staff, edit db: State, edit tx: Tx, id: Text, round: Round) {
+  _ = access.deadline_of_open_round(access.auction(db, id), round, tx.now)
+  close_round(edit db, edit tx, id)
+}
+
+// This runs until the server stops.
+pub fn close_at_deadlines() {
+  jobs.when_due(database, db => db.auctions.times(it => it.deadline), close_round)
+}
+
+// Moves every team's sealed pledges into the public ledger, in the same change that ends the round.
+pub fn close_round(edit db: State, edit tx: Tx, id: Str) {
+  auction = db.auctions.get(id) else panic("its callers have found it")
+  :bidding(round, _) = auction.stage else panic("its callers have found a round open")
+
+  var revealed = Revealed()
+  for credit in auction.ledger.credits {
+    invariant every key: (Text, Text) {
+      identical(db.sheets.row(key), (old db).sheets.row(key)) or (key.0 == id and db.sheets.row(key) is none)
+    }
+
+    stored = db.sheets.get((id, credit.team_id)) else continue
+    sheet = stored.read(private_rows.read_as(credit.team_id)) else panic("a team owns its sheet")
+    revealed[credit.team_id] = sheet.pledges
+    db.sheets.remove((id, credit.team_id))
+  }
+
+  db.auctions.put(id, after_round(auction, round, revealed, tx.now))
+}
+
+fn after_round(auction: Auction, round: Round, revealed: Revealed, now: Moment) -> Auction {
+  var book = copy auction.ledger
+  match round {
+    :first => book.first = revealed
+    :rescue => book.rescue = revealed
+  }
+
+  if round is :first and book.lots.any(lot => book.is_short(lot)) {
+    Auction {
+      ..auction,
+      ledger: book,
+      stage: :bidding(:rescue, now + auction.rescue_length.duration),
+    }
+  } else {
+    Auction { ..auction, ledger: book, stage: :settled(now) }
   }
 }

@@ -1,12 +1,14 @@
 import calls { Edit }
+import tasks
 import test_tabs { css }
 import time
-import server/scenarios
+import server/scenarios { kill, start, wait }
 import ./main { play }
 import ./people { invited }
-import ./quarter { opened, prepared }
+import ./quarter { Quarter, opened, prepared }
 import ./auctions
 import ./teams
+import ./pledges
 
 with scenarios
 
@@ -80,5 +82,98 @@ test "during a round, an organizer can't get anyone into a team that has members
       and e.message == "Nobody can leave a team while a round is open."
     q.ann.send(Server.teams.seat(q.red, cy_id))
     q.admin.send(Server.teams.seat(q.green, di_id))
+  })
+}
+
+fn summary(q: Quarter) -> auctions.Summary { q.bo.send(Server.auctions.one(q.id)) }
+
+test "each round closes at its deadline, and a late pledge isn't carried into the next" {
+  play(() => {
+    q = opened()
+    _ = q.ann.send(q.pledge(:first, 3, 150))
+    wait(119m)
+    expect summary(q).stage is :bidding(:first, _)
+    wait(2m)
+    expect summary(q).stage is :bidding(:rescue, _)
+    expect q.bo.send(q.pledge(:first, 3, 50)) fails e
+      and e.message.contains("That round has closed")
+
+    _ = q.bo.send(q.pledge(:rescue, 3, 50))
+    wait(1h)
+    expect summary(q).stage is :settled(_) and summary(q).volume_kept == 200
+    expect q.bo.send(q.pledge(:rescue, 4, 100)) fails e
+      and e.message.contains("That round has closed")
+  })
+}
+
+test "an outage over the deadline doesn't use up the rescue round" {
+  play(() => {
+    q = opened()
+    kill()
+    wait(24h)
+    start([])
+    wait(59m)
+    expect summary(q).stage is :bidding(:rescue, _)
+  })
+}
+
+test "the rescue round spends what came back, and only on lots that are short" {
+  play(() => {
+    q = opened()
+    _ = (q.ann.send(q.pledge(:first, 2, 300)), q.ann.send(q.pledge(:first, 1, 200)))
+    _ = q.bo.send(q.pledge(:first, 2, 100))
+    q.admin.send(Server.rounds.close(q.id, :first))
+
+    // Red pays three quarters of lot 2.
+    expect q.wallet(q.ann)
+      is pledges.Wallet { charged: 225, standing: 200, sealed: 0, free: 75, .. }
+    expect q.ann.send(q.pledge(:rescue, 2, 1)) fails e and e.message == "Lot 2 is already kept."
+    expect q.ann.send(q.pledge(:rescue, 1, 76)) fails e and e.message.contains("only 75 MB left")
+    _ = q.ann.send(q.pledge(:rescue, 1, 75))
+  })
+}
+
+test "if nothing is short, there's no rescue round" {
+  play(() => {
+    q = prepared()
+    pasted = q.admin.send(Server.setup.current(q.id)).paste
+    _ = q.admin.send(Server.setup.save_lines(q.id, Edit.of(pasted, "10 MB ping")))
+    q.admin.send(q.opening(Clock.now() + 1h))
+    _ = q.ann.send(q.pledge(:first, 1, 10))
+    q.admin.send(Server.rounds.close(q.id, :first))
+    expect summary(q).stage is :settled(_)
+  })
+}
+
+test "when two organizers close a round as a pledge arrives, it closes once, and counts the pledge or refuses it" {
+  play(() => {
+    (q, (olga, _)) = (opened(), invited("olga", :organizer))
+    closing = Server.rounds.close(q.id, :first)
+    expect q.ann.send(closing) fails e and e.kind is :forbidden
+    simulate(only: [], () => {
+      statuses = tasks.map_index(3, i => match i {
+        0 => q.ann.post_call(q.pledge(:first, 4, 100)).status()
+        1 => q.admin.post_call(closing).status()
+        else => olga.post_call(closing).status()
+      })
+
+      expect statuses[1..].count(status => status < 300) == 1
+      expect summary(q).stage is :bidding(:rescue, _)
+      expect summary(q).volume_kept == if statuses[0] == 200 { 100 } else { 0 }
+    })
+  })
+}
+
+test "only an organizer moves a deadline, and not into the past" {
+  play(() => {
+    q = opened()
+    :bidding(_, was) = summary(q).stage else panic("it has opened")
+    later = Server.rounds.move_deadline(q.id, :first, Edit.of(was, was + 1h))
+    expect q.ann.send(later) fails e and e.kind is :forbidden
+    expect q.admin.send(Server.rounds.move_deadline(q.id, :first, Edit.of(was, was - 3h))) fails e
+      and e.message == "That time has already passed."
+    _ = q.admin.send(later)
+    wait(150m)
+    _ = q.ann.send(q.pledge(:first, 1, 5))
   })
 }

@@ -30,6 +30,7 @@ pub fn add(edit router: backend.Router) {
   setup.add_routes(edit router)
   teams.add_routes(edit router)
   backend.add_sign_out(edit router, database)
+  router.background(() => rounds.close_at_deadlines())
   router.background(() => account_mail.send_codes(database))
   router.background(() => account_mail.send_links(database))
 }

@@ -34,9 +34,17 @@ pub State is saved_state.Stored {
 
     // ## Auctions
 
-    same_auctions = auctions.all_changes(before.auctions, (_, _, _) => false)
-      and pastes.all_changes(before.pastes, (_, _, _) => false)
-    tx.guard_rule("only an organizer can change an auction", is_organizer or same_auctions)
+    only_overdue_closed = pastes.all_changes(before.pastes, (_, _, _) => false)
+      and auctions.all_changes(before.auctions, (id, old_auction, _) => {
+        old_auction?.stage is some(:bidding(_, closes_at))
+          and closes_at <= tx.now
+          and has_closed(before, after, id)
+      })
+
+    tx.guard_rule(
+      "only an organizer or a deadline can change an auction",
+      is_organizer or only_overdue_closed,
+    )
 
     terms_are_fixed = auctions.all_changes(before.auctions, (_, old_auction, new_auction) => {
       was = old_auction else return true
@@ -47,10 +55,27 @@ pub State is saved_state.Stored {
       tx.keeps_rule("once bidding opens, the lots and the credit never change", terms_are_fixed)
     proved require kept_terms
 
+    closed_is_final = auctions.all_changes(before.auctions, (_, old_auction, new_auction) => {
+      was = old_auction else return true
+      auction = new_auction else return was.stage is :draft
+      keeps_closed_rounds(was, auction)
+    })
+
+    kept_final =
+      tx.keeps_rule("a closed round never reopens, and its pledges never change", closed_is_final)
+    proved require kept_final
+
+    closes_faithfully = auctions.all_changes(before.auctions, (id, _, _) => {
+      not has_closed(before, after, id) or reveals_every_sheet(before, after, id)
+    })
+
+    tx.guard_rule("a round closes on just the pledges that were sealed", closes_faithfully)
+
     // ## Pledges
 
-    by_members = sheets.all_changes(before.sheets, ((_, team_id), _, new_sheet) => {
-      new_sheet?.owner == team_id and before.team_of(tx.user_id) == team_id
+    by_members = sheets.all_changes(before.sheets, ((id, team_id), _, new_sheet) => {
+      stored = new_sheet else return has_closed(before, after, id)
+      stored.owner == team_id and before.team_of(tx.user_id) == team_id
     })
 
     kept_members = tx.keeps_rule("only a team's members change its pledges", by_members)
@@ -73,6 +98,19 @@ pub State is saved_state.Stored {
     kept_credit = tx.keeps_rule("a team never commits more than it holds", within_credit)
     proved require kept_credit
   }
+
+  // ledger_proofs.stet shows why the rules above keep this true.
+  fn invariants(before: State, after: State, edit checks: saved_state.Checks) {
+    no_debt = after.auctions.all_new_values(
+      before.auctions,
+      it => it.ledger,
+      book => {
+        List.filled_by(book.credits.size, place => book.spendable(place)).all(left => left >= 0)
+      },
+    )
+
+    checks.guard_rule("no team is charged more than its credit", no_debt)
+  }
 }
 
 fn has_same_terms(was: Auction, auction: Auction) -> Bool {
@@ -83,4 +121,34 @@ fn has_same_terms(was: Auction, auction: Auction) -> Bool {
 
 fn can_afford(book: Ledger, team_id: Str, pledges: Pledges) -> Bool {
   book.place_of(team_id) is some(place) and book.total(pledges) <= book.spendable(place)
+}
+
+fn keeps_closed_rounds(was: Auction, auction: Auction) -> Bool {
+  match was.stage {
+    :draft => auction.stage.step() <= 1
+    :bidding(:first, _) => auction.stage is not :draft and auction.ledger.rescue.is_empty()
+    :bidding(:rescue, _) => auction.stage.step() >= 2 and auction.ledger.first == was.ledger.first
+    :settled(_) => auction == was
+  }
+}
+
+// Whether this change has closed one of the auction's rounds.
+fn has_closed(before: State, after: State, id: Str) -> Bool {
+  was = before.auctions.get(id) else return false
+  auction = after.auctions.get(id) else return false
+  was.stage is :bidding(_, _) and auction.stage.step() > was.stage.step()
+}
+
+fn reveals_every_sheet(before: State, after: State, id: Str) -> Bool {
+  var sealed = Map<Text, Pledges>()
+  for row in before.sheets.all().under(id) {
+    stored = row.value()
+    sheet = stored.read(private_rows.read_as(stored.owner)) else return false
+    sealed[stored.owner] = sheet.pledges
+  }
+
+  book = after.auctions.get(id)?.ledger else return false
+  was_first = before.auctions.get(id)?.stage is some(:bidding(:first, _))
+  revealed = if was_first { book.first } else { book.rescue }
+  revealed == sealed and after.sheets.count_under(id) == 0
 }

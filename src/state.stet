@@ -32,6 +32,13 @@ pub SeatIndexes is store.Indexes<Text, Seat> {
 pub type Round = first | rescue
 pub type Stage = draft | bidding(round: Round, closes_at: Moment) | settled(at: Moment)
 
+pub table Stage.step(self) -> Int {
+  :draft               => 0
+  :bidding(:first, _)  => 1
+  :bidding(:rescue, _) => 2
+  :settled(_)          => 3
+}
+
 // Anyone who is signed in may see all of this.
 pub data Auction {
   title: Title,
@@ -39,16 +46,22 @@ pub data Auction {
   storage: Megabytes = 0,
   rescue_length: RescueLength = :day,
   ledger: Ledger = Ledger {},
-} where ledger.total_credit() <= storage
+}
+  where ledger.total_credit() <= storage
+    // A round's pledges aren't here until it has closed.
+    and (stage.step() > 1 or ledger.first.is_empty())
+    and (stage.step() > 2 or ledger.rescue.is_empty())
 
 // One team's pledges in the round that's open. `authors` has who last set each, by lot number.
 pub data Sheet { pledges: Pledges = Map(), authors: Map<Int, Text> = Map() }
 
-pub data AuctionIndexes { stage: store.Index<Text> }
+pub data AuctionIndexes { stage: store.Index<Text>, deadline: store.Due }
 
 pub AuctionIndexes is store.Indexes<Text, Auction> {
   fn add_keys(edit self, _id: Text, auction: Auction) {
-    if auction.stage is :bidding(_, _) { @stage.add("bidding") }
+    :bidding(_, closes_at) = auction.stage else return
+    @stage.add("bidding")
+    @deadline.add(closes_at)
   }
 }
 

@@ -41,7 +41,7 @@ test "only an organizer or a teammate can put someone on a team" {
   expect not is_allowed(two_teams(), each("ann", "cy"), db => db.seats.remove("bo"))
 }
 
-test "only an organizer can change an auction" {
+test "only an organizer can add an auction" {
   expect is_allowed(State {}, "olga", db => db.auctions.put("q1", Auction { title: "Q1" }))
   expect not is_allowed(State {}, "ann", db => db.auctions.put("q1", Auction { title: "Q1" }))
 }
@@ -109,4 +109,58 @@ test "a team never commits more than it holds" {
   before = at_stage(open_round(:first))
   expect is_allowed(before, "ann", db => force_pledges(edit db, "red", [(1, 30), (2, 30)]))
   expect not is_allowed(before, "ann", db => force_pledges(edit db, "red", [(1, 30), (2, 31)]))
+}
+
+// Ends the first round with this as Red's only pledge, whatever was sealed.
+fn force_close(edit db: State, amount: Megabytes) {
+  var auction = db.auctions.get("q1") else panic("it's there")
+  auction.stage = open_round(:rescue)
+  auction.ledger.first["red"] = pledges_of([(1, amount)])
+  db.auctions.put("q1", auction)
+  db.sheets.remove(("q1", "red"))
+}
+
+fn with_sealed(stage: Stage, amount: Megabytes) -> State {
+  var db = at_stage(stage)
+  force_pledges(edit db, "red", [(1, amount)])
+  db
+}
+
+test "only an organizer or the deadline closes a round" {
+  (early, overdue) =
+    (with_sealed(open_round(:first), 10), with_sealed(:bidding(:first, Moment.epoch()), 10))
+  expect is_allowed(early, "olga", db => force_close(edit db, 10))
+  expect is_allowed(overdue, "", db => force_close(edit db, 10))
+  expect not is_allowed(early, each("", "ann"), db => force_close(edit db, 10))
+  expect not is_allowed(overdue, "ann", db => edit_auction(edit db, it => {
+    it.stage = open_round(:first)
+  }))
+}
+
+test "a round closes on just the pledges that were sealed" {
+  before = with_sealed(open_round(:first), 10)
+  expect not is_allowed(before, "olga", db => force_close(edit db, 11))
+  expect not is_allowed(before, "olga", db => {
+    force_close(edit db, 10)
+    force_pledges(edit db, "red", [(1, 10)])
+  })
+}
+
+test "no team is charged more than its credit" {
+  expect not is_allowed(with_sealed(open_round(:first), 61), "olga", db => force_close(edit db, 61))
+}
+
+test "a closed round never reopens, and its pledges never change" {
+  (rescue, settled) = (at_stage(open_round(:rescue)), at_stage(:settled(Moment.epoch())))
+  expect not is_allowed(rescue, "olga", db => edit_auction(edit db, it => {
+    it.stage = open_round(:first)
+  }))
+
+  expect not is_allowed(settled, "olga", db => edit_auction(edit db, it => {
+    it.stage = open_round(:rescue)
+  }))
+
+  expect not is_allowed(each(rescue, settled), "olga", db => edit_auction(edit db, it => {
+    it.ledger.first["red"] = pledges_of([(1, 5)])
+  }))
 }
