@@ -26,3 +26,18 @@ fieldset[name=code] { display: contents }
 .credit-fields { display: grid; grid-template-columns: repeat(auto-fill, minmax(10.5rem, 1fr)); gap: 1rem }
 form.full { max-width: none; --code-min-height: 9rem; --code-max-height: 20rem }
 .schedule { align-items: start; gap: 1rem }
+
+/* A bar whose parts are as wide as their amounts, and the swatches that explain it. */
+.gauge { display: flex; overflow: hidden; border: 1px solid var(--foreground); background: var(--card) }
+.gauge > span { flex-basis: 0 }
+.swatch { width: 0.75rem; height: 0.75rem; border: 1px solid var(--foreground) }
+:is(.gauge > *, .swatch).charged { background: var(--foreground) }
+:is(.gauge > *, .swatch).pledged { background: color-mix(in srgb, var(--foreground) 40%, var(--card)) }
+:is(.gauge > *, .swatch).ours { background: #ea580c }
+
+.lot-dialog { width: 38rem }
+.lot-dialog h2 { margin: 0 }
+.examples { margin: 0.25rem 0 0; font-size: 0.78rem; white-space: pre-wrap; overflow-wrap: anywhere }
+
+/* When a table's rows become cards, the log line gets the whole width. */
+td.log-line { grid-column: 1 / -1; flex-basis: 100% }

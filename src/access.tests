@@ -21,7 +21,7 @@ test "each route keeps users apart" with scenarios {
     :shared("/_calls/account/join"),
     :shared("/_calls/reset/*"),
     :shared("/_calls/auctions/list"),
-    :shared("/_calls/auctions/one"),
+    :shared("/_calls/board/of"),
     :shared("/_calls/teams/roster"),
     :shared("/_calls/teams/seat"),
   ])

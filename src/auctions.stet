@@ -35,10 +35,6 @@ export query list(_user: User, db: State) -> List<Summary> {
   db.auctions.all().reversed().map(row => Summary(row.key(), row.value()))
 }
 
-export query one(_user: User, db: State, id: Text) -> Summary {
-  Summary(id, access.auction(db, id))
-}
-
 export mutation create(_: Staff, edit db: State, edit tx: Tx, title: Title) -> Text {
   id = tx.new_id()
   db.auctions.insert(id, Auction { title })

@@ -73,7 +73,8 @@ pub fn close_round(edit db: State, edit tx: Tx, id: Str) {
   var revealed = Revealed()
   for credit in auction.ledger.credits {
     invariant every key: (Text, Text) {
-      identical(db.sheets.row(key), (old db).sheets.row(key)) or (key.0 == id and db.sheets.row(key) is none)
+      identical(db.sheets.row(key), (old db).sheets.row(key))
+        or (key.0 == id and db.sheets.row(key) is none)
     }
 
     stored = db.sheets.get((id, credit.team_id)) else continue

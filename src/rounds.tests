@@ -9,6 +9,7 @@ import ./quarter { Quarter, opened, prepared }
 import ./auctions
 import ./teams
 import ./pledges
+import ./board
 
 with scenarios
 
@@ -85,7 +86,7 @@ test "during a round, an organizer can't get anyone into a team that has members
   })
 }
 
-fn summary(q: Quarter) -> auctions.Summary { q.bo.send(Server.auctions.one(q.id)) }
+fn summary(q: Quarter) -> auctions.Summary { q.bo.send(Server.board.of(q.id)).summary }
 
 test "each round closes at its deadline, and a late pledge isn't carried into the next" {
   play(() => {

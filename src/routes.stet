@@ -4,6 +4,7 @@ import server/http
 import ./account
 import ./account_mail
 import ./auctions
+import ./board
 import ./people
 import ./pledges
 import ./reset
@@ -23,6 +24,7 @@ pub fn config() -> http.Config {
 pub fn add(edit router: backend.Router) {
   account.add_routes(edit router)
   auctions.add_routes(edit router)
+  board.add_routes(edit router)
   people.add_routes(edit router)
   pledges.add_routes(edit router)
   reset.add_routes(edit router)

@@ -1,19 +1,27 @@
 // One auction. What's shown depends on how far it has got.
-import ../../src/account
 import ../../src/auctions { Stage }
+import ../../src/board
+import ../../src/pledges
+import ./bidding { Bidding, Upcoming }
 import ./layout { Shell }
 import ./setup_steps { SetupSteps }
 
 view AuctionScreen(id: Text) at "/auctions/{id}" in Shell {
-  live auction = await Server.auctions.one(id)
-  live is_organizer = await Server.account.is_organizer()
+  live shown = await Server.board.of(id)
+  live wallet = await Server.pledges.wallet(id)
+  live auction = @shown.summary
 
   <title>{@auction.title}</title>
   <header>
     <h1>{@auction.title}</h1>
     <Progress stage={@auction.stage}/>
   </header>
-  if @is_organizer and @auction.stage is :draft { <SetupSteps id={id}/> }
+  match @auction.stage {
+    :draft => if @shown.may_manage { <SetupSteps id={id}/> } else { <Upcoming board={@shown}/> }
+    // The key closes a form that was begun in the round before.
+    :bidding(round, _) => <Bidding key={round} board={@shown} round={round} wallet={@wallet}/>
+    :settled(_) => <p>"This auction is settled."</p>
+  }
 }
 
 const step_names: [Str] = ["Prepare", "Sealed round", "Rescue round", "Manual"]

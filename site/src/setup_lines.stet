@@ -78,7 +78,7 @@ view Preview(found: List<Lot>) {
 
   live columns = [
     data_table.column("number", "Lot", width: 72, cell_class: "card-top"),
-    data_table.column("pattern", "Log line", cell_class: "wrap"),
+    data_table.column("pattern", "Log line", cell_class: "wrap log-line"),
     data_table.column("section", "Section", width: 200),
     data_table.column("line_count", "Lines", width: 90),
     data_table.column("volume", "MB a day", width: 120),

@@ -1,0 +1,61 @@
+// An auction while a round is open, and what members see of one that's being prepared.
+import ../../src/auctions { Round }
+import ../../src/board { Board, Standing }
+import ../../src/pledges { Wallet }
+import ./lot_dialog { LotDialog, PledgeForm }
+import ./lot_table { LotTable }
+import ./wallet_card { WalletCard }
+
+pub view Bidding(board: Board, round: Round, wallet: Wallet?) {
+  live short = board.standings.filter(standing => standing.verdict is :short)
+
+  <div class="columns">
+    if wallet is some(own) {
+      <WalletCard wallet={own} round={round}/>
+    } else {
+      <p class="card wide muted">
+        "You're watching this auction, since you aren't on a " <a href="/teams">"team"</a>
+        " that has credit in it. Nobody sees another team's pledges until the round closes."
+      </p>
+    }
+  </div>
+  <section>
+    <h2>
+      if round is :first { "Lots" } else { "Lots that fell short" }
+    </h2>
+    <Lots id={board.summary.id} standings={@short} round={round} wallet={wallet}/>
+  </section>
+}
+
+pub view Upcoming(board: Board) {
+  <p class="alert">
+    "Bidding hasn't opened yet, so these lots and the teams' credit may still change."
+  </p>
+  <Lots id={board.summary.id} standings={board.standings} round={:first} wallet={none}/>
+}
+
+view Lots(id: Text, standings: List<Standing>, round: Round, wallet: Wallet?) {
+  var chosen: Int? = none
+
+  <LotTable
+    standings={standings}
+    pledges={wallet?.pledges}
+    shows_shortfall={round is :rescue}
+    on.choose={@chosen = value}
+  />
+  if standings.first_where(it => @chosen == it.lot.number) is some(standing) {
+    <LotDialog standing={standing} on.close={@chosen = none}>
+      if wallet is some(own) {
+        <PledgeForm
+          id={id}
+          round={round}
+          standing={standing}
+          wallet={own}
+          on.close={@chosen = none}
+        />
+      } else {
+        <div><button on.click={@chosen = none}>"Close"</button></div>
+      }
+    </LotDialog>
+  }
+}

@@ -1,0 +1,117 @@
+// The lots, with a team's own pledges beside them.
+import fields
+import extra/data_table
+import ../../src/board { Standing }
+import ../../src/pledges { OwnPledge }
+import ./lot_parts { LotNumber, Pattern }
+
+data LotRow {
+  number: Int,
+  pattern: Text,
+  section: Text,
+  volume: Int,
+  shortfall: Int,
+  backers: Text,
+  pledge: Int,
+  author: Text,
+}
+
+LotRow is fields.Fields
+
+fn LotRow.new(standing: Standing, pledges: [OwnPledge]) -> LotRow {
+  lot = standing.lot
+  own = pledges.first_where(pledge => pledge.lot_number == lot.number)
+  LotRow {
+    number: lot.number,
+    pattern: lot.pattern,
+    section: lot.section,
+    volume: lot.volume,
+    shortfall: standing.shortfall,
+    backers: standing.backers.map(it => "{it.team} {it.pledged.with_commas()}").join(" · "),
+    pledge: own?.amount else 0,
+    author: own?.author else "",
+  }
+}
+
+fn columns_for(shows_shortfall: Bool, may_pledge: Bool) -> List<data_table.Column> {
+  var columns: List<data_table.Column> = [
+    data_table.column("number", "Lot", width: 72, cell_class: "card-top"),
+    data_table.column("pattern", "Log line", cell_class: "wrap log-line", also_shows: ["section"]),
+    data_table.column("section", "Section", filter: true, hidden: true),
+    data_table.column("volume", "MB a day", width: 110),
+  ]
+
+  if shows_shortfall {
+    columns.push(data_table.column("shortfall", "Short by", width: 220, cell_class: "wrap"))
+  }
+
+  if may_pledge {
+    columns.push(data_table.column("pledge", "Our pledge", width: 150))
+  }
+
+  columns.push(data_table.Column { ..data_table.actions_column("Actions"), width: 104 })
+  columns
+}
+
+// `pledges` is none for someone who can't pledge. `on.choose` gives a lot's number.
+pub view LotTable(
+  standings: List<Standing>,
+  pledges: List<OwnPledge>?,
+  shows_shortfall: Bool,
+  on.choose: Int,
+) {
+  live rows = standings.map(standing => LotRow(standing, pledges else []))
+  live columns = columns_for(shows_shortfall, pledges is not none)
+  live order = if shows_shortfall { "shortfall" } else { "" }
+  live table = data_table.table(@rows, row => "{row.number}", @columns, default_sort: @order)
+
+  <data_table.DataTable table={@table} label="Lots" class="lots">
+    view cell(row, field) {
+      match field {
+        "number" => <LotNumber number={row.number}/>
+        "pattern" => <div><Pattern text={row.pattern}/><small>{row.section}</small></div>
+        "volume" => <span class="volume">"{row.volume.with_commas()}"</span>
+        "shortfall" => <Shortfall row={row}/>
+        "pledge" => <OurPledge row={row}/>
+        else => <ChooseButton
+          row={row}
+          may_pledge={pledges is not none}
+          on.choose={on.choose(row.number)}
+        />
+      }
+    }
+  </data_table.DataTable>
+}
+
+view Shortfall(row: LotRow) {
+  <div class="cover">
+    <strong class="shortfall">"{row.shortfall.with_commas()}"</strong>
+    <div class="gauge" aria-hidden="true">
+      <span class="pledged" style.flex-grow="{row.volume - row.shortfall}"></span>
+      <span class="ours" style.flex-grow="{min(row.pledge, row.shortfall)}"></span>
+      <span style.flex-grow="{max(0, row.shortfall - row.pledge)}"></span>
+    </div>
+    <small class="backers">
+      if row.backers.is_empty() { "No pledges" } else { {row.backers} }
+    </small>
+  </div>
+}
+
+view OurPledge(row: LotRow) {
+  if row.pledge == 0 {
+    <span class="muted our-pledge">"–"</span>
+  } else {
+    <div>
+      <strong class="our-pledge primary">"{row.pledge.with_commas()}"</strong>
+      <small>"by {row.author}"</small>
+    </div>
+  }
+}
+
+view ChooseButton(row: LotRow, may_pledge: Bool, on.choose) {
+  live verb = if not may_pledge { "Details" } else if row.pledge == 0 { "Pledge" } else { "Change" }
+
+  <button class="small choose" aria-label="{@verb}, lot {row.number}" on.click={on.choose()}>
+    {@verb}
+  </button>
+}

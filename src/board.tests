@@ -1,0 +1,109 @@
+// What the bidding screen shows. quarter.tests has the lots and the teams.
+import test_tabs { BrowserTab, css }
+import server/scenarios { becomes_true, wait }
+import ./main { play }
+import ./people { invited }
+import ./quarter { opened, prepared }
+import ./rounds
+import ./teams
+
+with scenarios
+
+fn pledge(tab: BrowserTab, button: Str, amount: Str) {
+  tab.click(button)
+  tab.type(css("dialog input"), amount)
+  tab.click("Seal pledge")
+}
+
+test "before bidding opens, a member can read the lots but not pledge" with test_tabs {
+  play(() => {
+    q = prepared()
+    tab = q.ann.open_tab(q.address())
+    expect tab.texts(css(".lots .pattern"))
+      == ["health check #", "cache miss #", "card # declined", "webhook # sent"]
+    expect tab.texts(css(".lots .volume")) == ["600", "300", "200", "100"]
+    tab.click("Details, lot 3")
+    expect tab.has_text(css(".examples"), "card 4 declined") and not tab.is_visible("Seal pledge")
+  })
+}
+
+test "a member pledges, is stopped at the team's credit, and withdraws" with test_tabs {
+  play(() => {
+    q = opened()
+    tab = q.ann.open_tab(q.address())
+    tab.click("Pledge, lot 1")
+    expect tab.is_disabled("All it needs · 600")
+    tab.click("A third · 200")
+    expect tab.has_text(css(".effect"), "Other teams would have to add 400 MB.")
+    tab.click("Seal pledge")
+    expect tab.texts(css(".wallet dd")) == ["200 MB", "300 MB"]
+
+    pledge(tab, "Pledge, lot 3", "301")
+    expect tab.is_visible("Your team has only 300 MB left for this lot.")
+    tab.type(css("dialog input"), "250")
+    tab.click("Seal pledge")
+    expect tab.texts(css(".our-pledge")) == ["200", "–", "250", "–"]
+
+    tab.click("Change, lot 1")
+    expect tab.is_visible("You can pledge up to 250 MB.")
+    tab.click("Withdraw")
+    expect tab.texts(css(".our-pledge")) == ["–", "–", "250", "–"]
+    expect tab.texts(css(".wallet dd")) == ["250 MB", "250 MB"]
+  })
+}
+
+test "a pledge shows on a colleague's screen, and on nobody else's" with test_tabs {
+  play(() => {
+    (q, (cy, cy_id)) = (opened(), invited("cy"))
+    q.ann.send(Server.teams.seat(q.red, cy_id))
+    (colleague, rival, organizer) =
+      (cy.open_tab(q.address()), q.bo.open_tab(q.address()), q.admin.open_tab(q.address()))
+    before = (rival.screen(), organizer.screen())
+    _ = q.ann.send(q.pledge(:first, 2, 123))
+    expect becomes_true(15s, () => colleague.is_visible("123") and colleague.is_visible("by ann"))
+    expect (rival.screen(), organizer.screen()) == before
+  })
+}
+
+test "a pledge is made once, whatever the network does" with test_tabs {
+  play(() => {
+    q = opened()
+    tab = q.ann.open_tab(q.address())
+    tab.set_network(each(:lost_request(1), :lost_reply(1), :repeat(5s)))
+    pledge(tab, "Pledge, lot 1", "200")
+    wait(45s)
+    expect tab.texts(css(".wallet dd")) == ["200 MB", "300 MB"]
+      and not tab.is_visible("Seal pledge")
+  })
+}
+
+test "a pledge that arrives just after the round closes is refused, and its maker is told"
+    with test_tabs {
+  play(() => {
+    q = opened()
+    tab = q.ann.open_tab(q.address())
+    tab.set_network(:late_request(2s))
+    pledge(tab, "Pledge, lot 1", "200")
+    q.admin.send(Server.rounds.close(q.id, :first))
+    expect becomes_true(10s, () => tab.has_text(css("body"), "That round has closed"))
+    expect q.wallet(q.ann).free == 500
+  })
+}
+
+test "the rescue round shows each shortfall, smallest first, and what a team has left"
+    with test_tabs {
+  play(() => {
+    q = opened()
+    _ = (q.ann.send(q.pledge(:first, 2, 300)), q.ann.send(q.pledge(:first, 3, 40)))
+    _ = (q.bo.send(q.pledge(:first, 2, 100)), q.bo.send(q.pledge(:first, 3, 110)))
+    q.admin.send(Server.rounds.close(q.id, :first))
+
+    tab = q.ann.open_tab(q.address())
+    expect tab.texts(css(".shortfall")) == ["50", "100", "600"]
+    expect tab.texts(css(".backers")) == ["Blue 110 · Red 40", "No pledges", "No pledges"]
+    tab.click("Pledge, lot 3")
+    tab.click("All it needs · 50")
+    tab.click("Seal pledge")
+    expect tab.texts(css(".wallet dd")) == ["225 MB", "40 MB", "50 MB", "185 MB"]
+  })
+}
