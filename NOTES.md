@@ -43,3 +43,4 @@ Results:
 - A team has one pledge on a lot in each round, which any of its members can change or withdraw. It may be more than the lot needs.
 - A rescued lot's excess is shared by the pledges of both rounds.
 - Each charge is within 1 MB of the team's exact share. It's rounded down and the fraction is carried to the next team, in the order that the teams were added.
+- A team can tell everyone that it has finished a round. That doesn't lock its pledges.

@@ -24,6 +24,7 @@ pub data Account {
   failed: Int,
   excess: Int,
   charged: Int,
+  has_finished: Bool = false,
 }
 
 pub data Board {
@@ -40,7 +41,10 @@ export query of(user: User, db: State, id: Text) -> Board {
   Board {
     summary: Summary(id, auction),
     standings: book.lots.map(lot => Standing(book, lot, team_names)),
-    accounts: List.filled_by(team_names.size, place => Account(book, place, team_names[place])),
+    accounts: List.filled_by(team_names.size, place => Account {
+      ..Account(book, place, team_names[place]),
+      has_finished: db.has_finished(id, book.credits[place].team_id, auction.stage),
+    }),
     may_manage: access.is_organizer(user),
   }
 }

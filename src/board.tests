@@ -6,6 +6,7 @@ import ./people { invited }
 import ./quarter { opened, prepared }
 import ./rounds
 import ./teams
+import ./pledges
 
 with scenarios
 
@@ -105,5 +106,54 @@ test "the rescue round shows each shortfall, smallest first, and what a team has
     tab.click("All it needs · 50")
     tab.click("Seal pledge")
     expect tab.texts(css(".wallet dd")) == ["225 MB", "40 MB", "50 MB", "185 MB"]
+  })
+}
+
+test "the organizer sees who has finished, and closes the round on everyone's screen"
+    with test_tabs {
+  play(() => {
+    q = opened()
+    (member, organizer) = (q.ann.open_tab(q.address()), q.admin.open_tab(q.address()))
+    expect not member.is_visible("Close round") and not member.is_visible("Move deadline")
+    expect q.admin.send(Server.pledges.set_finished(q.id, :first, true)) fails e
+      and e.kind is :forbidden
+    member.click("Tell everyone that we've finished")
+    expect becomes_true(
+      15s,
+      () => organizer.texts(css(".finished li")) == ["Red has finished", "Blue", "Green"],
+    )
+
+    organizer.click("Close round")
+    expect organizer.has_text(css("dialog"), "Not finished yet: Blue and Green.")
+    organizer.click("Close it")
+    expect becomes_true(15s, () => member.is_visible("Lots that fell short"))
+    expect member.texts(css(".finished li")) == ["Red", "Blue", "Green"]
+    expect not member.is_checked("Tell everyone that we've finished")
+  })
+}
+
+test "the organizer moves the deadline, but not into the past" with test_tabs {
+  play(() => {
+    q = opened()
+    tab = q.admin.open_tab(q.address())
+    tab.click("Move deadline")
+    tab.type("This round closes", "2027-02-01T12:00")
+    tab.click("Save")
+    expect tab.is_visible("That time has already passed.")
+    tab.type("This round closes", "2027-03-05T12:00")
+    tab.click("Save")
+    expect tab.has_text(css(".round"), "Mar 5, 2027") and tab.has_text(css(".round"), "in 4 days")
+  })
+}
+
+test "a question about closing the first round can't close the rescue round" with test_tabs {
+  play(() => {
+    q = opened()
+    tab = q.admin.open_tab(q.address())
+    tab.click("Close round")
+    q.admin.send(Server.rounds.close(q.id, :first))
+    expect becomes_true(15s, () => tab.has_text(css("body"), "Lots that fell short"))
+    if tab.is_visible("Close it") { tab.click("Close it") }
+    expect q.ann.send(Server.board.of(q.id)).summary.stage is :bidding(:rescue, _)
   })
 }

@@ -21,11 +21,13 @@ pub data Wallet {
   sealed: Int,
   free: Int,
   pledges: List<OwnPledge>,
+  has_finished: Bool,
 }
 
 // This is none unless the user is on a team that has credit.
 export query wallet(user: User, db: State, id: Text) -> Wallet? {
-  book = access.auction(db, id).ledger
+  auction = access.auction(db, id)
+  book = auction.ledger
   team_id = try db.team_of(user.id)
   place = try book.place_of(team_id)
   sheet = access.own_sheet(db, user, id)
@@ -37,6 +39,7 @@ export query wallet(user: User, db: State, id: Text) -> Wallet? {
     sealed: book.total(sheet.pledges),
     free: book.spendable(place) - book.total(sheet.pledges),
     pledges: listed(sheet, db.names),
+    has_finished: db.has_finished(id, team_id, auction.stage),
   }
 }
 
@@ -105,4 +108,23 @@ fn with_pledge(
   }
 
   changed
+}
+
+// This only tells the organizer that she needn't wait. The team can still change its pledges.
+export mutation set_finished(
+  user: User,
+  edit db: State,
+  edit tx: Tx,
+  id: Text,
+  round: Round,
+  has_finished: Bool,
+) {
+  auction = access.auction(db, id)
+  (team_id, _) = access.bidder(db, user, auction)
+  _ = access.deadline_of_open_round(auction, round, tx.now)
+  if has_finished {
+    db.finished.put((id, team_id), round)
+  } else {
+    db.finished.remove((id, team_id))
+  }
 }

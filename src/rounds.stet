@@ -49,9 +49,7 @@ export mutation move_deadline(
 }
 
 fn check_is_ahead(closes_at: Moment, now: Moment) {
-  if closes_at <= now {
-    fail calls.invalid("That time has already passed.", field: "closes_at")
-  }
+  if closes_at <= now { fail calls.invalid("That time has already passed.") }
 }
 
 // Naming the round keeps two organizers who both close the first from closing the rescue round too.

@@ -9,7 +9,7 @@ pub State is saved_state.Stored {
 
   fn rules(before: State, after: State, edit tx: saved_state.Tx) {
     // A new table won't compile until it's listed here.
-    State { names, teams, seats, auctions, pastes, sheets } = after
+    State { names, teams, seats, auctions, pastes, sheets, finished } = after
     is_organizer = tx.role >= Role.organizer.rank()
 
     // ## People and teams
@@ -80,6 +80,12 @@ pub State is saved_state.Stored {
 
     kept_members = tx.keeps_rule("only a team's members change its pledges", by_members)
     proved require kept_members
+
+    speaks_for_team = finished.all_changes(before.finished, ((_, team_id), _, _) => {
+      before.team_of(tx.user_id) == team_id
+    })
+
+    tx.guard_rule("only a team's members say that it has finished", speaks_for_team)
 
     in_time = sheets.all_changes(before.sheets, ((id, _), _, new_sheet) => {
       new_sheet is none

@@ -80,6 +80,10 @@ pub type State {
 
   // By auction id and team id. Each is owned by its team, and main.stet says who can look inside.
   pub sheets: store.Table<(Text, Text), Private<Sheet>> = store.Table(),
+
+  // The round in which a team has said that it's finished, by auction id and team id. Everyone sees
+  // this, so it's only set when the team chooses, and never by a pledge.
+  pub finished: store.Table<(Text, Text), Round> = store.Table(),
 }
 
 pub State is store.Tables
@@ -87,6 +91,10 @@ pub State is store.Tables
 pub fn State.team_of(self, user_id: Str) -> Text? { @seats.get(user_id)?.team_id }
 pub fn State.team_name(self, team_id: Str) -> Text { @teams.get(team_id)?.name else "" }
 pub fn State.team_size(self, team_id: Str) -> Int { @seats.count_by(it => it.team, team_id) }
+
+pub fn State.has_finished(self, auction_id: Str, team_id: Str, stage: Stage) -> Bool {
+  stage is :bidding(round, _) and @finished.get((auction_id, team_id)) == round
+}
 
 pub fn State.is_bidding(self) -> Bool { @auctions.count_by(it => it.stage, "bidding") > 0 }
 

@@ -164,3 +164,9 @@ test "a closed round never reopens, and its pledges never change" {
     it.ledger.first["red"] = pledges_of([(1, 5)])
   }))
 }
+
+test "only a team's members say that it has finished" {
+  (before, user_id) = (at_stage(open_round(:first)), each("ann", "bo", "olga"))
+  expect is_allowed(before, user_id, db => db.finished.put(("q1", "red"), :first))
+    == (user_id == "ann")
+}

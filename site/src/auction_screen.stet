@@ -19,7 +19,13 @@ view AuctionScreen(id: Text) at "/auctions/{id}" in Shell {
   match @auction.stage {
     :draft => if @shown.may_manage { <SetupSteps id={id}/> } else { <Upcoming board={@shown}/> }
     // The key closes a form that was begun in the round before.
-    :bidding(round, _) => <Bidding key={round} board={@shown} round={round} wallet={@wallet}/>
+    :bidding(round, closes_at) => <Bidding
+      key={round}
+      board={@shown}
+      round={round}
+      closes_at={closes_at}
+      wallet={@wallet}
+    />
     :settled(_) => <p>"This auction is settled."</p>
   }
 }

@@ -4,9 +4,10 @@ import ../../src/board { Board, Standing }
 import ../../src/pledges { Wallet }
 import ./lot_dialog { LotDialog, PledgeForm }
 import ./lot_table { LotTable }
+import ./round_card { RoundCard }
 import ./wallet_card { WalletCard }
 
-pub view Bidding(board: Board, round: Round, wallet: Wallet?) {
+pub view Bidding(board: Board, round: Round, closes_at: Moment, wallet: Wallet?) {
   live short = board.standings.filter(standing => standing.verdict is :short)
 
   <div class="columns">
@@ -18,6 +19,7 @@ pub view Bidding(board: Board, round: Round, wallet: Wallet?) {
         " that has credit in it. Nobody sees another team's pledges until the round closes."
       </p>
     }
+    <RoundCard board={board} round={round} closes_at={closes_at} wallet={wallet}/>
   </div>
   <section>
     <h2>
