@@ -101,6 +101,8 @@ test "the rescue round shows each shortfall, smallest first, and what a team has
 
     tab = q.ann.open_tab(q.address())
     expect tab.texts(css(".shortfall")) == ["50", "100", "600"]
+    expect tab.texts(css(".payments div"))
+      == ["Red pays 225, gets back 75", "Blue pays 75, gets back 25"]
     expect tab.texts(css(".backers")) == ["Blue 110 · Red 40", "No pledges", "No pledges"]
     tab.click("Pledge, lot 3")
     tab.click("All it needs · 50")

@@ -85,3 +85,20 @@ pub fn Quarter.pledge(
 pub fn Quarter.wallet(self, member: TestClient) -> Wallet {
   member.send(Server.pledges.wallet(@id)) else panic("they have no credit")
 }
+
+// Lot 2 is kept with an excess, lot 3 is rescued with one, lot 1 fails and lot 4 gets no pledges.
+pub fn settled() -> Quarter {
+  q = opened()
+  for (lot_number, amount) in [(2, 300), (3, 40), (1, 110)] {
+    _ = q.ann.send(q.pledge(:first, lot_number, amount))
+  }
+
+  for (lot_number, amount) in [(2, 100), (3, 110)] {
+    _ = q.bo.send(q.pledge(:first, lot_number, amount))
+  }
+
+  q.admin.send(Server.rounds.close(q.id, :first))
+  _ = (q.ann.send(q.pledge(:rescue, 3, 100)), q.bo.send(q.pledge(:rescue, 1, 15)))
+  q.admin.send(Server.rounds.close(q.id, :rescue))
+  q
+}

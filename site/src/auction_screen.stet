@@ -4,6 +4,7 @@ import ../../src/board
 import ../../src/pledges
 import ./bidding { Bidding, Upcoming }
 import ./layout { Shell }
+import ./manual { Manual }
 import ./setup_steps { SetupSteps }
 
 view AuctionScreen(id: Text) at "/auctions/{id}" in Shell {
@@ -26,7 +27,7 @@ view AuctionScreen(id: Text) at "/auctions/{id}" in Shell {
       closes_at={closes_at}
       wallet={@wallet}
     />
-    :settled(_) => <p>"This auction is settled."</p>
+    :settled(at) => <Manual board={@shown} settled_at={at}/>
   }
 }
 

@@ -4,11 +4,13 @@ import ../../src/board { Board, Standing }
 import ../../src/pledges { Wallet }
 import ./lot_dialog { LotDialog, PledgeForm }
 import ./lot_table { LotTable }
+import ./parts_list { PartsList }
 import ./round_card { RoundCard }
 import ./wallet_card { WalletCard }
 
 pub view Bidding(board: Board, round: Round, closes_at: Moment, wallet: Wallet?) {
   live short = board.standings.filter(standing => standing.verdict is :short)
+  live kept = board.standings.filter(standing => standing.verdict is :kept)
 
   <div class="columns">
     if wallet is some(own) {
@@ -27,6 +29,12 @@ pub view Bidding(board: Board, round: Round, closes_at: Moment, wallet: Wallet?)
     </h2>
     <Lots id={board.summary.id} standings={@short} round={round} wallet={wallet}/>
   </section>
+  if not @kept.is_empty() {
+    <section>
+      <h2>"Already kept"</h2>
+      <PartsList standings={@kept} label="Already kept"/>
+    </section>
+  }
 }
 
 pub view Upcoming(board: Board) {
@@ -41,7 +49,7 @@ view Lots(id: Text, standings: List<Standing>, round: Round, wallet: Wallet?) {
 
   <LotTable
     standings={standings}
-    pledges={wallet?.pledges}
+    pledges={copy wallet?.pledges}
     shows_shortfall={round is :rescue}
     on.choose={@chosen = value}
   />

@@ -1,0 +1,86 @@
+// The result of a settled auction, laid out as a workshop manual.
+import icons { Icon }
+import locale
+import ../../share/volumes
+import ../../src/board { Board, Standing }
+import ./accounts_table { AccountsTable }
+import ./parts_list { PartsList }
+
+pub view Manual(board: Board, settled_at: Moment) {
+  live sections = by_section(board.standings)
+
+  <TitleBlock board={board} settled_at={settled_at}/>
+  <section>
+    <h2>"1. Procedure"</h2>
+    <Procedure board={board}/>
+  </section>
+  for i, name in @sections.keys() key name {
+    standings = @sections.get(name) else continue
+    <section>
+      <h2>"{i + 2}. {name}"</h2>
+      <PartsList standings={standings} label={name}/>
+    </section>
+  }
+  <section>
+    <h2>"{@sections.size + 2}. Team accounts"</h2>
+    <p class="muted total-charged">
+      "All in MB a day. The charges come to {volumes.show(board.accounts.sum(it => it.charged))}, which is the volume kept."
+    </p>
+    <AccountsTable accounts={board.accounts}/>
+  </section>
+}
+
+fn by_section(standings: [Standing]) -> Map<Text, List<Standing>> {
+  var sections = Map<Text, List<Standing>>()
+  for standing in standings {
+    sections.get_or_insert(standing.lot.section, []).push(standing)
+  }
+
+  sections
+}
+
+view TitleBlock(board: Board, settled_at: Moment) {
+  live auction = board.summary
+
+  <div class="title-block">
+    <div class="name">
+      <div>
+        <h2>"Log store workshop manual"</h2>
+        <p>"{@auction.title} edition, settled {locale.date_time(settled_at)}"</p>
+      </div>
+      <div class="row tools">
+        <button on.click={Window.print()}><Icon name={icons.printer}/>"Print"</button>
+      </div>
+    </div>
+    <dl>
+      <div><dt>"Logged a day"</dt><dd>{volumes.show(@auction.volume)}</dd></div>
+      <div><dt>"Removed"</dt><dd>{volumes.show(@auction.volume - @auction.volume_kept)}</dd></div>
+      <div><dt>"Kept"</dt><dd>{volumes.show(@auction.volume_kept)}</dd></div>
+      <div>
+        <dt>"Storage to spare"</dt><dd>{volumes.show(@auction.storage - @auction.volume_kept)}</dd>
+      </div>
+    </dl>
+  </div>
+}
+
+view Procedure(board: Board) {
+  live removed = board.standings.filter(standing => standing.verdict is :short)
+  live kept = board.standings.filter(standing => standing.verdict is not :short)
+  live auction = board.summary
+
+  <ol class="procedure">
+    if not @removed.is_empty() {
+      <li><strong>"Remove"</strong> " {named(@removed)} from the searchable store."</li>
+    }
+    if not @kept.is_empty() { <li><strong>"Keep"</strong> " {named(@kept)} in place."</li> }
+    <li>
+      <strong>"Check"</strong>
+      " that the store now takes about {volumes.show(@auction.volume_kept)} a day. Do not exceed {volumes.show(@auction.storage)}."
+    </li>
+  </ol>
+}
+
+fn named(standings: [Standing]) -> Text {
+  noun = if standings.size == 1 { "part" } else { "parts" }
+  "{noun} {locale.list(standings.map(standing => "{standing.lot.number}"))}"
+}

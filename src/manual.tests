@@ -1,0 +1,55 @@
+// What the manual shows. Each figure here was worked out by hand from the pledges in quarter.tests.
+import test_tabs { css }
+import server/scenarios { kill, start, wait }
+import ./main { play }
+import ./quarter { opened, settled }
+
+with scenarios
+
+test "the manual marks each part keep or remove, and says who pays" with test_tabs {
+  play(() => {
+    q = settled()
+    kill()
+    start([])
+    tab = q.bo.open_tab(q.address())
+    expect tab.texts(css(".title-block dd")) == ["1,200 MB", "700 MB", "500 MB", "500 MB"]
+    expect tab.texts(css("section > h2"))
+      == ["1. Procedure", "2. Web", "3. Payments", "4. Team accounts"]
+    expect tab.texts(css(".procedure li")) == [
+      "Remove parts 1 and 4 from the searchable store.",
+      "Keep parts 2 and 3 in place.",
+      "Check that the store now takes about 500 MB a day. Do not exceed 1,000 MB.",
+    ]
+    expect tab.texts(css(".stamp")).map(it => it.lower_ascii())
+      == ["remove", "keep", "keep", "remove"]
+    expect tab.texts(css(".payments div")) == [
+      "475 short", "Red gets back 110", "Blue gets back 15",
+      "Red pays 225, gets back 75", "Blue pays 75, gets back 25",
+      "Saved in the rescue round", "Red pays 112, gets back 28", "Blue pays 88, gets back 22",
+      "No pledges",
+    ]
+
+    tab.visit("/")
+    expect tab.is_visible("4 lots · kept 500 MB of 1,200 MB a day")
+  })
+}
+
+test "each team's pledges add up to what it's charged and what it gets back" with test_tabs {
+  play(() => {
+    q = settled()
+    tab = q.ann.open_tab(q.address())
+    expect tab.texts(css(".accounts td")).chunks(7).map(cells => cells.join(" "))
+      == ["Red 500 450 100 110 103 337", "Blue 300 210 15 15 47 163", "Green 100 0 0 0 0 0"]
+    expect tab.has_text(css(".total-charged"), "The charges come to 500 MB")
+  })
+}
+
+test "if nobody bids, everything is removed and nobody is charged" with test_tabs {
+  play(() => {
+    q = opened()
+    wait(4h)
+    tab = q.ann.open_tab(q.address())
+    expect tab.texts(css(".title-block dd")) == ["1,200 MB", "1,200 MB", "0 MB", "1,000 MB"]
+    expect tab.count(css(".stamp.remove")) == 4 and tab.count(css(".procedure li")) == 2
+  })
+}
