@@ -53,3 +53,17 @@ test "if nobody bids, everything is removed and nobody is charged" with test_tab
     expect tab.count(css(".stamp.remove")) == 4 and tab.count(css(".procedure li")) == 2
   })
 }
+
+test "the figures lift off the parts to remove, and draw each to scale" with test_tabs {
+  play(() => {
+    q = settled()
+    tab = q.ann.open_tab(q.address())
+    labels = ["Part 1: remove", "Part 2: keep", "Part 3: keep", "Part 4: remove"]
+    parts: List<Text> = labels.map(label => "svg[aria-label='{label}']")
+    expect parts.map(part => tab.count(css("{part} .lifted"))) == [1, 0, 0, 1]
+
+    // The lengths are 240, 120, 80 and 40, with 44 of margin.
+    expect parts.map(part => tab.attribute(css(part), "width") else "")
+      == ["284", "164", "124", "84"]
+  })
+}

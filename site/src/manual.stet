@@ -4,10 +4,12 @@ import locale
 import ../../share/volumes
 import ../../src/board { Board, Standing }
 import ./accounts_table { AccountsTable }
+import ./exploded_view { ExplodedView }
 import ./parts_list { PartsList }
 
 pub view Manual(board: Board, settled_at: Moment) {
   live sections = by_section(board.standings)
+  live largest = board.standings.map(standing => Int(standing.lot.volume)).max() else 1
 
   <TitleBlock board={board} settled_at={settled_at}/>
   <section>
@@ -18,6 +20,11 @@ pub view Manual(board: Board, settled_at: Moment) {
     standings = @sections.get(name) else continue
     <section>
       <h2>"{i + 2}. {name}"</h2>
+      <ExplodedView
+        standings={standings}
+        largest={@largest}
+        caption="Fig. {i + 2}. {name}, exploded. Remove the parts that are lifted off. Length shows daily volume."
+      />
       <PartsList standings={standings} label={name}/>
     </section>
   }
