@@ -23,6 +23,9 @@ test "before bidding opens, a member can read the lots but not pledge" with test
     expect tab.texts(css(".lots .pattern"))
       == ["health check #", "cache miss #", "card # declined", "webhook # sent"]
     expect tab.texts(css(".lots .volume")) == ["600", "300", "200", "100"]
+    expect tab.is_visible("Room for 1,000 MB of 1,200 MB a day")
+    expect tab.texts(css(".holder, .credit"))
+      == ["Red", "500 MB", "Blue", "300 MB", "Green", "100 MB"]
     tab.click("Details, lot 3")
     expect tab.has_text(css(".examples"), "card 4 declined") and not tab.is_visible("Seal pledge")
   })
@@ -125,6 +128,7 @@ test "the organizer sees who has finished, and closes the round on everyone's sc
       () => organizer.texts(css(".finished li")) == ["Red has finished", "Blue", "Green"],
     )
 
+    expect organizer.is_visible("1 of 3 teams finished")
     organizer.click("Close round")
     expect organizer.has_text(css("dialog"), "Not finished yet: Blue and Green.")
     organizer.click("Close it")

@@ -2,6 +2,7 @@
 import ../../src/auctions { Round }
 import ../../src/board { Board, Standing }
 import ../../src/pledges { Wallet }
+import ./credit_shares { CreditShares }
 import ./lot_dialog { LotDialog, PledgeForm }
 import ./lot_table { LotTable }
 import ./parts_list { PartsList }
@@ -16,10 +17,14 @@ pub view Bidding(board: Board, round: Round, closes_at: Moment, wallet: Wallet?)
     if wallet is some(own) {
       <WalletCard wallet={own} round={round}/>
     } else {
-      <p class="card wide muted">
-        "You're watching this auction, since you aren't on a " <a href="/teams">"team"</a>
-        " that has credit in it. Nobody sees another team's pledges until the round closes."
-      </p>
+      <article class="card stack wide">
+        <CreditShares board={board}/>
+        <p class="muted">
+          "You're only watching, since you aren't on a "
+          <a href="/teams">"team"</a>
+          " that has credit."
+        </p>
+      </article>
     }
     <RoundCard board={board} round={round} closes_at={closes_at} wallet={wallet}/>
   </div>
@@ -27,6 +32,7 @@ pub view Bidding(board: Board, round: Round, closes_at: Moment, wallet: Wallet?)
     <h2>
       if round is :first { "Lots" } else { "Lots that fell short" }
     </h2>
+    <p class="muted">{advice(round)}</p>
     <Lots id={board.summary.id} standings={@short} round={round} wallet={wallet}/>
   </section>
   if not @kept.is_empty() {
@@ -35,13 +41,23 @@ pub view Bidding(board: Board, round: Round, closes_at: Moment, wallet: Wallet?)
       <PartsList standings={@kept} label="Already kept"/>
     </section>
   }
+  if wallet is not none { <section><CreditShares board={board}/></section> }
+}
+
+table advice(round: Round) -> Str {
+  :first  => "A lot is kept if all the teams' pledges cover its volume. A pledge on one that falls short stays there for the rescue round."
+  :rescue => "This is the last chance. The first round's pledges still stand, so a lot is saved if the new ones cover its shortfall."
 }
 
 pub view Upcoming(board: Board) {
   <p class="alert">
     "Bidding hasn't opened yet, so these lots and the teams' credit may still change."
   </p>
-  <Lots id={board.summary.id} standings={board.standings} round={:first} wallet={none}/>
+  if not board.accounts.is_empty() { <section><CreditShares board={board}/></section> }
+  <section>
+    <h2>"Lots"</h2>
+    <Lots id={board.summary.id} standings={board.standings} round={:first} wallet={none}/>
+  </section>
 }
 
 view Lots(id: Text, standings: List<Standing>, round: Round, wallet: Wallet?) {

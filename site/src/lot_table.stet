@@ -46,7 +46,7 @@ fn columns_for(shows_shortfall: Bool, may_pledge: Bool) -> List<data_table.Colum
   }
 
   if may_pledge {
-    columns.push(data_table.column("pledge", "Our pledge", width: 150))
+    columns.push(data_table.column("pledge", "Our pledge", width: 120))
   }
 
   columns.push(data_table.Column { ..data_table.actions_column("Actions"), width: 104 })
@@ -65,7 +65,7 @@ pub view LotTable(
   live order = if shows_shortfall { "shortfall" } else { "" }
   live table = data_table.table(@rows, row => "{row.number}", @columns, default_sort: @order)
 
-  <data_table.DataTable table={@table} label="Lots" class="lots">
+  <data_table.DataTable table={@table} label="Lots" empty="There are no lots yet." class="lots">
     view cell(row, field) {
       match field {
         "number" => <LotNumber number={row.number}/>

@@ -18,6 +18,9 @@ pub view RoundCard(board: Board, round: Round, closes_at: Moment, wallet: Wallet
       <h2>"Closes " <RelativeTime at={closes_at}/></h2>
       <small class="muted">{locale.date_time(closes_at)}</small>
     </div>
+    <p class="tally">
+      "{board.accounts.count(it => it.has_finished)} of {board.accounts.size.with_noun("team", "teams")} finished"
+    </p>
     <ul class="finished" aria-label="Teams">
       for account in board.accounts {
         <li class="badge" class.success={account.has_finished}>
