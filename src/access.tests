@@ -22,6 +22,7 @@ test "each route keeps users apart" with scenarios {
     :shared("/_calls/reset/*"),
     :shared("/_calls/auctions/list"),
     :shared("/_calls/board/of"),
+    :shared("/auctions/:id/parts.csv"),
     :shared("/_calls/teams/roster"),
     :shared("/_calls/teams/seat"),
   ])

@@ -5,6 +5,7 @@ import ./account
 import ./account_mail
 import ./auctions
 import ./board
+import ./parts_sheet
 import ./people
 import ./pledges
 import ./reset
@@ -31,6 +32,7 @@ pub fn add(edit router: backend.Router) {
   rounds.add_routes(edit router)
   setup.add_routes(edit router)
   teams.add_routes(edit router)
+  parts_sheet.add_route(edit router)
   backend.add_sign_out(edit router, database)
   router.background(() => rounds.close_at_deadlines())
   router.background(() => account_mail.send_codes(database))

@@ -57,6 +57,9 @@ view TitleBlock(board: Board, settled_at: Moment) {
       </div>
       <div class="row tools">
         <button on.click={Window.print()}><Icon name={icons.printer}/>"Print"</button>
+        <a class="button" href="/auctions/{@auction.id}/parts.csv" download="">
+          <Icon name={icons.download}/>"Parts list"
+        </a>
       </div>
     </div>
     <dl>
