@@ -63,9 +63,9 @@ test "nobody outside a team can tell what it has pledged, or whether it has" wit
 }
 
 const only_for_organizers: List<Text> = [
-  "/_calls/people/*", "/_calls/rounds/*", "/_calls/setup/*", "/_calls/auctions/create",
-  "/_calls/auctions/delete", "/_calls/teams/add", "/_calls/teams/rename", "/_calls/teams/remove",
-  "/_calls/teams/unseat",
+  "/_calls/people/*", "/_calls/head_starts/*", "/_calls/rounds/*", "/_calls/setup/*",
+  "/_calls/auctions/create", "/_calls/auctions/delete", "/_calls/teams/add", "/_calls/teams/rename",
+  "/_calls/teams/remove", "/_calls/teams/unseat",
 ]
 
 // List what a lower role may use after `except`, so that a route that's added later is refused too.

@@ -5,6 +5,7 @@ import ./account
 import ./account_mail
 import ./auctions
 import ./board
+import ./head_starts
 import ./parts_sheet
 import ./people
 import ./pledges
@@ -26,6 +27,7 @@ pub fn add(edit router: backend.Router) {
   account.add_routes(edit router)
   auctions.add_routes(edit router)
   board.add_routes(edit router)
+  head_starts.add_routes(edit router)
   people.add_routes(edit router)
   pledges.add_routes(edit router)
   reset.add_routes(edit router)

@@ -4,7 +4,8 @@ import router
 import widgets/dialog
 import ../../share/volumes
 import ../../src/account
-import ../../src/auctions { Stage, Summary }
+import ../../src/auctions { Stage, Summary, Title }
+import ../../src/head_starts
 import ./layout { Shell }
 
 view AuctionsScreen() at "/" in Shell {
@@ -17,9 +18,9 @@ view AuctionsScreen() at "/" in Shell {
       <h1>"Auctions"</h1>
       <p>"There isn't room for every log line. Teams pool their credit to decide what stays."</p>
     </hgroup>
-    if @is_organizer { <NewAuctionForm/> }
+    if @is_organizer { <NewAuctionForm earlier={@everything}/> }
   </header>
-  if @everything.is_empty() { <p class="empty">"No auction has been set up yet."</p> }
+  if @everything.is_empty() { <NoAuctions may_manage={@is_organizer}/> }
   <ul class="list auctions">
     for auction in @everything {
       <AuctionRow auction={auction} may_manage={@is_organizer}/>
@@ -28,20 +29,48 @@ view AuctionsScreen() at "/" in Shell {
   <HowItWorks/>
 }
 
-view NewAuctionForm() {
-  <form
-    class="row"
-    on.submit={
-      id = await Server.auctions.create(form)
-      form.reset()
-      router.push("/auctions/{id}")
+view NewAuctionForm(earlier: List<Summary>) {
+  action start(title: Title, earlier_id: Text?) {
+    skip if running
+
+    id = match earlier_id {
+      some(source) => await Server.head_starts.repeat(source, title)
+      none => await Server.auctions.create(title)
     }
-  >
+
+    router.push("/auctions/{id}")
+  }
+
+  <form class="row" on.submit={start(form)}>
     <div>
       <input name="title" aria-label="Title" placeholder="Title, such as Q2 2027" required/>
     </div>
+    <div hidden={earlier.is_empty()}>
+      <select name="earlier_id" aria-label="Start from">
+        <option value="">"From scratch"</option>
+        for auction in earlier {
+          <option value={auction.id}>"A copy of {auction.title}"</option>
+        }
+      </select>
+    </div>
     <button class="primary">"New auction"</button>
   </form>
+}
+
+view NoAuctions(may_manage: Bool) {
+  <div class="empty">
+    <p>"No auction has been set up yet."</p>
+    if may_manage {
+      <button
+        on.click={
+          id = await Server.head_starts.load_sample()
+          router.push("/auctions/{id}")
+        }
+      >
+        "Load a sample quarter"
+      </button>
+    }
+  </div>
 }
 
 view AuctionRow(auction: Summary, may_manage: Bool) {

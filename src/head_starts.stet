@@ -1,0 +1,41 @@
+// Two ways to start an auction that's already filled in. Neither makes any pledges.
+import server/backend { Staff, Tx }
+import ../share/lots
+import ../share/sample
+import ./access
+import ./ledger { Credit, Ledger }
+import ./state { Auction, State, Team }
+import ./teams
+
+pub type Title = state.Title
+
+// Most of a quarter's lines and teams are the same as the last one's.
+export mutation repeat(
+  _: Staff,
+  edit db: State,
+  edit tx: Tx,
+  earlier_id: Text,
+  title: Title,
+) -> Text {
+  earlier = access.auction(db, earlier_id)
+  book = Ledger { lots: earlier.ledger.lots, credits: earlier.ledger.credits }
+  id = tx.new_id()
+  db.auctions.insert(id, Auction { title, storage: earlier.storage, ledger: book })
+  db.pastes.insert(id, db.pastes.get(earlier_id) else "")
+  id
+}
+
+// This adds the sample's teams too, unless they're there already.
+export mutation load_sample(_: Staff, edit db: State, edit tx: Tx) -> Text {
+  var book = Ledger { lots: lots.read(sample.lines).lots }
+  for (name, amount) in sample.credits {
+    team_id = teams.id_by_name(db, name) else tx.new_id()
+    if not db.teams.has(team_id) { db.teams.insert(team_id, Team { name }) }
+    book.credits.push(Credit { team_id, amount })
+  }
+
+  id = tx.new_id()
+  db.auctions.insert(id, Auction { title: "Sample quarter", storage: sample.storage, ledger: book })
+  db.pastes.insert(id, sample.lines)
+  id
+}
