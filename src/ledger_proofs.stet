@@ -6,6 +6,13 @@ spec fn pledged_in(round: Revealed, book: Ledger, place: Size) -> Int {
   book.lots.sum(lot => Int(revealed_pledge(round, book.credits[place].team_id, lot)))
 }
 
+// The total that rules.stet limits is the one that counts once a team's pledges are revealed.
+pub proof fn revealing_keeps_the_total(book: Ledger, round: Revealed, place: Size) {
+  require place < book.credits.size
+  claim pledged_in(round, book, place)
+    == if round.get(book.credits[place].team_id) is some(sealed) { book.total(sealed) } else { 0 }
+}
+
 // A team that keeps within its credit in the first round starts the rescue round with no debt, and
 // with at least all that it didn't pledge.
 pub proof fn first_round_leaves_no_debt(book: Ledger, place: Size) {

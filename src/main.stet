@@ -13,10 +13,11 @@ import server/http
 import server/private_rows
 import server/saved_state
 import ./access
-import ./ledger_proofs  // so that a release proves them
+import ./ledger_proofs  // so that a release proves it
 import ./people
 import ./rounds
 import ./routes
+import ./secrecy  // so that a release proves it
 import ./state { database }
 
 // Only these can look inside a team's sealed pledges: the team itself, the change that closes the

@@ -90,6 +90,11 @@ fn with_pledge(
   amount: Megabytes,
 ) -> Pledges {
   require place < book.credits.size
+
+  // A pledge is refused only if the team can't afford it, and it leaves the others as they were.
+  spec new_total =
+    book.lots.sum(it => Int(if it.number == lot.number { amount } else { pledge_on(pledges, it) }))
+  claim succeeds == (new_total <= book.spendable(place))
   claim if succeeds {
     book.total(result) <= book.spendable(place) and pledge_on(result, lot) == amount
   }
