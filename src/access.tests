@@ -1,5 +1,6 @@
 import calls { Edit, Seen }
 import server/access_test { Customer }
+import server/request_search
 import server/scenarios { TestClient, anonymous }
 import server/two_worlds
 import ./account { joined, signed_in }
@@ -60,6 +61,12 @@ test "nobody outside a team can tell what it has pledged, or whether it has" wit
     // Lot 2 is now covered in one world, and not in the other.
     _ = q.bo.send(q.pledge(:first, 2, 120, was: 100))
   })
+}
+
+// This sends generated requests as each kind of person, moves the clock and restarts the server.
+test "no request breaks a rule or panics" (seed: request_search.Seed) with scenarios {
+  set_time_limit(5m)
+  request_search.run(play_with_auction, seed, set_up_users)
 }
 
 const only_for_organizers: List<Text> = [
