@@ -1,0 +1,122 @@
+#!/usr/bin/env python3
+"""Runs the largest auction through the built server: a 400 KB paste, 500 lots and 40 teams that
+all bid at once. It prints how long each step took, and checks that the books balance."""
+import datetime, http.client, json, os, re, subprocess, time
+from concurrent.futures import ThreadPoolExecutor
+
+PORT = int(os.environ["PORT"])
+LOTS, TEAMS, PLEDGES, CREDIT = 500, 40, 10, 5000
+
+
+def send(cookie, name, arguments):
+    connection = http.client.HTTPConnection("127.0.0.1", PORT, timeout=60)
+    headers = {"content-type": "application/json", "origin": f"http://127.0.0.1:{PORT}", "cookie": cookie}
+    connection.request("POST", f"/_calls/{name}", json.dumps(arguments), headers)
+    reply = connection.getresponse()
+    body = reply.read()
+    assert reply.status < 300, (name, reply.status, body[:300])
+    return reply, json.loads(body or "null")
+
+
+def call(cookie, route, **arguments):
+    return send(cookie, route, arguments)[1]
+
+
+def timed(cookie, route, **arguments):
+    start = time.monotonic()
+    result = call(cookie, route, **arguments)
+    print(f"{route}: {time.monotonic() - start:.2f} s")
+    return result
+
+
+def sign_in(email):
+    reply, _ = send("", "account/sign_in", {"email": email, "password": "a-password"})
+    return reply.headers.get_all("set-cookie")[0].split(";")[0]
+
+
+def wait_for_log(pattern, count):
+    for _ in range(600):
+        found = re.findall(pattern, open("server.log").read())
+        if len(found) >= count:
+            return found
+        time.sleep(0.05)
+    raise TimeoutError(pattern)
+
+
+def add_teams(admin):
+    """Returns each team's id and its one member's cookie."""
+    emails = [f"member{n}@example.com" for n in range(TEAMS)]
+    for email in emails:
+        call(admin, "people/invite", name=email, email=email, role="member")
+    for code in wait_for_log(r"/reset#([\w-]+)", TEAMS):
+        call("", "reset/set_password", code=code, password="a-password")
+
+    user_ids = {person["email"]: person["id"] for person in call(admin, "people/list")}
+    team_ids = [call(admin, "teams/add", name=email) for email in emails]
+    for team_id, email in zip(team_ids, emails):
+        call(admin, "teams/seat", team_id=team_id, user_id=user_ids[email])
+    return team_ids, [sign_in(email) for email in emails]
+
+
+def largest_paste():
+    """Long runs of dotted words are the slowest to find a pattern in."""
+    words = ["".join("ghijklmnop"[int(digit)] for digit in str(n)) for n in range(LOTS)]
+    return "".join(f"900 MB {word} {'x.' * 393}\n" for word in words)
+
+
+def prepare(admin, team_ids):
+    id = call(admin, "auctions/create", title="Largest")
+    paste = largest_paste()
+    timed(admin, "setup/save_lines", id=id, change={"was": "", "now": paste})
+    call(admin, "setup/save_lines", id=id, change={"was": paste, "now": paste})
+
+    credits = [{"team_id": team_id, "amount": CREDIT} for team_id in team_ids]
+    was = call(admin, "setup/current", id=id)["division"]
+    now = {"storage": TEAMS * CREDIT, "credits": credits}
+    timed(admin, "setup/save_division", id=id, change={"was": was, "now": now})
+
+    tomorrow = datetime.datetime.now(datetime.timezone.utc) + datetime.timedelta(days=1)
+    seen = call(admin, "setup/current", id=id)
+    timed(admin, "rounds/open", id=id, seen=seen, closes_at=tomorrow.isoformat(), rescue_length="day")
+    return id
+
+
+def bid(id, team, cookie):
+    """Four teams back each of the first hundred lots, with more than it needs between them."""
+    for n in range(PLEDGES):
+        change = {"was": 0, "now": 300 + team}
+        call(cookie, "pledges/set", id=id, round="first", lot_number=team // 4 * PLEDGES + n + 1, change=change)
+
+
+def main():
+    wait_for_log("ready", 1)
+    admin = sign_in("admin@example.com")
+    team_ids, members = add_teams(admin)
+    id = prepare(admin, team_ids)
+
+    start = time.monotonic()
+    with ThreadPoolExecutor(8) as pool:
+        list(pool.map(lambda team: bid(id, team, members[team]), range(TEAMS)))
+    print(f"{TEAMS * PLEDGES} pledges: {time.monotonic() - start:.2f} s")
+
+    timed(admin, "rounds/close", id=id, round="first")
+    timed(members[0], "pledges/wallet", id=id)
+    timed(admin, "rounds/close", id=id, round="rescue")
+    board = timed(members[0], "board/of", id=id)
+    assert len(board["standings"]) == LOTS
+    assert sum(account["charged"] for account in board["accounts"]) == 100 * 900
+    assert board["summary"]["volume_kept"] == 100 * 900
+
+
+settings = {
+    "ADMIN_EMAIL": "admin@example.com",
+    "ADMIN_PASSWORD": "a-password",
+    "SMTP": "log",
+}
+with open("server.log", "w") as log:
+    server = subprocess.Popen([os.environ["PROGRAM"]], env=os.environ | settings, stdout=log, stderr=log)
+    try:
+        main()
+    finally:
+        server.terminate()
+        server.wait()
