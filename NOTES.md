@@ -42,5 +42,5 @@ Results:
 - Each round closes at its deadline. An organizer can move that or close the round early. The rescue round's length is counted from when the first round really closes, and it's skipped if no lot is short.
 - A team has one pledge on a lot in each round, which any of its members can change or withdraw. It may be more than the lot needs.
 - A rescued lot's excess is shared by the pledges of both rounds.
-- Each charge is within 1 MB of the team's exact share. It's rounded down and the fraction is carried to the next team, in the order that the teams were added.
+- Each charge is within 1 MB of the team's exact share. It's rounded down and the fraction is carried to the next team, in the order of the manual's team accounts.
 - A team can tell everyone that it has finished a round. That doesn't lock its pledges.

@@ -21,8 +21,17 @@ test "a lot is in the section where it first appears, and sections keep their or
 }
 
 test "a volume can be written in several ways" {
-  volume =
-    each("1200 MB ", "1,200MB ", "1.2 GB\t", "1.2gb/day | ", "1200000 KB,", "1200\t", "1200\tMB\t")
+  volume = each(
+    "1200 MB ",
+    "1.199999999999 GB ",
+    "0.0012 TB ",
+    "1,200MB ",
+    "1.2 GB\t",
+    "1.2gb/day | ",
+    "1200000 KB,",
+    "1200\t",
+    "1200\tMB\t",
+  )
   expect summary("{volume}ping\r\n") == ["1 General: ping = 1200"]
 }
 
@@ -32,7 +41,18 @@ test "a lot's volume is rounded up once, after its lines are added" {
 }
 
 test "a line with no clear volume is a problem, and the rest are still read" {
-  line = each("GET /", "200 GET /", "2027-01-08 up", "1,5 GB a", "-5 MB a", "5 MiB a", "MB a", "é")
+  line = each(
+    "GET /",
+    "200 GET /",
+    "2027-01-08 up",
+    "1,5 GB a",
+    "1.2.3 GB a",
+    "99999999999 TB a",
+    "-5 MB a",
+    "5 MiB a",
+    "MB a",
+    "é",
+  )
   expect read("1 MB a\n\n{line}").problems
     == ["Line 3 doesn't begin with a daily volume, such as 250 MB or 1.5 GB."]
   expect read("1 MB a\n\n{line}").lots.size == 1

@@ -8,8 +8,6 @@ pub type Megabytes = Int
 
 pub const bytes_in_megabyte = 1_000_000
 
-type Thousandths = Decimal(3)
-
 table Unit | bytes: Int {
   kb       | 1_000
   mb       | 1_000_000
@@ -21,13 +19,21 @@ table Unit | bytes: Int {
 pub fn read_bytes(number: Str, unit_name: Str) -> Int? {
   lower_name = unit_name.lower_ascii()
   unit = try Unit.from_name(lower_name.strip_suffix("/day") else lower_name)
-  amount = try Thousandths.read(try without_commas(number))
-  if amount.units < 0 { none } else { amount.units.checked_mul(unit.bytes / 1_000) }
+  (whole, fraction) = number.cut('.')
+  whole_units = try (try without_commas(whole)).parse_digits(10)
+  whole_bytes = try whole_units.checked_mul(unit.bytes)
+  whole_bytes.checked_add((try millionths(fraction else "")) * unit.bytes / 1_000_000)
+}
+
+// A spreadsheet may give many more places than matter.
+fn millionths(digits: Str) -> Int? {
+  if not digits.bytes.all(byte => byte.is_digit()) { return none }
+  digits.first_bytes(6).pad_end(6, '0').parse_digits(10)
 }
 
 // A comma has to have three digits after it, so that nobody's 1,5 GB is taken for 15.
 fn without_commas(number: Str) -> Text? {
-  groups = number.cut('.').0.split(',').list()
+  groups = number.split(',').list()
   if groups[1..].all(group => group.size == 3) { number.replace(",", "") } else { none }
 }
 
