@@ -5,6 +5,7 @@
 
 :root {
   --radius: 3px;
+  --safety-orange: #ea580c;
   --font-heading: "DIN Condensed", Bahnschrift, "Roboto Condensed", "Arial Narrow", "Liberation Sans Narrow", sans-serif;
 }
 
@@ -14,7 +15,8 @@ h2 { font-size: 1.3rem }
 .short-form { max-width: 28rem }
 .teams { display: grid; grid-template-columns: repeat(auto-fill, minmax(17rem, 1fr)); gap: 1rem }
 
-.sign-in { width: 100%; max-width: 24rem; margin-inline: auto }
+.sign-in { width: 100%; max-width: 24rem; margin-inline: auto; border-top: 0.5rem solid var(--safety-orange) }
+main > .sign-in { margin-top: 8vh }
 .signed-out { visibility: hidden }
 .sign-in-again { width: 26rem; border: 0; background: none; box-shadow: none }
 .sign-in-again[open] { display: grid; gap: 1rem }
@@ -33,7 +35,7 @@ form.full { max-width: none; --code-min-height: 9rem; --code-max-height: 20rem }
 .swatch { width: 0.75rem; height: 0.75rem; border: 1px solid var(--foreground) }
 :is(.gauge > *, .swatch).charged { background: var(--foreground) }
 :is(.gauge > *, .swatch).pledged { background: color-mix(in srgb, var(--foreground) 40%, var(--card)) }
-:is(.gauge > *, .swatch).ours { background: #ea580c }
+:is(.gauge > *, .swatch).ours { background: var(--safety-orange) }
 
 .lot-dialog { width: 38rem }
 .lot-dialog h2 { margin: 0 }

@@ -16,6 +16,14 @@ fn pledge(tab: BrowserTab, button: Str, amount: Str) {
   tab.click("Seal pledge")
 }
 
+// The parts of a bar, in MB.
+fn widths(tab: BrowserTab, bar: Str) -> List<Int> {
+  List.filled_by(tab.count(css("{bar} > span")), i => {
+    style = tab.attribute(css("{bar} > :nth-child({i + 1})"), "style") else ""
+    style.replace("flex-grow:", "").replace(";", "").trim().to_int() else panic("it has a width")
+  })
+}
+
 test "before bidding opens, a member can read the lots but not pledge" with test_tabs {
   play(() => {
     q = prepared()
@@ -26,6 +34,7 @@ test "before bidding opens, a member can read the lots but not pledge" with test
     expect tab.is_visible("Room for 1,000 MB of 1,200 MB a day")
     expect tab.texts(css(".holder, .credit"))
       == ["Red", "500 MB", "Blue", "300 MB", "Green", "100 MB"]
+    expect widths(tab, ".shares li:nth-child(2) .bar") == [300, 200]
     tab.click("Details, lot 3")
     expect tab.has_text(css(".examples"), "card 4 declined") and not tab.is_visible("Seal pledge")
   })
@@ -43,6 +52,7 @@ test "a member pledges, is stopped at the team's credit, and withdraws" with tes
     expect tab.texts(css(".wallet dd")) == ["200 MB", "300 MB"]
 
     pledge(tab, "Pledge, lot 3", "301")
+    expect tab.is_visible("That's 1 MB more than your team has left.")
     expect tab.is_visible("Your team has only 300 MB left for this lot.")
     tab.type(css("dialog input"), "250")
     tab.click("Seal pledge")
@@ -111,6 +121,8 @@ test "the rescue round shows each shortfall, smallest first, and what a team has
     tab.click("All it needs · 50")
     tab.click("Seal pledge")
     expect tab.texts(css(".wallet dd")) == ["225 MB", "40 MB", "50 MB", "185 MB"]
+    expect widths(tab, ".wallet .gauge") == [225, 40, 50, 185]
+    expect widths(tab, "tr:has([aria-label='Change, lot 3']) .gauge") == [150, 50, 0]
   })
 }
 

@@ -63,7 +63,7 @@ test "an organizer divides the storage, and can't give out more than there is" w
     for name in ["Red", "Blue", "Green"] { _ = admin.send(Server.teams.add(name)) }
     id = admin.send(Server.auctions.create("Q1"))
     tab = admin.open_tab("/auctions/{id}")
-    tab.type("Storage, in MB a day", "1000")
+    tab.type("Storage, in MB a day", "1,000")
     tab.click("Split evenly")
     expect [tab.value("Red"), tab.value("Blue"), tab.value("Green")] == ["334", "333", "333"]
 

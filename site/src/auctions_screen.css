@@ -1,4 +1,8 @@
-.auctions > li { position: relative; padding-block: 1rem }
+.auctions { padding: 0; list-style: none }
+.auctions > li { position: relative; gap: 0.75rem; margin: 0; border-left-width: 0.5rem }
+.auctions > .is-open { border-left-color: var(--safety-orange) }
+.about { flex: 1 1 18rem }
+.about h2 { margin: 0 0 0.15rem }
 .auctions a { color: inherit; text-decoration: none }
 .auctions a::after { content: ""; position: absolute; inset: 0 }
 .auctions a:hover { color: var(--primary-text) }
@@ -8,3 +12,8 @@
 .how li { margin: 0; counter-increment: step; color: var(--muted-foreground) }
 .how h3 { margin-bottom: 0.4rem; color: var(--foreground); font-size: 1.1rem }
 .how h3::before { content: counter(step) ". "; color: var(--primary-text) }
+
+@media (max-width: 44rem) {
+  .new-auction { flex-wrap: wrap }
+  .new-auction > div:first-child { flex-basis: 100% }
+}

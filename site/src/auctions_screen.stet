@@ -2,6 +2,7 @@
 import icons { Icon }
 import router
 import widgets/dialog
+import widgets/relative_time { RelativeTime }
 import ../../share/volumes
 import ../../src/account
 import ../../src/auctions { Stage, Summary, Title }
@@ -21,7 +22,7 @@ view AuctionsScreen() at "/" in Shell {
     if @is_organizer { <NewAuctionForm earlier={@everything}/> }
   </header>
   if @everything.is_empty() { <NoAuctions may_manage={@is_organizer}/> }
-  <ul class="list auctions">
+  <ul class="stack auctions">
     for auction in @everything {
       <AuctionRow auction={auction} may_manage={@is_organizer}/>
     }
@@ -41,7 +42,7 @@ view NewAuctionForm(earlier: List<Summary>) {
     router.push("/auctions/{id}")
   }
 
-  <form class="row" on.submit={start(form)}>
+  <form class="row new-auction" on.submit={start(form)}>
     <div>
       <input name="title" aria-label="Title" placeholder="Title, such as Q2 2027" required/>
     </div>
@@ -74,11 +75,14 @@ view NoAuctions(may_manage: Bool) {
 }
 
 view AuctionRow(auction: Summary, may_manage: Bool) {
-  <li>
-    <div>
+  <li class="card row" class.is-open={auction.stage is :bidding(_, _)}>
+    <div class="about">
       <h2><a href="/auctions/{auction.id}">{auction.title}</a></h2>
-      <small>{figures(auction)}</small>
+      <span class="muted">{figures(auction)}</span>
     </div>
+    if auction.stage is :bidding(_, closes_at) {
+      <span>"Closes " <RelativeTime at={closes_at}/></span>
+    }
     <StageBadge stage={auction.stage}/>
     if may_manage and auction.stage is :draft {
       <button

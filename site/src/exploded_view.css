@@ -6,7 +6,7 @@ figcaption { margin: 0; padding: 0.5rem 1rem; border-top: 1px solid var(--border
 .center-line { stroke: var(--muted-foreground); stroke-width: 1; stroke-dasharray: 10 3 2 3 }
 .solid { fill: color-mix(in srgb, var(--foreground) 14%, var(--card)) }
 .solid .hole { fill: var(--foreground) }
-.lifted { fill: color-mix(in srgb, #ea580c 16%, var(--card)); stroke: var(--primary-text) }
+.lifted { fill: color-mix(in srgb, var(--safety-orange) 16%, var(--card)); stroke: var(--primary-text) }
 .ghost-outline { stroke: var(--muted-foreground); stroke-width: 1; stroke-dasharray: 3 3 }
 .ghost-outline :is(.shading, .hole) { display: none }
 .shading { stroke-width: 0.5 }

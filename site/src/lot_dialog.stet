@@ -61,7 +61,9 @@ pub view PledgeForm(id: Text, round: Round, standing: Standing, wallet: Wallet, 
         </button>
       }
     </div>
-    <p role="status" class="muted effect">{effect(@draft.value() else 0, standing.shortfall)}</p>
+    <p role="status" class="muted effect">
+      {effect(@draft.value() else 0, standing.shortfall, @most)}
+    </p>
     <footer>
       <button class="primary">"Seal pledge"</button>
       <button type="button" on.click={on.close()}>"Cancel"</button>
@@ -84,8 +86,10 @@ pub view PledgeForm(id: Text, round: Round, standing: Standing, wallet: Wallet, 
 
 const shares: [(Str, Int)] = [("All it needs", 1), ("Half", 2), ("A third", 3), ("A quarter", 4)]
 
-fn effect(amount: Int, needed: Int) -> Text {
-  if amount == 0 {
+fn effect(amount: Int, needed: Int, most: Int) -> Text {
+  if amount > most {
+    "That's {volumes.show(amount - most)} more than your team has left."
+  } else if amount == 0 {
     "It needs {volumes.show(needed)}, from one team or several."
   } else if amount < needed {
     "Other teams would have to add {volumes.show(needed - amount)}. If they don't, this comes back in full when the auction ends."

@@ -1,6 +1,6 @@
 /* The boxed block in the corner of an engineering drawing. */
 .title-block { border: 2px solid var(--foreground); background: var(--card) }
-.name { display: flex; flex-wrap: wrap; align-items: center; justify-content: space-between; gap: 1rem; padding: 1.25rem; border-left: 0.75rem solid #ea580c }
+.name { display: flex; flex-wrap: wrap; align-items: center; justify-content: space-between; gap: 1rem; padding: 1.25rem; border-left: 0.75rem solid var(--safety-orange) }
 .name h2 { margin: 0; font-size: 1.9rem }
 .name p { margin: 0; color: var(--muted-foreground) }
 
