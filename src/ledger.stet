@@ -21,6 +21,8 @@ pub data Ledger {
 }
 
 pub fn Ledger.place_of(self, team_id: Str) -> Size? {
+  claim if result is some(place) { place < @credits.size and @credits[place].team_id == team_id }
+
   @credits.find_where(credit => credit.team_id == team_id)
 }
 

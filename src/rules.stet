@@ -8,64 +8,46 @@ pub State is saved_state.Stored {
   staff_role = Role.organizer.rank()  // The lowest rank for an export that takes `Staff`.
 
   fn rules(before: State, after: State, edit tx: saved_state.Tx) {
-    // A new table won't compile until it's listed here.
-    State { names, teams, seats, auctions, pastes, sheets, finished } = after
-    is_organizer = tx.role >= Role.organizer.rank()
+    // A new table won't compile until it's listed here, as a reminder to give it a rule.
+    State { names: _, teams: _, seats: _, auctions: _, pastes: _, sheets: _, finished: _ } = after
+
+    (user_id, now, is_organizer) = (copy tx.user_id, tx.now, tx.role >= Role.organizer.rank())
 
     // ## People and teams
 
-    only_own_name = names.all_changes(before.names, (user_id, _, _) => user_id == tx.user_id)
+    only_own_name = after.names.all_changes(before.names, (id, _, _) => id == user_id)
     tx.guard_rule("only an organizer can set someone else's name", is_organizer or only_own_name)
 
-    same_teams = teams.all_changes(before.teams, (_, _, _) => false)
+    same_teams = after.teams.all_changes(before.teams, (_, _, _) => false)
     kept_teams = tx.keeps_rule("only an organizer can change the teams", is_organizer or same_teams)
     proved require kept_teams
 
-    // Otherwise an organizer could read a team's pledges by joining it, or by adding a friend.
-    seats_are_fair = seats.all_changes(before.seats, (user_id, old_seat, new_seat) => {
-      is_free_to_seat = is_organizer and not before.is_bidding()
-      seat = new_seat else return is_free_to_seat or (is_organizer and not names.has(user_id))
-      is_by_teammate = before.team_of(tx.user_id) == seat.team_id
-      is_first_member = is_organizer and before.team_size(seat.team_id) == 0
-      is_free_to_seat or (old_seat is none and (is_by_teammate or is_first_member))
-    })
-
-    tx.guard_rule("only a team decides who joins it during a round", seats_are_fair)
+    kept_seats = tx.keeps_rule(
+      "only a team decides who joins it during a round",
+      seats_are_fair(before, after, user_id, is_organizer),
+    )
+    proved require kept_seats
 
     // ## Auctions
 
-    only_overdue_closed = pastes.all_changes(before.pastes, (_, _, _) => false)
-      and auctions.all_changes(before.auctions, (id, old_auction, _) => {
-        old_auction?.stage is some(:bidding(_, closes_at))
-          and closes_at <= tx.now
-          and has_closed(before, after, id)
-      })
-
     tx.guard_rule(
       "only an organizer or a deadline can change an auction",
-      is_organizer or only_overdue_closed,
+      is_organizer or only_closes_overdue(before, after, now),
     )
 
-    terms_are_fixed = auctions.all_changes(before.auctions, (_, old_auction, new_auction) => {
-      was = old_auction else return true
-      was.stage is :draft or (new_auction is some(auction) and has_same_terms(was, auction))
-    })
-
-    kept_terms =
-      tx.keeps_rule("once bidding opens, the lots and the credit never change", terms_are_fixed)
+    kept_terms = tx.keeps_rule(
+      "once bidding opens, the lots and the credit never change",
+      terms_are_fixed(before, after),
+    )
     proved require kept_terms
 
-    closed_is_final = auctions.all_changes(before.auctions, (_, old_auction, new_auction) => {
-      was = old_auction else return true
-      auction = new_auction else return was.stage is :draft
-      keeps_closed_rounds(was, auction)
-    })
-
-    kept_final =
-      tx.keeps_rule("a closed round never reopens, and its pledges never change", closed_is_final)
+    kept_final = tx.keeps_rule(
+      "a closed round never reopens, and its pledges never change",
+      closed_is_final(before, after),
+    )
     proved require kept_final
 
-    closes_faithfully = auctions.all_changes(before.auctions, (id, _, _) => {
+    closes_faithfully = after.auctions.all_changes(before.auctions, (id, _, _) => {
       not has_closed(before, after, id) or reveals_every_sheet(before, after, id)
     })
 
@@ -73,36 +55,29 @@ pub State is saved_state.Stored {
 
     // ## Pledges
 
-    by_members = sheets.all_changes(before.sheets, ((id, team_id), _, new_sheet) => {
-      stored = new_sheet else return has_closed(before, after, id)
-      stored.owner == team_id and before.team_of(tx.user_id) == team_id
-    })
-
-    kept_members = tx.keeps_rule("only a team's members change its pledges", by_members)
+    kept_members = tx.keeps_rule(
+      "only a team's members change its pledges",
+      pledges_are_own(before, after, user_id),
+    )
     proved require kept_members
 
-    speaks_for_team = finished.all_changes(before.finished, ((_, team_id), _, _) => {
-      before.team_of(tx.user_id) == team_id
+    kept_deadline = tx.keeps_rule(
+      "pledges are only made before the deadline",
+      pledges_are_in_time(before, after, now),
+    )
+    proved require kept_deadline
+
+    kept_credit = tx.keeps_rule(
+      "a team never commits more than it holds",
+      pledges_are_affordable(before, after),
+    )
+    proved require kept_credit
+
+    speaks_for_team = after.finished.all_changes(before.finished, ((_, team_id), _, _) => {
+      before.team_of(user_id) == team_id
     })
 
     tx.guard_rule("only a team's members say that it has finished", speaks_for_team)
-
-    in_time = sheets.all_changes(before.sheets, ((id, _), _, new_sheet) => {
-      new_sheet is none
-        or (auctions.get(id)?.stage is some(:bidding(_, closes_at)) and tx.now < closes_at)
-    })
-
-    kept_deadline = tx.keeps_rule("pledges are only made before the deadline", in_time)
-    proved require kept_deadline
-
-    within_credit = sheets.all_changes(before.sheets, ((id, team_id), _, new_sheet) => {
-      stored = new_sheet else return true
-      sheet = stored.read(private_rows.read_as(team_id)) else return false
-      auctions.get(id) is some(auction) and can_afford(auction.ledger, team_id, sheet.pledges)
-    })
-
-    kept_credit = tx.keeps_rule("a team never commits more than it holds", within_credit)
-    proved require kept_credit
   }
 
   // ledger_proofs.stet shows why the rules above keep this true.
@@ -119,23 +94,48 @@ pub State is saved_state.Stored {
   }
 }
 
-fn has_same_terms(was: Auction, auction: Auction) -> Bool {
-  was.storage == auction.storage
-    and was.ledger.lots == auction.ledger.lots
-    and was.ledger.credits == auction.ledger.credits
+// Otherwise an organizer could read a team's pledges by joining it, or by adding a friend. Someone
+// whose invitation is withdrawn has never signed in, so their seat can go at any time.
+fn seats_are_fair(before: State, after: State, user_id: Str, is_organizer: Bool) -> Bool {
+  after.seats.all_changes(before.seats, (seated_id, old_seat, new_seat) => {
+    if is_organizer and not before.is_bidding() { return true }
+    seat = new_seat else return is_organizer and not after.names.has(seated_id)
+    is_by_teammate = before.team_of(user_id) == seat.team_id
+    is_first_member = is_organizer and before.team_size(seat.team_id) == 0
+    old_seat is none and (is_by_teammate or is_first_member)
+  })
 }
 
-fn can_afford(book: Ledger, team_id: Str, pledges: Pledges) -> Bool {
-  book.place_of(team_id) is some(place) and book.total(pledges) <= book.spendable(place)
+fn only_closes_overdue(before: State, after: State, now: Moment) -> Bool {
+  after.pastes.all_changes(before.pastes, (_, _, _) => false)
+    and after.auctions.all_changes(before.auctions, (id, old_auction, _) => {
+      is_overdue = old_auction?.stage is some(:bidding(_, closes_at)) and closes_at <= now
+      is_overdue and has_closed(before, after, id)
+    })
 }
 
-fn keeps_closed_rounds(was: Auction, auction: Auction) -> Bool {
-  match was.stage {
-    :draft => auction.stage.step() <= 1
-    :bidding(:first, _) => auction.stage is not :draft and auction.ledger.rescue.is_empty()
-    :bidding(:rescue, _) => auction.stage.step() >= 2 and auction.ledger.first == was.ledger.first
-    :settled(_) => auction == was
-  }
+fn terms_are_fixed(before: State, after: State) -> Bool {
+  after.auctions.all_changes(before.auctions, (_, old_auction, new_auction) => {
+    was = old_auction else return true
+    if was.stage is :draft { return true }
+    auction = new_auction else return false
+    was.storage == auction.storage
+      and was.ledger.lots == auction.ledger.lots
+      and was.ledger.credits == auction.ledger.credits
+  })
+}
+
+fn closed_is_final(before: State, after: State) -> Bool {
+  after.auctions.all_changes(before.auctions, (_, old_auction, new_auction) => {
+    was = old_auction else return true
+    auction = new_auction else return was.stage is :draft
+    match was.stage {
+      :draft => auction.stage.step() <= 1
+      :bidding(:first, _) => auction.stage is not :draft and auction.ledger.rescue.is_empty()
+      :bidding(:rescue, _) => auction.stage.step() >= 2 and auction.ledger.first == was.ledger.first
+      :settled(_) => auction == was
+    }
+  })
 }
 
 // Whether this change has closed one of the auction's rounds.
@@ -157,4 +157,28 @@ fn reveals_every_sheet(before: State, after: State, id: Str) -> Bool {
   was_first = before.auctions.get(id)?.stage is some(:bidding(:first, _))
   revealed = if was_first { book.first } else { book.rescue }
   revealed == sealed and after.sheets.count_under(id) == 0
+}
+
+// A sheet is only removed by the change that reveals it.
+fn pledges_are_own(before: State, after: State, user_id: Str) -> Bool {
+  after.sheets.all_changes(before.sheets, ((id, team_id), _, new_sheet) => {
+    stored = new_sheet else return has_closed(before, after, id)
+    stored.owner == team_id and before.seats.get(user_id)?.team_id == team_id
+  })
+}
+
+fn pledges_are_in_time(before: State, after: State, now: Moment) -> Bool {
+  after.sheets.all_changes(before.sheets, ((id, _), _, new_sheet) => {
+    new_sheet is none
+      or (after.auctions.get(id)?.stage is some(:bidding(_, closes_at)) and now < closes_at)
+  })
+}
+
+fn pledges_are_affordable(before: State, after: State) -> Bool {
+  after.sheets.all_changes(before.sheets, ((id, team_id), _, new_sheet) => {
+    stored = new_sheet else return true
+    sheet = stored.read(private_rows.read_as(team_id)) else return false
+    book = after.auctions.get(id)?.ledger else return false
+    book.place_of(team_id) is some(place) and book.total(sheet.pledges) <= book.spendable(place)
+  })
 }
