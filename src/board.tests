@@ -175,3 +175,21 @@ test "a question about closing the first round can't close the rescue round" wit
     expect q.ann.send(Server.board.of(q.id)).summary.stage is :bidding(:rescue, _)
   })
 }
+
+test "of two colleagues with the same lot open, the second is asked before replacing the first's pledge"
+    with test_tabs {
+  play(() => {
+    (q, (cy, cy_id)) = (opened(), invited("cy"))
+    q.ann.send(Server.teams.seat(q.red, cy_id))
+    (anns, cys) = (q.ann.open_tab(q.address()), cy.open_tab(q.address()))
+    cys.click("Pledge, lot 1")
+    cys.type(css("dialog input"), "50")
+    pledge(anns, "Pledge, lot 1", "400")
+    cys.click("Seal pledge")
+    expect cys.has_text(css("dialog"), "while you were editing") and q.wallet(q.ann).sealed == 400
+
+    cys.click("Keep mine")
+    cys.click("Seal pledge")
+    expect q.wallet(q.ann).sealed == 50
+  })
+}

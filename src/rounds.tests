@@ -5,7 +5,7 @@ import time
 import server/scenarios { kill, start, wait }
 import ./main { play }
 import ./people { invited }
-import ./quarter { Quarter, opened, prepared }
+import ./quarter { Quarter, opened, prepared, settled }
 import ./auctions
 import ./teams
 import ./pledges
@@ -176,5 +176,27 @@ test "only an organizer moves a deadline, and not into the past" {
     _ = q.admin.send(later)
     wait(150m)
     _ = q.ann.send(q.pledge(:first, 1, 5))
+  })
+}
+
+test "withdrawing an invitation during a round frees its seat" {
+  play(() => {
+    q = opened()
+    q.admin.send(Server.people.invite("cy", "cy@example.com", :member))
+    invitee =
+      q.admin.send(Server.people.list()).first_where(it => it.is_invited) else panic("cy is")
+    q.admin.send(Server.teams.seat(q.green, invitee.id))
+    q.admin.send(Server.people.withdraw(invitee.id))
+    green = copy q.admin.send(Server.teams.roster()).teams[2]
+    expect green.members.is_empty() and green.may_add
+  })
+}
+
+test "teams can change again once the auction is settled" {
+  play(() => {
+    q = settled()
+    ann_id = copy q.admin.send(Server.teams.roster()).teams[0].members[0].id
+    q.admin.send(Server.teams.unseat(q.red, ann_id))
+    q.admin.send(Server.teams.seat(q.blue, ann_id))
   })
 }
