@@ -1,8 +1,10 @@
 // What the manual shows. Each figure here was worked out by hand from the pledges in quarter.tests.
+import calls { Edit }
 import test_tabs { css }
 import server/scenarios { kill, start, wait }
 import ./main { play }
-import ./quarter { opened, settled }
+import ./quarter { opened, prepared, settled }
+import ./setup
 
 with scenarios
 
@@ -65,5 +67,25 @@ test "the figures lift off the parts to remove, and draw each to scale" with tes
     // The lengths are 240, 120, 80 and 40, with 44 of margin.
     expect parts.map(part => tab.attribute(css(part), "width") else "")
       == ["284", "164", "124", "84"]
+  })
+}
+
+test "a long section is written in ranges, and only its largest parts are drawn" with test_tabs {
+  play(() => {
+    q = prepared()
+    paste = List.filled_by(15, i => "{50 - i} MB {"x".repeat(i + 1)}").join("\n")
+    pasted = q.admin.send(Server.setup.current(q.id)).paste
+    _ = q.admin.send(Server.setup.save_lines(q.id, Edit.of(pasted, paste)))
+    q.admin.send(q.opening(Clock.now() + 1h))
+    for number in [3, 7, 8] { _ = q.ann.send(q.pledge(:first, number, 50)) }
+    wait(3h)
+
+    tab = q.ann.open_tab(q.address())
+    expect tab.texts(css(".procedure li"))[..2] == [
+      "Remove parts 1, 2, 4 to 6, and 9 to 15 from the searchable store.",
+      "Keep parts 3, 7, and 8 in place.",
+    ]
+    expect tab.count(css("svg.part")) == 12 and tab.count(css(".stamp")) == 15
+    expect tab.has_text(css("figcaption"), "Only the 12 largest of its 15 parts are drawn.")
   })
 }

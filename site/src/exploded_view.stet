@@ -2,6 +2,9 @@
 // Each part is a drawing of its own, so a long row wraps like text.
 import ../../src/board { Standing }
 
+// A section lists its largest parts first, and a figure of more than this would bury its table.
+const max_parts = 12
+
 // These are in pixels.
 const longest = 240
 const shortest = 3
@@ -13,10 +16,12 @@ const lifted_y = 32
 const callout_y = 172
 
 // Parts are drawn to the scale of the manual's `largest` one, so figures can be compared.
-pub view ExplodedView(standings: List<Standing>, largest: Int, caption: Str) {
+pub view ExplodedView(standings: List<Standing>, largest: Int, title: Str) {
+  live drawn = standings[..min(standings.size, max_parts)].map(standing => copy standing)
+
   <figure>
     <div class="shaft">
-      for standing in standings key standing.lot.number {
+      for standing in @drawn key standing.lot.number {
         <Part
           number={standing.lot.number}
           length={max(shortest, longest * standing.lot.volume / largest)}
@@ -24,7 +29,12 @@ pub view ExplodedView(standings: List<Standing>, largest: Int, caption: Str) {
         />
       }
     </div>
-    <figcaption>{caption}</figcaption>
+    <figcaption>
+      "{title}, exploded. Remove the parts that are lifted off. Length shows daily volume."
+      if standings.size > max_parts {
+        " Only the {max_parts} largest of its {standings.size} parts are drawn."
+      }
+    </figcaption>
   </figure>
 }
 

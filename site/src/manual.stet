@@ -20,11 +20,7 @@ pub view Manual(board: Board, settled_at: Moment) {
     standings = @sections.get(name) else continue
     <section>
       <h2>"{i + 2}. {name}"</h2>
-      <ExplodedView
-        standings={standings}
-        largest={@largest}
-        caption="Fig. {i + 2}. {name}, exploded. Remove the parts that are lifted off. Length shows daily volume."
-      />
+      <ExplodedView standings={standings} largest={@largest} title="Fig. {i + 2}. {name}"/>
       <PartsList standings={standings} label={name}/>
     </section>
   }
@@ -92,5 +88,22 @@ view Procedure(board: Board) {
 
 fn named(standings: [Standing]) -> Text {
   noun = if standings.size == 1 { "part" } else { "parts" }
-  "{noun} {locale.list(standings.map(standing => "{standing.lot.number}"))}"
+  "{noun} {locale.list(as_ranges(standings.map(standing => standing.lot.number)))}"
+}
+
+// Three or more numbers in a row are written as a range, such as "7 to 10".
+fn as_ranges(numbers: [Int]) -> List<Text> {
+  var ranges = List<Text>(), start = 0
+  for i, number in numbers {
+    if numbers.get(i + 1) == number + 1 { continue }
+    if i - start >= 2 {
+      ranges.push("{numbers[start]} to {number}")
+    } else {
+      for single in numbers[start..i + 1] { ranges.push("{single}") }
+    }
+
+    start = i + 1
+  }
+
+  ranges
 }
