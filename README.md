@@ -38,7 +38,7 @@ The proofs are about calls that return, and they trust Stet's store.
 - The largest auction that was tried, with 500 lots and 40 teams (test/largest.py).
 
 ## Whom you have to trust
-Whoever runs the server can read its files, which aren't encrypted. Between auctions an organizer can put anyone on a team, including a second account of her own, so teams should look at their members on the Teams screen. Open pages refresh after any change, so someone watching their network traffic may tell when something was saved, though not what. Admins can demote or disable each other.
+Whoever runs the server can read its files, which aren't encrypted. While no round is open, an organizer can put anyone on a team, including a second account of her own, so teams should look at their members on the Teams screen. Open pages refresh after any change, so someone watching their network traffic may tell when something was saved, though not what. Admins can demote or disable each other.
 
 ## The code
 - src/ is the server. Start at state.stet and ledger.stet for the data, rules.stet for how it may change, and access.stet for who may do what.

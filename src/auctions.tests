@@ -1,7 +1,8 @@
 import test_tabs { css }
-import server/scenarios { anonymous }
+import server/scenarios { anonymous, wait }
 import ./account { joined, signed_in }
 import ./main { play }
+import ./quarter { prepared }
 
 with scenarios
 
@@ -34,5 +35,22 @@ test "a member sees the auctions but can't add or delete one, and a visitor sees
     expect ann.send(Server.auctions.create("Mine")) fails e and e.kind is :forbidden
     expect ann.send(Server.auctions.delete(id)) fails e and e.kind is :forbidden
     expect anonymous().send(Server.auctions.list()) fails e and e.kind is :signed_out
+  })
+}
+
+test "the list follows an auction from stage to stage" with test_tabs {
+  play(() => {
+    q = prepared()
+    tab = q.ann.open_tab("/")
+    expect tab.texts(css(".auctions .badge")) == ["Being prepared"]
+    q.admin.send(q.opening(Clock.now() + 10m))
+    for (time_passed, stage) in [
+      (1m, "Sealed round open"),
+      (10m, "Rescue round open"),
+      (1h, "Settled"),
+    ] {
+      wait(time_passed)
+      expect tab.texts(css(".auctions .badge")) == [stage]
+    }
   })
 }

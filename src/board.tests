@@ -118,6 +118,7 @@ test "the rescue round shows each shortfall, smallest first, and what a team has
       == ["Red pays 225, gets back 75", "Blue pays 75, gets back 25"]
     expect tab.texts(css(".backers")) == ["Blue 110 · Red 40", "No pledges", "No pledges"]
     tab.click("Pledge, lot 3")
+    expect tab.is_visible("A third · 17")  // Rounded up, so that three of them cover it.
     tab.click("All it needs · 50")
     tab.click("Seal pledge")
     expect tab.texts(css(".wallet dd")) == ["225 MB", "40 MB", "50 MB", "185 MB"]
