@@ -1,16 +1,14 @@
 # Notes
 
 ## Open questions
-1. **When does a first-round pledge fail?** The spec says that failed pledges return in full, but not whether a lot has failed when it's short after the first round. Here it fails only when the rescue round ends. Until then its first-round pledges stay on it, so the shortfall that everyone sees is the real price of saving it. The cost is that a team can't move credit off a hopeless lot.
-2. **Who sees pledges once a round has closed?** The spec only hides them until then. Here everyone who is signed in sees each team's amounts, so that anyone can check a charge.
-3. **May the organizer bid?** Here she may be on one team, like anyone else, and then sees that team's pledges alone. Everyone can see who is on each team.
+None.
 
 ## Rules that must always hold
 Who may do what:
 - A **visitor** sees nothing. People get an account by invitation.
-- **Anyone signed in** sees the teams, the lots, each team's credit, and the pledges of rounds that have closed.
+- **Anyone signed in** sees the teams, the lots, each team's credit, and every team's pledges in a round once it has closed.
 - A **team's member** also sees and changes that team's pledges while a round is open.
-- An **organizer** also invites people, manages teams, prepares an auction, and opens and closes its rounds. An **admin** is an organizer who also gives out roles.
+- An **organizer** also invites people, manages teams, prepares an auction, and opens and closes its rounds. She may be on one team, like anyone else. An **admin** is an organizer who also gives out roles.
 
 Lots and credit:
 - Lines that differ only in numbers and identifiers are one lot, and its volume is the sum of theirs.
@@ -27,6 +25,7 @@ Results:
 - A lot is kept exactly when its pledges cover its volume.
 - There's one sealed round and then one rescue round. A closed round never reopens, and its pledges never change.
 - A lot that's kept in the first round stays kept, at the same charges.
+- A first-round pledge on a short lot stands through the rescue round.
 - Covering the shortfall in the rescue round always saves a lot.
 - Pledges on a removed lot return in full.
 - On a kept lot the excess returns in proportion to the pledges, so the charges equal the volume kept.
