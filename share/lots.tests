@@ -15,6 +15,46 @@ test "lines that differ only in numbers and identifiers are one lot, with their 
   expect read(paste).lots[1].examples == ["cache miss for user=ann", "cache miss for user=bo"]
 }
 
+// Each lot's volume, and how many lines it's from.
+fn sizes(lines: [Str]) -> List<(Int, Int)> {
+  read(lines.join("\n")).lots.map(lot => (Int(lot.volume), lot.line_count))
+}
+
+test "a time in microseconds is in the same lot as one in milliseconds" {
+  // The first has the micro sign, and the second has the Greek letter.
+  fast = "900 MB INFO api GET /orders/17 200 took {each("850\u{b5}s", "850.25\u{3bc}s")}"
+  expect sizes([fast, "100 MB INFO api GET /orders/92 200 took 1.2ms"]) == [(1000, 2)]
+}
+
+test "lines that differ only in a MAC address are one lot" {
+  lines: [Str] = [
+    "10 MB DHCPACK to 00:1a:2b:3c:4d:5e",
+    "20 MB DHCPACK to ac:de:48:00:11:22",
+    "30 MB DHCPACK to 00:1a:ff:3c:4d:be",
+    "40 MB DHCPACK to AA-BB-CC-DD-EE-FF",
+  ]
+  expect sizes(lines) == [(100, 4)]
+}
+
+test "lines that differ only in an IP address are one lot" {
+  lines: [Str] = [
+    "5 MB conn from 2001:db8::1",
+    "5 MB conn from ::1",
+    "5 MB conn from 2001:db8::abc",
+    "5 MB conn from ::ffff:10.0.0.1",
+    "5 MB conn from [::1]:8080",
+    "5 MB conn from 10.0.0.1:8080",
+  ]
+  expect sizes(lines) == [(30, 6)]
+}
+
+test "lines that differ in a word, or in a value that looks like one, are separate lots" {
+  expect sizes(["5 MB Db::add failed", "5 MB Db::feed failed"]) == [(5, 1), (5, 1)]
+  expect sizes(["5 MB 订单123已支付", "5 MB 订单456已取消", "5 MB 订单789已支付"])
+    == [(10, 2), (5, 1)]
+  expect sizes(["5 MB pod fluentd-x7k2p ready", "5 MB pod fluentd-bqzwt ready"]) == [(5, 1), (5, 1)]
+}
+
 test "a lot is in the section where it first appears, and sections keep their order" {
   expect summary("# Web\n1 MB a 1\n# Mail\n7 MB b\n2 MB a 2\n\n# Web\n5 MB c")
     == ["1 Web: c = 5", "2 Web: a <*> = 3", "3 Mail: b = 7"]

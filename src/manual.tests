@@ -5,6 +5,7 @@ import server/scenarios { kill, start, wait }
 import ./main { play }
 import ./quarter { opened, prepared, settled }
 import ./setup
+import ./rounds
 
 with scenarios
 
@@ -87,5 +88,40 @@ test "a long section is written in ranges, and only its largest parts are drawn"
     ]
     expect tab.count(css("svg.part")) == 12 and tab.count(css(".stamp")) == 15
     expect tab.has_text(css("figcaption"), "Only the 12 largest of its 15 parts are drawn.")
+  })
+}
+
+test "a line that's timed in two units is one part, from the preview to the manual" with test_tabs {
+  play(() => {
+    q = prepared()
+    tab = q.admin.open_tab(q.address())
+    lines = """
+      900 MB INFO api GET /orders/17 200 took 850µs
+      100 MB INFO api GET /orders/92 200 took 1.2ms
+      """
+
+    tab.type("Sample lines", lines)
+    expect tab.texts(css(".preview .pattern")) == ["INFO api GET /orders/# # took #"]
+    expect tab.is_visible("2 lines in 1 lot, 1,000 MB a day")
+    tab.click("Save lots")
+    for (field, amount) in [
+      ("Storage, in MB a day", 1200),
+      ("Red", 600),
+      ("Blue", 600),
+      ("Green", 0),
+    ] {
+      tab.type(field, "{amount}")
+    }
+
+    tab.click("Save credit")
+    q.admin.send(q.opening(Clock.now() + 2h))
+    _ = (q.ann.send(q.pledge(:first, 1, 600)), q.bo.send(q.pledge(:first, 1, 600)))
+    q.admin.send(Server.rounds.close(q.id, :first))
+
+    tab.reload()
+    expect tab.texts(css("[aria-current=step]")) == ["Manual"]
+    expect tab.texts(css(".stamp")).map(it => it.lower_ascii()) == ["keep"]
+    expect tab.texts(css(".payments div"))
+      == ["Red pays 500, gets back 100", "Blue pays 500, gets back 100"]
   })
 }
