@@ -1,3 +1,5 @@
+import random { Rng }
+
 test "numbers are blanked, whatever their form" {
   number = each("7", "-7", "+7", "0.25", "1,200,000", "12ms", "1.5e-3", "0x1F")
   expect pattern_of("lag={number} after {number} tries") == "lag=<*> after <*> tries"
@@ -38,4 +40,118 @@ test "spacing makes no difference" {
 
 test "changing a number never changes the pattern" (before: Text, after: Text, a: Int, b: Int) {
   expect pattern_of("{before} {a} {after}") == pattern_of("{before} {b} {after}")
+}
+
+// ## Any value, anywhere in a line
+
+fn pick(edit rng: Rng, choices: [Str]) -> Text { choices[rng.below(choices.size)] }
+
+fn draw_number(edit rng: Rng) -> Text {
+  whole = pick(edit rng, ["0", "7", "850", "54321", "1,200", "1m30"])
+  fraction = pick(edit rng, ["", "", ".25", ".5e-3"])
+  unit = pick(edit rng, ["", "", "ms", "\u{b5}s", "\u{3bc}s", "\u{b5}", "\u{3bc}mol", "s20\u{b5}s"])
+  "{whole}{fraction}{unit}"
+}
+
+// Letters are far likelier than in real addresses, since they're what can pass for words.
+fn draw_hex(edit rng: Rng, size: Int) -> Text {
+  List.filled_by(size, _ => pick(edit rng, ["0", "7", "a", "b", "c", "d", "e", "f"])).join("")
+}
+
+fn draw_mac(edit rng: Rng) -> Text {
+  pairs = List.filled_by(6, _ => draw_hex(edit rng, 2))
+  pairs.join(pick(edit rng, [":", "-"]))
+}
+
+fn draw_ipv4(edit rng: Rng) -> Text {
+  List.filled_by(4, _ => pick(edit rng, ["0", "10", "255"])).join(".")
+}
+
+// These are the forms of RFC 4291: full or shortened, and perhaps ending in an IPv4 address.
+fn draw_ipv6(edit rng: Rng) -> Text {
+  loop {
+    hex_count = if rng.below(4) == 0 { 6 } else { 8 }
+    var groups = List<Text>()
+    for _ in 0..hex_count {
+      size = 1 + rng.below(4)
+      groups.push(draw_hex(edit rng, size))
+    }
+
+    if hex_count == 6 { groups.push(draw_ipv4(edit rng)) }
+    gap_start = rng.below(hex_count)
+    gap_end = gap_start + rng.below(hex_count - gap_start + 1)
+    gap = if gap_start == gap_end {
+      if gap_start == 0 { "" } else { ":" }
+    } else {
+      "::"
+    }
+
+    address = "{groups[..gap_start].join(":")}{gap}{groups[gap_end..].join(":")}"
+    if address.bytes.any(byte => byte.is_digit()) { return address }
+  }
+}
+
+fn draw_address(edit rng: Rng) -> Text {
+  zone = pick(edit rng, ["", "", "%eth0", "%lo", "%br-lan"])
+  port = pick(edit rng, ["22", "8080", "54321"])
+  address = match rng.below(7) {
+    0 => draw_ipv4(edit rng)
+    1 => "{draw_ipv4(edit rng)}:{port}"
+    2 | 3 => draw_mac(edit rng)
+    4 | 5 => "{draw_ipv6(edit rng)}{zone}"
+    else => "[{draw_ipv6(edit rng)}{zone}]:{port}"
+  }
+
+  if rng.below(2) == 0 { address } else { address.upper_ascii() }
+}
+
+fn draw_value(edit rng: Rng) -> Text {
+  if rng.below(3) == 0 { draw_number(edit rng) } else { draw_address(edit rng) }
+}
+
+const befores: [Str] = [
+  "", "from ", "peer=", "peer:", "peer: ", "peer :", "(", "[", "<", "\"", "tcp://", "peer-", "->",
+  "host=", "host=tcp://", `{"host":"`, "5 ", "5,", "eth0:", "来自", "entrée:",
+]
+
+const afters: [Str] = [
+  "", " failed", ".", ",", ":", ": refused", ":refused", ":54321", ".443", ")", "]", ">", "\"",
+  "/64", "/op", "->", "@example.com", "已连接", ":début",
+]
+
+test "any number or address makes the same pattern as a plain number" (seed: u64) {
+  var rng = random.new(seed)
+  for _ in 0..200 {
+    (before, after) = (pick(edit rng, befores), pick(edit rng, afters))
+    line = "{before}{draw_value(edit rng)}{after}"
+    expect (line, pattern_of(line)) == (line, pattern_of("{before}7{after}"))
+  }
+}
+
+// Most of these could be mistaken for a part of a value.
+const words: [Str] = [
+  "add",
+  "be",
+  "feed",
+  "decade",
+  "Db::add",
+  "Db::feed",
+  "::add",
+  "a-b",
+  "\u{b5}service",
+  "paid",
+]
+
+const unspaced_words: [Str] = ["已支付", "キャンセル", "สำเร็จ", "μήνες"]
+
+test "the words beside any number or address are kept" (seed: u64) {
+  var rng = random.new(seed)
+  for _ in 0..200 {
+    is_spaced = rng.below(3) > 0
+    choices = if is_spaced { words } else { unspaced_words }
+    gap = if is_spaced { pick(edit rng, [" ", ": ", ", ", "=", "/", "|"]) } else { Text("") }
+    (before, after) = ("{pick(edit rng, choices)}{gap}", "{gap}{pick(edit rng, choices)}")
+    line = "{before}{draw_value(edit rng)}{after}"
+    expect (line, pattern_of(line)) == (line, "{before}<*>{after}")
+  }
 }
