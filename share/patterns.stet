@@ -7,6 +7,9 @@ const word_bytes = ascii_set_where(c => c is 'a'..='z' | 'A'..='Z' | '0'..='9')
 const hex_letters = ascii_set("abcdefABCDEF")
 const pod_letters = ascii_set("bcdfghjklmnpqrstvwxz")
 
+const micro: Char = '\u{b5}'
+const mu: Char = '\u{3bc}'
+
 const address_bytes =
   ascii_set_where(c => c is 'a'..='z' | 'A'..='Z' | '0'..='9' | '.' | '_' | '-' | '+')
 
@@ -51,12 +54,24 @@ fn variable_size(before: [u8], rest: [u8]) -> Int? {
   word = rest[..rest.skip(0, word_bytes)]
   if word.is_empty() { return none }
   if email_size(rest) is some(size) { return size }
-  if is_identifier(word) or continues_identifier(before, word) { word.size } else { none }
+  if word.any(byte => byte.is_digit()) { return number_size(rest) }
+  if is_long_hex(word) or continues_identifier(before, word) { word.size } else { none }
 }
 
-fn is_identifier(word: [u8]) -> Bool {
-  word.any(byte => byte.is_digit()) or (word.size >= 8 and is_all(word, hex_letters))
+// A unit may have the micro sign or the Greek letter mu in it. Any other letter outside ASCII ends
+// the number, since some languages put no space before the next word.
+fn number_size(rest: [u8]) -> Int {
+  var size = rest.skip(0, word_bytes)
+  while rest.decode_char(size) is some((letter, width)) and (letter == micro or letter == mu) {
+    begins_greek_word = letter == mu and rest.decode_char(size + width) is some(('ά'..='ώ', _))
+    if begins_greek_word { break }
+    size = rest.skip(size + width, word_bytes)
+  }
+
+  size
 }
+
+fn is_long_hex(word: [u8]) -> Bool { word.size >= 8 and is_all(word, hex_letters) }
 
 // One group of a UUID or an IPv6 address, or the end of a pod's name, may happen to have no digits.
 fn continues_identifier(before: [u8], word: [u8]) -> Bool {

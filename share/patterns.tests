@@ -34,6 +34,11 @@ test "the words that tell lines apart are kept" {
   expect pattern_of("größe 12 überschritten") == "größe <*> überschritten"
 }
 
+test "a unit with µ in it is blanked only when it's joined to its number, as any other is" {
+  expect pattern_of("耗时850µs完成") == "耗时<*>完成"
+  expect pattern_of("took 850 µs, or 0.85 ms") == "took <*> µs, or <*> ms"
+}
+
 test "spacing makes no difference" {
   expect pattern_of("  INFO \t cache   miss ") == "INFO cache miss"
 }
