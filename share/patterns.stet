@@ -1,5 +1,6 @@
 // A log line's pattern is the line with its numbers and identifiers blanked out. Lines that have
 // the same pattern are one lot.
+import ./addresses
 
 pub const blank = "<*>"
 
@@ -10,8 +11,9 @@ const pod_letters = ascii_set("bcdfghjklmnpqrstvwxz")
 const micro: Char = '\u{b5}'
 const mu: Char = '\u{3bc}'
 
-const address_bytes =
-  ascii_set_where(c => c is 'a'..='z' | 'A'..='Z' | '0'..='9' | '.' | '_' | '-' | '+')
+const email_bytes = ascii_set_where(c => {
+  word_bytes.has(c) or c is '.' | '_' | '-' | '+' or c == addresses.mark
+})
 
 const value_ends = ascii_set(" \"',;&)]}")
 
@@ -27,8 +29,12 @@ const naming_fields: [Str] = [
 // What holds the parts of one value together, as in a date, an IP address or 1,200.
 const joiners: [Str] = [".", ",", ":", "::", "-", "+", "_"]
 
+// What a value may begin with, unless that comes straight after a word, as in worker-7. Since ::80 is
+// an address, ::54321 has to be one value too.
+const signs: [Str] = ["-", "+", "::"]
+
 pub fn pattern_of(line: Str) -> Text {
-  bytes = concat([line.bytes.words().list().join(" ")])
+  bytes = addresses.marked(line.bytes.words().list().join(" "))
   var pattern = List<u8>(), at = 0
   while at < bytes.size {
     rest = bytes[at..]
@@ -52,8 +58,10 @@ fn variable_size(before: [u8], rest: [u8]) -> Int? {
   if value_size > 0 and ends_with_naming_field(before) { return value_size }
 
   word = rest[..rest.skip(0, word_bytes)]
-  if word.is_empty() { return none }
+  is_address = rest.first() == addresses.mark
+  if word.is_empty() and not is_address { return none }
   if email_size(rest) is some(size) { return size }
+  if is_address { return 1 }
   if word.any(byte => byte.is_digit()) { return number_size(rest) }
   if is_long_hex(word) or continues_identifier(before, word) { word.size } else { none }
 }
@@ -73,7 +81,7 @@ fn number_size(rest: [u8]) -> Int {
 
 fn is_long_hex(word: [u8]) -> Bool { word.size >= 8 and is_all(word, hex_letters) }
 
-// One group of a UUID or an IPv6 address, or the end of a pod's name, may happen to have no digits.
+// One group of a UUID or a device's id, or the end of a pod's name, may happen to have no digits.
 fn continues_identifier(before: [u8], word: [u8]) -> Bool {
   is_joined = before.ends_with("{blank}-") or before.ends_with("{blank}:")
   is_hex_group = word.size == 4 and is_all(word, hex_letters)
@@ -84,10 +92,11 @@ fn continues_identifier(before: [u8], word: [u8]) -> Bool {
 fn is_all(word: [u8], allowed: AsciiSet) -> Bool { word.skip(0, allowed) == word.size }
 
 fn email_size(rest: [u8]) -> Int? {
-  at_sign = rest.skip(0, address_bytes)
+  at_sign = rest.skip(number_size(rest), email_bytes)
   if rest.get(at_sign) != '@' { return none }
-  end = rest.skip(at_sign + 1, address_bytes)
-  if rest[at_sign..end].has('.') { end } else { none }
+  end = rest.skip(at_sign + 1, email_bytes)
+  domain = rest[at_sign..end]
+  if domain.has('.') or domain.has(addresses.mark) { end } else { none }
 }
 
 fn ends_with_naming_field(before: [u8]) -> Bool {
@@ -108,12 +117,11 @@ fn add_blank(edit pattern: List<u8>) {
     if pattern.ends_with("{blank}{joiner}") { return pattern.truncate(pattern.size - joiner.size) }
   }
 
-  if ends_with_sign(pattern) { pattern.truncate(pattern.size - 1) }
-  pattern.extend(blank)
-}
+  for sign in signs {
+    head = pattern.strip_suffix(sign) else continue
+    follows_word = head.last() is some(byte) and word_bytes.has(byte)
+    if not follows_word { pattern.truncate(head.size) }
+  }
 
-// A hyphen straight after a word, as in worker-7, isn't a sign.
-fn ends_with_sign(pattern: [u8]) -> Bool {
-  head = pattern.strip_suffix("-") else pattern.strip_suffix("+") else return false
-  head.last() is not some(byte) or not word_bytes.has(byte)
+  pattern.extend(blank)
 }

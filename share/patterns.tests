@@ -39,6 +39,35 @@ test "a unit with µ in it is blanked only when it's joined to its number, as an
   expect pattern_of("took 850 µs, or 0.85 ms") == "took <*> µs, or <*> ms"
 }
 
+test "an address's brackets are blanked with it only when it has a port" {
+  address = each("::1", "2001:db8::abc", "fe80::1%eth0", "10.0.0.1")
+  expect pattern_of("to mx[{address}]:25 by [{address}]: ok") == "to mx<*> by [<*>]: ok"
+  expect pattern_of("on [::]:80") == "on <*>"
+}
+
+test "an address is blanked whole among other groups" {
+  expect pattern_of("MAC=00:1a:ff:3c:4d:be:ac:de:48:aa:bb:cc:08:00 in") == "MAC=<*> in"
+  expect pattern_of("vlan 12:aa:bb:cc:dd:ee:ff") == "vlan <*>"
+  expect pattern_of("INFO::fe80::abc::login") == "INFO::<*>::login"
+}
+
+test "a number's size makes no difference after two colons" {
+  before = each("count ::", "on :::", "Cache::", "größe::")
+  expect pattern_of("{before}80") == pattern_of("{before}54321")
+}
+
+test "names that are nearly addresses are kept" {
+  name = each("dead::beef", "a :: b", "aa:bb:cc:dd:ee", "aa:bb:cc-dd:ee:ff", "aa:bb:cc:dd:ee:ffx")
+  expect pattern_of(name) == name
+}
+
+test "the names in a path are kept, even if some of them spell an address" {
+  expect pattern_of("Cache::add::5 app::db::e2e") == "Cache::add::<*> app::db::<*>"
+  expect pattern_of("ec2::add::tag ec2::add_tag ec2::describe")
+    == "<*>::add::tag <*>::add_tag <*>::describe"
+  expect pattern_of("user_feed::42 [Db::add]:42") == "user_feed::<*> [Db::add]:<*>"
+}
+
 test "spacing makes no difference" {
   expect pattern_of("  INFO \t cache   miss ") == "INFO cache miss"
 }

@@ -1,0 +1,99 @@
+// Finds the IP and MAC addresses in a log line. Their groups may look like words, so each address
+// has to be recognized whole.
+import addr
+
+// Stands for an address. No line has one of its own, once its spacing has been evened out.
+pub const mark: u8 = '\t'
+
+const hex_digits = ascii_set("0123456789abcdefABCDEF")
+const ip_bytes = ascii_set("0123456789abcdefABCDEF:.")
+const zone_bytes = ascii_set_where(c => c is 'a'..='z' | 'A'..='Z' | '0'..='9' | '-' | '_')
+
+const mac_size = "00:00:00:00:00:00".size
+const max_ip_size = "0000:0000:0000:0000:0000:0000:255.255.255.255".size
+
+// Returns the line with a mark in place of each address. Addresses that overlap get one between
+// them, since in 12:aa:bb:cc:dd:ee:ff either end could be a part of the address.
+pub fn marked(line: [u8]) -> List<u8> {
+  var output = List<u8>(), done = 0, at = 0, is_in_word = false
+  while line.decode_char(at) is some((character, width)) {
+    if address_size(line[..at], line[at..], is_in_word) is some(size) {
+      if at >= done {
+        output.extend(line[done..at])
+        output.push(mark)
+      }
+
+      done = max(done, at + size)
+    }
+
+    is_in_word = is_word_character(character)
+    at += width
+  }
+
+  output.extend(line[done..])
+  output
+}
+
+fn address_size(before: [u8], rest: [u8], is_in_word: Bool) -> Int? {
+  if rest.starts_with("[") { return bracketed_size(rest) }
+  if is_in_word { return none }
+  if ip_size(rest) is some(size) and not is_in_path(before, rest, size) { return size }
+  if begins_with_mac(rest) { mac_size } else { none }
+}
+
+// The brackets belong to an address only if a port follows them. That's left in the line, as it is
+// after an IPv4 address.
+fn bracketed_size(rest: [u8]) -> Int? {
+  end = if rest.starts_with("[::]") { 3 } else { 1 + try ip_size(rest[1..]) }
+  port = try rest[end..].strip_prefix("]:")
+  if port.first() is some('0'..='9') { end + 1 } else { none }
+}
+
+// This takes the longest address, along with any zone, as in fe80::1%eth0. An IPv6 address with no
+// digit could be a name, such as Db::add, and isn't taken.
+fn ip_size(rest: [u8]) -> Int? {
+  run = rest.first_items(max_ip_size).span(ip_bytes)
+  if rest.get(run.skip(0, hex_digits)) is not some(':' | '.') { return none }
+  first_digit = try run.find_where(byte => byte.is_digit())
+  for size in reverse first_digit + 1..=run.size {
+    if has_word_at(rest, size) { continue }
+    match addr.parse(run[..size]) {
+      some(:v4(_)) => return size
+      some(:v6(_, _)) => return size + zone_size(rest[size..])
+      none => continue
+    }
+  }
+
+  none
+}
+
+fn zone_size(rest: [u8]) -> Int {
+  if not rest.starts_with("%") { return 0 }
+  var size = rest.skip(1, zone_bytes)
+  while size > 0 and not has_word_at(rest, size - 1) { size -= 1 }
+  size
+}
+
+// Two names in a longer path, such as app::db::e2e or ec2::add_tag, may happen to spell an address.
+// A real one there would begin with a network's four digits, as fe80::abc does.
+fn is_in_path(before: [u8], rest: [u8], size: Int) -> Bool {
+  first = rest.span(hex_digits)
+  is_network = first.size == 4 and first.any(byte => byte.is_digit())
+  if first.is_empty() or is_network or not rest[first.size..].starts_with("::") { return false }
+  ["::", "_"].any(link => before.ends_with(link) or rest[size..].starts_with(link))
+}
+
+fn begins_with_mac(rest: [u8]) -> Bool {
+  mac = rest.slice(0, mac_size) else return false
+  if mac[2] is not ':' | '-' or has_word_at(rest, mac_size) { return false }
+  mac.split(mac[2]).list().all(pair => pair.size == 2 and pair.skip(0, hex_digits) == 2)
+}
+
+fn has_word_at(bytes: [u8], at: Int) -> Bool {
+  bytes.decode_char(at) is some((character, _)) and is_word_character(character)
+}
+
+// Accented letters count, so that the last letter of entrée:fe80::1 isn't taken for a group.
+fn is_word_character(character: Char) -> Bool {
+  character is 'a'..='z' | 'A'..='Z' | '0'..='9' | 'À'..='Ö' | 'Ø'..='ö' | 'ø'..='ɏ' | 'Ḁ'..='ỿ'
+}
