@@ -29,8 +29,8 @@ const naming_fields: [Str] = [
 // What holds the parts of one value together, as in a date, an IP address or 1,200.
 const joiners: [Str] = [".", ",", ":", "::", "-", "+", "_"]
 
-// What a value may begin with, unless that comes straight after a word, as in worker-7. Since ::80 is
-// an address, ::54321 has to be one value too.
+// What a value may begin with, unless that comes straight after a word, as in worker-7. Since ::80
+// is an address, ::54321 has to be one value too.
 const signs: [Str] = ["-", "+", "::"]
 
 pub fn pattern_of(line: Str) -> Text {

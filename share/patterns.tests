@@ -68,6 +68,25 @@ test "the names in a path are kept, even if some of them spell an address" {
   expect pattern_of("user_feed::42 [Db::add]:42") == "user_feed::<*> [Db::add]:<*>"
 }
 
+test "a sign makes no difference in a list of numbers" {
+  expect pattern_of("at 12.5,-3.2 now") == pattern_of("at 12.5,3.2 now")
+}
+
+test "a number may begin with its point" {
+  expect pattern_of("took .5s") == pattern_of("took 0.5s")
+  expect pattern_of("wait...3 for rows 1..5") == "wait...<*> for rows <*>..<*>"
+}
+
+test "a number's commas don't end a field's value" {
+  expect pattern_of("id=1,200/7 ok") == pattern_of("id=200/7 ok")
+  expect pattern_of("id=200,state=paid user=ann,5") == "id=<*>,state=paid user=<*>"
+}
+
+test "a number after an at sign doesn't make an email address, but a host does" {
+  expect pattern_of("buy@{each("2", "1.5", "4.17.21")}") == "buy@<*>"
+  expect pattern_of("ann@{each("163.com", "10.0.0.1", "::1", "[fe80::abc]:22")}") == "<*>"
+}
+
 test "spacing makes no difference" {
   expect pattern_of("  INFO \t cache   miss ") == "INFO cache miss"
 }
