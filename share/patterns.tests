@@ -100,10 +100,11 @@ test "changing a number never changes the pattern" (before: Text, after: Text, a
 fn pick(edit rng: Rng, choices: [Str]) -> Text { choices[rng.below(choices.size)] }
 
 fn draw_number(edit rng: Rng) -> Text {
-  whole = pick(edit rng, ["0", "7", "850", "54321", "1,200", "1m30"])
-  fraction = pick(edit rng, ["", "", ".25", ".5e-3"])
+  sign = pick(edit rng, ["", "", "", "-", "+"])
+  whole = pick(edit rng, ["0", "7", "850", "54321", "1,200", "1m30", ""])
+  fraction = pick(edit rng, if whole.is_empty() { [".5"] } else { ["", "", ".25", ".5e-3"] })
   unit = pick(edit rng, ["", "", "ms", "\u{b5}s", "\u{3bc}s", "\u{b5}", "\u{3bc}mol", "s20\u{b5}s"])
-  "{whole}{fraction}{unit}"
+  "{sign}{whole}{fraction}{unit}"
 }
 
 // Letters are far likelier than in real addresses, since they're what can pass for words.
@@ -179,6 +180,12 @@ test "any number or address makes the same pattern as a plain number" (seed: u64
     line = "{before}{draw_value(edit rng)}{after}"
     expect (line, pattern_of(line)) == (line, pattern_of("{before}7{after}"))
   }
+}
+
+test "any number after an at sign leaves the word before it" (seed: u64) {
+  var rng = random.new(seed)
+  line = "buy@{draw_number(edit rng)}"
+  expect (line, pattern_of(line)) == (line, "buy@<*>")
 }
 
 // Most of these could be mistaken for a part of a value.
