@@ -9,6 +9,8 @@ const hex_digits = ascii_set("0123456789abcdefABCDEF")
 const ip_bytes = ascii_set("0123456789abcdefABCDEF:.")
 const zone_bytes = ascii_set_where(c => c is 'a'..='z' | 'A'..='Z' | '0'..='9' | '-' | '_')
 
+const path_links: [Str] = ["::", "_"]
+
 const mac_size = "00:00:00:00:00:00".size
 const max_ip_size = "0000:0000:0000:0000:0000:0000:255.255.255.255".size
 
@@ -80,7 +82,10 @@ fn is_in_path(before: [u8], rest: [u8], size: Int) -> Bool {
   first = rest.span(hex_digits)
   is_network = first.size == 4 and first.any(byte => byte.is_digit())
   if first.is_empty() or is_network or not rest[first.size..].starts_with("::") { return false }
-  ["::", "_"].any(link => before.ends_with(link) or rest[size..].starts_with(link))
+  path_links.any(link => {
+    follows_name = before.strip_suffix(link) is some(head) and has_word_at(head, head.size - 1)
+    follows_name or (rest[size..].starts_with(link) and has_word_at(rest, size + link.size))
+  })
 }
 
 fn begins_with_mac(rest: [u8]) -> Bool {

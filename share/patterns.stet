@@ -26,15 +26,15 @@ const naming_fields: [Str] = [
   "trace", "span", "host", "pod",
 ]
 
-// What holds the parts of one value together, as in a date, an IP address or 1,200.
-const joiners: [Str] = [".", ",", ":", "::", "-", "+", "_"]
+// What a value, or a part of one, may begin with. Since ::80 is an address, ::54321 has to be one
+// value too.
+const openers: [Str] = ["-", "+", ".", "::"]
 
-// What a value may begin with, unless that comes straight after a word, as in worker-7. Since ::80
-// is an address, ::54321 has to be one value too.
-const signs: [Str] = ["-", "+", "::"]
+// What else holds the parts of one value together, as in a time or 1,200.
+const joiners: [Str] = ["", ",", ":", "_"]
 
 pub fn pattern_of(line: Str) -> Text {
-  bytes = addresses.marked(line.bytes.words().list().join(" "))
+  bytes = addresses.marked(with_ascii_units(line.bytes.words().list().join(" ")))
   var pattern = List<u8>(), at = 0
   while at < bytes.size {
     rest = bytes[at..]
@@ -51,35 +51,51 @@ pub fn pattern_of(line: Str) -> Text {
   pattern.utf8_lossy()
 }
 
+// Writes 850µs as 850us, so that it's one word. Any other letter outside ASCII ends a number, since
+// some languages put no space before the next word.
+fn with_ascii_units(line: [u8]) -> List<u8> {
+  var output = List<u8>(), at = 0, is_in_number = false
+  while line.decode_char(at) is some((character, width)) {
+    begins_greek_word = character == mu and line.decode_char(at + width) is some(('ά'..='ώ', _))
+    if is_in_number and (character == micro or character == mu) and not begins_greek_word {
+      output.push('u')
+    } else {
+      output.extend(line[at..at + width])
+      is_in_number = character.is_digit() or (is_in_number and word_bytes.has(line[at]))
+    }
+
+    at += width
+  }
+
+  output
+}
+
 // Returns the size of the number or identifier that `rest` begins with, if it begins with one.
 // `before` is the pattern so far.
 fn variable_size(before: [u8], rest: [u8]) -> Int? {
-  value_size = rest.find_in(value_ends) else rest.size
-  if value_size > 0 and ends_with_naming_field(before) { return value_size }
+  if not value_ends.has(rest[0]) and ends_with_naming_field(before) { return value_size(rest) }
 
   word = rest[..rest.skip(0, word_bytes)]
   is_address = rest.first() == addresses.mark
   if word.is_empty() and not is_address { return none }
   if email_size(rest) is some(size) { return size }
   if is_address { return 1 }
-  if word.any(byte => byte.is_digit()) { return number_size(rest) }
-  if is_long_hex(word) or continues_identifier(before, word) { word.size } else { none }
+  if is_identifier(word) or continues_identifier(before, word) { word.size } else { none }
 }
 
-// A unit may have the micro sign or the Greek letter mu in it. Any other letter outside ASCII ends
-// the number, since some languages put no space before the next word.
-fn number_size(rest: [u8]) -> Int {
-  var size = rest.skip(0, word_bytes)
-  while rest.decode_char(size) is some((letter, width)) and (letter == micro or letter == mu) {
-    begins_greek_word = letter == mu and rest.decode_char(size + width) is some(('ά'..='ώ', _))
-    if begins_greek_word { break }
-    size = rest.skip(size + width, word_bytes)
+// A comma inside a number doesn't end a field's value.
+fn value_size(rest: [u8]) -> Int {
+  for at in 1..rest.size {
+    is_in_number = rest[at - 1].is_digit() and rest[at..] is [',', '0'..='9', ..]
+    if value_ends.has(rest[at]) and not is_in_number { return at }
   }
 
-  size
+  rest.size
 }
 
-fn is_long_hex(word: [u8]) -> Bool { word.size >= 8 and is_all(word, hex_letters) }
+fn is_identifier(word: [u8]) -> Bool {
+  word.any(byte => byte.is_digit()) or (word.size >= 8 and is_all(word, hex_letters))
+}
 
 // One group of a UUID or a device's id, or the end of a pod's name, may happen to have no digits.
 fn continues_identifier(before: [u8], word: [u8]) -> Bool {
@@ -92,11 +108,16 @@ fn continues_identifier(before: [u8], word: [u8]) -> Bool {
 fn is_all(word: [u8], allowed: AsciiSet) -> Bool { word.skip(0, allowed) == word.size }
 
 fn email_size(rest: [u8]) -> Int? {
-  at_sign = rest.skip(number_size(rest), email_bytes)
+  at_sign = rest.skip(0, email_bytes)
   if rest.get(at_sign) != '@' { return none }
   end = rest.skip(at_sign + 1, email_bytes)
-  domain = rest[at_sign..end]
-  if domain.has('.') or domain.has(addresses.mark) { end } else { none }
+  if is_host(rest[at_sign + 1..end]) { end } else { none }
+}
+
+// A number may have a point too, as in buy@1.5, but no part of it begins with a letter.
+fn is_host(name: [u8]) -> Bool {
+  has_named_part = name.split('.').list().any(part => part.first() is some('a'..='z' | 'A'..='Z'))
+  name.has(addresses.mark) or (name.has('.') and has_named_part)
 }
 
 fn ends_with_naming_field(before: [u8]) -> Bool {
@@ -113,15 +134,18 @@ fn ends_with_naming_field(before: [u8]) -> Bool {
 
 // Neither the number of a value's parts nor its sign makes a line different.
 fn add_blank(edit pattern: List<u8>) {
+  while opener_size(pattern) is some(size) { pattern.truncate(pattern.size - size) }
   for joiner in joiners {
     if pattern.ends_with("{blank}{joiner}") { return pattern.truncate(pattern.size - joiner.size) }
   }
 
-  for sign in signs {
-    head = pattern.strip_suffix(sign) else continue
-    follows_word = head.last() is some(byte) and word_bytes.has(byte)
-    if not follows_word { pattern.truncate(head.size) }
-  }
-
   pattern.extend(blank)
+}
+
+// A hyphen straight after a word, as in worker-7, isn't a sign, and an ellipsis isn't a point.
+fn opener_size(pattern: [u8]) -> Int? {
+  opener = try openers.first_where(it => pattern.ends_with(it))
+  head = pattern[..pattern.size - opener.size]
+  follows_word = head.last() is some(byte) and word_bytes.has(byte)
+  if follows_word or pattern.ends_with("..") { none } else { opener.size }
 }

@@ -70,6 +70,7 @@ test "the names in a path are kept, even if some of them spell an address" {
 
 test "a sign makes no difference in a list of numbers" {
   expect pattern_of("at 12.5,-3.2 now") == pattern_of("at 12.5,3.2 now")
+  expect pattern_of("[1].-5") == pattern_of("[1].5")
 }
 
 test "a number may begin with its point" {
@@ -165,7 +166,7 @@ fn draw_value(edit rng: Rng) -> Text {
 
 const befores: [Str] = [
   "", "from ", "peer=", "peer:", "peer: ", "peer :", "(", "[", "<", "\"", "tcp://", "peer-", "->",
-  "host=", "host=tcp://", `{"host":"`, "5 ", "5,", "eth0:", "来自", "entrée:",
+  "host=", "host=tcp://", `{"host":"`, "5 ", "5,", "eth0:", "来自", "entrée:", "peer ::", "-",
 ]
 
 const afters: [Str] = [
@@ -177,6 +178,9 @@ test "any number or address makes the same pattern as a plain number" (seed: u64
   var rng = random.new(seed)
   for _ in 0..200 {
     (before, after) = (pick(edit rng, befores), pick(edit rng, afters))
+
+    // There the 7 would be no number of the line's, but a part of an email address.
+    if before == "peer-" and after == "@example.com" { continue }
     line = "{before}{draw_value(edit rng)}{after}"
     expect (line, pattern_of(line)) == (line, pattern_of("{before}7{after}"))
   }
