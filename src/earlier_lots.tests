@@ -1,0 +1,74 @@
+// Auctions whose saved lots aren't the ones that their lines make, as when an earlier release
+// grouped those lines differently.
+import server/members
+import server/saved_state
+import server/scenarios { kill, start }
+import ./board
+import ./head_starts
+import ./main { scene_settings }
+import ./quarter { Quarter, opened, prepared }
+import ./roles { Role }
+import ./state { database }
+
+with scenarios
+
+fn play(scene: fn()) {
+  scenarios.run(main_with_swapped_lines, settings: scene_settings(), scene)
+}
+
+fn main_with_swapped_lines() -> u8 {
+  if Env.get("LINES") is some(lines) {
+    swap_lines(lines) catch _ { return 1 }
+  }
+
+  main.main()
+}
+
+// No call can change an auction's lines without its lots, so this does it as an admin is added.
+fn swap_lines(lines: Str) {
+  with saved_state.Store = database.open(state.store_options) {
+    rank = Role.admin.rank()
+    members.add_admin_from_env_with("SWAPPER", "ADMIN_PASSWORD", database, rank, (draft, _) => {
+      for id in draft.state.pastes.all().keys() { draft.state.pastes.put(id, lines) }
+    })
+  }
+}
+
+fn restart_with_lines(lines: Str) {
+  kill()
+  start(["LINES={lines}", "SWAPPER=swapper@example.com"])
+}
+
+const one_lot = "900 MB took 850µs\n100 MB took 1.2ms"
+
+fn volumes_in(q: Quarter, id: Str) -> List<Int> {
+  q.ann.send(Server.board.of(id)).standings.map(it => Int(it.lot.volume))
+}
+
+test "bidding opens on the lots that the organizer's preview shows" {
+  play(() => {
+    q = prepared()
+    restart_with_lines(one_lot)
+    q.admin.send(q.opening(Clock.now() + 2h))
+    expect volumes_in(q, q.id) == [1000]
+  })
+}
+
+test "bidding doesn't open while a line would be left out of the lots" {
+  play(() => {
+    q = prepared()
+    restart_with_lines("600 TB took 850µs\n600 TB took 1.2ms")
+    expect q.admin.send(q.opening(Clock.now() + 2h)) fails e
+      and e.message == "Line 2 brings its lot to more than a petabyte a day."
+  })
+}
+
+test "an auction that has opened keeps its lots, and a copy of it gets them afresh" {
+  play(() => {
+    q = opened()
+    restart_with_lines(one_lot)
+    copy_id = q.admin.send(Server.head_starts.repeat(q.id, "Q2"))
+    expect volumes_in(q, q.id) == [600, 300, 200, 100]
+    expect volumes_in(q, copy_id) == [1000]
+  })
+}
