@@ -35,6 +35,11 @@ pub State is saved_state.Stored {
       is_organizer or only_closes_overdue(before, after, now),
     )
 
+    tx.guard_rule(
+      "bidding opens on the lots that its lines make",
+      opens_on_its_lines(before, after),
+    )
+
     kept_terms = tx.keeps_rule(
       "once bidding opens, the lots and the credit never change",
       terms_are_fixed(before, after),
@@ -112,6 +117,17 @@ fn only_closes_overdue(before: State, after: State, now: Moment) -> Bool {
       is_overdue = old_auction?.stage is some(:bidding(_, closes_at)) and closes_at <= now
       is_overdue and has_closed(before, after, id)
     })
+}
+
+// The organizer's preview is made from the lines, so these are the lots that she has seen.
+fn opens_on_its_lines(before: State, after: State) -> Bool {
+  after.auctions.all_changes(before.auctions, (id, old_auction, new_auction) => {
+    auction = new_auction else return true
+    was_draft = old_auction is not some(was) or was.stage is :draft
+    if not was_draft or auction.stage is :draft { return true }
+    reading = lots.read(after.pastes.get(id) else "")
+    reading.problems.is_empty() and reading.lots == auction.ledger.lots
+  })
 }
 
 fn terms_are_fixed(before: State, after: State) -> Bool {

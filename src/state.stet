@@ -5,6 +5,7 @@ import server/members
 import server/private_rows { Private }
 import server/saved_state
 import server/store
+import ../share/lots
 import ../share/rescue_lengths { RescueLength }
 import ../share/volumes { Megabytes }
 import ./ledger { Ledger, Pledges }

@@ -72,6 +72,17 @@ test "during a round, an organizer can only give an empty team its first member"
   expect not is_allowed(during, "olga", db => db.seats.remove("ann"))
 }
 
+test "bidding opens on the lots that its lines make" {
+  paste = each("5 MB ping", "6 MB ping", "5 MB ping\nno volume")
+  expect is_allowed(at_stage(:draft), "olga", db => {
+    db.pastes.put("q1", paste)
+    edit_auction(edit db, it => {
+      it.ledger.lots = lots.read("5 MB ping").lots
+      it.stage = open_round(:first)
+    })
+  }) == (paste == "5 MB ping")
+}
+
 test "once bidding opens, the lots and the credit never change" {
   stage = each(Stage.draft, open_round(:first), :settled(Moment.epoch()))
   (before, is_draft) = (at_stage(stage), stage is :draft)
