@@ -9,7 +9,8 @@ import ./teams
 
 pub type Title = state.Title
 
-// Most of a quarter's lines and teams are the same as the last one's.
+// Most of a quarter's lines and teams are the same as the last one's. The lots are made afresh,
+// since an earlier release may have grouped the lines differently.
 export mutation repeat(
   _: Staff,
   edit db: State,
@@ -18,10 +19,11 @@ export mutation repeat(
   title: Title,
 ) -> Text {
   earlier = access.auction(db, earlier_id)
-  book = Ledger { lots: earlier.ledger.lots, credits: earlier.ledger.credits }
+  paste = db.pastes.get(earlier_id) else ""
+  book = Ledger { lots: lots.read(paste).lots, credits: earlier.ledger.credits }
   id = tx.new_id()
   db.auctions.insert(id, Auction { title, storage: earlier.storage, ledger: book })
-  db.pastes.insert(id, db.pastes.get(earlier_id) else "")
+  db.pastes.insert(id, paste)
   id
 }
 

@@ -19,8 +19,12 @@ export mutation open(
   closes_at: Moment,
   rescue_length: RescueLength,
 ) {
-  auction = access.draft(db, id)
-  seen.check_unchanged(Setup(db, id))
+  var auction = access.draft(db, id)
+  saved = Setup(db, id)
+  seen.check_unchanged(saved)
+
+  // An earlier release may have saved other lots for these lines than the preview now shows.
+  auction.ledger.lots = setup.lots_of_every_line(saved.paste)
   if auction.ledger.lots.is_empty() {
     fail calls.invalid("Paste some lines and save the lots first.")
   }

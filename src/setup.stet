@@ -1,7 +1,7 @@
 // How an organizer prepares an auction, before bidding opens.
 import calls { Edit }
 import server/backend { Staff }
-import ../share/lots
+import ../share/lots { Lot }
 import ../share/volumes { Megabytes }
 import ./access
 import ./ledger { Credit }
@@ -42,13 +42,16 @@ fn for_every_team(db: State, credits: [Credit]) -> List<Credit> {
 export mutation save_lines(_: Staff, edit db: State, id: Text, change: Edit<Text>) -> Text {
   var auction = access.draft(db, id)
   paste = change.over(db.pastes.get(id) else "")
-  reading = lots.read(paste)
-  if reading.problems.first() is some(problem) { fail calls.invalid(problem) }
-
-  auction.ledger.lots = reading.lots
+  auction.ledger.lots = lots_of_every_line(paste)
   db.auctions.put(id, auction)
   db.pastes.put(id, paste)
   paste
+}
+
+pub fn lots_of_every_line(paste: Str) -> List<Lot> {
+  reading = lots.read(paste)
+  if reading.problems.first() is some(problem) { fail calls.invalid(problem) }
+  reading.lots
 }
 
 export mutation save_division(
