@@ -58,17 +58,18 @@ def add_teams(admin):
     return team_ids, [sign_in(email) for email in emails]
 
 
-def largest_paste():
-    """Long runs of dotted words are the slowest to find a pattern in."""
+def largest_paste(word_with_dot):
+    """Long runs of dotted words or digits are the slowest to find a pattern in."""
     words = ["".join("ghijklmnop"[int(digit)] for digit in str(n)) for n in range(LOTS)]
-    return "".join(f"900 MB {word} {'x.' * 393}\n" for word in words)
+    return "".join(f"900 MB {word} {word_with_dot * 393}\n" for word in words)
 
 
 def prepare(admin, team_ids):
     id = call(admin, "auctions/create", title="Largest")
-    paste = largest_paste()
-    timed(admin, "setup/save_lines", id=id, change={"was": "", "now": paste})
-    call(admin, "setup/save_lines", id=id, change={"was": paste, "now": paste})
+    words, addresses = largest_paste("x."), largest_paste("1.")
+    timed(admin, "setup/save_lines", id=id, change={"was": "", "now": addresses})
+    timed(admin, "head_starts/repeat", earlier_id=id, title="Copy")
+    timed(admin, "setup/save_lines", id=id, change={"was": addresses, "now": words})
 
     credits = [{"team_id": team_id, "amount": CREDIT} for team_id in team_ids]
     was = call(admin, "setup/current", id=id)["division"]
