@@ -88,6 +88,12 @@ test "a number after an at sign doesn't make an email address, but a host does" 
   expect pattern_of("ann@{each("163.com", "10.0.0.1", "::1", "[fe80::abc]:22")}") == "<*>"
 }
 
+test "a field's value doesn't take the words after it in a language without spaces" {
+  expect pattern_of("订单id={each("123", "abc", "[::1]:80")}已支付") == "订单id=<*>已支付"
+  expect pattern_of("user={each("ann", "josé", "张三", "用户7号")}，登录失败")
+    == "user=<*>，登录失败"
+}
+
 test "spacing makes no difference" {
   expect pattern_of("  INFO \t cache   miss ") == "INFO cache miss"
 }
