@@ -225,3 +225,11 @@ test "the words beside any number or address are kept" (seed: u64) {
     expect (line, pattern_of(line)) == (line, "{before}<*>{after}")
   }
 }
+
+test "a word with no space before it is kept after any value in a field" (seed: u64) {
+  var rng = random.new(seed)
+  field = pick(edit rng, ["id=", "host=", "订单Id="])
+  word = pick(edit rng, ["已支付", "キャンセル", "を削除", "สำเร็จ", "，失败", "。"])
+  line = "{field}{draw_value(edit rng)}{word}"
+  expect (line, pattern_of(line)) == (line, "{field}<*>{word}")
+}
