@@ -83,14 +83,30 @@ fn variable_size(before: [u8], rest: [u8]) -> Int? {
   if is_identifier(word) or continues_identifier(before, word) { word.size } else { none }
 }
 
-// A comma inside a number doesn't end a field's value.
+// A comma inside a number doesn't end a field's value. A word with no space before it does end a
+// number or an address, but may be a part of a name, as in acme株式会社.
 fn value_size(rest: [u8]) -> Int {
   for at in 1..rest.size {
     is_in_number = rest[at - 1].is_digit() and rest[at..] is [',', '0'..='9', ..]
     if value_ends.has(rest[at]) and not is_in_number { return at }
+    (character, _) = rest.decode_char(at) else continue
+    if character is '，' | '、' | '。' | '；' | '：' | '（' | '）' { return at }
+    if is_unspaced(character) and is_numeric(rest[..at]) { return at }
   }
 
   rest.size
+}
+
+// These are Thai and Lao, Burmese, Khmer, and Chinese and Japanese.
+fn is_unspaced(character: Char) -> Bool {
+  character is '\u{e00}'..='\u{eff}'
+    | '\u{1000}'..='\u{109f}'
+    | '\u{1780}'..='\u{17ff}'
+    | '\u{3000}'..='\u{9fff}'
+}
+
+fn is_numeric(value: [u8]) -> Bool {
+  value.is_ascii() and value.any(byte => byte.is_digit() or byte == addresses.mark)
 }
 
 fn is_identifier(word: [u8]) -> Bool {

@@ -89,8 +89,8 @@ test "a number after an at sign doesn't make an email address, but a host does" 
 }
 
 test "a field's value doesn't take the words after it in a language without spaces" {
-  expect pattern_of("订单id={each("123", "abc", "[::1]:80")}已支付") == "订单id=<*>已支付"
-  expect pattern_of("user={each("ann", "josé", "张三", "用户7号")}，登录失败")
+  expect pattern_of("订单id={each("123", "9f2c", "[::1]:80")}已支付") == "订单id=<*>已支付"
+  expect pattern_of("user={each("ann", "josé", "张三", "用户7号", "acme株式会社")}，登录失败")
     == "user=<*>，登录失败"
 }
 
