@@ -1,7 +1,8 @@
 # Notes
 
 ## Open questions
-None.
+1. **Is `Db::add:42` an address or a name?** It's a valid IPv6 address with a digit, so it's blanked, and is one lot with `Db::feed:42`, though their words differ. `feed::42` is blanked too, while `feed::54321` is no address and keeps its word. Nothing in such a line tells which was meant.
+2. **Is `root@10.0.0.1` an email address?** Here it is, with any IP address as its host, so the name is blanked too. `root@7` isn't one, and keeps its word.
 
 ## Rules that must always hold
 Who may do what:
@@ -12,6 +13,10 @@ Who may do what:
 
 Lots and credit:
 - Lines that differ only in numbers and identifiers are one lot, and its volume is the sum of theirs.
+- Replacing one number or address in a line with another never changes which lot the line is in.
+- Lines that differ in an ordinary word stay in different lots, also in languages written without spaces.
+- No pasted volume is lost or counted twice.
+- Bidding opens on the lots that the organizer's preview shows.
 - The teams never hold more credit than there is storage.
 - Once bidding opens, the lots and the credit never change.
 
@@ -34,6 +39,12 @@ Results:
 ## Other rules that a user would notice
 - Everything is counted in whole megabytes a day, and 1 GB is 1,000 MB. A lot's lines are added up and then rounded up, to at least 1 MB.
 - Any word with a digit in it counts as a number or an identifier, so lines with the statuses 200 and 500 are one lot. So do UUIDs, email addresses, and the values of fields such as `user=` and `order_id=`.
+- Such a field's value also ends at Chinese or Japanese punctuation. One that's in ASCII and has a digit ends at a word in a language without spaces, as in `id=123已支付`.
+- A number's sign, point, commas and unit are blanked with it. The unit may have µ in it, as the micro sign or the Greek letter.
+- A MAC address is one value. That's six pairs of hex digits, in either case, joined by colons or by hyphens.
+- So is an IPv6 address that has a digit, in any standard form and with any zone, such as `%eth0`. Names in a longer path, such as `app::db::e2e`, aren't taken for one.
+- An IP address in brackets with a port is one value, as is `[::]:80`. Brackets with no port stay in the line.
+- A draft's lots are made afresh from its lines when they're saved, when it's copied from an earlier auction, and when bidding opens. Until then, the list of auctions and its members' view show the lots that were last saved.
 - A paste may have up to 400 KB and make up to 500 lots, and a line may have up to 2,000 bytes. A lot keeps three of its lines as examples.
 - A line such as `# Checkout` starts a section. A lot belongs to the section where it first appears.
 - A person is on one team at most, and no two teams have the same name.

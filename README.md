@@ -10,6 +10,15 @@ Open the address that it prints, sign in, and press **Load a sample quarter**. I
 
 `stet test --scripts` runs the tests, which need Node 22.15 or later, Chromium and Python 3. `stet prove` runs the proofs.
 
+## What can still split a lot
+- Values that are all letters can't be told from words, so a month's name, the end of `fluentd-bqzwt` or an IPv6 address with no digit, such as `dead::beef`, makes a lot of its own. MAC addresses, email addresses, long hex strings and fields such as `user=` are the exceptions.
+- A unit after a space is a word too, so `850 µs` and `1.2 ms` are different lots, though `850µs` and `1.2ms` aren't.
+- Only 0 to 9 count as digits.
+
+The reverse can happen to a short word that's spelled with a to f and joined to a value by colons. In `add:2001:db8::1` it can't be told from a part of the address, and is blanked with it. Nor can the end of a name be found in `user=张三登录`, which has no space or punctuation after it.
+
+The preview shows the lots before they're saved, so such lines can be edited to match.
+
 ## What's proved
 Of settling, for any pledges (src/settlement.stet and src/ledger_proofs.stet):
 - A lot is kept exactly when its pledges cover it. One that's kept in the first round stays kept, at the same charges.
@@ -28,10 +37,12 @@ The proofs are about calls that return, and they trust Stet's store.
 
 ## What's checked on every save
 - The teams' credit fits in the storage, and no team is charged more than its credit.
+- Bidding opens on the lots that the auction's lines make.
 - A round closes on just the pledges that were sealed, and only an organizer or its deadline closes it.
 
 ## What's only tested
-- Turning lines into lots, and everything that the page and the spreadsheet show, including the refunds that they work out.
+- Turning lines into lots, with generated numbers and addresses among varied words and punctuation.
+- Everything that the page and the spreadsheet show, including the refunds that they work out.
 - That an affordable pledge is saved, and that rounds close on time.
 - Colleagues bidding at once, lost replies, crashes and restarts.
 - That the other calls give away no sealed pledge.
