@@ -99,9 +99,7 @@ fn value_size(rest: [u8]) -> Int {
 
 // These are Thai and Lao, Burmese, Khmer, and Chinese and Japanese.
 fn is_unspaced(character: Char) -> Bool {
-  character is '\u{e00}'..='\u{eff}'
-    | '\u{1000}'..='\u{109f}'
-    | '\u{1780}'..='\u{17ff}'
+  character is '\u{e00}'..='\u{eff}' | '\u{1000}'..='\u{109f}' | '\u{1780}'..='\u{17ff}'
     | '\u{3000}'..='\u{9fff}'
 }
 
