@@ -10,6 +10,7 @@ import server/compression
 import server/config
 import server/earlier_pages
 import server/http
+import server/members
 import server/private_rows
 import server/saved_state
 import ./access
@@ -27,6 +28,11 @@ claim never uses private_rows.read_as except [
   rounds.close_round,
   state.State.rules,
 ]
+
+// A seat can go with its account even during a round, so an account that has been used is never
+// removed.
+claim never uses members.remove_account except [members.withdraw_invitation]
+claim never uses members.delete_account
 
 fn main() {
   system.private_file_modes()  // so that this machine's other users can't read what it saves

@@ -192,6 +192,19 @@ test "withdrawing an invitation during a round frees its seat" {
   })
 }
 
+test "an organizer can't empty a team by withdrawing, disabling or inviting its member again" {
+  play(() => {
+    (q, (_, cy_id)) = (opened(), invited("cy"))
+    _ = q.ann.send(q.pledge(:first, 1, 400))
+    ann_id = copy q.admin.send(Server.teams.roster()).teams[0].members[0].id
+    if each(false, true) { q.admin.send(Server.people.set_disabled(ann_id, true)) }
+    expect q.admin.post_call(Server.people.invite("ann", "ann@example.com", :member)).status()
+      == 409
+    expect q.admin.send(Server.people.withdraw(ann_id)) fails e and e.code == "in_use"
+    expect q.admin.send(Server.teams.seat(q.red, cy_id)) fails e and e.kind is :forbidden
+  })
+}
+
 test "teams can change again once the auction is settled" {
   play(() => {
     q = settled()

@@ -28,6 +28,19 @@ pub State is saved_state.Stored {
     )
     proved require kept_seats
 
+    // Only withdrawing an invitation removes an account (main.stet), so they never signed in.
+    nobody_leaves = after.seats.all_changes(before.seats, (id, old_seat, _) => {
+      old_seat is none or not before.is_bidding() or tx.members.get(id) is none
+    })
+
+    tx.guard_rule("during a round, a seat only goes with its account", nobody_leaves)
+
+    by_consent = joins_are_by_consent(before, after, user_id)
+    tx.guard_rule("only its members add someone to a team that has sealed pledges", by_consent)
+    if not tx.skips_proof {
+      proved require if before.is_valid() and before.has_no_orphan_sheet() { by_consent }
+    }
+
     // ## Auctions
 
     tx.guard_rule(
@@ -96,6 +109,8 @@ pub State is saved_state.Stored {
     )
 
     checks.guard_rule("no team is charged more than its credit", no_debt)
+    checks.guard_rule("a team that has sealed pledges has a member", after.sheets_have_members())
+    checks.guard_rule("pledges are only sealed while a round is open", after.sheets_are_in_rounds())
   }
 }
 
@@ -108,6 +123,14 @@ fn seats_are_fair(before: State, after: State, user_id: Str, is_organizer: Bool)
     is_by_teammate = before.team_of(user_id) == seat.team_id
     is_first_member = is_organizer and before.team_size(seat.team_id) == 0
     old_seat is none and (is_by_teammate or is_first_member)
+  })
+}
+
+// This is the harm that the rule above is there to stop.
+fn joins_are_by_consent(before: State, after: State, user_id: Str) -> Bool {
+  after.seats.all_changes(before.seats, (_, _, new_seat) => {
+    seat = new_seat else return true
+    before.team_of(user_id) == seat.team_id or before.sheet_keys().all(key => key.1 != seat.team_id)
   })
 }
 

@@ -1,5 +1,6 @@
 // What the server saves. rules.stet has the rules that every change has to follow.
 part rules
+part validity
 
 import server/members
 import server/private_rows { Private }
@@ -91,13 +92,27 @@ pub State is store.Tables
 
 pub fn State.team_of(self, user_id: Str) -> Text? { @seats.get(user_id)?.team_id }
 pub fn State.team_name(self, team_id: Str) -> Text { @teams.get(team_id)?.name else "" }
-pub fn State.team_size(self, team_id: Str) -> Int { @seats.count_by(it => it.team, team_id) }
+
+pub fn State.team_size(self, team_id: Str) -> Int {
+  claim result >= 0 and (result > 0) == @has_a_member(team_id)
+
+  @seats.count_by(it => it.team, team_id)
+}
+
+pub spec fn State.has_a_member(self, team_id: Str) -> Bool {
+  any user_id: Text { @seats.row(user_id)?.team_id == team_id }
+}
 
 pub fn State.has_finished(self, auction_id: Str, team_id: Str, stage: Stage) -> Bool {
   stage is :bidding(round, _) and @finished.get((auction_id, team_id)) == round
 }
 
-pub fn State.is_bidding(self) -> Bool { @auctions.count_by(it => it.stage, "bidding") > 0 }
+// Whether any auction has a round open.
+pub fn State.is_bidding(self) -> Bool {
+  claim result == any id: Text { @auctions.row(id)?.stage is some(:bidding(_, _)) }
+
+  @auctions.count_by(it => it.stage, "bidding") > 0
+}
 
 pub const database = saved_state.Database<State>.new()
 

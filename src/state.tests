@@ -111,6 +111,35 @@ test "only a team's members change its pledges" {
   expect not is_allowed(before, each("bo", "olga"), db => db.sheets.remove(("q1", "red")))
 }
 
+test "during a round, a seat doesn't go just because its holder's name does" {
+  stage = each(Stage.draft, open_round(:first))
+  var tx = saved_state.fake_tx("olga", Moment.epoch(), Role.organizer.rank())
+  account = members.add_account(edit tx, "cy@example.com", members.no_password(), database)
+  var before = at_stage(stage)
+  before.seats.put(account.id, Seat { team_id: "red" })
+
+  var after = copy before
+  after.seats.remove(account.id)
+  saved_state.run_rules(before, after, edit tx)
+  expect (tx.broken_rule is none) == (stage is :draft)
+}
+
+test "a team that has sealed pledges isn't left empty, even by an account that's gone" {
+  team_id = each("red", "blue")
+  var before = at_stage(open_round(:first))
+  force_pledges(edit before, team_id, [(1, 10)])
+  expect is_allowed(before, "olga", db => {
+    db.names.remove("ann")
+    db.seats.remove("ann")
+  }) == (team_id == "blue")
+}
+
+test "an organizer can't give an empty team its first member if it has sealed pledges" {
+  var before = with_sealed(open_round(:first), 10)
+  before.seats.remove("ann")
+  expect not is_allowed(before, "olga", db => db.seats.put("olga", Seat { team_id: "red" }))
+}
+
 test "pledges are only made before the deadline" {
   stage = each(Stage.draft, :bidding(:first, Moment.epoch()), :settled(Moment.epoch()))
   expect not is_allowed(at_stage(stage), "ann", db => force_pledges(edit db, "red", [(1, 20)]))
