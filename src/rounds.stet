@@ -73,7 +73,15 @@ pub fn close_round(edit db: State, edit tx: Tx, id: Str) {
   :bidding(round, _) = auction.stage else panic("its callers have found a round open")
 
   var revealed = Revealed()
-  for credit in auction.ledger.credits {
+  for at, credit in auction.ledger.credits {
+    invariant every i in 0..at { db.sheets.row((Text(id), auction.ledger.credits[i].team_id)) is none }
+    invariant every team_id: Text {
+      if db.sheets.row((Text(id), team_id)) is none {
+        identical(revealed.get(team_id), (old db).sealed_by(id, team_id))
+      } else {
+        revealed.get(team_id) is none
+      }
+    }
     invariant every key: (Text, Text) {
       identical(db.sheets.row(key), (old db).sheets.row(key))
         or (key.0 == id and db.sheets.row(key) is none)

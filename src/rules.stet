@@ -48,10 +48,11 @@ pub State is saved_state.Stored {
       is_organizer or only_closes_overdue(before, after, now),
     )
 
-    tx.guard_rule(
+    kept_lots = tx.keeps_rule(
       "bidding opens on the lots that its lines make",
       opens_on_its_lines(before, after),
     )
+    proved require kept_lots
 
     kept_terms = tx.keeps_rule(
       "once bidding opens, the lots and the credit never change",
@@ -70,6 +71,9 @@ pub State is saved_state.Stored {
     })
 
     tx.guard_rule("a round closes on just the pledges that were sealed", closes_faithfully)
+    if not tx.skips_proof {
+      proved require if before.is_valid() { closes_faithfully }
+    }
 
     // ## Pledges
 
@@ -92,10 +96,16 @@ pub State is saved_state.Stored {
     proved require kept_credit
 
     speaks_for_team = after.finished.all_changes(before.finished, ((_, team_id), _, _) => {
-      before.team_of(user_id) == team_id
+      before.seats.get(user_id)?.team_id == team_id
     })
 
-    tx.guard_rule("only a team's members say that it has finished", speaks_for_team)
+    kept_voice = tx.keeps_rule("only a team's members say that it has finished", speaks_for_team)
+    proved require kept_voice
+
+    // Several proofs above start from valid rows, and every change leaves them valid.
+    if not tx.skips_proof {
+      proved require if before.is_valid() { after.is_valid() }
+    }
   }
 
   // ledger_proofs.stet shows why the rules above keep this true.
@@ -110,7 +120,10 @@ pub State is saved_state.Stored {
 
     checks.guard_rule("no team is charged more than its credit", no_debt)
     checks.guard_rule("a team that has sealed pledges has a member", after.sheets_have_members())
-    checks.guard_rule("pledges are only sealed while a round is open", after.sheets_are_in_rounds())
+    checks.guard_rule(
+      "pledges are only sealed in an open round, by a team that has credit in it",
+      after.sheets_are_in_rounds(),
+    )
   }
 }
 
@@ -185,17 +198,29 @@ fn has_closed(before: State, after: State, id: Str) -> Bool {
 }
 
 fn reveals_every_sheet(before: State, after: State, id: Str) -> Bool {
-  var sealed = Map<Text, Pledges>()
-  for row in before.sheets.all().under(id) {
-    stored = row.value()
-    sheet = stored.read(private_rows.read_as(stored.owner)) else return false
-    sealed[stored.owner] = sheet.pledges
-  }
+  claim if before.is_valid() { result == is_revealed(before, after, id) }
 
   book = after.auctions.get(id)?.ledger else return false
   was_first = before.auctions.get(id)?.stage is some(:bidding(:first, _))
   revealed = if was_first { book.first } else { book.rescue }
-  revealed == sealed and after.sheets.count_under(id) == 0
+  none_lost = before.sheet_keys().all(key => key.0 != id or revealed.has(key.1))
+  none_altered = revealed.all((team_id, pledges) => {
+    before.sheets.get((id, team_id)) is some(stored)
+      and stored.read(private_rows.read_as(team_id))?.pledges == pledges
+  })
+
+  none_lost and none_altered and after.sheet_keys().all(key => key.0 != id)
+}
+
+// Each team's pledges are in the ledger just as they were sealed, and none stays behind.
+spec fn is_revealed(before: State, after: State, id: Str) -> Bool {
+  book = after.auctions.row(id)?.ledger else return false
+  was_first = before.auctions.row(id)?.stage is some(:bidding(:first, _))
+  revealed = if was_first { book.first } else { book.rescue }
+  every team_id: Text {
+    revealed.get(team_id) == before.sealed_by(id, team_id)
+      and after.sheets.row((Text(id), team_id)) is none
+  }
 }
 
 // A sheet is only removed by the change that reveals it.

@@ -186,6 +186,38 @@ test "a round closes on just the pledges that were sealed" {
   })
 }
 
+test "a round doesn't close with a team's pledges dropped, made up or left behind" {
+  before = with_sealed(open_round(:first), 10)
+  expect not is_allowed(before, "olga", db => {
+    force_close(edit db, 10)
+    edit_auction(edit db, it => { it.ledger.first = Map() })
+  })
+
+  expect not is_allowed(before, "olga", db => {
+    force_close(edit db, 10)
+    edit_auction(edit db, it => { it.ledger.first["blue"] = pledges_of([(1, 5)]) })
+  })
+
+  expect not is_allowed(before, "olga", db => edit_auction(edit db, it => {
+    it.stage = open_round(:rescue)
+    it.ledger.first["red"] = pledges_of([(1, 10)])
+  }))
+}
+
+// Whether these rows are valid, however they came to be saved.
+fn is_sound(db: State) -> Bool {
+  is_allowed(db, "olga", _ => {})
+}
+
+test "pledges are only sealed in an open round, by a team that has credit in it" {
+  stage = each(Stage.draft, open_round(:first), open_round(:rescue), :settled(Moment.epoch()))
+  expect is_sound(with_sealed(stage, 10)) == (stage is :bidding(_, _))
+
+  var db = with_sealed(open_round(:first), 10)
+  edit_auction(edit db, it => { _ = it.ledger.credits.remove(0) })
+  expect not is_sound(db)
+}
+
 test "no team is charged more than its credit" {
   expect not is_allowed(with_sealed(open_round(:first), 61), "olga", db => force_close(edit db, 61))
 }

@@ -2,10 +2,22 @@
 // tests it on every change, and on the rows that another release has saved.
 part of state
 
-spec fn State.is_valid(self) -> Bool {
+pub spec fn State.is_valid(self) -> Bool {
   every key: (Text, Text) {
-    if @sheets.row(key) is not none { @auctions.row(key.0)?.stage is some(:bidding(_, _)) }
+    if @sheets.row(key) is some(stored) {
+      stored.owner == key.1
+        and @auctions.row(key.0) is some(auction)
+        and auction.stage is :bidding(_, _)
+        and auction.ledger.credits.any(credit => credit.team_id == key.1)
+    }
   }
+}
+
+pub proof fn new_state_is_valid() { claim State {}.is_valid() }
+
+pub spec fn State.sealed_by(self, id: Str, team_id: Str) -> Pledges? {
+  stored = try @sheets.row((Text(id), Text(team_id)))
+  (try stored.read(private_rows.read_as(team_id))).pledges
 }
 
 // This can't be proved of every change. It rests on the accounts library, which only withdraws the
@@ -25,7 +37,12 @@ fn State.sheets_have_members(self) -> Bool {
 fn State.sheets_are_in_rounds(self) -> Bool {
   claim result == @is_valid()
 
-  @sheet_keys().all(key => @auctions.get(key.0)?.stage is some(:bidding(_, _)))
+  @sheet_keys().all(key => {
+    auction = @auctions.get(key.0) else return false
+    @sheets.get(key)?.owner == key.1
+      and auction.stage is :bidding(_, _)
+      and auction.ledger.place_of(key.1) is not none
+  })
 }
 
 // Only the rounds that are open have sheets, so there are few enough to walk on every change.
