@@ -2,6 +2,7 @@
 // closed. Every verdict, charge and balance is worked out from it, so none can get out of step.
 import ../share/lots { Lot }
 import ../share/volumes { Megabytes }
+import ./accounting
 import ./settlement { Outcome }
 
 pub data Credit { key team_id: Text, amount: Megabytes }
@@ -33,14 +34,38 @@ pub fn revealed_pledge(round: Revealed, team_id: Str, lot: Lot) -> Megabytes {
 }
 
 pub fn Ledger.outcome(self, lot: Lot) -> Outcome {
+  claim result.pledges.size == @credits.size and result.charges.size == @credits.size
+  claim (result.verdict is :short) == not accounting.is_covered(self, lot)
+  claim every place in 0..@credits.size {
+    result.charges[place] == accounting.charge(self, place, lot)
+  }
+
+  claim if result.verdict is not :kept {
+    every place in 0..@credits.size {
+      result.pledges[place] == accounting.offered(self, @credits[place].team_id, lot)
+    }
+  }
+
   first = @credits.map(credit => revealed_pledge(@first, credit.team_id, lot))
   rescue = @credits.map(credit => revealed_pledge(@rescue, credit.team_id, lot))
+  prove first.sum() == accounting.backing(@credits, @first, lot)
+  prove rescue.sum() == accounting.backing(@credits, @rescue, lot)
+  prove every i in 0..@credits.size {
+    first[..i].sum() == accounting.backing(@credits[..i], @first, lot)
+  }
+
+  prove every i in 0..@credits.size {
+    rescue[..i].sum() == accounting.backing(@credits[..i], @rescue, lot)
+  }
+
   settlement.settle(lot.volume, first, rescue)
 }
 
 pub fn Ledger.is_short(self, lot: Lot) -> Bool { @outcome(lot).verdict is :short }
 
 pub fn Ledger.total(self, pledges: Pledges) -> Int {
+  claim result == accounting.total(self, pledges)
+
   @lots.sum(lot => Int(pledge_on(pledges, lot)))
 }
 
@@ -53,6 +78,7 @@ pub fn Ledger.volume_kept(self) -> Int {
 // What a team pays for the lots that are kept.
 pub fn Ledger.charged(self, place: Size) -> Int {
   require place < @credits.size
+  claim result == @lots.sum(lot => accounting.charge(self, place, lot))
 
   @lots.sum(lot => Int(@outcome(lot).charges[place]))
 }
@@ -60,6 +86,11 @@ pub fn Ledger.charged(self, place: Size) -> Int {
 // What a team has standing on lots that are short. It goes back unless they're rescued.
 pub fn Ledger.standing(self, place: Size) -> Int {
   require place < @credits.size
+  claim result == @lots.sum(lot => if accounting.is_covered(self, lot) {
+    0
+  } else {
+    accounting.offered(self, @credits[place].team_id, lot)
+  })
 
   @lots.sum(lot => if @is_short(lot) { Int(@outcome(lot).pledges[place]) } else { 0 })
 }
@@ -67,6 +98,7 @@ pub fn Ledger.standing(self, place: Size) -> Int {
 // What a team can pledge in the next round.
 pub fn Ledger.spendable(self, place: Size) -> Int {
   require place < @credits.size
+  claim result == accounting.credit_left(self, place)
 
   @credits[place].amount - @charged(place) - @standing(place)
 }

@@ -30,6 +30,24 @@ pub fn settle(volume: Megabytes, first: [Megabytes], rescue: [Megabytes]) -> Out
 
   claim result.charges.sum() == if result.verdict is :short { 0 } else { volume }
 
+  // The rounding goes by the teams' order.
+  claim if result.verdict is :kept {
+    every i in 0..first.size {
+      result.charges[i] == share(volume, first[..i].sum(), first[i], first.sum())
+    }
+  }
+
+  claim if result.verdict is :rescued {
+    every i in 0..first.size {
+      result.charges[i] == share(
+        volume,
+        first[..i].sum() + rescue[..i].sum(),
+        first[i] + rescue[i],
+        first.sum() + rescue.sum(),
+      )
+    }
+  }
+
   // Nobody pays more than they offered.
   claim every i in 0..first.size { result.charges[i] <= result.pledges[i] }
 
@@ -50,6 +68,7 @@ fn combined(first: [Megabytes], rescue: [Megabytes]) -> List<Size> {
   require first.size == rescue.size
   claim result.size == first.size and result.sum() == first.sum() + rescue.sum()
   claim every i in 0..first.size { result[i] == first[i] + rescue[i] }
+  claim every i in 0..first.size { result[..i].sum() == first[..i].sum() + rescue[..i].sum() }
 
   var totals = List<Size>()
   for i in 0..first.size { totals.push(first[i] + rescue[i]) }
@@ -65,12 +84,24 @@ spec fn is_fair_split(volume: Int, pledges: [Size], charges: [Size]) -> Bool {
   }
 }
 
+// A team's charge, if the teams before it have pledged `ahead`, and all of them `whole`.
+pub spec fn share(volume: Int, ahead: Int, own: Int, whole: Int) -> Int {
+  opaque
+
+  claim if 0 <= volume <= whole and ahead >= 0 and own >= 0 { 0 <= result <= own }
+
+  if whole <= 0 { 0 } else { volume * (ahead + own) / whole - volume * ahead / whole }
+}
+
 // Each share is rounded down, and its fraction is carried on to the next team, so none is lost.
 fn split(volume: Megabytes, pledges: [Size]) -> List<Size> {
   require pledges.sum() >= volume
   claim result.size == pledges.size and result.sum() == volume
   claim is_fair_split(volume, pledges, result)
   claim every i in 0..pledges.size { result[i] <= pledges[i] }
+  claim every i in 0..pledges.size {
+    result[i] == share(volume, pledges[..i].sum(), pledges[i], pledges.sum())
+  }
 
   whole = pledges.sum()
   if whole == 0 { return pledges }
@@ -83,10 +114,40 @@ fn split(volume: Megabytes, pledges: [Size]) -> List<Size> {
       charges[i] <= pledges[i] and -whole < charges[i] * whole - volume * pledges[i] < whole
     }
 
+    invariant every i in 0..at {
+      charges[i] == share(volume, pledges[..i].sum(), pledges[i], whole)
+    }
+
     due = volume * pledge + carried
+    proof carrying_gives_the_share(
+      volume,
+      pledges[..at].sum(),
+      pledge,
+      whole,
+      charges.sum(),
+      carried,
+    )
     charges.push(due / whole)
     carried = due % whole
   }
 
   charges
+}
+
+proof fn carrying_gives_the_share(
+  volume: Int,
+  ahead: Int,
+  own: Int,
+  whole: Int,
+  charged: Int,
+  carried: Int,
+) {
+  require volume >= 0 and ahead >= 0 and own >= 0
+  require 0 <= carried < whole and charged * whole + carried == volume * ahead
+  claim (volume * own + carried) / whole == share(volume, ahead, own, whole)
+
+  prove volume * ahead / whole == charged
+  prove volume * (ahead + own) == charged * whole + (volume * own + carried)
+  prove (charged * whole + (volume * own + carried)) / whole
+    == charged + (volume * own + carried) / whole
 }
