@@ -48,10 +48,32 @@ pub spec fn tied_up(book: Ledger, place: Size, lot: Lot) -> Int {
 
 pub spec fn credit_left(book: Ledger, place: Size) -> Int {
   require place < book.credits.size
+  claim if book.first.is_empty() and book.rescue.is_empty() { result == book.credits[place].amount }
 
   book.credits[place].amount - book.lots.sum(lot => tied_up(book, place, lot))
 }
 
 pub spec fn total(book: Ledger, pledges: Pledges) -> Int {
   book.lots.sum(lot => amount_on(pledges, lot))
+}
+
+// A team that had two places could spend its credit in each.
+pub spec fn are_distinct(credits: [ledger.Credit]) -> Bool {
+  every j in 0..credits.size {
+    every i in 0..j { credits[i].team_id != credits[j].team_id }
+  }
+}
+
+pub spec fn is_solvent(book: Ledger) -> Bool {
+  are_distinct(book.credits) and every place in 0..book.credits.size { credit_left(book, place) >= 0 }
+}
+
+pub spec fn can_afford(book: Ledger, team_id: Str, pledges: Pledges) -> Bool {
+  every place in 0..book.credits.size {
+    if book.credits[place].team_id == team_id { total(book, pledges) <= credit_left(book, place) }
+  }
+}
+
+pub spec fn are_affordable(book: Ledger, round: Revealed) -> Bool {
+  every team_id: Text { if round.get(team_id) is some(pledges) { can_afford(book, team_id, pledges) } }
 }

@@ -4,6 +4,7 @@ import ../share/lots
 import ../share/sample
 import ./access
 import ./ledger { Credit, Ledger }
+import ./setup
 import ./state { Auction, State, Team }
 import ./teams
 
@@ -29,13 +30,14 @@ export mutation repeat(
 
 // This adds the sample's teams too, unless they're there already.
 export mutation load_sample(_: Staff, edit db: State, edit tx: Tx) -> Text {
-  var book = Ledger { lots: lots.read(sample.lines).lots }
+  var credits = List<Credit>()
   for (name, amount) in sample.credits {
     team_id = teams.id_by_name(db, name) else tx.new_id()
     if not db.teams.has(team_id) { db.teams.insert(team_id, Team { name }) }
-    book.credits.push(Credit { team_id, amount })
+    credits.push(Credit { team_id, amount })
   }
 
+  book = Ledger { lots: lots.read(sample.lines).lots, credits: setup.credits_to_save(db, credits) }
   id = tx.new_id()
   db.auctions.insert(id, Auction { title: "Sample quarter", storage: sample.storage, ledger: book })
   db.pastes.insert(id, sample.lines)

@@ -1,5 +1,6 @@
 // What's true of a whole auction, given what settlement.stet proves of each lot.
 import ../share/lots { Lot }
+import ./accounting { credit_left, is_solvent, pledged }
 import ./ledger { Ledger, Revealed, revealed_pledge }
 
 spec fn pledged_in(round: Revealed, book: Ledger, place: Size) -> Int {
@@ -103,4 +104,32 @@ spec fn entry(amounts: [Size], place: Int) -> Int { amounts.get(place) else 0 }
 
 proof fn entries_add_up(amounts: [Size]) {
   claim range_list(0, amounts.size).sum(place => entry(amounts, place)) == amounts.sum()
+}
+
+// Revealing a round's pledges leaves no team in debt, if each team could afford its own.
+pub proof fn closing_leaves_no_debt(book: Ledger, closed: Ledger, revealed: Revealed) {
+  require book.rescue.is_empty()
+  require identical(closed, Ledger { ..book, rescue: revealed })
+    or (book.first.is_empty() and identical(closed, Ledger { ..book, first: revealed }))
+  claim if is_solvent(book) and accounting.are_affordable(book, revealed) { is_solvent(closed) }
+
+  if not (is_solvent(book) and accounting.are_affordable(book, revealed)) { return }
+  prove every place in 0..book.credits.size { credit_left(closed, place) >= 0 } by {
+    closing_takes_at_most_its_pledges(book, closed, revealed, place)
+  }
+}
+
+proof fn closing_takes_at_most_its_pledges(book: Ledger, closed: Ledger, revealed: Revealed, place: Size) {
+  require book.rescue.is_empty() and place < book.credits.size
+  require identical(closed, Ledger { ..book, rescue: revealed })
+    or (book.first.is_empty() and identical(closed, Ledger { ..book, first: revealed }))
+  claim credit_left(closed, place) >= credit_left(book, place) - if revealed.get(book.credits[place].team_id) is some(pledges) { accounting.total(book, pledges) } else { 0 }
+
+  team_id = book.credits[place].team_id
+  prove every lot in book.lots {
+    accounting.tied_up(closed, place, lot) <= accounting.tied_up(book, place, lot) + pledged(revealed, team_id, lot)
+  } by {
+    prove accounting.backing(book.credits, book.rescue, lot) == 0
+  }
+  prove book.lots.sum(lot => accounting.tied_up(closed, place, lot)) <= book.lots.sum(lot => accounting.tied_up(book, place, lot) + pledged(revealed, team_id, lot))
 }

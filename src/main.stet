@@ -27,6 +27,7 @@ claim never uses private_rows.read_as except [
   access.own_sheet,
   rounds.close_round,
   state.State.rules,
+  state.State.invariants,
 ]
 
 // A seat can go with its account even during a round, so an account that has been used is never

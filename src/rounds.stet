@@ -5,7 +5,9 @@ import server/jobs
 import server/private_rows
 import ../share/rescue_lengths { RescueLength }
 import ./access
+import ./accounting
 import ./ledger { Revealed }
+import ./ledger_proofs
 import ./setup { Setup }
 import ./state { Auction, Round, State, database }
 
@@ -74,7 +76,10 @@ pub fn close_round(edit db: State, edit tx: Tx, id: Str) {
 
   var revealed = Revealed()
   for at, credit in auction.ledger.credits {
-    invariant every i in 0..at { db.sheets.row((Text(id), auction.ledger.credits[i].team_id)) is none }
+    invariant every i in 0..at {
+      db.sheets.row((Text(id), auction.ledger.credits[i].team_id)) is none
+    }
+
     invariant every team_id: Text {
       if db.sheets.row((Text(id), team_id)) is none {
         identical(revealed.get(team_id), (old db).sealed_by(id, team_id))
@@ -82,6 +87,7 @@ pub fn close_round(edit db: State, edit tx: Tx, id: Str) {
         revealed.get(team_id) is none
       }
     }
+
     invariant every key: (Text, Text) {
       identical(db.sheets.row(key), (old db).sheets.row(key))
         or (key.0 == id and db.sheets.row(key) is none)
@@ -97,12 +103,19 @@ pub fn close_round(edit db: State, edit tx: Tx, id: Str) {
 }
 
 fn after_round(auction: Auction, round: Round, revealed: Revealed, now: Moment) -> Auction {
+  require auction.stage is :bidding(open_round, _) and open_round == round
+  claim if accounting.is_solvent(auction.ledger)
+      and accounting.are_affordable(auction.ledger, revealed) {
+    accounting.is_solvent(result.ledger)
+  }
+
   var book = copy auction.ledger
   match round {
     :first => book.first = revealed
     :rescue => book.rescue = revealed
   }
 
+  proof ledger_proofs.closing_leaves_no_debt(auction.ledger, book, revealed)
   if round is :first and book.lots.any(lot => book.is_short(lot)) {
     Auction {
       ..auction,

@@ -108,7 +108,7 @@ pub State is saved_state.Stored {
     }
   }
 
-  // ledger_proofs.stet shows why the rules above keep this true.
+  // These also run at a start, on the rows that another release has saved.
   fn invariants(before: State, after: State, edit checks: saved_state.Checks) {
     no_debt = after.auctions.all_new_values(
       before.auctions,
@@ -120,10 +120,15 @@ pub State is saved_state.Stored {
 
     checks.guard_rule("no team is charged more than its credit", no_debt)
     checks.guard_rule("a team that has sealed pledges has a member", after.sheets_have_members())
-    checks.guard_rule(
-      "pledges are only sealed in an open round, by a team that has credit in it",
-      after.sheets_are_in_rounds(),
-    )
+
+    none_stray = after.sheets_are_in_rounds()
+    checks.guard_rule("sealed pledges belong to an open round and a team with credit", none_stray)
+
+    // At a start, `before` is empty. From then on, `rules` proves that the rows stay valid.
+    may_be_start = before.auctions.size() == 0
+    are_sound = not may_be_start or after.books_are_sound()
+    checks.guard_rule("each team has one credit in an auction, which covers its pledges", are_sound)
+    proved require if may_be_start and none_stray and are_sound { after.is_valid() }
   }
 }
 

@@ -4,6 +4,7 @@ import server/backend { Staff }
 import ../share/lots { Lot }
 import ../share/volumes { Megabytes }
 import ./access
+import ./accounting
 import ./ledger { Credit }
 import ./state { Auction, State }
 
@@ -32,10 +33,18 @@ fn division_of(db: State, auction: Auction) -> Division {
 
 // This goes by the saved teams, so a caller can't credit one twice, or make one up.
 fn for_every_team(db: State, credits: [Credit]) -> List<Credit> {
+  claim accounting.are_distinct(result)
+
   db.teams.all().keys().map(team_id => Credit {
     team_id,
     amount: credits.first_where(credit => credit.team_id == team_id)?.amount else 0,
   })
+}
+
+pub fn credits_to_save(db: State, credits: [Credit]) -> List<Credit> {
+  claim accounting.are_distinct(result)
+
+  for_every_team(db, credits).filter(credit => credit.amount > 0)
 }
 
 // The lots are made afresh from the whole paste, so saving it twice doesn't count a line twice.
@@ -63,7 +72,7 @@ export mutation save_division(
   auction = access.draft(db, id)
   Division { storage, credits } = change.over(division_of(db, auction))
   var book = copy auction.ledger
-  book.credits = for_every_team(db, credits).filter(credit => credit.amount > 0)
+  book.credits = credits_to_save(db, credits)
   excess = book.total_credit() - storage
   if excess > 0 {
     fail calls.invalid("The teams' credit is {volumes.show(excess)} more than the storage.")

@@ -9,6 +9,7 @@ import server/store
 import ../share/lots
 import ../share/rescue_lengths { RescueLength }
 import ../share/volumes { Megabytes }
+import ./accounting
 import ./ledger { Ledger, Pledges }
 import ./roles { Role }
 

@@ -222,6 +222,19 @@ test "no team is charged more than its credit" {
   expect not is_allowed(with_sealed(open_round(:first), 61), "olga", db => force_close(edit db, 61))
 }
 
+test "a release doesn't start on sealed pledges that a team can't afford" {
+  amount = each(60, 61)
+  expect with_sealed(open_round(:first), amount).books_are_sound() == (amount == 60)
+}
+
+test "a team isn't given credit twice in one auction" {
+  team_id = each("red", "blue")
+  credits: List<Credit> = [Credit { team_id: "red", amount: 5 }, Credit { team_id, amount: 5 }]
+  auction = Auction { title: "Q1", storage: 10, ledger: Ledger { credits } }
+  expect is_allowed(two_teams(), "olga", db => db.auctions.put("q1", auction))
+    == (team_id == "blue")
+}
+
 test "a closed round never reopens, and its pledges never change" {
   (rescue, settled) = (at_stage(open_round(:rescue)), at_stage(:settled(Moment.epoch())))
   expect not is_allowed(rescue, "olga", db => edit_auction(edit db, it => {
