@@ -39,6 +39,14 @@ pub spec fn charge(book: Ledger, place: Size, lot: Lot) -> Int {
   share(lot.volume, all_ahead, offered(book, team_id, lot), all_backing(book, lot))
 }
 
+pub spec fn excess_returned(book: Ledger, place: Size, lot: Lot) -> Int {
+  require place < book.credits.size
+  claim result >= 0
+
+  own = offered(book, book.credits[place].team_id, lot)
+  if is_covered(book, lot) { own - charge(book, place, lot) } else { 0 }
+}
+
 // A pledge on a short lot stands until the auction is settled.
 pub spec fn tied_up(book: Ledger, place: Size, lot: Lot) -> Int {
   require place < book.credits.size

@@ -3,8 +3,10 @@
 import server/backend { User }
 import ../share/lots { Lot }
 import ./access
+import ./accounting { charge, is_covered, offered, pledged }
 import ./auctions { Summary }
 import ./ledger { Ledger, Revealed, revealed_pledge }
+import ./ledger_proofs
 import ./settlement
 import ./state { State }
 
@@ -35,6 +37,10 @@ pub data Board {
 }
 
 export query of(user: User, db: State, id: Text) -> Board {
+  claim if succeeds {
+    db.auctions.row(id) is some(saved) and is_true_board(result, saved.ledger)
+  }
+
   auction = access.auction(db, id)
   book = auction.ledger
   team_names = book.credits.map(credit => db.team_name(credit.team_id))
@@ -49,12 +55,46 @@ export query of(user: User, db: State, id: Text) -> Board {
   }
 }
 
+spec fn is_true_board(shown: Board, book: Ledger) -> Bool {
+  shown.standings.size == book.lots.size
+    and shown.accounts.size == book.credits.size
+    and every i, standing in shown.standings { is_true_standing(standing, book, book.lots[i]) }
+    and every place, account in shown.accounts { is_true_account(account, book, place) }
+}
+
+// The shortfall is just what the rescue round has to add.
+spec fn is_true_standing(shown: Standing, book: Ledger, lot: Lot) -> Bool {
+  shown.lot == lot
+    and (shown.verdict is :short) == not is_covered(book, lot)
+    and shown.shortfall == max(0, lot.volume - accounting.all_backing(book, lot))
+}
+
+// Pledges on a removed lot return in full. On a kept lot, all that isn't charged returns.
+spec fn is_true_account(shown: Account, book: Ledger, place: Size) -> Bool {
+  credit = book.credits.get(place) else return false
+  id = credit.team_id
+  shown.team_id == id
+    and shown.credit == credit.amount
+    and shown.first == book.lots.sum(lot => pledged(book.first, id, lot))
+    and shown.rescue == book.lots.sum(lot => pledged(book.rescue, id, lot))
+    and shown.charged == book.lots.sum(lot => charge(book, place, lot))
+    and shown.failed
+      == book.lots.sum(lot => if is_covered(book, lot) { 0 } else { offered(book, id, lot) })
+    and shown.excess == book.lots.sum(lot => accounting.excess_returned(book, place, lot))
+}
+
 fn Standing.new(book: Ledger, lot: Lot, team_names: [Text]) -> Standing {
+  claim is_true_standing(result, book, lot)
+
   outcome = book.outcome(lot)
   var backers = List<Backer>()
-  for place, pledged in outcome.pledges {
-    if pledged > 0 {
-      backers.push(Backer { team: team_names[place], pledged, charged: outcome.charges[place] })
+  for place, amount in outcome.pledges {
+    if amount > 0 {
+      backers.push(Backer {
+        team: team_names[place],
+        pledged: amount,
+        charged: outcome.charges[place],
+      })
     }
   }
 
@@ -64,9 +104,17 @@ fn Standing.new(book: Ledger, lot: Lot, team_names: [Text]) -> Standing {
 }
 
 fn Account.new(book: Ledger, place: Size, team: Str) -> Account {
+  require place < book.credits.size
+  claim is_true_account(result, book, place)
+
+  // No refund is a charge in disguise, and every megabyte that was pledged is accounted for.
+  claim result.failed >= 0 and result.excess >= 0
+  claim result.failed + result.excess + result.charged == result.first + result.rescue
+
   team_id = book.credits[place].team_id
   (first, rescue) = (total_in(book, book.first, team_id), total_in(book, book.rescue, team_id))
   (failed, charged) = (book.standing(place), book.charged(place))
+  proof ledger_proofs.pledges_are_charged_or_returned(book, place)
   excess = first + rescue - failed - charged
   Account {
     team_id,
@@ -81,5 +129,7 @@ fn Account.new(book: Ledger, place: Size, team: Str) -> Account {
 }
 
 fn total_in(book: Ledger, round: Revealed, team_id: Str) -> Int {
+  claim result == book.lots.sum(lot => pledged(round, team_id, lot))
+
   book.lots.sum(lot => Int(revealed_pledge(round, team_id, lot)))
 }

@@ -133,3 +133,29 @@ proof fn closing_takes_at_most_its_pledges(book: Ledger, closed: Ledger, reveale
   }
   prove book.lots.sum(lot => accounting.tied_up(closed, place, lot)) <= book.lots.sum(lot => accounting.tied_up(book, place, lot) + pledged(revealed, team_id, lot))
 }
+
+pub proof fn pledges_are_charged_or_returned(book: Ledger, place: Size) {
+  require place < book.credits.size
+  spec id = book.credits[place].team_id
+  claim book.lots.sum(lot => pledged(book.first, id, lot)) + book.lots.sum(lot => pledged(book.rescue, id, lot))
+    == book.lots.sum(lot => accounting.charge(book, place, lot))
+      + book.lots.sum(lot => accounting.excess_returned(book, place, lot))
+      + book.lots.sum(lot => if accounting.is_covered(book, lot) { 0 } else { accounting.offered(book, id, lot) })
+
+  prove every lot in book.lots {
+    pledged(book.first, id, lot) + pledged(book.rescue, id, lot) == accounting.charge(book, place, lot) + accounting.excess_returned(book, place, lot) + if accounting.is_covered(book, lot) { 0 } else { accounting.offered(book, id, lot) }
+  }
+}
+
+// A team's refund is less than a megabyte away from the excess × its pledge ÷ all the pledges. The
+// rescue round takes no pledges on a lot that's already kept.
+pub proof fn excess_returns_in_proportion(book: Ledger, place: Size, lot: Lot) {
+  require place < book.credits.size and lot.volume > 0 and accounting.is_covered(book, lot)
+  require accounting.backing(book.credits, book.first, lot) < lot.volume or accounting.backing(book.credits, book.rescue, lot) == 0
+  spec whole = accounting.all_backing(book, lot)
+  spec own = accounting.offered(book, book.credits[place].team_id, lot)
+  claim -whole < accounting.excess_returned(book, place, lot) * whole - (whole - lot.volume) * own < whole
+
+  prove pledged(book.rescue, book.credits[place].team_id, lot) <= accounting.backing(book.credits, book.rescue, lot)
+  prove -whole < accounting.charge(book, place, lot) * whole - lot.volume * own < whole
+}
