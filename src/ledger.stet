@@ -23,6 +23,7 @@ pub data Ledger {
 
 pub fn Ledger.place_of(self, team_id: Str) -> Size? {
   claim if result is some(place) { place < @credits.size and @credits[place].team_id == team_id }
+  claim (result is none) == every credit in @credits { credit.team_id != team_id }
 
   @credits.find_where(credit => credit.team_id == team_id)
 }

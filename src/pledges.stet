@@ -7,6 +7,7 @@ import server/store
 import ../share/lots { Lot }
 import ../share/volumes { Megabytes }
 import ./access
+import ./accounting
 import ./ledger { Ledger, Pledges, pledge_on }
 import ./state { Round, Sheet, State }
 
@@ -26,6 +27,8 @@ pub data Wallet {
 
 // This is none unless the user is on a team that has credit.
 export query wallet(user: User, db: State, id: Text) -> Wallet? {
+  claim if succeeds and result is some(shown) { is_true_wallet(shown, db, user.id, id) }
+
   auction = access.auction(db, id)
   book = auction.ledger
   team_id = try db.team_of(user.id)
@@ -41,6 +44,16 @@ export query wallet(user: User, db: State, id: Text) -> Wallet? {
     pledges: listed(sheet, db.names),
     has_finished: db.has_finished(id, team_id, auction.stage),
   }
+}
+
+spec fn is_true_wallet(shown: Wallet, db: State, user_id: Text, id: Text) -> Bool {
+  book = db.auctions.row(id)?.ledger else return false
+  team_id = db.seats.row(user_id)?.team_id else return false
+  own_place = book.place_of(team_id) else return false
+  shown.sealed == accounting.total(book, db.sealed_by(id, team_id) else Map())
+    and shown.free == accounting.credit_left(book, own_place) - shown.sealed
+    and shown.credit == book.credits[own_place].amount
+    and shown.charged + shown.standing + shown.sealed + shown.free == shown.credit
 }
 
 fn listed(sheet: Sheet, names: store.Table<Text, state.UserName>) -> List<OwnPledge> {
@@ -62,6 +75,23 @@ export mutation set(
   lot_number: Int,
   change: Edit<Megabytes>,
 ) -> Megabytes {
+  // A pledge is accepted just when it's valid, so the rules aren't kept by refusing everything.
+  claim succeeds
+    == (change.over(sealed_on(old db, user.id, id, lot_number)) returns asked
+      and may_pledge(old db, user.id, old tx.now, id, round, lot_number, asked))
+
+  // It's saved as it was sent, and the team's other pledges are left alone.
+  claim if succeeds {
+    result == change.over(sealed_on(old db, user.id, id, lot_number))
+  }
+
+  claim if succeeds {
+    every number: Int {
+      sealed_on(db, user.id, id, number)
+        == if number == lot_number { result } else { sealed_on(old db, user.id, id, number) }
+    }
+  }
+
   auction = access.auction(db, id)
   (team_id, place) = access.bidder(db, user, auction)
   _ = access.deadline_of_open_round(auction, round, tx.now)
@@ -69,10 +99,61 @@ export mutation set(
 
   var sheet = access.own_sheet(db, user, id)
   amount = change.over(pledge_on(sheet.pledges, lot))
+  prove every number: Int {
+    sealed_on(db, user.id, id, number) == (sheet.pledges.get(number) else 0)
+  }
+
+  prove total_with(db, user.id, id, auction.ledger, lot_number, amount) == auction.ledger.lots.sum(
+    it => Int(if it.number == lot.number { amount } else { pledge_on(sheet.pledges, it) })
+  )
   sheet.pledges = with_pledge(auction.ledger, place, sheet.pledges, lot, amount)
   sheet.authors[lot_number] = user.id
+  spec changed = sheet.pledges
   db.sheets.put((id, team_id), Private(team_id, sheet))
+  prove identical(db.sealed_by(id, team_id), some(changed))
   amount
+}
+
+// What the user's team has sealed on a lot.
+spec fn sealed_on(db: State, user_id: Text, id: Text, lot_number: Int) -> Megabytes {
+  team_id = db.seats.row(user_id)?.team_id else return 0
+  db.sealed_by(id, team_id)?.get(lot_number) else 0
+}
+
+spec fn may_pledge(
+  db: State,
+  user_id: Text,
+  now: Moment,
+  id: Text,
+  round: Round,
+  lot_number: Int,
+  amount: Int,
+) -> Bool {
+  auction = db.auctions.row(id) else return false
+  book = auction.ledger
+  team_id = db.seats.row(user_id)?.team_id else return false
+  place = book.place_of(team_id) else return false
+  lot = book.lots.first_where(it => it.number == lot_number) else return false
+  auction.stage is :bidding(open_round, closes_at)
+    and open_round == round
+    and now < closes_at
+    and not accounting.is_covered(book, lot)
+    and total_with(db, user_id, id, book, lot_number, amount) <= accounting.credit_left(book, place)
+}
+
+spec fn total_with(
+  db: State,
+  user_id: Text,
+  id: Text,
+  book: Ledger,
+  lot_number: Int,
+  amount: Int,
+) -> Int {
+  book.lots.sum(it => if it.number == lot_number {
+    amount
+  } else {
+    sealed_on(db, user_id, id, it.number)
+  })
 }
 
 fn lot_needing_pledges(book: Ledger, number: Int) -> Lot {
