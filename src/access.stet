@@ -73,12 +73,12 @@ pub fn deadline_of_open_round(bid_in: Auction, round: Round, now: Moment) -> Mom
 pub fn own_sheet(db: State, user: User, auction_id: Str) -> Sheet {
   claim result == Sheet {}
     or (db.seats.row(user.id) is some(seat)
-      and db.sheets.row((Text(auction_id), seat.team_id))?.owner == seat.team_id)
+      and db.sheet_row((Text(auction_id), seat.team_id))?.owner == seat.team_id)
   claim if db.seats.row(user.id) is some(seat) {
     identical(result.pledges, db.sealed_by(auction_id, seat.team_id) else Map())
   }
 
   team_id = db.team_of(user.id) else return Sheet {}
-  stored = db.sheets.get((auction_id, team_id)) else return Sheet {}
+  stored = db.stored_sheet(auction_id, team_id) else return Sheet {}
   stored.read(private_rows.read_as(team_id)) else Sheet {}
 }

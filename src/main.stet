@@ -30,6 +30,9 @@ claim never uses private_rows.read_as except [
   state.State.invariants,
 ]
 
+// Nor can any other code tell whether a team has pledged at all.
+claim never uses state.State.stored_sheet except [access.own_sheet, rounds.close_round]
+
 // A seat can go with its account even during a round, so an account that has been used is never
 // removed.
 claim never uses members.remove_account except [members.withdraw_invitation]

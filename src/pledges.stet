@@ -109,7 +109,7 @@ export mutation set(
   sheet.pledges = with_pledge(auction.ledger, place, sheet.pledges, lot, amount)
   sheet.authors[lot_number] = user.id
   spec changed = sheet.pledges
-  db.sheets.put((id, team_id), Private(team_id, sheet))
+  db.put_sheet(id, team_id, Private(team_id, sheet))
   prove identical(db.sealed_by(id, team_id), some(changed))
   amount
 }

@@ -77,11 +77,11 @@ pub fn close_round(edit db: State, edit tx: Tx, id: Str) {
   var revealed = Revealed()
   for at, credit in auction.ledger.credits {
     invariant every i in 0..at {
-      db.sheets.row((Text(id), auction.ledger.credits[i].team_id)) is none
+      db.sheet_row((Text(id), auction.ledger.credits[i].team_id)) is none
     }
 
     invariant every team_id: Text {
-      if db.sheets.row((Text(id), team_id)) is none {
+      if db.sheet_row((Text(id), team_id)) is none {
         identical(revealed.get(team_id), (old db).sealed_by(id, team_id))
       } else {
         revealed.get(team_id) is none
@@ -89,14 +89,14 @@ pub fn close_round(edit db: State, edit tx: Tx, id: Str) {
     }
 
     invariant every key: (Text, Text) {
-      identical(db.sheets.row(key), (old db).sheets.row(key))
-        or (key.0 == id and db.sheets.row(key) is none)
+      identical(db.sheet_row(key), (old db).sheet_row(key))
+        or (key.0 == id and db.sheet_row(key) is none)
     }
 
-    stored = db.sheets.get((id, credit.team_id)) else continue
+    stored = db.stored_sheet(id, credit.team_id) else continue
     sheet = stored.read(private_rows.read_as(credit.team_id)) else panic("a team owns its sheet")
     revealed[credit.team_id] = sheet.pledges
-    db.sheets.remove((id, credit.team_id))
+    db.remove_sheet(id, credit.team_id)
   }
 
   db.auctions.put(id, after_round(auction, round, revealed, tx.now))

@@ -95,6 +95,12 @@ pub State is saved_state.Stored {
     )
     proved require kept_credit
 
+    kept_secret = tx.keeps_rule(
+      "a pledge changes nothing that others can see",
+      pledges_leave_no_trace(before, after),
+    )
+    proved require kept_secret
+
     speaks_for_team = after.finished.all_changes(before.finished, ((_, team_id), _, _) => {
       before.seats.get(user_id)?.team_id == team_id
     })
@@ -234,6 +240,17 @@ fn pledges_are_own(before: State, after: State, user_id: Str) -> Bool {
     stored = new_sheet else return has_closed(before, after, id)
     stored.owner == team_id and before.seats.get(user_id)?.team_id == team_id
   })
+}
+
+fn pledges_leave_no_trace(before: State, after: State) -> Bool {
+  State { names, teams, seats, auctions, pastes, finished, sheets } = after
+  sheets.all_changes(before.sheets, (_, _, new_sheet) => new_sheet is none)
+    or (names.all_changes(before.names, (_, _, _) => false)
+      and teams.all_changes(before.teams, (_, _, _) => false)
+      and seats.all_changes(before.seats, (_, _, _) => false)
+      and auctions.all_changes(before.auctions, (_, _, _) => false)
+      and pastes.all_changes(before.pastes, (_, _, _) => false)
+      and finished.all_changes(before.finished, (_, _, _) => false))
 }
 
 fn pledges_are_in_time(before: State, after: State, now: Moment) -> Bool {

@@ -19,8 +19,8 @@ fn Secret.is_known_to(self, db: State, user: User) -> Bool {
 
 fn Secret.apply(self, edit db: State) {
   match @sheet {
-    some(sheet) => db.sheets.put((@auction_id, @team_id), sheet)
-    none => db.sheets.remove((@auction_id, @team_id))
+    some(sheet) => db.put_sheet(@auction_id, @team_id, sheet)
+    none => db.remove_sheet(@auction_id, @team_id)
   }
 }
 

@@ -82,7 +82,8 @@ pub type State {
   pub pastes: store.Table<Text, Text> = store.Table(),
 
   // By auction id and team id. Each is owned by its team, and main.stet says who can look inside.
-  pub sheets: store.Table<(Text, Text), Private<Sheet>> = store.Table(),
+  // Whether a team has a sheet is secret too, so other modules go through `stored_sheet`.
+  sheets: store.Table<(Text, Text), Private<Sheet>> = store.Table(),
 
   // The round in which a team has said that it's finished, by auction id and team id. Everyone sees
   // this, so it's only set when the team chooses, and never by a pledge.
@@ -103,6 +104,20 @@ pub fn State.team_size(self, team_id: Str) -> Int {
 pub spec fn State.has_a_member(self, team_id: Str) -> Bool {
   any user_id: Text { @seats.row(user_id)?.team_id == team_id }
 }
+
+pub fn State.stored_sheet(self, auction_id: Str, team_id: Str) -> Private<Sheet>? {
+  @sheets.get((auction_id, team_id))
+}
+
+pub fn State.put_sheet(edit self, auction_id: Str, team_id: Str, take sheet: Private<Sheet>) {
+  @sheets.put((auction_id, team_id), sheet)
+}
+
+pub fn State.remove_sheet(edit self, auction_id: Str, team_id: Str) {
+  @sheets.remove((auction_id, team_id))
+}
+
+pub spec fn State.sheet_row(self, key: (Text, Text)) -> Private<Sheet>? { @sheets.row(key) }
 
 pub fn State.has_finished(self, auction_id: Str, team_id: Str, stage: Stage) -> Bool {
   stage is :bidding(round, _) and @finished.get((auction_id, team_id)) == round

@@ -145,6 +145,18 @@ test "pledges are only made before the deadline" {
   expect not is_allowed(at_stage(stage), "ann", db => force_pledges(edit db, "red", [(1, 20)]))
 }
 
+test "a pledge changes nothing that others can see" {
+  is_pledging = each(false, true)
+  expect is_allowed(at_stage(open_round(:first)), "ann", db => {
+    if is_pledging { force_pledges(edit db, "red", [(1, 20)]) }
+    if each(false, true) {
+      db.finished.put(("q1", "red"), :first)
+    } else {
+      db.names.put("ann", "20")
+    }
+  }) == not is_pledging
+}
+
 test "a team never commits more than it holds" {
   before = at_stage(open_round(:first))
   expect is_allowed(before, "ann", db => force_pledges(edit db, "red", [(1, 30), (2, 30)]))
