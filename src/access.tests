@@ -6,11 +6,13 @@ import server/two_worlds
 import ./account { joined, signed_in }
 import ./ledger { Credit }
 import ./main { play }
-import ./people { invited }
-import ./quarter { opened }
+import ./people { invited, not_yet_joined }
+import ./quarter { Quarter, prepared }
 import ./setup { Division }
+import ./state { Round }
 import ./teams { seated }
 import ./auctions
+import ./board
 import ./rounds
 import ./pledges
 
@@ -34,39 +36,85 @@ test "each route keeps users apart" with scenarios {
 test "only an organizer can tell what a member's email address is" with scenarios {
   set_time_limit(5m)
   two_worlds.run(play, worlds => {
-    (admin, (bo, _)) = (signed_in("admin"), invited("bo"))
+    (q, invitee_id) = opened_with_invitee()
     _ = worlds.secretly_either(
-      owner: admin,
-      outsiders: [bo, anonymous()],
-      () => admin.post_call(Server.people.invite("Ann", "ann@example.com", :member)),
-      () => admin.post_call(Server.people.invite("Ann", "amy@example.com", :member)),
+      owner: q.admin,
+      outsiders: [copy q.bo, anonymous()],
+      () => q.admin.post_call(Server.people.invite("Di", "di@example.com", :member)),
+      () => q.admin.post_call(Server.people.invite("Di", "dy@example.com", :member)),
     )
+
+    try_to_organize([copy q.bo, anonymous()], q, :first, invitee_id)
   })
 }
 
 test "nobody outside a team can tell what it has pledged, or whether it has" with scenarios {
   set_time_limit(5m)
 
+  round = each(Round.first, :rescue)
+
   // Closing the round is meant to reveal the pledges.
   two_worlds.run(play, except: ["POST /_calls/rounds/close"], worlds => {
-    q = opened()
-    _ = q.bo.send(q.pledge(:first, 2, 100))
+    (q, invitee_id) = opened_with_invitee()
+    if round is :rescue { q.admin.send(Server.rounds.close(q.id, :first)) }
+    _ = q.bo.send(q.pledge(round, 2, 100))
     outsiders = [copy q.admin, copy q.bo, anonymous()]
     _ = worlds.secretly(
       owner: q.ann,
       outsiders: outsiders,
-      () => q.ann.post_call(q.pledge(:first, 2, 250)),
+      () => q.ann.post_call(q.pledge(round, 2, 250)),
     )
 
     // Lot 2 is now covered in one world, and not in the other.
-    _ = q.bo.send(q.pledge(:first, 2, 120, was: 100))
+    _ = q.bo.send(q.pledge(round, 2, 120, was: 100))
+    q.bo.send(Server.pledges.set_finished(q.id, round, true))
+    try_to_organize([copy q.bo, anonymous()], q, round, invitee_id)
+    organize_around_red(q, round, invitee_id)
   })
+}
+
+// Also returns the id of someone on Red who hasn't accepted their invitation.
+fn opened_with_invitee() -> (Quarter, Text) {
+  q = prepared()
+  invitee_id = not_yet_joined(q.admin, "cy")
+  q.admin.send(Server.teams.seat(q.blue, invitee_id))
+  q.admin.send(Server.teams.unseat(q.blue, invitee_id))
+  q.admin.send(Server.teams.seat(q.red, invitee_id))
+  q.admin.send(q.opening(Clock.now() + 2h))
+  (q, invitee_id)
+}
+
+fn try_to_organize(outsiders: [TestClient], q: Quarter, round: Round, invitee_id: Str) {
+  :bidding(_, was) = q.bo.send(Server.board.of(q.id)).summary.stage else panic("it has opened")
+  for outsider in outsiders {
+    for reply in [
+      outsider.post_call(Server.rounds.move_deadline(q.id, round, Edit.of(was, was + 1h))),
+      outsider.post_call(Server.rounds.close(q.id, round)),
+      outsider.post_call(Server.teams.unseat(q.red, invitee_id)),
+      outsider.post_call(Server.people.withdraw(invitee_id)),
+    ] {
+      expect reply.status() is 401 | 403
+    }
+  }
+}
+
+// These calls are about the team that has the secret, and two_worlds can't make up their arguments.
+fn organize_around_red(q: Quarter, round: Round, invitee_id: Str) {
+  :bidding(_, was) = q.admin.send(Server.board.of(q.id)).summary.stage else panic("it has opened")
+  expect q.admin.send(Server.rounds.move_deadline(q.id, round, Edit.of(was, was - 3h))) fails e
+    and e.kind is :invalid
+  _ = q.admin.send(Server.rounds.move_deadline(q.id, round, Edit.of(was, was + 1h)))
+
+  ann_id = copy q.admin.send(Server.teams.roster()).teams[0].members[0].id
+  expect q.admin.send(Server.teams.unseat(q.red, ann_id)) fails e and e.kind is :invalid
+  expect q.admin.send(Server.people.withdraw(ann_id)) fails e and e.code == "in_use"
+  q.admin.send(Server.people.withdraw(invitee_id))
 }
 
 // This sends generated requests as each kind of person, moves the clock and restarts the server.
 test "no request breaks a rule or panics" (seed: request_search.Seed) with scenarios {
   set_time_limit(5m)
-  request_search.run(play_with_auction, seed, set_up_users)
+  request_search.run(play_with_auction, seed, set_up_for_search)
 }
 
 const only_for_organizers: List<Text> = [
@@ -119,6 +167,19 @@ fn play_with_auction(scene: fn()) {
     admin.send(Server.rounds.open(id, seen, Clock.now() + 168h, :day))
     scene()
   })
+}
+
+// The search copies these requests, which it seldom gets to work by itself.
+fn set_up_for_search(name: Str) -> Customer {
+  (customer, admin) = (set_up_users(name), signed_in("admin"))
+  invitee_id = not_yet_joined(admin, "invitee-{name}")
+  admin.send(Server.people.set_role(invitee_id, :organizer))
+  admin.send(Server.people.withdraw(invitee_id))
+
+  oldest = admin.send(Server.auctions.list()).last() else panic("one was opened")
+  :bidding(round, was) = oldest.stage else panic("it's still open")
+  _ = admin.send(Server.rounds.move_deadline(oldest.id, round, Edit.of(was, was + 1h)))
+  customer
 }
 
 // Returns the only member of the team with that name, who has made a pledge.

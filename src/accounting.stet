@@ -33,7 +33,10 @@ pub spec fn charge(book: Ledger, place: Size, lot: Lot) -> Int {
 
   (team_id, earlier) = (book.credits[place].team_id, book.credits[..place])
   (first, ahead) = (backing(book.credits, book.first, lot), backing(earlier, book.first, lot))
-  if first >= lot.volume { return share(lot.volume, ahead, pledged(book.first, team_id, lot), first) }
+  if first >= lot.volume {
+    return share(lot.volume, ahead, pledged(book.first, team_id, lot), first)
+  }
+
   if not is_covered(book, lot) { return 0 }
   all_ahead = ahead + backing(earlier, book.rescue, lot)
   share(lot.volume, all_ahead, offered(book, team_id, lot), all_backing(book, lot))
@@ -51,7 +54,11 @@ pub spec fn excess_returned(book: Ledger, place: Size, lot: Lot) -> Int {
 pub spec fn tied_up(book: Ledger, place: Size, lot: Lot) -> Int {
   require place < book.credits.size
 
-  if is_covered(book, lot) { charge(book, place, lot) } else { offered(book, book.credits[place].team_id, lot) }
+  if is_covered(book, lot) {
+    charge(book, place, lot)
+  } else {
+    offered(book, book.credits[place].team_id, lot)
+  }
 }
 
 pub spec fn credit_left(book: Ledger, place: Size) -> Int {
@@ -73,7 +80,8 @@ pub spec fn are_distinct(credits: [ledger.Credit]) -> Bool {
 }
 
 pub spec fn is_solvent(book: Ledger) -> Bool {
-  are_distinct(book.credits) and every place in 0..book.credits.size { credit_left(book, place) >= 0 }
+  are_distinct(book.credits)
+    and every place in 0..book.credits.size { credit_left(book, place) >= 0 }
 }
 
 pub spec fn can_afford(book: Ledger, team_id: Str, pledges: Pledges) -> Bool {
@@ -83,5 +91,7 @@ pub spec fn can_afford(book: Ledger, team_id: Str, pledges: Pledges) -> Bool {
 }
 
 pub spec fn are_affordable(book: Ledger, round: Revealed) -> Bool {
-  every team_id: Text { if round.get(team_id) is some(pledges) { can_afford(book, team_id, pledges) } }
+  every team_id: Text {
+    if round.get(team_id) is some(pledges) { can_afford(book, team_id, pledges) }
+  }
 }

@@ -41,7 +41,12 @@ pub fn Ledger.outcome(self, lot: Lot) -> Outcome {
     result.charges[place] == accounting.charge(self, place, lot)
   }
 
-  claim if result.verdict is :short { result.pledges.sum() == accounting.all_backing(self, lot) } else { result.pledges.sum() >= lot.volume }
+  claim if result.verdict is :short {
+    result.pledges.sum() == accounting.all_backing(self, lot)
+  } else {
+    result.pledges.sum() >= lot.volume
+  }
+
   claim if result.verdict is not :kept {
     every place in 0..@credits.size {
       result.pledges[place] == accounting.offered(self, @credits[place].team_id, lot)
@@ -74,7 +79,8 @@ pub fn Ledger.total(self, pledges: Pledges) -> Int {
 pub fn Ledger.total_credit(self) -> Int { @credits.sum(credit => Int(credit.amount)) }
 
 pub fn Ledger.volume_kept(self) -> Int {
-  claim result == @lots.sum(lot => if accounting.is_covered(self, lot) { Int(lot.volume) } else { 0 })
+  claim result
+    == @lots.sum(lot => if accounting.is_covered(self, lot) { Int(lot.volume) } else { 0 })
 
   @lots.sum(lot => if @is_short(lot) { 0 } else { Int(lot.volume) })
 }

@@ -119,31 +119,54 @@ pub proof fn closing_leaves_no_debt(book: Ledger, closed: Ledger, revealed: Reve
   }
 }
 
-proof fn closing_takes_at_most_its_pledges(book: Ledger, closed: Ledger, revealed: Revealed, place: Size) {
+proof fn closing_takes_at_most_its_pledges(
+  book: Ledger,
+  closed: Ledger,
+  revealed: Revealed,
+  place: Size,
+) {
   require book.rescue.is_empty() and place < book.credits.size
   require identical(closed, Ledger { ..book, rescue: revealed })
     or (book.first.is_empty() and identical(closed, Ledger { ..book, first: revealed }))
-  claim credit_left(closed, place) >= credit_left(book, place) - if revealed.get(book.credits[place].team_id) is some(pledges) { accounting.total(book, pledges) } else { 0 }
+  claim credit_left(closed, place)
+    >= credit_left(book, place)
+      - if revealed.get(book.credits[place].team_id) is some(pledges) {
+        accounting.total(book, pledges)
+      } else {
+        0
+      }
 
   team_id = book.credits[place].team_id
   prove every lot in book.lots {
-    accounting.tied_up(closed, place, lot) <= accounting.tied_up(book, place, lot) + pledged(revealed, team_id, lot)
+    accounting.tied_up(closed, place, lot)
+      <= accounting.tied_up(book, place, lot) + pledged(revealed, team_id, lot)
   } by {
     prove accounting.backing(book.credits, book.rescue, lot) == 0
   }
-  prove book.lots.sum(lot => accounting.tied_up(closed, place, lot)) <= book.lots.sum(lot => accounting.tied_up(book, place, lot) + pledged(revealed, team_id, lot))
+
+  prove book.lots.sum(lot => accounting.tied_up(closed, place, lot))
+    <= book.lots.sum(lot => accounting.tied_up(book, place, lot) + pledged(revealed, team_id, lot))
 }
 
 pub proof fn pledges_are_charged_or_returned(book: Ledger, place: Size) {
   require place < book.credits.size
+
   spec id = book.credits[place].team_id
-  claim book.lots.sum(lot => pledged(book.first, id, lot)) + book.lots.sum(lot => pledged(book.rescue, id, lot))
+  claim book.lots.sum(lot => pledged(book.first, id, lot))
+      + book.lots.sum(lot => pledged(book.rescue, id, lot))
     == book.lots.sum(lot => accounting.charge(book, place, lot))
       + book.lots.sum(lot => accounting.excess_returned(book, place, lot))
-      + book.lots.sum(lot => if accounting.is_covered(book, lot) { 0 } else { accounting.offered(book, id, lot) })
+      + book.lots.sum(lot => if accounting.is_covered(book, lot) {
+        0
+      } else {
+        accounting.offered(book, id, lot)
+      })
 
   prove every lot in book.lots {
-    pledged(book.first, id, lot) + pledged(book.rescue, id, lot) == accounting.charge(book, place, lot) + accounting.excess_returned(book, place, lot) + if accounting.is_covered(book, lot) { 0 } else { accounting.offered(book, id, lot) }
+    pledged(book.first, id, lot) + pledged(book.rescue, id, lot)
+      == accounting.charge(book, place, lot)
+        + accounting.excess_returned(book, place, lot)
+        + if accounting.is_covered(book, lot) { 0 } else { accounting.offered(book, id, lot) }
   }
 }
 
@@ -151,11 +174,16 @@ pub proof fn pledges_are_charged_or_returned(book: Ledger, place: Size) {
 // rescue round takes no pledges on a lot that's already kept.
 pub proof fn excess_returns_in_proportion(book: Ledger, place: Size, lot: Lot) {
   require place < book.credits.size and lot.volume > 0 and accounting.is_covered(book, lot)
-  require accounting.backing(book.credits, book.first, lot) < lot.volume or accounting.backing(book.credits, book.rescue, lot) == 0
+  require accounting.backing(book.credits, book.first, lot) < lot.volume
+    or accounting.backing(book.credits, book.rescue, lot) == 0
+
   spec whole = accounting.all_backing(book, lot)
   spec own = accounting.offered(book, book.credits[place].team_id, lot)
-  claim -whole < accounting.excess_returned(book, place, lot) * whole - (whole - lot.volume) * own < whole
+  claim -whole
+    < accounting.excess_returned(book, place, lot) * whole - (whole - lot.volume) * own
+    < whole
 
-  prove pledged(book.rescue, book.credits[place].team_id, lot) <= accounting.backing(book.credits, book.rescue, lot)
+  prove pledged(book.rescue, book.credits[place].team_id, lot)
+    <= accounting.backing(book.credits, book.rescue, lot)
   prove -whole < accounting.charge(book, place, lot) * whole - lot.volume * own < whole
 }

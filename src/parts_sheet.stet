@@ -5,16 +5,20 @@ import server/http { Request, SignedIn }
 import server/sheets
 import server/verbs { Verbs }
 import ./ledger { Ledger }
-import ./state { database }
+import ./state { State, database }
 
 pub fn add_route(edit router: backend.Router) {
   router.read("GET /auctions/:id/parts.csv", (_: SignedIn<Text>, request: Request, id: Str) => {
-    database.read(request, db => match db.auctions.get(id) {
-      some(auction) if auction.stage is :settled(_) =>
-        sheets.download("parts.csv", sheet_of(auction.ledger))
-      else => http.empty(404)
-    })
+    database.read(request, db => download(db, id))
   })
+}
+
+pub fn download(db: State, id: Str) -> http.Response {
+  match db.auctions.get(id) {
+    some(auction) if auction.stage is :settled(_) =>
+      sheets.download("parts.csv", sheet_of(auction.ledger))
+    else => http.empty(404)
+  }
 }
 
 fn sheet_of(book: Ledger) -> csv.Writer {

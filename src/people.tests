@@ -14,6 +14,12 @@ pub fn invited(name: Str, role: Role = :member) -> (TestClient, Text) {
   (signed_in(name), id_of(admin, name))
 }
 
+// Returns the id of someone who has been invited, and hasn't used their link.
+pub fn not_yet_joined(staff: TestClient, name: Str) -> Text {
+  staff.send(Server.people.invite(name, "{name}@example.com", :member))
+  id_of(staff, name)
+}
+
 fn id_of(staff: TestClient, name: Str) -> Text {
   everyone = staff.send(Server.people.list())
   copy (everyone.first_where(it => it.email == "{name}@example.com") else panic("not listed")).id

@@ -21,7 +21,8 @@ pub fn settle(volume: Megabytes, first: [Megabytes], rescue: [Megabytes]) -> Out
     result.pledges[i] == if result.verdict is :kept { first[i] } else { first[i] + rescue[i] }
   }
 
-  claim result.pledges.sum() == if result.verdict is :kept { first.sum() } else { first.sum() + rescue.sum() }
+  claim result.pledges.sum()
+    == if result.verdict is :kept { first.sum() } else { first.sum() + rescue.sum() }
 
   // Failed pledges return in full, and the charges equal the volume kept.
   claim if result.verdict is :short {
@@ -91,7 +92,9 @@ pub spec fn share(volume: Int, ahead: Int, own: Int, whole: Int) -> Int {
   opaque
 
   claim if 0 <= volume <= whole and ahead >= 0 and own >= 0 { 0 <= result <= own }
-  claim if whole > 0 and volume >= 0 and ahead >= 0 and own >= 0 { -whole < result * whole - volume * own < whole }
+  claim if whole > 0 and volume >= 0 and ahead >= 0 and own >= 0 {
+    -whole < result * whole - volume * own < whole
+  }
 
   if whole <= 0 { 0 } else { volume * (ahead + own) / whole - volume * ahead / whole }
 }
