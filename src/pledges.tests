@@ -1,8 +1,8 @@
 import tasks
-import server/scenarios { anonymous, kill, start }
+import server/scenarios { anonymous, kill, start, wait }
 import ./main { play }
 import ./people { invited }
-import ./quarter { opened, prepared }
+import ./quarter { Lag, opened, prepared }
 import ./teams { seated }
 
 with scenarios
@@ -23,13 +23,17 @@ test "a team can commit all of its credit and no more, and can take a pledge bac
   })
 }
 
-test "four colleagues pledge 200 MB at once from 500, and exactly two succeed" {
+test "four colleagues pledge 200 MB at once from 500, and exactly two succeed" (lags: [Lag; 4]) {
   play(() => {
     q = prepared()
     colleagues = ["cy", "di", "ed", "flo"].map(name => seated(q.admin, name, q.red))
     q.admin.send(q.opening(Clock.now() + 2h))
     simulate(only: [], () => {
-      replies = tasks.map_index(4, i => colleagues[i].post_call(q.pledge(:first, i + 1, 200)))
+      replies = tasks.map_index(4, i => {
+        wait(1ms * lags[i])
+        colleagues[i].post_call(q.pledge(:first, i + 1, 200))
+      })
+
       expect replies.count(reply => reply.status() == 200) == 2
       expect replies.count(reply => reply.contains("only 100 MB left")) == 2
       expect q.wallet(q.ann).sealed == 400

@@ -26,6 +26,10 @@ pub data Quarter {
   bo: TestClient,
 }
 
+// How many milliseconds a caller in a race sets off after the start. Drawing these also gets a race
+// run in some 200 orders, where a scene with no parameters gets under ten.
+pub type Lag = Int where 0 <= it <= 3
+
 const lines = """
   # Web
   600 MB health check 1

@@ -5,7 +5,7 @@ import time
 import server/scenarios { kill, start, wait }
 import ./main { play }
 import ./people { invited }
-import ./quarter { Quarter, opened, prepared, settled }
+import ./quarter { Lag, Quarter, opened, prepared, settled }
 import ./auctions
 import ./teams
 import ./pledges
@@ -146,22 +146,56 @@ test "if nothing is short, there's no rescue round" {
   })
 }
 
-test "when two organizers close a round as a pledge arrives, it closes once, and counts the pledge or refuses it" {
+test "when two organizers close a round as a pledge arrives, it closes once, and counts the pledge or refuses it" (
+  lags: [Lag; 3],
+) {
   play(() => {
     (q, (olga, _)) = (opened(), invited("olga", :organizer))
     closing = Server.rounds.close(q.id, :first)
     expect q.ann.send(closing) fails e and e.kind is :forbidden
     simulate(only: [], () => {
-      statuses = tasks.map_index(3, i => match i {
-        0 => q.ann.post_call(q.pledge(:first, 4, 100)).status()
-        1 => q.admin.post_call(closing).status()
-        else => olga.post_call(closing).status()
+      statuses = tasks.map_index(3, i => {
+        wait(1ms * lags[i])
+        match i {
+          0 => q.ann.post_call(q.pledge(:first, 4, 100)).status()
+          1 => q.admin.post_call(closing).status()
+          else => olga.post_call(closing).status()
+        }
       })
 
       expect statuses[1..].count(status => status < 300) == 1
       expect summary(q).stage is :bidding(:rescue, _)
       expect summary(q).volume_kept == if statuses[0] == 200 { 100 } else { 0 }
     })
+  })
+}
+
+test "a pledge that arrives around the deadline is counted just if it was accepted" (lag: Lag) {
+  play(() => {
+    q = prepared()
+
+    // The store's clock counts whole milliseconds, and the page's deadlines are whole minutes.
+    closes_at = Moment.epoch() + Duration.from_ms(Clock.now().ms()) + 5s
+    q.admin.send(q.opening(closes_at))
+    wait(closes_at - Clock.now() - 2ms + 1ms * lag)
+    is_early = Clock.now() < closes_at
+    reply = simulate(only: [], () => q.ann.post_call(q.pledge(:first, 4, 100)))
+    expect (is_early and reply.status() == 200) or reply.contains("That round has closed")
+    wait(2s)
+    expect summary(q).stage is :bidding(:rescue, _)
+    expect summary(q).volume_kept == if reply.status() == 200 { 100 } else { 0 }
+  })
+}
+
+test "a crash while a round is closing loses no pledge, and closes no second round" {
+  play(() => {
+    q = opened()
+    _ = (q.ann.send(q.pledge(:first, 3, 150)), q.bo.send(q.pledge(:first, 3, 50)))
+    same_call = q.admin.with_header("idempotency-key", "closing")
+    _ = simulate(() => same_call.post_call(Server.rounds.close(q.id, :first)))
+    same_call.send(Server.rounds.close(q.id, :first))
+    expect summary(q).stage is :bidding(:rescue, _) and summary(q).volume_kept == 200
+    expect q.wallet(q.ann) is pledges.Wallet { charged: 150, sealed: 0, free: 350, .. }
   })
 }
 
