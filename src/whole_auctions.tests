@@ -1,38 +1,72 @@
 // Plays made-up auctions against the real server, and checks them against the spec's own
 // arithmetic. This shares no code with the ledger.
-import server/scenarios
+import calls { Edit }
+import server/scenarios { TestClient }
 import ./board { Board }
+import ./ledger { Credit }
 import ./main { play }
-import ./quarter { Quarter, opened }
+import ./quarter { Quarter, prepared }
 import ./rounds
+import ./setup { Division }
 import ./state { Round }
+import ./teams { seated }
 
 // Amounts go up in steps of 35 MB, so that lots are often covered and seldom divide evenly.
-data Move { is_red: Bool, lot: Place, steps: Steps }
+data Move { team: Place, lot: Place, steps: Steps }
 type Place = Int where 0 <= it < 4
 type Steps = Int where 0 <= it <= 9
-type Moves = List<Move> where it.size <= 12
+type Moves = List<Move> where it.size <= 24
 
 const volumes: [Int] = [600, 300, 200, 100]
-const credits: [Int] = [500, 300]
-const team_names: [Str] = ["Red", "Blue"]
+const credits: [Int] = [500, 300, 100, 420]
+const team_names: [Str] = ["Red", "Blue", "Green", "Gold"]
 
 // Each team's pledge on each lot.
 type Grid = List<List<Int>>
 
 fn total_on(grid: Grid, lot: Int) -> Int { grid.sum(row => row[lot]) }
 
+// Opens the usual quarter with a fourth team, and returns a member of each.
+fn opened_with_four_teams() -> (Quarter, List<TestClient>) {
+  q = prepared()
+  gold = q.admin.send(Server.teams.add("Gold"))
+  was = q.admin.send(Server.setup.current(q.id)).division
+  shares = List.filled_by(4, team => Credit { ..was.credits[team], amount: credits[team] })
+  _ = q.admin.send(Server.setup.save_division(q.id, Edit.of(was, Division {
+    storage: credits.sum(),
+    credits: shares,
+  })))
+
+  bidders: List<TestClient> = [
+    copy q.ann,
+    copy q.bo,
+    seated(q.admin, "cy", q.green),
+    seated(q.admin, "di", gold),
+  ]
+  q.admin.send(q.opening(Clock.now() + 2h))
+  (q, bidders)
+}
+
 // Sends each move, checks that it's refused just when it should be, and closes the round.
-fn play_round(q: Quarter, round: Round, moves: [Move], budgets: [Int], is_kept: [Bool]) -> Grid {
-  var grid = List.filled(2, List.filled(4, 0))
-  for move in moves {
-    (team, amount) = (if move.is_red { 0 } else { 1 }, move.steps * 35)
-    was = grid[team][move.lot]
-    call = q.pledge(round, move.lot + 1, amount, was: was)
-    reply = if move.is_red { q.ann.post_call(call) } else { q.bo.post_call(call) }
-    is_allowed = not is_kept[move.lot] and grid[team].sum() - was + amount <= budgets[team]
+fn play_round(
+  q: Quarter,
+  bidders: [TestClient],
+  round: Round,
+  moves: [Move],
+  budgets: [Int],
+  is_kept: [Bool],
+) -> Grid {
+  var grid = List.filled(4, List.filled(4, 0))
+  for Move { team, lot, steps } in moves {
+    (was, amount) = (grid[team][lot], steps * 35)
+    reply = bidders[team].post_call(q.pledge(round, lot + 1, amount, was: was))
+    is_allowed = not is_kept[lot] and grid[team].sum() - was + amount <= budgets[team]
     expect reply.status() == if is_allowed { 200 } else { 400 }
-    if is_allowed { grid[team][move.lot] = amount }
+    if is_allowed { grid[team][lot] = amount }
+  }
+
+  for team, bidder in bidders {
+    expect q.wallet(bidder).free == budgets[team] - grid[team].sum()
   }
 
   q.admin.send(Server.rounds.close(q.id, round))
@@ -48,39 +82,78 @@ fn check_charges(shown: Board, pledged: Grid) {
     total = total_on(pledged, lot)
     expect (shown.standings[lot].verdict is :short) == (total < volume)
     expect shown.standings[lot].shortfall == max(0, volume - total)
-    expect charge(shown, 0, lot) + charge(shown, 1, lot) == if total < volume { 0 } else { volume }
-    for team in 0..2 {
+    expect shown.standings[lot].backers.sum(it => it.charged)
+      == if total < volume { 0 } else { volume }
+    for team in 0..4 {
       exact = if total < volume { 0.0 } else { F64(volume * pledged[team][lot]) / F64(total) }
       expect (F64(charge(shown, team, lot)) - exact).abs() < 1.0
     }
   }
 }
 
+fn check_refunds(shown: Board, pledged: Grid) {
+  for team, account in shown.accounts {
+    var failed = 0, excess = 0, charged = 0
+    for lot, volume in volumes {
+      (own, paid) = (pledged[team][lot], charge(shown, team, lot))
+      if total_on(pledged, lot) < volume { failed += own } else { excess += own - paid }
+      charged += paid
+    }
+
+    expect (account.failed, account.excess, account.charged) == (failed, excess, charged)
+    expect account.team == team_names[team]
+      and account.first + account.rescue == pledged[team].sum()
+  }
+}
+
+fn check_auction(first: [Move], rescue: [Move]) {
+  (q, bidders) = opened_with_four_teams()
+  var pledged = play_round(q, bidders, :first, first, credits, [false; 4])
+  halfway = q.bo.send(Server.board.of(q.id))
+  check_charges(halfway, pledged)
+  check_refunds(halfway, pledged)
+
+  is_kept = List.filled_by(4, lot => total_on(pledged, lot) >= volumes[lot])
+  if is_kept.all(it => it) {
+    expect halfway.summary.stage is :settled(_)
+    return
+  }
+
+  var budgets: List<Int> = credits
+  for team in 0..4 {
+    for lot in 0..4 {
+      budgets[team] -= if is_kept[lot] { charge(halfway, team, lot) } else { pledged[team][lot] }
+    }
+  }
+
+  added = play_round(q, bidders, :rescue, rescue, budgets, is_kept)
+  for team in 0..4 {
+    for lot in 0..4 { pledged[team][lot] += added[team][lot] }
+  }
+
+  result_board = q.bo.send(Server.board.of(q.id))
+  check_charges(result_board, pledged)
+  check_refunds(result_board, pledged)
+  expect result_board.accounts.all(account => account.charged <= account.credit)
+  expect result_board.accounts.sum(account => account.charged) == result_board.summary.volume_kept
+}
+
 test "any two rounds of pledges settle as the spec says" (first: Moves, rescue: Moves)
     with scenarios {
   set_time_limit(3m)
-  play(() => {
-    q = opened()
-    var pledged = play_round(q, :first, first, credits, [false; 4])
-    halfway = q.bo.send(Server.board.of(q.id))
-    check_charges(halfway, pledged)
+  play(() => check_auction(first, rescue))
+}
 
-    is_kept = List.filled_by(4, lot => total_on(pledged, lot) >= volumes[lot])
-    var budgets: List<Int> = credits
-    for team in 0..2 {
-      for lot in 0..4 {
-        budgets[team] -= if is_kept[lot] { charge(halfway, team, lot) } else { pledged[team][lot] }
-      }
-    }
+fn moves_of(rows: [(Place, Place, Steps)]) -> List<Move> {
+  rows.map(((team, lot, steps)) => Move { team, lot, steps })
+}
 
-    added = play_round(q, :rescue, rescue, budgets, is_kept)
-    for team in 0..2 {
-      for lot in 0..4 { pledged[team][lot] += added[team][lot] }
-    }
+test "four teams share a kept lot and a rescued one, and one spends its refund" with scenarios {
+  first = moves_of([(0, 3, 1), (1, 3, 1), (2, 3, 2), (3, 3, 3), (0, 1, 3), (1, 1, 2), (3, 0, 9)])
+  play(() => check_auction(first, moves_of([(2, 1, 2), (3, 1, 1), (0, 1, 1), (2, 0, 1)])))
+}
 
-    result_board = q.bo.send(Server.board.of(q.id))
-    check_charges(result_board, pledged)
-    expect result_board.accounts.all(account => account.charged <= account.credit)
-    expect result_board.accounts.sum(account => account.charged) == result_board.summary.volume_kept
-  })
+test "teams that cover every lot need no rescue round" with scenarios {
+  first = moves_of([(0, 0, 9), (3, 0, 9), (1, 1, 8), (2, 1, 1), (0, 2, 5), (2, 2, 1), (3, 3, 3)])
+  play(() => check_auction(first, []))
 }
