@@ -119,6 +119,18 @@ test "no volume is lost or counted twice" (lines: List<(u16, Text)>) {
   expect reading.lots.sum(lot => lot.line_count) == lines.size
 }
 
+test "no volume is lost from a long fraction of a large unit" {
+  line = each("0.0000009 TB a", "0.0009 GB a", "0.9 MB a", "900 KB a")
+  expect summary("{line}\n".repeat(100)) == ["1 General: a = 90"]
+}
+
+test "a volume is read to the byte, in any unit" (amount: u32) {
+  (unit, places) = each(("KB", 3), ("MB", 6), ("GB", 9), ("TB", 12))
+  (pasted, scale) = (Int(amount) * 1_001, 10.pow(places))
+  number = "{(pasted / scale).with_commas()}.{(pasted % scale).zero_pad(places)}"
+  expect read_sample("{number} {unit} ping")?.bytes == pasted
+}
+
 test "any text can be read" (start: Text, rest: Text) {
   expect read("{start}\n1{rest}\n1 MB{rest}").lots.all(lot => lot.volume >= 1)
 }

@@ -8,11 +8,12 @@ pub type Megabytes = Int
 
 pub const bytes_in_megabyte = 1_000_000
 
-table Unit | bytes: Int {
-  kb       | 1_000
-  mb       | 1_000_000
-  gb       | 1_000_000_000
-  tb       | 1_000_000_000_000
+// A unit is 10 to the power of `places` bytes.
+table Unit | places: Int {
+  kb       | 3
+  mb       | 6
+  gb       | 9
+  tb       | 12
 }
 
 // Reads a number and its unit, such as "1,200" and "MB" or "1.5" and "gb/day".
@@ -21,14 +22,14 @@ pub fn read_bytes(number: Str, unit_name: Str) -> Int? {
   unit = try Unit.from_name(lower_name.strip_suffix("/day") else lower_name)
   (whole, fraction) = number.cut('.')
   whole_units = try (try without_commas(whole)).parse_digits(10)
-  whole_bytes = try whole_units.checked_mul(unit.bytes)
-  whole_bytes.checked_add((try millionths(fraction else "")) * unit.bytes / 1_000_000)
+  whole_bytes = try whole_units.checked_mul(10.pow(unit.places))
+  whole_bytes.checked_add(try fraction_bytes(fraction else "", unit))
 }
 
-// A spreadsheet may give many more places than matter.
-fn millionths(digits: Str) -> Int? {
+// A spreadsheet may give more places than matter, so any part of a byte is dropped.
+fn fraction_bytes(digits: Str, unit: Unit) -> Int? {
   if not digits.bytes.all(byte => byte.is_digit()) { return none }
-  digits.first_bytes(6).pad_end(6, '0').parse_digits(10)
+  digits.first_bytes(unit.places).pad_end(unit.places, '0').parse_digits(10)
 }
 
 // A comma has to have three digits after it, so that nobody's 1,5 GB is taken for 15.
