@@ -89,7 +89,7 @@ fn read_sample(line: Str) -> Sample? {
   }
 
   // A spreadsheet's column needs no unit. Any other bare number may be the start of a log line.
-  if not after_number.starts_with("\t") { return none }
+  if not after_number.starts_with("\t") or volumes.looks_like_unit(rest[..unit_end]) { return none }
   Sample { bytes: try volumes.read_bytes(number, "MB"), text: rest }
 }
 

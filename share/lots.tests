@@ -90,6 +90,9 @@ test "a line with no clear volume is a problem, and the rest are still read" {
     "99999999999 TB a",
     "-5 MB a",
     "5 MiB a",
+    "5\tGiB\ta",
+    "5\tPB/day\ta",
+    "99999999\tTB\ta",
     "MB a",
     "é",
   )

@@ -26,6 +26,13 @@ pub fn read_bytes(number: Str, unit_name: Str) -> Int? {
   whole_bytes.checked_add(try fraction_bytes(fraction else "", unit))
 }
 
+// This includes units that can't be read, such as GiB and PB.
+pub fn looks_like_unit(word: Str) -> Bool {
+  lower_word = word.lower_ascii()
+  name = lower_word.strip_suffix("/day") else lower_word
+  name.bytes.first() is some('k' | 'm' | 'g' | 't' | 'p') and name[1..] is "b" | "ib"
+}
+
 // A spreadsheet may give more places than matter, so any part of a byte is dropped.
 fn fraction_bytes(digits: Str, unit: Unit) -> Int? {
   if not digits.bytes.all(byte => byte.is_digit()) { return none }
