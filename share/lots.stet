@@ -20,13 +20,24 @@ pub data Lot {
 
 pub data Reading { lots: List<Lot>, problems: List<Text> }
 
-data Sample { bytes: Int, text: Text }
+data Sample { bytes: Int, text: Text, pattern: Text }
+
+fn Sample.new(bytes: Int, text: Str) -> Sample {
+  Sample { bytes, text, pattern: patterns.pattern_of(text) }
+}
 
 // The lines that have one pattern.
 data Group { section: Text, examples: List<Text> = [], line_count: Int = 0, bytes: Int = 0 }
 
 // Each line has a daily volume and then a sample, or else is a heading such as "# Checkout".
 pub fn read(paste: Str) -> Reading {
+  // No volume is lost or counted twice: each line is in just one lot, whose volume is the sum of
+  // its lines', rounded up. A line that can't be read is never dropped in silence.
+  claim if result.problems.is_empty() { holds_each_line_once(result.lots, paste.lines()) }
+
+  // Pledges go by these numbers.
+  claim every index, lot in result.lots { lot.number == index + 1 and lot.volume >= 1 }
+
   if paste.size > max_paste_size {
     return Reading {
       lots: [],
@@ -35,7 +46,10 @@ pub fn read(paste: Str) -> Reading {
   }
 
   var groups = Map<Text, Group>(), problems = List<Text>(), section = "General"
-  for index, line in paste.lines() {
+  lines = paste.lines()
+  for index, line in lines {
+    invariant if problems.is_empty() { are_grouped(groups, lines[..index]) }
+
     if line.is_blank() { continue }
     if line.trim().strip_prefix("#") is some(heading) {
       if not heading.is_blank() { section = heading.trim().first_bytes(80) }
@@ -50,6 +64,43 @@ pub fn read(paste: Str) -> Reading {
   Reading { lots: numbered(groups), problems }
 }
 
+spec fn is_log_line(line: Str) -> Bool { not line.is_blank() and not line.trim().starts_with("#") }
+
+spec fn bytes_with(pattern: Text, lines: [Str]) -> Int {
+  lines.sum(
+    line => if is_log_line(line)
+        and read_sample(line.trim()) is some(sample)
+        and sample.pattern == pattern {
+      sample.bytes
+    } else {
+      0
+    }
+  )
+}
+
+spec fn holds_each_line_once(lots: [Lot], lines: [Str]) -> Bool {
+  every line in lines {
+    if is_log_line(line) {
+      read_sample(line.trim()) is some(sample)
+        and lots.count(lot => lot.pattern == sample.pattern) == 1
+    }
+  }
+    and every lot in lots {
+      lot.volume == max(1, bytes_with(lot.pattern, lines).ceil_div(1_000_000))
+    }
+}
+
+spec fn are_grouped(groups: Map<Text, Group>, lines: [Str]) -> Bool {
+  every line in lines {
+    if is_log_line(line) {
+      read_sample(line.trim()) is some(sample) and groups.has(sample.pattern)
+    }
+  }
+    and every pattern: Text {
+      (groups.get(pattern)?.bytes else 0) == bytes_with(pattern, lines)
+    }
+}
+
 table Problem | reason: Str {
   no_volume   | "doesn't begin with a daily volume, such as 250 MB or 1.5 GB"
   no_sample   | "has a volume but no sample"
@@ -59,11 +110,20 @@ table Problem | reason: Str {
 }
 
 fn add_line(edit groups: Map<Text, Group>, section: Str, line: Str) {
+  claim if succeeds {
+    read_sample(line) is some(added) and every key: Text {
+      groups.has(key) == ((old groups).has(key) or key == added.pattern)
+        and (groups.get(key)?.bytes else 0)
+          == ((old groups).get(key)?.bytes else 0)
+            + if key == added.pattern { added.bytes } else { 0 }
+    }
+  }
+
   if line.size > max_line_size { fail Problem.too_long }
   sample = read_sample(line) else fail Problem.no_volume
   if sample.text.is_empty() { fail Problem.no_sample }
 
-  pattern = patterns.pattern_of(sample.text)
+  pattern = sample.pattern
   if groups.size >= max_lots and not groups.has(pattern) { fail Problem.too_many }
   room = max_megabytes * bytes_in_megabyte - (groups.get(pattern)?.bytes else 0)
   if sample.bytes > room { fail Problem.too_large }
@@ -85,16 +145,27 @@ fn read_sample(line: Str) -> Sample? {
   rest = after_number.trim()
   unit_end = rest.bytes.find_in(separators) else rest.size
   if volumes.read_bytes(number, rest[..unit_end]) is some(bytes) {
-    return Sample { bytes, text: rest[rest.bytes.skip(unit_end, separators)..] }
+    return Sample(bytes, rest[rest.bytes.skip(unit_end, separators)..])
   }
 
   // A spreadsheet's column needs no unit. Any other bare number may be the start of a log line.
   if not after_number.starts_with("\t") or volumes.looks_like_unit(rest[..unit_end]) { return none }
-  Sample { bytes: try volumes.read_bytes(number, "MB"), text: rest }
+  Sample(try volumes.read_bytes(number, "MB"), rest)
 }
 
 // Sections stay in the order that they were pasted in, and each has its largest lot first.
 fn numbered(groups: Map<Text, Group>) -> List<Lot> {
+  claim every key: Text {
+    result.count(lot => lot.pattern == key) == if groups.has(key) { 1 } else { 0 }
+  }
+
+  claim every lot in result {
+    groups.get(lot.pattern) is some(group)
+      and lot.volume == max(1, group.bytes.ceil_div(bytes_in_megabyte))
+  }
+
+  claim every index, lot in result { lot.number == index + 1 }
+
   var lots = groups.map((pattern, group) => Lot {
     number: 0,
     section: group.section,
