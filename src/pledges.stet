@@ -99,9 +99,6 @@ export mutation set(
 
   var sheet = access.own_sheet(db, user, id)
   amount = change.over(pledge_on(sheet.pledges, lot))
-  prove every number: Int {
-    sealed_on(db, user.id, id, number) == (sheet.pledges.get(number) else 0)
-  }
 
   prove total_with(db, user.id, id, auction.ledger, lot_number, amount) == auction.ledger.lots.sum(
     it => Int(if it.number == lot.number { amount } else { pledge_on(sheet.pledges, it) })

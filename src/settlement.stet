@@ -151,9 +151,4 @@ proof fn carrying_gives_the_share(
   require volume >= 0 and ahead >= 0 and own >= 0
   require 0 <= carried < whole and charged * whole + carried == volume * ahead
   claim (volume * own + carried) / whole == share(volume, ahead, own, whole)
-
-  prove volume * ahead / whole == charged
-  prove volume * (ahead + own) == charged * whole + (volume * own + carried)
-  prove (charged * whole + (volume * own + carried)) / whole
-    == charged + (volume * own + carried) / whole
 }

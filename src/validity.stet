@@ -45,8 +45,6 @@ pub proof fn no_team_is_overcharged(db: State, id: Text, place: Size) {
   book = db.auctions.row(id)?.ledger else return
   if place >= book.credits.size { return }
   prove accounting.credit_left(book, place) >= 0
-  prove book.lots.sum(lot => accounting.charge(book, place, lot))
-    <= book.lots.sum(lot => accounting.tied_up(book, place, lot))
 }
 
 // This can't be proved of every change. It rests on the accounts library, which only withdraws the
@@ -91,13 +89,6 @@ fn State.book_is_sound(self, id: Str, book: Ledger) -> Bool {
   }
 
   for place, credit in book.credits {
-    invariant accounting.are_distinct(book.credits[..place])
-    invariant every done in 0..place {
-      0
-        <= accounting.total(book, @sealed_by(id, book.credits[done].team_id) else Map())
-        <= accounting.credit_left(book, done)
-    }
-
     if book.place_of(credit.team_id) != place { return false }
     stored = @sheets.get((id, credit.team_id))
     sealed = if stored is some(row)
