@@ -100,6 +100,7 @@ export mutation set(
   var sheet = access.own_sheet(db, user, id)
   amount = change.over(pledge_on(sheet.pledges, lot))
 
+  // The total that `with_pledge` tests is the one that `may_pledge` limits.
   prove total_with(db, user.id, id, auction.ledger, lot_number, amount) == auction.ledger.lots.sum(
     it => Int(if it.number == lot.number { amount } else { pledge_on(sheet.pledges, it) })
   )

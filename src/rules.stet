@@ -150,7 +150,7 @@ fn seats_are_fair(before: State, after: State, user_id: Str, is_organizer: Bool)
   })
 }
 
-// This is the harm that the rule above is there to stop.
+// Whoever joins a team can read its sealed pledges, however the rule above lets them in.
 fn joins_are_by_consent(before: State, after: State, user_id: Str) -> Bool {
   after.seats.all_changes(before.seats, (_, _, new_seat) => {
     seat = new_seat else return true

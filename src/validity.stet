@@ -1,5 +1,5 @@
-// What's true of all the saved rows, which the proofs in rules.stet start from. `State.invariants`
-// tests it on every change, and on the rows that another release has saved.
+// What's true of all the saved rows, which the proofs in rules.stet start from. Every change is
+// proved to keep `is_valid`, and a start tests it on the rows that another release has saved.
 part of state
 
 pub spec fn State.is_valid(self) -> Bool { @has_no_stray_sheet() and @has_no_debt() }
@@ -65,10 +65,12 @@ fn State.sheets_are_in_rounds(self) -> Bool {
   claim result == @has_no_stray_sheet()
 
   @sheet_keys().all(key => {
-    auction = @auctions.get(key.0) else return false
-    @sheets.get(key)?.owner == key.1
-      and auction.stage is :bidding(_, _)
-      and auction.ledger.place_of(key.1) is not none
+    // These use `read`, since `get` would copy all of the auction's lots for each sheet.
+    may_bid = @auctions.read(key.0, auction => {
+      auction.stage is :bidding(_, _) and auction.ledger.place_of(key.1) is not none
+    })
+
+    may_bid == true and @sheets.read(key, stored => stored.owner == key.1) == true
   })
 }
 
