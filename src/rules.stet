@@ -66,6 +66,9 @@ pub State is saved_state.Stored {
     )
     proved require kept_final
 
+    kept_rescue = tx.keeps_rule("a short lot gets a rescue round", rescue_is_offered(before, after))
+    proved require kept_rescue
+
     closes_faithfully = after.auctions.all_changes(before.auctions, (id, _, _) => {
       not has_closed(before, after, id) or reveals_every_sheet(before, after, id)
     })
@@ -198,6 +201,14 @@ fn closed_is_final(before: State, after: State) -> Bool {
       :bidding(:rescue, _) => auction.stage.step() >= 2 and auction.ledger.first == was.ledger.first
       :settled(_) => auction == was
     }
+  })
+}
+
+fn rescue_is_offered(before: State, after: State) -> Bool {
+  after.auctions.all_changes(before.auctions, (_, old_auction, new_auction) => {
+    auction = new_auction else return true
+    is_skipped = old_auction?.stage is some(:bidding(:first, _)) and auction.stage is :settled(_)
+    not is_skipped or not auction.ledger.lots.any(lot => auction.ledger.is_short(lot))
   })
 }
 

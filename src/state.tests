@@ -189,6 +189,13 @@ test "only an organizer or the deadline closes a round" {
   }))
 }
 
+test "a short lot gets a rescue round" {
+  round = each(Round.first, :rescue)
+  expect is_allowed(at_stage(open_round(round)), "olga", db => edit_auction(edit db, it => {
+    it.stage = :settled(Moment.epoch())
+  })) == (round is :rescue)
+}
+
 test "a round closes on just the pledges that were sealed" {
   before = with_sealed(open_round(:first), 10)
   expect not is_allowed(before, "olga", db => force_close(edit db, 11))
