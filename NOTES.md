@@ -17,14 +17,15 @@ Lots and credit:
 - Lines that differ in an ordinary word stay in different lots, also in languages written without spaces.
 - No pasted volume is lost or counted twice.
 - Bidding opens on the lots that the organizer's preview shows.
-- The teams never hold more credit than there is storage.
+- The teams never hold more credit than there is storage, and each has one credit in an auction.
 - Once bidding opens, the lots and the credit never change.
 
 Pledges:
 - A team never commits more than it holds, even when two colleagues bid at once.
 - Only a team's own members change its pledges, and only before the round's deadline.
 - Nobody, including the organizer, sees another team's pledges before the round closes.
-- Nobody gets round that by changing teams. While a round is open nobody leaves a team, and only its own members can add someone to it. An organizer can still give an empty team its first member.
+- Nobody gets round that by changing teams. While a round is open nobody leaves a team, and only its own members can add someone to it. An organizer can still give an empty team its first member, or withdraw an invitation that hasn't been accepted.
+- A team that has sealed pledges always has a member, so an empty team has none to give away.
 
 Results:
 - A lot is kept exactly when its pledges cover its volume.
@@ -37,7 +38,8 @@ Results:
 - No team is charged more than it pledged, or more than its credit.
 
 ## Other rules that a user would notice
-- Everything is counted in whole megabytes a day, and 1 GB is 1,000 MB. A lot's lines are added up and then rounded up, to at least 1 MB.
+- Everything is counted in whole megabytes a day, and 1 GB is 1,000 MB. A lot's lines are read to the byte, added up and then rounded up, to at least 1 MB.
+- A volume is in KB, MB, GB or TB. A bare number before a tab is in MB, unless another unit such as GiB follows it, which is refused.
 - Any word with a digit in it counts as a number or an identifier, so lines with the statuses 200 and 500 are one lot. So do UUIDs, email addresses, and the values of fields such as `user=` and `order_id=`.
 - Such a field's value also ends at Chinese or Japanese punctuation. One that's in ASCII and has a digit ends at a word in a language without spaces, as in `id=123已支付`.
 - A number's sign, point, commas and unit are blanked with it. The unit may have µ in it, as the micro sign or the Greek letter.

@@ -20,39 +20,57 @@ The reverse can happen to a short word that's spelled with a to f and joined to 
 The preview shows the lots before they're saved, so such lines can be edited to match.
 
 ## What's proved
-Of settling, for any pledges (src/settlement.stet and src/ledger_proofs.stet):
+Of making lots, for any paste with no problem to report (share/lots.stet):
+- No volume is lost or counted twice. Each line is in just one lot, whose volume is the sum of its lines', rounded up. Reading one line's volume and finding its pattern are only tested.
+
+Of settling, for any pledges (src/settlement.stet, src/ledger.stet and src/ledger_proofs.stet):
 - A lot is kept exactly when its pledges cover it. One that's kept in the first round stays kept, at the same charges.
 - Nobody pays for a removed lot. A kept lot's charges add up to its volume, and each is within 1 MB of the team's proportional share and no more than its pledge.
+- A team's refund on a kept lot is within 1 MB of its proportional share of the excess.
 - The teams' charges add up to the volume kept.
-- A team that keeps within its limit in each round isn't charged more than its credit.
 
-Of every mutation and job (src/rules.stet):
-- A team's sealed pledges never come to more than it has left. They're changed only by its members, and only before the deadline.
-- Once bidding opens, the lots and the credit never change. A closed round never reopens, and its pledges never change.
-- While a round is open, an organizer can't move anyone between teams, or add anyone to another team that has members. Finding whether a round is open is only tested.
+Of what the server answers (src/board.stet and src/pledges.stet):
+- The board says truly which lots are short, and by how much.
+- In each team's account, pledges on short lots return in full, and all that isn't charged on kept lots returns as the excess.
+- A wallet's sealed and free amounts are right, and its parts add up to the team's credit.
+- A pledge is accepted just when its team has credit in the auction and can afford it, the round is open, the lot is short, and no colleague has changed it unseen. It's saved as it was sent, and the team's other pledges are left alone.
 
-Of secrecy (src/secrecy.stet), for a user of any role: the list of auctions, an auction's lots and accounts, their own team's balance, and the answer to a pledge are the same whatever another team has sealed. The compiler also checks that only a team's own lookup, the closing of a round and the rules can read sealed pledges.
+Of every mutation and job (src/rules.stet and src/validity.stet):
+- No team is charged more than its credit, and its sealed pledges never come to more than it has left.
+- Those pledges are changed only by its members, and only before the deadline. Only they say that it has finished.
+- The lots that bidding opens on are those that the auction's lines make. From then on, the lots and the credit never change.
+- A round closes on just the pledges that were sealed. It never reopens, and they never change. If a lot is short after the first round, there's a rescue round.
+- While a round is open, an organizer can't move anyone between teams, or add anyone to another team that has members.
+- Only its own members add someone to a team that has sealed pledges. This rests on such a team's having a member, which is checked on every save.
+- A change that seals a pledge changes nothing else that's in the app's tables.
 
-The proofs are about calls that return, and they trust Stet's store.
+Of secrecy (src/secrecy.stet), for a user of any role. These replies and refusals are the same whatever another team has sealed:
+- The list of auctions, the board, their own team's wallet, the roster, the setup and the spreadsheet.
+- The answer to a pledge.
+- The answers to finishing, moving a deadline, seating, unseating and withdrawing an invitation, and what those save for others to see.
+
+The compiler also checks that only a team's own lookup, the closing of a round and the rules can read sealed pledges. Outside the State's own files, nothing else can tell whether a team has any.
+
+The proofs are about calls that return, and they trust Stet's store and accounts. They say nothing of how long a reply takes. Rows that another release saved aren't proved valid, but are tested at the first start, which is refused if a team has overspent or a sealed pledge has no open round.
 
 ## What's checked on every save
-- The teams' credit fits in the storage, and no team is charged more than its credit.
-- Bidding opens on the lots that the auction's lines make.
-- A round closes on just the pledges that were sealed, and only an organizer or its deadline closes it.
+- The teams' credit fits in the storage.
+- Only an organizer or a deadline changes an auction, and only an organizer sets someone else's name.
+- During a round, a seat only goes with its account, and a team that has sealed pledges has a member. Only withdrawing an invitation removes an account, and Stet's accounts refuse that for anyone who has had a password.
 
 ## What's only tested
-- Turning lines into lots, with generated numbers and addresses among varied words and punctuation.
-- Everything that the page and the spreadsheet show, including the refunds that they work out.
-- That an affordable pledge is saved, and that rounds close on time.
-- Colleagues bidding at once, lost replies, crashes and restarts.
-- That the other calls give away no sealed pledge.
+- Reading a line's volume, and grouping lines, with generated numbers and addresses among varied words and punctuation.
+- Everything that the page and the spreadsheet show, and the board's totals and lists of backers. Generated auctions with four bidding teams are compared with the spec's arithmetic.
+- That rounds close on time, and that valid requests other than pledges are accepted.
+- Colleagues bidding at once and while a round closes, in some 200 orders for each race. Also lost replies, crashes and restarts.
+- That the other calls give away no sealed pledge, in either round.
 - The largest auction that was tried, with 500 lots and 40 teams (test/largest.py).
 
 ## Whom you have to trust
 Whoever runs the server can read its files, which aren't encrypted. While no round is open, an organizer can put anyone on a team, including a second account of her own, so teams should look at their members on the Teams screen. Open pages refresh after any change, so someone watching their network traffic may tell when something was saved, though not what. Admins can demote or disable each other.
 
 ## The code
-- src/ is the server. Start at state.stet and ledger.stet for the data, rules.stet for how it may change, and access.stet for who may do what.
+- src/ is the server. Start at state.stet and ledger.stet for the data, rules.stet for how it may change, and access.stet for who may do what. accounting.stet says what the claims mean by a charge, a refund and a balance.
 - site/ is the page, and share/ has what both use, such as the grouping of lines.
 - The page uses Stet's look, data table, code field, dialogs, menus, toasts and icons. A lot's example lines are plain wrapped text and not a code view, since they have no syntax to color. The setup steps aren't tabs, so that unsaved changes stay in sight.
 
