@@ -49,7 +49,7 @@ Of secrecy (src/secrecy.stet), for a user of any role. These replies and refusal
 - The answer to a pledge.
 - The answers to finishing, moving a deadline, seating, unseating and withdrawing an invitation, and what those save for others to see.
 
-The compiler also checks that only a team's own lookup, the closing of a round and the rules can read sealed pledges. Outside the State's own files, nothing else can tell whether a team has any.
+The compiler also checks that only a team's own lookup, the closing of a round and the rules can read sealed pledges. Outside the State's own files, nothing else can count them or look a team's up.
 
 The proofs are about calls that return, and they trust Stet's store and accounts. They say nothing of how long a reply takes. Rows that another release saved aren't proved valid, but are tested at the first start, which is refused if a team has overspent or a sealed pledge has no open round.
 
