@@ -1,5 +1,5 @@
 import test_tabs { open_tab }
-import server/scenarios { TestClient, anonymous, checkpoint }
+import server/scenarios { TestClient, anonymous, checkpoint, kill, start }
 import ./account { mailed_code, signed_in }
 import ./main { play }
 import ./people
@@ -61,5 +61,39 @@ test "an admin can disable another, even the first, but not themselves" with sce
     ann.send(Server.people.set_disabled(id_of(ann, "admin"), true))
     expect first.send(Server.people.list()) fails e and e.kind is :signed_out
     expect ann.send(Server.people.set_disabled(ann_id, true)) fails e and e.kind is :forbidden
+  })
+}
+
+test "an organizer can't pass for a colleague, whom a team is about to add" with scenarios {
+  play(() => {
+    ((olga, _), _) = (invited("olga", :organizer), invited("cy"))
+    posing = Server.people.invite(each("cy", " Cy", "c\u{200b}y"), "olga2@example.com", :member)
+    expect olga.send(posing) fails e and e.message.starts_with("Someone already has that name.")
+  })
+}
+
+test "inviting someone again can change their name, but not to someone else's" with scenarios {
+  play(() => {
+    admin = signed_in("admin")
+    _ = (not_yet_joined(admin, "cy"), not_yet_joined(admin, "di"))
+    for name in ["di", "Di Lee"] {
+      admin.send(Server.people.invite(name, "di@example.com", :member))
+    }
+
+    expect admin.send(Server.people.invite("cy", "di@example.com", :member)) fails e
+      and e.kind is :invalid
+    expect admin.send(Server.people.list()).map(it => copy it.name) == ["Admin", "cy", "Di Lee"]
+  })
+}
+
+test "each admin that the settings add has a name of their own" with scenarios {
+  play(() => {
+    for email in ["second@example.com", "third@example.com"] {
+      kill()
+      start(["ADMIN_EMAIL={email}"])
+    }
+
+    expect signed_in("third").send(Server.people.list()).map(it => copy it.name)
+      == ["Admin", "Admin 2", "Admin 3"]
   })
 }

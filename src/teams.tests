@@ -26,6 +26,14 @@ test "an organizer adds teams, but not the same one twice" with test_tabs {
   })
 }
 
+test "a team can't take another's name with a space that doesn't show" {
+  play(() => {
+    admin = signed_in("admin")
+    _ = admin.send(Server.teams.add("Red Team"))
+    expect admin.send(Server.teams.add("Red  Team")) fails e and e.kind is :invalid
+  })
+}
+
 test "a member can't add a team" with test_tabs {
   play(() => {
     ann = joined("ann")
