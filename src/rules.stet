@@ -18,6 +18,8 @@ pub State is saved_state.Stored {
     only_own_name = after.names.all_changes(before.names, (id, _, _) => id == user_id)
     tx.guard_rule("only an organizer can set someone else's name", is_organizer or only_own_name)
 
+    tx.guard_rule("no two people or teams have the same name", new_names_are_free(before, after))
+
     same_teams = after.teams.all_changes(before.teams, (_, _, _) => false)
     kept_teams = tx.keeps_rule("only an organizer can change the teams", is_organizer or same_teams)
     proved require kept_teams
@@ -139,6 +141,20 @@ pub State is saved_state.Stored {
     checks.guard_rule("each team has one credit in an auction, which covers its pledges", are_sound)
     proved require if may_be_start and none_stray and are_sound { after.is_valid() }
   }
+}
+
+// A team chooses who sees its pledges by their names. Two that an earlier release saved may stay.
+fn new_names_are_free(before: State, after: State) -> Bool {
+  after.names.all_new_values(
+    before.names,
+    name => copy name,
+    name => after.names.all().values().count(other => read_alike(other, name)) == 1,
+  )
+    and after.teams.all_new_values(
+      before.teams,
+      team => copy team.name,
+      name => after.teams.all().values().count(other => read_alike(other.name, name)) == 1,
+    )
 }
 
 // Otherwise an organizer could read a team's pledges by joining it, or by adding a friend. Someone

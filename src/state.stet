@@ -11,6 +11,7 @@ import ../share/rescue_lengths { RescueLength }
 import ../share/volumes { Megabytes }
 import ./accounting
 import ./ledger { Ledger, Pledges }
+import ./lookalikes { read_alike }
 import ./roles { Role }
 
 // A form shows the message that follows each `where`.

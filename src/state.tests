@@ -33,6 +33,14 @@ fn two_teams() -> State {
   db
 }
 
+test "no two people or teams have the same name, unless they had it already" {
+  (person, team) = each(("someone", "Green"), ("Cy", "a  team"), ("Cy", "Green"))
+  expect is_allowed(two_teams(), "olga", db => {
+    db.names.put("cy", UserName(person))
+    db.teams.put("green", Team { name: TeamName(team) })
+  }) == (person == "Cy" and team == "Green")
+}
+
 test "only an organizer or a teammate can put someone on a team" {
   on_red = Seat { team_id: "red" }
   expect is_allowed(two_teams(), each("olga", "ann"), db => db.seats.put("cy", on_red))
