@@ -25,6 +25,7 @@ Pledges:
 - Only a team's own members change its pledges, and only before the round's deadline.
 - Nobody, including the organizer, sees another team's pledges before the round closes.
 - Nobody gets round that by changing teams. While a round is open nobody leaves a team, and only its own members can add someone to it. An organizer can still give an empty team its first member, or withdraw an invitation that hasn't been accepted.
+- No two people, and no two teams, are given the same name, since a team chooses its members by name. Case, spacing and invisible characters don't make a name different.
 - A team that has sealed pledges always has a member, so an empty team has none to give away.
 
 Results:
@@ -49,7 +50,8 @@ Results:
 - A draft's lots are made afresh from its lines when they're saved, when it's copied from an earlier auction, and when bidding opens. Until then, the list of auctions and its members' view show the lots that were last saved.
 - A paste may have up to 400 KB and make up to 500 lots, and a line may have up to 2,000 bytes. A lot keeps three of its lines as examples.
 - A line such as `# Checkout` starts a section. A lot belongs to the section where it first appears.
-- A person is on one team at most, and no two teams have the same name.
+- A person is on one team at most.
+- A disabled person's name stays taken. The admins that the settings add are called Admin, Admin 2 and so on.
 - A team can't be removed while it has members, or credit in any auction. Some storage may be left undivided.
 - Each round closes at its deadline. An organizer can move that or close the round early. The rescue round's length is counted from when the first round really closes, and it's skipped if no lot is short.
 - A team has one pledge on a lot in each round, which any of its members can change or withdraw. It may be more than the lot needs.

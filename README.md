@@ -56,6 +56,7 @@ The proofs are about calls that return, and they trust Stet's store and accounts
 ## What's checked on every save
 - The teams' credit fits in the storage.
 - Only an organizer or a deadline changes an auction, and only an organizer sets someone else's name.
+- No person or team is given a name that another has.
 - During a round, a seat only goes with its account, and a team that has sealed pledges has a member. Only withdrawing an invitation removes an account, and Stet's accounts refuse that for anyone who has had a password.
 
 ## What's only tested

@@ -4,12 +4,14 @@
 //
 // Nothing here sets a password or an address, since whoever can do that can sign in as anyone, and
 // read what's private to them. People choose their own passwords, by a link that's mailed to them.
+import calls
 import server/backend { After, Staff, Tx }
 import server/members
 import server/password_reset
 import ./account
 import ./account { UserName }
 import ./account_mail
+import ./lookalikes { read_alike }
 import ./roles
 import ./roles { Role }
 import ./state { database, State }
@@ -22,8 +24,25 @@ pub fn add_first_admin() {
     "ADMIN_PASSWORD",
     database,
     Role.admin.rank(),
-    (draft, admin) => { draft.state.names.insert(admin.id, "Admin") },
+    (draft, admin) => {
+      name = name_for_admin(draft.state, admin.id)
+      draft.state.names.insert(admin.id, name)
+    },
   )
+}
+
+fn name_for_admin(db: State, id: Str) -> UserName {
+  var name = "Admin", number = 1
+  while is_someone_elses(db, id, name) {
+    number += 1
+    name = "Admin {number}"
+  }
+
+  UserName(name)
+}
+
+fn is_someone_elses(db: State, id: Str, name: Str) -> Bool {
+  db.names.all().keys().any(other => other != id and read_alike(account.name_of(db, other), name))
 }
 
 pub data Person {
@@ -64,6 +83,13 @@ Invitation is backend.Change {
     if @role is not :member { roles.check_at_least(staff.role, :admin) }
     member = password_reset.invite(edit tx, @email, members.as_staff(staff), database)
     members.set_role(edit tx, member.id, @role.rank(), members.as_staff(staff), database)
+    if is_someone_elses(db, member.id, @name) {
+      fail calls.invalid(
+        "Someone already has that name. Add an initial or a surname, so that teams can tell them apart.",
+        field: "name",
+      )
+    }
+
     db.names.put(member.id, @name)
   }
 }

@@ -4,6 +4,7 @@ import unicode
 import server/backend { Staff, Tx, User }
 import ./access
 import ./account
+import ./lookalikes { read_alike }
 import ./state { Seat, State, Team }
 
 pub type TeamName = state.TeamName
@@ -101,7 +102,7 @@ fn check_name_is_free(db: State, id: Str, name: Str) {
 
 pub fn id_by_name(db: State, name: Str) -> Text? {
   for row in db.teams.all() {
-    if unicode.name_key(row.value().name) == unicode.name_key(name) { return row.key() }
+    if read_alike(row.value().name, name) { return row.key() }
   }
 
   none
