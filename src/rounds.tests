@@ -31,6 +31,17 @@ test "an organizer opens bidding, once her changes are saved" with test_tabs {
   })
 }
 
+test "the organizer is warned of a team whose only member has been disabled" with test_tabs {
+  play(() => {
+    (q, (_, cy_id)) = (prepared(), invited("cy"))
+    q.admin.send(Server.teams.seat(q.green, cy_id))
+    q.admin.send(Server.people.set_disabled(cy_id, true))
+    expect q.admin.open_tab(q.address()).texts(css(".alert")) == [
+      "Everyone on Green is disabled, so nobody can pledge that credit. Nobody can be added once bidding opens.",
+    ]
+  })
+}
+
 test "bidding needs lots, credit, a deadline that's ahead, and an organizer" {
   play(() => {
     var q = prepared()
