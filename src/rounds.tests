@@ -2,7 +2,7 @@ import calls { Edit }
 import tasks
 import test_tabs { css }
 import time
-import server/scenarios { kill, start, wait }
+import server/scenarios { TestClient, kill, start, wait }
 import ./main { play }
 import ./people { invited }
 import ./quarter { Lag, Quarter, opened, prepared, settled }
@@ -39,6 +39,24 @@ test "the organizer is warned of a team whose only member has been disabled" wit
     expect q.admin.open_tab(q.address()).texts(css(".alert")) == [
       "Everyone on Green is disabled, so nobody can pledge that credit. Nobody can be added once bidding opens.",
     ]
+  })
+}
+
+test "the organizer is warned of a team just when nobody can pledge its credit" with test_tabs {
+  set_time_limit(2m)
+  play(() => {
+    q = prepared()
+    var members = List<TestClient>()
+    for name in ["cy", "di"] {
+      (member, id) = invited(name)
+      if each(false, true) { q.admin.send(Server.teams.seat(q.green, id)) }
+      if each(false, true) { q.admin.send(Server.people.set_disabled(id, true)) }
+      members.push(member)
+    }
+
+    is_warned = q.admin.open_tab(q.address()).texts(css(".alert")).any(it => it.contains("Green"))
+    q.admin.send(q.opening(Clock.now() + 1h))
+    expect is_warned == members.all(it => it.post_call(q.pledge(:first, 1, 5)).status() != 200)
   })
 }
 
