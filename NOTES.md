@@ -60,4 +60,4 @@ Results:
 - A team can tell everyone that it has finished a round. That doesn't lock its pledges.
 - The manual lists every part, but a section's figure draws only its 12 largest. The parts list can be downloaded once the auction is settled.
 - An auction can be deleted only before bidding opens.
-- If none of a team's members can sign in during a round, nobody can be added to it until the auction is settled.
+- If none of a team's members can sign in during a round, nobody can be added to it until the auction is settled. The organizer is warned before opening if they're all disabled.

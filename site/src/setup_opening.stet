@@ -3,14 +3,18 @@ import calls
 import locale
 import widgets/dialog
 import ../../share/rescue_lengths { RescueLength }
+import ../../src/people { Person }
 import ../../src/rounds
-import ../../src/setup { Setup }
+import ../../src/setup { Setup, TeamInfo }
 import ./layout { Field }
 
 pub view OpeningForm(id: Text, saved: Setup, has_unsaved: Bool) {
   var suggested = three_days_from(Clock.now())
   live decision = calls.deciding_on(saved)
-  live unstaffed = saved.teams.filter(team => team.member_count == 0 and has_credit(saved, team.id))
+  live everyone = Server.people.list()
+  live bidders = saved.teams.filter(team => has_credit(saved, team.id))
+  live unstaffed = @bidders.filter(team => team.member_ids.is_empty())
+  live locked_out = @bidders.filter(team => is_locked_out(team, @everyone else []))
 
   action open(closes_at: Moment, rescue_length: RescueLength) {
     skip if running
@@ -31,6 +35,11 @@ pub view OpeningForm(id: Text, saved: Setup, has_unsaved: Bool) {
   if not @unstaffed.is_empty() {
     <p class="alert warning">
       "Nobody is on {locale.list(@unstaffed.map(team => copy team.name))} yet, so nobody can pledge that credit."
+    </p>
+  }
+  if not @locked_out.is_empty() {
+    <p class="alert warning">
+      "Everyone on {locale.list(@locked_out.map(team => copy team.name))} is disabled, so nobody can pledge that credit. Nobody can be added once bidding opens."
     </p>
   }
   <form class="full" on.submit={open(form)}>
@@ -61,4 +70,10 @@ fn three_days_from(now: Moment) -> Moment {
 
 fn has_credit(saved: Setup, team_id: Str) -> Bool {
   saved.division.credits.any(credit => credit.team_id == team_id and credit.amount > 0)
+}
+
+// Someone who has left keeps their seat, so their team doesn't count as empty.
+fn is_locked_out(team: TeamInfo, everyone: [Person]) -> Bool {
+  not team.member_ids.is_empty()
+    and team.member_ids.all(id => everyone.any(person => person.id == id and person.is_disabled))
 }
