@@ -55,6 +55,17 @@ test "lines that differ in a word, or in a value that looks like one, are separa
   expect sizes(["5 MB pod fluentd-x7k2p ready", "5 MB pod fluentd-bqzwt ready"]) == [(5, 1), (5, 1)]
 }
 
+test "lines that differ in a word after a field's value are separate lots" {
+  line = each("user=ann|action=WORD", "<job id=5>WORD</job>", "id=5->WORD", "session=abc(WORD)")
+  expect sizes(["5 MB {line.replace("WORD", "login")}", "7 MB {line.replace("WORD", "purge")}"])
+    == [(7, 1), (5, 1)]
+}
+
+test "a field isn't an id just because its name is in capitals and ends in ID" {
+  field = each("PAID", "VALID")
+  expect sizes(["5 MB order 1 {field}=yes", "7 MB order 2 {field}=no"]) == [(7, 1), (5, 1)]
+}
+
 test "a lot is in the section where it first appears, and sections keep their order" {
   expect summary("# Web\n1 MB a 1\n# Mail\n7 MB b\n2 MB a 2\n\n# Web\n5 MB c")
     == ["1 Web: c = 5", "2 Web: a <*> = 3", "3 Mail: b = 7"]
