@@ -25,6 +25,18 @@ test "a field that names someone is blanked, even with no digits" {
   expect pattern_of(`{"tenant": "acme-west","level":"warn"}`) == `{"tenant": "<*>","level":"warn"}`
 }
 
+test "an id's name may be written in several ways" {
+  name = each("ID", "ORDER_ID", "orderId", "orderID", "UUID", "USERID", "JSESSIONID")
+  expect pattern_of("{name}=abc") == "{name}=<*>"
+}
+
+test "a field's value may be a path, or be in brackets" {
+  value =
+    each("arn:aws:iam::7:user/ann", `CORP\ann`, "ab+/cd==", "[ann]", "<ann>", "(ann)", `{ann}`)
+  expect pattern_of("user={value} left") == pattern_of("user={value.replace("ann", "bo")} left")
+  expect pattern_of("user={value} left").ends_with(" left")
+}
+
 test "the words that tell lines apart are kept" {
   expect pattern_of("GET /users/42/orders") == "GET /users/<*>/orders"
   expect pattern_of("checkout-api-7d9f8b6c5-x2qzp ready") == "checkout-api-<*> ready"
@@ -232,4 +244,22 @@ test "a word with no space before it is kept after any value in a field" (seed: 
   word = pick(edit rng, ["已支付", "キャンセル", "を削除", "สำเร็จ", "，失败", "。"])
   line = "{field}{draw_value(edit rng)}{word}"
   expect (line, pattern_of(line)) == (line, "{field}<*>{word}")
+}
+
+// NOTES.md lists these as the only punctuation that a field's value may have in it.
+const value_punctuation = ascii_set(`.-_+@:/\=%~*$#`)
+
+test "the word after a field's value is kept, whatever divides them" {
+  divider = u8(each(0..128))
+  if word_bytes.has(divider) or value_punctuation.has(divider) { return }
+  value = each("7", "ann.", "9f2c", "10.0.0.1", "")
+  if value.is_empty() and divider is '"' | '\'' | '(' | '[' | '\u{7b}' | '<' { return }
+  line = "id={value}{Char(divider)}purged"
+  expect (line, pattern_of(line).ends_with("purged")) == (line, true)
+}
+
+test "a field whose name is an ordinary word keeps its value, in any case" {
+  word = each("paid", "unpaid", "valid", "invalid", "void", "grid", "hybrid", "raid", "ghost")
+  name = each(Text(word), word.upper_ascii(), "is_{word}".upper_ascii(), "is{word.upper_ascii()}")
+  expect pattern_of("{name}=yes") == "{name}=yes"
 }
