@@ -15,10 +15,13 @@ const email_bytes = ascii_set_where(c => {
   word_bytes.has(c) or c is '.' | '_' | '-' | '+' or c == addresses.mark
 })
 
-const value_ends = ascii_set(" \"',;&)]}")
+// A field's value may be a path, an address or base64. Any other punctuation ends it.
+const value_ends = ascii_set_where(c => {
+  not email_bytes.has(c) and c is not '@' | ':' | '/' | '\\' | '=' | '%' | '~' | '*' | '$' | '#'
+})
 
 // What comes between a field's name and its value, in logfmt and in JSON.
-const assignments: [Str] = ["=", "=\"", "='", "\":\"", "\": \""]
+const assignments: [Str] = ["=", "=\"", "='", "=(", "=[", "=\{", "=<", "\":\"", "\": \""]
 
 // The fields whose value names someone or something, even if it has no digits.
 const naming_fields: [Str] = [
@@ -138,12 +141,18 @@ fn ends_with_naming_field(before: [u8]) -> Bool {
   for assignment in assignments {
     head = before.strip_suffix(assignment) else continue
     start = head.find_last_where(byte => not word_bytes.has(byte)) else -1
-    name = head[start + 1..]
-    if name.ends_with("Id") or name.ends_with("ID") { return true }
-    if naming_fields.any(field => name.equals_no_case_ascii(field)) { return true }
+    if is_naming_field(head[start + 1..]) { return true }
   }
 
   false
+}
+
+// The end of orderID or USERID is a word of its own, and the end of PAID isn't.
+fn is_naming_field(name: [u8]) -> Bool {
+  is_camel_case_id = name.ends_with("Id") or name is [.., 'a'..='z', 'I', 'D']
+  lower_name = name.lower_ascii()
+  is_camel_case_id
+    or naming_fields.any(field => lower_name == field.bytes or lower_name.ends_with("{field}id"))
 }
 
 // Neither the number of a value's parts nor its sign makes a line different.
