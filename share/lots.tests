@@ -66,6 +66,16 @@ test "a field isn't an id just because its name is in capitals and ends in ID" {
   expect sizes(["5 MB order 1 {field}=yes", "7 MB order 2 {field}=no"]) == [(7, 1), (5, 1)]
 }
 
+test "lines that differ only in a person's name or address are one lot" {
+  (one, other) = each(
+    (`user="Ann Lee"`, `user="Bo Chan"`),
+    (`{"customer":"Acme, Inc."}`, `{"customer":"Globex"}`),
+    ("user=o'brien", "user=lee"),
+    ("sean.o'brien@example.com", "ann@example.com"),
+  )
+  expect sizes(["5 MB login {one} ok", "7 MB login {other} ok"]) == [(12, 2)]
+}
+
 test "a lot is in the section where it first appears, and sections keep their order" {
   expect summary("# Web\n1 MB a 1\n# Mail\n7 MB b\n2 MB a 2\n\n# Web\n5 MB c")
     == ["1 Web: c = 5", "2 Web: a <*> = 3", "3 Mail: b = 7"]
