@@ -263,3 +263,40 @@ test "a field whose name is an ordinary word keeps its value, in any case" {
   name = each(Text(word), word.upper_ascii(), "is_{word}".upper_ascii(), "is{word.upper_ascii()}")
   expect pattern_of("{name}=yes") == "{name}=yes"
 }
+
+test "any name in quotes is one value, and the next field is kept" (seed: u64) {
+  var rng = random.new(seed)
+  (opening, quote) = each(("user=", "\""), ("user=", "'"), (`"user":`, "\""), (`"user": `, "\""))
+  pieces: [Str] = [
+    "Ann",
+    " Lee",
+    "7",
+    ", Inc.",
+    " & ",
+    "n's",
+    `\"`,
+    `\\`,
+    "(eu)",
+    "|",
+    "é",
+    "，",
+    "已",
+  ]
+  for _ in 0..50 {
+    name = List.filled_by(rng.below(5), _ => pick(edit rng, pieces)).join("")
+    line =
+      "{opening}{quote}{pick(edit rng, ["O", "<", "(", "李"])}{name}{quote} op={quote}purge{quote}"
+    expect (line, pattern_of(line)) == (line, "{opening}{quote}<*>{quote} op={quote}purge{quote}")
+  }
+}
+
+test "an apostrophe in a name is a part of it, and a quote around it isn't" {
+  (name, quote) = (each("lee", "o'brien", "sean.d'arcy-o'neil"), each("", "'", "\""))
+  expect pattern_of("{quote}user={name}{quote} left") == "{quote}user=<*>{quote} left"
+  expect pattern_of("to {quote}{name}@example.com{quote} sent") == "to {quote}<*>{quote} sent"
+}
+
+test "a quote that isn't closed, or that ends a message, takes no words with it" {
+  expect pattern_of(`user="ann was purged`) == `user="<*> was purged`
+  expect pattern_of(`msg="no user=" op="purge"`) == `msg="no user=" op="purge"`
+}
