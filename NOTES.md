@@ -43,7 +43,7 @@ Results:
 - A volume is in KB, MB, GB or TB. A bare number before a tab is in MB, unless another unit such as GiB follows it, which is refused.
 - Any word with a digit in it counts as a number or an identifier, so lines with the statuses 200 and 500 are one lot. So do UUIDs, email addresses, and the values of fields such as `user=` and `order_id=`.
 - A field counts as an id if it's named like `order_id`, `orderId` or `USERID`, but not just because it ends in those letters, as `PAID` does.
-- Such a field's value ends at a space, or at any ASCII punctuation but `. - _ + @ : / \ = % ~ * $ #`. It also ends at Chinese or Japanese punctuation. One that's in ASCII and has a digit ends at a word in a language without spaces, as in `id=123已支付`.
+- Such a field's value runs to its closing quote, if it has one. Otherwise it ends at a space, or at any ASCII punctuation but `. - _ + @ : / \ = % ~ * $ #` and the apostrophe in a name such as `o'brien`. It also ends at Chinese or Japanese punctuation. One that's in ASCII and has a digit ends at a word in a language without spaces, as in `id=123已支付`.
 - A number's sign, point, commas and unit are blanked with it. The unit may have µ in it, as the micro sign or the Greek letter.
 - A MAC address is one value. That's six pairs of hex digits, in either case, joined by colons or by hyphens.
 - So is an IPv6 address that has a digit, in any standard form and with any zone, such as `%eth0`. Names in a longer path, such as `app::db::e2e`, aren't taken for one.

@@ -76,7 +76,15 @@ fn with_ascii_units(line: [u8]) -> List<u8> {
 // Returns the size of the number or identifier that `rest` begins with, if it begins with one.
 // `before` is the pattern so far.
 fn variable_size(before: [u8], rest: [u8]) -> Int? {
-  if not value_ends.has(rest[0]) and ends_with_naming_field(before) { return value_size(rest) }
+  if ends_with_naming_field(before) {
+    if before.last() is some(quote)
+        and quote is '"' | '\''
+        and quoted_size(quote, rest) is some(size) {
+      return size
+    }
+
+    if not value_ends.has(rest[0]) { return value_size(rest) }
+  }
 
   word = rest[..rest.skip(0, word_bytes)]
   is_address = rest.first() == addresses.mark
@@ -86,12 +94,31 @@ fn variable_size(before: [u8], rest: [u8]) -> Int? {
   if is_identifier(word) or continues_identifier(before, word) { word.size } else { none }
 }
 
+// Returns how far it is to the closing quote. The one in msg="no user=", is the end of the message,
+// and opens nothing.
+fn quoted_size(quote: u8, rest: [u8]) -> Int? {
+  if rest[0] == quote or rest[0] is ' ' | ',' | ';' | ')' | ']' | '}' { return none }
+  var is_escaped = false
+  for at, byte in rest {
+    if byte == quote and not is_escaped and not is_apostrophe(rest, at) { return at }
+    is_escaped = byte == '\\' and not is_escaped
+  }
+
+  none
+}
+
+// Whether this byte is inside a name such as o'brien.
+fn is_apostrophe(bytes: [u8], at: Int) -> Bool {
+  bytes.slice(at - 1, at + 2) is some(['a'..='z' | 'A'..='Z', '\'', 'a'..='z' | 'A'..='Z'])
+}
+
 // A comma inside a number doesn't end a field's value. A word with no space before it does end a
 // number or an address, but may be a part of a name, as in acme株式会社.
 fn value_size(rest: [u8]) -> Int {
   for at in 1..rest.size {
     is_in_number = rest[at - 1].is_digit() and rest[at..] is [',', '0'..='9', ..]
-    if value_ends.has(rest[at]) and not is_in_number { return at }
+    is_in_name = is_apostrophe(rest, at) and not is_numeric(rest[..at])
+    if value_ends.has(rest[at]) and not is_in_number and not is_in_name { return at }
     (character, _) = rest.decode_char(at) else continue
     if character is '，' | '、' | '。' | '；' | '：' | '（' | '）' { return at }
     if is_unspaced(character) and is_numeric(rest[..at]) { return at }
@@ -125,7 +152,8 @@ fn continues_identifier(before: [u8], word: [u8]) -> Bool {
 fn is_all(word: [u8], allowed: AsciiSet) -> Bool { word.skip(0, allowed) == word.size }
 
 fn email_size(rest: [u8]) -> Int? {
-  at_sign = rest.skip(0, email_bytes)
+  var at_sign = rest.skip(0, email_bytes)
+  while is_apostrophe(rest, at_sign) { at_sign = rest.skip(at_sign + 1, email_bytes) }
   if rest.get(at_sign) != '@' { return none }
   end = rest.skip(at_sign + 1, email_bytes)
   if is_host(rest[at_sign + 1..end]) { end } else { none }
