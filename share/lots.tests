@@ -122,6 +122,12 @@ test "a line with no clear volume is a problem, and the rest are still read" {
   expect read("1 MB a\n\n{line}").lots.size == 1
 }
 
+test "a volume that can't be read isn't taken for another" {
+  line = each("5000000\tbytes\ta", "5\tG\ta", "5\tGB/hour\ta", "5 GB per hour a", "0,500 GB a")
+  expect read(line).problems
+    == ["Line 1 doesn't begin with a daily volume, such as 250 MB or 1.5 GB."]
+}
+
 test "the limits are explained" {
   expect read(" ".repeat(400_001)).problems
     == ["That's over 400 KB. A few samples of each line will do."]
