@@ -161,6 +161,46 @@ test "a volume is read to the byte, in any unit" (amount: u32) {
   expect read_sample("{number} {unit} ping")?.bytes == pasted
 }
 
+test "a volume in any unit, for any period, is read truly or refused" {
+  (name, bytes) = each(
+    ("B", 1),
+    ("bytes", 1),
+    ("K", 1_000),
+    ("kilobytes", 1_000),
+    ("MB", 1_000_000),
+    ("Mi", 1_048_576),
+    ("Mbit", 125_000),
+    ("Mbps", 125_000 * 86_400),
+    ("G", 1_000_000_000),
+    ("GB", 1_000_000_000),
+    ("GB.", 1_000_000_000),
+    ("GBs", 1_000_000_000),
+    ("Gigabyte", 1_000_000_000),
+    ("gibibytes", 1_073_741_824),
+  )
+
+  (period, a_day) =
+    each(("", 1), ("day", 1), ("d", 1), ("h", 24), ("Hour", 24), ("min", 1_440), ("s", 86_400))
+  rate = if period.is_empty() { Text("") } else { "{each("/", " / ", " /", " per ")}{period}" }
+  gap = each(" ", "\t")
+  line = "5{gap}{name}{rate}{gap}ping"
+  if read_sample(line) is some(sample) { expect (line, sample.bytes) == (line, 5 * bytes * a_day) }
+}
+
+test "a sample may begin like a unit or a period" {
+  sample = each("k8s up", "B-tree split", "t=5 up", "E\tdown", "/health ok", "/s/7 ok", "per user")
+  expect read_sample("5{each("\t", " MB ")}{sample}") is some(found)
+    and found.bytes == 5_000_000
+    and found.text == sample
+}
+
+test "a number's commas are only read where they divide its thousands" (digits: u16) {
+  number = "{each("", "0", "00")}{digits},{each("5", "50", "500", "5000")}"
+  whole = number.replace(",", "").to_int() else panic("it's all digits")
+  expect read_sample("{number} KB ping")?.bytes
+    == if number == whole.with_commas() { some(whole * 1_000) } else { none }
+}
+
 test "any text can be read" (start: Text, rest: Text) {
   expect read("{start}\n1{rest}\n1 MB{rest}").lots.all(lot => lot.volume >= 1)
 }
