@@ -40,7 +40,7 @@ Results:
 
 ## Other rules that a user would notice
 - Everything is counted in whole megabytes a day, and 1 GB is 1,000 MB. A lot's lines are read to the byte, added up and then rounded up, to at least 1 MB.
-- A volume is in KB, MB, GB or TB. A bare number before a tab is in MB, unless another unit such as GiB follows it, which is refused.
+- A volume is in KB, MB, GB or TB. A bare number before a tab is in MB, unless another unit such as GiB, G, bytes or MB/s follows it, which is refused. So is a volume for another period, such as `5 GB per hour`, and a comma that doesn't divide thousands, as in `0,500 GB`.
 - Any word with a digit in it counts as a number or an identifier, so lines with the statuses 200 and 500 are one lot. So do UUIDs, email addresses, and the values of fields such as `user=` and `order_id=`.
 - A field counts as an id if it's named like `order_id`, `orderId` or `USERID`, but not just because it ends in those letters, as `PAID` does.
 - Such a field's value runs to its closing quote, if it has one. Otherwise it ends at a space, or at any ASCII punctuation but `. - _ + @ : / \ = % ~ * $ #` and the apostrophe in a name such as `o'brien`. It also ends at Chinese or Japanese punctuation. One that's in ASCII and has a digit ends at a word in a language without spaces, as in `id=123已支付`.

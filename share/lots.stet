@@ -145,12 +145,25 @@ fn read_sample(line: Str) -> Sample? {
   rest = after_number.trim()
   unit_end = rest.bytes.find_in(separators) else rest.size
   if volumes.read_bytes(number, rest[..unit_end]) is some(bytes) {
-    return Sample(bytes, rest[rest.bytes.skip(unit_end, separators)..])
+    text = rest[rest.bytes.skip(unit_end, separators)..]
+    return if names_other_period(text) { none } else { Sample(bytes, text) }
   }
 
   // A spreadsheet's column needs no unit. Any other bare number may be the start of a log line.
   if not after_number.starts_with("\t") or volumes.looks_like_unit(rest[..unit_end]) { return none }
   Sample(try volumes.read_bytes(number, "MB"), rest)
+}
+
+const other_periods: [Str] = [
+  "s", "sec", "second", "min", "minute", "h", "hr", "hour", "week", "month", "quarter", "year",
+]
+
+// Whether the words after a unit say that it isn't for a day, as "per hour" and "/ s" do.
+fn names_other_period(words: Str) -> Bool {
+  lower_words = words.lower_ascii()
+  rest = lower_words.strip_prefix("per ") else lower_words.strip_prefix("/") else return false
+  period = rest.trim()
+  other_periods.has(period[..period.bytes.find_in(separators) else period.size])
 }
 
 // Sections stay in the order that they were pasted in, and each has its largest lot first.

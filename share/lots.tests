@@ -183,12 +183,21 @@ test "a volume in any unit, for any period, is read truly or refused" {
     each(("", 1), ("day", 1), ("d", 1), ("h", 24), ("Hour", 24), ("min", 1_440), ("s", 86_400))
   rate = if period.is_empty() { Text("") } else { "{each("/", " / ", " /", " per ")}{period}" }
   gap = each(" ", "\t")
-  line = "5{gap}{name}{rate}{gap}ping"
+  line = "5{gap}{name}{rate}{each(" ", "\t", ",", "|")}ping"
   if read_sample(line) is some(sample) { expect (line, sample.bytes) == (line, 5 * bytes * a_day) }
 }
 
 test "a sample may begin like a unit or a period" {
-  sample = each("k8s up", "B-tree split", "t=5 up", "E\tdown", "/health ok", "/s/7 ok", "per user")
+  sample = each(
+    "k8s up",
+    "m.s.Mailer up",
+    "B-tree split",
+    "t=5 up",
+    "E\tdown",
+    "/health ok",
+    "/s/7 ok",
+    "per user",
+  )
   expect read_sample("5{each("\t", " MB ")}{sample}") is some(found)
     and found.bytes == 5_000_000
     and found.text == sample

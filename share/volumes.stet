@@ -21,16 +21,25 @@ pub fn read_bytes(number: Str, unit_name: Str) -> Int? {
   lower_name = unit_name.lower_ascii()
   unit = try Unit.from_name(lower_name.strip_suffix("/day") else lower_name)
   (whole, fraction) = number.cut('.')
-  whole_units = try (try without_commas(whole)).parse_digits(10)
+  whole_units = try whole_number(whole)
   whole_bytes = try whole_units.checked_mul(10.pow(unit.places))
   whole_bytes.checked_add(try fraction_bytes(fraction else "", unit))
 }
 
-// This includes units that can't be read, such as GiB and PB.
+const unit_prefixes: [Str] = [
+  "", "k", "m", "g", "t", "p", "ki", "mi", "gi", "ti", "pi", "kilo", "mega", "giga", "tera", "peta",
+  "kibi", "mebi", "gibi", "tebi", "pebi",
+]
+
+// This includes units that can't be read, such as GiB, G, bytes and MB/s.
 pub fn looks_like_unit(word: Str) -> Bool {
   lower_word = word.lower_ascii()
-  name = lower_word.strip_suffix("/day") else lower_word
-  name.bytes.first() is some('k' | 'm' | 'g' | 't' | 'p') and name[1..] is "b" | "ib"
+  (amount, _) = lower_word.cut('/')
+  name = amount.strip_suffix(".") else amount
+  not name.is_empty()
+    and unit_prefixes.any(prefix => {
+      name.strip_prefix(prefix) is some("" | "b" | "bs" | "byte" | "bytes" | "bit" | "bits" | "bps")
+    })
 }
 
 // A spreadsheet may give more places than matter, so any part of a byte is dropped.
@@ -39,10 +48,10 @@ fn fraction_bytes(digits: Str, unit: Unit) -> Int? {
   digits.first_bytes(unit.places).pad_end(unit.places, '0').parse_digits(10)
 }
 
-// A comma has to have three digits after it, so that nobody's 1,5 GB is taken for 15.
-fn without_commas(number: Str) -> Text? {
-  groups = number.split(',').list()
-  if groups[1..].all(group => group.size == 3) { number.replace(",", "") } else { none }
+// Commas have to divide the thousands, so that nobody's 1,5 GB or 0,500 GB is taken for more.
+fn whole_number(digits: Str) -> Int? {
+  number = try digits.replace(",", "").parse_digits(10)
+  if not digits.has(',') or digits == number.with_commas() { number } else { none }
 }
 
 pub fn show(megabytes: Int) -> Text { "{megabytes.with_commas()} MB" }
