@@ -23,6 +23,22 @@ test "an organizer sees the lots as she pastes, and saves them" with test_tabs {
   })
 }
 
+test "lines that haven't been saved aren't lost by a reload or a link" with test_tabs {
+  play(() => {
+    admin = signed_in("admin")
+    tab = admin.open_tab("/auctions/{admin.send(Server.auctions.create("Q1"))}")
+    tab.type("Sample lines", "40 MB miss 1")
+
+    // The tab says no when it's asked whether to leave.
+    if each(true, false) { tab.reload() } else { tab.click("Manage teams") }
+    expect tab.value("Sample lines") == "40 MB miss 1"
+
+    tab.click("Save lots")
+    tab.click("Manage teams")
+    expect tab.address() == "/teams"
+  })
+}
+
 test "a line with no volume is pointed out, and nothing is saved" with test_tabs {
   play(() => {
     admin = signed_in("admin")
