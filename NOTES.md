@@ -50,6 +50,7 @@ Results:
 - An IP address in brackets with a port is one value, as is `[::]:80`. Brackets with no port stay in the line.
 - A draft's lots are made afresh from its lines when they're saved, when it's copied from an earlier auction, and when bidding opens. Until then, the list of auctions and its members' view show the lots that were last saved.
 - A paste may have up to 400 KB and make up to 500 lots, and a line may have up to 2,000 bytes. A lot keeps three of its lines as examples.
+- Lines that haven't been saved aren't stored on the device, so the page asks before it's left or reloaded.
 - A line such as `# Checkout` starts a section. A lot belongs to the section where it first appears.
 - A person is on one team at most.
 - A disabled person's name stays taken. The admins that the settings add are called Admin, Admin 2 and so on.

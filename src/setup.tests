@@ -23,16 +23,19 @@ test "an organizer sees the lots as she pastes, and saves them" with test_tabs {
   })
 }
 
-test "lines that haven't been saved aren't lost by a reload or a link" with test_tabs {
+test "an organizer is asked before a link or a reload loses her unsaved lines" with test_tabs {
   play(() => {
     admin = signed_in("admin")
     tab = admin.open_tab("/auctions/{admin.send(Server.auctions.create("Q1"))}")
     tab.type("Sample lines", "40 MB miss 1")
 
-    // The tab says no when it's asked whether to leave.
-    if each(true, false) { tab.reload() } else { tab.click("Manage teams") }
+    // A tab says no to the page's question, and yes to the browser's.
+    tab.click("Manage teams")
     expect tab.value("Sample lines") == "40 MB miss 1"
+    tab.reload()
+    expect tab.browser_messages() == ["Leave without saving the sample lines?", "Leave site?"]
 
+    tab.type("Sample lines", "40 MB miss 1")
     tab.click("Save lots")
     tab.click("Manage teams")
     expect tab.address() == "/teams"

@@ -1,6 +1,7 @@
 // Where an organizer pastes sample lines, and sees the lots that they make as she types.
 import editing { Draft }
 import fields
+import router
 import extra/code_view
 import extra/data_table
 import ../../share/lots { Lot }
@@ -20,6 +21,13 @@ pub view LinesForm(id: Text, paste: Text, on.unsaved: Bool) {
     restart on @is_changed
 
     on.unsaved(@is_changed)
+  }
+
+  // The lines aren't stored on the device, so nothing would bring them back.
+  task ask_before_losing {
+    run while @is_changed
+
+    await router.ask_before_leaving("Leave without saving the sample lines?")
   }
 
   <p class="muted">
