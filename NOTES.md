@@ -1,8 +1,14 @@
 # Notes
 
 ## Open questions
-1. **Is `Db::add:42` an address or a name?** It's a valid IPv6 address with a digit, so it's blanked, and is one lot with `Db::feed:42`, though their words differ. `feed::42` is blanked too, while `feed::54321` is no address and keeps its word. Nothing in such a line tells which was meant.
-2. **Is `root@10.0.0.1` an email address?** Here it is, with any IP address as its host, so the name is blanked too. `root@7` isn't one, and keeps its word.
+1. **Should a team approve its members, and see their addresses?** Today an organizer can read a team's sealed pledges through a second account, which the spec forbids. She can seat it before bidding opens, or give it a name that a team expects to add, such as one that has no account yet or one spelled with a Cyrillic letter. Teams see only names, since email addresses are kept from members. Closing this means showing teammates each other's addresses, and having a team approve its list before it pledges.
+2. **May an organizer staff an empty team during a round?** She can, even with herself, and even after withdrawing its only invitation. She then spends its credit, and sees the pledges of whoever she adds. Otherwise a team that's empty at the opening would sit the auction out.
+3. **Should a rescue round have a least length?** An organizer can close it at once, even after pledging for her own team. She can also disable a rival team's members during a round.
+4. **Should someone have to accept a seat?** A member can add anyone who has no team, and during a round that can't be undone, even if another team needed them.
+5. **Should rounding even out across lots?** It always falls the same way. Two teams that each pledge 1 MB on fifty lots of 1 MB are charged 0 and 50.
+6. **Is every word with a digit an identifier, and every value of a field such as `session=`?** Here they are, so the statuses 200 and 500 are one lot, as are `Utf8Error` and `Base64Error`, or `session=created` and `session=expired`. A team can't keep one without the other.
+7. **Is `Db::add:42` an address or a name?** It's a valid IPv6 address with a digit, so it's blanked, and is one lot with `Db::feed:42`, though their words differ. `feed::42` is blanked too, while `feed::54321` is no address and keeps its word. Nothing in such a line tells which was meant.
+8. **Is `root@10.0.0.1` an email address?** Here it is, with any IP address as its host, so the name is blanked too. `root@7` isn't one, and keeps its word.
 
 ## Rules that must always hold
 Who may do what:

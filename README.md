@@ -10,12 +10,12 @@ Open the address that it prints, sign in, and press **Load a sample quarter**. I
 
 `stet test --scripts` runs the tests, which need Node 22.15 or later, Chromium and Python 3. `stet prove` runs the proofs.
 
-## What can still split a lot
-- Values that are all letters can't be told from words, so a month's name, the end of `fluentd-bqzwt` or an IPv6 address with no digit, such as `dead::beef`, makes a lot of its own. MAC addresses, email addresses, long hex strings and fields such as `user=` are the exceptions.
+## What can still split or join lots
+- Values that are all letters can't be told from words, so a month's name, the end of `fluentd-bqzwt` or an IPv6 address with no digit, such as `dead::beef`, makes a lot of its own. MAC addresses, email addresses in ASCII, long hex strings and fields such as `user=` or `"user":` are the exceptions.
 - A unit after a space is a word too, so `850 µs` and `1.2 ms` are different lots, though `850µs` and `1.2ms` aren't.
 - Only 0 to 9 count as digits.
 
-The reverse can happen to a short word that's spelled with a to f and joined to a value by colons. In `add:2001:db8::1` it can't be told from a part of the address, and is blanked with it. Nor can the end of a name be found in `user=张三登录`, which has no space or punctuation after it.
+The reverse can happen to a short word that's spelled with a to f and joined to a value by colons. In `add:2001:db8::1` it can't be told from a part of the address, and is blanked with it. Nor can the end of a name be found in `user=张三登录`, which has no space or punctuation after it, or in `id=5:failed`, since a value may have colons and slashes in it. A word that touches a color code is blanked with the code's digits, and `https` in `web-1-https` passes for the end of a pod's name.
 
 The preview shows the lots before they're saved, so such lines can be edited to match.
 
@@ -26,7 +26,7 @@ Of making lots, for any paste with no problem to report (share/lots.stet):
 Of settling, for any pledges (src/settlement.stet, src/ledger.stet and src/ledger_proofs.stet):
 - A lot is kept exactly when its pledges cover it. One that's kept in the first round stays kept, at the same charges.
 - Nobody pays for a removed lot. A kept lot's charges add up to its volume, and each is within 1 MB of the team's proportional share and no more than its pledge.
-- A team's refund on a kept lot is within 1 MB of its proportional share of the excess.
+- A team's refund on a kept lot is within 1 MB of its proportional share of the excess. This counts on there being no rescue pledge on a lot that's already kept, which is proved of the call that pledges.
 - The teams' charges add up to the volume kept.
 
 Of what the server answers (src/board.stet and src/pledges.stet):
@@ -40,11 +40,11 @@ Of every mutation and job (src/rules.stet and src/validity.stet):
 - Those pledges are changed only by its members, and only before the deadline. Only they say that it has finished.
 - The lots that bidding opens on are those that the auction's lines make. From then on, the lots and the credit never change.
 - A round closes on just the pledges that were sealed. It never reopens, and they never change. If a lot is short after the first round, there's a rescue round.
-- While a round is open, an organizer can't move anyone between teams, or add anyone to another team that has members.
+- While a round is open, an organizer can't move anyone between teams, or add anyone to another team that has members. She can still withdraw a member's invitation, and staff a team that's then empty.
 - Only its own members add someone to a team that has sealed pledges. This rests on such a team's having a member, which is checked on every save.
 - A change that seals a pledge changes nothing else that's in the app's tables.
 
-Of secrecy (src/secrecy.stet), for a user of any role. These replies and refusals are the same whatever another team has sealed:
+Of secrecy (src/secrecy.stet), for an account of any role. The proofs can't tell who is behind an account, so see "Whom you have to trust". These replies and refusals are the same whatever another team has sealed:
 - The list of auctions, the board, their own team's wallet, the roster, the setup and the spreadsheet.
 - The answer to a pledge.
 - The answers to finishing, moving a deadline, seating, unseating and withdrawing an invitation, and what those save for others to see.
@@ -61,14 +61,18 @@ The proofs are about calls that return, and they trust Stet's store and accounts
 
 ## What's only tested
 - Reading a line's volume, and grouping lines, with generated numbers and addresses among varied words and punctuation.
-- Everything that the page and the spreadsheet show, and the board's totals and lists of backers. Generated auctions with four bidding teams are compared with the spec's arithmetic.
+- Everything that the page and the spreadsheet show, the board's totals and lists of backers, and a wallet's list of pledges. Generated auctions with four bidding teams are compared with the spec's arithmetic.
 - That rounds close on time, and that valid requests other than pledges are accepted.
 - Colleagues bidding at once and while a round closes, in some 200 orders for each race. Also lost replies, crashes and restarts.
 - That the other calls give away no sealed pledge, in either round.
 - The largest auction that was tried, with 500 lots and 40 teams (test/largest.py).
 
 ## Whom you have to trust
-Whoever runs the server can read its files, which aren't encrypted. While no round is open, an organizer can put anyone on a team, including a second account of her own, so teams should look at their members on the Teams screen. Open pages refresh after any change, so someone watching their network traffic may tell when something was saved, though not what. Admins can demote or disable each other.
+- **Whoever runs the server** can read its files, which aren't encrypted. Its log shows who pledged and when, though not how much.
+- **An organizer** can put anyone on a team while no round is open, including a second account of her own, which then sees that team's pledges. The Teams screen shows only the names that she chose, so a team should check that it knows everyone there, and ask a colleague before adding them. The first three questions in NOTES.md are about this and her other powers.
+- **Admins** can demote or disable each other.
+
+An open page is sent nothing when another team pledges, though the time that a reply takes may show that something was being saved.
 
 ## The code
 - src/ is the server. Start at state.stet and ledger.stet for the data, rules.stet for how it may change, and access.stet for who may do what. accounting.stet says what the claims mean by a charge, a refund and a balance.
