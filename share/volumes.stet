@@ -36,10 +36,9 @@ pub fn looks_like_unit(word: Str) -> Bool {
   lower_word = word.lower_ascii()
   (amount, _) = lower_word.cut('/')
   name = amount.strip_suffix(".") else amount
-  not name.is_empty()
-    and unit_prefixes.any(prefix => {
-      name.strip_prefix(prefix) is some("" | "b" | "bs" | "byte" | "bytes" | "bit" | "bits" | "bps")
-    })
+  not name.is_empty() and unit_prefixes.any(prefix => {
+    name.strip_prefix(prefix) is some("" | "b" | "bs" | "byte" | "bytes" | "bit" | "bits" | "bps")
+  })
 }
 
 // A spreadsheet may give more places than matter, so any part of a byte is dropped.

@@ -11,7 +11,7 @@ import ./state { Auction, State }
 // `credits` has every team, even one with none.
 pub data Division { storage: Megabytes, credits: List<Credit> }
 
-pub data TeamInfo { key id: Text, name: Text, member_ids: List<Text> }
+pub data TeamInfo { key id: Text, name: Text, member_count: Int }
 pub data Setup { paste: Text, division: Division, teams: List<TeamInfo> }
 
 export query current(_: Staff, db: State, id: Text) -> Setup { Setup(db, id) }
@@ -21,7 +21,7 @@ pub fn Setup.new(db: State, id: Str) -> Setup {
   teams = db.teams.all().map(row => TeamInfo {
     id: row.key(),
     name: row.value().name,
-    member_ids: db.seats.all_with_key(it => it.team, row.key()).keys(),
+    member_count: db.team_size(row.key()),
   })
 
   Setup { paste: db.pastes.get(id) else "", division: division_of(db, auction), teams }

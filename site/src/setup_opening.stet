@@ -5,15 +5,17 @@ import widgets/dialog
 import ../../share/rescue_lengths { RescueLength }
 import ../../src/people { Person }
 import ../../src/rounds
-import ../../src/setup { Setup, TeamInfo }
+import ../../src/setup { Setup }
+import ../../src/teams { ListedTeam }
 import ./layout { Field }
 
 pub view OpeningForm(id: Text, saved: Setup, has_unsaved: Bool) {
   var suggested = three_days_from(Clock.now())
   live decision = calls.deciding_on(saved)
+  live unstaffed = saved.teams.filter(team => team.member_count == 0 and has_credit(saved, team.id))
+  live roster = Server.teams.roster()
   live everyone = Server.people.list()
-  live bidders = saved.teams.filter(team => has_credit(saved, team.id))
-  live unstaffed = @bidders.filter(team => team.member_ids.is_empty())
+  live bidders = (@roster?.teams else []).filter(team => has_credit(saved, team.id))
   live locked_out = @bidders.filter(team => is_locked_out(team, @everyone else []))
 
   action open(closes_at: Moment, rescue_length: RescueLength) {
@@ -73,7 +75,7 @@ fn has_credit(saved: Setup, team_id: Str) -> Bool {
 }
 
 // Someone who has left keeps their seat, so their team doesn't count as empty.
-fn is_locked_out(team: TeamInfo, everyone: [Person]) -> Bool {
-  not team.member_ids.is_empty()
-    and team.member_ids.all(id => everyone.any(person => person.id == id and person.is_disabled))
+fn is_locked_out(team: ListedTeam, everyone: [Person]) -> Bool {
+  not team.members.is_empty()
+    and team.members.all(member => everyone.any(it => it.id == member.id and it.is_disabled))
 }
