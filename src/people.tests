@@ -7,11 +7,11 @@ import ./reset
 import ./roles { Role }
 
 // Returns someone whom the admin has invited, and their account's id.
-pub fn invited(name: Str, role: Role = :member) -> (TestClient, Text) {
+pub fn invited(name: Str, role: Role = :member, domain: Str = "example.com") -> (TestClient, Text) {
   (admin, since) = (signed_in("admin"), checkpoint())
-  admin.send(Server.people.invite(name, "{name}@example.com", role))
+  admin.send(Server.people.invite(name, "{name}@{domain}", role))
   anonymous().send(Server.reset.set_password(mailed_code(name, since), "a-password"))
-  (signed_in(name), id_of(admin, name))
+  (signed_in(name, domain: domain), id_of(admin, name))
 }
 
 // Returns the id of someone who has been invited, and hasn't used their link.
@@ -20,9 +20,9 @@ pub fn not_yet_joined(staff: TestClient, name: Str) -> Text {
   id_of(staff, name)
 }
 
-fn id_of(staff: TestClient, name: Str) -> Text {
+pub fn id_of(staff: TestClient, name: Str) -> Text {
   everyone = staff.send(Server.people.list())
-  copy (everyone.first_where(it => it.email == "{name}@example.com") else panic("not listed")).id
+  copy (everyone.first_where(it => it.email.starts_with("{name}@")) else panic("not listed")).id
 }
 
 test "an admin invites an organizer, demotes them, and disables them" with scenarios, test_tabs {

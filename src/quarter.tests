@@ -6,6 +6,7 @@
 //     Lot 4  webhook sent  100 MB      and 100 MB of the storage isn't given out
 import calls { Edit, ExportCall, Seen }
 import server/scenarios { TestClient }
+import ../share/rescue_lengths { RescueLength }
 import ../share/volumes { Megabytes }
 import ./account { signed_in }
 import ./auctions
@@ -40,18 +41,17 @@ const lines = """
   100 MB webhook 5 sent
   """
 
-pub fn prepared() -> Quarter {
+pub fn prepared() -> Quarter { prepared_with(lines, [500, 300, 100]) }
+
+// `amounts` has the credit of Red, Blue and Green.
+pub fn prepared_with(paste: Str, amounts: [Megabytes]) -> Quarter {
   admin = signed_in("admin")
   team_ids = ["Red", "Blue", "Green"].map(name => admin.send(Server.teams.add(name)))
   [red, blue, green] = team_ids else panic("three were added")
   id = admin.send(Server.auctions.create("Q1"))
-  _ = admin.send(Server.setup.save_lines(id, Edit.of("", lines)))
+  _ = admin.send(Server.setup.save_lines(id, Edit.of("", paste)))
 
-  credits: List<Credit> = [
-    Credit { team_id: red, amount: 500 },
-    Credit { team_id: blue, amount: 300 },
-    Credit { team_id: green, amount: 100 },
-  ]
+  credits = List.filled_by(3, place => Credit { team_id: team_ids[place], amount: amounts[place] })
   undivided = admin.send(Server.setup.current(id)).division
   _ = admin.send(Server.setup.save_division(id, Edit.of(undivided, Division {
     storage: 1000,
@@ -69,8 +69,8 @@ pub fn opened() -> Quarter {
   quarter
 }
 
-pub fn Quarter.opening(self, closes_at: Moment) -> ExportCall<()> {
-  Server.rounds.open(@id, Seen.of(@admin.send(Server.setup.current(@id))), closes_at, :hour)
+pub fn Quarter.opening(self, closes_at: Moment, rescue: RescueLength = :hour) -> ExportCall<()> {
+  Server.rounds.open(@id, Seen.of(@admin.send(Server.setup.current(@id))), closes_at, rescue)
 }
 
 pub fn Quarter.address(self) -> Text { "/auctions/{@id}" }

@@ -10,6 +10,7 @@ import ./auctions
 import ./teams
 import ./pledges
 import ./board
+import ./two_lots { just_opened }
 
 with scenarios
 
@@ -160,6 +161,19 @@ test "the rescue round spends what came back, and only on lots that are short" {
     expect q.ann.send(q.pledge(:rescue, 2, 1)) fails e and e.message == "Lot 2 is already kept."
     expect q.ann.send(q.pledge(:rescue, 1, 76)) fails e and e.message.contains("only 75 MB left")
     _ = q.ann.send(q.pledge(:rescue, 1, 75))
+  })
+}
+
+test "a kept lot's excess comes back, and can't be pledged on it again" {
+  play(() => {
+    (q, _) = just_opened()
+    for member in [q.ann, q.bo] { _ = member.send(q.pledge(:first, 2, 60)) }
+    q.admin.send(Server.rounds.close(q.id, :first))
+    expect q.ann.send(q.pledge(:rescue, 2, 60)) fails e and e.message == "Lot 2 is already kept."
+
+    shown = q.ann.send(Server.board.of(q.id))
+    expect shown.standings[1].verdict is :kept and q.wallet(q.ann).free == 100
+    expect shown.accounts.map(it => (it.charged, it.excess)) == [(50, 10), (50, 10)]
   })
 }
 

@@ -171,6 +171,20 @@ test "a team never commits more than it holds" {
   expect not is_allowed(before, "ann", db => force_pledges(edit db, "red", [(1, 30), (2, 31)]))
 }
 
+test "a rescue pledge on a kept lot isn't saved, even if the team can afford it" {
+  var before = at_stage(open_round(:rescue))
+  edit_auction(edit before, it => {
+    it.storage = 300
+    it.ledger.lots = [lot_of(1, 200), lot_of(2, 100)]
+    for edit credit in it.ledger.credits { credit.amount = 150 }
+    for team_id in ["red", "blue"] { it.ledger.first[team_id] = pledges_of([(2, 60)]) }
+  })
+
+  lot_number = each(1, 2)
+  expect is_allowed(before, "ann", db => force_pledges(edit db, "red", [(lot_number, 60)]))
+    == (lot_number == 1)
+}
+
 // Ends the first round with this as Red's only pledge, whatever was sealed.
 fn force_close(edit db: State, amount: Megabytes) {
   var auction = db.auctions.get("q1") else panic("it's there")
