@@ -37,7 +37,7 @@ Pledges:
 Results:
 - A lot is kept exactly when its pledges cover its volume.
 - There's one sealed round and then one rescue round. A closed round never reopens, and its pledges never change.
-- A lot that's kept in the first round stays kept, at the same charges.
+- A lot that's kept in the first round stays kept, at the same charges, and no rescue pledge on it is ever saved.
 - A first-round pledge on a short lot stands through the rescue round.
 - Covering the shortfall in the rescue round always saves a lot.
 - Pledges on a removed lot return in full.

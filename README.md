@@ -26,7 +26,7 @@ Of making lots, for any paste with no problem to report (share/lots.stet):
 Of settling, for any pledges (src/settlement.stet, src/ledger.stet and src/ledger_proofs.stet):
 - A lot is kept exactly when its pledges cover it. One that's kept in the first round stays kept, at the same charges.
 - Nobody pays for a removed lot. A kept lot's charges add up to its volume, and each is within 1 MB of the team's proportional share and no more than its pledge.
-- A team's refund on a kept lot is within 1 MB of its proportional share of the excess. This counts on there being no rescue pledge on a lot that's already kept, which is proved of the call that pledges.
+- A team's refund on a kept lot is within 1 MB of its proportional share of the excess. This counts on there being no rescue pledge on a lot that's already kept, which is proved of every mutation and job.
 - The teams' charges add up to the volume kept.
 
 Of what the server answers (src/board.stet and src/pledges.stet):

@@ -100,6 +100,12 @@ pub State is saved_state.Stored {
     )
     proved require kept_credit
 
+    kept_short = tx.keeps_rule(
+      "a lot that's kept takes no more pledges",
+      pledges_are_on_short_lots(before, after),
+    )
+    proved require kept_short
+
     kept_secret = tx.keeps_rule(
       "a pledge changes nothing that others can see",
       pledges_leave_no_trace(before, after),
@@ -293,5 +299,21 @@ fn pledges_are_affordable(before: State, after: State) -> Bool {
     sheet = stored.read(private_rows.read_as(team_id)) else return false
     book = after.auctions.get(id)?.ledger else return false
     book.place_of(team_id) is some(place) and book.total(sheet.pledges) <= book.spendable(place)
+  })
+}
+
+// Otherwise a kept lot's excess wouldn't return in proportion to its pledges. A pledge that's left
+// as it was needs no test, since a lot is only kept by the change that reveals every sheet.
+fn pledges_are_on_short_lots(before: State, after: State) -> Bool {
+  after.sheets.all_changes(before.sheets, ((id, team_id), old_sheet, new_sheet) => {
+    stored = new_sheet else return true
+    sheet = stored.read(private_rows.read_as(team_id)) else return false
+    book = after.auctions.get(id)?.ledger else return false
+    sheet.pledges.all((number, amount) => {
+      is_as_it_was = old_sheet is some(was)
+        and was.read(private_rows.read_as(team_id))?.pledges.get(number) == amount
+      is_as_it_was
+        or (book.lots.first_where(it => it.number == number) is some(lot) and book.is_short(lot))
+    })
   })
 }
