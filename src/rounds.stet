@@ -121,6 +121,7 @@ fn after_round(auction: Auction, round: Round, revealed: Revealed, now: Moment) 
       ..auction,
       ledger: book,
       stage: :bidding(:rescue, now + auction.rescue_length.duration),
+      rescue_opened_at: now,
     }
   } else {
     Auction { ..auction, ledger: book, stage: :settled(now) }

@@ -71,6 +71,12 @@ pub State is saved_state.Stored {
     kept_rescue = tx.keeps_rule("a short lot gets a rescue round", rescue_is_offered(before, after))
     proved require kept_rescue
 
+    kept_hour = tx.keeps_rule(
+      "a rescue round lasts an hour, unless every team with credit and a member has finished",
+      rescue_lasts_an_hour(before, after, now),
+    )
+    proved require kept_hour
+
     closes_faithfully = after.auctions.all_changes(before.auctions, (id, _, _) => {
       not has_closed(before, after, id) or reveals_every_sheet(before, after, id)
     })
@@ -231,6 +237,26 @@ fn rescue_is_offered(before: State, after: State) -> Bool {
     auction = new_auction else return true
     is_skipped = old_auction?.stage is some(:bidding(:first, _)) and auction.stage is :settled(_)
     not is_skipped or not auction.ledger.lots.any(lot => auction.ledger.is_short(lot))
+  })
+}
+
+fn rescue_lasts_an_hour(before: State, after: State, now: Moment) -> Bool {
+  after.auctions.all_changes(before.auctions, (id, old_auction, new_auction) => {
+    auction = new_auction else return true
+    was = old_auction else return auction.stage is :draft
+    is_opening = was.stage.step() < 2 and auction.stage.step() == 2
+    if auction.rescue_opened_at != if is_opening { some(now) } else { was.rescue_opened_at } {
+      return false
+    }
+
+    opened_at = auction.rescue_opened_at else return true
+    if auction.stage is :bidding(:rescue, closes_at) { return closes_at >= opened_at + 1h }
+    was.stage is not :bidding(:rescue, _)
+      or now >= opened_at + 1h
+      or was.ledger.credits.all(credit => {
+        before.team_size(credit.team_id) == 0
+          or before.finished.get((id, credit.team_id)) == some(:rescue)
+      })
   })
 }
 

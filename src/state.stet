@@ -50,6 +50,9 @@ pub data Auction {
   storage: Megabytes = 0,
   rescue_length: RescueLength = :day,
   ledger: Ledger = Ledger {},
+
+  // This stays none for a rescue round that an earlier release opened, which has no least length.
+  rescue_opened_at: Moment? = none,
 }
   where ledger.total_credit() <= storage
     // A round's pledges aren't here until it has closed.

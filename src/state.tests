@@ -189,6 +189,7 @@ test "a rescue pledge on a kept lot isn't saved, even if the team can afford it"
 fn force_close(edit db: State, amount: Megabytes) {
   var auction = db.auctions.get("q1") else panic("it's there")
   auction.stage = open_round(:rescue)
+  auction.rescue_opened_at = Moment.epoch()
   auction.ledger.first["red"] = pledges_of([(1, amount)])
   db.auctions.put("q1", auction)
   db.sheets.remove(("q1", "red"))
@@ -218,6 +219,43 @@ test "a short lot gets a rescue round" {
   })) == (round is :rescue)
 }
 
+fn in_rescue_since(opened_at: Moment?) -> State {
+  var db = at_stage(open_round(:rescue))
+  edit_auction(edit db, it => { it.rescue_opened_at = opened_at })
+  db
+}
+
+test "a rescue round lasts an hour, unless every team with credit and a member has finished" {
+  (age, blue_said, is_blue_empty) =
+    (each(0s, 1h - 1ms, 1h), each(Round.first, :rescue), each(false, true))
+  var before = in_rescue_since(Moment.epoch() - age)
+  before.finished.put(("q1", "red"), :rescue)
+  before.finished.put(("q1", "blue"), blue_said)
+  if is_blue_empty { before.seats.remove("bo") }
+  expect is_allowed(before, "olga", db => edit_auction(edit db, it => {
+    it.stage = :settled(Moment.epoch())
+  })) == (age == 1h or blue_said is :rescue or is_blue_empty)
+}
+
+test "a rescue round's deadline is an hour or more after it opened, if that's known" {
+  (opened_at, length) = (each(none, some(Moment.epoch())), each(1h - 1ms, 1h))
+  expect is_allowed(in_rescue_since(opened_at), "olga", db => edit_auction(edit db, it => {
+    it.stage = :bidding(:rescue, Moment.epoch() + length)
+  })) == (opened_at is none or length == 1h)
+}
+
+test "when a rescue round opened can't be left out or put back" {
+  claimed = each(none, some(Moment.epoch() - 1h))
+  expect not is_allowed(in_rescue_since(Moment.epoch()), "olga", db => edit_auction(edit db, it => {
+    it.rescue_opened_at = claimed
+  }))
+
+  expect not is_allowed(with_sealed(open_round(:first), 10), "olga", db => {
+    force_close(edit db, 10)
+    edit_auction(edit db, it => { it.rescue_opened_at = claimed })
+  })
+}
+
 test "a round closes on just the pledges that were sealed" {
   before = with_sealed(open_round(:first), 10)
   expect not is_allowed(before, "olga", db => force_close(edit db, 11))
@@ -241,6 +279,7 @@ test "a round doesn't close with a team's pledges dropped, made up or left behin
 
   expect not is_allowed(before, "olga", db => edit_auction(edit db, it => {
     it.stage = open_round(:rescue)
+    it.rescue_opened_at = Moment.epoch()
     it.ledger.first["red"] = pledges_of([(1, 10)])
   }))
 }
