@@ -37,6 +37,7 @@ Pledges:
 Results:
 - A lot is kept exactly when its pledges cover its volume.
 - There's one sealed round and then one rescue round. A closed round never reopens, and its pledges never change.
+- A rescue round lasts at least an hour, unless every team with credit and a member has finished.
 - A lot that's kept in the first round stays kept, at the same charges, and no rescue pledge on it is ever saved.
 - A first-round pledge on a short lot stands through the rescue round.
 - Covering the shortfall in the rescue round always saves a lot.
@@ -62,6 +63,8 @@ Results:
 - A disabled person's name stays taken. The admins that the settings add are called Admin, Admin 2 and so on.
 - A team can't be removed while it has members, or credit in any auction. Some storage may be left undivided.
 - Each round closes at its deadline. An organizer can move that or close the round early. The rescue round's length is counted from when the first round really closes, and it's skipped if no lot is short.
+- In its first hour, a rescue round can be closed only once every team that has credit and a member has said that it has finished. An invited or disabled member counts. The refusal names the teams that haven't, and says when the hour is up, in minutes and in UTC.
+- A rescue round's deadline can never be moved into that hour. One that an earlier release opened has neither limit.
 - A team has one pledge on a lot in each round, which any of its members can change or withdraw. It may be more than the lot needs.
 - A rescued lot's excess is shared by the pledges of both rounds.
 - Each charge is within 1 MB of the team's exact share. It's rounded down and the fraction is carried to the next team, in the order of the manual's team accounts.

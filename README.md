@@ -40,6 +40,7 @@ Of every mutation and job (src/rules.stet and src/validity.stet):
 - Those pledges are changed only by its members, and only before the deadline. Only they say that it has finished.
 - The lots that bidding opens on are those that the auction's lines make. From then on, the lots and the credit never change.
 - A round closes on just the pledges that were sealed. It never reopens, and they never change. If a lot is short after the first round, there's a rescue round.
+- A rescue round lasts at least an hour, unless every team with credit and a member has finished, and its deadline is never less than an hour after it opened. This leaves out one that an earlier release opened. The job that closes a round at its deadline tests the hour again each time.
 - While a round is open, an organizer can't move anyone between teams, or add anyone to another team that has members. She can still withdraw a member's invitation, and staff a team that's then empty.
 - Only its own members add someone to a team that has sealed pledges. This rests on such a team's having a member, which is checked on every save.
 - A change that seals a pledge changes nothing else that's in the app's tables.

@@ -103,6 +103,10 @@ pub fn settled() -> Quarter {
 
   q.admin.send(Server.rounds.close(q.id, :first))
   _ = (q.ann.send(q.pledge(:rescue, 3, 100)), q.bo.send(q.pledge(:rescue, 1, 15)))
+  for member in [q.ann, q.bo] {
+    member.send(Server.pledges.set_finished(q.id, :rescue, true))
+  }
+
   q.admin.send(Server.rounds.close(q.id, :rescue))
   q
 }

@@ -1,12 +1,16 @@
 // A rescue round's first hour, in which teams have time to answer the shortfalls.
 import calls { Edit, ExportCall }
+import tasks
+import test_tabs { css }
 import server/scenarios { TestClient, kill, start, wait }
 import ./board
 import ./main { play }
+import ./people { id_of, not_yet_joined }
 import ./pledges
-import ./quarter { Quarter }
+import ./quarter { Lag, Quarter, opened }
 import ./rounds
 import ./state { Stage }
+import ./teams
 import ./two_lots { just_opened, today_at }
 
 with scenarios
@@ -23,12 +27,14 @@ fn moving_to(q: Quarter, closes_at: Moment) -> ExportCall<Moment> {
   Server.rounds.move_deadline(q.id, round, Edit.of(was, closes_at))
 }
 
-// The first round closed at 10:00 with no pledges. It's 10:20, and Red has finished.
-fn waiting_for_blue() -> Quarter {
+// The first round closed at 10:00 with no pledges. It's 10:20, and Red has finished. A round closes
+// some milliseconds after its deadline, so this also returns just when the hour is up.
+fn waiting_for_blue() -> (Quarter, Moment) {
   (q, _) = just_opened()
-  wait_until(today_at("10:20"))
+  wait_until(today_at("10:20") + 1s)
   finish(q, q.ann)
-  q
+  :bidding(:rescue, a_day_on) = stage(q) else panic("both lots are short")
+  (q, a_day_on - 23h)
 }
 
 test "the rescue round can't be closed in the second that it opens" {
@@ -42,11 +48,11 @@ test "the rescue round can't be closed in the second that it opens" {
 
 test "in its first hour, the rescue round closes once the last team has finished" {
   play(() => {
-    q = waiting_for_blue()
+    (q, _) = waiting_for_blue()
     closing = Server.rounds.close(q.id, :rescue)
     expect q.admin.send(closing) fails e
       and e.message
-        == "Not finished yet: Blue. You can close the rescue round anyway in 40 minutes, from 11:00:00 UTC."
+        == "Not finished yet: Blue. You can close the rescue round anyway in 40 minutes, at 11:00:01 UTC."
 
     wait_until(today_at("10:30"))
     finish(q, q.bo)
@@ -57,24 +63,89 @@ test "in its first hour, the rescue round closes once the last team has finished
 
 test "if a team never finishes, the rescue round can be closed after an hour" {
   play(() => {
-    q = waiting_for_blue()
+    (q, eleven) = waiting_for_blue()
     kill()
     start([])
-    wait_until(today_at("11:00") - 1s)
+    wait_until(eleven - 1s)
     expect q.admin.send(Server.rounds.close(q.id, :rescue)) fails e
       and e.message.contains("in 1 minute,")
-    wait_until(today_at("11:00"))
+    wait_until(eleven)
     q.admin.send(Server.rounds.close(q.id, :rescue))
   })
 }
 
 test "the rescue round's deadline can't be moved into its first hour, even if all have finished" {
   play(() => {
-    q = waiting_for_blue()
+    (q, eleven) = waiting_for_blue()
     if each(false, true) { finish(q, q.bo) }
-    expect q.admin.send(moving_to(q, each(today_at("10:45"), today_at("11:00") - 1ms))) fails e
+    expect q.admin.send(moving_to(q, each(today_at("10:45"), eleven - 1ms))) fails e
       and e.message
-        == "A rescue round lasts at least an hour. This one's first hour ends in 40 minutes, at 11:00:00 UTC."
-    _ = q.admin.send(moving_to(q, today_at("11:00")))
+        == "A rescue round lasts at least an hour. This one's first hour ends in 40 minutes, at 11:00:01 UTC."
+    _ = q.admin.send(moving_to(q, eleven))
+  })
+}
+
+test "a team that has credit is waited for if it has any member, even an invited or a disabled one" {
+  play(() => {
+    q = opened()
+    q.admin.send(Server.rounds.close(q.id, :first))
+    finish(q, q.ann)
+    q.admin.send(Server.people.set_disabled(id_of(q.admin, "bo"), true))
+    is_green_staffed = each(false, true)
+    if is_green_staffed {
+      q.admin.send(Server.teams.seat(q.green, not_yet_joined(q.admin, "cy")))
+    }
+
+    expect q.admin.send(Server.rounds.close(q.id, :rescue)) fails e
+      and e.message.cut('.').0
+        == if is_green_staffed { "Not finished yet: Blue, Green" } else { "Not finished yet: Blue" }
+  })
+}
+
+test "a team that has no credit isn't waited for" {
+  play(() => {
+    (q, others) = just_opened()
+    q.admin.send(Server.teams.seat(q.green, others.cy_id))
+    q.admin.send(Server.rounds.close(q.id, :first))
+    for member in [q.ann, q.bo] { finish(q, member) }
+    q.admin.send(Server.rounds.close(q.id, :rescue))
+  })
+}
+
+test "of closing the rescue round and a team's taking back its word, just one succeeds" (
+  lags: [Lag; 2],
+) {
+  play(() => {
+    q = opened()
+    q.admin.send(Server.rounds.close(q.id, :first))
+    for member in [q.ann, q.bo] { finish(q, member) }
+    simulate(only: [], () => {
+      are_done = tasks.map_index(2, i => {
+        wait(1ms * lags[i])
+        reply = if i == 0 {
+          q.admin.post_call(Server.rounds.close(q.id, :rescue))
+        } else {
+          q.bo.post_call(Server.pledges.set_finished(q.id, :rescue, false))
+        }
+
+        reply.status() < 300
+      })
+
+      expect are_done[0] != are_done[1] and (stage(q) is :settled(_)) == are_done[0]
+    })
+  })
+}
+
+test "the organizer's screen says why the rescue round can't end yet" with test_tabs {
+  play(() => {
+    (q, _) = waiting_for_blue()
+    tab = q.admin.open_tab(q.address())
+    tab.click("Close round")
+    tab.click("Close it")
+    expect tab.has_text(css("body"), "Blue. You can close the rescue round anyway in 40 minutes")
+    tab.click("Move deadline")
+    tab.type("This round closes", "2027-03-01T10:45")
+    tab.click("Save")
+    expect tab.has_text(css("dialog"), "A rescue round lasts at least an hour.")
   })
 }

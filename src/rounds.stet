@@ -1,5 +1,6 @@
 // Opening and closing an auction's rounds.
 import calls { Edit, Seen }
+import time
 import server/backend { Staff, Tx }
 import server/jobs
 import server/private_rows
@@ -50,6 +51,12 @@ export mutation move_deadline(
   auction = access.auction(db, id)
   closes_at = change.over(access.deadline_of_open_round(auction, round, tx.now))
   check_is_ahead(closes_at, tx.now)
+  if end_of_first_hour(auction) is some(earliest) and closes_at < earliest {
+    fail calls.invalid(
+      "A rescue round lasts at least an hour. This one's first hour ends {when(earliest, tx.now)}."
+    )
+  }
+
   db.auctions.put(id, Auction { ..auction, stage: :bidding(round, closes_at) })
   closes_at
 }
@@ -58,15 +65,49 @@ fn check_is_ahead(closes_at: Moment, now: Moment) {
   if closes_at <= now { fail calls.invalid("That time has already passed.") }
 }
 
+// Teams get an hour to answer the shortfalls. This is none if the open round has no least length.
+fn end_of_first_hour(auction: Auction) -> Moment? {
+  if auction.stage is :bidding(:rescue, _) { (try auction.rescue_opened_at) + 1h } else { none }
+}
+
+// The server doesn't know the reader's time zone, so this also says how long there is to wait.
+fn when(moment: Moment, now: Moment) -> Text {
+  clock = time.time_of_day(moment + 999ms)  // This rounds up to a whole second.
+  minutes = max(0, (moment - now).ms()).ceil_div(1m.ms()).with_noun("minute", "minutes")
+  "in {minutes}, at {clock.hour.zero_pad(2)}:{clock.minute.zero_pad(2)}:{clock.second.zero_pad(2)} UTC"
+}
+
+// A member who is invited or disabled counts, or an organizer could disable whoever she waits for.
+fn check_may_close(db: State, id: Str, now: Moment) {
+  auction = access.auction(db, id)
+  earliest = end_of_first_hour(auction) else return
+  waiting = auction.ledger.credits.filter(credit => {
+    db.team_size(credit.team_id) > 0 and not db.has_finished(id, credit.team_id, auction.stage)
+  })
+
+  if now < earliest and not waiting.is_empty() {
+    names = waiting.map(credit => db.team_name(credit.team_id)).join(", ")
+    fail calls.invalid(
+      "Not finished yet: {names}. You can close the rescue round anyway {when(earliest, now)}."
+    )
+  }
+}
+
 // Naming the round keeps two organizers who both close the first from closing the rescue round too.
 export mutation close(_: Staff, edit db: State, edit tx: Tx, id: Text, round: Round) {
   _ = access.deadline_of_open_round(access.auction(db, id), round, tx.now)
+  check_may_close(db, id, tx.now)
   close_round(edit db, edit tx, id)
 }
 
 // This runs until the server stops.
 pub fn close_at_deadlines() {
-  jobs.when_due(database, db => db.auctions.times(it => it.deadline), close_round)
+  jobs.when_due(database, db => db.auctions.times(it => it.deadline), close_overdue)
+}
+
+fn close_overdue(edit db: State, edit tx: Tx, id: Str) {
+  check_may_close(db, id, tx.now) catch _ { panic("no deadline is in a rescue round's first hour") }
+  close_round(edit db, edit tx, id)
 }
 
 // Moves every team's sealed pledges into the public ledger, in the same change that ends the round.

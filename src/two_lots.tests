@@ -4,8 +4,8 @@
 //     Lot 2  beta   100 MB      Blue   150 MB            Bo
 //                               Green  none              nobody
 //     Cy and the organizer have no team.
-import server/scenarios { TestClient }
 import time
+import server/scenarios { TestClient }
 import ./people { id_of, invited }
 import ./quarter { Quarter, prepared_with }
 import ./teams

@@ -10,6 +10,7 @@ import ./rounds
 import ./setup { Division }
 import ./state { Round }
 import ./teams { seated }
+import ./pledges
 
 // Amounts go up in steps of 35 MB, so that lots are often covered and seldom divide evenly.
 data Move { team: Place, lot: Place, steps: Steps }
@@ -67,6 +68,7 @@ fn play_round(
 
   for team, bidder in bidders {
     expect q.wallet(bidder).free == budgets[team] - grid[team].sum()
+    bidder.send(Server.pledges.set_finished(q.id, round, true))
   }
 
   q.admin.send(Server.rounds.close(q.id, round))

@@ -102,6 +102,8 @@ def main():
 
     timed(admin, "rounds/close", id=id, round="first")
     timed(members[0], "pledges/wallet", id=id)
+    for cookie in members:
+        call(cookie, "pledges/set_finished", id=id, round="rescue", has_finished=True)
     timed(admin, "rounds/close", id=id, round="rescue")
     board = timed(members[0], "board/of", id=id)
     assert len(board["standings"]) == LOTS
