@@ -1,7 +1,9 @@
 // Whose email addresses a member is shown, so that she can judge who reads her pledges.
 import server/scenarios
+import ./account { signed_in }
 import ./board
 import ./main { play }
+import ./people { invited, not_yet_joined }
 import ./pledges
 import ./two_lots { just_opened }
 import ./teams
@@ -21,6 +23,27 @@ test "Ann is shown her teammate's address and that of someone she might add, but
       q.ann.post_call(Server.people.list()),
     ] {
       expect not reply.contains("bo@")
+    }
+  })
+}
+
+test "a team's member is shown every address but other teams', whether or not it can sign in" {
+  play(() => {
+    admin = signed_in("admin")
+    teams = ["Red", "Blue"].map(name => admin.send(Server.teams.add(name)))
+    ((ann, ann_id), (_, cy_id), di_id) =
+      (invited("ann"), invited("cy"), not_yet_joined(admin, "di"))
+    admin.send(Server.people.set_disabled(cy_id, true))
+
+    // Each is on Red, on Blue or on no team.
+    places = (each(0..3), each(0..3), each(0..3))
+    for (id, place) in [(ann_id, places.0), (cy_id, places.1), (di_id, places.2)] {
+      if teams.get(place) is some(team_id) { admin.send(Server.teams.seat(team_id, id)) }
+    }
+
+    roster = ann.post_call(Server.teams.roster())
+    for (address, place) in [("cy@example.com", places.1), ("di@example.com", places.2)] {
+      expect roster.contains(address) == (places.0 != 2 and (place == places.0 or place == 2))
     }
   })
 }
