@@ -14,7 +14,7 @@
 Who may do what:
 - A **visitor** sees nothing. People get an account by invitation.
 - **Anyone signed in** sees the teams, the lots, each team's credit, and every team's pledges in a round once it has closed.
-- A **team's member** also sees and changes that team's pledges while a round is open.
+- A **team's member** also sees and changes that team's pledges while a round is open. She sees the email addresses of her teammates and of the people with no team, and never those of other teams.
 - An **organizer** also invites people, manages teams, prepares an auction, and opens and closes its rounds. She may be on one team, like anyone else. An **admin** is an organizer who also gives out roles.
 
 Lots and credit:
@@ -60,6 +60,7 @@ Results:
 - Lines that haven't been saved aren't stored on the device, so the page asks before it's left or reloaded.
 - A line such as `# Checkout` starts a section. A lot belongs to the section where it first appears.
 - A person is on one team at most.
+- An address with a character outside ASCII is marked as a possible look-alike. So is a domain with `xn--`, which is how a browser's email field sends such a character. Someone with no team is shown no addresses, and an organizer is shown them all.
 - A disabled person's name stays taken. The admins that the settings add are called Admin, Admin 2 and so on.
 - A team can't be removed while it has members, or credit in any auction. Some storage may be left undivided.
 - Each round closes at its deadline. An organizer can move that or close the round early. The rescue round's length is counted from when the first round really closes, and it's skipped if no lot is short.

@@ -10,6 +10,13 @@ pub fn is_organizer(user: User) -> Bool { user.role >= Role.organizer.rank() }
 
 // ## Teams
 
+// A member judges by address who may read her pledges. An organizer has them all on her own list.
+pub fn may_see_email(db: State, user: User, person_id: Str) -> Bool {
+  if is_organizer(user) { return true }
+  own_team = db.team_of(user.id) else return false
+  db.team_of(person_id) is not some(team_id) or team_id == own_team
+}
+
 // Returns why `user` may not add someone to this team, or none if they may.
 pub fn seating_refusal(db: State, user: User, team_id: Str) -> Str? {
   if db.team_of(user.id) == team_id { return none }

@@ -1,12 +1,12 @@
 import calls { Edit, Seen }
 import server/access_test { Customer }
 import server/request_search
-import server/scenarios { TestClient, anonymous }
+import server/scenarios { Reply, TestClient, anonymous }
 import server/two_worlds
 import ./account { joined, signed_in }
 import ./ledger { Credit }
 import ./main { play }
-import ./people { invited, not_yet_joined }
+import ./people { id_of, invited, not_yet_joined }
 import ./quarter { Quarter, prepared }
 import ./setup { Division }
 import ./state { Round }
@@ -33,19 +33,29 @@ test "each route keeps users apart" with scenarios {
 
 // The test above lets a `:shared` route send anything. This one plays a scene twice, changing only
 // a secret, and fails if any route then sends an outsider something different.
-test "only an organizer can tell what a member's email address is" with scenarios {
+test "nobody but an organizer can tell the email address of someone they couldn't add"
+    with scenarios {
   set_time_limit(5m)
+
+  is_on_red = each(false, true)
   two_worlds.run(play, worlds => {
-    (q, invitee_id) = opened_with_invitee()
+    ((q, invitee_id), teamless) = (opened_with_invitee(), joined("ed"))
+    outsiders: List<TestClient> = [if is_on_red { copy q.bo } else { copy teamless }, anonymous()]
     _ = worlds.secretly_either(
       owner: q.admin,
-      outsiders: [copy q.bo, anonymous()],
-      () => q.admin.post_call(Server.people.invite("Di", "di@example.com", :member)),
-      () => q.admin.post_call(Server.people.invite("Di", "dy@example.com", :member)),
+      outsiders: outsiders,
+      () => invite_di(q, "di@example.com", is_on_red),
+      () => invite_di(q, "di@ex\u{430}mple.com", is_on_red),
     )
 
-    try_to_organize([copy q.bo, anonymous()], q, :first, invitee_id)
+    try_to_organize(outsiders, q, :first, invitee_id)
   })
+}
+
+fn invite_di(q: Quarter, email: Str, is_on_red: Bool) -> Reply {
+  reply = q.admin.post_call(Server.people.invite("di", email, :member))
+  if is_on_red { q.ann.send(Server.teams.seat(q.red, id_of(q.admin, "di"))) }
+  reply
 }
 
 test "nobody outside a team can tell what it has pledged, or whether it has" with scenarios {

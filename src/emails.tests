@@ -1,4 +1,5 @@
 // Whose email addresses a member is shown, so that she can judge who reads her pledges.
+import test_tabs { css }
 import server/scenarios
 import ./account { signed_in }
 import ./board
@@ -45,5 +46,22 @@ test "a team's member is shown every address but other teams', whether or not it
     for (address, place) in [("cy@example.com", places.1), ("di@example.com", places.2)] {
       expect roster.contains(address) == (places.0 != 2 and (place == places.0 or place == 2))
     }
+  })
+}
+
+test "the Teams screen shows a member those addresses, and marks a look-alike" with test_tabs {
+  play(() => {
+    (q, _) = just_opened()
+    q.admin.send(Server.people.invite("Dee", "dee@ex\u{430}mple.com", :member))
+    tab = q.ann.open_tab("/teams")
+    expect tab.texts(css(".team .name")) == ["ann", "sam", "bo"]
+    expect tab.texts(css(".team .email")) == ["ann@example.com", "sam@elsewhere.example"]
+
+    dee = "Possible look-alike: dee@ex\u{430}mple.com · Dee"
+    expect tab.texts(css("option"))[1..]
+      == ["admin@example.com · Admin", "cy@example.com · cy", dee]
+    tab.type("New member of Red", dee)
+    tab.click("Add to Red")
+    expect tab.texts(css(".who:has(.lookalike) .name")) == ["Dee"]
   })
 }

@@ -3,6 +3,7 @@
 // them. The user may have any role, so this covers organizers too.
 import calls { Edit }
 import server/backend { Staff, Tx, User }
+import server/members { Members }
 import server/private_rows { Private }
 import ../share/volumes { Megabytes }
 import ./auctions
@@ -128,10 +129,11 @@ spec fn look_alike(one: State, other: State) -> Bool {
     and identical(one.finished, other.finished)
 }
 
-pub fn roster_is_blind(db: State, user: User, secret: Secret) -> ProofOnly<Bool> fails nothing {
+pub fn roster_is_blind(db: State, accounts: Members, user: User, secret: Secret) -> ProofOnly<Bool>
+    fails nothing {
   claim result
 
-  reads_alike(db, secret, world => teams.roster(user, world))
+  reads_alike(db, secret, world => teams.Roster(world, accounts, user))
 }
 
 pub fn setup_is_blind(db: State, staff: Staff, id: Text, secret: Secret) -> ProofOnly<Bool>

@@ -73,7 +73,7 @@ pub AuctionIndexes is store.Indexes<Text, Auction> {
 }
 
 pub type State {
-  // By user id. These are shown to others, and email addresses aren't.
+  // By user id. These are shown to everyone, and email addresses aren't.
   pub names: store.Table<Text, UserName> = store.Table(),
   pub teams: store.Table<Text, Team> = store.Table(),  // by id
 

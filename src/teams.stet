@@ -2,14 +2,18 @@
 import calls { Edit }
 import unicode
 import server/backend { Staff, Tx, User }
+import server/members { Members }
 import ./access
 import ./account
-import ./lookalikes { read_alike }
-import ./state { Seat, State, Team }
+import ./lookalikes { is_outside_ascii, read_alike }
+import ./state { Seat, State, Team, database }
 
 pub type TeamName = state.TeamName
 
-pub data Colleague { key id: Text, name: Text }
+pub data Email { text: Text, may_be_lookalike: Bool }
+
+// `email` is none if the user may not see it.
+pub data Colleague { key id: Text, name: Text, email: Email? }
 
 pub data ListedTeam {
   key id: Text,
@@ -26,22 +30,54 @@ pub data Roster {
   is_bidding: Bool,
 }
 
-export query roster(user: User, db: State) -> Roster {
+// A query that reads the accounts can't take the State as a parameter.
+export query roster(user: User) -> Roster { Roster(database.state(), database.members(), user) }
+
+pub fn Roster.new(db: State, accounts: Members, user: User) -> Roster {
+  // Other teams' addresses stay hidden from members.
+  claim access.is_organizer(user) or every team in result.teams {
+    db.seats.row(user.id)?.team_id == team.id
+      or every member in team.members { member.email is none }
+  }
+
   teams = db.teams.all().map(row => ListedTeam {
     id: row.key(),
     name: row.value().name,
-    members: colleagues(db, db.seats.all_with_key(it => it.team, row.key()).keys()),
+    members: members_of(db, accounts, user, row.key()),
     is_mine: db.team_of(user.id) == row.key(),
     may_add: access.seating_refusal(db, user, row.key()) is none,
   })
 
-  unseated = colleagues(db, db.names.all().keys().filter(id => not db.seats.has(id)))
+  unseated =
+    colleagues(db, accounts, user, db.names.all().keys().filter(id => not db.seats.has(id)))
   Roster { teams, unseated, may_manage: access.is_organizer(user), is_bidding: db.is_bidding() }
 }
 
-fn colleagues(db: State, user_ids: [Text]) -> List<Colleague> {
-  named = user_ids.map(id => Colleague { id, name: account.name_of(db, id) })
+fn members_of(db: State, accounts: Members, user: User, team_id: Str) -> List<Colleague> {
+  claim access.is_organizer(user)
+    or db.seats.row(user.id)?.team_id == team_id
+    or every member in result { member.email is none }
+
+  colleagues(db, accounts, user, db.seats.all_with_key(it => it.team, team_id).keys())
+}
+
+fn colleagues(db: State, accounts: Members, user: User, user_ids: [Text]) -> List<Colleague> {
+  claim every person in result {
+    user_ids.has(person.id) and (person.email is none or access.may_see_email(db, user, person.id))
+  }
+
+  named = user_ids.map(id => Colleague {
+    id,
+    name: account.name_of(db, id),
+    email: if access.may_see_email(db, user, id) { email_of(accounts, id) } else { none },
+  })
+
   named.sorted_by(colleague => unicode.name_key(colleague.name))
+}
+
+fn email_of(accounts: Members, id: Str) -> Email? {
+  text = (try accounts.get(id)).name
+  Email { text, may_be_lookalike: is_outside_ascii(text) }
 }
 
 export mutation add(_: Staff, edit db: State, edit tx: Tx, name: TeamName) -> Text {

@@ -48,7 +48,7 @@ test "an organizer fills, renames, empties and removes a team" with test_tabs {
     _ = admin.send(Server.teams.add("Red"))
     tab = admin.open_tab("/teams")
     for name in ["bo", "ann"] {
-      tab.type("New member of Red", name)
+      tab.type("New member of Red", "{name}@example.com · {name}")
       tab.click("Add to Red")
     }
 

@@ -1,10 +1,10 @@
 // The teams, and who is on each.
-import avatar { Avatar }
 import editing { Draft }
 import icons { Icon }
 import locale
 import widgets/menus
 import ../../src/teams { ListedTeam, Roster }
+import ./colleague_parts { ColleagueLabel, option_text }
 import ./layout { Shell }
 
 view TeamsScreen() at "/teams" in Shell {
@@ -77,8 +77,7 @@ view Members(team: ListedTeam, may_remove: Bool) {
   <ul class="members">
     for member in team.members {
       <li class="row">
-        <Avatar name={member.name}/>
-        <span class="name">{member.name}</span>
+        <ColleagueLabel person={member}/>
         if may_remove {
           <button
             class="ghost icon small end"
@@ -103,7 +102,7 @@ view SeatForm(team: ListedTeam, roster: Roster) {
   >
     <select name="user_id" aria-label="New member of {team.name}" required>
       <option value="">"Choose someone…"</option>
-      for person in roster.unseated { <option value={person.id}>{person.name}</option> }
+      for person in roster.unseated { <option value={person.id}>{option_text(person)}</option> }
     </select>
     <button aria-label="Add to {team.name}">"Add"</button>
   </form>
