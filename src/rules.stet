@@ -9,7 +9,16 @@ pub State is saved_state.Stored {
 
   fn rules(before: State, after: State, edit tx: saved_state.Tx) {
     // A new table won't compile until it's listed here, as a reminder to give it a rule.
-    State { names: _, teams: _, seats: _, auctions: _, pastes: _, sheets: _, finished: _ } = after
+    State {
+      names: _,
+      teams: _,
+      seats: _,
+      taken_off: _,
+      auctions: _,
+      pastes: _,
+      sheets: _,
+      finished: _,
+    } = after
 
     (user_id, now, is_organizer) = (copy tx.user_id, tx.now, tx.role >= Role.organizer.rank())
 
@@ -25,17 +34,26 @@ pub State is saved_state.Stored {
     proved require kept_teams
 
     kept_seats = tx.keeps_rule(
-      "only a team decides who joins it during a round",
+      "only a team decides who is on it during a round",
       seats_are_fair(before, after, user_id, is_organizer),
     )
     proved require kept_seats
 
     // Only withdrawing an invitation removes an account (main.stet), so they never signed in.
     nobody_leaves = after.seats.all_changes(before.seats, (id, old_seat, _) => {
-      old_seat is none or not before.is_bidding() or tx.members.get(id) is none
+      seat = old_seat else return true
+      not before.is_bidding()
+        or stays_on(before, after, user_id, seat.team_id)
+        or tx.members.get(id) is none
     })
 
-    tx.guard_rule("during a round, a seat only goes with its account", nobody_leaves)
+    tx.guard_rule(
+      "during a round, a seat only goes by a teammate or with its account",
+      nobody_leaves,
+    )
+
+    kept_sides = tx.keeps_rule("nobody is on two teams in one round", nobody_crosses(before, after))
+    proved require kept_sides
 
     by_consent = joins_are_by_consent(before, after, user_id)
     tx.guard_rule("only its members add someone to a team that has sealed pledges", by_consent)
@@ -144,6 +162,9 @@ pub State is saved_state.Stored {
     checks.guard_rule("no team is charged more than its credit", no_debt)
     checks.guard_rule("a team that has sealed pledges has a member", after.sheets_have_members())
 
+    none_held = after.taken_off.size() == 0 or after.is_bidding()
+    checks.guard_rule("anyone can join any team once no round is open", none_held)
+
     none_stray = after.sheets_are_in_rounds()
     checks.guard_rule("sealed pledges belong to an open round and a team with credit", none_stray)
 
@@ -174,11 +195,39 @@ fn new_names_are_free(before: State, after: State) -> Bool {
 fn seats_are_fair(before: State, after: State, user_id: Str, is_organizer: Bool) -> Bool {
   after.seats.all_changes(before.seats, (seated_id, old_seat, new_seat) => {
     if is_organizer and not before.is_bidding() { return true }
-    seat = new_seat else return is_organizer and not after.names.has(seated_id)
+    if old_seat is some(was) and new_seat is none {
+      return stays_on(before, after, user_id, was.team_id)
+        or (is_organizer and not after.names.has(seated_id))
+    }
+
+    seat = new_seat else return true
     is_by_teammate = before.team_of(user_id) == seat.team_id
     is_first_member = is_organizer and before.team_size(seat.team_id) == 0
     old_seat is none and (is_by_teammate or is_first_member)
   })
+}
+
+// Whoever takes a teammate off has to stay, so it isn't herself, and the team keeps a member.
+fn stays_on(before: State, after: State, user_id: Str, team_id: Str) -> Bool {
+  before.team_of(user_id) == team_id and after.team_of(user_id) == team_id
+}
+
+// Otherwise they'd carry what they know of one team's pledges to another.
+fn nobody_crosses(before: State, after: State) -> Bool {
+  if not (before.is_bidding() and after.is_bidding()) { return true }
+  after.seats.all_changes(before.seats, (id, _, _) => keeps_their_side(before, after, id))
+    and after.taken_off.all_changes(
+      before.taken_off,
+      (id, _, _) => keeps_their_side(before, after, id),
+    )
+}
+
+fn keeps_their_side(before: State, after: State, user_id: Str) -> Bool {
+  was = before.team_of(user_id) else before.taken_off.get(user_id) else return true
+  side = after.team_of(user_id)
+    else after.taken_off.get(user_id)
+    else return not after.names.has(user_id)
+  side == was
 }
 
 // Whoever joins a team can read its sealed pledges, however the rule above lets them in.
@@ -302,11 +351,12 @@ fn pledges_are_own(before: State, after: State, user_id: Str) -> Bool {
 }
 
 fn pledges_leave_no_trace(before: State, after: State) -> Bool {
-  State { names, teams, seats, auctions, pastes, finished, sheets } = after
+  State { names, teams, seats, taken_off, auctions, pastes, finished, sheets } = after
   sheets.all_changes(before.sheets, (_, _, new_sheet) => new_sheet is none)
     or (names.all_changes(before.names, (_, _, _) => false)
       and teams.all_changes(before.teams, (_, _, _) => false)
       and seats.all_changes(before.seats, (_, _, _) => false)
+      and taken_off.all_changes(before.taken_off, (_, _, _) => false)
       and auctions.all_changes(before.auctions, (_, _, _) => false)
       and pastes.all_changes(before.pastes, (_, _, _) => false)
       and finished.all_changes(before.finished, (_, _, _) => false))

@@ -124,6 +124,7 @@ spec fn look_alike(one: State, other: State) -> Bool {
   identical(one.names, other.names)
     and identical(one.teams, other.teams)
     and identical(one.seats, other.seats)
+    and identical(one.taken_off, other.taken_off)
     and identical(one.auctions, other.auctions)
     and identical(one.pastes, other.pastes)
     and identical(one.finished, other.finished)

@@ -79,6 +79,11 @@ pub type State {
 
   // By user id, so nobody is on two teams.
   pub seats: store.Table<Text, Seat, store.InMemory, SeatIndexes> = store.Table(),
+
+  // The team that someone was taken off during a round, by user id. They know its pledges, so they
+  // can join no other. This is emptied once no round is open.
+  pub taken_off: store.Table<Text, Text> = store.Table(),
+
   // by id
   pub auctions: store.Table<Text, Auction, store.InMemory, AuctionIndexes> = store.Table(),
 

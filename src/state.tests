@@ -80,6 +80,48 @@ test "during a round, an organizer can only give an empty team its first member"
   expect not is_allowed(during, "olga", db => db.seats.remove("ann"))
 }
 
+fn with_cy_on_red(stage: Stage) -> State {
+  var db = at_stage(stage)
+  db.names.put("cy", "Cy")
+  db.seats.put("cy", Seat { team_id: "red" })
+  db
+}
+
+fn take_off_red(edit db: State, user_id: Str) {
+  db.seats.remove(user_id)
+  db.taken_off.put(user_id, "red")
+}
+
+test "during a round, only a teammate who stays can take someone off" {
+  (before, user_id) = (with_cy_on_red(open_round(:first)), each("ann", "cy", "bo", "olga"))
+  expect is_allowed(before, user_id, db => take_off_red(edit db, "cy")) == (user_id == "ann")
+  expect not is_allowed(before, user_id, db => {
+    for id in ["ann", "cy"] { take_off_red(edit db, id) }
+  })
+}
+
+test "nobody is on two teams in one round" {
+  var before = with_cy_on_red(open_round(each(:first, :rescue)))
+  expect not is_allowed(before, "ann", db => db.seats.remove("cy"))
+
+  take_off_red(edit before, "cy")
+  expect is_allowed(before, "ann", db => db.seats.put("cy", Seat { team_id: "red" }))
+  expect not is_allowed(before, "bo", db => db.seats.put("cy", Seat { team_id: "blue" }))
+  expect not is_allowed(before, "olga", db => db.seats.put("cy", Seat { team_id: "empty" }))
+  expect not is_allowed(before, "olga", db => db.taken_off.remove("cy"))
+  expect not is_allowed(before, "olga", db => db.taken_off.put("cy", "blue"))
+}
+
+test "anyone can join any team once no round is open" {
+  var before = with_cy_on_red(open_round(:rescue))
+  take_off_red(edit before, "cy")
+  is_freed = each(false, true)
+  expect is_allowed(before, "olga", db => {
+    edit_auction(edit db, it => { it.stage = :settled(Moment.epoch()) })
+    if is_freed { db.taken_off.clear() }
+  }) == is_freed
+}
+
 test "bidding opens on the lots that its lines make" {
   paste = each("5 MB ping", "6 MB ping", "5 MB ping\nno volume")
   expect is_allowed(at_stage(:draft), "olga", db => {
