@@ -30,7 +30,8 @@ Pledges:
 - A team never commits more than it holds, even when two colleagues bid at once.
 - Only a team's own members change its pledges, and only before the round's deadline.
 - Nobody, including the organizer, sees another team's pledges before the round closes.
-- Nobody gets round that by changing teams. While a round is open nobody leaves a team, and only its own members can add someone to it. An organizer can still give an empty team its first member, or withdraw an invitation that hasn't been accepted.
+- Nobody is on two teams in one round. Someone who is taken off during a round can join no other team until no round is open, though his own may add him back.
+- While a round is open, only a team's own members can add someone to it or take a teammate off. An organizer can still give an empty team its first member, or withdraw an invitation that hasn't been accepted.
 - No two people, and no two teams, are given the same name, since a team chooses its members by name. Case, spacing and invisible characters don't make a name different.
 - A team that has sealed pledges always has a member, so an empty team has none to give away.
 
@@ -59,7 +60,7 @@ Results:
 - A paste may have up to 400 KB and make up to 500 lots, and a line may have up to 2,000 bytes. A lot keeps three of its lines as examples.
 - Lines that haven't been saved aren't stored on the device, so the page asks before it's left or reloaded.
 - A line such as `# Checkout` starts a section. A lot belongs to the section where it first appears.
-- A person is on one team at most.
+- A person is on one team at most. A member may take a teammate off at any time, though not herself. The team's pledges stay, and he at once loses sight of them.
 - An address with a character outside ASCII is marked as a possible look-alike. So is a domain with `xn--`, which is how a browser's email field sends such a character. Someone with no team is shown no addresses, and an organizer is shown them all.
 - A disabled person's name stays taken. The admins that the settings add are called Admin, Admin 2 and so on.
 - A team can't be removed while it has members, or credit in any auction. Some storage may be left undivided.

@@ -36,6 +36,26 @@ pub fn check_may_seat(db: State, user: User, team_id: Str) {
   if seating_refusal(db, user, team_id) is some(reason) { fail calls.forbidden(reason) }
 }
 
+// Returns why `user` may not take this person off this team, or none if they may.
+pub fn unseating_refusal(db: State, user: User, team_id: Str, person_id: Str) -> Str? {
+  if is_organizer(user) and not db.is_bidding() { return none }
+  if db.team_of(user.id) == team_id {
+    return if person_id == user.id { "You can't take yourself off your team." } else { none }
+  }
+
+  if is_organizer(user) {
+    "While a round is open, only the team's own members can take someone off it."
+  } else {
+    "Only an organizer or one of the team's members can take someone off it."
+  }
+}
+
+pub fn check_may_unseat(db: State, user: User, team_id: Str, person_id: Str) {
+  if unseating_refusal(db, user, team_id, person_id) is some(reason) {
+    fail calls.forbidden(reason)
+  }
+}
+
 // ## Auctions
 
 // Anyone who is signed in may read an auction, since it holds no sealed pledges.

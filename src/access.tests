@@ -116,7 +116,7 @@ fn organize_around_red(q: Quarter, round: Round, invitee_id: Str) {
   _ = q.admin.send(Server.rounds.move_deadline(q.id, round, Edit.of(was, was + 1h)))
 
   ann_id = copy q.admin.send(Server.teams.roster()).teams[0].members[0].id
-  expect q.admin.send(Server.teams.unseat(q.red, ann_id)) fails e and e.kind is :invalid
+  expect q.admin.send(Server.teams.unseat(q.red, ann_id)) fails e and e.kind is :forbidden
   expect q.admin.send(Server.people.withdraw(ann_id)) fails e and e.code == "in_use"
   q.admin.send(Server.people.withdraw(invitee_id))
 }
@@ -130,7 +130,7 @@ test "no request breaks a rule or panics" (seed: request_search.Seed) with scena
 const only_for_organizers: List<Text> = [
   "/_calls/people/*", "/_calls/head_starts/*", "/_calls/rounds/*", "/_calls/setup/*",
   "/_calls/auctions/create", "/_calls/auctions/delete", "/_calls/teams/add", "/_calls/teams/rename",
-  "/_calls/teams/remove", "/_calls/teams/unseat",
+  "/_calls/teams/remove",
 ]
 
 // List what a lower role may use after `except`, so that a route that's added later is refused too.
@@ -192,12 +192,17 @@ fn set_up_for_search(name: Str) -> Customer {
   customer
 }
 
-// Returns the only member of the team with that name, who has made a pledge.
+// Returns a member of the team with that name, who has made a pledge and changed her teammates.
 fn pledging_member(admin: TestClient, name: Str) -> TestClient {
   roster = admin.send(Server.teams.roster())
   team = roster.teams.first_where(it => it.name == name) else panic("each user has a team")
   member = seated(admin, name, team.id)
   oldest = member.send(Server.auctions.list()).last() else panic("one was opened")
   _ = member.send(Server.pledges.set(oldest.id, :first, 1, Edit.of(0, 3)))
+
+  teammate_id = not_yet_joined(admin, "teammate-{name}")
+  member.send(Server.teams.seat(team.id, teammate_id))
+  member.send(Server.teams.unseat(team.id, teammate_id))
+  member.send(Server.teams.seat(team.id, teammate_id))
   member
 }

@@ -141,6 +141,7 @@ pub fn close_round(edit db: State, edit tx: Tx, id: Str) {
   }
 
   db.auctions.put(id, after_round(auction, round, revealed, tx.now))
+  if not db.is_bidding() { db.taken_off.clear() }
 }
 
 fn after_round(auction: Auction, round: Round, revealed: Revealed, now: Moment) -> Auction {

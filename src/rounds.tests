@@ -110,7 +110,7 @@ test "during a round, an organizer can't get anyone into a team that has members
     ann_id = copy q.admin.send(Server.teams.roster()).teams[0].members[0].id
     expect q.admin.send(Server.teams.seat(q.red, cy_id)) fails e and e.kind is :forbidden
     expect q.admin.send(Server.teams.unseat(q.red, ann_id)) fails e
-      and e.message == "Nobody can leave a team while a round is open."
+      and e.message == "While a round is open, only the team's own members can take someone off it."
     q.ann.send(Server.teams.seat(q.red, cy_id))
     q.admin.send(Server.teams.seat(q.green, di_id))
   })

@@ -218,14 +218,14 @@ pub fn seating_is_blind(
 pub fn unseating_is_blind(
   db: State,
   tx: Tx,
-  staff: Staff,
+  user: User,
   team_id: Text,
   user_id: Text,
   secret: Secret,
 ) -> ProofOnly<Bool> fails nothing {
   claim result
 
-  writes_alike(db, tx, secret, (edit world, _) => teams.unseat(staff, edit world, team_id, user_id))
+  writes_alike(db, tx, secret, (edit world, _) => teams.unseat(user, edit world, team_id, user_id))
 }
 
 pub fn withdrawing_is_blind(

@@ -110,6 +110,10 @@ pub fn State.team_size(self, team_id: Str) -> Int {
   @seats.count_by(it => it.team, team_id)
 }
 
+pub fn State.seat_holders(self, team_id: Str) -> List<Text> {
+  @seats.all_with_key(it => it.team, team_id).keys()
+}
+
 pub spec fn State.has_a_member(self, team_id: Str) -> Bool {
   any user_id: Text { @seats.row(user_id)?.team_id == team_id }
 }

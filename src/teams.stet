@@ -21,6 +21,7 @@ pub data ListedTeam {
   members: List<Colleague>,
   is_mine: Bool,
   may_add: Bool,
+  removable_ids: List<Text>,
 }
 
 pub data Roster {
@@ -46,6 +47,8 @@ pub fn Roster.new(db: State, accounts: Members, user: User) -> Roster {
     members: members_of(db, accounts, user, row.key()),
     is_mine: db.team_of(user.id) == row.key(),
     may_add: access.seating_refusal(db, user, row.key()) is none,
+    removable_ids: db.seat_holders(row.key())
+      .filter(id => access.unseating_refusal(db, user, row.key(), id) is none),
   })
 
   unseated =
@@ -58,7 +61,7 @@ fn members_of(db: State, accounts: Members, user: User, team_id: Str) -> List<Co
     or db.seats.row(user.id)?.team_id == team_id
     or every member in result { member.email is none }
 
-  colleagues(db, accounts, user, db.seats.all_with_key(it => it.team, team_id).keys())
+  colleagues(db, accounts, user, db.seat_holders(team_id))
 }
 
 fn colleagues(db: State, accounts: Members, user: User, user_ids: [Text]) -> List<Colleague> {
@@ -113,17 +116,21 @@ export mutation seat(user: User, edit db: State, team_id: Text, user_id: Text) {
   }
 
   if db.seats.has(user_id) { fail calls.invalid("That person is already on a team.") }
+  if db.taken_off.get(user_id) is some(last_team) and last_team != team_id {
+    fail calls.invalid(
+      "That person was taken off {db.team_name(last_team)} during a round, so they can't join another team until no round is open."
+    )
+  }
+
   db.seats.insert(user_id, Seat { team_id })
 }
 
 // Naming the team keeps a screen that's out of date from taking someone off their new one.
-export mutation unseat(_: Staff, edit db: State, team_id: Text, user_id: Text) {
-  if db.is_bidding() {
-    fail calls.invalid("Nobody can leave a team while a round is open.")
-  }
-
+export mutation unseat(user: User, edit db: State, team_id: Text, user_id: Text) {
+  access.check_may_unseat(db, user, team_id, user_id)
   if db.team_of(user_id) != team_id { fail calls.invalid("That person has already left the team.") }
   db.seats.remove(user_id)
+  if db.is_bidding() { db.taken_off.put(user_id, team_id) }
 }
 
 fn find(db: State, id: Str) -> Team {

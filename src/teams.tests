@@ -70,7 +70,7 @@ test "an organizer fills, renames, empties and removes a team" with test_tabs {
   })
 }
 
-test "a member can add a colleague to their own team, and do nothing else to the teams" {
+test "a member can add a colleague to their own team, and to no other" {
   play(() => {
     admin = signed_in("admin")
     (red, blue) = (admin.send(Server.teams.add("Red")), admin.send(Server.teams.add("Blue")))
@@ -79,7 +79,7 @@ test "a member can add a colleague to their own team, and do nothing else to the
     expect ann.send(Server.teams.seat(blue, bo_id)) fails e and e.kind is :forbidden
     expect bo.send(Server.teams.seat(red, bo_id)) fails e and e.kind is :forbidden
     ann.send(Server.teams.seat(red, bo_id))
-    expect ann.send(Server.teams.unseat(red, bo_id)) fails e and e.kind is :forbidden
+    expect ann.send(Server.teams.unseat(blue, bo_id)) fails e and e.kind is :forbidden
     expect admin.send(Server.teams.seat(blue, bo_id)) fails e
       and e.message == "That person is already on a team."
     expect admin.send(Server.teams.unseat(blue, bo_id)) fails e

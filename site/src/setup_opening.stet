@@ -32,7 +32,7 @@ pub view OpeningForm(id: Text, saved: Setup, has_unsaved: Bool) {
   }
 
   <p class="muted">
-    "Each round closes by itself at its deadline, or earlier if you say so. A rescue round lasts at least an hour, unless every team has finished. While a round is open, nobody can leave a team, and only its own members can add to it."
+    "Each round closes by itself at its deadline, or earlier if you say so. A rescue round lasts at least an hour, unless every team has finished. While a round is open, only a team's own members can change who is on it."
   </p>
   if not @unstaffed.is_empty() {
     <p class="alert warning">

@@ -20,7 +20,7 @@ view TeamsScreen() at "/teams" in Shell {
   </header>
   if @roster.is_bidding {
     <p class="alert">
-      "A round is open. To keep pledges sealed, nobody can leave a team until the auction is settled, and only a team's own members can add to it."
+      "A round is open. To keep pledges sealed, only a team's own members can add someone to it or take them off. Whoever is taken off can join no other team until no round is open."
     </p>
   }
   if @roster.teams.is_empty() { <p class="empty">"There are no teams yet."</p> }
@@ -67,18 +67,18 @@ view TeamCard(team: ListedTeam, roster: Roster) {
         }
       </div>
     }
-    <Members team={team} may_remove={roster.may_manage and not roster.is_bidding}/>
+    <Members team={team}/>
     if team.may_add and not roster.unseated.is_empty() { <SeatForm team={team} roster={roster}/> }
   </article>
 }
 
-view Members(team: ListedTeam, may_remove: Bool) {
+view Members(team: ListedTeam) {
   if team.members.is_empty() { <p class="muted">"Nobody can bid for this team yet."</p> }
   <ul class="members">
     for member in team.members {
       <li class="row">
         <ColleagueLabel person={member}/>
-        if may_remove {
+        if team.removable_ids.has(member.id) {
           <button
             class="ghost icon small end"
             aria-label="Take {member.name} off {team.name}"
