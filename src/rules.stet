@@ -17,6 +17,7 @@ pub State is saved_state.Stored {
       auctions: _,
       pastes: _,
       sheets: _,
+      confirmed: _,
       finished: _,
     } = after
 
@@ -60,6 +61,11 @@ pub State is saved_state.Stored {
     if not tx.skips_proof {
       proved require if before.is_valid() and before.has_no_orphan_sheet() { by_consent }
     }
+
+    tx.guard_rule(
+      "only its members add someone to a team whose list has been confirmed",
+      confirmed_lists_are_kept(before, after, user_id),
+    )
 
     // ## Auctions
 
@@ -111,6 +117,18 @@ pub State is saved_state.Stored {
       pledges_are_own(before, after, user_id),
     )
     proved require kept_members
+
+    kept_consent = tx.keeps_rule(
+      "a member pledges only once she has confirmed her team's list",
+      pledges_are_confirmed(before, after, user_id),
+    )
+    proved require kept_consent
+
+    kept_confirmations = tx.keeps_rule(
+      "a member confirms only for herself, once bidding has opened, and that lasts",
+      confirmations_are_own(before, after, user_id),
+    )
+    proved require kept_confirmations
 
     kept_deadline = tx.keeps_rule(
       "pledges are only made before the deadline",
@@ -238,6 +256,20 @@ fn joins_are_by_consent(before: State, after: State, user_id: Str) -> Bool {
   })
 }
 
+// So a member's pledges are seen only by those she confirmed, or whom her team added afterwards.
+fn confirmed_lists_are_kept(before: State, after: State, user_id: Str) -> Bool {
+  after.seats.all_changes(before.seats, (_, _, new_seat) => {
+    seat = new_seat else return true
+    before.team_of(user_id) == seat.team_id or before.confirmed.all().keys().all(key => {
+      before.confirmed.get(key) != seat.team_id or not is_open(before, key.0)
+    })
+  })
+}
+
+fn is_open(db: State, id: Str) -> Bool {
+  db.auctions.read(id, auction => auction.stage is :bidding(_, _)) == true
+}
+
 fn only_closes_overdue(before: State, after: State, now: Moment) -> Bool {
   after.pastes.all_changes(before.pastes, (_, _, _) => false)
     and after.auctions.all_changes(before.auctions, (id, old_auction, _) => {
@@ -350,8 +382,22 @@ fn pledges_are_own(before: State, after: State, user_id: Str) -> Bool {
   })
 }
 
+fn pledges_are_confirmed(before: State, after: State, user_id: Str) -> Bool {
+  after.sheets.all_changes(before.sheets, ((id, team_id), _, new_sheet) => {
+    new_sheet is none or before.confirmed.get((id, user_id)) == team_id
+  })
+}
+
+// Before bidding opens, an organizer could still change the list.
+fn confirmations_are_own(before: State, after: State, user_id: Str) -> Bool {
+  after.confirmed.all_changes(before.confirmed, ((id, confirmer_id), _, new_team) => {
+    team_id = new_team else return false
+    confirmer_id == user_id and before.team_of(user_id) == team_id and is_open(before, id)
+  })
+}
+
 fn pledges_leave_no_trace(before: State, after: State) -> Bool {
-  State { names, teams, seats, taken_off, auctions, pastes, finished, sheets } = after
+  State { names, teams, seats, taken_off, auctions, pastes, confirmed, finished, sheets } = after
   sheets.all_changes(before.sheets, (_, _, new_sheet) => new_sheet is none)
     or (names.all_changes(before.names, (_, _, _) => false)
       and teams.all_changes(before.teams, (_, _, _) => false)
@@ -359,6 +405,7 @@ fn pledges_leave_no_trace(before: State, after: State) -> Bool {
       and taken_off.all_changes(before.taken_off, (_, _, _) => false)
       and auctions.all_changes(before.auctions, (_, _, _) => false)
       and pastes.all_changes(before.pastes, (_, _, _) => false)
+      and confirmed.all_changes(before.confirmed, (_, _, _) => false)
       and finished.all_changes(before.finished, (_, _, _) => false))
 }
 

@@ -127,6 +127,7 @@ spec fn look_alike(one: State, other: State) -> Bool {
     and identical(one.taken_off, other.taken_off)
     and identical(one.auctions, other.auctions)
     and identical(one.pastes, other.pastes)
+    and identical(one.confirmed, other.confirmed)
     and identical(one.finished, other.finished)
 }
 

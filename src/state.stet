@@ -94,6 +94,9 @@ pub type State {
   // Whether a team has a sheet is secret too, so other modules go through `stored_sheet`.
   sheets: store.Table<(Text, Text), Private<Sheet>> = store.Table(),
 
+  // The team whose list a member has confirmed, by auction id and user id. Only she is shown this.
+  pub confirmed: store.Table<(Text, Text), Text> = store.Table(),
+
   // The round in which a team has said that it's finished, by auction id and team id. Everyone sees
   // this, so it's only set when the team chooses, and never by a pledge.
   pub finished: store.Table<(Text, Text), Round> = store.Table(),
@@ -134,6 +137,10 @@ pub spec fn State.sheet_row(self, key: (Text, Text)) -> Private<Sheet>? { @sheet
 
 pub fn State.has_finished(self, auction_id: Str, team_id: Str, stage: Stage) -> Bool {
   stage is :bidding(round, _) and @finished.get((auction_id, team_id)) == round
+}
+
+pub fn State.has_confirmed(self, auction_id: Str, user_id: Str, team_id: Str) -> Bool {
+  @confirmed.get((auction_id, user_id)) == team_id
 }
 
 // Whether any auction has a round open.

@@ -54,12 +54,14 @@ test "only an organizer can add an auction" {
   expect not is_allowed(State {}, "ann", db => db.auctions.put("q1", Auction { title: "Q1" }))
 }
 
-// Lot 1 is 100 MB and lot 2 is 80 MB. Each team has 60 MB of credit.
+// Lot 1 is 100 MB and lot 2 is 80 MB. Each team has 60 MB of credit, and Ann has confirmed Red's
+// list.
 fn at_stage(stage: Stage) -> State {
   credits = ["red", "blue"].map(team_id => Credit { team_id, amount: 60 })
   book = Ledger { lots: [lot_of(1, 100), lot_of(2, 80)], credits }
   var db = two_teams()
   db.auctions.put("q1", Auction { title: "Q1", stage, storage: 200, ledger: book })
+  db.confirmed.put(("q1", "ann"), "red")
   db
 }
 
@@ -156,6 +158,7 @@ fn force_pledges(edit db: State, team_id: Str, amounts: [(Int, Megabytes)]) {
 test "only a team's members change its pledges" {
   var before = at_stage(open_round(:first))
   force_pledges(edit before, "red", [(1, 10)])
+  for outsider in ["bo", "olga"] { before.confirmed.put(("q1", outsider), "red") }
   expect is_allowed(before, "ann", db => force_pledges(edit db, "red", [(1, 20)]))
   expect not is_allowed(before, each("bo", "olga"), db => force_pledges(edit db, "red", [(1, 20)]))
   expect not is_allowed(before, each("bo", "olga"), db => db.sheets.remove(("q1", "red")))
@@ -187,7 +190,33 @@ test "a team that has sealed pledges isn't left empty, even by an account that's
 test "an organizer can't give an empty team its first member if it has sealed pledges" {
   var before = with_sealed(open_round(:first), 10)
   before.seats.remove("ann")
+  before.confirmed.clear()
   expect not is_allowed(before, "olga", db => db.seats.put("olga", Seat { team_id: "red" }))
+}
+
+test "an organizer can't give an empty team its first member if its list has been confirmed" {
+  stage = each(open_round(:first), :settled(Moment.epoch()))
+  var before = at_stage(stage)
+  before.seats.remove("ann")
+  expect is_allowed(before, "olga", db => db.seats.put("olga", Seat { team_id: "red" }))
+    == (stage is :settled(_))
+}
+
+test "a member pledges only once she has confirmed her team's list for that auction" {
+  var before = with_cy_on_red(open_round(each(:first, :rescue)))
+  (id, team_id) = each(("q1", "red"), ("q0", "red"), ("q1", "blue"))
+  before.confirmed.put((id, "cy"), team_id)
+  expect is_allowed(before, "cy", db => force_pledges(edit db, "red", [(1, 20)]))
+    == (id == "q1" and team_id == "red")
+}
+
+test "a member confirms only for herself, once bidding has opened, and that lasts" {
+  stage = each(Stage.draft, open_round(:first))
+  (user_id, team_id) = (each("cy", "ann", "olga"), each("red", "blue"))
+  before = with_cy_on_red(stage)
+  expect is_allowed(before, user_id, db => db.confirmed.put(("q1", "cy"), team_id))
+    == (user_id == "cy" and team_id == "red" and stage is not :draft)
+  expect not is_allowed(before, user_id, db => db.confirmed.remove(("q1", "ann")))
 }
 
 test "pledges are only made before the deadline" {
