@@ -30,6 +30,7 @@ Pledges:
 - A team never commits more than it holds, even when two colleagues bid at once.
 - Only a team's own members change its pledges, and only before the round's deadline.
 - Nobody, including the organizer, sees another team's pledges before the round closes.
+- Until its round closes, my pledge is seen only by people whom I confirmed, or whom my team added afterwards.
 - Nobody is on two teams in one round. Someone who is taken off during a round can join no other team until no round is open, though his own may add him back.
 - While a round is open, only a team's own members can add someone to it or take a teammate off. An organizer can still give an empty team its first member, or withdraw an invitation that hasn't been accepted.
 - No two people, and no two teams, are given the same name, since a team chooses its members by name. Case, spacing and invisible characters don't make a name different.
@@ -67,6 +68,8 @@ Results:
 - Each round closes at its deadline. An organizer can move that or close the round early. The rescue round's length is counted from when the first round really closes, and it's skipped if no lot is short.
 - In its first hour, a rescue round can be closed only once every team that has credit and a member has said that it has finished. An invited or disabled member counts. The refusal names the teams that haven't, and says when the hour is up, in minutes and in UTC.
 - A rescue round's deadline can never be moved into that hour. One that an earlier release opened has neither limit.
+- Once bidding has opened, each member confirms her team's list before she first sets, changes or withdraws a pledge in that auction. The list has every name and address, invited and disabled people included. She needn't confirm to see the team's pledges, to change who is on it, or to say that it has finished.
+- A confirmation is refused if a person, a name or an address on the list has changed since she saw it. It counts for her alone, and lasts through both rounds, through her team's later additions, and if she's taken off and added back. Pledges that an earlier release sealed stay.
 - A team has one pledge on a lot in each round, which any of its members can change or withdraw. It may be more than the lot needs.
 - A rescued lot's excess is shared by the pledges of both rounds.
 - Each charge is within 1 MB of the team's exact share. It's rounded down and the fraction is carried to the next team, in the order of the manual's team accounts.

@@ -83,6 +83,12 @@ pub fn bidder(db: State, user: User, bid_in: Auction) -> (Text, Size) {
   (team_id, place)
 }
 
+pub fn check_has_confirmed(db: State, user: User, auction_id: Str, team_id: Str) {
+  if not db.has_confirmed(auction_id, user.id, team_id) {
+    fail calls.forbidden("Confirm your team's list before you pledge.")
+  }
+}
+
 // This goes by the clock too, since the job that closes a round may run a little late.
 pub fn deadline_of_open_round(bid_in: Auction, round: Round, now: Moment) -> Moment {
   claim succeeds

@@ -10,7 +10,7 @@ import ./people { id_of, invited, not_yet_joined }
 import ./quarter { Quarter, prepared }
 import ./setup { Division }
 import ./state { Round }
-import ./teams { seated }
+import ./teams { confirming, seated }
 import ./auctions
 import ./board
 import ./rounds
@@ -91,6 +91,7 @@ fn opened_with_invitee() -> (Quarter, Text) {
   q.admin.send(Server.teams.unseat(q.blue, invitee_id))
   q.admin.send(Server.teams.seat(q.red, invitee_id))
   q.admin.send(q.opening(Clock.now() + 2h))
+  q.confirm([copy q.ann, copy q.bo])
   (q, invitee_id)
 }
 
@@ -198,6 +199,7 @@ fn pledging_member(admin: TestClient, name: Str) -> TestClient {
   team = roster.teams.first_where(it => it.name == name) else panic("each user has a team")
   member = seated(admin, name, team.id)
   oldest = member.send(Server.auctions.list()).last() else panic("one was opened")
+  member.send(confirming(member, oldest.id))
   _ = member.send(Server.pledges.set(oldest.id, :first, 1, Edit.of(0, 3)))
 
   teammate_id = not_yet_joined(admin, "teammate-{name}")

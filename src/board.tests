@@ -182,6 +182,7 @@ test "of two colleagues with the same lot open, the second is asked before repla
   play(() => {
     (q, (cy, cy_id)) = (opened(), invited("cy"))
     q.ann.send(Server.teams.seat(q.red, cy_id))
+    q.confirm([copy cy])
     (anns, cys) = (q.ann.open_tab(q.address()), cy.open_tab(q.address()))
     cys.click("Pledge, lot 1")
     cys.type(css("dialog input"), "50")

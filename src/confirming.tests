@@ -1,14 +1,81 @@
 // Each member confirms her team's list before she pledges, since those people see her pledges.
-import server/scenarios
+import server/scenarios { kill, start, wait }
+import ./head_starts
 import ./main { play }
+import ./people { not_yet_joined }
+import ./quarter { Quarter, prepared, settled }
+import ./rounds
+import ./teams { confirming }
 import ./two_lots { just_opened }
 
 with scenarios
 
+const unconfirmed = "Confirm your team's list before you pledge."
+
 test "Ann can't pledge until she has confirmed who will see it" {
   play(() => {
-    (q, _) = just_opened()
-    expect q.ann.send(q.pledge(:first, 2, 77)) fails e
-      and e.message == "Confirm your team's list before you pledge."
+    (q, others) = just_opened()
+    expect q.ann.send(q.pledge(:first, 2, 77)) fails e and e.message == unconfirmed
+    q.confirm([copy others.sam])
+    expect q.ann.send(q.pledge(:first, 2, 77)) fails e and e.message == unconfirmed
+    q.confirm([copy q.ann])
+    _ = q.ann.send(q.pledge(:first, 2, 77))
+    expect q.wallet(q.ann).free == 73
+  })
+}
+
+test "until then she sees a teammate's pledge, but can't change or withdraw it" {
+  play(() => {
+    (q, others) = just_opened()
+    q.confirm([copy others.sam])
+    _ = others.sam.send(q.pledge(:first, 1, 40))
+    expect q.ann.send(q.pledge(:first, 1, each(0, 50), was: 40)) fails e
+      and e.message == unconfirmed
+    expect q.wallet(q.ann).sealed == 40
+  })
+}
+
+test "a list that has changed isn't confirmed, and one that is lasts for just that auction" {
+  play(() => {
+    (q, others) = just_opened()
+    of_the_two = confirming(q.ann, q.id)
+    others.sam.send(Server.teams.seat(q.red, others.cy_id))
+    expect q.ann.send(of_the_two) fails e and e.code == "changed_elsewhere"
+    expect not q.wallet(q.ann).has_confirmed
+
+    q.confirm([copy q.ann])
+    _ = q.ann.send(q.pledge(:first, 1, 10))
+    others.sam.send(Server.teams.seat(q.red, not_yet_joined(q.admin, "di")))
+    q.admin.send(Server.rounds.close(q.id, :first))
+    kill()
+    start([])
+    _ = q.ann.send(q.pledge(:rescue, 1, 10))
+
+    wait(25h)
+    next = Quarter { ..q, id: q.admin.send(Server.head_starts.repeat(q.id, "Q2")) }
+    q.admin.send(next.opening(Clock.now() + 2h))
+    expect q.ann.send(next.pledge(:first, 1, 10)) fails e and e.message == unconfirmed
+  })
+}
+
+test "a list isn't confirmed if someone has been swapped for another of the same name" {
+  play(() => {
+    (q, others) = just_opened()
+    di_id = not_yet_joined(q.admin, "di")
+    others.sam.send(Server.teams.seat(q.red, di_id))
+    with_the_first_di = confirming(q.ann, q.id)
+    q.admin.send(Server.people.withdraw(di_id))
+    q.admin.send(Server.people.invite("di", "di@elsewhere.example", :member))
+    others.sam.send(Server.teams.seat(q.red, people.id_of(q.admin, "di")))
+    expect q.ann.send(with_the_first_di) fails e and e.code == "changed_elsewhere"
+  })
+}
+
+test "only a team's member confirms, and only while a round is open" {
+  play(() => {
+    q = if each(false, true) { prepared() } else { settled() }
+    expect q.ann.send(confirming(q.ann, q.id)) fails e
+      and e.message == "No round of this auction is open."
+    expect q.admin.send(confirming(q.ann, q.id)) fails e and e.kind is :forbidden
   })
 }

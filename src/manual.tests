@@ -78,6 +78,7 @@ test "a long section is written in ranges, and only its largest parts are drawn"
     pasted = q.admin.send(Server.setup.current(q.id)).paste
     _ = q.admin.send(Server.setup.save_lines(q.id, Edit.of(pasted, paste)))
     q.admin.send(q.opening(Clock.now() + 1h))
+    q.confirm([copy q.ann])
     for number in [3, 7, 8] { _ = q.ann.send(q.pledge(:first, number, 50)) }
     wait(3h)
 
@@ -115,6 +116,7 @@ test "a line that's timed in two units is one part, from the preview to the manu
 
     tab.click("Save credit")
     q.admin.send(q.opening(Clock.now() + 2h))
+    q.confirm([copy q.ann, copy q.bo])
     _ = (q.ann.send(q.pledge(:first, 1, 600)), q.bo.send(q.pledge(:first, 1, 600)))
     q.admin.send(Server.rounds.close(q.id, :first))
 

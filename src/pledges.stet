@@ -23,6 +23,7 @@ pub data Wallet {
   free: Int,
   pledges: List<OwnPledge>,
   has_finished: Bool,
+  has_confirmed: Bool,  // This is the user's own, and not the team's.
 }
 
 // This is none unless the user is on a team that has credit.
@@ -43,6 +44,7 @@ export query wallet(user: User, db: State, id: Text) -> Wallet? {
     free: book.spendable(place) - book.total(sheet.pledges),
     pledges: listed(sheet, db.names),
     has_finished: db.has_finished(id, team_id, auction.stage),
+    has_confirmed: db.has_confirmed(id, user.id, team_id),
   }
 }
 
@@ -95,6 +97,7 @@ export mutation set(
   auction = access.auction(db, id)
   (team_id, place) = access.bidder(db, user, auction)
   _ = access.deadline_of_open_round(auction, round, tx.now)
+  access.check_has_confirmed(db, user, id, team_id)
   lot = lot_needing_pledges(auction.ledger, lot_number)
 
   var sheet = access.own_sheet(db, user, id)
@@ -135,6 +138,7 @@ spec fn may_pledge(
   auction.stage is :bidding(open_round, closes_at)
     and open_round == round
     and now < closes_at
+    and db.confirmed.row((id, user_id)) == team_id
     and not accounting.is_covered(book, lot)
     and total_with(db, user_id, id, book, lot_number, amount) <= accounting.credit_left(book, place)
 }

@@ -28,6 +28,7 @@ test "four colleagues pledge 200 MB at once from 500, and exactly two succeed" (
     q = prepared()
     colleagues = ["cy", "di", "ed", "flo"].map(name => seated(q.admin, name, q.red))
     q.admin.send(q.opening(Clock.now() + 2h))
+    q.confirm(colleagues)
     simulate(only: [], () => {
       replies = tasks.map_index(4, i => {
         wait(1ms * lags[i])
@@ -45,6 +46,7 @@ test "a pledge doesn't replace a colleague's that its maker hasn't seen" {
   play(() => {
     (q, (cy, cy_id)) = (opened(), invited("cy"))
     q.ann.send(Server.teams.seat(q.red, cy_id))
+    q.confirm([copy cy])
     _ = q.ann.send(q.pledge(:first, 1, 400))
     expect cy.send(q.pledge(:first, 1, 50)) fails e and e.code == "changed_elsewhere"
     _ = cy.send(q.pledge(:first, 1, 50, was: 400))
@@ -60,6 +62,7 @@ test "a pledge needs a team with credit, a round that's open and a real lot" {
     expect q.ann.send(pledging) fails e and e.message == "That round hasn't opened yet."
 
     q.admin.send(q.opening(Clock.now() + 2h))
+    q.confirm([copy q.ann])
     expect anonymous().send(pledging) fails e and e.kind is :signed_out
     expect q.admin.send(pledging) fails e and e.message == "You have to be on a team to pledge."
     expect cy.send(pledging) fails e and e.message == "Your team has no credit in this auction."

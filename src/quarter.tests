@@ -15,7 +15,7 @@ import ./pledges { Wallet }
 import ./rounds
 import ./setup { Division }
 import ./state { Round }
-import ./teams { seated }
+import ./teams { confirming, seated }
 
 pub data Quarter {
   id: Text,
@@ -62,15 +62,21 @@ pub fn prepared_with(paste: Str, amounts: [Megabytes]) -> Quarter {
   Quarter { id, red, blue, green, admin, ann, bo }
 }
 
-// The first round closes in two hours, and the rescue round lasts for one.
+// The first round closes in two hours, and the rescue round lasts for one. Ann and Bo have
+// confirmed their teams' lists.
 pub fn opened() -> Quarter {
   quarter = prepared()
   quarter.admin.send(quarter.opening(Clock.now() + 2h))
+  quarter.confirm([copy quarter.ann, copy quarter.bo])
   quarter
 }
 
 pub fn Quarter.opening(self, closes_at: Moment, rescue: RescueLength = :hour) -> ExportCall<()> {
   Server.rounds.open(@id, Seen.of(@admin.send(Server.setup.current(@id))), closes_at, rescue)
+}
+
+pub fn Quarter.confirm(self, members: [TestClient]) {
+  for member in members { member.send(confirming(member, @id)) }
 }
 
 pub fn Quarter.address(self) -> Text { "/auctions/{@id}" }

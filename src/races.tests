@@ -91,6 +91,7 @@ test "pledges and closings that overlap act as if they came one at a time" (
     colleagues = [copy q.ann, seated(q.admin, "cy", q.red), seated(q.admin, "di", q.red)]
     organizers = [copy q.admin, invited("olga", :organizer).0]
     q.admin.send(q.opening(Clock.now() + 2h))
+    q.confirm(colleagues)
 
     history = concurrency_check.merge(tasks.map_index(5, i => {
       if i < 3 {

@@ -7,7 +7,7 @@ import ./main { play }
 import ./people { invited }
 import ./quarter { Lag, Quarter, opened, prepared, settled }
 import ./auctions
-import ./teams
+import ./teams { confirming }
 import ./pledges
 import ./board
 import ./two_lots { just_opened }
@@ -57,6 +57,11 @@ test "the organizer is warned of a team just when nobody can pledge its credit" 
 
     is_warned = q.admin.open_tab(q.address()).texts(css(".alert")).any(it => it.contains("Green"))
     q.admin.send(q.opening(Clock.now() + 1h))
+    for member in members {
+      // They're disabled or teamless.
+      _ = member.send(confirming(member, q.id)) catch _ { continue }
+    }
+
     expect is_warned == members.all(it => it.post_call(q.pledge(:first, 1, 5)).status() != 200)
   })
 }
@@ -167,6 +172,7 @@ test "the rescue round spends what came back, and only on lots that are short" {
 test "a kept lot's excess comes back, and can't be pledged on it again" {
   play(() => {
     (q, _) = just_opened()
+    q.confirm([copy q.ann, copy q.bo])
     for member in [q.ann, q.bo] { _ = member.send(q.pledge(:first, 2, 60)) }
     q.admin.send(Server.rounds.close(q.id, :first))
     expect q.ann.send(q.pledge(:rescue, 2, 60)) fails e and e.message == "Lot 2 is already kept."
@@ -183,6 +189,7 @@ test "if nothing is short, there's no rescue round" {
     pasted = q.admin.send(Server.setup.current(q.id)).paste
     _ = q.admin.send(Server.setup.save_lines(q.id, Edit.of(pasted, "10 MB ping")))
     q.admin.send(q.opening(Clock.now() + 1h))
+    q.confirm([copy q.ann])
     _ = q.ann.send(q.pledge(:first, 1, 10))
     q.admin.send(Server.rounds.close(q.id, :first))
     expect summary(q).stage is :settled(_)
@@ -220,6 +227,7 @@ test "a pledge that arrives around the deadline is counted just if it was accept
     // The store's clock counts whole milliseconds, and the page's deadlines are whole minutes.
     closes_at = Moment.epoch() + Duration.from_ms(Clock.now().ms()) + 5s
     q.admin.send(q.opening(closes_at))
+    q.confirm([copy q.ann])
     wait(closes_at - Clock.now() - 2ms + 1ms * lag)
     is_early = Clock.now() < closes_at
     reply = simulate(only: [], () => q.ann.post_call(q.pledge(:first, 4, 100)))

@@ -1,7 +1,7 @@
 // Proves that sealed pledges stay sealed. Each `pub` function asks as any user, replaces or removes
 // another team's sheet, asks again, and claims that the reply or refusal is the same. Nothing calls
 // them. The user may have any role, so this covers organizers too.
-import calls { Edit }
+import calls { Edit, Seen }
 import server/backend { Staff, Tx, User }
 import server/members { Members }
 import server/private_rows { Private }
@@ -227,6 +227,24 @@ pub fn unseating_is_blind(
   claim result
 
   writes_alike(db, tx, secret, (edit world, _) => teams.unseat(user, edit world, team_id, user_id))
+}
+
+pub fn confirming_is_blind(
+  db: State,
+  tx: Tx,
+  user: User,
+  id: Text,
+  seen: Seen<List<teams.Colleague>>,
+  secret: Secret,
+) -> ProofOnly<Bool> fails nothing {
+  claim result
+
+  writes_alike(
+    db,
+    tx,
+    secret,
+    (edit world, edit own_tx) => teams.confirm(user, edit world, edit own_tx, id, seen),
+  )
 }
 
 pub fn withdrawing_is_blind(

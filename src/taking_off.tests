@@ -8,7 +8,6 @@ import ./main { play }
 import ./people { id_of }
 import ./pledges
 import ./quarter { Lag, Quarter, prepared }
-import ./rounds
 import ./teams { seated }
 import ./two_lots { just_opened }
 
@@ -18,6 +17,7 @@ test "Ann takes Sam off, and he can't see or change her pledge" {
   play(() => {
     (q, others) = just_opened()
     q.ann.send(Server.teams.unseat(q.red, others.sam_id))
+    q.confirm([copy q.ann])
     _ = q.ann.send(q.pledge(:first, 2, 77))
     expect others.sam.send(Server.pledges.wallet(q.id)) is none
     expect others.sam.send(q.pledge(:first, 2, 0, was: 77)) fails e and e.kind is :forbidden
@@ -82,6 +82,7 @@ test "when Ann and Sam take each other off at once, one is left, with the team's
 ) {
   play(() => {
     (q, others) = just_opened()
+    q.confirm([copy others.sam])
     _ = others.sam.send(q.pledge(:first, 1, 40))
     expect q.ann.send(Server.teams.unseat(q.red, others.ann_id)) fails e
       and e.message == "You can't take yourself off your team."
@@ -110,6 +111,7 @@ test "when Ann and Sam take each other off at once, one is left, with the team's
 test "Ann takes Sam off on the Teams screen, and the pledges leave his" with test_tabs {
   play(() => {
     (q, others) = just_opened()
+    q.confirm([copy q.ann])
     _ = q.ann.send(q.pledge(:first, 2, 77))
     (anns, sams) = (q.ann.open_tab("/teams"), others.sam.open_tab(q.address()))
     expect sams.is_visible("77") and anns.count(css(".members button")) == 1

@@ -1,5 +1,5 @@
 // The teams that share the log store, and who is on each.
-import calls { Edit }
+import calls { Edit, Seen }
 import unicode
 import server/backend { Staff, Tx, User }
 import server/members { Members }
@@ -131,6 +131,32 @@ export mutation unseat(user: User, edit db: State, team_id: Text, user_id: Text)
   if db.team_of(user_id) != team_id { fail calls.invalid("That person has already left the team.") }
   db.seats.remove(user_id)
   if db.is_bidding() { db.taken_off.put(user_id, team_id) }
+}
+
+// The user agrees that her team's members, as the roster showed them, will see her pledges.
+export mutation confirm(
+  user: User,
+  edit db: State,
+  edit tx: Tx,
+  auction_id: Text,
+  seen: Seen<List<Colleague>>,
+) {
+  // Nobody is on her team whom she wasn't shown.
+  claim if succeeds {
+    every id: Text {
+      if db.seats.row(id) == db.seats.row(user.id) { seen.value.any(shown => shown.id == id) }
+    }
+  }
+
+  auction = access.auction(db, auction_id)
+  (team_id, _) = access.bidder(db, user, auction)
+  if auction.stage is not :bidding(_, _) { fail calls.invalid("No round of this auction is open.") }
+  seen.check_unchanged(
+    members_of(db, tx.members, user, team_id),
+    message: "Your team's list has changed since you saw it. Check it again before you confirm.",
+  )
+
+  db.confirmed.put((auction_id, user.id), team_id)
 }
 
 fn find(db: State, id: Str) -> Team {

@@ -45,6 +45,7 @@ fn opened_with_four_teams() -> (Quarter, List<TestClient>) {
     seated(q.admin, "di", gold),
   ]
   q.admin.send(q.opening(Clock.now() + 2h))
+  q.confirm(bidders)
   (q, bidders)
 }
 

@@ -84,6 +84,8 @@ def prepare(admin, team_ids):
 
 def bid(id, team, cookie):
     """Four teams back each of the first hundred lots, with more than it needs between them."""
+    own = next(it for it in call(cookie, "teams/roster")["teams"] if it["is_mine"])
+    call(cookie, "teams/confirm", auction_id=id, seen=own["members"])
     for n in range(PLEDGES):
         change = {"was": 0, "now": 300 + team}
         call(cookie, "pledges/set", id=id, round="first", lot_number=team // 4 * PLEDGES + n + 1, change=change)
