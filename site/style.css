@@ -13,7 +13,7 @@ h1, h2, h3, .brand { font-family: var(--font-heading); font-weight: 700; text-tr
 h1 { font-size: 2.1rem }
 h2 { font-size: 1.3rem }
 .short-form { max-width: 28rem }
-.teams { display: grid; grid-template-columns: repeat(auto-fill, minmax(17rem, 1fr)); gap: 1rem }
+.teams { display: grid; grid-template-columns: repeat(auto-fill, minmax(min(21rem, 100%), 1fr)); gap: 1rem }
 
 .sign-in { width: 100%; max-width: 24rem; margin-inline: auto; border-top: 0.5rem solid var(--safety-orange) }
 main > .sign-in { margin-top: 8vh }

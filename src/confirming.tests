@@ -1,5 +1,6 @@
 // Each member confirms her team's list before she pledges, since those people see her pledges.
-import server/scenarios { kill, start, wait }
+import test_tabs { css }
+import server/scenarios { becomes_true, kill, start, wait }
 import ./head_starts
 import ./main { play }
 import ./people { not_yet_joined }
@@ -77,5 +78,64 @@ test "only a team's member confirms, and only while a round is open" {
     expect q.ann.send(confirming(q.ann, q.id)) fails e
       and e.message == "No round of this auction is open."
     expect q.admin.send(confirming(q.ann, q.id)) fails e and e.kind is :forbidden
+  })
+}
+
+test "the bidding screen asks Ann once, and she can take Sam off there" with test_tabs {
+  play(() => {
+    (q, _) = just_opened()
+    tab = q.ann.open_tab(q.address())
+    expect tab.is_visible("These people will see your pledges,")
+    expect tab.texts(css(".to-confirm :is(.name, .email)"))
+      == ["ann", "ann@example.com", "sam", "sam@elsewhere.example"]
+    tab.click("Pledge, lot 2")
+    expect tab.has_text(css("dialog"), "confirm your team's list")
+      and not tab.is_visible("Seal pledge")
+    tab.click("Close")
+
+    tab.click("Take sam off Red")
+    tab.click("Confirm this list")
+    tab.click("Pledge, lot 2")
+    tab.type(css("dialog input"), "77")
+    tab.click("Seal pledge")
+    expect tab.texts(css(".wallet dd")) == ["77 MB", "73 MB"]
+
+    q.admin.send(Server.rounds.close(q.id, :first))
+    tab.reload()
+    expect tab.is_visible("Lots that fell short") and tab.count(css(".to-confirm")) == 0
+    expect q.admin.open_tab(q.address()).count(css(".to-confirm")) == 0
+  })
+}
+
+test "a press just after the list has grown doesn't confirm it" with test_tabs {
+  play(() => {
+    (q, others) = just_opened()
+    tab = q.ann.open_tab(q.address())
+    others.sam.send(Server.teams.seat(q.red, others.cy_id))
+    if each(false, true) {
+      expect becomes_true(15s, () => tab.is_visible("cy@example.com"))
+    }
+
+    tab.click("Confirm this list")
+    expect not q.wallet(q.ann).has_confirmed
+    expect becomes_true(15s, () => tab.texts(css(".to-confirm .name")) == ["ann", "cy", "sam"])
+  })
+}
+
+test "Sam's list has someone who is only invited, with her mark, and someone who is disabled"
+    with test_tabs {
+  play(() => {
+    (q, others) = just_opened()
+    office = q.admin.open_tab("/people")
+    office.type("Their name", "dee")
+    office.type("Their email", "dee@ex\u{430}mple.com")
+    office.click("Invite")
+    q.ann.send(Server.teams.seat(q.red, people.id_of(q.admin, "dee")))
+    q.admin.send(Server.people.set_disabled(others.ann_id, true))
+
+    tab = others.sam.open_tab(q.address())
+    expect tab.texts(css(".to-confirm .name")) == ["ann", "dee", "sam"]
+    expect tab.texts(css(".who:has(.lookalike) :is(.name, .lookalike)"))
+      == ["dee", "Possible look-alike"]
   })
 }

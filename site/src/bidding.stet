@@ -2,6 +2,7 @@
 import ../../src/auctions { Round }
 import ../../src/board { Board, Standing }
 import ../../src/pledges { Wallet }
+import ./confirm_card { ConfirmCard }
 import ./credit_shares { CreditShares }
 import ./lot_dialog { LotDialog, PledgeForm }
 import ./lot_table { LotTable }
@@ -13,6 +14,7 @@ pub view Bidding(board: Board, round: Round, closes_at: Moment, wallet: Wallet?)
   live short = board.standings.filter(standing => standing.verdict is :short)
   live kept = board.standings.filter(standing => standing.verdict is :kept)
 
+  if wallet?.has_confirmed == false { <ConfirmCard auction_id={board.summary.id}/> }
   <div class="columns">
     if wallet is some(own) {
       <WalletCard wallet={own} round={round}/>
@@ -71,7 +73,7 @@ view Lots(id: Text, standings: List<Standing>, round: Round, wallet: Wallet?) {
   />
   if standings.first_where(it => @chosen == it.lot.number) is some(standing) {
     <LotDialog standing={standing} on.close={@chosen = none}>
-      if wallet is some(own) {
+      if wallet is some(own) and own.has_confirmed {
         <PledgeForm
           id={id}
           round={round}
@@ -80,6 +82,9 @@ view Lots(id: Text, standings: List<Standing>, round: Round, wallet: Wallet?) {
           on.close={@chosen = none}
         />
       } else {
+        if wallet is not none {
+          <p class="alert">"Before you pledge, confirm your team's list at the top of this page."</p>
+        }
         <div><button on.click={@chosen = none}>"Close"</button></div>
       }
     </LotDialog>

@@ -1,11 +1,32 @@
 // How a person is shown to a team. An organizer chooses their name, so it's the address that
 // counts.
 import avatar { Avatar }
-import ../../src/teams { Colleague }
+import icons { Icon }
+import ../../src/teams { Colleague, ListedTeam }
 
 const mark = "Possible look-alike"
 
-pub view ColleagueLabel(person: Colleague) {
+pub view Members(team: ListedTeam) {
+  if team.members.is_empty() { <p class="muted">"Nobody can bid for this team yet."</p> }
+  <ul class="members">
+    for member in team.members {
+      <li class="row">
+        <ColleagueLabel person={member}/>
+        if team.removable_ids.has(member.id) {
+          <button
+            class="ghost icon small end"
+            aria-label="Take {member.name} off {team.name}"
+            on.click={await Server.teams.unseat(team.id, member.id)}
+          >
+            <Icon name={icons.x}/>
+          </button>
+        }
+      </li>
+    }
+  </ul>
+}
+
+view ColleagueLabel(person: Colleague) {
   <Avatar name={person.name}/>
   <div class="who">
     <div class="name">{person.name}</div>

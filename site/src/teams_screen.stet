@@ -4,7 +4,7 @@ import icons { Icon }
 import locale
 import widgets/menus
 import ../../src/teams { ListedTeam, Roster }
-import ./colleague_parts { ColleagueLabel, option_text }
+import ./colleague_parts { Members, option_text }
 import ./layout { Shell }
 
 view TeamsScreen() at "/teams" in Shell {
@@ -70,26 +70,6 @@ view TeamCard(team: ListedTeam, roster: Roster) {
     <Members team={team}/>
     if team.may_add and not roster.unseated.is_empty() { <SeatForm team={team} roster={roster}/> }
   </article>
-}
-
-view Members(team: ListedTeam) {
-  if team.members.is_empty() { <p class="muted">"Nobody can bid for this team yet."</p> }
-  <ul class="members">
-    for member in team.members {
-      <li class="row">
-        <ColleagueLabel person={member}/>
-        if team.removable_ids.has(member.id) {
-          <button
-            class="ghost icon small end"
-            aria-label="Take {member.name} off {team.name}"
-            on.click={await Server.teams.unseat(team.id, member.id)}
-          >
-            <Icon name={icons.x}/>
-          </button>
-        }
-      </li>
-    }
-  </ul>
 }
 
 view SeatForm(team: ListedTeam, roster: Roster) {
