@@ -83,7 +83,9 @@ view Lots(id: Text, standings: List<Standing>, round: Round, wallet: Wallet?) {
         />
       } else {
         if wallet is not none {
-          <p class="alert">"Before you pledge, confirm your team's list at the top of this page."</p>
+          <p class="alert">
+            "Before you pledge, confirm your team's list at the top of this page."
+          </p>
         }
         <div><button on.click={@chosen = none}>"Close"</button></div>
       }
