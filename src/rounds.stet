@@ -73,7 +73,7 @@ fn end_of_first_hour(auction: Auction) -> Moment? {
 // The server doesn't know the reader's time zone, so this also says how long there is to wait.
 fn when(moment: Moment, now: Moment) -> Text {
   clock = time.time_of_day(moment + 999ms)  // This rounds up to a whole second.
-  minutes = max(0, (moment - now).ms()).ceil_div(1m.ms()).with_noun("minute", "minutes")
+  minutes = (moment - now).ms().ceil_div(1m.ms()).with_noun("minute", "minutes")
   "in {minutes}, at {clock.hour.zero_pad(2)}:{clock.minute.zero_pad(2)}:{clock.second.zero_pad(2)} UTC"
 }
 
@@ -105,6 +105,7 @@ pub fn close_at_deadlines() {
   jobs.when_due(database, db => db.auctions.times(it => it.deadline), close_overdue)
 }
 
+// The rules' proof doesn't know that this only runs at the deadline, so it tests the hour again.
 fn close_overdue(edit db: State, edit tx: Tx, id: Str) {
   check_may_close(db, id, tx.now) catch _ { panic("no deadline is in a rescue round's first hour") }
   close_round(edit db, edit tx, id)

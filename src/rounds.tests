@@ -183,6 +183,11 @@ test "a kept lot's excess comes back, and can't be pledged on it again" {
   })
 }
 
+test "a rescue round that an earlier release opened has no least length" {
+  auction = Auction { title: "Q1", stage: :bidding(:rescue, Moment.epoch() + 24h) }
+  expect end_of_first_hour(auction) is none
+}
+
 test "if nothing is short, there's no rescue round" {
   play(() => {
     q = prepared()

@@ -194,7 +194,7 @@ pub State is saved_state.Stored {
   }
 }
 
-// A team chooses who sees its pledges by their names. Two that an earlier release saved may stay.
+// Most screens show people and teams by name alone. Two that an earlier release saved may stay.
 fn new_names_are_free(before: State, after: State) -> Bool {
   after.names.all_new_values(
     before.names,
@@ -321,6 +321,7 @@ fn rescue_is_offered(before: State, after: State) -> Bool {
   })
 }
 
+// The hour is counted from `rescue_opened_at`, so only the change that opens the round may set that.
 fn rescue_lasts_an_hour(before: State, after: State, now: Moment) -> Bool {
   after.auctions.all_changes(before.auctions, (id, old_auction, new_auction) => {
     auction = new_auction else return true
