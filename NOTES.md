@@ -1,14 +1,7 @@
 # Notes
 
 ## Open questions
-1. **Should a team approve its members, and see their addresses?** Today an organizer can read a team's sealed pledges through a second account, which the spec forbids. She can seat it before bidding opens, or give it a name that a team expects to add, such as one that has no account yet or one spelled with a Cyrillic letter. Teams see only names, since email addresses are kept from members. Closing this means showing teammates each other's addresses, and having a team approve its list before it pledges.
-2. **May an organizer staff an empty team during a round?** She can, even with herself, and even after withdrawing its only invitation. She then spends its credit, and sees the pledges of whoever she adds. Otherwise a team that's empty at the opening would sit the auction out.
-3. **Should a rescue round have a least length?** An organizer can close it at once, even after pledging for her own team. She can also disable a rival team's members during a round.
-4. **Should someone have to accept a seat?** A member can add anyone who has no team, and during a round that can't be undone, even if another team needed them.
-5. **Should rounding even out across lots?** It always falls the same way. Two teams that each pledge 1 MB on fifty lots of 1 MB are charged 0 and 50.
-6. **Is every word with a digit an identifier, and every value of a field such as `session=`?** Here they are, so the statuses 200 and 500 are one lot, as are `Utf8Error` and `Base64Error`, or `session=created` and `session=expired`. A team can't keep one without the other.
-7. **Is `Db::add:42` an address or a name?** It's a valid IPv6 address with a digit, so it's blanked, and is one lot with `Db::feed:42`, though their words differ. `feed::42` is blanked too, while `feed::54321` is no address and keeps its word. Nothing in such a line tells which was meant.
-8. **Is `root@10.0.0.1` an email address?** Here it is, with any IP address as its host, so the name is blanked too. `root@7` isn't one, and keeps its word.
+1. **Does withdrawing an invitation count as taking someone off a team?** Here it doesn't, since they've never signed in or seen a pledge. So an organizer can do it during a round. If she invites the same address again, that's a new account, which may join another team. If the team is left empty, a rescue round no longer waits for it.
 
 ## Rules that must always hold
 Who may do what:
@@ -33,7 +26,7 @@ Pledges:
 - Until its round closes, my pledge is seen only by people whom I confirmed, or whom my team added afterwards.
 - Nobody is on two teams in one round. Someone who is taken off during a round can join no other team until no round is open, though his own may add him back.
 - While a round is open, only a team's own members can add someone to it or take a teammate off. An organizer can still give an empty team its first member, or withdraw an invitation that hasn't been accepted.
-- No two people, and no two teams, are given the same name, since a team chooses its members by name. Case, spacing and invisible characters don't make a name different.
+- No two people, and no two teams, are given the same name. Case, spacing and invisible characters don't make a name different.
 - A team that has sealed pledges always has a member, so an empty team has none to give away.
 
 Results:
@@ -50,29 +43,31 @@ Results:
 ## Other rules that a user would notice
 - Everything is counted in whole megabytes a day, and 1 GB is 1,000 MB. A lot's lines are read to the byte, added up and then rounded up, to at least 1 MB.
 - A volume is in KB, MB, GB or TB. A bare number before a tab is in MB, unless another unit such as GiB, G, bytes or MB/s follows it, which is refused. So is a volume for another period, such as `5 GB per hour`, and a comma that doesn't divide thousands, as in `0,500 GB`.
-- Any word with a digit in it counts as a number or an identifier, so lines with the statuses 200 and 500 are one lot. So do UUIDs, email addresses, and the values of fields such as `user=` and `order_id=`.
+- Any word with a digit in it counts as a number or an identifier, so lines with the statuses 200 and 500 are one lot, as are `Utf8Error` and `Base64Error`. So do UUIDs, email addresses, and any value of a field such as `user=`, `order_id=` or `session=`, even `created` or `expired`.
+- An email address may have an IP address as its host, as `root@10.0.0.1` does. `root@7` isn't one.
 - A field counts as an id if it's named like `order_id`, `orderId` or `USERID`, but not just because it ends in those letters, as `PAID` does.
 - Such a field's value runs to its closing quote, if it has one. Otherwise it ends at a space, or at any ASCII punctuation but `. - _ + @ : / \ = % ~ * $ #` and the apostrophe in a name such as `o'brien`. It also ends at Chinese or Japanese punctuation. One that's in ASCII and has a digit ends at a word in a language without spaces, as in `id=123已支付`.
 - A number's sign, point, commas and unit are blanked with it. The unit may have µ in it, as the micro sign or the Greek letter.
 - A MAC address is one value. That's six pairs of hex digits, in either case, joined by colons or by hyphens.
-- So is an IPv6 address that has a digit, in any standard form and with any zone, such as `%eth0`. Names in a longer path, such as `app::db::e2e`, aren't taken for one.
+- So is an IPv6 address that has a digit, in any standard form and with any zone, such as `%eth0`. `Db::add:42` is one, and `feed::54321` isn't. Names in a longer path, such as `app::db::e2e`, aren't taken for one.
 - An IP address in brackets with a port is one value, as is `[::]:80`. Brackets with no port stay in the line.
 - A draft's lots are made afresh from its lines when they're saved, when it's copied from an earlier auction, and when bidding opens. Until then, the list of auctions and its members' view show the lots that were last saved.
 - A paste may have up to 400 KB and make up to 500 lots, and a line may have up to 2,000 bytes. A lot keeps three of its lines as examples.
 - Lines that haven't been saved aren't stored on the device, so the page asks before it's left or reloaded.
 - A line such as `# Checkout` starts a section. A lot belongs to the section where it first appears.
-- A person is on one team at most. A member may take a teammate off at any time, though not herself. The team's pledges stay, and he at once loses sight of them.
+- A person is on one team at most, and needn't accept a seat. A member may take a teammate off at any time, though not herself. The team's pledges stay, and he at once loses sight of them.
+- During a round, an organizer may staff an empty team, even with herself, and may disable people.
 - An address with a character outside ASCII is marked as a possible look-alike. So is a domain with `xn--`, which is how a browser's email field sends such a character. Someone with no team is shown no addresses, and an organizer is shown them all.
 - A disabled person's name stays taken. The admins that the settings add are called Admin, Admin 2 and so on.
 - A team can't be removed while it has members, or credit in any auction. Some storage may be left undivided.
-- Each round closes at its deadline. An organizer can move that or close the round early. The rescue round's length is counted from when the first round really closes, and it's skipped if no lot is short.
+- Each round closes at its deadline. An organizer can move that or close the round early, within the limits below. The rescue round's length is counted from when the first round really closes, and it's skipped if no lot is short.
 - In its first hour, a rescue round can be closed only once every team that has credit and a member has said that it has finished. An invited or disabled member counts. The refusal names the teams that haven't, and says when the hour is up, in minutes and in UTC.
 - A rescue round's deadline can never be moved into that hour. One that an earlier release opened has neither limit.
 - Once bidding has opened, each member confirms her team's list before she first sets, changes or withdraws a pledge in that auction. The list has every name and address, invited and disabled people included. She needn't confirm to see the team's pledges, to change who is on it, or to say that it has finished.
 - A confirmation is refused if a person, a name or an address on the list has changed since she saw it. It counts for her alone, and lasts through both rounds, through her team's later additions, and if she's taken off and added back. Pledges that an earlier release sealed stay.
 - A team has one pledge on a lot in each round, which any of its members can change or withdraw. It may be more than the lot needs.
 - A rescued lot's excess is shared by the pledges of both rounds.
-- Each charge is within 1 MB of the team's exact share. It's rounded down and the fraction is carried to the next team, in the order of the manual's team accounts.
+- Each charge is within 1 MB of the team's exact share. It's rounded down and the fraction is carried to the next team, in the order of the manual's team accounts. Rounding is lot by lot, and doesn't even out across lots.
 - A team can tell everyone that it has finished a round. That doesn't lock its pledges.
 - The manual lists every part, but a section's figure draws only its 12 largest. The parts list can be downloaded once the auction is settled.
 - An auction can be deleted only before bidding opens.

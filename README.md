@@ -6,7 +6,7 @@ Teams pool sealed bids to decide which kinds of log line stay searchable. An org
 
     ADMIN_EMAIL=you@example.com ADMIN_PASSWORD=a-long-password stet run
 
-Open the address that it prints, sign in, and press **Load a sample quarter**. Invite people on the People screen, where each invitation's link is printed in the terminal in place of being mailed. Put them or yourself on teams, and open bidding.
+Open the address that it prints, sign in, and press **Load a sample quarter**. Invite people on the People screen, where each invitation's link is printed in the terminal in place of being mailed. Put them or yourself on teams, and open bidding. Each member confirms her team's list before she pledges.
 
 `stet test --scripts` runs the tests, which need Node 22.15 or later, Chromium and Python 3. `stet prove` runs the proofs.
 
@@ -29,26 +29,30 @@ Of settling, for any pledges (src/settlement.stet, src/ledger.stet and src/ledge
 - A team's refund on a kept lot is within 1 MB of its proportional share of the excess. This counts on there being no rescue pledge on a lot that's already kept, which is proved of every mutation and job.
 - The teams' charges add up to the volume kept.
 
-Of what the server answers (src/board.stet and src/pledges.stet):
+Of what the server answers (src/board.stet, src/pledges.stet and src/teams.stet):
 - The board says truly which lots are short, and by how much.
 - In each team's account, pledges on short lots return in full, and all that isn't charged on kept lots returns as the excess.
 - A wallet's sealed and free amounts are right, and its parts add up to the team's credit.
-- A pledge is accepted just when its team has credit in the auction and can afford it, the round is open, the lot is short, and no colleague has changed it unseen. It's saved as it was sent, and the team's other pledges are left alone.
+- A pledge is accepted just when its team has credit in the auction and can afford it, its maker has confirmed the team's list, the round is open, the lot is short, and no colleague has changed it unseen. It's saved as it was sent, and the team's other pledges are left alone.
+- A confirmation is accepted only if everyone on her team is on the list that she sent.
+- The roster gives nobody but an organizer the addresses on another team's list.
 
 Of every mutation and job (src/rules.stet and src/validity.stet):
 - No team is charged more than its credit, and its sealed pledges never come to more than it has left.
-- Those pledges are changed only by its members, and only before the deadline. Only they say that it has finished.
+- Those pledges are changed only by a member who has confirmed its list in that auction, only before the deadline, and only on lots that are short. Only its members say that it has finished.
+- A member confirms only for herself and her own team, while a round of that auction is open, and that's never undone.
 - The lots that bidding opens on are those that the auction's lines make. From then on, the lots and the credit never change.
 - A round closes on just the pledges that were sealed. It never reopens, and they never change. If a lot is short after the first round, there's a rescue round.
 - A rescue round lasts at least an hour, unless every team with credit and a member has finished, and its deadline is never less than an hour after it opened. This leaves out one that an earlier release opened. The job that closes a round at its deadline tests the hour again each time.
-- While a round is open, an organizer can't move anyone between teams, or add anyone to another team that has members. She can still withdraw a member's invitation, and staff a team that's then empty.
+- While a round is open, only a team's own members add someone to it or take someone off, and nobody takes herself off. An organizer can still withdraw a member's invitation, and staff a team that's empty.
+- No account is on two teams in one round, even after it's taken off the first.
 - Only its own members add someone to a team that has sealed pledges. This rests on such a team's having a member, which is checked on every save.
 - A change that seals a pledge changes nothing else that's in the app's tables.
 
 Of secrecy (src/secrecy.stet), for an account of any role. The proofs can't tell who is behind an account, so see "Whom you have to trust". These replies and refusals are the same whatever another team has sealed:
 - The list of auctions, the board, their own team's wallet, the roster, the setup and the spreadsheet.
 - The answer to a pledge.
-- The answers to finishing, moving a deadline, seating, unseating and withdrawing an invitation, and what those save for others to see.
+- The answers to finishing, moving a deadline, seating, unseating, confirming and withdrawing an invitation, and what those save for others to see.
 
 The compiler also checks that only a team's own lookup, the closing of a round and the rules can read sealed pledges. Outside the State's own files, nothing else can count them or look a team's up.
 
@@ -58,19 +62,24 @@ The proofs are about calls that return, and they trust Stet's store and accounts
 - The teams' credit fits in the storage.
 - Only an organizer or a deadline changes an auction, and only an organizer sets someone else's name.
 - No person or team is given a name that another has.
-- During a round, a seat only goes with its account, and a team that has sealed pledges has a member. Only withdrawing an invitation removes an account, and Stet's accounts refuse that for anyone who has had a password.
+- Only its own members add someone to a team whose list has been confirmed in an auction that's open. With the proofs about confirming, that keeps a pledge to the people whom its maker confirmed, or her team added afterwards.
+- Once no round is open, nobody is held to the team that took them off.
+- During a round, a seat is only taken by a teammate or goes with its account, and a team that has sealed pledges has a member. Only withdrawing an invitation removes an account, and Stet's accounts refuse that for anyone who has had a password.
 
 ## What's only tested
 - Reading a line's volume, and grouping lines, with generated numbers and addresses among varied words and punctuation.
 - Everything that the page and the spreadsheet show, the board's totals and lists of backers, and a wallet's list of pledges. Generated auctions with four bidding teams are compared with the spec's arithmetic.
+- That a member is shown the right addresses, that look-alikes are marked, and that no other call gives an address away.
+- Who reads each pledge, through generated changes to the teams.
 - That rounds close on time, and that valid requests other than pledges are accepted.
-- Colleagues bidding at once and while a round closes, in some 200 orders for each race. Also lost replies, crashes and restarts.
+- Colleagues bidding at once and while a round closes, or taking each other off, in some 200 orders for each race. Also lost replies, crashes and restarts.
 - That the other calls give away no sealed pledge, in either round.
 - The largest auction that was tried, with 500 lots and 40 teams (test/largest.py).
 
 ## Whom you have to trust
 - **Whoever runs the server** can read its files, which aren't encrypted. Its log shows who pledged and when, though not how much.
-- **An organizer** can put anyone on a team while no round is open, including a second account of her own, which then sees that team's pledges. The Teams screen shows only the names that she chose, so a team should check that it knows everyone there, and ask a colleague before adding them. The first three questions in NOTES.md are about this and her other powers.
+- **An organizer** can put anyone on a team while no round is open, including a second account of her own. The program can't know who is behind an account, so each member has to judge her team's list by its addresses. **A stranger who is confirmed sees the pledges, and an organizer's own accounts can still spend a team's credit or take its members off.** Only an address outside ASCII is marked, so `examp1e.com` isn't.
+- **Your teammates** can add anyone who has no team, who then sees your pledges without your being asked again.
 - **Admins** can demote or disable each other.
 
 An open page is sent nothing when another team pledges, though the time that a reply takes may show that something was being saved.
