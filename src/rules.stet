@@ -321,7 +321,8 @@ fn rescue_is_offered(before: State, after: State) -> Bool {
   })
 }
 
-// The hour is counted from `rescue_opened_at`, so only the change that opens the round may set that.
+// The hour is counted from `rescue_opened_at`, so only the change that opens the round may set
+// that.
 fn rescue_lasts_an_hour(before: State, after: State, now: Moment) -> Bool {
   after.auctions.all_changes(before.auctions, (id, old_auction, new_auction) => {
     auction = new_auction else return true
