@@ -1,23 +1,27 @@
 # Notes
 
 ## Open questions
-1. **Does withdrawing an invitation count as taking someone off a team?** Here it doesn't, since they've never signed in or seen a pledge. So an organizer can do it during a round. If she invites the same address again, that's a new account, which may join another team. If the team is left empty, a rescue round no longer waits for it.
+1. **Should a lot say "except" for an overlap that no pasted line shows?** Here it doesn't, as the ticket words it. If no 500 of `GET /login` was pasted, that lot names no exception, though a real one belongs to Server errors. Looking it up and the manual's procedure both say so, but someone who filters by the spreadsheet's Except column alone would remove it. Its Order column has what she needs.
 
 ## Rules that must always hold
 Who may do what:
 - A **visitor** sees nothing. People get an account by invitation.
-- **Anyone signed in** sees the teams, the lots, each team's credit, and every team's pledges in a round once it has closed.
+- **Anyone signed in** sees the teams, the lots, each team's credit, and every team's pledges in a round once it has closed. Once bidding has opened, she can look up a line.
 - A **team's member** also sees and changes that team's pledges while a round is open. She sees the email addresses of her teammates and of the people with no team, and never those of other teams.
-- An **organizer** also invites people, manages teams, prepares an auction, and opens and closes its rounds. She may be on one team, like anyone else. An **admin** is an organizer who also gives out roles.
+- An **organizer** also invites people, manages teams, prepares an auction and its selectors, and opens and closes its rounds. She may be on one team, like anyone else. An **admin** is an organizer who also gives out roles.
 
 Lots and credit:
-- Lines that differ only in numbers and identifiers are one lot, and its volume is the sum of theirs.
-- Replacing one number or address in a line with another never changes which lot the line is in.
-- Lines that differ in an ordinary word stay in different lots, also in languages written without spaces.
-- No pasted volume is lost or counted twice.
-- Bidding opens on the lots that the organizer's preview shows.
+- A line goes to the first selector that matches it, and each selector's lines are one lot.
+- Among the other lines:
+  - Those that differ only in numbers and identifiers are one lot.
+  - Replacing one number or address in a line with another never changes which lot the line is in.
+  - Those that differ in an ordinary word stay in different lots, also in languages written without spaces.
+- Each pasted line's volume is counted in exactly one lot, and looking that line up gives that lot.
+- A part that fits another part's pasted line always names that part as an exception.
+- A line that's looked up is never saved or logged.
+- Bidding opens on the selectors and lots that the organizer's preview shows.
 - The teams never hold more credit than there is storage, and each has one credit in an auction.
-- Once bidding opens, the lots and the credit never change.
+- Once bidding opens, the selectors, the lots and the credit never change.
 
 Pledges:
 - A team never commits more than it holds, even when two colleagues bid at once.
@@ -51,24 +55,33 @@ Results:
 - A MAC address is one value. That's six pairs of hex digits, in either case, joined by colons or by hyphens.
 - So is an IPv6 address that has a digit, in any standard form and with any zone, such as `%eth0`. `Db::add:42` is one, and `feed::54321` isn't. Names in a longer path, such as `app::db::e2e`, aren't taken for one.
 - An IP address in brackets with a port is one value, as is `[::]:80`. Brackets with no port stay in the line.
-- A draft's lots are made afresh from its lines when they're saved, when it's copied from an earlier auction, and when bidding opens. Until then, the list of auctions and its members' view show the lots that were last saved.
-- A paste may have up to 400 KB and make up to 500 lots, and a line may have up to 2,000 bytes. A lot keeps three of its lines as examples.
+- An auction has up to 50 selectors. Each has a name of up to 60 characters, unique in that auction as a team's is among teams, and a match of up to 200. Both are counted as they're typed, and neither may be blank.
+- A match is compared with the whole sample, without its volume, and case counts. Both are first trimmed, and a run of spaces or tabs is one space, even after a backslash. `*` stands for any text, even none, and `?` for one character, which is one Unicode code point. A backslash makes the next character literal, and is refused if there's none.
+- A selector that takes no line makes no lot, and is marked in the preview. Once bidding opens it plays no part, even in a lookup or in the numbers of the spreadsheet's Order. A copy of the auction still has it.
+- The lines and the selectors are saved together, or not at all. Opening is refused if either has changed since the organizer saw it.
+- A selector's lot is shown with its name and its match. A lot says "except" with the numbers of just those lots that took a pasted line which fits its pattern or match.
+- A line to look up may have 2,000 bytes. A bidder can pledge on its lot from there, unless that's already kept, and the manual says keep or remove.
+- A draft's lots are made afresh from its lines and selectors when they're saved, when it's copied from an earlier auction, and when bidding opens. Until then, the list of auctions and its members' view show the lots that were last saved.
+- A paste may have up to 400 KB and make up to 500 lots, counted after the selectors, and a line may have up to 2,000 bytes. A lot keeps three of its lines as examples.
 - Lines that haven't been saved aren't stored on the device, so the page asks before it's left or reloaded.
 - A line such as `# Checkout` starts a section. A lot belongs to the section where it first appears.
 - A person is on one team at most, and needn't accept a seat. A member may take a teammate off at any time, though not herself. The team's pledges stay, and he at once loses sight of them.
 - During a round, an organizer may staff an empty team, even with herself, and may disable people.
+- Withdrawing an invitation isn't taking someone off, so an organizer can do it during a round. If she invites the same address again, that's a new account, which may join another team. A rescue round doesn't wait for a team that's left empty.
 - An address with a character outside ASCII is marked as a possible look-alike. So is a domain with `xn--`, which is how a browser's email field sends such a character. Someone with no team is shown no addresses, and an organizer is shown them all.
 - A disabled person's name stays taken. The admins that the settings add are called Admin, Admin 2 and so on.
 - A team can't be removed while it has members, or credit in any auction. Some storage may be left undivided.
 - Each round closes at its deadline. An organizer can move that or close the round early, within the limits below. The rescue round's length is counted from when the first round really closes, and it's skipped if no lot is short.
+- A deadline that's under three days away is given in whole hours, rounded down, and in its last hour in minutes.
 - In its first hour, a rescue round can be closed only once every team that has credit and a member has said that it has finished. An invited or disabled member counts. The refusal names the teams that haven't, and says when the hour is up, in minutes and in UTC.
 - A rescue round's deadline can never be moved into that hour. One that an earlier release opened has neither limit.
 - Once bidding has opened, each member confirms her team's list before she first sets, changes or withdraws a pledge in that auction. The list has every name and address, invited and disabled people included. She needn't confirm to see the team's pledges, to change who is on it, or to say that it has finished.
 - A confirmation is refused if a person, a name or an address on the list has changed since she saw it. It counts for her alone, and lasts through both rounds, through her team's later additions, and if she's taken off and added back. Pledges that an earlier release sealed stay.
 - A team has one pledge on a lot in each round, which any of its members can change or withdraw. It may be more than the lot needs.
+- In the rescue round, a lot's row shows what the team has standing on it, apart from its new pledge.
 - A rescued lot's excess is shared by the pledges of both rounds.
 - Each charge is within 1 MB of the team's exact share. It's rounded down and the fraction is carried to the next team, in the order of the manual's team accounts. Rounding is lot by lot, and doesn't even out across lots.
 - A team can tell everyone that it has finished a round. That doesn't lock its pledges.
-- The manual lists every part, but a section's figure draws only its 12 largest. The parts list can be downloaded once the auction is settled.
+- The manual lists every part, but a section's figure draws only its 12 largest. Its procedure lists the selectors in order. The parts list can be downloaded once the auction is settled, and its last columns are Name, Order and Except.
 - An auction can be deleted only before bidding opens.
 - If none of a team's members can sign in during a round, nobody can be added to it until the auction is settled. The organizer is warned before opening if they're all disabled.
