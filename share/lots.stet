@@ -1,6 +1,7 @@
 // Turns the lines that an organizer pastes into lots. The page previews them with the same code
 // that the server saves them with.
 import ./patterns
+import ./selectors { Selector, squeezed }
 import ./volumes { Megabytes, bytes_in_megabyte, max_megabytes }
 
 // Nobody could bid on more than this, and every screen lists them all.
@@ -12,10 +13,21 @@ const max_examples = 3
 pub data Lot {
   key number: Int,
   section: Text,
-  pattern: Text,
+  pattern: Text,  // A selector's lot has its match here, squeezed.
   examples: List<Text>,
   line_count: Int,
   volume: Megabytes,
+  selector: Origin? = none,
+}
+
+// The selector that made a lot. `place` is its position among all of the auction's selectors.
+pub data Origin { place: Int, name: Text }
+
+// What a lot's lines have in common. A match that's spelled like a pattern is still another kind.
+type Kind = selector(place: Int) | pattern(Text)
+
+fn Lot.kind(self) -> Kind {
+  if @selector is some(origin) { :selector(origin.place) } else { :pattern(@pattern) }
 }
 
 pub data Reading { lots: List<Lot>, problems: List<Text> }
@@ -26,14 +38,25 @@ fn Sample.new(bytes: Int, text: Str) -> Sample {
   Sample { bytes, text, pattern: patterns.pattern_of(text) }
 }
 
-// The lines that have one pattern.
+// `matches` has each selector's match, squeezed. The first that matches decides.
+fn Sample.kind(self, matches: [Text]) -> Kind {
+  line = squeezed(@text)
+  place = matches.find_where(it => selectors.matches(it, line)) else return :pattern(@pattern)
+  :selector(place)
+}
+
+fn matches_of(chosen: [Selector]) -> List<Text> { chosen.map(it => squeezed(it.match_text)) }
+
+// The lines of one kind.
 data Group { section: Text, examples: List<Text> = [], line_count: Int = 0, bytes: Int = 0 }
 
 // Each line has a daily volume and then a sample, or else is a heading such as "# Checkout".
-pub fn read(paste: Str) -> Reading {
+pub fn read(paste: Str, chosen: [Selector] = []) -> Reading {
   // No volume is lost or counted twice: each line is in just one lot, whose volume is the sum of
   // its lines', rounded up. A line that can't be read is never dropped in silence.
-  claim if result.problems.is_empty() { holds_each_line_once(result.lots, paste.lines()) }
+  claim if result.problems.is_empty() {
+    holds_each_line_once(result.lots, paste.lines(), matches_of(chosen))
+  }
 
   // Pledges go by these numbers.
   claim every index, lot in result.lots { lot.number == index + 1 and lot.volume >= 1 }
@@ -45,10 +68,10 @@ pub fn read(paste: Str) -> Reading {
     }
   }
 
-  var groups = Map<Text, Group>(), problems = List<Text>(), section = "General"
-  lines = paste.lines()
+  var groups = Map<Kind, Group>(), problems = List<Text>(), section = "General"
+  (lines, matches) = (paste.lines(), matches_of(chosen))
   for index, line in lines {
-    invariant if problems.is_empty() { are_grouped(groups, lines[..index]) }
+    invariant if problems.is_empty() { are_grouped(groups, lines[..index], matches) }
 
     if line.is_blank() { continue }
     if line.trim().strip_prefix("#") is some(heading) {
@@ -56,21 +79,21 @@ pub fn read(paste: Str) -> Reading {
       continue
     }
 
-    add_line(edit groups, section, line.trim()) catch problem {
+    add_line(edit groups, matches, section, line.trim()) catch problem {
       problems.push("Line {index + 1} {problem.reason}.")
     }
   }
 
-  Reading { lots: numbered(groups), problems }
+  Reading { lots: numbered(groups, chosen), problems }
 }
 
 spec fn is_log_line(line: Str) -> Bool { not line.is_blank() and not line.trim().starts_with("#") }
 
-spec fn bytes_with(pattern: Text, lines: [Str]) -> Int {
+spec fn bytes_with(kind: Kind, lines: [Str], matches: [Text]) -> Int {
   lines.sum(
     line => if is_log_line(line)
         and read_sample(line.trim()) is some(sample)
-        and sample.pattern == pattern {
+        and sample.kind(matches) == kind {
       sample.bytes
     } else {
       0
@@ -78,26 +101,26 @@ spec fn bytes_with(pattern: Text, lines: [Str]) -> Int {
   )
 }
 
-spec fn holds_each_line_once(lots: [Lot], lines: [Str]) -> Bool {
+spec fn holds_each_line_once(lots: [Lot], lines: [Str], matches: [Text]) -> Bool {
   every line in lines {
     if is_log_line(line) {
       read_sample(line.trim()) is some(sample)
-        and lots.count(lot => lot.pattern == sample.pattern) == 1
+        and lots.count(lot => lot.kind() == sample.kind(matches)) == 1
     }
   }
     and every lot in lots {
-      lot.volume == max(1, bytes_with(lot.pattern, lines).ceil_div(1_000_000))
+      lot.volume == max(1, bytes_with(lot.kind(), lines, matches).ceil_div(1_000_000))
     }
 }
 
-spec fn are_grouped(groups: Map<Text, Group>, lines: [Str]) -> Bool {
+spec fn are_grouped(groups: Map<Kind, Group>, lines: [Str], matches: [Text]) -> Bool {
   every line in lines {
     if is_log_line(line) {
-      read_sample(line.trim()) is some(sample) and groups.has(sample.pattern)
+      read_sample(line.trim()) is some(sample) and groups.has(sample.kind(matches))
     }
   }
-    and every pattern: Text {
-      (groups.get(pattern)?.bytes else 0) == bytes_with(pattern, lines)
+    and every kind: Kind {
+      (groups.get(kind)?.bytes else 0) == bytes_with(kind, lines, matches)
     }
 }
 
@@ -109,13 +132,13 @@ table Problem | reason: Str {
   too_many    | "would make more than 500 lots"
 }
 
-fn add_line(edit groups: Map<Text, Group>, section: Str, line: Str) {
+fn add_line(edit groups: Map<Kind, Group>, matches: [Text], section: Str, line: Str) {
   claim if succeeds {
-    read_sample(line) is some(added) and every key: Text {
-      groups.has(key) == ((old groups).has(key) or key == added.pattern)
+    read_sample(line) is some(added) and every key: Kind {
+      groups.has(key) == ((old groups).has(key) or key == added.kind(matches))
         and (groups.get(key)?.bytes else 0)
           == ((old groups).get(key)?.bytes else 0)
-            + if key == added.pattern { added.bytes } else { 0 }
+            + if key == added.kind(matches) { added.bytes } else { 0 }
     }
   }
 
@@ -123,12 +146,12 @@ fn add_line(edit groups: Map<Text, Group>, section: Str, line: Str) {
   sample = read_sample(line) else fail Problem.no_volume
   if sample.text.is_empty() { fail Problem.no_sample }
 
-  pattern = sample.pattern
-  if groups.size >= max_lots and not groups.has(pattern) { fail Problem.too_many }
-  room = max_megabytes * bytes_in_megabyte - (groups.get(pattern)?.bytes else 0)
+  kind = sample.kind(matches)
+  if groups.size >= max_lots and not groups.has(kind) { fail Problem.too_many }
+  room = max_megabytes * bytes_in_megabyte - (groups.get(kind)?.bytes else 0)
   if sample.bytes > room { fail Problem.too_large }
 
-  edit group = groups.get_or_insert(pattern, Group { section })
+  edit group = groups.get_or_insert(kind, Group { section })
   group.bytes += sample.bytes
   group.line_count += 1
   if group.examples.size < max_examples and not group.examples.has(sample.text) {
@@ -167,31 +190,42 @@ fn names_other_period(words: Str) -> Bool {
 }
 
 // Sections stay in the order that they were pasted in, and each has its largest lot first.
-fn numbered(groups: Map<Text, Group>) -> List<Lot> {
-  claim every key: Text {
-    result.count(lot => lot.pattern == key) == if groups.has(key) { 1 } else { 0 }
+fn numbered(groups: Map<Kind, Group>, chosen: [Selector]) -> List<Lot> {
+  claim every key: Kind {
+    result.count(lot => lot.kind() == key) == if groups.has(key) { 1 } else { 0 }
   }
 
   claim every lot in result {
-    groups.get(lot.pattern) is some(group)
+    groups.get(lot.kind()) is some(group)
       and lot.volume == max(1, group.bytes.ceil_div(bytes_in_megabyte))
   }
 
   claim every index, lot in result { lot.number == index + 1 }
 
-  var lots = groups.map((pattern, group) => Lot {
-    number: 0,
-    section: group.section,
-    pattern,
-    examples: group.examples,
-    line_count: group.line_count,
-    volume: max(1, group.bytes.ceil_div(bytes_in_megabyte)),
-  })
-
+  var lots = groups.map((kind, group) => unnumbered_lot(kind, group, chosen))
   sections = lots.map(lot => copy lot.section)
   lots.sort_by(lot => (sections.find(lot.section) else panic("it's listed"), -lot.volume))
   for index in 0..lots.size { lots[index].number = index + 1 }
   lots
+}
+
+fn unnumbered_lot(kind: Kind, group: Group, chosen: [Selector]) -> Lot {
+  Lot {
+    number: 0,
+    section: group.section,
+    pattern: match kind {
+      :selector(place) => squeezed(chosen[place].match_text)
+      :pattern(pattern) => pattern
+    },
+    examples: group.examples,
+    line_count: group.line_count,
+    volume: max(1, group.bytes.ceil_div(bytes_in_megabyte)),
+    selector: if kind is :selector(place) {
+      Origin { place, name: chosen[place].name }
+    } else {
+      none
+    },
+  }
 }
 
 pub fn total_volume(lots: [Lot]) -> Int { lots.sum(lot => Int(lot.volume)) }

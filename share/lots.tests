@@ -1,3 +1,5 @@
+import ./web_and_jobs { selectors_of, usual }
+
 fn summary(paste: Str) -> List<Text> {
   read(paste).lots.map(lot => "{lot.number} {lot.section}: {lot.pattern} = {lot.volume}")
 }
@@ -212,4 +214,61 @@ test "a number's commas are only read where they divide its thousands" (digits: 
 
 test "any text can be read" (start: Text, rest: Text) {
   expect read("{start}\n1{rest}\n1 MB{rest}").lots.all(lot => lot.volume >= 1)
+}
+
+// ## Selectors
+
+fn selected(paste: Str, pairs: [(Str, Str)]) -> List<Text> {
+  read(paste, selectors_of(pairs)).lots.map(lot => {
+    name = if lot.selector is some(origin) { "{origin.name} " } else { Text("") }
+    "{lot.number} {lot.section}: {name}`{lot.pattern}` = {lot.volume}"
+  })
+}
+
+test "each selector's lines are one lot, and one that takes no line makes none" {
+  expect read(web_and_jobs.paste).lots.map(lot => Int(lot.volume)) == [12_040, 905, 60, 50]
+  expect selected(web_and_jobs.paste, usual) == [
+    "1 Web: `GET /pay <*> <*>` = 12000",
+    "2 Web: `GET /cart <*> <*>` = 900",
+    "3 Web: Server errors `GET * 5?? *` = 45",
+    "4 Jobs: Cron `* cron job done` = 110",
+  ]
+}
+
+test "a line goes to the first selector that matches it" {
+  cart: [(Str, Str)] = [("Cart", "GET /cart *")]
+  expect selected(web_and_jobs.paste, cart + usual)[1..3]
+    == ["2 Web: Cart `GET /cart *` = 905", "3 Web: Server errors `GET * 5?? *` = 40"]
+  expect selected(web_and_jobs.paste, usual + cart)[1..3]
+    == ["2 Web: Cart `GET /cart *` = 900", "3 Web: Server errors `GET * 5?? *` = 45"]
+}
+
+test "a match is compared with the whole sample, and its lot is rounded up once" {
+  paste = ["a?b 1", "a?b   2", "axb 3", "aéb 4", "A?b 5"].map(it => "400 KB {it}").join("\n")
+  (match_text, examples, line_count, volume) = each(
+    (`a\?b ?`, "a?b 1|a?b   2", 2, 1),
+    ("a?b ?", "a?b 1|a?b   2|axb 3", 4, 2),
+    ("a?b", "", 0, 0),
+    ("*a?b 1*", "a?b 1", 1, 1),
+    ("400 KB *", "", 0, 0),
+  )
+
+  taken =
+    read(paste, selectors_of([("Some", match_text)])).lots.filter(it => it.selector is not none)
+  expect taken.flat_map(lot => copy lot.examples).join("|") == examples
+  expect taken.sum(lot => lot.line_count) == line_count and total_volume(taken) == volume
+}
+
+test "a match that's spelled like a pattern doesn't get that pattern's lines" {
+  expect selected("5 MB a 1\n7 MB a <x>", [("Tags", "a <*>")])
+    == ["1 General: Tags `a <*>` = 7", "2 General: `a <*>` = 5"]
+}
+
+test "the limits count lots after selectors" {
+  lines = List.filled_by(501, i => "1 MB {"x".repeat(i + 1)}").join("\n")
+  expect read(lines, selectors_of([("One", "?"), ("Two", "??")])).problems
+    == ["Line 501 would make more than 500 lots."]
+  expect read("1 MB y\n{lines}", selectors_of([("Most", "xxx*")])).problems.is_empty()
+  expect read("1000 TB a\n1 KB b", selectors_of([("All", "*")])).problems
+    == ["Line 2 brings its lot to more than a petabyte a day."]
 }
