@@ -18,6 +18,7 @@ pub data Lot {
   line_count: Int,
   volume: Megabytes,
   selector: Origin? = none,
+  exceptions: List<Int> = [],  // The other lots that took a pasted line which fits this one.
 }
 
 // The selector that made a lot. `place` is its position among all of the auction's selectors.
@@ -47,8 +48,25 @@ fn Sample.kind(self, matches: [Text]) -> Kind {
 
 fn matches_of(chosen: [Selector]) -> List<Text> { chosen.map(it => squeezed(it.match_text)) }
 
+// The kinds that this sample fits too, though an earlier selector takes it.
+fn Sample.other_kinds(self, matches: [Text], place: Int) -> List<Kind> {
+  line = squeezed(@text)
+  var kinds: List<Kind> = [:pattern(@pattern)]
+  for later in place + 1..matches.size {
+    if selectors.matches(matches[later], line) { kinds.push(:selector(later)) }
+  }
+
+  kinds
+}
+
 // The lines of one kind.
-data Group { section: Text, examples: List<Text> = [], line_count: Int = 0, bytes: Int = 0 }
+data Group {
+  section: Text,
+  examples: List<Text> = [],
+  line_count: Int = 0,
+  bytes: Int = 0,
+  other_kinds: Set<Kind> = Set(),  // Each fits at least one of these lines too.
+}
 
 // Each line has a daily volume and then a sample, or else is a heading such as "# Checkout".
 pub fn read(paste: Str, chosen: [Selector] = []) -> Reading {
@@ -84,7 +102,7 @@ pub fn read(paste: Str, chosen: [Selector] = []) -> Reading {
     }
   }
 
-  Reading { lots: numbered(groups, chosen), problems }
+  Reading { lots: with_exceptions(numbered(groups, chosen), groups), problems }
 }
 
 spec fn is_log_line(line: Str) -> Bool { not line.is_blank() and not line.trim().starts_with("#") }
@@ -157,6 +175,10 @@ fn add_line(edit groups: Map<Kind, Group>, matches: [Text], section: Str, line: 
   if group.examples.size < max_examples and not group.examples.has(sample.text) {
     group.examples.push(sample.text)
   }
+
+  if kind is :selector(place) {
+    for other in sample.other_kinds(matches, place) { _ = group.other_kinds.add(other) }
+  }
 }
 
 const number_bytes = ascii_set("0123456789.,")
@@ -226,6 +248,30 @@ fn unnumbered_lot(kind: Kind, group: Group, chosen: [Selector]) -> Lot {
       none
     },
   }
+}
+
+fn with_exceptions(lots: [Lot], groups: Map<Kind, Group>) -> List<Lot> {
+  // Only a selector can take a line that fits another lot.
+  takers = lots.filter(lot => lot.selector is not none)
+  lots.map(lot => {
+    kind = lot.kind()
+    overlapping =
+      takers.filter(it => groups.get(it.kind()) is some(group) and group.other_kinds.has(kind))
+    Lot { ..lot, exceptions: overlapping.map(it => it.number) }
+  })
+}
+
+// The lots that selectors made, in the order in which those are tried.
+pub fn by_selector(lots: [Lot]) -> List<Lot> {
+  lots.filter(lot => lot.selector is not none).sorted_by(lot => lot.selector?.place else 0)
+}
+
+// Finds the lot of a log line, which has no volume. This goes by the lots alone, so a selector that
+// took no pasted line plays no part.
+pub fn look_up(lots: [Lot], line: Str) -> Lot? {
+  (text, pattern) = (squeezed(line), patterns.pattern_of(line))
+  by_selector(lots).first_where(lot => selectors.matches(lot.pattern, text))
+    else lots.first_where(lot => lot.selector is none and lot.pattern == pattern)
 }
 
 pub fn total_volume(lots: [Lot]) -> Int { lots.sum(lot => Int(lot.volume)) }

@@ -221,15 +221,16 @@ test "any text can be read" (start: Text, rest: Text) {
 fn selected(paste: Str, pairs: [(Str, Str)]) -> List<Text> {
   read(paste, selectors_of(pairs)).lots.map(lot => {
     name = if lot.selector is some(origin) { "{origin.name} " } else { Text("") }
-    "{lot.number} {lot.section}: {name}`{lot.pattern}` = {lot.volume}"
+    exceptions = lot.exceptions.map(number => " except {number}").join("")
+    "{lot.number} {lot.section}: {name}`{lot.pattern}` = {lot.volume}{exceptions}"
   })
 }
 
 test "each selector's lines are one lot, and one that takes no line makes none" {
   expect read(web_and_jobs.paste).lots.map(lot => Int(lot.volume)) == [12_040, 905, 60, 50]
   expect selected(web_and_jobs.paste, usual) == [
-    "1 Web: `GET /pay <*> <*>` = 12000",
-    "2 Web: `GET /cart <*> <*>` = 900",
+    "1 Web: `GET /pay <*> <*>` = 12000 except 3",
+    "2 Web: `GET /cart <*> <*>` = 900 except 3",
     "3 Web: Server errors `GET * 5?? *` = 45",
     "4 Jobs: Cron `* cron job done` = 110",
   ]
@@ -238,9 +239,9 @@ test "each selector's lines are one lot, and one that takes no line makes none" 
 test "a line goes to the first selector that matches it" {
   cart: [(Str, Str)] = [("Cart", "GET /cart *")]
   expect selected(web_and_jobs.paste, cart + usual)[1..3]
-    == ["2 Web: Cart `GET /cart *` = 905", "3 Web: Server errors `GET * 5?? *` = 40"]
+    == ["2 Web: Cart `GET /cart *` = 905", "3 Web: Server errors `GET * 5?? *` = 40 except 2"]
   expect selected(web_and_jobs.paste, usual + cart)[1..3]
-    == ["2 Web: Cart `GET /cart *` = 900", "3 Web: Server errors `GET * 5?? *` = 45"]
+    == ["2 Web: Cart `GET /cart *` = 900 except 3", "3 Web: Server errors `GET * 5?? *` = 45"]
 }
 
 test "a match is compared with the whole sample, and its lot is rounded up once" {
@@ -271,4 +272,94 @@ test "the limits count lots after selectors" {
   expect read("1 MB y\n{lines}", selectors_of([("Most", "xxx*")])).problems.is_empty()
   expect read("1000 TB a\n1 KB b", selectors_of([("All", "*")])).problems
     == ["Line 2 brings its lot to more than a petabyte a day."]
+}
+
+test "a line is looked up by the same rules, without the selectors that took no line" {
+  found = read(web_and_jobs.paste, selectors_of(usual)).lots
+  (line, number) = each(
+    ("GET /login 504 3ms", some(3)),
+    (" GET  /pay\t500 3ms ", some(3)),
+    ("Mar 2 cron job done", some(4)),
+    ("GET /pay 201 1ms", some(1)),
+    ("GET /pay 418 1ms", some(1)),
+    ("GET /login 200 3ms", none),
+    ("5 MB GET /pay 200 1ms", none),
+    ("", none),
+  )
+  expect look_up(found, line)?.number == number
+}
+
+// With so few words, lines and matches often overlap. 1 and 22 have one pattern.
+type Word = a | b | one | twenty_two
+type Part = word(Word) | any_text | any_one
+type Line = (Word, Word)
+type Rule = (Part, Part)
+
+table spelled(word: Word) -> Str {
+  :a          => "a"
+  :b          => "b"
+  :one        => "1"
+  :twenty_two => "22"
+}
+
+table written(part: Part) -> Str {
+  :word(word) => spelled(word)
+  :any_text   => "*"
+  :any_one    => "?"
+}
+
+table covers(part: Part, word: Word) -> Bool {
+  :word(wanted) | _ => wanted == word
+  :any_text     | _ => true
+  :any_one      | _ => word != :twenty_two
+}
+
+fn blanked(word: Word) -> Str {
+  if word is :a | :b { spelled(word) } else { "<*>" }
+}
+
+// Each selector that fits the line, by name and in order, and then its pattern.
+fn labels_that_fit(line: Line, rules: [Rule]) -> List<Text> {
+  var labels = List<Text>()
+  for place, rule in rules {
+    if covers(rule.0, line.0) and covers(rule.1, line.1) { labels.push("rule {place}") }
+  }
+
+  labels + ["{blanked(line.0)} {blanked(line.1)}"]
+}
+
+fn label_of(lot: Lot) -> Text { lot.selector?.name else lot.pattern }
+
+test "lots, exceptions and lookups agree with a slow model" (
+  pasted: List<(u8, Line)>,
+  rules: List<Rule>,
+) {
+  paste =
+    pasted.map(((volume, line)) => "{Int(volume) + 1} MB {spelled(line.0)} \t{spelled(line.1)}")
+  found = read(
+    paste.join("\n"),
+    List.filled_by(rules.size, id => Selector {
+      id,
+      name: "rule {id}",
+      match_text: "{written(rules[id].0)} {written(rules[id].1)}",
+    }),
+  ).lots
+
+  fitting = pasted.map(((volume, line)) => (Int(volume) + 1, labels_that_fit(line, rules)))
+  made = Set.of(fitting.map(it => copy it.1[0]))
+  expect found.size == made.size and Set.of(found.map(label_of)) == made
+  for lot in found {
+    label = label_of(lot)
+    expect lot.volume == fitting.sum(it => if it.1[0] == label { it.0 } else { 0 })
+    takers =
+      found.filter(other => fitting.any(it => it.1[0] == label_of(other) and it.1[1..].has(label)))
+    expect lot.exceptions == takers.map(it => it.number)
+  }
+
+  for first in Word.all {
+    for second in Word.all {
+      expect look_up(found, "{spelled(first)} {spelled(second)}").map(label_of)
+        == labels_that_fit((first, second), rules).first_where(it => made.has(it))
+    }
+  }
 }
