@@ -19,5 +19,9 @@ pub const usual: [(Str, Str)] = [
 
 // Each pair is a name and a match.
 pub fn selectors_of(pairs: [(Str, Str)]) -> List<Selector> {
-  List.filled_by(pairs.size, id => Selector { id, name: Name(pairs[id].0), match_text: Match(pairs[id].1) })
+  List.filled_by(pairs.size, id => Selector {
+    id,
+    name: Name(pairs[id].0),
+    match_text: Match(pairs[id].1),
+  })
 }

@@ -7,7 +7,7 @@ import ./account { joined, signed_in }
 import ./ledger { Credit }
 import ./main { play }
 import ./people { id_of, invited, not_yet_joined }
-import ./quarter { Quarter, prepared }
+import ./quarter { Quarter, prepared, saving }
 import ./setup { Division }
 import ./state { Round }
 import ./teams { confirming, seated }
@@ -145,6 +145,8 @@ const only_for_admins = """
 fn set_up_users(name: Str) -> Customer {
   (signed_out, admin) = (joined("old-{name}"), signed_in("admin"))
   user = pledging_member(admin, name)
+  draft_id = admin.send(Server.auctions.create("Draft"))
+  _ = admin.send(saving(admin, draft_id, "5 MB ping", [("Pings", "p*"), ("Others", "*")]))
   expect signed_out.post("/_calls/sign_out", "").status() == 204
   ((clerk, _), (leaver, leaver_id)) =
     (invited("clerk-{name}", :organizer), invited("left-{name}", :organizer))
@@ -167,7 +169,7 @@ fn play_with_auction(scene: fn()) {
     })
 
     id = admin.send(Server.auctions.create("Q1"))
-    _ = admin.send(Server.setup.save_lines(id, Edit.of("", "5 MB ping")))
+    _ = admin.send(saving(admin, id, "5 MB ping"))
     undivided = admin.send(Server.setup.current(id)).division
     _ = admin.send(Server.setup.save_division(id, Edit.of(undivided, Division {
       storage: 8,

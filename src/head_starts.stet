@@ -10,8 +10,8 @@ import ./teams
 
 pub type Title = state.Title
 
-// Most of a quarter's lines and teams are the same as the last one's. The lots are made afresh,
-// since an earlier release may have grouped the lines differently.
+// Most of a quarter's lines, selectors and teams are the same as the last one's. The lots are made
+// afresh, since an earlier release may have grouped the lines differently.
 export mutation repeat(
   _: Staff,
   edit db: State,
@@ -21,9 +21,15 @@ export mutation repeat(
 ) -> Text {
   earlier = access.auction(db, earlier_id)
   paste = db.pastes.get(earlier_id) else ""
-  book = Ledger { lots: lots.read(paste).lots, credits: earlier.ledger.credits }
+  book = Ledger { lots: lots.read(paste, earlier.selectors).lots, credits: earlier.ledger.credits }
   id = tx.new_id()
-  db.auctions.insert(id, Auction { title, storage: earlier.storage, ledger: book })
+  db.auctions.insert(id, Auction {
+    title,
+    storage: earlier.storage,
+    ledger: book,
+    selectors: earlier.selectors,
+  })
+
   db.pastes.insert(id, paste)
   id
 }

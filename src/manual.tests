@@ -1,10 +1,8 @@
 // What the manual shows. Each figure here was worked out by hand from the pledges in quarter.tests.
-import calls { Edit }
 import test_tabs { css }
 import server/scenarios { kill, start, wait }
 import ./main { play }
-import ./quarter { opened, prepared, settled }
-import ./setup
+import ./quarter { opened, prepared, saving, settled }
 import ./rounds
 
 with scenarios
@@ -75,8 +73,7 @@ test "a long section is written in ranges, and only its largest parts are drawn"
   play(() => {
     q = prepared()
     paste = List.filled_by(15, i => "{50 - i} MB {"x".repeat(i + 1)}").join("\n")
-    pasted = q.admin.send(Server.setup.current(q.id)).paste
-    _ = q.admin.send(Server.setup.save_lines(q.id, Edit.of(pasted, paste)))
+    _ = q.admin.send(saving(q.admin, q.id, paste))
     q.admin.send(q.opening(Clock.now() + 1h))
     q.confirm([copy q.ann])
     for number in [3, 7, 8] { _ = q.ann.send(q.pledge(:first, number, 50)) }

@@ -7,13 +7,15 @@
 import calls { Edit, ExportCall, Seen }
 import server/scenarios { TestClient }
 import ../share/rescue_lengths { RescueLength }
+import ../share/selectors { Selectors }
+import ../share/web_and_jobs { selectors_of }
 import ../share/volumes { Megabytes }
 import ./account { signed_in }
 import ./auctions
 import ./ledger { Credit }
 import ./pledges { Wallet }
 import ./rounds
-import ./setup { Division }
+import ./setup { Division, Source }
 import ./state { Round }
 import ./teams { confirming, seated }
 
@@ -44,12 +46,12 @@ const lines = """
 pub fn prepared() -> Quarter { prepared_with(lines, [500, 300, 100]) }
 
 // `amounts` has the credit of Red, Blue and Green.
-pub fn prepared_with(paste: Str, amounts: [Megabytes]) -> Quarter {
+pub fn prepared_with(paste: Str, amounts: [Megabytes], chosen: [(Str, Str)] = []) -> Quarter {
   admin = signed_in("admin")
   team_ids = ["Red", "Blue", "Green"].map(name => admin.send(Server.teams.add(name)))
   [red, blue, green] = team_ids else panic("three were added")
   id = admin.send(Server.auctions.create("Q1"))
-  _ = admin.send(Server.setup.save_lines(id, Edit.of("", paste)))
+  _ = admin.send(saving(admin, id, paste, chosen))
 
   credits = List.filled_by(3, place => Credit { team_id: team_ids[place], amount: amounts[place] })
   undivided = admin.send(Server.setup.current(id)).division
@@ -60,6 +62,20 @@ pub fn prepared_with(paste: Str, amounts: [Megabytes]) -> Quarter {
 
   (ann, bo) = (seated(admin, "ann", red), seated(admin, "bo", blue))
   Quarter { id, red, blue, green, admin, ann, bo }
+}
+
+// The call that replaces whatever lines and selectors the auction has now.
+pub fn saving(
+  organizer: TestClient,
+  id: Str,
+  paste: Str,
+  chosen: [(Str, Str)] = [],
+) -> ExportCall<Source> {
+  was = organizer.send(Server.setup.current(id)).source
+  Server.setup.save_lots(id, Edit.of(was, Source {
+    paste,
+    selectors: Selectors(selectors_of(chosen)),
+  }))
 }
 
 // The first round closes in two hours, and the rescue round lasts for one. Ann and Bo have

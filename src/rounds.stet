@@ -12,7 +12,8 @@ import ./ledger_proofs
 import ./setup { Setup }
 import ./state { Auction, Round, State, database }
 
-// This can't be undone, so it's refused if the lines or the credit aren't what the organizer saw.
+// This can't be undone, so it's refused if the lines, the selectors or the credit aren't what the
+// organizer saw.
 export mutation open(
   _: Staff,
   edit db: State,
@@ -27,7 +28,7 @@ export mutation open(
   seen.check_unchanged(saved)
 
   // An earlier release may have saved other lots for these lines than the preview now shows.
-  auction.ledger.lots = setup.lots_of_every_line(saved.paste)
+  auction.ledger.lots = setup.lots_of_every_line(saved.source)
   if auction.ledger.lots.is_empty() {
     fail calls.invalid("Paste some lines and save the lots first.")
   }

@@ -5,7 +5,7 @@ import time
 import server/scenarios { TestClient, kill, start, wait }
 import ./main { play }
 import ./people { invited }
-import ./quarter { Lag, Quarter, opened, prepared, settled }
+import ./quarter { Lag, Quarter, opened, prepared, saving, settled }
 import ./auctions
 import ./teams { confirming }
 import ./pledges
@@ -76,7 +76,7 @@ test "bidding needs lots, credit, a deadline that's ahead, and an organizer" {
 
     q.id = q.admin.send(Server.auctions.create("Empty"))
     expect q.admin.send(q.opening(tomorrow)) fails e and e.message.contains("Paste some lines")
-    _ = q.admin.send(Server.setup.save_lines(q.id, Edit.of("", "1 MB ping")))
+    _ = q.admin.send(saving(q.admin, q.id, "1 MB ping"))
     expect q.admin.send(q.opening(tomorrow)) fails e and e.message.contains("some credit first")
   })
 }
@@ -84,8 +84,8 @@ test "bidding needs lots, credit, a deadline that's ahead, and an organizer" {
 test "bidding isn't opened on lines that the organizer hasn't seen" {
   play(() => {
     q = prepared()
-    (opening, saved) = (q.opening(Clock.now() + 1h), q.admin.send(Server.setup.current(q.id)))
-    _ = q.admin.send(Server.setup.save_lines(q.id, Edit.of(saved.paste, "1 MB ping")))
+    opening = q.opening(Clock.now() + 1h)
+    _ = q.admin.send(saving(q.admin, q.id, "1 MB ping"))
     expect q.admin.send(opening) fails e and e.code == "changed_elsewhere"
   })
 }
@@ -95,7 +95,7 @@ test "an auction that has opened can't be changed, deleted or opened again" {
     q = opened()
     saved = q.admin.send(Server.setup.current(q.id))
     for reply in [
-      q.admin.post_call(Server.setup.save_lines(q.id, Edit.of(saved.paste, "1 MB ping"))),
+      q.admin.post_call(saving(q.admin, q.id, "1 MB ping")),
       q.admin.post_call(Server.setup.save_division(q.id, Edit.of(saved.division, saved.division))),
       q.admin.post_call(Server.auctions.delete(q.id)),
       q.admin.post_call(q.opening(Clock.now() + 1h)),
@@ -191,8 +191,7 @@ test "a rescue round that an earlier release opened has no least length" {
 test "if nothing is short, there's no rescue round" {
   play(() => {
     q = prepared()
-    pasted = q.admin.send(Server.setup.current(q.id)).paste
-    _ = q.admin.send(Server.setup.save_lines(q.id, Edit.of(pasted, "10 MB ping")))
+    _ = q.admin.send(saving(q.admin, q.id, "10 MB ping"))
     q.admin.send(q.opening(Clock.now() + 1h))
     q.confirm([copy q.ann])
     _ = q.ann.send(q.pledge(:first, 1, 10))

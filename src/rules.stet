@@ -75,13 +75,13 @@ pub State is saved_state.Stored {
     )
 
     kept_lots = tx.keeps_rule(
-      "bidding opens on the lots that its lines make",
+      "bidding opens on the lots that its lines and selectors make",
       opens_on_its_lines(before, after),
     )
     proved require kept_lots
 
     kept_terms = tx.keeps_rule(
-      "once bidding opens, the lots and the credit never change",
+      "once bidding opens, the selectors, the lots and the credit never change",
       terms_are_fixed(before, after),
     )
     proved require kept_terms
@@ -278,13 +278,14 @@ fn only_closes_overdue(before: State, after: State, now: Moment) -> Bool {
     })
 }
 
-// The organizer's preview is made from the lines, so these are the lots that she has seen.
+// The organizer's preview is made from the lines and selectors, so these are the lots that she has
+// seen.
 fn opens_on_its_lines(before: State, after: State) -> Bool {
   after.auctions.all_changes(before.auctions, (id, old_auction, new_auction) => {
     auction = new_auction else return true
     was_draft = old_auction is not some(was) or was.stage is :draft
     if not was_draft or auction.stage is :draft { return true }
-    reading = lots.read(after.pastes.get(id) else "")
+    reading = lots.read(after.pastes.get(id) else "", auction.selectors)
     reading.problems.is_empty() and reading.lots == auction.ledger.lots
   })
 }
@@ -295,6 +296,7 @@ fn terms_are_fixed(before: State, after: State) -> Bool {
     if was.stage is :draft { return true }
     auction = new_auction else return false
     was.storage == auction.storage
+      and was.selectors == auction.selectors
       and was.ledger.lots == auction.ledger.lots
       and was.ledger.credits == auction.ledger.credits
   })

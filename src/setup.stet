@@ -2,17 +2,23 @@
 import calls { Edit }
 import server/backend { Staff }
 import ../share/lots { Lot }
+import ../share/selectors { Selector, Selectors }
 import ../share/volumes { Megabytes }
 import ./access
 import ./accounting
 import ./ledger { Credit }
+import ./lookalikes { read_alike }
 import ./state { Auction, State }
+
+// What the lots are made from. The two are saved together, since a paste may be within the limits
+// only with its selectors.
+pub data Source { paste: Text = "", selectors: Selectors = [] }
 
 // `credits` has every team, even one with none.
 pub data Division { storage: Megabytes, credits: List<Credit> }
 
 pub data TeamInfo { key id: Text, name: Text, member_count: Int }
-pub data Setup { paste: Text, division: Division, teams: List<TeamInfo> }
+pub data Setup { source: Source, division: Division, teams: List<TeamInfo> }
 
 export query current(_: Staff, db: State, id: Text) -> Setup { Setup(db, id) }
 
@@ -24,7 +30,11 @@ pub fn Setup.new(db: State, id: Str) -> Setup {
     member_count: db.team_size(row.key()),
   })
 
-  Setup { paste: db.pastes.get(id) else "", division: division_of(db, auction), teams }
+  Setup { source: source_of(db, id, auction), division: division_of(db, auction), teams }
+}
+
+fn source_of(db: State, id: Str, auction: Auction) -> Source {
+  Source { paste: db.pastes.get(id) else "", selectors: auction.selectors }
 }
 
 fn division_of(db: State, auction: Auction) -> Division {
@@ -48,17 +58,34 @@ pub fn credits_to_save(db: State, credits: [Credit]) -> List<Credit> {
 }
 
 // The lots are made afresh from the whole paste, so saving it twice doesn't count a line twice.
-export mutation save_lines(_: Staff, edit db: State, id: Text, change: Edit<Text>) -> Text {
+export mutation save_lots(_: Staff, edit db: State, id: Text, change: Edit<Source>) -> Source {
   var auction = access.draft(db, id)
-  paste = change.over(db.pastes.get(id) else "")
-  auction.ledger.lots = lots_of_every_line(paste)
+  source = change.over(source_of(db, id, auction))
+  check_are_distinct(source.selectors)
+  auction.ledger.lots = lots_of_every_line(source)
+  auction.selectors = source.selectors
   db.auctions.put(id, auction)
-  db.pastes.put(id, paste)
-  paste
+  db.pastes.put(id, source.paste)
+  source
 }
 
-pub fn lots_of_every_line(paste: Str) -> List<Lot> {
-  reading = lots.read(paste)
+fn check_are_distinct(chosen: [Selector]) {
+  for place, selector in chosen {
+    if chosen[..place].any(it => read_alike(it.name, selector.name)) {
+      fail calls.invalid(
+        "There's already a selector with that name.",
+        field: "selectors[{place}].name",
+      )
+    }
+
+    if chosen[..place].any(it => it.id == selector.id) {
+      fail calls.invalid("Two selectors have the same id.")
+    }
+  }
+}
+
+pub fn lots_of_every_line(source: Source) -> List<Lot> {
+  reading = lots.read(source.paste, source.selectors)
   if reading.problems.first() is some(problem) { fail calls.invalid(problem) }
   reading.lots
 }

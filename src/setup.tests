@@ -3,6 +3,7 @@ import server/scenarios
 import ./account { joined, signed_in }
 import ./main { play }
 import ./auctions
+import ./quarter { saving }
 import ./teams
 
 with scenarios
@@ -69,9 +70,9 @@ test "a paste can't replace one that its writer hasn't seen, or come from a memb
   play(() => {
     admin = signed_in("admin")
     id = admin.send(Server.auctions.create("Q1"))
-    pasting = Server.setup.save_lines(id, Edit.of("", "1 MB late"))
+    pasting = saving(admin, id, "1 MB late")
     expect joined("ann").send(pasting) fails e and e.kind is :forbidden
-    _ = admin.send(Server.setup.save_lines(id, Edit.of("", "1 MB early")))
+    _ = admin.send(saving(admin, id, "1 MB early"))
     expect admin.send(pasting) fails e and e.code == "changed_elsewhere"
   })
 }

@@ -8,6 +8,7 @@ import server/saved_state
 import server/store
 import ../share/lots
 import ../share/rescue_lengths { RescueLength }
+import ../share/selectors { Selectors }
 import ../share/volumes { Megabytes }
 import ./accounting
 import ./ledger { Ledger, Pledges }
@@ -50,6 +51,7 @@ pub data Auction {
   storage: Megabytes = 0,
   rescue_length: RescueLength = :day,
   ledger: Ledger = Ledger {},
+  selectors: Selectors = [],  // This includes those that take no line, for a copy's sake.
 
   // This stays none for a rescue round that an earlier release opened, which has no least length.
   rescue_opened_at: Moment? = none,

@@ -1,5 +1,6 @@
 // These tests break each rule in rules.stet on purpose. The mutations never do, so nothing else
 // would notice if a rule were weakened or removed.
+import ../share/web_and_jobs { selectors_of }
 import ./ledger { Credit, lot_of, pledges_of }
 
 // Olga is an organizer, and everyone else is a member.
@@ -133,6 +134,30 @@ test "bidding opens on the lots that its lines make" {
       it.stage = open_round(:first)
     })
   }) == (paste == "5 MB ping")
+}
+
+fn select_all(edit auction: Auction) { auction.selectors = Selectors(selectors_of([("All", "*")])) }
+
+test "bidding doesn't open on lots that were made without its selectors" {
+  is_selected = each(false, true)
+  expect is_allowed(at_stage(:draft), "olga", db => {
+    db.pastes.put("q1", "5 MB ping")
+    edit_auction(edit db, it => {
+      select_all(edit it)
+      it.ledger.lots = lots.read("5 MB ping", if is_selected { it.selectors } else { [] }).lots
+      it.stage = open_round(:first)
+    })
+  }) == is_selected
+}
+
+test "only an organizer changes the selectors, and only before bidding opens" {
+  stage = each(Stage.draft, open_round(:first), open_round(:rescue), :settled(Moment.epoch()))
+  user_id = each("olga", "ann")
+  expect is_allowed(
+    at_stage(stage),
+    user_id,
+    db => edit_auction(edit db, it => select_all(edit it)),
+  ) == (stage is :draft and user_id == "olga")
 }
 
 test "once bidding opens, the lots and the credit never change" {

@@ -66,10 +66,11 @@ def largest_paste(word_with_dot):
 
 def prepare(admin, team_ids):
     id = call(admin, "auctions/create", title="Largest")
-    words, addresses = largest_paste("x."), largest_paste("1.")
-    timed(admin, "setup/save_lines", id=id, change={"was": "", "now": addresses})
+    empty = {"paste": "", "selectors": []}
+    words, addresses = (empty | {"paste": largest_paste(word)} for word in ["x.", "1."])
+    timed(admin, "setup/save_lots", id=id, change={"was": empty, "now": addresses})
     timed(admin, "head_starts/repeat", earlier_id=id, title="Copy")
-    timed(admin, "setup/save_lines", id=id, change={"was": addresses, "now": words})
+    timed(admin, "setup/save_lots", id=id, change={"was": addresses, "now": words})
 
     credits = [{"team_id": team_id, "amount": CREDIT} for team_id in team_ids]
     was = call(admin, "setup/current", id=id)["division"]

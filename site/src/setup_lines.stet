@@ -8,14 +8,14 @@ import ../../share/lots { Lot }
 import ../../share/sample
 import ../../share/volumes
 import ./lot_parts { LotNumber, Pattern }
-import ../../src/setup
+import ../../src/setup { Source }
 
 const max_problems_shown = 5
 
-pub view LinesForm(id: Text, paste: Text, on.unsaved: Bool) {
-  var draft = Draft.of(paste)
-  live reading = lots.read(@draft.text())
-  live is_changed = @draft.text() != paste
+pub view LinesForm(id: Text, saved: Source, on.unsaved: Bool) {
+  var draft = Draft.of(saved)
+  live reading = lots.read(@draft.paste.text(), saved.selectors)
+  live is_changed = @draft.value() != saved
 
   task report_changes {
     restart on @is_changed
@@ -40,14 +40,18 @@ pub view LinesForm(id: Text, paste: Text, on.unsaved: Bool) {
     class="full"
     edits={edit @draft}
     key={id}
-    on.submit={await Server.setup.save_lines(id, form)}
+    on.submit={await Server.setup.save_lots(id, form)}
   >
-    <code_view.DraftCodeField value={edit @draft} aria-label="Sample lines" data-never-store=""/>
+    <code_view.DraftCodeField
+      value={edit @draft.paste}
+      aria-label="Sample lines"
+      data-never-store=""
+    />
     if not @reading.problems.is_empty() { <Problems problems={@reading.problems}/> }
     <div class="row">
       <button class.primary={@is_changed}>"Save lots"</button>
-      if @draft.text().is_blank() {
-        <button type="button" on.click={@draft.set(sample.lines)}>"Use sample lines"</button>
+      if @draft.paste.text().is_blank() {
+        <button type="button" on.click={@draft.paste.set(sample.lines)}>"Use sample lines"</button>
       }
       <span class="muted lot-totals" role="status">{totals(@reading.lots)}</span>
       if @is_changed { <span class="badge warning">"Not saved yet"</span> }

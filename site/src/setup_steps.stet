@@ -12,7 +12,7 @@ pub view SetupSteps(id: Text) {
   if @saved is some(saved) {
     <section>
       <h2>"1. Paste sample lines"</h2>
-      <LinesForm id={id} paste={saved.paste} on.unsaved={@has_unsaved_lines = value}/>
+      <LinesForm id={id} saved={saved.source} on.unsaved={@has_unsaved_lines = value}/>
     </section>
     <section>
       <h2>"2. Divide the storage"</h2>

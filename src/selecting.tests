@@ -1,0 +1,129 @@
+// Saving an auction's selectors, and opening bidding on them.
+import calls { Edit }
+import json
+import tasks
+import server/scenarios { kill, start, wait }
+import ../share/selectors { Selector }
+import ../share/web_and_jobs { paste, usual }
+import ./board
+import ./head_starts
+import ./main { play }
+import ./people { invited }
+import ./quarter { Lag, Quarter, prepared_with, saving }
+import ./setup { Source }
+
+with scenarios
+
+// Red and Blue have 100 MB each.
+pub fn with_usual_selectors() -> Quarter { prepared_with(paste, [100, 100, 0], usual) }
+
+fn volumes_in(q: Quarter, id: Str) -> List<Int> {
+  q.ann.send(Server.board.of(id)).standings.map(it => Int(it.lot.volume))
+}
+
+fn saved_source(q: Quarter) -> Source { q.admin.send(Server.setup.current(q.id)).source }
+
+const renamed: [(Str, Str)] = [usual[0], usual[1], ("Kettles", "* 418 *")]
+
+test "opening is refused until the organizer has seen a change to the selectors, which ends changes" {
+  play(() => {
+    (q, (other, _)) = (with_usual_selectors(), invited("olga", :organizer))
+    expect q.ann.send(saving(q.admin, q.id, paste, renamed)) fails e and e.kind is :forbidden
+
+    opening = q.opening(Clock.now() + 1h)
+    _ = other.send(saving(other, q.id, paste, renamed))
+    expect q.admin.send(opening) fails e and e.code == "changed_elsewhere"
+    q.admin.send(q.opening(Clock.now() + 1h))
+
+    expect other.send(saving(other, q.id, paste, usual)) fails e
+      and e.message == "Bidding has opened, so this auction can no longer be changed."
+    expect q.ann.send(saving(q.admin, q.id, paste, usual)) fails e and e.kind is :forbidden
+    expect volumes_in(q, q.id) == [12_000, 900, 45, 110]
+  })
+}
+
+test "of an opening and a change to the selectors at once, just one is accepted" (
+  lags: (Lag, Lag),
+) {
+  play(() => {
+    (q, (other, _)) = (with_usual_selectors(), invited("olga", :organizer))
+    (opening, change) = (q.opening(Clock.now() + 1h), saving(other, q.id, paste, usual[1..]))
+    [is_open, is_changed] = tasks.map([true, false], is_opener => {
+      wait(1ms * if is_opener { lags.0 } else { lags.1 })
+      reply = if is_opener { q.admin.post_call(opening) } else { other.post_call(change) }
+      reply.status() < 300
+    }) else panic("there were two")
+
+    expect is_open != is_changed
+    expect volumes_in(q, q.id) == if is_open { [12_000, 900, 45, 110] } else { [12_040, 905, 110] }
+  })
+}
+
+test "a copy has all of an auction's selectors, and goes its own way" {
+  play(() => {
+    q = with_usual_selectors()
+    q.admin.send(q.opening(Clock.now() + 1h))
+    kill()
+    start([])
+    id = q.admin.send(Server.head_starts.repeat(q.id, "Q2"))
+    copied = q.admin.send(Server.setup.current(id)).source
+    expect copied.selectors.map(it => Text(it.name)) == ["Server errors", "Cron", "Teapots"]
+    expect copied == saved_source(q) and volumes_in(q, id) == [12_000, 900, 45, 110]
+
+    longer = Source { ..copied, paste: "{paste}\n70 MB Mar 2 cron job done" }
+    _ = q.admin.send(Server.setup.save_lots(id, Edit.of(copied, longer)))
+    expect volumes_in(q, id)[3] == 180 and volumes_in(q, q.id)[3] == 110
+  })
+}
+
+test "a selector can bring a paste within 500 lots, and then can't be removed" {
+  play(() => {
+    q = with_usual_selectors()
+    letters = "bcdfghjklm"
+    pods = List
+      .filled_by(600, n => {
+        name = [n / 100, n / 10 % 10, n % 10].map(digit => letters[digit..digit + 1]).join("")
+        "1 MB pod {name} ready"
+      })
+      .join("\n")
+
+    too_many = "Line 501 would make more than 500 lots."
+    expect q.admin.send(saving(q.admin, q.id, pods)) fails e and e.message == too_many
+    saved = q.admin.send(saving(q.admin, q.id, pods, [("Pods", "pod * ready")]))
+    expect q.admin.send(saving(q.admin, q.id, pods)) fails e and e.message == too_many
+    expect saved_source(q) == saved and volumes_in(q, q.id) == [600]
+  })
+}
+
+test "two selectors can't have names that read alike, or one id" {
+  play(() => {
+    q = with_usual_selectors()
+    was = saved_source(q)
+    expect q.admin.send(saving(q.admin, q.id, paste, usual + [(" server  ERRORS", "x")])) fails e
+      and e.message == "There's already a selector with that name."
+
+    twin = Selector { ..was.selectors[0], name: "Twin" }
+    twins = Source { ..was, selectors: [was.selectors[0], twin] }
+    expect q.admin.send(Server.setup.save_lots(q.id, Edit.of(was, twins))) fails e
+      and e.kind is :invalid
+    expect saved_source(q) == was
+  })
+}
+
+// The page wouldn't send most of these, so they're written out.
+test "the server refuses a bad match, and a 51st selector" {
+  play(() => {
+    q = prepared_with("", [100, 100, 0])
+    (match_text, count, status) =
+      each((`a\`, 1, 400), (" ", 1, 400), ("a", 51, 400), ("a", 50, 200))
+    rows = List.filled_by(
+      count,
+      id => `{"id":` + "{id},\"name\":\"S{id}\",\"match_text\":{json.encode(match_text)}}",
+    )
+    change =
+      `{"was":{"paste":"","selectors":[]},"now":{"paste":"","selectors":[` + rows.join(",") + "]}}"
+    reply = q.admin.post("/_calls/setup/save_lots", "\{\"id\":\"{q.id}\",\"change\":{change}}")
+    expect reply.status() == status
+    expect saved_source(q).selectors.size == if status == 200 { count } else { 0 }
+  })
+}
