@@ -3,8 +3,9 @@ import test_tabs { BrowserTab, css }
 import server/scenarios { becomes_true, wait }
 import ./main { play }
 import ./people { invited }
-import ./quarter { opened, prepared }
+import ./quarter { opened, prepared, prepared_with }
 import ./rounds
+import ./selecting { in_rescue_round }
 import ./teams
 import ./pledges
 
@@ -193,5 +194,31 @@ test "of two colleagues with the same lot open, the second is asked before repla
     cys.click("Keep mine")
     cys.click("Seal pledge")
     expect q.wallet(q.ann).sealed == 50
+  })
+}
+
+test "a selector's lot is shown with its name and match, and any lot with its exceptions"
+    with test_tabs {
+  play(() => {
+    q = in_rescue_round()
+    tab = q.ann.open_tab(q.address())
+    expect tab.texts(css(".lots .selector-name, .lots .pattern, .lots .except"))
+      == ["Cron", "* cron job done", "GET /cart # #", "except 3", "GET /pay # #", "except 3"]
+    expect tab.texts(css(".parts td.log-line")) == ["Server errors GET * 5?? *"]
+    tab.click("Pledge, lot 4")
+    expect tab.has_text(css("dialog"), "Cron * cron job done")
+    tab.click("Cancel")
+    tab.click("Pledge, lot 1")
+    expect tab.has_text(css("dialog"), "GET /pay # # except 3")
+  })
+}
+
+test "a match is shown as it's written, and its lot can be searched for by name" with test_tabs {
+  play(() => {
+    q = prepared_with("5 MB a 1\n7 MB a <x>", [100, 100, 0], [("Tags", "a <*>")])
+    tab = q.ann.open_tab(q.address())
+    expect tab.texts(css(".lots .pattern")) == ["a <*>", "a #"]
+    tab.type(css("input[type=search]"), "tags")
+    expect becomes_true(2s, () => tab.texts(css(".lots .pattern")) == ["a <*>"])
   })
 }

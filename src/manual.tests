@@ -4,6 +4,7 @@ import server/scenarios { kill, start, wait }
 import ./main { play }
 import ./quarter { opened, prepared, saving, settled }
 import ./rounds
+import ./selecting { in_rescue_round }
 
 with scenarios
 
@@ -122,5 +123,33 @@ test "a line that's timed in two units is one part, from the preview to the manu
     expect tab.texts(css(".stamp")).map(it => it.lower_ascii()) == ["keep"]
     expect tab.texts(css(".payments div"))
       == ["Red pays 500, gets back 100", "Blue pays 500, gets back 100"]
+  })
+}
+
+test "the manual lists the selectors in order, and marks each part's exceptions" with test_tabs {
+  play(() => {
+    q = in_rescue_round()
+    wait(2h)
+    tab = q.bo.open_tab(q.address())
+    expect tab.has_text(css(".procedure"), "The first match decides, ahead of any pattern.")
+    expect tab.texts(css(".selectors li"))
+      == ["Server errors GET * 5?? * is part 3: keep.", "Cron * cron job done is part 4: remove."]
+    expect tab.texts(css(".procedure > li"))[1..3]
+      == ["Remove parts 1, 2, and 4 from the searchable store.", "Keep part 3 in place."]
+    expect tab.texts(css(".parts td.log-line")) == [
+      "GET /pay # # except 3",
+      "GET /cart # # except 3",
+      "Server errors GET * 5?? *",
+      "Cron * cron job done",
+    ]
+    expect tab.texts(css(".payments div")) == [
+      "No pledges",
+      "No pledges",
+      "Blue pays 30, gets back 30",
+      "Red pays 15, gets back 15",
+      "60 short",
+      "Red gets back 50",
+    ]
+    expect not tab.screen().contains("Teapots")
   })
 }

@@ -4,6 +4,7 @@ import server/backend
 import server/http { Request, SignedIn }
 import server/sheets
 import server/verbs { Verbs }
+import ../share/lots
 import ./ledger { Ledger }
 import ./state { State, database }
 
@@ -22,12 +23,32 @@ pub fn download(db: State, id: Str) -> http.Response {
 }
 
 fn sheet_of(book: Ledger) -> csv.Writer {
-  var sheet = csv.Writer.for_people(',', [:general, :words, :words, :words, :general, :words])
-  sheet.write_row(["Part", "Action", "Section", "Pattern", "MB a day", "Example"])
+  var sheet = csv.Writer.for_people(',', [
+    :general, :words, :words, :words, :general, :words, :words, :general, :words,
+  ])
+  sheet.write_row([
+    "Part", "Action", "Section", "Pattern", "MB a day", "Example", "Name", "Order", "Except",
+  ])
+  in_order = lots.by_selector(book.lots).map(lot => lot.number)
   for lot in book.lots {
     action = if book.is_short(lot) { "remove" } else { "keep" }
     example = lot.examples.first() else ""
-    sheet.write_row(["{lot.number}", action, lot.section, lot.pattern, "{lot.volume}", example])
+    name = lot.selector?.name else ""
+    order = in_order.find(lot.number).map(index => "{index + 1}") else ""
+
+    // A spreadsheet could take "3, 4" for a date.
+    exceptions = lot.exceptions.map(number => "{number}").join("; ")
+    sheet.write_row([
+      "{lot.number}",
+      action,
+      lot.section,
+      lot.pattern,
+      "{lot.volume}",
+      example,
+      name,
+      order,
+      exceptions,
+    ])
   }
 
   sheet

@@ -10,12 +10,24 @@ import ./head_starts
 import ./main { play }
 import ./people { invited }
 import ./quarter { Lag, Quarter, prepared_with, saving }
+import ./rounds
 import ./setup { Source }
 
 with scenarios
 
 // Red and Blue have 100 MB each.
 pub fn with_usual_selectors() -> Quarter { prepared_with(paste, [100, 100, 0], usual) }
+
+// Server errors is kept, and Red has 50 MB standing on Cron. The round closes in an hour.
+pub fn in_rescue_round() -> Quarter {
+  q = with_usual_selectors()
+  q.admin.send(q.opening(Clock.now() + 1h))
+  q.confirm([copy q.ann, copy q.bo])
+  _ = (q.ann.send(q.pledge(:first, 3, 30)), q.ann.send(q.pledge(:first, 4, 50)))
+  _ = q.bo.send(q.pledge(:first, 3, 60))
+  q.admin.send(Server.rounds.close(q.id, :first))
+  q
+}
 
 fn volumes_in(q: Quarter, id: Str) -> List<Int> {
   q.ann.send(Server.board.of(id)).standings.map(it => Int(it.lot.volume))

@@ -7,7 +7,7 @@ import ../../share/volumes { Megabytes }
 import ../../src/auctions { Round }
 import ../../src/board { Standing }
 import ../../src/pledges { Wallet }
-import ./lot_parts { LotNumber, Pattern }
+import ./lot_parts { LinesOf, LotNumber }
 
 pub view LotDialog(standing: Standing, children: view(), on.close) {
   live lot = standing.lot
@@ -19,7 +19,7 @@ pub view LotDialog(standing: Standing, children: view(), on.close) {
         <h2>{@lot.section}</h2>
         <strong class="end">"{volumes.show(@lot.volume)} a day"</strong>
       </div>
-      <p><Pattern text={@lot.pattern}/></p>
+      <p><LinesOf lot={@lot}/></p>
       <div>
         <small class="muted">
           "From {@lot.line_count.with_noun("sample line", "sample lines")}, such as"

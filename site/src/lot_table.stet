@@ -3,11 +3,13 @@ import fields
 import extra/data_table
 import ../../src/board { Standing }
 import ../../src/pledges { OwnPledge }
-import ./lot_parts { LotNumber, Pattern }
+import ./lot_parts { LotLines, LotNumber }
 
 data LotRow {
   number: Int,
+  name: Text?,
   pattern: Text,
+  exceptions: List<Int>,
   section: Text,
   volume: Int,
   shortfall: Int,
@@ -23,7 +25,9 @@ fn LotRow.new(standing: Standing, pledges: [OwnPledge]) -> LotRow {
   own = pledges.first_where(pledge => pledge.lot_number == lot.number)
   LotRow {
     number: lot.number,
+    name: lot.selector?.name,
     pattern: lot.pattern,
+    exceptions: lot.exceptions,
     section: lot.section,
     volume: lot.volume,
     shortfall: standing.shortfall,
@@ -36,7 +40,7 @@ fn LotRow.new(standing: Standing, pledges: [OwnPledge]) -> LotRow {
 fn columns_for(shows_shortfall: Bool, may_pledge: Bool) -> List<data_table.Column> {
   var columns: List<data_table.Column> = [
     data_table.column("number", "Lot", width: 72, cell_class: "card-top"),
-    data_table.column("pattern", "Log line", cell_class: "wrap log-line", also_shows: ["section"]),
+    data_table.column("pattern", "Log line", cell_class: "wrap log-line", also_shows: ["name", "section"]),
     data_table.column("section", "Section", filter: true, hidden: true),
     data_table.column("volume", "MB a day", width: 110),
   ]
@@ -69,7 +73,7 @@ pub view LotTable(
     view cell(row, field) {
       match field {
         "number" => <LotNumber number={row.number}/>
-        "pattern" => <div><Pattern text={row.pattern}/><small>{row.section}</small></div>
+        "pattern" => <div><LotLines name={row.name} pattern={row.pattern} exceptions={row.exceptions}/><small>{row.section}</small></div>
         "volume" => <span class="volume">"{row.volume.with_commas()}"</span>
         "shortfall" => <Shortfall row={row}/>
         "pledge" => <OurPledge row={row}/>

@@ -1,10 +1,12 @@
 // The result of a settled auction, laid out as a workshop manual.
 import icons { Icon }
 import locale
+import ../../share/lots
 import ../../share/volumes
 import ../../src/board { Board, Standing }
 import ./accounts_table { AccountsTable }
 import ./exploded_view { ExplodedView }
+import ./lot_parts { LinesOf }
 import ./parts_list { PartsList }
 
 pub view Manual(board: Board, settled_at: Moment) {
@@ -73,8 +75,21 @@ view Procedure(board: Board) {
   live removed = board.standings.filter(standing => standing.verdict is :short)
   live kept = board.standings.filter(standing => standing.verdict is not :short)
   live auction = board.summary
+  live selected = lots.by_selector(board.standings.map(standing => copy standing.lot))
 
   <ol class="procedure">
+    if not @selected.is_empty() {
+      <li>
+        <strong>"Sort"</strong>
+        " each line by these selectors, in this order. The first match decides, ahead of any pattern."
+        <ol class="selectors">
+          for lot in @selected {
+            action = if @kept.any(it => it.lot.number == lot.number) { "keep" } else { "remove" }
+            <li><LinesOf lot={lot}/> " is part {lot.number}: {action}."</li>
+          }
+        </ol>
+      </li>
+    }
     if not @removed.is_empty() {
       <li><strong>"Remove"</strong> " {named(@removed)} from the searchable store."</li>
     }

@@ -2,12 +2,14 @@
 import fields
 import extra/data_table
 import ../../src/board { Backer, Standing }
-import ./lot_parts { LotNumber, Pattern }
+import ./lot_parts { LotLines, LotNumber }
 
 data PartRow {
   number: Int,
   is_kept: Bool,
+  name: Text?,
   pattern: Text,
+  exceptions: List<Int>,
   volume: Int,
   remark: Text,
   payments: List<Text>,
@@ -19,7 +21,9 @@ fn PartRow.new(standing: Standing) -> PartRow {
   PartRow {
     number: standing.lot.number,
     is_kept: standing.verdict is not :short,
+    name: standing.lot.selector?.name,
     pattern: standing.lot.pattern,
+    exceptions: standing.lot.exceptions,
     volume: standing.lot.volume,
     remark: match standing.verdict {
       :kept => ""
@@ -60,7 +64,7 @@ pub view PartsList(standings: List<Standing>, label: Str) {
         "is_kept" => <span class="stamp" class.remove={not row.is_kept}>
           if row.is_kept { "Keep" } else { "Remove" }
         </span>
-        "pattern" => <Pattern text={row.pattern}/>
+        "pattern" => <div><LotLines name={row.name} pattern={row.pattern} exceptions={row.exceptions}/></div>
         "volume" => "{row.volume.with_commas()}"
         else => <Payments row={row}/>
       }

@@ -7,7 +7,7 @@ import extra/data_table
 import ../../share/lots { Lot }
 import ../../share/sample
 import ../../share/volumes
-import ./lot_parts { LotNumber, Pattern }
+import ./lot_parts { LotLines, LotNumber }
 import ../../src/setup { Source }
 
 const max_problems_shown = 5
@@ -75,14 +75,16 @@ view Problems(problems: List<Text>) {
   </div>
 }
 
-data PreviewRow { number: Int, pattern: Text, section: Text, line_count: Int, volume: Int }
+data PreviewRow { number: Int, name: Text?, pattern: Text, exceptions: List<Int>, section: Text, line_count: Int, volume: Int }
 
 PreviewRow is fields.Fields
 
 view Preview(found: List<Lot>) {
   live rows = found.map(lot => PreviewRow {
     number: lot.number,
+    name: lot.selector?.name,
     pattern: lot.pattern,
+    exceptions: lot.exceptions,
     section: lot.section,
     line_count: lot.line_count,
     volume: lot.volume,
@@ -101,7 +103,7 @@ view Preview(found: List<Lot>) {
     view cell(row, field) {
       match field {
         "number" => <LotNumber number={row.number}/>
-        "pattern" => <Pattern text={row.pattern}/>
+        "pattern" => <div><LotLines name={row.name} pattern={row.pattern} exceptions={row.exceptions}/></div>
         "volume" => "{row.volume.with_commas()}"
         else => "{@table.cell_text(row, field)}"
       }
