@@ -5,7 +5,8 @@ import ../../share/patterns
 // A number in a circle, like a callout on a drawing.
 pub view LotNumber(number: Int) { <span class="lot-number">"{number}"</span> }
 
-// Which lines a lot stands for. Only a selector's lot has a `name`, and `pattern` is then its match.
+// Which lines a lot stands for. Only a selector's lot has a `name`, and `pattern` is then its
+// match.
 pub view LotLines(name: Text?, pattern: Str, exceptions: List<Int>) {
   if name is some(selector_name) {
     <strong class="selector-name">{selector_name}</strong>

@@ -40,7 +40,9 @@ fn LotRow.new(standing: Standing, pledges: [OwnPledge]) -> LotRow {
 fn columns_for(shows_shortfall: Bool, may_pledge: Bool) -> List<data_table.Column> {
   var columns: List<data_table.Column> = [
     data_table.column("number", "Lot", width: 72, cell_class: "card-top"),
-    data_table.column("pattern", "Log line", cell_class: "wrap log-line", also_shows: ["name", "section"]),
+    data_table.column("pattern", "Log line", cell_class: "wrap log-line", also_shows: [
+      "name", "section",
+    ]),
     data_table.column("section", "Section", filter: true, hidden: true),
     data_table.column("volume", "MB a day", width: 110),
   ]
@@ -73,7 +75,10 @@ pub view LotTable(
     view cell(row, field) {
       match field {
         "number" => <LotNumber number={row.number}/>
-        "pattern" => <div><LotLines name={row.name} pattern={row.pattern} exceptions={row.exceptions}/><small>{row.section}</small></div>
+        "pattern" => <div>
+          <LotLines name={row.name} pattern={row.pattern} exceptions={row.exceptions}/>
+          <small>{row.section}</small>
+        </div>
         "volume" => <span class="volume">"{row.volume.with_commas()}"</span>
         "shortfall" => <Shortfall row={row}/>
         "pledge" => <OurPledge row={row}/>

@@ -64,7 +64,9 @@ pub view PartsList(standings: List<Standing>, label: Str) {
         "is_kept" => <span class="stamp" class.remove={not row.is_kept}>
           if row.is_kept { "Keep" } else { "Remove" }
         </span>
-        "pattern" => <div><LotLines name={row.name} pattern={row.pattern} exceptions={row.exceptions}/></div>
+        "pattern" => <div>
+          <LotLines name={row.name} pattern={row.pattern} exceptions={row.exceptions}/>
+        </div>
         "volume" => "{row.volume.with_commas()}"
         else => <Payments row={row}/>
       }

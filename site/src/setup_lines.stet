@@ -1,4 +1,5 @@
-// Where an organizer pastes sample lines, and sees the lots that they make as she types.
+// Where an organizer pastes sample lines and adds selectors, and sees the lots that they make as
+// she types.
 import editing { Draft }
 import fields
 import router
@@ -8,14 +9,16 @@ import ../../share/lots { Lot }
 import ../../share/sample
 import ../../share/volumes
 import ./lot_parts { LotLines, LotNumber }
+import ./setup_selectors { SelectorRows, typed_so_far }
 import ../../src/setup { Source }
 
 const max_problems_shown = 5
 
 pub view LinesForm(id: Text, saved: Source, on.unsaved: Bool) {
   var draft = Draft.of(saved)
-  live reading = lots.read(@draft.paste.text(), saved.selectors)
+  live reading = lots.read(@draft.paste.text(), typed_so_far(@draft.selectors))
   live is_changed = @draft.value() != saved
+  live unsaved = if @draft.paste.text() == saved.paste { "selectors" } else { "sample lines" }
 
   task report_changes {
     restart on @is_changed
@@ -23,11 +26,12 @@ pub view LinesForm(id: Text, saved: Source, on.unsaved: Bool) {
     on.unsaved(@is_changed)
   }
 
-  // The lines aren't stored on the device, so nothing would bring them back.
+  // The form isn't stored on the device, so nothing would bring it back.
   task ask_before_losing {
     run while @is_changed
+    restart on @unsaved
 
-    await router.ask_before_leaving("Leave without saving the sample lines?")
+    await router.ask_before_leaving("Leave without saving the {@unsaved}?")
   }
 
   <p class="muted">
@@ -40,13 +44,11 @@ pub view LinesForm(id: Text, saved: Source, on.unsaved: Bool) {
     class="full"
     edits={edit @draft}
     key={id}
+    data-never-store=""
     on.submit={await Server.setup.save_lots(id, form)}
   >
-    <code_view.DraftCodeField
-      value={edit @draft.paste}
-      aria-label="Sample lines"
-      data-never-store=""
-    />
+    <code_view.DraftCodeField value={edit @draft.paste} aria-label="Sample lines"/>
+    <SelectorRows rows={edit @draft.selectors} found={@reading.lots}/>
     if not @reading.problems.is_empty() { <Problems problems={@reading.problems}/> }
     <div class="row">
       <button class.primary={@is_changed}>"Save lots"</button>
@@ -75,7 +77,15 @@ view Problems(problems: List<Text>) {
   </div>
 }
 
-data PreviewRow { number: Int, name: Text?, pattern: Text, exceptions: List<Int>, section: Text, line_count: Int, volume: Int }
+data PreviewRow {
+  number: Int,
+  name: Text?,
+  pattern: Text,
+  exceptions: List<Int>,
+  section: Text,
+  line_count: Int,
+  volume: Int,
+}
 
 PreviewRow is fields.Fields
 
@@ -103,7 +113,9 @@ view Preview(found: List<Lot>) {
     view cell(row, field) {
       match field {
         "number" => <LotNumber number={row.number}/>
-        "pattern" => <div><LotLines name={row.name} pattern={row.pattern} exceptions={row.exceptions}/></div>
+        "pattern" => <div>
+          <LotLines name={row.name} pattern={row.pattern} exceptions={row.exceptions}/>
+        </div>
         "volume" => "{row.volume.with_commas()}"
         else => "{@table.cell_text(row, field)}"
       }

@@ -25,7 +25,7 @@ pub view OpeningForm(id: Text, saved: Setup, has_unsaved: Bool) {
       fail calls.invalid("Save your changes to the steps above first.")
     }
 
-    detail = "The lots and the credit can't be changed after this. The sealed round closes {locale.date_time(closes_at)}."
+    detail = "The selectors, the lots and the credit can't be changed after this. The sealed round closes {locale.date_time(closes_at)}."
     if await dialog.confirm("Open bidding?", detail: detail, accept: "Open") {
       await Server.rounds.open(id, @decision.seen, closes_at, rescue_length)
     }
