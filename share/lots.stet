@@ -7,7 +7,7 @@ import ./volumes { Megabytes, bytes_in_megabyte, max_megabytes }
 // Nobody could bid on more than this, and every screen lists them all.
 pub const max_lots = 500
 const max_paste_size = 400_000
-const max_line_size = 2_000
+pub const max_line_size = 2_000
 const max_examples = 3
 
 pub data Lot {
@@ -272,6 +272,11 @@ pub fn look_up(lots: [Lot], line: Str) -> Lot? {
   (text, pattern) = (squeezed(line), patterns.pattern_of(line))
   by_selector(lots).first_where(lot => selectors.matches(lot.pattern, text))
     else lots.first_where(lot => lot.selector is none and lot.pattern == pattern)
+}
+
+// Whether an earlier release gave this lot a pattern that its own lines would no longer get.
+pub fn Lot.has_outdated_pattern(self) -> Bool {
+  @selector is none and @examples.any(line => patterns.pattern_of(line) != @pattern)
 }
 
 pub fn total_volume(lots: [Lot]) -> Int { lots.sum(lot => Int(lot.volume)) }

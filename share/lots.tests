@@ -289,6 +289,12 @@ test "a line is looked up by the same rules, without the selectors that took no 
   expect look_up(found, line)?.number == number
 }
 
+test "a lot that an earlier release grouped differently is known by its examples" {
+  found = read("{web_and_jobs.paste}\n1 MB took 850µs", selectors_of(usual)).lots
+  expect not found.any(lot => lot.has_outdated_pattern())
+  expect Lot { ..found[4], pattern: "took <*>µs" }.has_outdated_pattern()
+}
+
 // With so few words, lines and matches often overlap. 1 and 22 have one pattern.
 type Word = a | b | one | twenty_two
 type Part = word(Word) | any_text | any_one

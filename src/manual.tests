@@ -16,7 +16,7 @@ test "the manual marks each part keep or remove, and says who pays" with test_ta
     tab = q.bo.open_tab(q.address())
     expect tab.texts(css(".title-block dd")) == ["1,200 MB", "700 MB", "500 MB", "500 MB"]
     expect tab.texts(css("section > h2"))
-      == ["1. Procedure", "2. Web", "3. Payments", "4. Team accounts"]
+      == ["Look up a line", "1. Procedure", "2. Web", "3. Payments", "4. Team accounts"]
     expect tab.texts(css(".procedure li")) == [
       "Remove parts 1 and 4 from the searchable store.",
       "Keep parts 2 and 3 in place.",

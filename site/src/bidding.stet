@@ -4,6 +4,7 @@ import ../../src/board { Board, Standing }
 import ../../src/pledges { Wallet }
 import ./confirm_card { ConfirmCard }
 import ./credit_shares { CreditShares }
+import ./line_lookup { LineLookup }
 import ./lot_dialog { LotDialog, PledgeForm }
 import ./lot_table { LotTable }
 import ./parts_list { PartsList }
@@ -13,6 +14,7 @@ import ./wallet_card { WalletCard }
 pub view Bidding(board: Board, round: Round, closes_at: Moment, wallet: Wallet?) {
   live short = board.standings.filter(standing => standing.verdict is :short)
   live kept = board.standings.filter(standing => standing.verdict is :kept)
+  var chosen: Int? = none
 
   if wallet?.has_confirmed == false { <ConfirmCard auction_id={board.summary.id}/> }
   <div class="columns">
@@ -30,12 +32,27 @@ pub view Bidding(board: Board, round: Round, closes_at: Moment, wallet: Wallet?)
     }
     <RoundCard board={board} round={round} closes_at={closes_at} wallet={wallet}/>
   </div>
+  <LineLookup standings={board.standings}>
+    view verdict(standing) {
+      if standing.verdict is not :short {
+        <span class="badge success">"Already kept"</span>
+      } else if wallet is not none {
+        <button class="small" on.click={@chosen = standing.lot.number}>"Pledge on this lot"</button>
+      }
+    }
+  </LineLookup>
   <section>
     <h2>
       if round is :first { "Lots" } else { "Lots that fell short" }
     </h2>
     <p class="muted">{advice(round)}</p>
-    <Lots id={board.summary.id} standings={@short} round={round} wallet={wallet}/>
+    <Lots
+      id={board.summary.id}
+      standings={@short}
+      round={round}
+      wallet={wallet}
+      chosen={edit @chosen}
+    />
   </section>
   if not @kept.is_empty() {
     <section>
@@ -52,19 +69,26 @@ table advice(round: Round) -> Str {
 }
 
 pub view Upcoming(board: Board) {
+  var chosen: Int? = none
+
   <p class="alert">
     "Bidding hasn't opened yet, so these lots and the teams' credit may still change."
   </p>
   if not board.accounts.is_empty() { <section><CreditShares board={board}/></section> }
   <section>
     <h2>"Lots"</h2>
-    <Lots id={board.summary.id} standings={board.standings} round={:first} wallet={none}/>
+    <Lots
+      id={board.summary.id}
+      standings={board.standings}
+      round={:first}
+      wallet={none}
+      chosen={edit @chosen}
+    />
   </section>
 }
 
-view Lots(id: Text, standings: List<Standing>, round: Round, wallet: Wallet?) {
-  var chosen: Int? = none
-
+// `chosen` is the number of the lot whose dialog is open.
+view Lots(id: Text, standings: List<Standing>, round: Round, wallet: Wallet?, edit chosen: Int?) {
   <LotTable
     standings={standings}
     pledges={copy wallet?.pledges}

@@ -6,14 +6,18 @@ import ../../share/volumes
 import ../../src/board { Board, Standing }
 import ./accounts_table { AccountsTable }
 import ./exploded_view { ExplodedView }
+import ./line_lookup { LineLookup }
 import ./lot_parts { LinesOf }
-import ./parts_list { PartsList }
+import ./parts_list { PartsList, Stamp }
 
 pub view Manual(board: Board, settled_at: Moment) {
   live sections = by_section(board.standings)
   live largest = board.standings.map(standing => Int(standing.lot.volume)).max() else 1
 
   <TitleBlock board={board} settled_at={settled_at}/>
+  <LineLookup standings={board.standings}>
+    view verdict(standing) { <Stamp is_kept={standing.verdict is not :short}/> }
+  </LineLookup>
   <section>
     <h2>"1. Procedure"</h2>
     <Procedure board={board}/>

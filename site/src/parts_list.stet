@@ -61,9 +61,7 @@ pub view PartsList(standings: List<Standing>, label: Str) {
     view cell(row, field) {
       match field {
         "number" => <LotNumber number={row.number}/>
-        "is_kept" => <span class="stamp" class.remove={not row.is_kept}>
-          if row.is_kept { "Keep" } else { "Remove" }
-        </span>
+        "is_kept" => <Stamp is_kept={row.is_kept}/>
         "pattern" => <div>
           <LotLines name={row.name} pattern={row.pattern} exceptions={row.exceptions}/>
         </div>
@@ -72,6 +70,12 @@ pub view PartsList(standings: List<Standing>, label: Str) {
       }
     }
   </data_table.Table>
+}
+
+pub view Stamp(is_kept: Bool) {
+  <span class="stamp" class.remove={not is_kept}>
+    if is_kept { "Keep" } else { "Remove" }
+  </span>
 }
 
 view Payments(row: PartRow) {

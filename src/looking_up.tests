@@ -1,0 +1,92 @@
+// Looking up a log line. selecting.tests has the auction.
+import test_tabs { BrowserTab, css }
+import server/scenarios { anonymous, wait }
+import ./board
+import ./main { play }
+import ./selecting { in_rescue_round, with_usual_selectors }
+
+with scenarios
+
+const field = css(".lookup input")
+
+fn look_up(tab: BrowserTab, line: Str) -> Text {
+  tab.type(field, line)
+  tab.texts(css(".answer .card > *, .answer p")).join(" | ")
+}
+
+test "anyone who is signed in is shown a line's lot, or told that it's in none" with test_tabs {
+  play(() => {
+    q = in_rescue_round()
+    tab = q.admin.open_tab(q.address())
+    expect look_up(tab, "GET /login 504 3ms")
+      == "3 | Server errors GET * 5?? * | 45 MB a day | Already kept"
+    expect look_up(tab, "Mar 2 cron job done") == "4 | Cron * cron job done | 110 MB a day"
+    for line in ["GET /pay 201 1ms", "GET /pay 418 1ms"] {
+      expect look_up(tab, line) == "1 | GET /pay # # except 3 | 12,000 MB a day"
+    }
+
+    expect look_up(tab, "GET /login 200 3ms") == "That line is in no lot."
+    expect look_up(tab, " ") == ""
+
+    longest = "{"é".repeat(993)} cron job done"
+    expect longest.size == 2_000 and look_up(tab, longest).starts_with("4 | Cron")
+    expect look_up(tab, "x{longest}") == "That line is longer than 2,000 bytes."
+  })
+}
+
+test "the manual says whether to keep a line or remove it" with test_tabs {
+  play(() => {
+    q = in_rescue_round()
+    wait(2h)
+    tab = q.bo.open_tab(q.address())
+    lines = ["GET /login 504 3ms", "Mar 2 cron job done", "GET /pay 201 1ms", "GET /pay 418 1ms"]
+    for i, line in lines {
+      expect look_up(tab, line).lower_ascii().ends_with(if i == 0 { "| keep" } else { "| remove" })
+    }
+  })
+}
+
+test "a bidder pledges on a line's lot, unless that's already kept" with test_tabs {
+  play(() => {
+    q = in_rescue_round()
+    tab = q.bo.open_tab(q.address())
+    expect look_up(tab, "GET /login 504 3ms").ends_with("Already kept")
+    tab.type(field, "Mar 2 cron job done")
+    tab.click("Pledge on this lot")
+    tab.click("All it needs · 60")
+    tab.click("Seal pledge")
+    expect q.wallet(q.bo).pledges.map(it => (it.lot_number, Int(it.amount))) == [(4, 60)]
+  })
+}
+
+test "there's no looking up before bidding opens, or for a visitor" with test_tabs {
+  play(() => {
+    q = with_usual_selectors()
+    for client in [copy q.admin, copy q.ann] {
+      expect not client.open_tab(q.address()).is_visible(field)
+    }
+
+    q.admin.send(q.opening(Clock.now() + 1h))
+    expect q.ann.open_tab(q.address()).is_visible(field)
+    expect not anonymous().open_tab(q.address()).is_visible(field)
+    expect anonymous().post_call(Server.board.of(q.id)).status() == 401
+  })
+}
+
+test "a line is looked up with no server, and isn't kept on the device" with test_tabs {
+  play(() => {
+    q = in_rescue_round()
+    tab = q.ann.open_tab(q.address())
+    tab.set_network(:offline)
+    expect look_up(tab, "hunter2 cron job done").starts_with("4 | Cron")
+    tab.set_network(:ok)
+    wait(1m)
+    expect not tab.address().contains("hunter2")
+    for area in [test_tabs.TabStorageArea.local, :session, :device, :tab, :unsent] {
+      expect tab.stored_keys(area).all(key => tab.stored(area, key)?.contains("hunter2") != true)
+    }
+
+    tab.reload()
+    expect tab.value(field) == "" and not tab.screen().contains("hunter2")
+  })
+}
