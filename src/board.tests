@@ -222,3 +222,19 @@ test "a match is shown as it's written, and its lot can be searched for by name"
     expect becomes_true(2s, () => tab.texts(css(".lots .pattern")) == ["a <*>"])
   })
 }
+
+test "the rescue round shows what a team has standing on a lot, apart from its new pledge"
+    with test_tabs {
+  play(() => {
+    q = in_rescue_round()
+    (tab, cell) = (q.ann.open_tab(q.address()), "tr:has([aria-label$=', lot 4'])")
+    expect tab.texts(css("{cell} :is(.our-standing, .our-pledge)")) == ["50 MB standing"]
+    expect tab.texts(css(".our-standing, .our-pledge")) == ["50 MB standing", "–", "–"]
+    tab.click("Pledge, lot 4")
+    expect tab.has_text(css("dialog"), "50 MB standing") and tab.value(css("dialog input")) == "0"
+    tab.type(css("dialog input"), "20")
+    tab.click("Seal pledge")
+    expect tab.texts(css("{cell} :is(.our-standing, .our-pledge)")) == ["50 MB standing", "20"]
+    expect q.bo.open_tab(q.address()).texts(css(".our-standing, .our-pledge")) == ["–", "–", "–"]
+  })
+}

@@ -22,6 +22,7 @@ pub data Wallet {
   sealed: Int,
   free: Int,
   pledges: List<OwnPledge>,
+  first_round: Map<Int, Megabytes>,  // By lot number. This is empty until that round has closed.
   has_finished: Bool,
   has_confirmed: Bool,  // This is the user's own, and not the team's.
 }
@@ -43,6 +44,7 @@ export query wallet(user: User, db: State, id: Text) -> Wallet? {
     sealed: book.total(sheet.pledges),
     free: book.spendable(place) - book.total(sheet.pledges),
     pledges: listed(sheet, db.names),
+    first_round: book.first.get(team_id) else Map(),
     has_finished: db.has_finished(id, team_id, auction.stage),
     has_confirmed: db.has_confirmed(id, user.id, team_id),
   }

@@ -91,7 +91,7 @@ pub view Upcoming(board: Board) {
 view Lots(id: Text, standings: List<Standing>, round: Round, wallet: Wallet?, edit chosen: Int?) {
   <LotTable
     standings={standings}
-    pledges={copy wallet?.pledges}
+    wallet={wallet}
     shows_shortfall={round is :rescue}
     on.choose={@chosen = value}
   />

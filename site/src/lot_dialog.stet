@@ -46,6 +46,11 @@ pub view PledgeForm(id: Text, round: Round, standing: Standing, wallet: Wallet, 
       on.close()
     }
   >
+    if wallet.first_round.get(@number) is some(earlier) {
+      <p>
+        "Your team has {volumes.show(earlier)} standing from the first round. This adds to that."
+      </p>
+    }
     <div>
       <label>
         "Your team's pledge, in MB"

@@ -1,8 +1,9 @@
 // The lots, with a team's own pledges beside them.
 import fields
 import extra/data_table
+import ../../share/volumes
 import ../../src/board { Standing }
-import ../../src/pledges { OwnPledge }
+import ../../src/pledges { Wallet }
 import ./lot_parts { LotLines, LotNumber }
 
 data LotRow {
@@ -14,15 +15,16 @@ data LotRow {
   volume: Int,
   shortfall: Int,
   backers: Text,
+  from_first_round: Int,
   pledge: Int,
   author: Text,
 }
 
 LotRow is fields.Fields
 
-fn LotRow.new(standing: Standing, pledges: [OwnPledge]) -> LotRow {
+fn LotRow.new(standing: Standing, wallet: Wallet?) -> LotRow {
   lot = standing.lot
-  own = pledges.first_where(pledge => pledge.lot_number == lot.number)
+  own = wallet?.pledges.first_where(pledge => pledge.lot_number == lot.number)
   LotRow {
     number: lot.number,
     name: lot.selector?.name,
@@ -32,6 +34,7 @@ fn LotRow.new(standing: Standing, pledges: [OwnPledge]) -> LotRow {
     volume: lot.volume,
     shortfall: standing.shortfall,
     backers: standing.backers.map(it => "{it.team} {it.pledged.with_commas()}").join(" · "),
+    from_first_round: wallet?.first_round.get(lot.number) else 0,
     pledge: own?.amount else 0,
     author: own?.author else "",
   }
@@ -52,22 +55,24 @@ fn columns_for(shows_shortfall: Bool, may_pledge: Bool) -> List<data_table.Colum
   }
 
   if may_pledge {
-    columns.push(data_table.column("pledge", "Our pledge", width: 120))
+    columns.push(
+      data_table.column("pledge", "Our pledge", width: if shows_shortfall { 170 } else { 120 })
+    )
   }
 
   columns.push(data_table.Column { ..data_table.actions_column("Actions"), width: 104 })
   columns
 }
 
-// `pledges` is none for someone who can't pledge. `on.choose` gives a lot's number.
+// `wallet` is none for someone who can't pledge. `on.choose` gives a lot's number.
 pub view LotTable(
   standings: List<Standing>,
-  pledges: List<OwnPledge>?,
+  wallet: Wallet?,
   shows_shortfall: Bool,
   on.choose: Int,
 ) {
-  live rows = standings.map(standing => LotRow(standing, pledges else []))
-  live columns = columns_for(shows_shortfall, pledges is not none)
+  live rows = standings.map(standing => LotRow(standing, wallet))
+  live columns = columns_for(shows_shortfall, wallet is not none)
   live order = if shows_shortfall { "shortfall" } else { "" }
   live table = data_table.table(@rows, row => "{row.number}", @columns, default_sort: @order)
 
@@ -84,7 +89,7 @@ pub view LotTable(
         "pledge" => <OurPledge row={row}/>
         else => <ChooseButton
           row={row}
-          may_pledge={pledges is not none}
+          may_pledge={wallet is not none}
           on.choose={on.choose(row.number)}
         />
       }
@@ -107,14 +112,17 @@ view Shortfall(row: LotRow) {
 }
 
 view OurPledge(row: LotRow) {
-  if row.pledge == 0 {
-    <span class="muted our-pledge">"–"</span>
-  } else {
-    <div>
+  <div>
+    if row.from_first_round > 0 {
+      <div class="our-standing">"{volumes.show(row.from_first_round)} standing"</div>
+    }
+    if row.pledge > 0 {
       <strong class="our-pledge primary">"{row.pledge.with_commas()}"</strong>
       <small>"by {row.author}"</small>
-    </div>
-  }
+    } else if row.from_first_round == 0 {
+      <span class="muted our-pledge">"–"</span>
+    }
+  </div>
 }
 
 view ChooseButton(row: LotRow, may_pledge: Bool, on.choose) {
