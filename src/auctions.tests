@@ -54,3 +54,23 @@ test "the list follows an auction from stage to stage" with test_tabs {
     }
   })
 }
+
+test "a deadline that's under three days away is given in hours, which keep up with the clock"
+    with test_tabs {
+  (left, at_first, later) = each(
+    (72h + 1m, "in 3 days", "in 71 hours"),
+    (48h + 1m, "in 48 hours", "in 47 hours"),
+    (24h + 1m, "in 24 hours", "in 23 hours"),
+  )
+
+  play(() => {
+    q = prepared()
+    q.admin.send(q.opening(Clock.now() + left))
+    (list, round) = (q.ann.open_tab("/"), q.ann.open_tab(q.address()))
+    for words in [at_first, later] {
+      expect list.has_text(css(".auctions"), "Closes {words}")
+      expect round.texts(css(".round h2")).map(it => it.lower_ascii()) == ["closes {words}"]
+      wait(61s)
+    }
+  })
+}

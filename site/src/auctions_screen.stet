@@ -2,12 +2,12 @@
 import icons { Icon }
 import router
 import widgets/dialog
-import widgets/relative_time { RelativeTime }
 import ../../share/volumes
 import ../../src/account
 import ../../src/auctions { Stage, Summary, Title }
 import ../../src/head_starts
 import ./layout { Shell }
+import ./time_left { TimeLeft }
 
 view AuctionsScreen() at "/" in Shell {
   live everything = await Server.auctions.list()
@@ -81,7 +81,7 @@ view AuctionRow(auction: Summary, may_manage: Bool) {
       <span class="muted">{figures(auction)}</span>
     </div>
     if auction.stage is :bidding(_, closes_at) {
-      <span>"Closes " <RelativeTime at={closes_at}/></span>
+      <span>"Closes " <TimeLeft until={closes_at}/></span>
     }
     <StageBadge stage={auction.stage}/>
     if may_manage and auction.stage is :draft {

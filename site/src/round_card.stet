@@ -3,19 +3,19 @@ import editing { Draft }
 import icons { Icon }
 import locale
 import widgets/dialog
-import widgets/relative_time { RelativeTime }
 import ../../src/auctions { Round }
 import ../../src/board { Board }
 import ../../src/pledges { Wallet }
 import ../../src/rounds
 import ./layout { Field }
+import ./time_left { TimeLeft }
 
 pub view RoundCard(board: Board, round: Round, closes_at: Moment, wallet: Wallet?) {
   live id = board.summary.id
 
   <article class="card stack round">
     <div>
-      <h2>"Closes " <RelativeTime at={closes_at}/></h2>
+      <h2>"Closes " <TimeLeft until={closes_at}/></h2>
       <small class="muted">{locale.date_time(closes_at)}</small>
     </div>
     <p class="tally">
