@@ -93,6 +93,10 @@ test "the bidding screen asks Ann once, and she can take Sam off there" with tes
       and not tab.is_visible("Seal pledge")
     tab.click("Close")
 
+    (person, button) =
+      (tab.bounding_box(css(".who", showing: "sam")), tab.bounding_box("Take sam off Red"))
+    expect tab.texts("Take sam off Red") == ["Take off"]
+      and 0.0 <= button.x - person.x - person.width < 24.0
     tab.click("Take sam off Red")
     tab.click("Confirm this list")
     tab.click("Pledge, lot 2")

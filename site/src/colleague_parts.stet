@@ -1,7 +1,6 @@
 // How a person is shown to a team. An organizer chooses their name, so it's the address that
 // counts.
 import avatar { Avatar }
-import icons { Icon }
 import ../../src/teams { Colleague, ListedTeam }
 
 const mark = "Possible look-alike"
@@ -14,11 +13,11 @@ pub view Members(team: ListedTeam) {
         <ColleagueLabel person={member}/>
         if team.removable_ids.has(member.id) {
           <button
-            class="ghost icon small end"
+            class="small take-off"
             aria-label="Take {member.name} off {team.name}"
             on.click={await Server.teams.unseat(team.id, member.id)}
           >
-            <Icon name={icons.x}/>
+            "Take off"
           </button>
         }
       </li>
