@@ -1,4 +1,5 @@
-.lookup input { width: 100%; max-width: none; font-family: var(--font-mono, ui-monospace, monospace) }
+.lookup label { max-width: none }
+.lookup input { font-family: var(--font-mono, ui-monospace, monospace) }
 .answer p { margin: 0 }
 .lines { flex: 1 1 14rem; min-width: 0 }
 

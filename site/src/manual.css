@@ -10,6 +10,7 @@ dt { color: var(--muted-foreground); font-size: 0.85rem; font-weight: 400 }
 dd { margin: 0; font-size: 1.35rem; font-weight: 600; font-variant-numeric: tabular-nums }
 
 .procedure { font-size: 1.05rem }
+.match-key { display: block }
 .selectors { margin-block: 0.25rem 0.5rem }
 
 @media (max-width: 44rem) { dl { grid-template-columns: repeat(2, 1fr) } }

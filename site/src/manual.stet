@@ -86,6 +86,9 @@ view Procedure(board: Board) {
       <li>
         <strong>"Sort"</strong>
         " each line by these selectors, in this order. The first match decides, ahead of any pattern."
+        <small class="muted match-key">
+          "A match covers the whole line. * is any text and ? is one character, unless it follows a backslash."
+        </small>
         <ol class="selectors">
           for lot in @selected {
             action = if @kept.any(it => it.lot.number == lot.number) { "keep" } else { "remove" }

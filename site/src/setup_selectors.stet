@@ -49,7 +49,7 @@ pub view SelectorRows(edit rows: Draft<Selectors>, found: List<Lot>) {
                 value={edit @rows[i].name}
               />
             </div>
-            <div class="match">
+            <div class="match-field">
               <input
                 aria-label="Match of selector {i + 1}"
                 placeholder="Match"
