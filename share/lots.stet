@@ -1,7 +1,7 @@
 // Turns the lines that an organizer pastes into lots. The page previews them with the same code
 // that the server saves them with.
 import ./patterns
-import ./selectors { Selector, squeezed }
+import ./selectors { Selector, squeezed, with_single_stars }
 import ./volumes { Megabytes, bytes_in_megabyte, max_megabytes }
 
 // Nobody could bid on more than this, and every screen lists them all.
@@ -39,14 +39,16 @@ fn Sample.new(bytes: Int, text: Str) -> Sample {
   Sample { bytes, text, pattern: patterns.pattern_of(text) }
 }
 
-// `matches` has each selector's match, squeezed. The first that matches decides.
+// `matches` is from `matches_of`. The first that matches decides.
 fn Sample.kind(self, matches: [Text]) -> Kind {
   line = squeezed(@text)
   place = matches.find_where(it => selectors.matches(it, line)) else return :pattern(@pattern)
   :selector(place)
 }
 
-fn matches_of(chosen: [Selector]) -> List<Text> { chosen.map(it => squeezed(it.match_text)) }
+fn matches_of(chosen: [Selector]) -> List<Text> {
+  chosen.map(it => with_single_stars(squeezed(it.match_text)))
+}
 
 // The kinds that this sample fits too, though an earlier selector takes it.
 fn Sample.other_kinds(self, matches: [Text], place: Int) -> List<Kind> {
@@ -270,7 +272,7 @@ pub fn by_selector(lots: [Lot]) -> List<Lot> {
 // took no pasted line plays no part.
 pub fn look_up(lots: [Lot], line: Str) -> Lot? {
   (text, pattern) = (squeezed(line), patterns.pattern_of(line))
-  by_selector(lots).first_where(lot => selectors.matches(lot.pattern, text))
+  by_selector(lots).first_where(lot => selectors.matches(with_single_stars(lot.pattern), text))
     else lots.first_where(lot => lot.selector is none and lot.pattern == pattern)
 }
 

@@ -28,5 +28,18 @@ pub fn squeezed(text: Str) -> Text {
   text.trim().replace("\t", " ").split(' ').list().filter(word => not word.is_empty()).join(" ")
 }
 
-// Both have to be squeezed already. This takes about linear time, however many stars there are.
+// This means the same as `match_text`, and saves going through a run of stars for each line.
+pub fn with_single_stars(match_text: Str) -> Text {
+  var output = "", is_escaped = false, follows_star = false
+  for character in match_text.chars {
+    is_star = character == '*' and not is_escaped
+    if not (is_star and follows_star) { output.push_char(character) }
+    follows_star = is_star
+    is_escaped = character == '\\' and not is_escaped
+  }
+
+  output
+}
+
+// Both have to be squeezed already. This takes about linear time, wherever the stars are.
 pub fn matches(match_text: Str, line: Str) -> Bool { glob.matches_wildcard(match_text, line) }

@@ -1,4 +1,6 @@
-fn takes(match_text: Str, line: Str) -> Bool { matches(squeezed(match_text), squeezed(line)) }
+fn takes(match_text: Str, line: Str) -> Bool {
+  matches(with_single_stars(squeezed(match_text)), squeezed(line))
+}
 
 test takes {
   "GET * 5?? *", "GET /pay 503 80ms" => true
@@ -15,6 +17,8 @@ test takes {
   "*a??b*", "aéb"                    => false
   `a\*`, "a*"                        => true
   `a\*`, "ab"                        => false
+  `a\**`, "a*b"                      => true
+  `a*\***`, "ab"                     => false
   `a\\*`, `a\b`                      => true
   `\a\  \é`, "a é"                   => true
   `[ab] {c,d}`, `[ab] {c,d}`         => true

@@ -1,11 +1,12 @@
 #!/usr/bin/env python3
 """Runs the largest auction through the built server: a 400 KB paste, 500 lots and 40 teams that
-all bid at once. It prints how long each step took, and checks that the books balance."""
+all bid at once, and then the slowest selectors. It prints how long each step took, and checks that the books balance."""
 import datetime, http.client, json, os, re, subprocess, time
 from concurrent.futures import ThreadPoolExecutor
 
 PORT = int(os.environ["PORT"])
 LOTS, TEAMS, PLEDGES, CREDIT = 500, 40, 10, 5000
+WORDS = ["".join("ghijklmnop"[int(digit)] for digit in str(n)) for n in range(LOTS)]
 
 
 def send(cookie, name, arguments):
@@ -22,10 +23,12 @@ def call(cookie, route, **arguments):
     return send(cookie, route, arguments)[1]
 
 
-def timed(cookie, route, **arguments):
+def timed(cookie, route, most_seconds=60, **arguments):
     start = time.monotonic()
     result = call(cookie, route, **arguments)
-    print(f"{route}: {time.monotonic() - start:.2f} s")
+    seconds = time.monotonic() - start
+    print(f"{route}: {seconds:.2f} s")
+    assert seconds < most_seconds
     return result
 
 
@@ -60,8 +63,7 @@ def add_teams(admin):
 
 def largest_paste(word_with_dot):
     """Long runs of dotted words or digits are the slowest to find a pattern in."""
-    words = ["".join("ghijklmnop"[int(digit)] for digit in str(n)) for n in range(LOTS)]
-    return "".join(f"900 MB {word} {word_with_dot * 393}\n" for word in words)
+    return "".join(f"900 MB {word} {word_with_dot * 393}\n" for word in WORDS)
 
 
 def prepare(admin, team_ids):
@@ -76,11 +78,48 @@ def prepare(admin, team_ids):
     was = call(admin, "setup/current", id=id)["division"]
     now = {"storage": TEAMS * CREDIT, "credits": credits}
     timed(admin, "setup/save_division", id=id, change={"was": was, "now": now})
+    open_bidding(admin, id)
+    return id
 
+
+def open_bidding(admin, id, most_seconds=60):
     tomorrow = datetime.datetime.now(datetime.timezone.utc) + datetime.timedelta(days=1)
     seen = call(admin, "setup/current", id=id)
-    timed(admin, "rounds/open", id=id, seen=seen, closes_at=tomorrow.isoformat(), rescue_length="day")
-    return id
+    timed(admin, "rounds/open", most_seconds, id=id, seen=seen, closes_at=tomorrow.isoformat(), rescue_length="day")
+
+
+def try_selectors(admin, team_ids, title, lines, matches):
+    """Saves, opens and copies an auction, each within 10 seconds, and returns its lots."""
+    print(f"{title}:")
+    id = call(admin, "auctions/create", title=title)
+    was = call(admin, "setup/current", id=id)
+    selectors = [{"id": n, "name": f"{n:é>60}", "match_text": match} for n, match in enumerate(matches)]
+    division = {"storage": 1, "credits": [{"team_id": team_ids[0], "amount": 1}]}
+    call(admin, "setup/save_division", id=id, change={"was": was["division"], "now": division})
+    source = {"paste": "\n".join(lines), "selectors": selectors}
+    timed(admin, "setup/save_lots", 10, id=id, change={"was": was["source"], "now": source})
+    open_bidding(admin, id, 10)
+    timed(admin, "head_starts/repeat", 10, earlier_id=id, title="Copy")
+    return [standing["lot"] for standing in timed(admin, "board/of", id=id)["standings"]]
+
+
+def try_slowest_selectors(admin, team_ids):
+    long_lines, short_lines = ["1 MB " + "a" * 1990] * 190, ["1\ta"] * 100_000
+    for title, lines, match in [
+        ("Many stars", long_lines, "*a*a*a*a*a*a*a*a*b"),
+        ("Many question marks", long_lines, "*" + "a?" * 98 + "b*"),
+        ("Many lines", short_lines, "*" + "a?" * 98 + "b*"),
+        ("Many lines and stars", short_lines, "*" * 198 + "b*"),
+        ("Many lines that nearly fit", ["1\t" + "a" * 17] * 20_000, "*a?a" * 5 + "*" + "?a" * 89 + "*"),
+        ("Many lines that every selector fits", short_lines, "*" * 200),
+    ]:
+        lots = try_selectors(admin, team_ids, title, lines, [match] * 50)
+        assert [lot["volume"] for lot in lots] == [len(lines)]
+
+    # Each of 450 patterns loses a line to each of the 50 selectors.
+    lines = [f"1 MB {word} {n}" for word in WORDS[:450] for n in range(51)]
+    lots = try_selectors(admin, team_ids, "Many exceptions", lines, [f"* {n}" for n in range(50)])
+    assert [len(lot["exceptions"]) for lot in lots] == [0] * 50 + [50] * 450
 
 
 def bid(id, team, cookie):
@@ -112,6 +151,7 @@ def main():
     assert len(board["standings"]) == LOTS
     assert sum(account["charged"] for account in board["accounts"]) == 100 * 900
     assert board["summary"]["volume_kept"] == 100 * 900
+    try_slowest_selectors(admin, team_ids)
 
 
 settings = {
