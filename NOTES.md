@@ -59,7 +59,7 @@ Results:
 - A match is compared with the whole sample, without its volume, and case counts. Both are first trimmed, and a run of spaces or tabs is one space, even after a backslash. `*` stands for any text, even none, and `?` for one character, which is one Unicode code point. A backslash makes the next character literal, and is refused if there's none.
 - A selector that takes no line makes no lot, and is marked in the preview. Once bidding opens it plays no part, even in a lookup or in the numbers of the spreadsheet's Order. A copy of the auction still has it.
 - The lines and the selectors are saved together, or not at all. Opening is refused if either has changed since the organizer saw it.
-- A selector's lot is shown with its name and its match. A lot says "except" with the numbers of just those lots that took a pasted line which fits its pattern or match.
+- A selector's lot is shown with its name and its match, in which a run of spaces or of stars is written as one. A lot says "except" with the numbers of just those lots that took a pasted line which fits its pattern or match.
 - A line to look up may have 2,000 bytes. A bidder can pledge on its lot from there, unless that's already kept, and the manual says keep or remove. If an earlier release grouped that auction's lines differently, and a lot's examples show it, the answer comes with a warning.
 - A draft's lots are made afresh from its lines and selectors when they're saved, when it's copied from an earlier auction, and when bidding opens. Until then, the list of auctions and its members' view show the lots that were last saved.
 - A paste may have up to 400 KB and make up to 500 lots, counted after the selectors, and a line may have up to 2,000 bytes. A lot keeps three of its lines as examples.

@@ -1,5 +1,7 @@
 // Turns the lines that an organizer pastes into lots. The page previews them with the same code
 // that the server saves them with.
+part lot_claims
+
 import ./patterns
 import ./selectors { Selector, squeezed, with_single_stars }
 import ./volumes { Megabytes, bytes_in_megabyte, max_megabytes }
@@ -13,7 +15,7 @@ const max_examples = 3
 pub data Lot {
   key number: Int,
   section: Text,
-  pattern: Text,  // A selector's lot has its match here, squeezed.
+  pattern: Text,  // A selector's lot has its match here, as `matches_of` writes it.
   examples: List<Text>,
   line_count: Int,
   volume: Megabytes,
@@ -33,32 +35,35 @@ fn Lot.kind(self) -> Kind {
 
 pub data Reading { lots: List<Lot>, problems: List<Text> }
 
-data Sample { bytes: Int, text: Text, pattern: Text }
+// `other_kinds` fit the sample too, though an earlier selector takes it.
+data Sample { bytes: Int, text: Text, kind: Kind, other_kinds: List<Kind> }
 
-fn Sample.new(bytes: Int, text: Str) -> Sample {
-  Sample { bytes, text, pattern: patterns.pattern_of(text) }
-}
+// `matches` is from `matches_of`. The first kind that fits decides, and a pattern comes last.
+fn Sample.new(bytes: Int, text: Str, matches: [Text]) -> Sample {
+  claim result.text == text and has_first_kind(result, matches)
 
-// `matches` is from `matches_of`. The first that matches decides.
-fn Sample.kind(self, matches: [Text]) -> Kind {
-  line = squeezed(@text)
-  place = matches.find_where(it => selectors.matches(it, line)) else return :pattern(@pattern)
-  :selector(place)
+  line = squeezed(text)
+  var kinds = List<Kind>()
+  for place, match_text in matches {
+    invariant every kind in kinds {
+      kind is :selector(at) and at < place and kind.fits(text, matches)
+    }
+
+    invariant every at in 0..place {
+      if Kind.selector(at).fits(text, matches) {
+        kinds.has(:selector(at)) and kinds[0] is :selector(first) and first <= at
+      }
+    }
+
+    if selectors.matches(match_text, line) { kinds.push(:selector(place)) }
+  }
+
+  kinds.push(:pattern(patterns.pattern_of(text)))
+  Sample { bytes, text, kind: kinds[0], other_kinds: kinds[1..] }
 }
 
 fn matches_of(chosen: [Selector]) -> List<Text> {
   chosen.map(it => with_single_stars(squeezed(it.match_text)))
-}
-
-// The kinds that this sample fits too, though an earlier selector takes it.
-fn Sample.other_kinds(self, matches: [Text], place: Int) -> List<Kind> {
-  line = squeezed(@text)
-  var kinds: List<Kind> = [:pattern(@pattern)]
-  for later in place + 1..matches.size {
-    if selectors.matches(matches[later], line) { kinds.push(:selector(later)) }
-  }
-
-  kinds
 }
 
 // The lines of one kind.
@@ -78,6 +83,20 @@ pub fn read(paste: Str, chosen: [Selector] = []) -> Reading {
     holds_each_line_once(result.lots, paste.lines(), matches_of(chosen))
   }
 
+  // Looking a pasted line up gives the lot that has its volume.
+  claim if result.problems.is_empty() {
+    every line in paste.lines() {
+      if sample_in(line, matches_of(chosen)) is some(sample) { is_found(result.lots, sample) }
+    }
+  }
+
+  // So removing one lot, but for its exceptions, takes no pasted line of another.
+  claim if result.problems.is_empty() {
+    every line in paste.lines() {
+      if sample_in(line, matches_of(chosen)) is some(sample) { is_excepted(result.lots, sample) }
+    }
+  }
+
   // Pledges go by these numbers.
   claim every index, lot in result.lots { lot.number == index + 1 and lot.volume >= 1 }
 
@@ -92,6 +111,11 @@ pub fn read(paste: Str, chosen: [Selector] = []) -> Reading {
   (lines, matches) = (paste.lines(), matches_of(chosen))
   for index, line in lines {
     invariant if problems.is_empty() { are_grouped(groups, lines[..index], matches) }
+    invariant if problems.is_empty() {
+      every earlier in lines[..index] {
+        if sample_in(earlier, matches) is some(sample) { is_noted(groups, sample) }
+      }
+    }
 
     if line.is_blank() { continue }
     if line.trim().strip_prefix("#") is some(heading) {
@@ -104,44 +128,33 @@ pub fn read(paste: Str, chosen: [Selector] = []) -> Reading {
     }
   }
 
-  Reading { lots: with_exceptions(numbered(groups, chosen), groups), problems }
-}
+  lots = with_exceptions(numbered(groups, chosen, matches), groups)
+  prove every lot in lots {
+    if lot.selector is some(origin) { matches.get(origin.place) == lot.pattern }
+  }
 
-spec fn is_log_line(line: Str) -> Bool { not line.is_blank() and not line.trim().starts_with("#") }
-
-spec fn bytes_with(kind: Kind, lines: [Str], matches: [Text]) -> Int {
-  lines.sum(
-    line => if is_log_line(line)
-        and read_sample(line.trim()) is some(sample)
-        and sample.kind(matches) == kind {
-      sample.bytes
-    } else {
-      0
+  prove are_made_from(lots, groups)
+  prove every line in lines {
+    if sample_in(line, matches) is some(sample) and is_noted(groups, sample) {
+      is_found(lots, sample)
     }
-  )
-}
-
-spec fn holds_each_line_once(lots: [Lot], lines: [Str], matches: [Text]) -> Bool {
-  every line in lines {
-    if is_log_line(line) {
-      read_sample(line.trim()) is some(sample)
-        and lots.count(lot => lot.kind() == sample.kind(matches)) == 1
+  } by {
+    if sample_in(line, matches) is some(sample) and is_noted(groups, sample) {
+      noted_sample_is_found(lots, groups, sample, matches)
     }
   }
-    and every lot in lots {
-      lot.volume == max(1, bytes_with(lot.kind(), lines, matches).ceil_div(1_000_000))
-    }
-}
 
-spec fn are_grouped(groups: Map<Kind, Group>, lines: [Str], matches: [Text]) -> Bool {
-  every line in lines {
-    if is_log_line(line) {
-      read_sample(line.trim()) is some(sample) and groups.has(sample.kind(matches))
+  prove every line in lines {
+    if sample_in(line, matches) is some(sample) and is_noted(groups, sample) {
+      is_excepted(lots, sample)
+    }
+  } by {
+    if sample_in(line, matches) is some(sample) and is_noted(groups, sample) {
+      noted_sample_is_excepted(lots, groups, sample, matches)
     }
   }
-    and every kind: Kind {
-      (groups.get(kind)?.bytes else 0) == bytes_with(kind, lines, matches)
-    }
+
+  Reading { lots, problems }
 }
 
 table Problem | reason: Str {
@@ -154,19 +167,26 @@ table Problem | reason: Str {
 
 fn add_line(edit groups: Map<Kind, Group>, matches: [Text], section: Str, line: Str) {
   claim if succeeds {
-    read_sample(line) is some(added) and every key: Kind {
-      groups.has(key) == ((old groups).has(key) or key == added.kind(matches))
+    read_sample(line, matches) is some(added) and every key: Kind {
+      groups.has(key) == ((old groups).has(key) or key == added.kind)
         and (groups.get(key)?.bytes else 0)
-          == ((old groups).get(key)?.bytes else 0)
-            + if key == added.kind(matches) { added.bytes } else { 0 }
+          == ((old groups).get(key)?.bytes else 0) + if key == added.kind { added.bytes } else { 0 }
     }
   }
 
+  claim if succeeds {
+    read_sample(line, matches) is some(added) and is_noted(groups, added)
+  }
+
+  claim every earlier: Sample {
+    if is_noted(old groups, earlier) { is_noted(groups, earlier) }
+  }
+
   if line.size > max_line_size { fail Problem.too_long }
-  sample = read_sample(line) else fail Problem.no_volume
+  sample = read_sample(line, matches) else fail Problem.no_volume
   if sample.text.is_empty() { fail Problem.no_sample }
 
-  kind = sample.kind(matches)
+  kind = sample.kind
   if groups.size >= max_lots and not groups.has(kind) { fail Problem.too_many }
   room = max_megabytes * bytes_in_megabyte - (groups.get(kind)?.bytes else 0)
   if sample.bytes > room { fail Problem.too_large }
@@ -178,27 +198,27 @@ fn add_line(edit groups: Map<Kind, Group>, matches: [Text], section: Str, line: 
     group.examples.push(sample.text)
   }
 
-  if kind is :selector(place) {
-    for other in sample.other_kinds(matches, place) { _ = group.other_kinds.add(other) }
-  }
+  group.other_kinds.extend(sample.other_kinds)
 }
 
 const number_bytes = ascii_set("0123456789.,")
 const separators = ascii_set(" \t,|")
 
-fn read_sample(line: Str) -> Sample? {
+fn read_sample(line: Str, matches: [Text] = []) -> Sample? {
+  claim if result is some(sample) { has_first_kind(sample, matches) }
+
   number_end = line.bytes.skip(0, number_bytes)
   (number, after_number) = (line[..number_end], line[number_end..])
   rest = after_number.trim()
   unit_end = rest.bytes.find_in(separators) else rest.size
   if volumes.read_bytes(number, rest[..unit_end]) is some(bytes) {
     text = rest[rest.bytes.skip(unit_end, separators)..]
-    return if names_other_period(text) { none } else { Sample(bytes, text) }
+    return if names_other_period(text) { none } else { Sample(bytes, text, matches) }
   }
 
   // A spreadsheet's column needs no unit. Any other bare number may be the start of a log line.
   if not after_number.starts_with("\t") or volumes.looks_like_unit(rest[..unit_end]) { return none }
-  Sample(try volumes.read_bytes(number, "MB"), rest)
+  Sample(try volumes.read_bytes(number, "MB"), rest, matches)
 }
 
 const other_periods: [Str] = [
@@ -214,7 +234,7 @@ fn names_other_period(words: Str) -> Bool {
 }
 
 // Sections stay in the order that they were pasted in, and each has its largest lot first.
-fn numbered(groups: Map<Kind, Group>, chosen: [Selector]) -> List<Lot> {
+fn numbered(groups: Map<Kind, Group>, chosen: [Selector], matches: [Text]) -> List<Lot> {
   claim every key: Kind {
     result.count(lot => lot.kind() == key) == if groups.has(key) { 1 } else { 0 }
   }
@@ -225,20 +245,41 @@ fn numbered(groups: Map<Kind, Group>, chosen: [Selector]) -> List<Lot> {
   }
 
   claim every index, lot in result { lot.number == index + 1 }
+  claim every lot in result {
+    if lot.selector is some(origin) { matches.get(origin.place) == lot.pattern }
+  }
 
-  var lots = groups.map((kind, group) => unnumbered_lot(kind, group, chosen))
+  var lots = groups.map((kind, group) => unnumbered_lot(kind, group, chosen, matches))
+  prove lots.map(lot => lot.kind()) == groups.keys()
+  prove every key: Kind {
+    lots.count(lot => lot.kind() == key) == groups.keys().count(it => it == key)
+  }
+
+  prove every key: Kind {
+    lots.count(lot => lot.kind() == key) == if groups.has(key) { 1 } else { 0 }
+  }
+
   sections = lots.map(lot => copy lot.section)
   lots.sort_by(lot => (sections.find(lot.section) else panic("it's listed"), -lot.volume))
-  for index in 0..lots.size { lots[index].number = index + 1 }
+  for index in 0..lots.size {
+    invariant every key: Kind {
+      lots.count(lot => lot.kind() == key) == if groups.has(key) { 1 } else { 0 }
+    }
+
+    lots[index].number = index + 1
+  }
+
   lots
 }
 
-fn unnumbered_lot(kind: Kind, group: Group, chosen: [Selector]) -> Lot {
+fn unnumbered_lot(kind: Kind, group: Group, chosen: [Selector], matches: [Text]) -> Lot {
+  claim result.kind() == kind
+
   Lot {
     number: 0,
     section: group.section,
     pattern: match kind {
-      :selector(place) => squeezed(chosen[place].match_text)
+      :selector(place) => matches[place]
       :pattern(pattern) => pattern
     },
     examples: group.examples,
@@ -253,6 +294,14 @@ fn unnumbered_lot(kind: Kind, group: Group, chosen: [Selector]) -> Lot {
 }
 
 fn with_exceptions(lots: [Lot], groups: Map<Kind, Group>) -> List<Lot> {
+  claim result.size == lots.size
+  claim every index, lot in result { lot == Lot { ..lots[index], exceptions: lot.exceptions } }
+  claim every key: Kind {
+    result.count(lot => lot.kind() == key) == lots.count(lot => lot.kind() == key)
+  }
+
+  claim has_all_exceptions(result, groups)
+
   // Only a selector can take a line that fits another lot.
   takers = lots.filter(lot => lot.selector is not none)
   lots.map(lot => {
@@ -271,8 +320,17 @@ pub fn by_selector(lots: [Lot]) -> List<Lot> {
 // Finds the lot of a log line, which has no volume. This goes by the lots alone, so a selector that
 // took no pasted line plays no part.
 pub fn look_up(lots: [Lot], line: Str) -> Lot? {
+  claim (result is none) == every lot in lots { not lot.fits(line) }
+  claim if result is some(found) {
+    lots.has(found) and found.fits(line) and every lot in lots {
+      if lot.fits(line) and lot.selector is some(origin) {
+        found.selector is some(first) and first.place <= origin.place
+      }
+    }
+  }
+
   (text, pattern) = (squeezed(line), patterns.pattern_of(line))
-  by_selector(lots).first_where(lot => selectors.matches(with_single_stars(lot.pattern), text))
+  by_selector(lots).first_where(lot => selectors.matches(lot.pattern, text))
     else lots.first_where(lot => lot.selector is none and lot.pattern == pattern)
 }
 

@@ -4,6 +4,7 @@ import time
 import server/backend { Staff, Tx }
 import server/jobs
 import server/private_rows
+import ../share/lots
 import ../share/rescue_lengths { RescueLength }
 import ./access
 import ./accounting
@@ -23,6 +24,14 @@ export mutation open(
   closes_at: Moment,
   rescue_length: RescueLength,
 ) {
+  // The preview was made from these same lines and selectors.
+  spec shown = seen.value.source
+  claim if succeeds {
+    db.auctions.row(id) is some(opened)
+      and opened.selectors == shown.selectors
+      and opened.ledger.lots == lots.read(shown.paste, shown.selectors).lots
+  }
+
   var auction = access.draft(db, id)
   saved = Setup(db, id)
   seen.check_unchanged(saved)
