@@ -153,3 +153,35 @@ proof fn noted_sample_is_excepted(
   prove lots.count(lot => lot.kind() == sample.kind) == 1
   prove any lot in lots { lot.kind() == sample.kind }
 }
+
+proof fn noted_lines_are_placed(
+  lots: [Lot],
+  groups: Map<Kind, Group>,
+  lines: [Str],
+  matches: [Text],
+) {
+  require are_made_from(lots, groups)
+  require every lot in lots {
+    if lot.selector is some(origin) { matches.get(origin.place) == lot.pattern }
+  }
+
+  claim every line in lines {
+    if sample_in(line, matches) is some(sample) and is_noted(groups, sample) {
+      is_found(lots, sample)
+    }
+  } by {
+    if sample_in(line, matches) is some(sample) and is_noted(groups, sample) {
+      noted_sample_is_found(lots, groups, sample, matches)
+    }
+  }
+
+  claim every line in lines {
+    if sample_in(line, matches) is some(sample) and is_noted(groups, sample) {
+      is_excepted(lots, sample)
+    }
+  } by {
+    if sample_in(line, matches) is some(sample) and is_noted(groups, sample) {
+      noted_sample_is_excepted(lots, groups, sample, matches)
+    }
+  }
+}

@@ -129,31 +129,7 @@ pub fn read(paste: Str, chosen: [Selector] = []) -> Reading {
   }
 
   lots = with_exceptions(numbered(groups, chosen, matches), groups)
-  prove every lot in lots {
-    if lot.selector is some(origin) { matches.get(origin.place) == lot.pattern }
-  }
-
-  prove are_made_from(lots, groups)
-  prove every line in lines {
-    if sample_in(line, matches) is some(sample) and is_noted(groups, sample) {
-      is_found(lots, sample)
-    }
-  } by {
-    if sample_in(line, matches) is some(sample) and is_noted(groups, sample) {
-      noted_sample_is_found(lots, groups, sample, matches)
-    }
-  }
-
-  prove every line in lines {
-    if sample_in(line, matches) is some(sample) and is_noted(groups, sample) {
-      is_excepted(lots, sample)
-    }
-  } by {
-    if sample_in(line, matches) is some(sample) and is_noted(groups, sample) {
-      noted_sample_is_excepted(lots, groups, sample, matches)
-    }
-  }
-
+  proof noted_lines_are_placed(lots, groups, lines, matches)
   Reading { lots, problems }
 }
 
@@ -251,24 +227,9 @@ fn numbered(groups: Map<Kind, Group>, chosen: [Selector], matches: [Text]) -> Li
 
   var lots = groups.map((kind, group) => unnumbered_lot(kind, group, chosen, matches))
   prove lots.map(lot => lot.kind()) == groups.keys()
-  prove every key: Kind {
-    lots.count(lot => lot.kind() == key) == groups.keys().count(it => it == key)
-  }
-
-  prove every key: Kind {
-    lots.count(lot => lot.kind() == key) == if groups.has(key) { 1 } else { 0 }
-  }
-
   sections = lots.map(lot => copy lot.section)
   lots.sort_by(lot => (sections.find(lot.section) else panic("it's listed"), -lot.volume))
-  for index in 0..lots.size {
-    invariant every key: Kind {
-      lots.count(lot => lot.kind() == key) == if groups.has(key) { 1 } else { 0 }
-    }
-
-    lots[index].number = index + 1
-  }
-
+  for index in 0..lots.size { lots[index].number = index + 1 }
   lots
 }
 
