@@ -27,6 +27,7 @@ test "anyone who is signed in is shown a line's lot, or told that it's in none" 
 
     expect look_up(tab, "GET /login 200 3ms") == "That line is in no lot."
     expect look_up(tab, " ") == ""
+    expect look_up(tab, "\u{a0}") == "That line is in no lot."  // A paste can have such a sample.
 
     longest = "{"é".repeat(993)} cron job done"
     expect longest.size == 2_000 and look_up(tab, longest).starts_with("4 | Cron")

@@ -24,7 +24,7 @@ pub view LineLookup(standings: List<Standing>, verdict: view(Standing)) {
     <div role="status" class="answer stack">
       if @line.size > max_line_size {
         <p class="danger">"That line is longer than 2,000 bytes."</p>
-      } else if not @line.is_blank() {
+      } else if not @line.trim().is_empty() {
         <Answer standings={standings} line={@line}>
           view verdict(standing) { verdict(standing) }
         </Answer>
