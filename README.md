@@ -1,6 +1,6 @@
 # Log Retention Auction
 
-Teams pool sealed bids to decide which kinds of log line stay searchable. An organizer pastes sample lines with their daily volumes, and divides the storage among the teams as credit. After a sealed round and a rescue round, the result is a workshop manual whose numbered parts are marked keep or remove. [NOTES.md](NOTES.md) has the rules and the open questions.
+Teams pool sealed bids to decide which kinds of log line stay searchable. An organizer pastes sample lines with their daily volumes, may split and join their lots with selectors, and divides the storage among the teams as credit. After a sealed round and a rescue round, the result is a workshop manual whose numbered parts are marked keep or remove. [NOTES.md](NOTES.md) has the rules and the open questions.
 
 ## Trying it
 
@@ -10,18 +10,28 @@ Open the address that it prints, sign in, and press **Load a sample quarter**. I
 
 `stet test --scripts` runs the tests, which need Node 22.15 or later, Chromium and Python 3. `stet prove` runs the proofs.
 
+## Selectors
+Below the sample lines, an organizer can add selectors, such as Server errors with the match `GET * 5?? *`. A line goes to the first selector that matches it, and each selector's lines are one lot, so teams can keep a log's errors without paying for its successes. A lot says "except" with the lots that took pasted lines which fit it. Once bidding has opened, anyone can look up a real line to see its lot.
+
+**Only pasted lines have volumes, so a broad match may cover more of the real log than was paid for.** Exceptions come from pasted lines too, so when you set up the log store's filters, apply the selectors first and in order, as the manual's procedure says.
+
 ## What can still split or join lots
+These apply to the lines that no selector takes.
 - Values that are all letters can't be told from words, so a month's name, the end of `fluentd-bqzwt` or an IPv6 address with no digit, such as `dead::beef`, makes a lot of its own. MAC addresses, email addresses in ASCII, long hex strings and fields such as `user=` or `"user":` are the exceptions.
 - A unit after a space is a word too, so `850 µs` and `1.2 ms` are different lots, though `850µs` and `1.2ms` aren't.
 - Only 0 to 9 count as digits.
 
 The reverse can happen to a short word that's spelled with a to f and joined to a value by colons. In `add:2001:db8::1` it can't be told from a part of the address, and is blanked with it. Nor can the end of a name be found in `user=张三登录`, which has no space or punctuation after it, or in `id=5:failed`, since a value may have colons and slashes in it. A word that touches a color code is blanked with the code's digits, and `https` in `web-1-https` passes for the end of a pod's name.
 
-The preview shows the lots before they're saved, so such lines can be edited to match.
+The preview shows the lots before they're saved, so such lines can be edited to match, or given a selector.
 
 ## What's proved
-Of making lots, for any paste with no problem to report (share/lots.stet):
-- No volume is lost or counted twice. Each line is in just one lot, whose volume is the sum of its lines', rounded up. Reading one line's volume and finding its pattern are only tested.
+Of making lots, for any selectors and any paste with no problem to report (share/lots.stet):
+- No volume is lost or counted twice. Each line is in just one lot, whose volume is the sum of its lines', rounded up. That's the lot of the first selector that matches it, or else of its pattern.
+- Looking a pasted line up gives that lot.
+- A lot whose pattern or match fits another lot's pasted line names that lot as an exception.
+
+Reading one line's volume, finding its pattern and telling whether a match fits it are only tested. Lots that an earlier release made with other rules for grouping may not be found again, and a lookup warns of that if their examples show it.
 
 Of settling, for any pledges (src/settlement.stet, src/ledger.stet and src/ledger_proofs.stet):
 - A lot is kept exactly when its pledges cover it. One that's kept in the first round stays kept, at the same charges.
@@ -29,7 +39,8 @@ Of settling, for any pledges (src/settlement.stet, src/ledger.stet and src/ledge
 - A team's refund on a kept lot is within 1 MB of its proportional share of the excess. This counts on there being no rescue pledge on a lot that's already kept, which is proved of every mutation and job.
 - The teams' charges add up to the volume kept.
 
-Of what the server answers (src/board.stet, src/pledges.stet and src/teams.stet):
+Of what the server answers (src/board.stet, src/pledges.stet, src/rounds.stet and src/teams.stet):
+- Bidding opens only on the selectors that the organizer's page says it showed, and on the lots that they make of the lines that it showed.
 - The board says truly which lots are short, and by how much.
 - In each team's account, pledges on short lots return in full, and all that isn't charged on kept lots returns as the excess.
 - A wallet's sealed and free amounts are right, and its parts add up to the team's credit.
@@ -41,7 +52,7 @@ Of every mutation and job (src/rules.stet and src/validity.stet):
 - No team is charged more than its credit, and its sealed pledges never come to more than it has left.
 - Those pledges are changed only by a member who has confirmed its list in that auction, only before the deadline, and only on lots that are short. Only its members say that it has finished.
 - A member confirms only for herself and her own team, while a round of that auction is open, and that's never undone.
-- The lots that bidding opens on are those that the auction's lines make. From then on, the lots and the credit never change.
+- The lots that bidding opens on are those that the auction's lines and selectors make. From then on, the selectors, the lots and the credit never change.
 - A round closes on just the pledges that were sealed. It never reopens, and they never change. If a lot is short after the first round, there's a rescue round.
 - A rescue round lasts at least an hour, unless every team with credit and a member has finished, and its deadline is never less than an hour after it opened. This leaves out one that an earlier release opened. The job that closes a round at its deadline tests the hour again each time.
 - While a round is open, only a team's own members add someone to it or take someone off, and nobody takes herself off. An organizer can still withdraw a member's invitation, and staff a team that's empty.
@@ -68,13 +79,16 @@ The proofs are about calls that return, and they trust Stet's store and accounts
 
 ## What's only tested
 - Reading a line's volume, and grouping lines, with generated numbers and addresses among varied words and punctuation.
-- Everything that the page and the spreadsheet show, the board's totals and lists of backers, and a wallet's list of pledges. Generated auctions with four bidding teams are compared with the spec's arithmetic.
+- Matching a line, and that a lot names no needless exception. Both are compared with slow models.
+- The limits on selectors, that their names differ, and that a copy of an auction has them.
+- That a line which is looked up isn't stored on the device. The page finds its lot without calling the server.
+- Everything that the page and the spreadsheet show, the board's totals and lists of backers, and a wallet's lists of pledges. Generated auctions with four bidding teams are compared with the spec's arithmetic.
 - That a member is shown the right addresses, that look-alikes are marked, and that no other call gives an address away.
 - Who reads each pledge, through generated changes to the teams.
 - That rounds close on time, and that valid requests other than pledges are accepted.
 - Colleagues bidding at once and while a round closes, or taking each other off, in some 200 orders for each race. Also lost replies, crashes and restarts.
 - That the other calls give away no sealed pledge, in either round.
-- The largest auction that was tried, with 500 lots and 40 teams (test/largest.py).
+- The largest auction that was tried, with 500 lots and 40 teams, and 50 slow selectors on up to 100,000 lines (test/largest.py).
 
 ## Whom you have to trust
 - **Whoever runs the server** can read its files, which aren't encrypted. Its log shows who pledged and when, though not how much.
@@ -86,8 +100,8 @@ An open page is sent nothing when another team pledges, though the time that a r
 
 ## The code
 - src/ is the server. Start at state.stet and ledger.stet for the data, rules.stet for how it may change, and access.stet for who may do what. accounting.stet says what the claims mean by a charge, a refund and a balance.
-- site/ is the page, and share/ has what both use, such as the grouping of lines.
-- The page uses Stet's look, data table, code field, dialogs, menus, toasts and icons. A lot's example lines are plain wrapped text and not a code view, since they have no syntax to color. The setup steps aren't tabs, so that unsaved changes stay in sight.
+- site/ is the page, and share/ has what both use, such as the grouping of lines and the selectors.
+- The page uses Stet's look, data table, code field, sortable list, dialogs, menus, toasts and icons. A lot's example lines are plain wrapped text and not a code view, since they have no syntax to color. The setup steps aren't tabs, so that unsaved changes stay in sight. A deadline that's one to three days away doesn't use Stet's relative time, which would round it down to days.
 
 ## Putting it online
 Stet's pages are experimental, and `stet doc KNOWN.pages` lists their known bugs.
