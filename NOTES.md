@@ -82,6 +82,6 @@ Results:
 - A rescued lot's excess is shared by the pledges of both rounds.
 - Each charge is within 1 MB of the team's exact share. It's rounded down and the fraction is carried to the next team, in the order of the manual's team accounts. Rounding is lot by lot, and doesn't even out across lots.
 - A team can tell everyone that it has finished a round. That doesn't lock its pledges.
-- The manual lists every part, but a section's figure draws only its 12 largest. Its procedure lists the selectors in order. The parts list can be downloaded once the auction is settled, and its last columns are Name, Order and Except.
+- The manual lists every part, but a section's figure draws only its 12 largest, and labels them by number alone. Its procedure lists the selectors in order. The parts list can be downloaded once the auction is settled, and its last columns are Name, Order and Except.
 - An auction can be deleted only before bidding opens.
 - If none of a team's members can sign in during a round, nobody can be added to it until the auction is settled. The organizer is warned before opening if they're all disabled.
