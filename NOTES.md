@@ -1,12 +1,12 @@
 # Notes
 
 ## Open questions
-1. **Should a lot say "except" for an overlap that no pasted line shows?** Here it doesn't, as the ticket words it. If no 500 of `GET /login` was pasted, that lot names no exception, though a real one belongs to Server errors. Looking it up and the manual's procedure both say so, but someone who filters by the spreadsheet's Except column alone would remove it. Its Order column has what she needs.
+1. **Should a team's own bar go down as it seals pledges?** Here no bar does. Another team's can't, since that would give its sealed pledges away. Her own could, but then members of different teams would see different totals, and a mark could be wrong, since a sealed pledge can still be moved. So the bars, the total and the marks change only when a round opens, and the page says that sealed pledges aren't counted. "Free to pledge" on her team's card does count them.
 
 ## Rules that must always hold
 Who may do what:
 - A **visitor** sees nothing. People get an account by invitation.
-- **Anyone signed in** sees the teams, the lots, each team's credit, and every team's pledges in a round once it has closed. Once bidding has opened, she can look up a line.
+- **Anyone signed in** sees the teams, the lots, each team's credit and how much of it is left, and every team's pledges in a round once it has closed. Once bidding has opened, she can look up a line.
 - A **team's member** also sees and changes that team's pledges while a round is open. She sees the email addresses of her teammates and of the people with no team, and never those of other teams.
 - An **organizer** also invites people, manages teams, prepares an auction and its selectors, and opens and closes its rounds. She may be on one team, like anyone else. An **admin** is an organizer who also gives out roles.
 
@@ -21,6 +21,8 @@ Lots and credit:
 - A line that's looked up is never saved or logged.
 - Bidding opens on the selectors and lots that the organizer's preview shows.
 - The teams never hold more credit than there is storage, and each has one credit in an auction.
+- No team is shown with less than nothing left, or with more than its credit, and the total is the sum of the figures shown.
+- A lot that's marked "Out of reach" can't be kept, whatever the teams do in that round.
 - Once bidding opens, the selectors, the lots and the credit never change.
 
 Pledges:
@@ -59,8 +61,9 @@ Results:
 - A match is compared with the whole sample, without its volume, and case counts. Both are first trimmed, and a run of spaces or tabs is one space, even after a backslash. `*` stands for any text, even none, and `?` for one character, which is one Unicode code point. A backslash makes the next character literal, and is refused if there's none.
 - A selector that takes no line makes no lot, and is marked in the preview. Once bidding opens it plays no part, even in a lookup or in the numbers of the spreadsheet's Order. A copy of the auction still has it.
 - The lines and the selectors are saved together, or not at all. Opening is refused if either has changed since the organizer saw it.
-- A selector's lot is shown with its name and its match, in which a run of spaces or of stars is written as one. A lot says "except" with the numbers of just those lots that took a pasted line which fits its pattern or match.
+- A selector's lot is shown with its name and its match, in which a run of spaces or of stars is written as one. A lot says "except" with the numbers of just those lots that took a pasted line which fits its pattern or match, and never for an overlap that no pasted line shows.
 - A line to look up may have 2,000 bytes. A bidder can pledge on its lot from there, unless that's already kept, and the manual says keep or remove. If an earlier release grouped that auction's lines differently, and a lot's examples show it, the answer comes with a warning.
+- A line that's being looked up stays in its field when a round closes, and brings no notice about unsaved text.
 - A draft's lots are made afresh from its lines and selectors when they're saved, when it's copied from an earlier auction, and when bidding opens. Until then, the list of auctions and its members' view show the lots that were last saved.
 - A paste may have up to 400 KB and make up to 500 lots, counted after the selectors, and a line may have up to 2,000 bytes. A lot keeps three of its lines as examples.
 - Lines that haven't been saved aren't stored on the device, so the page asks before it's left or reloaded.
@@ -78,6 +81,9 @@ Results:
 - Once bidding has opened, each member confirms her team's list before she first sets, changes or withdraws a pledge in that auction. The list has every name and address, invited and disabled people included. She needn't confirm to see the team's pledges, to change who is on it, or to say that it has finished.
 - A confirmation is refused if a person, a name or an address on the list has changed since she saw it. It counts for her alone, and lasts through both rounds, through her team's later additions, and if she's taken off and added back. Pledges that an earlier release sealed stay.
 - A team has one pledge on a lot in each round, which any of its members can change or withdraw. It may be more than the lot needs.
+- While a round is open, each team's bar shows what it has left. That's its credit, less its charges and what it has standing on short lots, so an excess that has come back counts. Sealed pledges aren't taken off, even for the team that made them.
+- The total under the bars leaves out storage that wasn't divided. It includes a team that has finished or has no member, since that team may yet pledge.
+- While a round is open, a lot whose shortfall is more than that total is marked "Out of reach" in its row, its details and a lookup. Each lot is judged alone, and pledges on a marked one are still accepted.
 - In the rescue round, a lot's row shows what the team has standing on it, apart from its new pledge.
 - A rescued lot's excess is shared by the pledges of both rounds.
 - Each charge is within 1 MB of the team's exact share. It's rounded down and the fraction is carried to the next team, in the order of the manual's team accounts. Rounding is lot by lot, and doesn't even out across lots.
