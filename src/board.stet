@@ -16,7 +16,7 @@ pub data Backer { team: Text, pledged: Int, charged: Int }
 pub data Standing { lot: Lot, verdict: Verdict, shortfall: Int, backers: List<Backer> }
 
 // `first` and `rescue` are what a team pledged in each round. Together they come to `failed`,
-// `excess` and `charged`.
+// `excess` and `charged`. While a round is open, `left` is the most that the team can pledge in it.
 pub data Account {
   key team_id: Text,
   team: Text,
@@ -26,6 +26,7 @@ pub data Account {
   failed: Int,
   excess: Int,
   charged: Int,
+  left: Int,
   has_finished: Bool = false,
 }
 
@@ -33,6 +34,7 @@ pub data Board {
   summary: Summary,
   standings: List<Standing>,
   accounts: List<Account>,
+  total_left: Int?,  // This is none unless a round is open.
   may_manage: Bool,
 }
 
@@ -44,13 +46,22 @@ export query of(user: User, db: State, id: Text) -> Board {
   auction = access.auction(db, id)
   book = auction.ledger
   team_names = book.credits.map(credit => db.team_name(credit.team_id))
+  accounts = List.filled_by(team_names.size, place => Account {
+    ..Account(book, place, team_names[place]),
+    has_finished: db.has_finished(id, book.credits[place].team_id, auction.stage),
+  })
+
+  total_left = if auction.stage is :bidding(_, _) {
+    some(accounts.sum(it => it.left))
+  } else {
+    none
+  }
+
   Board {
     summary: Summary(id, auction),
     standings: book.lots.map(lot => Standing(book, lot, team_names)),
-    accounts: List.filled_by(team_names.size, place => Account {
-      ..Account(book, place, team_names[place]),
-      has_finished: db.has_finished(id, book.credits[place].team_id, auction.stage),
-    }),
+    accounts,
+    total_left,
     may_manage: access.is_organizer(user),
   }
 }
@@ -125,6 +136,7 @@ fn Account.new(book: Ledger, place: Size, team: Str) -> Account {
     failed,
     excess,
     charged,
+    left: book.credits[place].amount - charged - failed,
   }
 }
 

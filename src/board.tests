@@ -18,7 +18,7 @@ fn pledge(tab: BrowserTab, button: Str, amount: Str) {
 }
 
 // The parts of a bar, in MB.
-fn widths(tab: BrowserTab, bar: Str) -> List<Int> {
+pub fn widths(tab: BrowserTab, bar: Str) -> List<Int> {
   List.filled_by(tab.count(css("{bar} > span")), i => {
     style = tab.attribute(css("{bar} > :nth-child({i + 1})"), "style") else ""
     style.replace("flex-grow:", "").replace(";", "").trim().to_int() else panic("it has a width")

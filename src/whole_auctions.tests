@@ -67,6 +67,10 @@ fn play_round(
     if is_allowed { grid[team][lot] = amount }
   }
 
+  // The pledges are still sealed, so they make no difference to this.
+  shown = q.bo.send(Server.board.of(q.id))
+  expect shown.accounts.map(it => it.left) == budgets and shown.total_left == budgets.sum()
+
   for team, bidder in bidders {
     expect q.wallet(bidder).free == budgets[team] - grid[team].sum()
     bidder.send(Server.pledges.set_finished(q.id, round, true))

@@ -2,4 +2,5 @@
 .shares li { display: grid; grid-column: 1 / -1; grid-template-columns: subgrid; align-items: center; margin: 0 }
 .bar { display: flex; height: 0.7rem }
 .bar > :first-child { background: color-mix(in srgb, var(--foreground) 40%, var(--card)) }
+.used { background: color-mix(in srgb, var(--foreground) 12%, var(--card)) }
 .credit { text-align: right; font-variant-numeric: tabular-nums }
