@@ -13,7 +13,15 @@ import ./state { State }
 pub type Verdict = settlement.Verdict
 
 pub data Backer { team: Text, pledged: Int, charged: Int }
-pub data Standing { lot: Lot, verdict: Verdict, shortfall: Int, backers: List<Backer> }
+
+// `is_out_of_reach` says that the teams can't cover the shortfall in the round that's open.
+pub data Standing {
+  lot: Lot,
+  verdict: Verdict,
+  shortfall: Int,
+  is_out_of_reach: Bool,
+  backers: List<Backer>,
+}
 
 // `first` and `rescue` are what a team pledged in each round. Together they come to `failed`,
 // `excess` and `charged`. While a round is open, `left` is the most that the team can pledge in it.
@@ -59,7 +67,7 @@ export query of(user: User, db: State, id: Text) -> Board {
 
   Board {
     summary: Summary(id, auction),
-    standings: book.lots.map(lot => Standing(book, lot, team_names)),
+    standings: book.lots.map(lot => Standing(book, lot, team_names, total_left)),
     accounts,
     total_left,
     may_manage: access.is_organizer(user),
@@ -94,7 +102,7 @@ spec fn is_true_account(shown: Account, book: Ledger, place: Size) -> Bool {
     and shown.excess == book.lots.sum(lot => accounting.excess_returned(book, place, lot))
 }
 
-fn Standing.new(book: Ledger, lot: Lot, team_names: [Text]) -> Standing {
+fn Standing.new(book: Ledger, lot: Lot, team_names: [Text], total_left: Int?) -> Standing {
   claim is_true_standing(result, book, lot)
 
   outcome = book.outcome(lot)
@@ -111,7 +119,8 @@ fn Standing.new(book: Ledger, lot: Lot, team_names: [Text]) -> Standing {
 
   backers.sort_by(backer => -backer.pledged)
   shortfall = max(0, lot.volume - outcome.pledges.sum())
-  Standing { lot, verdict: outcome.verdict, shortfall, backers }
+  is_out_of_reach = total_left is some(total) and shortfall > total
+  Standing { lot, verdict: outcome.verdict, shortfall, is_out_of_reach, backers }
 }
 
 fn Account.new(book: Ledger, place: Size, team: Str) -> Account {

@@ -9,7 +9,7 @@ with scenarios
 
 const field = css(".lookup input")
 
-fn look_up(tab: BrowserTab, line: Str) -> Text {
+pub fn look_up(tab: BrowserTab, line: Str) -> Text {
   tab.type(field, line)
   tab.texts(css(".answer .card > *, .answer p")).join(" | ")
 }
@@ -22,7 +22,7 @@ test "anyone who is signed in is shown a line's lot, or told that it's in none" 
       == "3 | Server errors GET * 5?? * | 45 MB a day | Already kept"
     expect look_up(tab, "Mar 2 cron job done") == "4 | Cron * cron job done | 110 MB a day"
     for line in ["GET /pay 201 1ms", "GET /pay 418 1ms"] {
-      expect look_up(tab, line) == "1 | GET /pay # # except 3 | 12,000 MB a day"
+      expect look_up(tab, line) == "1 | GET /pay # # except 3 | 12,000 MB a day | Out of reach"
     }
 
     expect look_up(tab, "GET /login 200 3ms") == "That line is in no lot."

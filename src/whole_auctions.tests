@@ -19,7 +19,8 @@ type Steps = Int where 0 <= it <= 9
 type Moves = List<Move> where it.size <= 24
 
 const volumes: [Int] = [600, 300, 200, 100]
-const credits: [Int] = [500, 300, 100, 420]
+const ample_credits: [Int] = [500, 300, 100, 420]  // These could keep every lot.
+const scarce_credits: [Int] = [250, 140, 100, 140]
 const team_names: [Str] = ["Red", "Blue", "Green", "Gold"]
 
 // Each team's pledge on each lot.
@@ -28,7 +29,7 @@ type Grid = List<List<Int>>
 fn total_on(grid: Grid, lot: Int) -> Int { grid.sum(row => row[lot]) }
 
 // Opens the usual quarter with a fourth team, and returns a member of each.
-fn opened_with_four_teams() -> (Quarter, List<TestClient>) {
+fn opened_with_four_teams(credits: [Int]) -> (Quarter, List<TestClient>) {
   q = prepared()
   gold = q.admin.send(Server.teams.add("Gold"))
   was = q.admin.send(Server.setup.current(q.id)).division
@@ -56,13 +57,13 @@ fn play_round(
   round: Round,
   moves: [Move],
   budgets: [Int],
-  is_kept: [Bool],
+  needs: [Int],
 ) -> Grid {
   var grid = List.filled(4, List.filled(4, 0))
   for Move { team, lot, steps } in moves {
     (was, amount) = (grid[team][lot], steps * 35)
     reply = bidders[team].post_call(q.pledge(round, lot + 1, amount, was: was))
-    is_allowed = not is_kept[lot] and grid[team].sum() - was + amount <= budgets[team]
+    is_allowed = needs[lot] > 0 and grid[team].sum() - was + amount <= budgets[team]
     expect reply.status() == if is_allowed { 200 } else { 400 }
     if is_allowed { grid[team][lot] = amount }
   }
@@ -70,6 +71,7 @@ fn play_round(
   // The pledges are still sealed, so they make no difference to this.
   shown = q.bo.send(Server.board.of(q.id))
   expect shown.accounts.map(it => it.left) == budgets and shown.total_left == budgets.sum()
+  expect shown.standings.map(it => it.is_out_of_reach) == needs.map(need => need > budgets.sum())
 
   for team, bidder in bidders {
     expect q.wallet(bidder).free == budgets[team] - grid[team].sum()
@@ -77,6 +79,10 @@ fn play_round(
   }
 
   q.admin.send(Server.rounds.close(q.id, round))
+  for lot, standing in q.bo.send(Server.board.of(q.id)).standings {
+    if shown.standings[lot].is_out_of_reach { expect standing.verdict is :short }
+  }
+
   grid
 }
 
@@ -113,9 +119,9 @@ fn check_refunds(shown: Board, pledged: Grid) {
   }
 }
 
-fn check_auction(first: [Move], rescue: [Move]) {
-  (q, bidders) = opened_with_four_teams()
-  var pledged = play_round(q, bidders, :first, first, credits, [false; 4])
+fn check_auction(first: [Move], rescue: [Move], credits: [Int] = ample_credits) {
+  (q, bidders) = opened_with_four_teams(credits)
+  var pledged = play_round(q, bidders, :first, first, credits, volumes)
   halfway = q.bo.send(Server.board.of(q.id))
   check_charges(halfway, pledged)
   check_refunds(halfway, pledged)
@@ -133,7 +139,8 @@ fn check_auction(first: [Move], rescue: [Move]) {
     }
   }
 
-  added = play_round(q, bidders, :rescue, rescue, budgets, is_kept)
+  needs = List.filled_by(4, lot => max(0, volumes[lot] - total_on(pledged, lot)))
+  added = play_round(q, bidders, :rescue, rescue, budgets, needs)
   for team in 0..4 {
     for lot in 0..4 { pledged[team][lot] += added[team][lot] }
   }
@@ -163,4 +170,19 @@ test "four teams share a kept lot and a rescued one, and one spends its refund" 
 test "teams that cover every lot need no rescue round" with scenarios {
   first = moves_of([(0, 0, 9), (3, 0, 9), (1, 1, 8), (2, 1, 1), (0, 2, 5), (2, 2, 1), (3, 3, 3)])
   play(() => check_auction(first, []))
+}
+
+test "with scarce credit, a lot is marked just when it needs more than is left, and is never kept" (
+  first: Moves,
+  rescue: Moves,
+) with scenarios {
+  set_time_limit(3m)
+  play(() => check_auction(first, rescue, credits: scarce_credits))
+}
+
+// Lot 2 is kept, so lot 1 is short by 460 MB when the teams have 190 MB left. Lot 4 is rescued.
+test "a lot that's out of reach stays short while another is rescued" with scenarios {
+  first = moves_of([(0, 1, 7), (1, 1, 2), (2, 0, 2), (3, 0, 2)])
+  rescue = moves_of([(1, 3, 2), (3, 3, 1), (3, 0, 1)])
+  play(() => check_auction(first, rescue, credits: scarce_credits))
 }

@@ -7,7 +7,7 @@ import ../../share/volumes { Megabytes }
 import ../../src/auctions { Round }
 import ../../src/board { Standing }
 import ../../src/pledges { Wallet }
-import ./lot_parts { LinesOf, LotNumber }
+import ./lot_parts { LinesOf, LotNumber, OutOfReach }
 
 pub view LotDialog(standing: Standing, children: view(), on.close) {
   live lot = standing.lot
@@ -20,6 +20,12 @@ pub view LotDialog(standing: Standing, children: view(), on.close) {
         <strong class="end">"{volumes.show(@lot.volume)} a day"</strong>
       </div>
       <p><LinesOf lot={@lot}/></p>
+      if standing.is_out_of_reach {
+        <p class="reach">
+          <OutOfReach/>
+          " It needs {volumes.show(standing.shortfall)}, which is more than all the teams have left."
+        </p>
+      }
       <div>
         <small class="muted">
           "From {@lot.line_count.with_noun("sample line", "sample lines")}, such as"

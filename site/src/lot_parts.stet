@@ -5,6 +5,12 @@ import ../../share/patterns
 // A number in a circle, like a callout on a drawing.
 pub view LotNumber(number: Int) { <span class="lot-number">"{number}"</span> }
 
+pub view OutOfReach() {
+  <span class="badge warning out-of-reach" title="It needs more than all the teams have left">
+    "Out of reach"
+  </span>
+}
+
 // Which lines a lot stands for. Only a selector's lot has a `name`, and `pattern` is then its
 // match.
 pub view LotLines(name: Text?, pattern: Str, exceptions: List<Int>) {

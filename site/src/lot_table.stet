@@ -4,7 +4,7 @@ import extra/data_table
 import ../../share/volumes
 import ../../src/board { Standing }
 import ../../src/pledges { Wallet }
-import ./lot_parts { LotLines, LotNumber }
+import ./lot_parts { LotLines, LotNumber, OutOfReach }
 
 data LotRow {
   number: Int,
@@ -14,6 +14,7 @@ data LotRow {
   section: Text,
   volume: Int,
   shortfall: Int,
+  is_out_of_reach: Bool,
   backers: Text,
   from_first_round: Int,
   pledge: Int,
@@ -33,6 +34,7 @@ fn LotRow.new(standing: Standing, wallet: Wallet?) -> LotRow {
     section: lot.section,
     volume: lot.volume,
     shortfall: standing.shortfall,
+    is_out_of_reach: standing.is_out_of_reach,
     backers: standing.backers.map(it => "{it.team} {it.pledged.with_commas()}").join(" · "),
     from_first_round: wallet?.first_round.get(lot.number) else 0,
     pledge: own?.amount else 0,
@@ -82,6 +84,7 @@ pub view LotTable(
         "number" => <LotNumber number={row.number}/>
         "pattern" => <div>
           <LotLines name={row.name} pattern={row.pattern} exceptions={row.exceptions}/>
+          if row.is_out_of_reach { " " <OutOfReach/> }
           <small>{row.section}</small>
         </div>
         "volume" => <span class="volume">"{row.volume.with_commas()}"</span>
