@@ -1,8 +1,12 @@
 // Looking up a log line. selecting.tests has the auction.
 import test_tabs { BrowserTab, css }
-import server/scenarios { anonymous, wait }
+import server/scenarios { anonymous, becomes_true, checkpoint, count_writes_containing, wait }
 import ./board
+import ./credit_left { in_first_round, seal_usual_pledges }
+import ./head_starts
 import ./main { play }
+import ./quarter { Quarter }
+import ./rounds
 import ./selecting { in_rescue_round, with_usual_selectors }
 
 with scenarios
@@ -12,6 +16,14 @@ const field = css(".lookup input")
 pub fn look_up(tab: BrowserTab, line: Str) -> Text {
   tab.type(field, line)
   tab.texts(css(".answer .card > *, .answer p")).join(" | ")
+}
+
+fn is_stored(tab: BrowserTab, text: Str) -> Bool {
+  areas = [test_tabs.TabStorageArea.local, :session, :device, :tab, :unsent]
+  tab.address().contains(text)
+    or areas.any(
+      area => tab.stored_keys(area).any(key => tab.stored(area, key)?.contains(text) == true)
+    )
 }
 
 test "anyone who is signed in is shown a line's lot, or told that it's in none" with test_tabs {
@@ -82,12 +94,59 @@ test "a line is looked up with no server, and isn't kept on the device" with tes
     expect look_up(tab, "hunter2 cron job done").starts_with("4 | Cron")
     tab.set_network(:ok)
     wait(1m)
-    expect not tab.address().contains("hunter2")
-    for area in [test_tabs.TabStorageArea.local, :session, :device, :tab, :unsent] {
-      expect tab.stored_keys(area).all(key => tab.stored(area, key)?.contains("hunter2") != true)
-    }
+    expect not is_stored(tab, "hunter2")
 
     tab.reload()
     expect tab.value(field) == "" and not tab.screen().contains("hunter2")
+  })
+}
+
+test "a line that's being looked up as a round closes brings no notice, and still isn't stored"
+    with test_tabs {
+  play(() => {
+    (q, _) = in_first_round()
+    seal_usual_pledges(q)
+    (tab, since) = (q.bo.open_tab(q.address()), checkpoint())
+    for (length, heading) in [(2h, "Lots that fell short"), (1h, "1. Procedure")] {
+      tab.type(field, "")  // So that the line is typed afresh in each round.
+      tab.type(field, "cache miss 77")
+      wait(length)
+      expect becomes_true(15s, () => tab.is_visible(heading))
+      expect not tab.screen().contains("may not have been saved")
+      expect tab.value(field) == "cache miss 77" and not is_stored(tab, "miss 77")
+      expect tab.is_focused(field)
+    }
+
+    expect since.places_reached("miss 77").is_empty() and count_writes_containing("miss 77") == 0
+    tab.reload()
+    expect tab.value(field) == "" and not tab.screen().contains("miss 77")
+  })
+}
+
+test "a line doesn't follow its reader to another auction" with test_tabs {
+  play(() => {
+    (q, _) = in_first_round()
+    next = Quarter { ..q, id: q.admin.send(Server.head_starts.repeat(q.id, "Q2")) }
+    q.admin.send(next.opening(Clock.now() + 2h))
+    tab = q.bo.open_tab(q.address())
+    tab.type(field, "cache miss 77")
+    tab.click(css("nav a", text: "Auctions"))
+    tab.click(css("a[href='{next.address()}']"))
+    expect tab.value(field) == "" and not tab.screen().contains("miss 77")
+  })
+}
+
+test "a pledge that's being typed as its round closes still brings a notice, without the line"
+    with test_tabs {
+  play(() => {
+    (q, _) = in_first_round()
+    tab = q.bo.open_tab(q.address())
+    tab.type(field, "cache miss 77")
+    tab.click("Pledge on this lot")
+    tab.type(css("dialog input"), "123")
+    q.admin.send(Server.rounds.close(q.id, :first))
+    expect becomes_true(15s, () => tab.screen().contains("may not have been saved"))
+    expect tab.screen().contains("“123”") and not tab.screen().contains("“cache miss 77”")
+    expect tab.is_visible("Lots that fell short") and not tab.is_visible("Seal pledge")
   })
 }

@@ -4,18 +4,13 @@ import ../../src/board { Board, Standing }
 import ../../src/pledges { Wallet }
 import ./confirm_card { ConfirmCard }
 import ./credit_shares { CreditShares }
-import ./line_lookup { LineLookup }
 import ./lot_dialog { LotDialog, PledgeForm }
 import ./lot_table { LotTable }
 import ./parts_list { PartsList }
 import ./round_card { RoundCard }
 import ./wallet_card { WalletCard }
 
-pub view Bidding(board: Board, round: Round, closes_at: Moment, wallet: Wallet?) {
-  live short = board.standings.filter(standing => standing.verdict is :short)
-  live kept = board.standings.filter(standing => standing.verdict is :kept)
-  var chosen: Int? = none
-
+pub view BiddingCards(board: Board, round: Round, closes_at: Moment, wallet: Wallet?) {
   if wallet?.has_confirmed == false { <ConfirmCard auction_id={board.summary.id}/> }
   <div class="columns">
     if wallet is some(own) {
@@ -32,15 +27,21 @@ pub view Bidding(board: Board, round: Round, closes_at: Moment, wallet: Wallet?)
     }
     <RoundCard board={board} round={round} closes_at={closes_at} wallet={wallet}/>
   </div>
-  <LineLookup standings={board.standings}>
-    view verdict(standing) {
-      if standing.verdict is not :short {
-        <span class="badge success">"Already kept"</span>
-      } else if wallet is not none {
-        <button class="small" on.click={@chosen = standing.lot.number}>"Pledge on this lot"</button>
-      }
-    }
-  </LineLookup>
+}
+
+// What's offered for the lot of a line that's looked up.
+pub view LookupOffer(standing: Standing, may_pledge: Bool, on.choose) {
+  if standing.verdict is not :short {
+    <span class="badge success">"Already kept"</span>
+  } else if may_pledge {
+    <button class="small" on.click={on.choose()}>"Pledge on this lot"</button>
+  }
+}
+
+pub view BiddingLots(board: Board, round: Round, wallet: Wallet?, edit chosen: Int?) {
+  live short = board.standings.filter(standing => standing.verdict is :short)
+  live kept = board.standings.filter(standing => standing.verdict is :kept)
+
   <section>
     <h2>
       if round is :first { "Lots" } else { "Lots that fell short" }

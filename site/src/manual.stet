@@ -6,18 +6,13 @@ import ../../share/volumes
 import ../../src/board { Board, Standing }
 import ./accounts_table { AccountsTable }
 import ./exploded_view { ExplodedView }
-import ./line_lookup { LineLookup }
 import ./lot_parts { LinesOf }
-import ./parts_list { PartsList, Stamp }
+import ./parts_list { PartsList }
 
-pub view Manual(board: Board, settled_at: Moment) {
+pub view Manual(board: Board) {
   live sections = by_section(board.standings)
   live largest = board.standings.map(standing => Int(standing.lot.volume)).max() else 1
 
-  <TitleBlock board={board} settled_at={settled_at}/>
-  <LineLookup standings={board.standings}>
-    view verdict(standing) { <Stamp is_kept={standing.verdict is not :short}/> }
-  </LineLookup>
   <section>
     <h2>"1. Procedure"</h2>
     <Procedure board={board}/>
@@ -48,7 +43,7 @@ fn by_section(standings: [Standing]) -> Map<Text, List<Standing>> {
   sections
 }
 
-view TitleBlock(board: Board, settled_at: Moment) {
+pub view TitleBlock(board: Board, settled_at: Moment) {
   live auction = board.summary
 
   <div class="title-block">
