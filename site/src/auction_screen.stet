@@ -55,6 +55,7 @@ view Opened(board: Board, wallet: Wallet?) {
     }
   </LineLookup>
   if @stage is :bidding(round, _) {
+    // allow(old-index): each round's item stays in its place.
     <BiddingLots
       key={round}
       board={board}
