@@ -95,3 +95,15 @@ pub spec fn are_affordable(book: Ledger, round: Revealed) -> Bool {
     if round.get(team_id) is some(pledges) { can_afford(book, team_id, pledges) }
   }
 }
+
+pub spec fn are_left(book: Ledger, amounts: [Int]) -> Bool {
+  amounts.size == book.credits.size
+    and every place in 0..amounts.size { amounts[place] == credit_left(book, place) }
+}
+
+// No round that the teams can afford puts more than `most` on the lot.
+pub spec fn can_gain_at_most(book: Ledger, lot: Lot, most: Int) -> Bool {
+  every sealed: Revealed {
+    if are_affordable(book, sealed) { backing(book.credits, sealed, lot) <= most }
+  }
+}

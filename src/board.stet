@@ -8,7 +8,7 @@ import ./auctions { Summary }
 import ./ledger { Ledger, Revealed, revealed_pledge }
 import ./ledger_proofs
 import ./settlement
-import ./state { State }
+import ./state { Auction, State }
 
 pub type Verdict = settlement.Verdict
 
@@ -51,6 +51,29 @@ export query of(user: User, db: State, id: Text) -> Board {
     db.auctions.row(id) is some(saved) and is_true_board(result, saved.ledger)
   }
 
+  // There's a total just while a round is open, and it's the sum of the figures shown.
+  claim if succeeds {
+    result.total_left
+      == if db.auctions.row(id)?.stage is some(:bidding(_, _)) {
+        some(result.accounts.sum(it => it.left))
+      } else {
+        none
+      }
+  }
+
+  claim if succeeds and db.is_valid() {
+    every account in result.accounts { 0 <= account.left <= account.credit }
+  }
+
+  // Nobody is told to give up on a lot that could be kept.
+  claim if succeeds and db.is_valid() {
+    every standing in result.standings {
+      if standing.is_out_of_reach {
+        db.auctions.row(id) is some(saved) and cannot_be_kept(saved, standing.lot)
+      }
+    }
+  }
+
   auction = access.auction(db, id)
   book = auction.ledger
   team_names = book.credits.map(credit => db.team_name(credit.team_id))
@@ -65,6 +88,7 @@ export query of(user: User, db: State, id: Text) -> Board {
     none
   }
 
+  proof needing_more_than_is_left_is_hopeless(auction, accounts.map(it => it.left))
   Board {
     summary: Summary(id, auction),
     standings: book.lots.map(lot => Standing(book, lot, team_names, total_left)),
@@ -78,6 +102,7 @@ spec fn is_true_board(shown: Board, book: Ledger) -> Bool {
   shown.standings.size == book.lots.size
     and shown.accounts.size == book.credits.size
     and every i, standing in shown.standings { is_true_standing(standing, book, book.lots[i]) }
+    and every standing in shown.standings { is_truly_marked(standing, shown.total_left) }
     and every place, account in shown.accounts { is_true_account(account, book, place) }
 }
 
@@ -88,12 +113,50 @@ spec fn is_true_standing(shown: Standing, book: Ledger, lot: Lot) -> Bool {
     and shown.shortfall == max(0, lot.volume - accounting.all_backing(book, lot))
 }
 
+spec fn is_truly_marked(shown: Standing, total_left: Int?) -> Bool {
+  shown.is_out_of_reach == (total_left is some(total) and shown.shortfall > total)
+}
+
+// The lot is still short when the open round closes, whatever pledges the teams could afford in it.
+spec fn cannot_be_kept(auction: Auction, lot: Lot) -> Bool {
+  :bidding(round, _) = auction.stage else return false
+  book = auction.ledger
+  every sealed: Revealed {
+    if accounting.are_affordable(book, sealed) {
+      match round {
+        :first => not is_covered(Ledger { ..book, first: sealed }, lot)
+        :rescue => not is_covered(Ledger { ..book, rescue: sealed }, lot)
+      }
+    }
+  }
+}
+
+proof fn needing_more_than_is_left_is_hopeless(auction: Auction, amounts_left: [Int]) {
+  spec book = auction.ledger
+
+  require accounting.are_left(book, amounts_left)
+
+  claim if auction.stage is :bidding(_, _) and accounting.is_solvent(book) {
+    every lot in book.lots {
+      if lot.volume - accounting.all_backing(book, lot) > amounts_left.sum() {
+        cannot_be_kept(auction, lot)
+      }
+    }
+  }
+
+  if not accounting.is_solvent(book) { return }
+  prove every lot in book.lots { accounting.can_gain_at_most(book, lot, amounts_left.sum()) } by {
+    ledger_proofs.a_round_adds_at_most_what_is_left(book, amounts_left, lot)
+  }
+}
+
 // Pledges on a removed lot return in full. On a kept lot, all that isn't charged returns.
 spec fn is_true_account(shown: Account, book: Ledger, place: Size) -> Bool {
   credit = book.credits.get(place) else return false
   id = credit.team_id
   shown.team_id == id
     and shown.credit == credit.amount
+    and shown.left == accounting.credit_left(book, place)
     and shown.first == book.lots.sum(lot => pledged(book.first, id, lot))
     and shown.rescue == book.lots.sum(lot => pledged(book.rescue, id, lot))
     and shown.charged == book.lots.sum(lot => charge(book, place, lot))
@@ -103,7 +166,7 @@ spec fn is_true_account(shown: Account, book: Ledger, place: Size) -> Bool {
 }
 
 fn Standing.new(book: Ledger, lot: Lot, team_names: [Text], total_left: Int?) -> Standing {
-  claim is_true_standing(result, book, lot)
+  claim is_true_standing(result, book, lot) and is_truly_marked(result, total_left)
 
   outcome = book.outcome(lot)
   var backers = List<Backer>()

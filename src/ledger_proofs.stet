@@ -148,6 +148,24 @@ proof fn closing_takes_at_most_its_pledges(
     <= book.lots.sum(lot => accounting.tied_up(book, place, lot) + pledged(revealed, team_id, lot))
 }
 
+// One round adds no more to a lot than the teams have left between them.
+pub proof fn a_round_adds_at_most_what_is_left(book: Ledger, amounts_left: [Int], lot: Lot) {
+  require book.lots.has(lot) and is_solvent(book) and accounting.are_left(book, amounts_left)
+  claim accounting.can_gain_at_most(book, lot, amounts_left.sum())
+
+  prove every sealed: Revealed {
+    if accounting.are_affordable(book, sealed) {
+      accounting.backing(book.credits, sealed, lot) <= amounts_left.sum()
+    }
+  } by {
+    if accounting.are_affordable(book, sealed) {
+      prove every place, left in amounts_left {
+        pledged(sealed, book.credits[place].team_id, lot) <= left
+      }
+    }
+  }
+}
+
 pub proof fn pledges_are_charged_or_returned(book: Ledger, place: Size) {
   require place < book.credits.size
 
