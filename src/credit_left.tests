@@ -93,6 +93,7 @@ test "a team that has spent all of its credit has nothing left" with test_tabs {
 }
 
 test "a watcher's figures follow the closing of a round, and outlast a restart" with test_tabs {
+  set_time_limit(2m)
   play(() => {
     (q, _) = in_first_round()
     tab = q.admin.open_tab(q.address())

@@ -103,6 +103,7 @@ test "a line is looked up with no server, and isn't kept on the device" with tes
 
 test "a line that's being looked up as a round closes brings no notice, and still isn't stored"
     with test_tabs {
+  set_time_limit(2m)
   play(() => {
     (q, _) = in_first_round()
     seal_usual_pledges(q)

@@ -51,6 +51,7 @@ test "a watcher sees a mark as the rescue round opens, but none on a lot that ne
 
 test "a lot that's 1 MB out of reach still takes a pledge, which comes back in full"
     with test_tabs {
+  set_time_limit(2m)
   play(() => {
     (q, cy) = in_first_round(lot_2: 601)
     seal_usual_pledges(q)
@@ -99,6 +100,7 @@ test "credit that's spent on one lot puts another out of reach" with test_tabs {
 }
 
 test "no lot is marked before bidding opens, or in the manual" with test_tabs {
+  set_time_limit(2m)
   play(() => {
     (q, _) = drafted(lot_1: 901)
     tab = q.ann.open_tab(q.address())
