@@ -144,6 +144,9 @@ def main():
 
     timed(admin, "rounds/close", id=id, round="first")
     timed(members[0], "pledges/wallet", id=id)
+    board = timed(members[0], "board/of", id=id)
+    assert board["total_left"] == sum(account["left"] for account in board["accounts"]) == TEAMS * CREDIT - 100 * 900
+    assert not any(standing["is_out_of_reach"] for standing in board["standings"])
     for cookie in members:
         call(cookie, "pledges/set_finished", id=id, round="rescue", has_finished=True)
     timed(admin, "rounds/close", id=id, round="rescue")
