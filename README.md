@@ -10,6 +10,9 @@ Open the address that it prints, sign in, and press **Load a sample quarter**. I
 
 `stet test --scripts` runs the tests, which need Node 22.15 or later, Chromium and Python 3. `stet prove` runs the proofs.
 
+## Who can still help
+While a round is open, each team's bar shows the credit that it has left, with the teams' total below. A lot that needs more than that total is marked "Out of reach", though it still takes pledges. Sealed pledges aren't counted, since that would give them away, so a team may already have promised what its bar shows. Each lot is judged alone, so the teams may not be able to keep all of the unmarked ones.
+
 ## Selectors
 Below the sample lines, an organizer can add selectors, such as Server errors with the match `GET * 5?? *`. A line goes to the first selector that matches it, and each selector's lines are one lot, so teams can keep a log's errors without paying for its successes. A lot says "except" with the lots that took pasted lines which fit it. Once bidding has opened, anyone can look up a real line to see its lot.
 
@@ -42,6 +45,8 @@ Of settling, for any pledges (src/settlement.stet, src/ledger.stet and src/ledge
 Of what the server answers (src/board.stet, src/pledges.stet, src/rounds.stet and src/teams.stet):
 - Bidding opens only on the selectors that the organizer's page says it showed, and on the lots that they make of the lines that it showed.
 - The board says truly which lots are short, and by how much.
+- What the board gives as a team's credit left is its credit, less its charges and its pledges that stand on short lots. That's never less than nothing or more than its credit, and the total is the sum of those figures.
+- A lot is marked "Out of reach" just when a round is open and its shortfall is more than that total. No pledges that the teams could afford in that round would keep it.
 - In each team's account, pledges on short lots return in full, and all that isn't charged on kept lots returns as the excess.
 - A wallet's sealed and free amounts are right, and its parts add up to the team's credit.
 - A pledge is accepted just when its team has credit in the auction and can afford it, its maker has confirmed the team's list, the round is open, the lot is short, and no colleague has changed it unseen. It's saved as it was sent, and the team's other pledges are left alone.
@@ -81,8 +86,9 @@ The proofs are about calls that return, and they trust Stet's store and accounts
 - Reading a line's volume, and grouping lines, with generated numbers and addresses among varied words and punctuation.
 - Matching a line, and that a lot names no needless exception. Both are compared with slow models.
 - The limits on selectors, that their names differ, and that a copy of an auction has them.
-- That a line which is looked up isn't stored on the device. The page finds its lot without calling the server.
-- Everything that the page and the spreadsheet show, the board's totals and lists of backers, and a wallet's lists of pledges. Generated auctions with four bidding teams are compared with the spec's arithmetic.
+- That a line which is looked up isn't stored on the device. The page finds its lot without calling the server, and gives no notice about it when a round closes.
+- Everything that the page and the spreadsheet show, including how the bars and marks are drawn and kept up to date.
+- The board's totals of volume and its lists of backers, and a wallet's lists of pledges. Generated auctions with four bidding teams are compared with the spec's arithmetic.
 - That a member is shown the right addresses, that look-alikes are marked, and that no other call gives an address away.
 - Who reads each pledge, through generated changes to the teams.
 - That rounds close on time, and that valid requests other than pledges are accepted.
