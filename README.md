@@ -29,50 +29,56 @@ The reverse can happen to a short word that's spelled with a to f and joined to 
 The preview shows the lots before they're saved, so such lines can be edited to match, or given a selector.
 
 ## What's proved
-Of making lots, for any selectors and any paste with no problem to report (share/lots.stet):
-- No volume is lost or counted twice. Each line is in just one lot, whose volume is the sum of its lines', rounded up. That's the lot of the first selector that matches it, or else of its pattern.
-- Looking a pasted line up gives that lot.
+The proofs are about how lots are made, and what the server works out and saves. How the page shows it is only tested.
+
+**Making lots,** from any selectors and any paste that's accepted (share/lots.stet):
+- No volume is lost or counted twice. Each line goes to just one lot, which is that of the first selector that matches it, or else of its pattern. A lot's volume is the sum of its lines', rounded up.
+- Looking up a pasted line's sample gives that lot.
 - A lot whose pattern or match fits another lot's pasted line names that lot as an exception.
 
-Reading one line's volume, finding its pattern and telling whether a match fits it are only tested. Lots that an earlier release made with other rules for grouping may not be found again, and a lookup warns of that if their examples show it.
+These start from each line as it was read. Reading its volume, telling where its sample begins, finding its pattern and matching it are only tested, and [REVIEWS.md](REVIEWS.md) has lines on which the first three go wrong.
 
-Of settling, for any pledges (src/settlement.stet, src/ledger.stet and src/ledger_proofs.stet):
+**Settling,** for any pledges (src/settlement.stet, src/ledger.stet and src/ledger_proofs.stet):
 - A lot is kept exactly when its pledges cover it. One that's kept in the first round stays kept, at the same charges.
-- Nobody pays for a removed lot. A kept lot's charges add up to its volume, and each is within 1 MB of the team's proportional share and no more than its pledge.
-- A team's refund on a kept lot is within 1 MB of its proportional share of the excess. This counts on there being no rescue pledge on a lot that's already kept, which is proved of every mutation and job.
-- The teams' charges add up to the volume kept.
+- Nobody pays for a removed lot, and the teams' charges add up to the volume kept.
+- On each kept lot, a team pays no more than it pledged. Its charge and its refund are each within 1 MB of its proportional share. That's lot by lot, so over 100 lots a team may be nearly 100 MB from its share.
 
-Of what the server answers (src/board.stet, src/pledges.stet, src/rounds.stet and src/teams.stet):
-- Bidding opens only on the selectors that the organizer's page says it showed, and on the lots that they make of the lines that it showed.
-- The board says truly which lots are short, and by how much.
-- What the board gives as a team's credit left is its credit, less its charges and its pledges that stand on short lots. That's never less than nothing or more than its credit, and the total is the sum of those figures.
+**The figures that the server sends** (src/board.stet and src/pledges.stet):
+- It says truly which lots are short, and by how much.
+- What a team has left is its credit, less its charges and its pledges that stand on short lots. That's never less than nothing or more than its credit, and the total is the sum of those figures.
 - A lot is marked "Out of reach" just when a round is open and its shortfall is more than that total. No pledges that the teams could afford in that round would keep it.
-- In each team's account, pledges on short lots return in full, and all that isn't charged on kept lots returns as the excess.
-- A wallet's sealed and free amounts are right, and its parts add up to the team's credit.
-- A pledge is accepted just when its team has credit in the auction and can afford it, its maker has confirmed the team's list, the round is open, the lot is short, and no colleague has changed it unseen. It's saved as it was sent, and the team's other pledges are left alone.
-- A confirmation is accepted only if everyone on her team is on the list that she sent.
-- The roster gives nobody but an organizer the addresses on another team's list.
+- In the manual's team accounts, pledges on removed lots return in full, and so does all that isn't charged on kept lots.
+- On a team's own card, the sealed and free amounts are right, and the parts add up to its credit.
 
-Of every mutation and job (src/rules.stet and src/validity.stet):
+**Pledging** (src/pledges.stet, src/teams.stet, src/rules.stet and src/validity.stet):
 - No team is charged more than its credit, and its sealed pledges never come to more than it has left.
-- Those pledges are changed only by a member who has confirmed its list in that auction, only before the deadline, and only on lots that are short. Only its members say that it has finished.
-- A member confirms only for herself and her own team, while a round of that auction is open, and that's never undone.
-- The lots that bidding opens on are those that the auction's lines and selectors make. From then on, the selectors, the lots and the credit never change.
-- A round closes on just the pledges that were sealed. It never reopens, and they never change. If a lot is short after the first round, there's a rescue round.
-- A rescue round lasts at least an hour, unless every team with credit and a member has finished, and its deadline is never less than an hour after it opened. This leaves out one that an earlier release opened. The job that closes a round at its deadline tests the hour again each time.
-- While a round is open, only a team's own members add someone to it or take someone off, and nobody takes herself off. An organizer can still withdraw a member's invitation, and staff a team that's empty.
-- No account is on two teams in one round, even after it's taken off the first.
+- A member's pledge is accepted just when her team has credit in the auction and can afford it, she has confirmed its list, the round is still open, the lot is short, and no colleague has changed the pledge unseen. It's saved as she sent it, and her team's other pledges are left alone.
+- No call or job changes a team's pledges, except for a member who has confirmed its list, before the deadline, on a lot that's short. Only its members can say that it has finished.
+- A member confirms only for herself and her own team, while a round of that auction is open, and that's never undone. It's refused if her team has someone who isn't on the list that she sent. That the names and addresses are the ones she saw is only tested.
+
+**Rounds** (src/rounds.stet and src/rules.stet):
+- Bidding opens only on the lines and selectors that the organizer's page sent as shown, and on the lots that they make. From then on, the selectors, the lots and the credit never change.
+- A round closes on just the pledges that were sealed. It never reopens, and they never change.
+- If a lot is short after the first round, there's a rescue round. Its deadline is at least an hour after it opens, and it closes within that hour only if every team with credit and a member has finished. For a round that closes by itself, the hour is checked each time. The hour goes by the clock, even while the server is down or a member is disabled.
+
+**Teams, while a round is open** (src/rules.stet):
+- Only a team's own members add someone to it or take a teammate off, and none takes herself off. But an organizer can give an empty team its first member, or remove a person from the app altogether. That she can do so only by withdrawing an invitation is checked on every save.
 - Only its own members add someone to a team that has sealed pledges. This rests on such a team's having a member, which is checked on every save.
-- A change that seals a pledge changes nothing else that's in the app's tables.
+- No account is on two teams in one round, even after it's taken off the first.
 
-Of secrecy (src/secrecy.stet), for an account of any role. The proofs can't tell who is behind an account, so see "Whom you have to trust". These replies and refusals are the same whatever another team has sealed:
-- The list of auctions, the board, their own team's wallet, the roster, the setup and the spreadsheet.
-- The answer to a pledge.
-- The answers to finishing, moving a deadline, seating, unseating, confirming and withdrawing an invitation, and what those save for others to see.
+**Secrecy** (src/secrecy.stet, src/rules.stet and src/teams.stet). The proofs can't tell who is behind an account, so see "Whom you have to trust".
+- Whatever another team has sealed, anyone gets the same answers and refusals, even an organizer, when she:
+  - reads the list of auctions, an auction and its setup, her team's card, the list of teams or the spreadsheet
+  - pledges, confirms, says that her team has finished, moves a deadline, adds someone, takes someone off or withdraws an invitation
+- Sealing a pledge changes nothing in the app that other teams can read, and what those other actions save doesn't depend on it.
+- In the list of teams, only an organizer is sent the addresses of another team's members.
 
-The compiler also checks that only a team's own lookup, the closing of a round and the rules can read sealed pledges. Outside the State's own files, nothing else can count them or look a team's up.
+The compiler also checks that sealed pledges are read only for the team itself, to close a round, and to check the rules. Outside src/state.stet and its rules, no other code can even ask whether a team has any.
 
-The proofs are about calls that return, and they trust Stet's store and accounts. They say nothing of how long a reply takes. Rows that another release saved aren't proved valid, but are tested at the first start, which is refused if a team has overspent or a sealed pledge has no open round.
+**Where the proofs stop.** They're about calls that return, and they trust Stet's store and accounts. They say nothing of how long a reply takes. Nor do they cover what an earlier release saved:
+- Its rows are tested at the first start, which is refused if a team has overspent or a sealed pledge has no open round.
+- A rescue round that it opened may last less than an hour.
+- If it grouped lines differently, a lookup may not find their lots. The lookup warns of that if the lots' examples show it.
 
 ## What's checked on every save
 - The teams' credit fits in the storage.
@@ -88,7 +94,7 @@ The proofs are about calls that return, and they trust Stet's store and accounts
 - The limits on selectors, that their names differ, and that a copy of an auction has them.
 - That a line which is looked up isn't stored on the device. The page finds its lot without calling the server, and gives no notice about it when a round closes.
 - Everything that the page and the spreadsheet show, including how the bars and marks are drawn and kept up to date.
-- The board's totals of volume and its lists of backers, and a wallet's lists of pledges. Generated auctions with four bidding teams are compared with the spec's arithmetic.
+- An auction's totals of volume, each lot's list of backers, and a team's own list of its pledges. Generated auctions with four bidding teams are compared with the spec's arithmetic.
 - That a member is shown the right addresses, that look-alikes are marked, and that no other call gives an address away.
 - Who reads each pledge, through generated changes to the teams.
 - That rounds close on time, and that valid requests other than pledges are accepted.
