@@ -62,3 +62,75 @@ The program does each of these as README.md or NOTES.md allows, and each could h
 6. **Should a log's errors share a lot with its successes unless there's a selector?** `GET /pay 200` and `GET /pay 500` are one lot. So are `id=5:failed` and `id=6:ok`, and `ERROR` and `INFO` lines that have color codes. The other way about, `fluentd-bqzwt` and `fluentd-xkcdz` are two lots, as are `850 µs` and `1.2 ms`.
 7. **Should a selector cover lines that nobody paid for?** With `900 MB GET /a 200`, `5 MB GET /b 500` and the selector `GET * 5??`, a lookup puts `GET /a 500` in the 5 MB lot, and the other lot says no "except".
 8. **Should a bare number, a tab and a line that begins with GB, KB or TB be refused as unclear?** `250`, a tab and `GB order 5 placed` is read as 250,000 MB of `order <*> placed`.
+
+## 2027-01-09, second review, of 6c2543b
+I looked where the first review didn't, and found five more bugs. One loses a colleague's pledge, three are in grouping lines, and one is in sections. The code hasn't changed since the first review, so its bugs are still open.
+
+### What I tried
+All of this was on the built server, by its calls and in Chromium.
+- About 130 pastes, most of them in the formats of real loggers and spreadsheets. Also huge numbers in the preview, and saving a 399 KB paste twice.
+- Printing manuals of 60 to 500 parts, a manual of 500 sections, and scrolling through 200 parts on a phone. No part was missing.
+- Pledges typed in four locales, and deadlines in other time zones and at a change of the clocks.
+- Going Back and Forward between two auctions with half-filled forms, and a half-typed pledge that's left for the next round or the next person.
+- An unsaved paste while the server restarts, the session ends, or another organizer opens or deletes the auction. Teams changing under unsaved credit, and selectors reordered while someone else edits them. Nothing typed was lost without a notice.
+- Inviting an address again or in another spelling, an organizer acting on an admin's invitation, two admins demoting each other at once, and a mail relay that's down.
+- Upgrading from 2e928a5 during a rescue round, and a second server on the same data. The sealed pledge and the charges came through.
+- 300 teams with 500 lots, where no call took a second.
+
+### Bugs, worst first
+**1. "Withdraw" removes a colleague's newer pledge that the dialog never showed.**
+- Input: Ann and Al are on Red, which has 100 MB sealed on lot 1, a lot of 400 MB. Ann presses "Change" and types 150. Al raises the pledge to 400 MB. A few seconds later, Ann presses "Withdraw".
+- Right: she's stopped and told of the change. That's what happens if she types 0 and presses "Seal pledge", which says "This changed to “400” while you were editing". README.md says that a pledge is accepted only if "no colleague has changed the pledge unseen".
+- Seen: Al's 400 MB is withdrawn with no warning, and the lot that it would have kept has no pledge. Until then her dialog showed 150, and on a phone it covered the lot's row. So too if Red had no pledge when she opened the dialog.
+
+**2. Lines that differ in a word are one lot, if the word has a JSON escape in it or before it.**
+- Input: the paste below. The first two lines are what Python's `json.dumps` writes for 支付成功 and 支付失败, which mean that a payment succeeded and failed. The others are lines with tabs, as Docker's JSON logs write them.
+
+      900 MB {"msg": "\u652f\u4ed8\u6210\u529f"}
+      20 MB {"msg": "\u652f\u4ed8\u5931\u8d25"}
+      900 MB {"log":"order_id=1001\tpaid\n"}
+      20 MB {"log":"order_id=1002\tfailed\n"}
+
+- Right: four lots, as there are when the characters and the tabs aren't escaped. NOTES.md says it must always hold that lines which differ in an ordinary word stay in different lots. Its lesser rules on digits and backslashes allow what's seen, but README.md's list of what can join lots gives no warning of it.
+- Seen: each pair is one lot of 920 MB, with the patterns `{"msg": "\<*>\<*>\<*>\<*>"}` and `{"log":"order_id=<*>"}`. So the failures can't be kept without paying for the successes. `\u003cinfo\u003e` and `\u003cerror\u003e` are joined too, as are `order_id=1001 paid` and `order_id=1002 failed` if the space is U+00A0.
+
+**3. A number that's padded to a width makes a different lot from one that fills it.**
+- Input: these lines, in the kernel's format.
+
+      10 MB [ 9999.123456] eth0: link up
+      10 MB [10000.123456] eth0: link up
+
+- Right: one lot of 20 MB. SPEC.md joins lines that differ only in numbers, and NOTES.md says that replacing one number with another never changes a line's lot.
+- Seen: two lots, `[ <*>] <*>: link up` and `[<*>] <*>: link up`. If only the first is pasted, looking up the second says "That line is in no lot." So too with `( 5%)` and `(55%)`, and with `size=  512kB` and `size=10240kB`.
+
+**4. Some names and addresses make a lot of their own.**
+- Input: the paste below. A logfmt logger puts quotes around a value only when it needs them.
+
+      10 MB level=info msg=login user=alice
+      10 MB level=info msg=login user="Alice Smith"
+      10 MB mail from=<root@localhost>
+      10 MB mail from=<www@localhost>
+
+- Right: two lots of 20 MB. NOTES.md counts any value of `user=` as an identifier, and email addresses too.
+- Seen: each line makes a lot. With only `msg=login user=alice` pasted, a lookup finds the lot for `user=bob`, and none for `user="Bob Smith"`. `_a@example.com` is split from `a@example.com` too.
+
+**5. Two sections become one if their headings begin with the same 80 bytes.**
+- Input:
+
+      # Payments: card authorization, capture, refunds and chargebacks, as logged in the EU region
+      5 MB a
+      # Payments: card authorization, capture, refunds and chargebacks, as logged in the US region
+      6 MB b
+
+- Right: two sections, or a refusal. NOTES.md says that a heading starts a section, and gives no limit on its length.
+- Seen: it's saved with no warning, as one section whose name ends at "as logged in the". In Chinese, the cut comes after 26 characters.
+
+### For the owner to decide
+The program does each of these as README.md or NOTES.md allows, and each could hurt someone.
+1. **Should a member be able to keep a newcomer off a rival's team?** During a round, Gus was invited for Green, which was empty. Bo added him to Blue first, and neither Gus nor the admin could undo that. Bo then took him off, and Gus couldn't join Green until no round was open.
+2. **Should renaming a team change past manuals?** Red paid 100 MB in a settled auction. An organizer then swapped the names of Red and Blue, and its accounts said that Blue had paid.
+3. **Should a bare number before a tab be refused if what follows looks like a volume?** With a column of row numbers, `2⇥5 GB⇥disk full 1` is read as 2 MB, where ⇥ is a tab. `5⇥ГБ⇥…`, `5⇥Go⇥…`, `5⇥(GB)⇥…` and `5⇥per hour⇥…` are each read as 5 MB a day. Apart from tabs, `500 Mb` is read as megabytes, though it may mean megabits.
+4. **Should the spreadsheet give a match exactly?** It's for setting up the store's filters, but the matches `-- *` and `@cee: *` are written as `'-- *` and `'@cee: *`, so that they aren't run as formulas. A filter that's copied from there wouldn't match the lot's lines. Dropping every leading apostrophe isn't safe either, since a real one is written just as it is.
+5. **Should the manual say what to do with a line that's in no lot?** Its procedure names only the parts to keep and to remove. Keeping all other lines could overfill the store, and removing them drops lines that a team meant to pay for, such as those of bugs 3 and 4.
+6. **Should more formats be grouped by what they mean?** Kubernetes' `E0109 …` errors share a lot with its `I0109 …` lines if the rest is alike, and so do `valid_token=true` and `valid_token=false`. The other way about, `'user': 'alice'`, `user: alice` and `user_name=alice` each make a lot for each person.
+7. **Should a long manual be searchable?** It has no search box, and a section of 100 parts draws only the rows in view, so the browser can't find the others' text. Printing has them all.
