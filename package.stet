@@ -12,6 +12,7 @@ limits src/main.stet
 // The sites that the page may load from or send to. It checks each address against this as it runs (stet doc NEEDS, Pages).
 limits site
   may connect to self
+  nobody may use calls.Edit.of  // so that only a form can say what a person was shown
 
 ui site/
 shared share/  // Both the server and the page may import these files, so anyone can read them.
