@@ -28,6 +28,7 @@ Lots and credit:
 Pledges:
 - A team never commits more than it holds, even when two colleagues bid at once.
 - Only a team's own members change its pledges, and only before the round's deadline.
+- Nobody changes or withdraws a colleague's pledge without having been shown its amount.
 - Nobody, including the organizer, sees another team's pledges before the round closes.
 - Until its round closes, my pledge is seen only by people whom I confirmed, or whom my team added afterwards.
 - Nobody is on two teams in one round. Someone who is taken off during a round can join no other team until no round is open, though his own may add him back.
@@ -81,6 +82,7 @@ Results:
 - Once bidding has opened, each member confirms her team's list before she first sets, changes or withdraws a pledge in that auction. The list has every name and address, invited and disabled people included. She needn't confirm to see the team's pledges, to change who is on it, or to say that it has finished.
 - A confirmation is refused if a person, a name or an address on the list has changed since she saw it. It counts for her alone, and lasts through both rounds, through her team's later additions, and if she's taken off and added back. Pledges that an earlier release sealed stay.
 - A team has one pledge on a lot in each round, which any of its members can change or withdraw. It may be more than the lot needs.
+- If a colleague changes a pledge after a member has begun to type, "Seal pledge" and "Withdraw" both stop and tell her the new amount. Either works once she has answered "Keep mine" or "Use theirs". If she hasn't typed, her field follows the change.
 - While a round is open, each team's bar shows what it has left. That's its credit, less its charges and what it has standing on short lots, so an excess that has come back counts. Sealed pledges aren't taken off, even for the team that made them.
 - The total under the bars leaves out storage that wasn't divided. It includes a team that has finished or has no member, since that team may yet pledge.
 - While a round is open, a lot whose shortfall is more than that total is marked "Out of reach" in its row, its details and a lookup. Each lot is judged alone, and pledges on a marked one are still accepted.

@@ -63,6 +63,15 @@ test "one press withdraws a colleague's new pledge that her field shows" with te
   })
 }
 
+test "a blank field isn't sealed as a withdrawal" with test_tabs {
+  play(() => {
+    (q, al, tab) = with_dialog_open(100)
+    tab.type(field, "")
+    tab.click("Seal pledge")
+    expect q.wallet(al).sealed == 100 and tab.is_visible("This is required.")
+  })
+}
+
 // ## Any order of events
 
 table Entry | text: Str {

@@ -1,5 +1,4 @@
 // One lot in full, with the form for pledging on it.
-import calls { Edit }
 import editing { Draft }
 import widgets/dialog
 import widgets/toasts
@@ -60,7 +59,8 @@ pub view PledgeForm(id: Text, round: Round, standing: Standing, wallet: Wallet, 
     <div>
       <label>
         "Your team's pledge, in MB"
-        <input inputmode="numeric" value={edit @draft} required autofocus/>
+        // With `required`, a blank field would stop "Withdraw" too. The draft refuses one anyway.
+        <input inputmode="numeric" value={edit @draft} aria-required="true" autofocus/>
         <small>"You can pledge up to {volumes.show(@most)}."</small>
       </label>
     </div>
@@ -83,7 +83,9 @@ pub view PledgeForm(id: Text, round: Round, standing: Standing, wallet: Wallet, 
           type="button"
           class="ghost danger end"
           on.click={
-            await Server.pledges.set(id, round, @number, Edit.of(@saved, 0))
+            // The form knows which amount she was shown, and `saved` may be a newer one.
+            @draft.set(0)
+            await Server.pledges.set(id, round, @number, form)
             toasts.show("The pledge on lot {@number} was withdrawn.")
             on.close()
           }
