@@ -74,6 +74,20 @@ test "a lot that's 1 MB out of reach still takes a pledge, which comes back in f
   })
 }
 
+test "the pledge form says what a lot needs from the teams only if they have that much"
+    with test_tabs {
+  play(() => {
+    (volume, hint) = each((600, "It needs 360 MB, from one team or several."), (601, ""))
+    (q, cy) = in_first_round(lot_2: volume)
+    seal_usual_pledges(q)
+    q.admin.send(Server.rounds.close(q.id, :first))
+    tab = cy.open_tab(q.address())
+    tab.click("Pledge, lot 2")
+    expect tab.texts(css("dialog .effect")).join("") == hint
+    expect tab.has_text(css("dialog"), "Out of reach") == (volume == 601)
+  })
+}
+
 test "a lot that needs just the total is saved if every team pledges all that it has left" {
   play(() => {
     (q, cy) = in_first_round()

@@ -73,7 +73,7 @@ pub view PledgeForm(id: Text, round: Round, standing: Standing, wallet: Wallet, 
       }
     </div>
     <p role="status" class="muted effect">
-      {effect(@draft.value() else 0, standing.shortfall, @most)}
+      {effect(@draft.value() else 0, standing, @most)}
     </p>
     <footer>
       <button class="primary">"Seal pledge"</button>
@@ -99,10 +99,12 @@ pub view PledgeForm(id: Text, round: Round, standing: Standing, wallet: Wallet, 
 
 const shares: [(Str, Int)] = [("All it needs", 1), ("Half", 2), ("A third", 3), ("A quarter", 4)]
 
-fn effect(amount: Int, needed: Int, most: Int) -> Text {
+fn effect(amount: Int, standing: Standing, most: Int) -> Text {
+  needed = standing.shortfall
   if amount > most {
     "That's {volumes.show(amount - most)} more than your team has left."
   } else if amount == 0 {
+    if standing.is_out_of_reach { return "" }
     "It needs {volumes.show(needed)}, from one team or several."
   } else if amount < needed {
     "Other teams would have to add {volumes.show(needed - amount)}. If they don't, this comes back in full when the auction ends."
