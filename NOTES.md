@@ -1,7 +1,7 @@
 # Notes
 
 ## Open questions
-1. **Should a team's own bar go down as it seals pledges?** Here no bar does. Another team's can't, since that would give its sealed pledges away. Her own could, but then members of different teams would see different totals, and a mark could be wrong, since a sealed pledge can still be moved. So the bars, the total and the marks change only when a round opens, and the page says that sealed pledges aren't counted. "Free to pledge" on her team's card does count them.
+None.
 
 ## Rules that must always hold
 Who may do what:
@@ -83,7 +83,7 @@ Results:
 - A confirmation is refused if a person, a name or an address on the list has changed since she saw it. It counts for her alone, and lasts through both rounds, through her team's later additions, and if she's taken off and added back. Pledges that an earlier release sealed stay.
 - A team has one pledge on a lot in each round, which any of its members can change or withdraw. It may be more than the lot needs.
 - If a colleague changes a pledge after a member has begun to type, "Seal pledge" and "Withdraw" both stop and tell her the new amount. Either works once she has answered "Keep mine" or "Use theirs". If she hasn't typed, her field follows the change.
-- While a round is open, each team's bar shows what it has left. That's its credit, less its charges and what it has standing on short lots, so an excess that has come back counts. Sealed pledges aren't taken off, even for the team that made them.
+- While a round is open, each team's bar shows what it has left. That's its credit, less its charges and what it has standing on short lots, so an excess that has come back counts. Sealed pledges aren't taken off, even for the team that made them, though "Free to pledge" on its card counts them.
 - The total under the bars leaves out storage that wasn't divided. It includes a team that has finished or has no member, since that team may yet pledge.
 - While a round is open, a lot whose shortfall is more than that total is marked "Out of reach" in its row, its details and a lookup. Each lot is judged alone, and pledges on a marked one are still accepted.
 - In the rescue round, a lot's row shows what the team has standing on it, apart from its new pledge.
