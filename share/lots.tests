@@ -130,6 +130,42 @@ test "a volume that can't be read isn't taken for another" {
     == ["Line 1 doesn't begin with a daily volume, such as 250 MB or 1.5 GB."]
 }
 
+const other_period = "Line 1 has a volume for another period than a day. If those words are the sample's own, write /day after the unit, as in 250 MB/day."
+
+test "a volume for another period is refused" {
+  line = each(
+    "5 GB per hour: queue full 1",
+    "5 GB Per Hour; queue full 1",
+    "5 GB an hour queue full 1",
+    "5 GB hourly queue full 1",
+    "5 GB a week queue full 1",
+    "5 GB per 7 days queue full 1",
+    "5\tper hour\tqueue full 1",
+  )
+  expect read(line) == Reading { lots: [], problems: [other_period] }
+}
+
+test "words that say a volume is a day's aren't a part of the sample" {
+  paste = """
+    5 GB per day cache miss 1
+    50 MB a day: cache miss 2
+    100 MB cache miss 3
+    30 MB/day hourly backup 4 done
+    20 MB per day hourly backup 5 done
+    7 MB per user quota hit
+    3 MB a daylight shift
+    """
+
+  expect summary(paste) == [
+    "1 General: cache miss <*> = 5150",
+    "2 General: hourly backup <*> done = 50",
+    "3 General: per user quota hit = 7",
+    "4 General: a daylight shift = 3",
+  ]
+  expect look_up(read(paste).lots, "cache miss 9")?.number == 1
+  expect look_up(read(paste).lots, "hourly backup 9 done")?.number == 2
+}
+
 test "the limits are explained" {
   expect read(" ".repeat(400_001)).problems
     == ["That's over 400 KB. A few samples of each line will do."]

@@ -1,12 +1,13 @@
 // Auctions whose saved lots aren't the ones that their lines make, as when an earlier release
 // grouped those lines differently.
+import test_tabs { css }
 import server/members
 import server/saved_state
-import server/scenarios { kill, start }
+import server/scenarios { kill, start, wait }
 import ./board
 import ./head_starts
 import ./main { scene_settings }
-import ./quarter { Quarter, opened, prepared }
+import ./quarter { Quarter, opened, prepared, saving }
 import ./roles { Role }
 import ./state { database }
 
@@ -70,5 +71,39 @@ test "an auction that has opened keeps its lots, and a copy of it gets them afre
     copy_id = q.admin.send(Server.head_starts.repeat(q.id, "Q2"))
     expect volumes_in(q, q.id) == [600, 300, 200, 100]
     expect volumes_in(q, copy_id) == [1000]
+  })
+}
+
+const hourly = "5 GB hourly queue full 1\n100 MB webhook 2 sent"
+
+test "a draft with a volume for another period shows its lines, and opens once that's mended"
+    with test_tabs {
+  play(() => {
+    q = prepared()
+    restart_with_lines(hourly)
+    tab = q.admin.open_tab(q.address())
+    expect tab.value("Sample lines") == hourly
+    tab.click("Open bidding")
+    tab.click("Open")
+    expect q.ann.send(Server.board.of(q.id)).summary.stage is :draft
+    expect tab.has_text(css(".problems"), "Line 1 has a volume for another period")
+    expect tab.has_text(css(".form-error"), "Line 1 has a volume for another period")
+
+    _ = q.admin.send(saving(q.admin, q.id, hourly.replace("5 GB hourly", "120 GB")))
+    q.admin.send(q.opening(Clock.now() + 2h))
+    expect volumes_in(q, q.id) == [120_000, 100]
+  })
+}
+
+test "an auction that has opened settles as it would have, though one of its lines is now refused" {
+  play(() => {
+    q = opened()
+    _ = q.ann.send(q.pledge(:first, 2, 300))
+    restart_with_lines(hourly)
+    expect volumes_in(q, q.id) == [600, 300, 200, 100] and q.wallet(q.ann).sealed == 300
+    wait(4h)
+    shown = q.ann.send(Server.board.of(q.id))
+    expect shown.summary.stage is :settled(_) and shown.summary.volume_kept == 300
+    expect shown.accounts.map(it => it.charged) == [300, 0, 0]
   })
 }
