@@ -116,7 +116,7 @@ test "changing a number never changes the pattern" (before: Text, after: Text, a
 
 // ## Any value, anywhere in a line
 
-fn pick(edit rng: Rng, choices: [Str]) -> Text { choices[rng.below(choices.size)] }
+pub fn pick(edit rng: Rng, choices: [Str]) -> Text { choices[rng.below(choices.size)] }
 
 fn draw_number(edit rng: Rng) -> Text {
   sign = pick(edit rng, ["", "", "", "-", "+"])
