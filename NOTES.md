@@ -17,6 +17,7 @@ Lots and credit:
   - Replacing one number or address in a line with another never changes which lot the line is in.
   - Those that differ in an ordinary word stay in different lots, also in languages written without spaces.
 - Each pasted line's volume is counted in exactly one lot, and looking that line up gives that lot.
+- A volume that names another period, in one of the forms below, is never counted as a day's.
 - A part that fits another part's pasted line always names that part as an exception.
 - A line that's looked up is never saved or logged.
 - Bidding opens on the selectors and lots that the organizer's preview shows.
@@ -49,7 +50,9 @@ Results:
 
 ## Other rules that a user would notice
 - Everything is counted in whole megabytes a day, and 1 GB is 1,000 MB. A lot's lines are read to the byte, added up and then rounded up, to at least 1 MB.
-- A volume is in KB, MB, GB or TB. A bare number before a tab is in MB, unless another unit such as GiB, G, bytes or MB/s follows it, which is refused. So is a volume for another period, such as `5 GB per hour`, and a comma that doesn't divide thousands, as in `0,500 GB`.
+- A volume is in KB, MB, GB or TB. A bare number before a tab is in MB, unless another unit such as GiB, G, bytes or MB/s follows it, which is refused. So is a comma that doesn't divide thousands, as in `0,500 GB`.
+- "per day", "a day" or `/day` after a volume belongs to it, in any letter case and with any colon that follows. The rest is the sample, whatever it says, but for the commas and bars that may follow any unit. A longer word, as in `a day-long` or `/day/report`, is the sample's.
+- Otherwise a line is refused if its volume is followed by another period, whatever punctuation comes next. That's "hourly", "weekly" or "monthly", or else "per", "a", "an" or "/" and a unit of time, with or without a number. The unit may be short, the number may be a word, and a hyphen may join them, so `/s/7`, `per-hour` and `a two week` are refused. The refusal names the line, and says to write `/day` if those words are the sample's own.
 - Any word with a digit in it counts as a number or an identifier, so lines with the statuses 200 and 500 are one lot, as are `Utf8Error` and `Base64Error`. So do UUIDs, email addresses, and any value of a field such as `user=`, `order_id=` or `session=`, even `created` or `expired`.
 - An email address may have an IP address as its host, as `root@10.0.0.1` does. `root@7` isn't one.
 - A field counts as an id if it's named like `order_id`, `orderId` or `USERID`, but not just because it ends in those letters, as `PAID` does.
@@ -65,7 +68,7 @@ Results:
 - A selector's lot is shown with its name and its match, in which a run of spaces or of stars is written as one. A lot says "except" with the numbers of just those lots that took a pasted line which fits its pattern or match, and never for an overlap that no pasted line shows.
 - A line to look up may have 2,000 bytes. A bidder can pledge on its lot from there, unless that's already kept, and the manual says keep or remove. If an earlier release grouped that auction's lines differently, and a lot's examples show it, the answer comes with a warning.
 - A line that's being looked up stays in its field when a round closes, and brings no notice about unsaved text.
-- A draft's lots are made afresh from its lines and selectors when they're saved, when it's copied from an earlier auction, and when bidding opens. Until then, the list of auctions and its members' view show the lots that were last saved.
+- A draft's lots are made afresh from its lines and selectors when they're saved, when it's copied from an earlier auction, and when bidding opens. Until then, the list of auctions and its members' view show the lots that were last saved. If it has a line that's now refused, bidding can't open until that's mended.
 - A paste may have up to 400 KB and make up to 500 lots, counted after the selectors, and a line may have up to 2,000 bytes. A lot keeps three of its lines as examples.
 - Lines that haven't been saved aren't stored on the device, so the page asks before it's left or reloaded.
 - A line such as `# Checkout` starts a section. A lot belongs to the section where it first appears.

@@ -1,6 +1,7 @@
 // Finds the IP and MAC addresses in a log line. Their groups may look like words, so each address
 // has to be recognized whole.
 import addr
+import ./letters { has_word_at, is_word_character }
 
 // Stands for an address. No line has one of its own, once its spacing has been evened out.
 pub const mark: u8 = '\t'
@@ -92,13 +93,4 @@ fn begins_with_mac(rest: [u8]) -> Bool {
   mac = rest.slice(0, mac_size) else return false
   if mac[2] is not ':' | '-' or has_word_at(rest, mac_size) { return false }
   mac.split(mac[2]).list().all(pair => pair.size == 2 and pair.skip(0, hex_digits) == 2)
-}
-
-fn has_word_at(bytes: [u8], at: Int) -> Bool {
-  bytes.decode_char(at) is some((character, _)) and is_word_character(character)
-}
-
-// Accented letters count, so that the last letter of entrée:fe80::1 isn't taken for a group.
-fn is_word_character(character: Char) -> Bool {
-  character is 'a'..='z' | 'A'..='Z' | '0'..='9' | 'À'..='Ö' | 'Ø'..='ö' | 'ø'..='ɏ' | 'Ḁ'..='ỿ'
 }

@@ -6,7 +6,7 @@ spec fn is_log_line(line: Str) -> Bool { not line.is_blank() and not line.trim()
 spec fn bytes_with(kind: Kind, lines: [Str], matches: [Text]) -> Int {
   lines.sum(
     line => if is_log_line(line)
-        and read_sample(line.trim(), matches) is some(sample)
+        and read_sample(line.trim(), matches) returns sample
         and sample.kind == kind {
       sample.bytes
     } else {
@@ -18,7 +18,7 @@ spec fn bytes_with(kind: Kind, lines: [Str], matches: [Text]) -> Int {
 spec fn holds_each_line_once(lots: [Lot], lines: [Str], matches: [Text]) -> Bool {
   every line in lines {
     if is_log_line(line) {
-      read_sample(line.trim(), matches) is some(sample)
+      read_sample(line.trim(), matches) returns sample
         and lots.count(lot => lot.kind() == sample.kind) == 1
     }
   }
@@ -30,7 +30,7 @@ spec fn holds_each_line_once(lots: [Lot], lines: [Str], matches: [Text]) -> Bool
 spec fn are_grouped(groups: Map<Kind, Group>, lines: [Str], matches: [Text]) -> Bool {
   every line in lines {
     if is_log_line(line) {
-      read_sample(line.trim(), matches) is some(sample) and groups.has(sample.kind)
+      read_sample(line.trim(), matches) returns sample and groups.has(sample.kind)
     }
   }
     and every kind: Kind {
@@ -39,7 +39,7 @@ spec fn are_grouped(groups: Map<Kind, Group>, lines: [Str], matches: [Text]) -> 
 }
 
 spec fn sample_in(line: Str, matches: [Text]) -> Sample? {
-  if is_log_line(line) { read_sample(line.trim(), matches) } else { none }
+  if is_log_line(line) and read_sample(line.trim(), matches) returns sample { sample } else { none }
 }
 
 spec fn is_found(lots: [Lot], sample: Sample) -> Bool {

@@ -3,6 +3,7 @@
 part lot_claims
 
 import ./patterns
+import ./periods
 import ./selectors { Selector, squeezed, with_single_stars }
 import ./volumes { Megabytes, bytes_in_megabyte, max_megabytes }
 
@@ -133,17 +134,18 @@ pub fn read(paste: Str, chosen: [Selector] = []) -> Reading {
   Reading { lots, problems }
 }
 
-table Problem | reason: Str {
-  no_volume   | "doesn't begin with a daily volume, such as 250 MB or 1.5 GB"
-  no_sample   | "has a volume but no sample"
-  too_long    | "is longer than 2,000 bytes"
-  too_large   | "brings its lot to more than a petabyte a day"
-  too_many    | "would make more than 500 lots"
+table Problem  | reason: Str {
+  no_volume    | "doesn't begin with a daily volume, such as 250 MB or 1.5 GB"
+  other_period | "has a volume for another period than a day. If those words are the sample's own, write /day after the unit, as in 250 MB/day"
+  no_sample    | "has a volume but no sample"
+  too_long     | "is longer than 2,000 bytes"
+  too_large    | "brings its lot to more than a petabyte a day"
+  too_many     | "would make more than 500 lots"
 }
 
 fn add_line(edit groups: Map<Kind, Group>, matches: [Text], section: Str, line: Str) {
   claim if succeeds {
-    read_sample(line, matches) is some(added) and every key: Kind {
+    read_sample(line, matches) returns added and every key: Kind {
       groups.has(key) == ((old groups).has(key) or key == added.kind)
         and (groups.get(key)?.bytes else 0)
           == ((old groups).get(key)?.bytes else 0) + if key == added.kind { added.bytes } else { 0 }
@@ -151,7 +153,7 @@ fn add_line(edit groups: Map<Kind, Group>, matches: [Text], section: Str, line: 
   }
 
   claim if succeeds {
-    read_sample(line, matches) is some(added) and is_noted(groups, added)
+    read_sample(line, matches) returns added and is_noted(groups, added)
   }
 
   claim every earlier: Sample {
@@ -159,7 +161,7 @@ fn add_line(edit groups: Map<Kind, Group>, matches: [Text], section: Str, line: 
   }
 
   if line.size > max_line_size { fail Problem.too_long }
-  sample = read_sample(line, matches) else fail Problem.no_volume
+  sample = read_sample(line, matches)
   if sample.text.is_empty() { fail Problem.no_sample }
 
   kind = sample.kind
@@ -179,35 +181,40 @@ fn add_line(edit groups: Map<Kind, Group>, matches: [Text], section: Str, line: 
 
 const number_bytes = ascii_set("0123456789.,")
 const separators = ascii_set(" \t,|")
+const unit_ends = ascii_set(" \t,|/")
 
-fn read_sample(line: Str, matches: [Text] = []) -> Sample? {
-  claim if result is some(sample) { has_first_kind(sample, matches) }
+fn read_sample(line: Str, matches: [Text] = []) -> Sample {
+  claim if succeeds { has_first_kind(result, matches) }
 
+  (bytes, text) = volume_and_sample(line)
+  Sample(bytes, text, matches)
+}
+
+fn volume_and_sample(line: Str) -> (Int, Str) {
   number_end = line.bytes.skip(0, number_bytes)
   (number, after_number) = (line[..number_end], line[number_end..])
   rest = after_number.trim()
-  unit_end = rest.bytes.find_in(separators) else rest.size
-  if volumes.read_bytes(number, rest[..unit_end]) is some(bytes) {
-    text = rest[rest.bytes.skip(unit_end, separators)..]
-    return if names_other_period(text) { none } else { Sample(bytes, text, matches) }
+  unit_end = rest.bytes.find_in(unit_ends) else rest.size
+  (unit, after_unit) = (rest[..unit_end], rest[unit_end..])
+  if volumes.read_bytes(number, unit) is some(bytes) {
+    if after_period(after_unit) is some(text) { return (bytes, text) }
+    if after_unit.starts_with("/") { fail Problem.no_volume }
+    return (bytes, after_separators(after_unit))
   }
 
   // A spreadsheet's column needs no unit. Any other bare number may be the start of a log line.
-  if not after_number.starts_with("\t") or volumes.looks_like_unit(rest[..unit_end]) { return none }
-  Sample(try volumes.read_bytes(number, "MB"), rest, matches)
+  if not after_number.starts_with("\t") or volumes.looks_like_unit(unit) { fail Problem.no_volume }
+  (volumes.read_bytes(number, "MB") else fail Problem.no_volume, after_period(rest) else rest)
 }
 
-const other_periods: [Str] = [
-  "s", "sec", "second", "min", "minute", "h", "hr", "hour", "week", "month", "quarter", "year",
-]
-
-// Whether the words after a unit say that it isn't for a day, as "per hour" and "/ s" do.
-fn names_other_period(words: Str) -> Bool {
-  lower_words = words.lower_ascii()
-  rest = lower_words.strip_prefix("per ") else lower_words.strip_prefix("/") else return false
-  period = rest.trim()
-  other_periods.has(period[..period.bytes.find_in(separators) else period.size])
+// This is none if the words after a volume name no period, and fails unless it's a day.
+fn after_period(text: Str) -> Str? {
+  words = after_separators(text)
+  if periods.names_other_period(words) { fail Problem.other_period }
+  after_separators(try periods.after_day(words))
 }
+
+fn after_separators(text: Str) -> Str { text[text.bytes.skip(0, separators)..] }
 
 // Sections stay in the order that they were pasted in, and each has its largest lot first.
 fn numbered(groups: Map<Kind, Group>, chosen: [Selector], matches: [Text]) -> List<Lot> {

@@ -4,6 +4,10 @@ fn summary(paste: Str) -> List<Text> {
   read(paste).lots.map(lot => "{lot.number} {lot.section}: {lot.pattern} = {lot.volume}")
 }
 
+fn sample_if_read(line: Str) -> Sample? {
+  read_sample(line) catch _ { none }
+}
+
 test "lines that differ only in numbers and identifiers are one lot, with their volumes added" {
   paste = """
     40 MB cache miss for user=ann
@@ -125,7 +129,7 @@ test "a line with no clear volume is a problem, and the rest are still read" {
 }
 
 test "a volume that can't be read isn't taken for another" {
-  line = each("5000000\tbytes\ta", "5\tG\ta", "5\tGB/hour\ta", "5 GB per hour a", "0,500 GB a")
+  line = each("5000000\tbytes\ta", "5\tG\ta", "5 GB/node a", "0,500 GB a")
   expect read(line).problems
     == ["Line 1 doesn't begin with a daily volume, such as 250 MB or 1.5 GB."]
 }
@@ -141,6 +145,9 @@ test "a volume for another period is refused" {
     "5 GB a week queue full 1",
     "5 GB per 7 days queue full 1",
     "5\tper hour\tqueue full 1",
+    "5\tGB/hour\ta",
+    "5 GB per hour a",
+    "5 MB /s/7 ok",
   )
   expect read(line) == Reading { lots: [], problems: [other_period] }
 }
@@ -196,7 +203,7 @@ test "a volume is read to the byte, in any unit" (amount: u32) {
   (unit, places) = each(("KB", 3), ("MB", 6), ("GB", 9), ("TB", 12))
   (pasted, scale) = (Int(amount) * 1_001, 10.pow(places))
   number = "{(pasted / scale).with_commas()}.{(pasted % scale).zero_pad(places)}"
-  expect read_sample("{number} {unit} ping")?.bytes == pasted
+  expect sample_if_read("{number} {unit} ping")?.bytes == pasted
 }
 
 test "a volume in any unit, for any period, is read truly or refused" {
@@ -222,21 +229,15 @@ test "a volume in any unit, for any period, is read truly or refused" {
   rate = if period.is_empty() { Text("") } else { "{each("/", " / ", " /", " per ")}{period}" }
   gap = each(" ", "\t")
   line = "5{gap}{name}{rate}{each(" ", "\t", ",", "|")}ping"
-  if read_sample(line) is some(sample) { expect (line, sample.bytes) == (line, 5 * bytes * a_day) }
+  if sample_if_read(line) is some(sample) {
+    expect (line, sample.bytes) == (line, 5 * bytes * a_day)
+  }
 }
 
 test "a sample may begin like a unit or a period" {
-  sample = each(
-    "k8s up",
-    "m.s.Mailer up",
-    "B-tree split",
-    "t=5 up",
-    "E\tdown",
-    "/health ok",
-    "/s/7 ok",
-    "per user",
-  )
-  expect read_sample("5{each("\t", " MB ")}{sample}") is some(found)
+  sample =
+    each("k8s up", "m.s.Mailer up", "B-tree split", "t=5 up", "E\tdown", "/health ok", "per user")
+  expect sample_if_read("5{each("\t", " MB ")}{sample}") is some(found)
     and found.bytes == 5_000_000
     and found.text == sample
 }
@@ -244,7 +245,7 @@ test "a sample may begin like a unit or a period" {
 test "a number's commas are only read where they divide its thousands" (digits: u16) {
   number = "{each("", "0", "00")}{digits},{each("5", "50", "500", "5000")}"
   whole = number.replace(",", "").to_int() else panic("it's all digits")
-  expect read_sample("{number} KB ping")?.bytes
+  expect sample_if_read("{number} KB ping")?.bytes
     == if number == whole.with_commas() { some(whole * 1_000) } else { none }
 }
 

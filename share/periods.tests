@@ -13,7 +13,7 @@ const volumes: [Str] = ["5 MB ", "5mb  ", "5\t", "5\tMB\t", "5,000 KB, ", "5 MB 
 
 const gaps: [Str] = [" ", " ", "  ", "\t", "\u{a0}"]
 
-const time_units: [Str] = [
+const drawn_units: [Str] = [
   "ms", "s", "sec", "secs", "second", "seconds", "m", "min", "mins", "minute", "minutes", "h", "hr",
   "hrs", "hour", "hours", "w", "wk", "week", "weeks", "fortnight", "mo", "month", "months",
   "quarter", "y", "yr", "year", "years", "annum",
@@ -25,7 +25,7 @@ fn draw_other_period(edit rng: Rng) -> Text {
   lead = pick(edit rng, ["per{gap}", "per-", "a{gap}", "an{gap}", "/", "/{gap}"].map(it => it[..]))
   number = pick(edit rng, ["", "", "", "7", "30 ", "1.5 ", "1,000 ", "7-", "two ", "forty-eight "])
   is_in_days = not number.is_empty() and rng.below(3) == 0
-  "{lead}{number}{pick(edit rng, if is_in_days { ["d", "day", "days"] } else { time_units })}"
+  "{lead}{number}{pick(edit rng, if is_in_days { ["d", "day", "days"] } else { drawn_units })}"
 }
 
 fn draw_punctuation(edit rng: Rng) -> Text {

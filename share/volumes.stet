@@ -16,10 +16,9 @@ table Unit | places: Int {
   tb       | 12
 }
 
-// Reads a number and its unit, such as "1,200" and "MB" or "1.5" and "gb/day".
+// Reads a number and its unit, such as "1,200" and "MB" or "1.5" and "gb".
 pub fn read_bytes(number: Str, unit_name: Str) -> Int? {
-  lower_name = unit_name.lower_ascii()
-  unit = try Unit.from_name(lower_name.strip_suffix("/day") else lower_name)
+  unit = try Unit.from_name(unit_name.lower_ascii())
   (whole, fraction) = number.cut('.')
   whole_units = try whole_number(whole)
   whole_bytes = try whole_units.checked_mul(10.pow(unit.places))
@@ -31,11 +30,10 @@ const unit_prefixes: [Str] = [
   "kibi", "mebi", "gibi", "tebi", "pebi",
 ]
 
-// This includes units that can't be read, such as GiB, G, bytes and MB/s.
+// This includes units that can't be read, such as GiB, G and bytes.
 pub fn looks_like_unit(word: Str) -> Bool {
   lower_word = word.lower_ascii()
-  (amount, _) = lower_word.cut('/')
-  name = amount.strip_suffix(".") else amount
+  name = lower_word.strip_suffix(".") else lower_word
   not name.is_empty() and unit_prefixes.any(prefix => {
     name.strip_prefix(prefix) is some("" | "b" | "bs" | "byte" | "bytes" | "bit" | "bits" | "bps")
   })

@@ -1,0 +1,10 @@
+// Where a word in Latin letters begins and ends.
+
+// Accented letters count, so that the last letter of entrée isn't taken for a word of its own.
+pub fn is_word_character(character: Char) -> Bool {
+  character is 'a'..='z' | 'A'..='Z' | '0'..='9' | 'À'..='Ö' | 'Ø'..='ö' | 'ø'..='ɏ' | 'Ḁ'..='ỿ'
+}
+
+pub fn has_word_at(bytes: [u8], at: Int) -> Bool {
+  bytes.decode_char(at) is some((character, _)) and is_word_character(character)
+}
