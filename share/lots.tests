@@ -67,6 +67,54 @@ test "lines that differ in a word after a field's value are separate lots" {
     == [(7, 1), (5, 1)]
 }
 
+test "failures don't share a lot with successes, in Chinese or with JSON's escapes" {
+  paste = [
+    "900 MB 支付 order_id=1001！成功",
+    "20 MB 支付 order_id=1002！失败",
+    `900 MB {"msg": "\u652f\u4ed8\u6210\u529f"}`,
+    `20 MB {"msg": "\u652f\u4ed8\u5931\u8d25"}`,
+    `900 MB {"log":"order_id=1001\tpaid\n"}`,
+    `20 MB {"log":"order_id=1002\tfailed\n"}`,
+  ]
+
+  found = read(paste.join("\n")).lots
+  expect found.map(lot => Int(lot.volume)) == [900, 900, 900, 20, 20, 20]
+  expect look_up(found, `{"log":"order_id=7\tfailed\n"}`)?.volume == 20
+}
+
+test "lines that differ in a word are separate lots, whatever comes before it" {
+  (one, other) = each(
+    ("order_id=1？成功", "order_id=2？失败"),
+    ("user=al【成功】", "user=bob【失败】"),
+    ("user=al「成功」", "user=bob「失敗」"),
+    (`{"log":"\u003cinfo\u003e x"}`, `{"log":"\u003cerror\u003e x"}`),
+    ("order_id=1001\u{a0}paid", "order_id=1002\u{a0}failed"),
+    ("发送给bob@example.com成功", "发送给bob@example.com失败"),
+  )
+  expect sizes(["5 MB {one}", "7 MB {other}"]) == [(7, 1), (5, 1)]
+}
+
+// Whether these make one lot, which is found for each of them even if only the first is pasted.
+fn share_a_lot(samples: [Str]) -> Bool {
+  first_alone = read("10 MB {samples[0]}").lots
+  read(samples.map(it => "10 MB {it}").join("\n")).lots.map(it => Int(it.volume))
+      == [10 * samples.size]
+    and samples.all(it => look_up(first_alone, it) is not none)
+}
+
+test "lines that differ only in a number or a name are one lot, even with backslashes" {
+  expect share_a_lot([`{"msg": "\u8ba2\u535517"}`, `{"msg": "\u8ba2\u535518"}`])
+  expect share_a_lot([`{"user": "\u5f20\u4e09"}`, `{"user": "bob"}`])
+  expect share_a_lot([`user=CORP\tom signed in`, `user=CORP\bob signed in`])
+}
+
+test "a selector matches a sample as it was pasted, with its escapes" {
+  paste = `5 MB {"msg": "\u5931\u8d25"}`
+  (match_text, is_taken) = each((`*\\u5931*`, true), ("*失败*", false))
+  expect (read(paste, selectors_of([("Failures", match_text)])).lots[0].selector is not none)
+    == is_taken
+}
+
 test "a field isn't an id just because its name is in capitals and ends in ID" {
   field = each("PAID", "VALID")
   expect sizes(["5 MB order 1 {field}=yes", "7 MB order 2 {field}=no"]) == [(7, 1), (5, 1)]
