@@ -1,4 +1,5 @@
 import random { Rng }
+import unicode
 
 test "numbers are blanked, whatever their form" {
   number = each("7", "-7", "+7", "0.25", "1,200,000", "12ms", "1.5e-3", "0x1F")
@@ -256,6 +257,92 @@ test "the word after a field's value is kept, whatever divides them" {
   if value.is_empty() and divider is '"' | '\'' | '(' | '[' | '\u{7b}' | '<' { return }
   line = "id={value}{Char(divider)}purged"
   expect (line, pattern_of(line).ends_with("purged")) == (line, true)
+}
+
+test "the word after a field's value is kept, whatever space, mark or symbol of Unicode divides them" {
+  value = each("7", "ann", "10.0.0.1", "张三")
+  for code in 0x80..0x20000 {
+    divider = Char.of(u32(code)) else continue
+    if unicode.category(divider).label[0] is not 'P' | 'S' | 'Z' { continue }
+
+    // README.md gives these as parts of a name.
+    if (value, divider) is ("ann" | "张三", '’') | ("张三", '·' | '・' | '･') { continue }
+    line = "id={value}{divider}purged"
+    expect (line, pattern_of(line)) == (line, "id=<*>{divider}purged")
+  }
+}
+
+test "a field with no value doesn't take the word after it" {
+  line = "user={each("，", "！", "\u{a0}", "\u{3000}")}失败"
+  expect pattern_of(line) == line
+}
+
+test "a name may have marks of its own, or be in any brackets" {
+  name = each(
+    "o’brien",
+    "ジョン・スミス",
+    "约翰·史密斯",
+    "佐々木",
+    "acme®",
+    "😀",
+    "bo❤️",
+    "「張三」",
+    "“ann”",
+  )
+  expect pattern_of("user={name} left") == "user=<*> left"
+}
+
+// Any character may be written by its code, and Python and Go write some that way.
+fn with_escapes(edit rng: Rng, text: Str) -> Text {
+  var output = ""
+  for character in text.chars {
+    if character == ' ' {
+      output.add(pick(edit rng, [" ", `\t`, `\n`, `\r`, `\f`, `\b`, `\u0009`, `\u0020`]))
+    } else if rng.below(if character < '\u{80}' { 8 } else { 2 }) == 0 {
+      for unit in "{character}".to_utf16() {
+        code = Int(unit).hex(4)
+        output.add(`\u` + if rng.below(2) == 0 { code } else { code.upper_ascii() })
+      }
+    } else {
+      output.push_char(character)
+    }
+  }
+
+  output
+}
+
+test "a JSON string has the same words and blanks with escapes as without" (seed: u64) {
+  var rng = random.new(seed)
+  pieces: [Str] = [
+    "paid", "<info>", "支付成功", "订单17", "größe", "😀", "user=ann", "id=7", "bo@example.com",
+  ]
+  for _ in 0..50 {
+    parts = List.filled_by(4, _ => if rng.below(3) == 0 {
+      draw_value(edit rng)
+    } else {
+      pick(edit rng, pieces)
+    })
+
+    message = parts.join(" ")
+    line = "\{\"log\":\"{with_escapes(edit rng, message)}\"}"
+    var pattern = pattern_of(line)
+    for space in [`\t`, `\n`, `\r`, `\f`, `\b`] { pattern = pattern.replace(space, " ") }
+    expect (line, pattern) == (line, pattern_of("\{\"log\":\"{message}\"}"))
+  }
+}
+
+test "a backslash begins an escape only inside double quotes, and not after another" {
+  name = each("tom", "bob", "ned", "rita", "fay", "u12345")
+  expect pattern_of(`msg="a \"b\\" user=CORP\` + "{name} in") == `msg="a \"b\\" user=<*> in`
+  expect pattern_of(`msg="user=CORP\\` + "{name} in\"") == `msg="user=<*> in"`
+}
+
+test "a quote or a backslash that's written by its code doesn't end a name" {
+  expect pattern_of(`{"user":"a\u0022b\u005c","op":"purge"}`) == `{"user":"<*>","op":"purge"}`
+}
+
+test "a pattern shows a tab or a line's end as it was written" {
+  expect pattern_of(`{"log":"id=1\tpaid\t5\n"}`) == `{"log":"id=<*>\tpaid\t<*>\n"}`
 }
 
 test "a field whose name is an ordinary word keeps its value, in any case" {
