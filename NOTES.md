@@ -56,7 +56,8 @@ Results:
 - Any word with a digit in it counts as a number or an identifier, so lines with the statuses 200 and 500 are one lot, as are `Utf8Error` and `Base64Error`. So do UUIDs, email addresses, and any value of a field such as `user=`, `order_id=` or `session=`, even `created` or `expired`.
 - An email address may have an IP address as its host, as `root@10.0.0.1` does. `root@7` isn't one.
 - A field counts as an id if it's named like `order_id`, `orderId` or `USERID`, but not just because it ends in those letters, as `PAID` does.
-- Such a field's value runs to its closing quote, if it has one. Otherwise it ends at a space, or at any ASCII punctuation but `. - _ + @ : / \ = % ~ * $ #` and the apostrophe in a name such as `o'brien`. It also ends at Chinese or Japanese punctuation. One that's in ASCII and has a digit ends at a word in a language without spaces, as in `id=123已支付`.
+- Such a field's value runs to its closing quote, if it has one. Otherwise it ends at a space, or at any ASCII punctuation but `. - _ + @ : / \ = % ~ * $ #` and the apostrophe in a name such as `o'brien`. It also ends at any space or punctuation outside ASCII, and at a symbol before a word, but for the marks in `o’brien` and `ジョン・スミス`. It may be in such brackets or quotes, as in `user=「張三」`. One that's in ASCII and has a digit ends at any symbol, and at a word in a language without spaces, as in `id=123已支付`.
+- Inside double quotes, JSON's escapes are read before a line's pattern is found. The pattern shows `\u6210` as 成, and `\t` or `\n` as it's written. A lot's examples stay as they were pasted, and so does what a selector is compared with.
 - A number's sign, point, commas and unit are blanked with it. The unit may have µ in it, as the micro sign or the Greek letter.
 - A MAC address is one value. That's six pairs of hex digits, in either case, joined by colons or by hyphens.
 - So is an IPv6 address that has a digit, in any standard form and with any zone, such as `%eth0`. `Db::add:42` is one, and `feed::54321` isn't. Names in a longer path, such as `app::db::e2e`, aren't taken for one.

@@ -26,6 +26,10 @@ These apply to the lines that no selector takes.
 
 The reverse can happen to a short word that's spelled with a to f and joined to a value by colons. In `add:2001:db8::1` it can't be told from a part of the address, and is blanked with it. Nor can the end of a name be found in `user=张三登录`, which has no space or punctuation after it, or in `id=5:failed`, since a value may have colons and slashes in it. A word that touches a color code is blanked with the code's digits, and `https` in `web-1-https` passes for the end of a pod's name.
 
+A value also takes the word after a middle dot, if it isn't in ASCII, since `ジョン・スミス` is one name.
+
+**A backslash begins one of JSON's escapes only inside double quotes,** up to the closing quote or the end of the line. So `user=CORP\tom` is one name, but in `msg="user=CORP\tom"` the `\t` is a tab, and that line makes a lot of its own. Outside double quotes, `\u6210` is blanked as an identifier and `id=1\tpaid` as one value. So is an escape that's been escaped again, such as `\\u6210`, or one that JSON doesn't have, such as `\xe6`.
+
 The preview shows the lots before they're saved, so such lines can be edited to match, or given a selector.
 
 ## What's proved

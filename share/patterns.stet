@@ -1,6 +1,8 @@
 // A log line's pattern is the line with its numbers and identifiers blanked out. Lines that have
 // the same pattern are one lot.
+import unicode
 import ./addresses
+import ./escapes
 
 pub const blank = "<*>"
 
@@ -37,7 +39,8 @@ const openers: [Str] = ["-", "+", ".", "::"]
 const joiners: [Str] = ["", ",", ":", "_"]
 
 pub fn pattern_of(line: Str) -> Text {
-  bytes = addresses.marked(with_ascii_units(line.bytes.words().list().join(" ")))
+  evenly_spaced = line.bytes.words().list().join(" ")
+  bytes = addresses.marked(with_ascii_units(escapes.resolved(evenly_spaced)))
   var pattern = List<u8>(), at = 0
   while at < bytes.size {
     rest = bytes[at..]
@@ -51,7 +54,7 @@ pub fn pattern_of(line: Str) -> Text {
     }
   }
 
-  pattern.utf8_lossy()
+  pattern.replace(escapes.divider, "").utf8_lossy()
 }
 
 // Writes 850µs as 850us, so that it's one word. Any other letter outside ASCII ends a number, since
@@ -83,7 +86,7 @@ fn variable_size(before: [u8], rest: [u8]) -> Int? {
       return size
     }
 
-    if not value_ends.has(rest[0]) { return value_size(rest) }
+    if begins_value(rest) { return value_size(rest) }
   }
 
   word = rest[..rest.skip(0, word_bytes)]
@@ -112,19 +115,57 @@ fn is_apostrophe(bytes: [u8], at: Int) -> Bool {
   bytes.slice(at - 1, at + 2) is some(['a'..='z' | 'A'..='Z', '\'', 'a'..='z' | 'A'..='Z'])
 }
 
-// A comma inside a number doesn't end a field's value. A word with no space before it does end a
-// number or an address, but may be a part of a name, as in acme株式会社.
+// Outside ASCII, a value may be in brackets or quotes, as in user=「張三」.
+fn begins_value(rest: [u8]) -> Bool {
+  (first, _) = rest.decode_char(0) else return false
+  if first < '\u{80}' {
+    not value_ends.has(rest[0])
+  } else {
+    is_opening(first) or not is_divider(first)
+  }
+}
+
+// A comma inside a number doesn't end a field's value.
 fn value_size(rest: [u8]) -> Int {
+  is_enclosed = rest.decode_char(0) is some((first, _)) and is_opening(first)
   for at in 1..rest.size {
     is_in_number = rest[at - 1].is_digit() and rest[at..] is [',', '0'..='9', ..]
     is_in_name = is_apostrophe(rest, at) and not is_numeric(rest[..at])
     if value_ends.has(rest[at]) and not is_in_number and not is_in_name { return at }
-    (character, _) = rest.decode_char(at) else continue
-    if character is '，' | '、' | '。' | '；' | '：' | '（' | '）' { return at }
-    if is_unspaced(character) and is_numeric(rest[..at]) { return at }
+    (character, width) = rest.decode_char(at) else continue
+    if width > 1 and ends_value(rest[..at], character, rest[at + width..]) {
+      return if is_enclosed and is_closing(character) { at + width } else { at }
+    }
   }
 
   rest.size
+}
+
+// This is for a character outside ASCII. A word with no space before it ends a number or an
+// address, but may be a part of a name, as in acme株式会社. So may the marks in o’brien and
+// ジョン・スミス, and a symbol that no word follows, as in acme®.
+fn ends_value(value: [u8], character: Char, after: [u8]) -> Bool {
+  if is_numeric(value) {
+    return is_unspaced(character) or not unicode.is_word_char(character)
+  }
+
+  precedes_word = after.decode_char(0) is some((next, _)) and unicode.is_letter(next)
+  match character {
+    '’' => not precedes_word
+    '·' | '・' | '･' => value.is_ascii()
+    else => is_divider(character) or (precedes_word and unicode.is_punctuation_or_symbol(character))
+  }
+}
+
+// These are punctuation and spaces, which Unicode labels with P and Z.
+fn is_divider(character: Char) -> Bool { unicode.category(character).label[0] is 'P' | 'Z' }
+
+fn is_opening(character: Char) -> Bool {
+  unicode.category(character) is :open_punctuation | :initial_punctuation
+}
+
+fn is_closing(character: Char) -> Bool {
+  unicode.category(character) is :close_punctuation | :final_punctuation
 }
 
 // These are Thai and Lao, Burmese, Khmer, and Chinese and Japanese.

@@ -4,7 +4,7 @@ import ./letters { has_word_at, is_word_character }
 
 // Returns what follows "per day", "a day" or "/day" and any colon, if `words` begin with one.
 pub fn after_day(words: Str) -> Str? {
-  (unit, rest) = first_word(try after_lead(words, is_space))
+  (unit, rest) = first_word(try after_lead(words, Char.is_space))
   if unit != "day" or is_joined_to_word(rest) { return none }
   if rest.starts_with(" : ") and not words.starts_with("/") { return rest[2..] }
   rest.strip_prefix(":") else rest.strip_prefix("：") else rest
@@ -23,7 +23,7 @@ const time_units: [Str] = [
 
 // Whether `words` begin as "hourly", "an hour", "per 7 days" and "/s" do.
 pub fn names_other_period(words: Str) -> Bool {
-  if first_word(without_leading(words, is_space)).0 is "hourly" | "weekly" | "monthly" {
+  if first_word(without_leading(words, Char.is_space)).0 is "hourly" | "weekly" | "monthly" {
     return true
   }
 
@@ -38,7 +38,7 @@ pub fn names_other_period(words: Str) -> Bool {
 
 // Returns what follows "per", "a", "an" or "/", and the gap after that.
 fn after_lead(words: Str, is_in_gap: fn(Char) -> Bool) -> Str? {
-  start = without_leading(words, is_space)
+  start = without_leading(words, Char.is_space)
   if start.strip_prefix("/") is some(rest) { return without_leading(rest, is_in_gap) }
   (lead, rest) = first_word(start)
   if lead is "per" | "a" | "an" { without_leading(rest, is_in_gap) } else { none }
@@ -72,9 +72,5 @@ fn without_leading(words: Str, is_skipped: fn(Char) -> Bool) -> Str {
   unicode.split_prefix_where(words, is_skipped).1
 }
 
-fn is_space(character: Char) -> Bool {
-  character.is_space() or unicode.category(character) is :space_separator
-}
-
 // A hyphen may stand for a space, as in per-hour and "a 7-day".
-fn is_gap(character: Char) -> Bool { is_space(character) or character == '-' }
+fn is_gap(character: Char) -> Bool { character.is_space() or character == '-' }
