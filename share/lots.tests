@@ -108,6 +108,13 @@ test "lines that differ only in a number or a name are one lot, even with backsl
   expect share_a_lot([`user=CORP\tom signed in`, `user=CORP\bob signed in`])
 }
 
+test "a padded number is in the same lot as one that fills its width" {
+  expect share_a_lot(["[ 9999.123456] eth0: link up", "[10000.123456] eth0: link up"])
+  expect share_a_lot(["done ( 5%)", "done (55%)"])
+  expect share_a_lot(["worker [5 ] idle", "worker [55] idle"])
+  expect share_a_lot(["size=  512kB", "size=10240kB"])
+}
+
 test "a selector matches a sample as it was pasted, with its escapes" {
   paste = `5 MB {"msg": "\u5931\u8d25"}`
   (match_text, is_taken) = each((`*\\u5931*`, true), ("*失败*", false))
