@@ -59,6 +59,7 @@ Results:
 - Such a field's value runs to its closing quote, if it has one. Otherwise it ends at a space, or at any ASCII punctuation but `. - _ + @ : / \ = % ~ * $ #` and the apostrophe in a name such as `o'brien`. It also ends at any space or punctuation outside ASCII, and at a symbol before a word, but for the marks in `o’brien` and `ジョン・スミス`. It may be in such brackets or quotes, as in `user=「張三」`. One that's in ASCII and has a digit ends at any symbol, and at a word in a language without spaces, as in `id=123已支付`.
 - Inside double quotes, JSON's escapes are read before a line's pattern is found. The pattern shows `\u6210` as 成, and `\t` or `\n` as it's written. A lot's examples stay as they were pasted, and so does what a selector is compared with.
 - A number's sign, point, commas and unit are blanked with it. The unit may have µ in it, as the micro sign or the Greek letter.
+- Spaces that pad a number or an identifier just inside brackets, or after a field's `=`, don't count. `<` and `>` are brackets only as a pair.
 - A MAC address is one value. That's six pairs of hex digits, in either case, joined by colons or by hyphens.
 - So is an IPv6 address that has a digit, in any standard form and with any zone, such as `%eth0`. `Db::add:42` is one, and `feed::54321` isn't. Names in a longer path, such as `app::db::e2e`, aren't taken for one.
 - An IP address in brackets with a port is one value, as is `[::]:80`. Brackets with no port stay in the line.

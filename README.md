@@ -22,6 +22,7 @@ Below the sample lines, an organizer can add selectors, such as Server errors wi
 These apply to the lines that no selector takes.
 - Values that are all letters can't be told from words, so a month's name, the end of `fluentd-bqzwt` or an IPv6 address with no digit, such as `dead::beef`, makes a lot of its own. MAC addresses, email addresses in ASCII, long hex strings and fields such as `user=` or `"user":` are the exceptions.
 - A unit after a space is a word too, so `850 µs` and `1.2 ms` are different lots, though `850µs` and `1.2ms` aren't.
+- Spaces that pad a number are dropped just inside brackets and after a field's `=`. Anywhere else a run of them counts as one space, so `|  5|` and `|555|` are different lots, as are `took: 5` and `took:55`. No-break spaces aren't padding. And `id= 5/paid` isn't joined with `id=55/paid`, since it could be an empty field with a word after it.
 - Only 0 to 9 count as digits.
 
 The reverse can happen to a short word that's spelled with a to f and joined to a value by colons. In `add:2001:db8::1` it can't be told from a part of the address, and is blanked with it. Nor can the end of a name be found in `user=张三登录`, which has no space or punctuation after it, or in `id=5:failed`, since a value may have colons and slashes in it. A word that touches a color code is blanked with the code's digits, and `https` in `web-1-https` passes for the end of a pod's name.

@@ -8,3 +8,8 @@ pub fn is_word_character(character: Char) -> Bool {
 pub fn has_word_at(bytes: [u8], at: Int) -> Bool {
   bytes.decode_char(at) is some((character, _)) and is_word_character(character)
 }
+
+pub fn last_character(bytes: [u8]) -> Char? {
+  start = try bytes.find_last_where(byte => byte is not 0x80..=0xbf)
+  (try bytes.decode_char(start)).0
+}

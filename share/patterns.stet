@@ -3,6 +3,7 @@
 import unicode
 import ./addresses
 import ./escapes
+import ./padding
 
 pub const blank = "<*>"
 
@@ -45,8 +46,10 @@ pub fn pattern_of(line: Str) -> Text {
   while at < bytes.size {
     rest = bytes[at..]
     if variable_size(pattern, rest) is some(size) {
-      add_blank(edit pattern)
+      add_blank(edit pattern, rest)
       at += size
+    } else if ends_with_number(pattern) and padding.follows_number(bytes[..at], rest) {
+      at += 1
     } else {
       size = max(1, rest.skip(0, word_bytes))
       pattern.extend(rest[..size])
@@ -55,6 +58,10 @@ pub fn pattern_of(line: Str) -> Text {
   }
 
   pattern.replace(escapes.divider, "").utf8_lossy()
+}
+
+fn ends_with_number(pattern: [u8]) -> Bool {
+  (pattern.strip_suffix("%") else pattern).ends_with(blank)
 }
 
 // Writes 850µs as 850us, so that it's one word. Any other letter outside ASCII ends a number, since
@@ -89,12 +96,30 @@ fn variable_size(before: [u8], rest: [u8]) -> Int? {
     if begins_value(rest) { return value_size(rest) }
   }
 
+  if padded_value_size(before, rest) is some(size) { return size }
+
   word = rest[..rest.skip(0, word_bytes)]
   is_address = rest.first() == addresses.mark
   if word.is_empty() and not is_address { return none }
   if email_size(rest) is some(size) { return size }
   if is_address { return 1 }
   if is_identifier(word) or continues_identifier(before, word) { word.size } else { none }
+}
+
+// The value in "id= 5:" ends where it would with no padding. But one with a word in it is taken to
+// come after a field that's empty, as in "user= 2fa=failed".
+fn padded_value_size(before: [u8], rest: [u8]) -> Int? {
+  if not padding.precedes_number(before, rest) { return none }
+  if not ends_with_naming_field(before[..before.size - 1]) or not begins_value(rest) { return none }
+  value = rest[..value_size(rest)]
+  var at = 0
+  while at < value.size {
+    word = value[at..].span(word_bytes)
+    if not word.is_empty() and not is_identifier(word) { return none }
+    at += max(1, word.size)
+  }
+
+  if is_numeric(value) { value.size } else { none }
 }
 
 // Returns how far it is to the closing quote. The one in msg="no user=", is the end of the message,
@@ -224,13 +249,17 @@ fn is_naming_field(name: [u8]) -> Bool {
     or naming_fields.any(field => lower_name == field.bytes or lower_name.ends_with("{field}id"))
 }
 
-// Neither the number of a value's parts nor its sign makes a line different.
-fn add_blank(edit pattern: List<u8>) {
+// Neither the number of a value's parts, its sign nor its padding makes a line different. `rest`
+// begins with the value.
+fn add_blank(edit pattern: List<u8>, rest: [u8]) {
   while opener_size(pattern) is some(size) { pattern.truncate(pattern.size - size) }
   for joiner in joiners {
     if pattern.ends_with("{blank}{joiner}") { return pattern.truncate(pattern.size - joiner.size) }
   }
 
+  // An equals sign that has a space before it is always shown with one after it.
+  if pattern.ends_with(" =") { pattern.push(' ') }
+  if padding.precedes_number(pattern, rest) { pattern.truncate(pattern.size - 1) }
   pattern.extend(blank)
 }
 
