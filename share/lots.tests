@@ -115,6 +115,14 @@ test "a padded number is in the same lot as one that fills its width" {
   expect share_a_lot(["size=  512kB", "size=10240kB"])
 }
 
+test "an email address with an accent is in the same lot as one without" {
+  expect share_a_lot([
+    "mail to josé@example.com",
+    "mail to ann@münchen.de",
+    "mail to bob@example.com",
+  ])
+}
+
 test "a selector matches a sample as it was pasted, with its escapes" {
   paste = `5 MB {"msg": "\u5931\u8d25"}`
   (match_text, is_taken) = each((`*\\u5931*`, true), ("*失败*", false))
