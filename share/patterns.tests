@@ -205,6 +205,35 @@ test "any number or address makes the same pattern as a plain number" (seed: u64
   }
 }
 
+// The last has its accent as a character of its own.
+const latin_letters: [Str] = ["a", "Z", "é", "É", "ü", "ß", "ø", "ł", "ș", "ễ", "e\u{301}"]
+
+// Words of Latin letters, with one of `links` between each two.
+fn draw_words(edit rng: Rng, count: Int, links: [Str]) -> Text {
+  var output = ""
+  for i in 0..count {
+    if i > 0 { output.add(pick(edit rng, links)) }
+    for _ in 0..1 + rng.below(3) { output.add(pick(edit rng, latin_letters)) }
+  }
+
+  output
+}
+
+test "any email address in Latin letters is one value, and the words beside it are kept" (
+  seed: u64,
+) {
+  var rng = random.new(seed)
+  for _ in 0..100 {
+    (name_size, host_size) = (1 + rng.below(3), 1 + rng.below(2))
+    name = draw_words(edit rng, name_size, [".", "-", "_", "+", "'", "7"])
+    host = "{draw_words(edit rng, host_size, [".", "-"])}.{draw_words(edit rng, 1, [])}"
+    before = pick(edit rng, ["", "envoyé à ", "to=<", "mailto:", "à:", "'", "发送给", "«"])
+    after = pick(edit rng, ["", " échoué", ">", ": refusé", ",é", "' sent", "成功", "»", "×2"])
+    line = "{before}{name}@{host}{after}"
+    expect (line, pattern_of(line)) == (line, "{before}<*>{after.replace("2", blank)}")
+  }
+}
+
 test "any padding just inside brackets makes no difference" (seed: u64) {
   var rng = random.new(seed)
   (opening, closing) =
