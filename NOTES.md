@@ -54,7 +54,7 @@ Results:
 - "per day", "a day" or `/day` after a volume belongs to it, in any letter case and with any colon that follows. The rest is the sample, whatever it says, but for the commas and bars that may follow any unit. A longer word, as in `a day-long` or `/day/report`, is the sample's.
 - Otherwise a line is refused if its volume is followed by another period, whatever punctuation comes next. That's "hourly", "weekly" or "monthly", or else "per", "a", "an" or "/" and a unit of time, with or without a number. The unit may be short, the number may be a word, and a hyphen may join them, so `/s/7`, `per-hour` and `a two week` are refused. The refusal names the line, and says to write `/day` if those words are the sample's own.
 - Any word with a digit in it counts as a number or an identifier, so lines with the statuses 200 and 500 are one lot, as are `Utf8Error` and `Base64Error`. So do UUIDs, email addresses, and any value of a field such as `user=`, `order_id=` or `session=`, even `created` or `expired`.
-- An email address may have an IP address as its host, as `root@10.0.0.1` does. `root@7` isn't one.
+- An email address may have accented Latin letters, and may have an IP address as its host, as `root@10.0.0.1` does. `root@7` isn't one.
 - A field counts as an id if it's named like `order_id`, `orderId` or `USERID`, but not just because it ends in those letters, as `PAID` does.
 - Such a field's value runs to its closing quote, if it has one. Otherwise it ends at a space, or at any ASCII punctuation but `. - _ + @ : / \ = % ~ * $ #` and the apostrophe in a name such as `o'brien`. It also ends at any space or punctuation outside ASCII, and at a symbol before a word, but for the marks in `o’brien` and `ジョン・スミス`. It may be in such brackets or quotes, as in `user=「張三」`. One that's in ASCII and has a digit ends at any symbol, and at a word in a language without spaces, as in `id=123已支付`.
 - Inside double quotes, JSON's escapes are read before a line's pattern is found. The pattern shows `\u6210` as 成, and `\t` or `\n` as it's written. A lot's examples stay as they were pasted, and so does what a selector is compared with.

@@ -20,7 +20,9 @@ Below the sample lines, an organizer can add selectors, such as Server errors wi
 
 ## What can still split or join lots
 These apply to the lines that no selector takes.
-- Values that are all letters can't be told from words, so a month's name, the end of `fluentd-bqzwt` or an IPv6 address with no digit, such as `dead::beef`, makes a lot of its own. MAC addresses, email addresses in ASCII, long hex strings and fields such as `user=` or `"user":` are the exceptions.
+- Values that are all letters can't be told from words, so a month's name, the end of `fluentd-bqzwt` or an IPv6 address with no digit, such as `dead::beef`, makes a lot of its own. MAC addresses, email addresses, long hex strings and fields such as `user=` or `"user":` are the exceptions.
+- An email address may have Latin letters, with or without accents. A letter of any other script ends it, so that the last word of `发送给bob@example.com成功` is kept, and `иван@example.com` makes a lot of its own. So do `root@localhost`, whose host has no dot, and `_a@example.com`.
+- A field's quotes stay in the pattern, so `user="Ann Lee"` and `user=bo` are different lots. A name in escaped quotes, as in `user=\"ann\"`, is taken for a word.
 - A unit after a space is a word too, so `850 µs` and `1.2 ms` are different lots, though `850µs` and `1.2ms` aren't.
 - Spaces that pad a number are dropped just inside brackets and after a field's `=`. Anywhere else a run of them counts as one space, so `|  5|` and `|555|` are different lots, as are `took: 5` and `took:55`. No-break spaces aren't padding. And `id= 5/paid` isn't joined with `id=55/paid`, since it could be an empty field with a word after it.
 - Only 0 to 9 count as digits.

@@ -1,8 +1,17 @@
 // Where a word in Latin letters begins and ends.
 
-// Accented letters count, so that the last letter of entrée isn't taken for a word of its own.
+// Accented letters count, so that the last letter of entrée isn't taken for a word of its own. So
+// does an accent that's written after its letter.
+pub fn is_latin_letter(character: Char) -> Bool {
+  character is 'a'..='z' | 'A'..='Z' | 'À'..='Ö' | 'Ø'..='ö' | 'ø'..='ɏ' | 'Ḁ'..='ỿ' | '\u{300}'..='\u{36f}'
+}
+
 pub fn is_word_character(character: Char) -> Bool {
-  character is 'a'..='z' | 'A'..='Z' | '0'..='9' | 'À'..='Ö' | 'Ø'..='ö' | 'ø'..='ɏ' | 'Ḁ'..='ỿ'
+  is_latin_letter(character) or character is '0'..='9'
+}
+
+pub fn has_letter_at(bytes: [u8], at: Int) -> Bool {
+  bytes.decode_char(at) is some((character, _)) and is_latin_letter(character)
 }
 
 pub fn has_word_at(bytes: [u8], at: Int) -> Bool {

@@ -3,6 +3,7 @@
 import unicode
 import ./addresses
 import ./escapes
+import ./letters { has_letter_at, has_word_at, is_latin_letter, last_character }
 import ./padding
 
 pub const blank = "<*>"
@@ -98,11 +99,11 @@ fn variable_size(before: [u8], rest: [u8]) -> Int? {
 
   if padded_value_size(before, rest) is some(size) { return size }
 
-  word = rest[..rest.skip(0, word_bytes)]
   is_address = rest.first() == addresses.mark
-  if word.is_empty() and not is_address { return none }
+  if not has_word_at(rest, 0) and not is_address { return none }
   if email_size(rest) is some(size) { return size }
   if is_address { return 1 }
+  word = rest[..rest.skip(0, word_bytes)]
   if is_identifier(word) or continues_identifier(before, word) { word.size } else { none }
 }
 
@@ -137,7 +138,10 @@ fn quoted_size(quote: u8, rest: [u8]) -> Int? {
 
 // Whether this byte is inside a name such as o'brien.
 fn is_apostrophe(bytes: [u8], at: Int) -> Bool {
-  bytes.slice(at - 1, at + 2) is some(['a'..='z' | 'A'..='Z', '\'', 'a'..='z' | 'A'..='Z'])
+  bytes.get(at) == '\''
+    and has_letter_at(bytes, at + 1)
+    and last_character(bytes[..at]) is some(last)
+    and is_latin_letter(last)
 }
 
 // Outside ASCII, a value may be in brackets or quotes, as in user=「張三」.
@@ -218,16 +222,26 @@ fn continues_identifier(before: [u8], word: [u8]) -> Bool {
 fn is_all(word: [u8], allowed: AsciiSet) -> Bool { word.skip(0, allowed) == word.size }
 
 fn email_size(rest: [u8]) -> Int? {
-  var at_sign = rest.skip(0, email_bytes)
-  while is_apostrophe(rest, at_sign) { at_sign = rest.skip(at_sign + 1, email_bytes) }
+  var at_sign = end_of_email_part(rest, 0)
+  while is_apostrophe(rest, at_sign) { at_sign = end_of_email_part(rest, at_sign + 1) }
   if rest.get(at_sign) != '@' { return none }
-  end = rest.skip(at_sign + 1, email_bytes)
+  end = end_of_email_part(rest, at_sign + 1)
   if is_host(rest[at_sign + 1..end]) { end } else { none }
+}
+
+// Letters of other scripts end an address, since some languages put no space after one.
+fn end_of_email_part(bytes: [u8], start: Int) -> Int {
+  var at = bytes.skip(start, email_bytes)
+  while bytes.decode_char(at) is some((character, width)) and is_latin_letter(character) {
+    at = bytes.skip(at + width, email_bytes)
+  }
+
+  at
 }
 
 // A number may have a point too, as in buy@1.5, but no part of it begins with a letter.
 fn is_host(name: [u8]) -> Bool {
-  has_named_part = name.split('.').list().any(part => part.first() is some('a'..='z' | 'A'..='Z'))
+  has_named_part = name.split('.').list().any(part => has_letter_at(part, 0))
   name.has(addresses.mark) or (name.has('.') and has_named_part)
 }
 

@@ -444,7 +444,7 @@ test "any name in quotes is one value, and the next field is kept" (seed: u64) {
 }
 
 test "an apostrophe in a name is a part of it, and a quote around it isn't" {
-  (name, quote) = (each("lee", "o'brien", "sean.d'arcy-o'neil"), each("", "'", "\""))
+  (name, quote) = (each("lee", "o'brien", "d'éon", "sean.d'arcy-o'neil"), each("", "'", "\""))
   expect pattern_of("{quote}user={name}{quote} left") == "{quote}user=<*>{quote} left"
   expect pattern_of("to {quote}{name}@example.com{quote} sent") == "to {quote}<*>{quote} sent"
 }
