@@ -43,9 +43,13 @@ fn code_at(bytes: [u8], at: Int) -> u16? {
   u16(try digits.parse_digits(16))
 }
 
-// A quote or a backslash has to stay escaped, or it could end its string, and spacing has to stay
-// even.
+// A quote or a backslash has to stay escaped, or it could end its string. So does a control
+// character that isn't spacing, since a pattern couldn't show it.
 fn add_coded(edit output: List<u8>, character: Char) {
-  if character is '"' | '\\' { output.push('\\') }
-  output.extend(if character is '\t'..='\r' { " " } else { "{character}" })
+  output.extend(match character {
+    '"' | '\\' => "\\{character}"
+    '\t'..='\r' => " "
+    '\0'..='\u{1f}' => divider + `\u` + u32(character).hex(4) + divider
+    else => "{character}"
+  })
 }

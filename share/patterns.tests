@@ -407,6 +407,10 @@ test "a quote or a backslash that's written by its code doesn't end a name" {
   expect pattern_of(`{"user":"a\u0022b\u005c","op":"purge"}`) == `{"user":"<*>","op":"purge"}`
 }
 
+test "a control character's code is blanked, without the word after it" {
+  expect pattern_of(`"id=1\u0000paid\u001b[0m"`) == `"id=<*>\<*>paid\<*>[<*>"`
+}
+
 test "a pattern shows a tab or a line's end as it was written" {
   expect pattern_of(`{"log":"id=1\tpaid\t5\n"}`) == `{"log":"id=<*>\tpaid\t<*>\n"}`
 }
