@@ -5,7 +5,7 @@ import ./board
 import ./credit_left { in_first_round, seal_usual_pledges }
 import ./head_starts
 import ./main { play }
-import ./quarter { Quarter }
+import ./quarter { Quarter, prepared_with }
 import ./rounds
 import ./selecting { in_rescue_round, with_usual_selectors }
 
@@ -44,6 +44,29 @@ test "anyone who is signed in is shown a line's lot, or told that it's in none" 
     longest = "{"é".repeat(993)} cron job done"
     expect longest.size == 2_000 and look_up(tab, longest).starts_with("4 | Cron")
     expect look_up(tab, "x{longest}") == "That line is longer than 2,000 bytes."
+  })
+}
+
+test "the page finds the lot that the server made, through escapes, padding and accents"
+    with test_tabs {
+  play(() => {
+    paste = [
+      "5 GB per day cache miss 1",
+      `900 MB {"log":"order_id=1001\tpaid\n"}`,
+      `20 MB {"log":"order_id=1002\tfailed\n"}`,
+      `15 MB {"msg": "\u652f\u4ed8 user=al\u3010\u5931\u8d25\u3011"}`,
+      "10 MB [ 9999.1] mail to josé@example.com",
+    ]
+
+    q = prepared_with(paste.join("\n"), [500, 300, 100])
+    q.admin.send(q.opening(Clock.now() + 2h))
+    tab = q.admin.open_tab(q.address())
+    expect look_up(tab, "cache miss 9") == "1 | cache miss # | 5,000 MB a day | Out of reach"
+    expect look_up(tab, `{"log":"order_id=7\tfailed\n"}`)
+      == `3 | {"log":"order_id=#\tfailed\n"} | 20 MB a day`
+    expect look_up(tab, `{"msg": "支付 user=bo【失败】"}`)
+      == `4 | {"msg": "支付 user=#【失败】"} | 15 MB a day`
+    expect look_up(tab, "[10000.1] mail to ann@münchen.de") == "5 | [#] mail to # | 10 MB a day"
   })
 }
 

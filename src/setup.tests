@@ -55,6 +55,16 @@ test "a line with no volume is pointed out, and nothing is saved" with test_tabs
   })
 }
 
+test "a paste with a volume for another period isn't saved" {
+  play(() => {
+    admin = signed_in("admin")
+    id = admin.send(Server.auctions.create("Q1"))
+    expect admin.send(saving(admin, id, "5 GB per hour: queue full 1\n1 MB up")) fails e
+      and e.message.starts_with("Line 1 has a volume for another period")
+    expect admin.send(Server.setup.current(id)).source.paste == ""
+  })
+}
+
 test "the sample lines can be used as they are" with test_tabs {
   play(() => {
     admin = signed_in("admin")

@@ -12,7 +12,7 @@ WORDS = ["".join("ghijklmnop"[int(digit)] for digit in str(n)) for n in range(LO
 def send(cookie, name, arguments):
     connection = http.client.HTTPConnection("127.0.0.1", PORT, timeout=60)
     headers = {"content-type": "application/json", "origin": f"http://127.0.0.1:{PORT}", "cookie": cookie}
-    connection.request("POST", f"/_calls/{name}", json.dumps(arguments), headers)
+    connection.request("POST", f"/_calls/{name}", json.dumps(arguments, ensure_ascii=False).encode(), headers)
     reply = connection.getresponse()
     body = reply.read()
     assert reply.status < 300, (name, reply.status, body[:300])
@@ -61,16 +61,17 @@ def add_teams(admin):
     return team_ids, [sign_in(email) for email in emails]
 
 
-def largest_paste(word_with_dot):
-    """Long runs of dotted words or digits are the slowest to find a pattern in."""
-    return "".join(f"900 MB {word} {word_with_dot * 393}\n" for word in WORDS)
+def largest_paste(two_bytes):
+    """Long runs of dotted words, digits or accents are the slowest to find a pattern in."""
+    return "".join(f"900 MB {word} {two_bytes * 393}\n" for word in WORDS)
 
 
 def prepare(admin, team_ids):
     id = call(admin, "auctions/create", title="Largest")
     empty = {"paste": "", "selectors": []}
-    words, addresses = (empty | {"paste": largest_paste(word)} for word in ["x.", "1."])
-    timed(admin, "setup/save_lots", id=id, change={"was": empty, "now": addresses})
+    words, addresses, accents = (empty | {"paste": largest_paste(word)} for word in ["x.", "1.", "é"])
+    timed(admin, "setup/save_lots", id=id, change={"was": empty, "now": accents})
+    timed(admin, "setup/save_lots", id=id, change={"was": accents, "now": addresses})
     timed(admin, "head_starts/repeat", earlier_id=id, title="Copy")
     timed(admin, "setup/save_lots", id=id, change={"was": addresses, "now": words})
 
