@@ -3,7 +3,8 @@
 // Accented letters count, so that the last letter of entrée isn't taken for a word of its own. So
 // does an accent that's written after its letter.
 pub fn is_latin_letter(character: Char) -> Bool {
-  character is 'a'..='z' | 'A'..='Z' | 'À'..='Ö' | 'Ø'..='ö' | 'ø'..='ɏ' | 'Ḁ'..='ỿ' | '\u{300}'..='\u{36f}'
+  character is 'a'..='z' | 'A'..='Z' | 'À'..='Ö' | 'Ø'..='ö' | 'ø'..='ɏ' | 'Ḁ'..='ỿ'
+    | '\u{300}'..='\u{36f}'
 }
 
 pub fn is_word_character(character: Char) -> Bool {

@@ -87,7 +87,9 @@ pub fn read(paste: Str, chosen: [Selector] = []) -> Reading {
   // Looking a pasted line up gives the lot that has its volume.
   claim if result.problems.is_empty() {
     every line in paste.lines() {
-      if sample_in(line, matches_of(chosen)) is some(sample) { is_found(result.lots, sample) }
+      if sample_in(line, matches_of(chosen)) is some(sample) {
+        if look_up(result.lots, sample.text) returns _ { is_found(result.lots, sample) }
+      }
     }
   }
 

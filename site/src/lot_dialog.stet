@@ -72,9 +72,7 @@ pub view PledgeForm(id: Text, round: Round, standing: Standing, wallet: Wallet, 
         </button>
       }
     </div>
-    <p role="status" class="muted effect">
-      {effect(@draft.value() else 0, standing, @most)}
-    </p>
+    <p role="status" class="muted effect">{effect(@draft.value() else 0, standing, @most)}</p>
     <footer>
       <button class="primary">"Seal pledge"</button>
       <button type="button" on.click={on.close()}>"Cancel"</button>
