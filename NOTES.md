@@ -12,7 +12,7 @@ Who may do what:
 
 Lots and credit:
 - A line goes to the first selector that matches it, and each selector's lines are one lot.
-- Among the other lines:
+- Among the other lines, and within the limits that README.md gives:
   - Those that differ only in numbers and identifiers are one lot.
   - Replacing one number or address in a line with another never changes which lot the line is in.
   - Those that differ in an ordinary word stay in different lots, also in languages written without spaces.

@@ -13,6 +13,9 @@ Open the address that it prints, sign in, and press **Load a sample quarter**. I
 ## Who can still help
 While a round is open, each team's bar shows the credit that it has left, with the teams' total below. A lot that needs more than that total is marked "Out of reach", though it still takes pledges. Sealed pledges aren't counted, since that would give them away, so a team may already have promised what its bar shows. Each lot is judged alone, so the teams may not be able to keep all of the unmarked ones.
 
+## Volumes
+Every volume is a day's. A line that says it's for another period, as `5 GB per hour` and `5 GB hourly` do, is refused. If such words are the sample's own, write `/day`, as in `30 MB/day hourly backup done`. Only the forms in NOTES.md are recognized, and only straight after the volume, so `5 GB yearly`, `5 GB every hour` and `5 GB (hourly)` are each read as 5 GB a day of a sample that begins with those words.
+
 ## Selectors
 Below the sample lines, an organizer can add selectors, such as Server errors with the match `GET * 5?? *`. A line goes to the first selector that matches it, and each selector's lines are one lot, so teams can keep a log's errors without paying for its successes. A lot says "except" with the lots that took pasted lines which fit it. Once bidding has opened, anyone can look up a real line to see its lot.
 
@@ -27,9 +30,7 @@ These apply to the lines that no selector takes.
 - Spaces that pad a number are dropped just inside brackets and after a field's `=`. Anywhere else a run of them counts as one space, so `|  5|` and `|555|` are different lots, as are `took: 5` and `took:55`. No-break spaces aren't padding. And `id= 5/paid` isn't joined with `id=55/paid`, since it could be an empty field with a word after it.
 - Only 0 to 9 count as digits.
 
-The reverse can happen to a short word that's spelled with a to f and joined to a value by colons. In `add:2001:db8::1` it can't be told from a part of the address, and is blanked with it. Nor can the end of a name be found in `user=张三登录`, which has no space or punctuation after it, or in `id=5:failed`, since a value may have colons and slashes in it. A word that touches a color code is blanked with the code's digits, and `https` in `web-1-https` passes for the end of a pod's name.
-
-A value also takes the word after a middle dot, if it isn't in ASCII, since `ジョン・スミス` is one name.
+The reverse can happen to a short word that's spelled with a to f and joined to a value by colons. In `add:2001:db8::1` it can't be told from a part of the address, and is blanked with it. Nor can the end of a name be found in `user=张三登录`, which has no space or punctuation after it, or in `id=5:failed`, since a value may have colons and slashes in it. A value also takes a word that touches it in a language with spaces, as in `id=5성공`, and one that isn't in ASCII takes the word after a middle dot, since `ジョン・スミス` is one name. A word that touches a color code is blanked with the code's digits, and `https` in `web-1-https` passes for the end of a pod's name.
 
 **A backslash begins one of JSON's escapes only inside double quotes,** up to the closing quote or the end of the line. So `user=CORP\tom` is one name, but in `msg="user=CORP\tom"` the `\t` is a tab, and that line makes a lot of its own. Outside double quotes, `\u6210` is blanked as an identifier and `id=1\tpaid` as one value. So is an escape that's been escaped again, such as `\\u6210`, or one that JSON doesn't have, such as `\xe6`.
 
@@ -43,7 +44,7 @@ The proofs are about how lots are made, and what the server works out and saves.
 - Looking up a pasted line's sample gives that lot.
 - A lot whose pattern or match fits another lot's pasted line names that lot as an exception.
 
-These start from each line as it was read. Reading its volume, telling where its sample begins, finding its pattern and matching it are only tested, and [REVIEWS.md](REVIEWS.md) has lines on which the first three go wrong.
+These start from each line as it was read. Reading its volume, telling where its sample begins, finding its pattern and matching it are only tested. The limits above say where they can go wrong, and [REVIEWS.md](REVIEWS.md) has a few more such lines.
 
 **Settling,** for any pledges (src/settlement.stet, src/ledger.stet and src/ledger_proofs.stet):
 - A lot is kept exactly when its pledges cover it. One that's kept in the first round stays kept, at the same charges.
@@ -59,7 +60,7 @@ These start from each line as it was read. Reading its volume, telling where its
 
 **Pledging** (src/pledges.stet, src/teams.stet, src/rules.stet and src/validity.stet):
 - No team is charged more than its credit, and its sealed pledges never come to more than it has left.
-- A member's pledge is accepted just when her team has credit in the auction and can afford it, she has confirmed its list, the round is still open, the lot is short, and no colleague has changed the pledge unseen. It's saved as she sent it, and her team's other pledges are left alone.
+- A member's pledge is accepted just when her team has credit in the auction and can afford it, she has confirmed its list, the round is still open, the lot is short, and the pledge is still the one that her page says she saw. It's saved as she sent it, and her team's other pledges are left alone. That her dialog did show that amount is only tested, though the compiler checks that the page leaves it to a form to say.
 - No call or job changes a team's pledges, except for a member who has confirmed its list, before the deadline, on a lot that's short. Only its members can say that it has finished.
 - A member confirms only for herself and her own team, while a round of that auction is open, and that's never undone. It's refused if her team has someone who isn't on the list that she sent. That the names and addresses are the ones she saw is only tested.
 
@@ -96,7 +97,8 @@ The compiler also checks that sealed pledges are read only for the team itself, 
 - During a round, a seat is only taken by a teammate or goes with its account, and a team that has sealed pledges has a member. Only withdrawing an invitation removes an account, and Stet's accounts refuse that for anyone who has had a password.
 
 ## What's only tested
-- Reading a line's volume, and grouping lines, with generated numbers and addresses among varied words and punctuation.
+- Reading a line's volume and its period, and grouping lines, with generated numbers, addresses, padding and escapes among varied words and punctuation.
+- That nobody changes or withdraws a colleague's pledge without having been shown its amount, through generated orders of typing, reloading and pressing.
 - Matching a line, and that a lot names no needless exception. Both are compared with slow models.
 - The limits on selectors, that their names differ, and that a copy of an auction has them.
 - That a line which is looked up isn't stored on the device. The page finds its lot without calling the server, and gives no notice about it when a round closes.
