@@ -25,6 +25,11 @@ fn with_dialog_open(amount: Int) -> (Quarter, TestClient, BrowserTab) {
   (q, al, tab)
 }
 
+fn has_typing_notice(tab: BrowserTab) -> Bool {
+  wait(2s)
+  tab.has_text(css("body"), "may not have been saved")
+}
+
 test "a member who has typed is told of a colleague's new pledge before she can withdraw it"
     with test_tabs {
   play(() => {
@@ -36,6 +41,7 @@ test "a member who has typed is told of a colleague's new pledge before she can 
     tab.click("Withdraw")
     expect q.wallet(al).sealed == 400
     expect tab.has_text(css("dialog"), "This changed to “400” while you were editing")
+    expect not has_typing_notice(tab)
 
     tab.click(each("Keep mine", "Use theirs"))
     tab.click("Withdraw")
@@ -49,6 +55,7 @@ test "one press withdraws a pledge that nobody has changed, whatever she has typ
     tab.type(field, each("150", "", "lots"))
     tab.click("Withdraw")
     expect q.wallet(al).free == 500 and tab.is_visible("The pledge on lot 1 was withdrawn.")
+    expect not has_typing_notice(tab)
   })
 }
 

@@ -1,5 +1,6 @@
 // One lot in full, with the form for pledging on it.
 import editing { Draft }
+import form_state
 import widgets/dialog
 import widgets/toasts
 import ../../share/volumes { Megabytes }
@@ -43,6 +44,7 @@ pub view PledgeForm(id: Text, round: Round, standing: Standing, wallet: Wallet, 
   var draft = Draft.of(@saved)
 
   <form
+    id="pledge"
     class="full"
     edits={edit @draft}
     key={@number}
@@ -60,7 +62,13 @@ pub view PledgeForm(id: Text, round: Round, standing: Standing, wallet: Wallet, 
       <label>
         "Your team's pledge, in MB"
         // With `required`, a blank field would stop "Withdraw" too. The draft refuses one anyway.
-        <input inputmode="numeric" value={edit @draft} aria-required="true" autofocus/>
+        <input
+          name="amount"
+          inputmode="numeric"
+          value={edit @draft}
+          aria-required="true"
+          autofocus
+        />
         <small>"You can pledge up to {volumes.show(@most)}."</small>
       </label>
     </div>
@@ -81,8 +89,9 @@ pub view PledgeForm(id: Text, round: Round, standing: Standing, wallet: Wallet, 
           type="button"
           class="ghost danger end"
           on.click={
-            // The form knows which amount she was shown, and `saved` may be a newer one.
-            @draft.set(0)
+            // The form knows which amount she was shown, and `saved` may be a newer one. The 0 goes
+            // in as if she had typed it, or the page would warn that her own text was lost.
+            await form_state.enter("pledge", "amount", "0")
             await Server.pledges.set(id, round, @number, form)
             toasts.show("The pledge on lot {@number} was withdrawn.")
             on.close()
