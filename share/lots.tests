@@ -123,6 +123,27 @@ test "an email address with an accent is in the same lot as one without" {
   ])
 }
 
+test "the lines that README.md says are split make two lots" {
+  (one, other) = each(
+    (`msg="user=CORP\tom"`, `msg="user=CORP\bob"`),
+    ("|  5|", "|555|"),
+    ("id= 5/paid", "id=55/paid"),
+    ("to иван@example.com", "to bob@example.com"),
+    ("to root@localhost", "to www@localhost"),
+    (`user="Ann Lee"`, "user=bo"),
+  )
+  expect sizes(["10 MB/day x {one}", "10 MB/day x {other}"]) == [(10, 1), (10, 1)]
+}
+
+test "the lines that README.md says are joined make one lot" {
+  (one, other) = each(
+    ("id=5:failed", "id=6:ok"),
+    (`id=1\tpaid`, `id=2\tfailed`),
+    ("user=张三登录", "user=李四退出"),
+  )
+  expect sizes(["10 MB/day x {one}", "10 MB/day x {other}"]) == [(20, 2)]
+}
+
 test "a selector matches a sample as it was pasted, with its escapes" {
   paste = `5 MB {"msg": "\u5931\u8d25"}`
   (match_text, is_taken) = each((`*\\u5931*`, true), ("*失败*", false))
@@ -148,6 +169,30 @@ test "lines that differ only in a person's name or address are one lot" {
 test "a lot is in the section where it first appears, and sections keep their order" {
   expect summary("# Web\n1 MB a 1\n# Mail\n7 MB b\n2 MB a 2\n\n# Web\n5 MB c")
     == ["1 Web: c = 5", "2 Web: a <*> = 3", "3 Mail: b = 7"]
+}
+
+test "a blank heading starts no section, and a lot's examples are its first three that differ" {
+  paste = """
+    1 MB boot
+    # Web
+    4 MB miss 1
+    4 MB miss 1
+    #
+    4 MB miss 2
+    4 MB miss 3
+    4 MB miss 4
+    2 MB hit
+    """
+
+  expect summary(paste) == ["1 General: boot = 1", "2 Web: miss <*> = 20", "3 Web: hit = 2"]
+  misses = copy read(paste).lots[1]
+  expect misses.line_count == 5 and misses.examples == ["miss 1", "miss 2", "miss 3"]
+}
+
+test "headings that begin with the same 80 bytes are one section" {
+  start = "a".repeat(80)
+  expect read("# {start}b\n2 MB hit\n# {start}c\n1 MB miss").lots.map(lot => copy lot.section)
+    == [start, start]
 }
 
 test "a volume can be written in several ways" {
@@ -234,6 +279,23 @@ test "words that say a volume is a day's aren't a part of the sample" {
   ]
   expect look_up(read(paste).lots, "cache miss 9")?.number == 1
   expect look_up(read(paste).lots, "hourly backup 9 done")?.number == 2
+}
+
+test "a colon or a bar that divides a volume from its sample is dropped, and any other stays" {
+  paste = """
+    5 GB per day : cache miss 1
+    20 MB per day：cache miss 2
+    3 MB/day : cache miss 3
+    7 MB | INFO | job 5 done
+    2 GB yearly report 1
+    """
+
+  expect summary(paste) == [
+    "1 General: cache miss <*> = 5020",
+    "2 General: yearly report <*> = 2000",
+    "3 General: INFO | job <*> done = 7",
+    "4 General: : cache miss <*> = 3",
+  ]
 }
 
 test "the limits are explained" {

@@ -152,6 +152,28 @@ test "the organizer sees who has finished, and closes the round on everyone's sc
   })
 }
 
+test "a team that has finished can still keep a lot, and the rescue round is then the last"
+    with test_tabs {
+  play(() => {
+    q = opened()
+    (member, organizer) = (q.ann.open_tab(q.address()), q.admin.open_tab(q.address()))
+    member.click("Tell everyone that we've finished")
+    member.click("Pledge, lot 4")
+    member.type(css("dialog input"), "100")
+    expect member.texts(css(".effect"))
+      == ["This keeps the lot, whatever the other teams do. Any excess comes back in proportion."]
+    member.click("Seal pledge")
+    expect q.wallet(q.ann).sealed == 100
+    expect member.texts(css(".finished li")) == ["Red has finished", "Blue", "Green"]
+
+    q.admin.send(Server.rounds.close(q.id, :first))
+    expect becomes_true(15s, () => organizer.texts(css("[aria-current=step]")) == ["Rescue round"])
+    organizer.click("Close round")
+    expect organizer.texts(css("dialog p"))
+      .any(it => it.ends_with("Everyone's pledges are revealed, and the result is final."))
+  })
+}
+
 test "the organizer moves the deadline, but not into the past" with test_tabs {
   play(() => {
     q = opened()
@@ -220,6 +242,29 @@ test "a match is shown as it's written, and its lot can be searched for by name"
     expect tab.texts(css(".lots .pattern")) == ["a <*>", "a #"]
     tab.type(css("input[type=search]"), "tags")
     expect becomes_true(2s, () => tab.texts(css(".lots .pattern")) == ["a <*>"])
+  })
+}
+
+test "the lots are searched by pattern, name and section, and not by examples or exceptions"
+    with test_tabs {
+  play(() => {
+    q = selecting.with_usual_selectors()
+    tab = q.ann.open_tab(q.address())
+    for (words, numbers) in [
+      ("cart", "2"), ("errors", "3"), ("jan", ""), ("jobs", "4"), ("3", "3"),
+    ] {
+      tab.type(css("input[type=search]"), words)
+      expect becomes_true(2s, () => tab.texts(css(".lots .lot-number")).join(" ") == numbers)
+    }
+  })
+}
+
+test "the lots are sorted by their patterns and matches, and not by their names" with test_tabs {
+  play(() => {
+    q = prepared_with("9 MB b\n8 MB c\n7 MB a", [100, 100, 0], [("Z", "a"), ("Y", "c")])
+    tab = (if each(false, true) { q.ann } else { q.admin }).open_tab(q.address())
+    tab.click(css("th button", text: "Log line"))
+    expect tab.texts(css("td .pattern")) == ["a", "b", "c"]
   })
 }
 

@@ -1,9 +1,12 @@
+import calls { Edit }
 import csv
+import test_tabs { css }
 import server/scenarios { anonymous, wait }
 import ../share/web_and_jobs { paste, usual }
 import ./main { play }
 import ./quarter { Quarter, opened, prepared_with, settled }
 import ./selecting { in_rescue_round }
+import ./teams
 
 with scenarios
 
@@ -63,5 +66,31 @@ test "a part may have several exceptions" {
     q = prepared_with(paste, [100, 100, 0], [("Busy", "* 503 *"), usual[0]])
     q.admin.send(q.opening(Clock.now() + 1h))
     expect rows_of(q)[1..5].map(row => copy row[8]) == ["3; 4", "3", "4", ""]
+  })
+}
+
+// Red and Blue have pledged 150 MB and 50 MB on the selector's lot, and nothing more.
+fn with_marks_kept() -> Quarter {
+  q = prepared_with("100 MB -- mark 1\n50 MB ping", [200, 100, 0], [("Marks", "-- *")])
+  q.admin.send(q.opening(Clock.now() + 1h))
+  q.confirm([copy q.ann, copy q.bo])
+  _ = (q.ann.send(q.pledge(:first, 1, 150)), q.bo.send(q.pledge(:first, 1, 50)))
+  q
+}
+
+test "text that could be run as a formula has an apostrophe before it" {
+  play(() => {
+    expect rows_of(with_marks_kept())[1]
+      == ["1", "keep", "General", "'-- *", "100", "'-- mark 1", "Marks", "1", ""]
+  })
+}
+
+test "a team that's renamed has its new name in a past manual" with test_tabs {
+  play(() => {
+    q = with_marks_kept()
+    wait(3h)
+    _ = q.admin.send(Server.teams.rename(q.red, Edit.of("Red", "Rust")))
+    expect q.bo.open_tab(q.address()).texts(css(".accounts :is(td:first-child, td:last-child)"))
+      == ["Rust", "75", "Blue", "25"]
   })
 }

@@ -169,6 +169,24 @@ test "the rescue round spends what came back, and only on lots that are short" {
   })
 }
 
+test "a rescue round carries on after a restart, and settles on the pledges of both rounds" {
+  play(() => {
+    q = quarter.prepared_with("100 MB alpha\n80 MB beta", [200, 100, 0])
+    q.admin.send(q.opening(Clock.now() + 2h))
+    q.confirm([copy q.ann, copy q.bo])
+    _ = q.ann.send(q.pledge(:first, 1, 150))
+    _ = (q.bo.send(q.pledge(:first, 1, 50)), q.bo.send(q.pledge(:first, 2, 30)))
+    q.admin.send(Server.rounds.close(q.id, :first))
+    _ = q.ann.send(q.pledge(:rescue, 2, 70))
+
+    kill()
+    start([])
+    expect (q.wallet(q.ann).free, q.wallet(q.bo).free) == (55, 45)
+    wait(2h)
+    expect q.bo.send(Server.board.of(q.id)).accounts.map(it => it.charged) == [131, 49]
+  })
+}
+
 test "a kept lot's excess comes back, and can't be pledged on it again" {
   play(() => {
     (q, _) = just_opened()

@@ -55,6 +55,17 @@ test "a line with no volume is pointed out, and nothing is saved" with test_tabs
   })
 }
 
+test "the preview names the first five lines that can't be read, and counts the rest"
+    with test_tabs {
+  play(() => {
+    admin = signed_in("admin")
+    tab = admin.open_tab("/auctions/{admin.send(Server.auctions.create("Q1"))}")
+    tab.type("Sample lines", "GET /up\n".repeat(7))
+    expect tab.texts(css(".problems p")).map(it => Text(it.cut_text(" doesn't").0))
+      == ["Line 1", "Line 2", "Line 3", "Line 4", "Line 5", "And 2 more."]
+  })
+}
+
 test "a paste with a volume for another period isn't saved" {
   play(() => {
     admin = signed_in("admin")

@@ -43,6 +43,10 @@ test "a member who has typed is told of a colleague's new pledge before she can 
     expect tab.has_text(css("dialog"), "This changed to “400” while you were editing")
     expect not has_typing_notice(tab)
 
+    // Pressing it again isn't an answer.
+    tab.click("Withdraw")
+    expect q.wallet(al).sealed == 400
+
     tab.click(each("Keep mine", "Use theirs"))
     tab.click("Withdraw")
     expect q.wallet(al).free == 500 and tab.count(css("dialog")) == 0
