@@ -1,7 +1,7 @@
 // Finds the IP and MAC addresses in a log line. Their groups may look like words, so each address
 // has to be recognized whole.
 import addr
-import ./letters { has_word_at, is_word_character }
+import ./characters { has_latin_word_at, is_in_latin_word }
 
 // Stands for an address. No line has one of its own, once its spacing has been evened out.
 pub const mark: u8 = '\t'
@@ -29,7 +29,7 @@ pub fn marked(line: [u8]) -> List<u8> {
       done = max(done, at + size)
     }
 
-    is_in_word = is_word_character(character)
+    is_in_word = is_in_latin_word(character)
     at += width
   }
 
@@ -59,7 +59,7 @@ fn ip_size(rest: [u8]) -> Int? {
   if rest.get(run.skip(0, hex_digits)) is not some(':' | '.') { return none }
   first_digit = try run.find_where(byte => byte.is_digit())
   for size in reverse first_digit + 1..=run.size {
-    if has_word_at(rest, size) { continue }
+    if has_latin_word_at(rest, size) { continue }
     match addr.parse(run[..size]) {
       some(:v4(_)) => return size
       some(:v6(_, _)) => return size + zone_size(rest[size..])
@@ -73,7 +73,7 @@ fn ip_size(rest: [u8]) -> Int? {
 fn zone_size(rest: [u8]) -> Int {
   if not rest.starts_with("%") { return 0 }
   var size = rest.skip(1, zone_bytes)
-  while size > 0 and not has_word_at(rest, size - 1) { size -= 1 }
+  while size > 0 and not has_latin_word_at(rest, size - 1) { size -= 1 }
   size
 }
 
@@ -84,13 +84,14 @@ fn is_in_path(before: [u8], rest: [u8], size: Int) -> Bool {
   is_network = first.size == 4 and first.any(byte => byte.is_digit())
   if first.is_empty() or is_network or not rest[first.size..].starts_with("::") { return false }
   path_links.any(link => {
-    follows_name = before.strip_suffix(link) is some(head) and has_word_at(head, head.size - 1)
-    follows_name or (rest[size..].starts_with(link) and has_word_at(rest, size + link.size))
+    follows_name =
+      before.strip_suffix(link) is some(head) and has_latin_word_at(head, head.size - 1)
+    follows_name or (rest[size..].starts_with(link) and has_latin_word_at(rest, size + link.size))
   })
 }
 
 fn begins_with_mac(rest: [u8]) -> Bool {
   mac = rest.slice(0, mac_size) else return false
-  if mac[2] is not ':' | '-' or has_word_at(rest, mac_size) { return false }
+  if mac[2] is not ':' | '-' or has_latin_word_at(rest, mac_size) { return false }
   mac.split(mac[2]).list().all(pair => pair.size == 2 and pair.skip(0, hex_digits) == 2)
 }

@@ -1,7 +1,7 @@
 // Finds the spaces that a logger adds to fill a number's width, as in [ 5], [5 ] and size= 5. Each
 // run of them has already become one space.
 import unicode
-import ./letters { last_character }
+import ./characters { last_character }
 
 const angles = ascii_set("<>")
 const comparison_bytes = ascii_set("=<>!")

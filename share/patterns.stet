@@ -2,13 +2,16 @@
 // the same pattern are one lot.
 import unicode
 import ./addresses
+import ./characters {
+  ascii_word_bytes, has_latin_letter_at, has_latin_word_at, is_apostrophe,
+  is_closing_bracket_or_quote, is_in_spaced_word, is_latin_letter, is_opening_bracket_or_quote,
+  is_punctuation_or_space,
+}
 import ./escapes
-import ./letters { has_letter_at, has_word_at, is_latin_letter, last_character }
 import ./padding
 
 pub const blank = "<*>"
 
-const word_bytes = ascii_set_where(c => c is 'a'..='z' | 'A'..='Z' | '0'..='9')
 const hex_letters = ascii_set("abcdefABCDEF")
 const pod_letters = ascii_set("bcdfghjklmnpqrstvwxz")
 
@@ -16,7 +19,7 @@ const micro: Char = '\u{b5}'
 const mu: Char = '\u{3bc}'
 
 const email_bytes = ascii_set_where(c => {
-  word_bytes.has(c) or c is '.' | '_' | '-' | '+' or c == addresses.mark
+  ascii_word_bytes.has(c) or c is '.' | '_' | '-' | '+' or c == addresses.mark
 })
 
 // A field's value may be a path, an address or base64. Any other punctuation ends it.
@@ -52,7 +55,7 @@ pub fn pattern_of(line: Str) -> Text {
     } else if ends_with_number(pattern) and padding.follows_number(bytes[..at], rest) {
       at += 1
     } else {
-      size = max(1, rest.skip(0, word_bytes))
+      size = max(1, rest.skip(0, ascii_word_bytes))
       pattern.extend(rest[..size])
       at += size
     }
@@ -75,7 +78,7 @@ fn with_ascii_units(line: [u8]) -> List<u8> {
       output.push('u')
     } else {
       output.extend(line[at..at + width])
-      is_in_number = character.is_digit() or (is_in_number and word_bytes.has(line[at]))
+      is_in_number = character.is_digit() or (is_in_number and ascii_word_bytes.has(line[at]))
     }
 
     at += width
@@ -100,10 +103,10 @@ fn variable_size(before: [u8], rest: [u8]) -> Int? {
   if padded_value_size(before, rest) is some(size) { return size }
 
   is_address = rest.first() == addresses.mark
-  if not has_word_at(rest, 0) and not is_address { return none }
+  if not has_latin_word_at(rest, 0) and not is_address { return none }
   if email_size(rest) is some(size) { return size }
   if is_address { return 1 }
-  word = rest[..rest.skip(0, word_bytes)]
+  word = rest[..rest.skip(0, ascii_word_bytes)]
   if is_identifier(word) or continues_identifier(before, word) { word.size } else { none }
 }
 
@@ -115,12 +118,12 @@ fn padded_value_size(before: [u8], rest: [u8]) -> Int? {
   value = rest[..value_size(rest)]
   var at = 0
   while at < value.size {
-    word = value[at..].span(word_bytes)
+    word = value[at..].span(ascii_word_bytes)
     if not word.is_empty() and not is_identifier(word) { return none }
     at += max(1, word.size)
   }
 
-  if is_numeric(value) { value.size } else { none }
+  if is_ascii_with_digit(value) { value.size } else { none }
 }
 
 // Returns how far it is to the closing quote. The one in msg="no user=", is the end of the message,
@@ -136,34 +139,26 @@ fn quoted_size(quote: u8, rest: [u8]) -> Int? {
   none
 }
 
-// Whether this byte is inside a name such as o'brien.
-fn is_apostrophe(bytes: [u8], at: Int) -> Bool {
-  bytes.get(at) == '\''
-    and has_letter_at(bytes, at + 1)
-    and last_character(bytes[..at]) is some(last)
-    and is_latin_letter(last)
-}
-
 // Outside ASCII, a value may be in brackets or quotes, as in user=「張三」.
 fn begins_value(rest: [u8]) -> Bool {
   (first, _) = rest.decode_char(0) else return false
   if first < '\u{80}' {
     not value_ends.has(rest[0])
   } else {
-    is_opening(first) or not is_divider(first)
+    is_opening_bracket_or_quote(first) or not is_punctuation_or_space(first)
   }
 }
 
 // A comma inside a number doesn't end a field's value.
 fn value_size(rest: [u8]) -> Int {
-  is_enclosed = rest.decode_char(0) is some((first, _)) and is_opening(first)
+  is_enclosed = rest.decode_char(0) is some((first, _)) and is_opening_bracket_or_quote(first)
   for at in 1..rest.size {
     is_in_number = rest[at - 1].is_digit() and rest[at..] is [',', '0'..='9', ..]
-    is_in_name = is_apostrophe(rest, at) and not is_numeric(rest[..at])
+    is_in_name = is_apostrophe(rest, at) and not is_ascii_with_digit(rest[..at])
     if value_ends.has(rest[at]) and not is_in_number and not is_in_name { return at }
     (character, width) = rest.decode_char(at) else continue
     if width > 1 and ends_value(rest[..at], character, rest[at + width..]) {
-      return if is_enclosed and is_closing(character) { at + width } else { at }
+      return if is_enclosed and is_closing_bracket_or_quote(character) { at + width } else { at }
     }
   }
 
@@ -174,36 +169,19 @@ fn value_size(rest: [u8]) -> Int {
 // address, but may be a part of a name, as in acme株式会社. So may the marks in o’brien and
 // ジョン・スミス, and a symbol that no word follows, as in acme®.
 fn ends_value(value: [u8], character: Char, after: [u8]) -> Bool {
-  if is_numeric(value) {
-    return is_unspaced(character) or not unicode.is_word_char(character)
-  }
+  if is_ascii_with_digit(value) { return not is_in_spaced_word(character) }
 
   precedes_word = after.decode_char(0) is some((next, _)) and unicode.is_letter(next)
   match character {
     '’' => not precedes_word
     '·' | '・' | '･' => value.is_ascii()
-    else => is_divider(character) or (precedes_word and unicode.is_punctuation_or_symbol(character))
+    else => is_punctuation_or_space(character)
+      or (precedes_word and unicode.is_punctuation_or_symbol(character))
   }
 }
 
-// These are punctuation and spaces, which Unicode labels with P and Z.
-fn is_divider(character: Char) -> Bool { unicode.category(character).label[0] is 'P' | 'Z' }
-
-fn is_opening(character: Char) -> Bool {
-  unicode.category(character) is :open_punctuation | :initial_punctuation
-}
-
-fn is_closing(character: Char) -> Bool {
-  unicode.category(character) is :close_punctuation | :final_punctuation
-}
-
-// These are Thai and Lao, Burmese, Khmer, and Chinese and Japanese.
-fn is_unspaced(character: Char) -> Bool {
-  character is '\u{e00}'..='\u{eff}' | '\u{1000}'..='\u{109f}' | '\u{1780}'..='\u{17ff}'
-    | '\u{3000}'..='\u{9fff}'
-}
-
-fn is_numeric(value: [u8]) -> Bool {
+// An address counts, since its marker stands for its digits.
+fn is_ascii_with_digit(value: [u8]) -> Bool {
   value.is_ascii() and value.any(byte => byte.is_digit() or byte == addresses.mark)
 }
 
@@ -241,14 +219,14 @@ fn end_of_email_part(bytes: [u8], start: Int) -> Int {
 
 // A number may have a point too, as in buy@1.5, but no part of it begins with a letter.
 fn is_host(name: [u8]) -> Bool {
-  has_named_part = name.split('.').list().any(part => has_letter_at(part, 0))
+  has_named_part = name.split('.').list().any(part => has_latin_letter_at(part, 0))
   name.has(addresses.mark) or (name.has('.') and has_named_part)
 }
 
 fn ends_with_naming_field(before: [u8]) -> Bool {
   for assignment in assignments {
     head = before.strip_suffix(assignment) else continue
-    start = head.find_last_where(byte => not word_bytes.has(byte)) else -1
+    start = head.find_last_where(byte => not ascii_word_bytes.has(byte)) else -1
     if is_naming_field(head[start + 1..]) { return true }
   }
 
@@ -281,6 +259,6 @@ fn add_blank(edit pattern: List<u8>, rest: [u8]) {
 fn opener_size(pattern: [u8]) -> Int? {
   opener = try openers.first_where(it => pattern.ends_with(it))
   head = pattern[..pattern.size - opener.size]
-  follows_word = head.last() is some(byte) and word_bytes.has(byte)
+  follows_word = head.last() is some(byte) and ascii_word_bytes.has(byte)
   if follows_word or pattern.ends_with("..") { none } else { opener.size }
 }

@@ -318,7 +318,7 @@ const value_punctuation = ascii_set(`.-_+@:/\=%~*$#`)
 
 test "the word after a field's value is kept, whatever divides them" {
   divider = u8(each(0..128))
-  if word_bytes.has(divider) or value_punctuation.has(divider) { return }
+  if ascii_word_bytes.has(divider) or value_punctuation.has(divider) { return }
   value = each("7", "ann.", "9f2c", "10.0.0.1", "")
   if value.is_empty() and divider is '"' | '\'' | '(' | '[' | '\u{7b}' | '<' { return }
   line = "id={value}{Char(divider)}purged"

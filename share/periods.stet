@@ -1,6 +1,6 @@
 // The words after a volume may say which period it's for. Only a day's can be counted.
 import unicode
-import ./letters { has_word_at, is_word_character }
+import ./characters { has_latin_word_at, is_in_latin_word }
 
 // Returns what follows "per day", "a day" or "/day" and any colon, if `words` begin with one.
 pub fn after_day(words: Str) -> Str? {
@@ -13,7 +13,7 @@ pub fn after_day(words: Str) -> Str? {
 // As "day" is in day-long, day's and /day/report.
 fn is_joined_to_word(rest: Str) -> Bool {
   rest.bytes.decode_char(0) is some(('-' | '\'' | '’' | '_' | '/' | '.', width))
-    and has_word_at(rest, width)
+    and has_latin_word_at(rest, width)
 }
 
 const time_units: [Str] = [
@@ -64,7 +64,7 @@ fn after_number(words: Str) -> Str {
 
 // Returns the word in lower case, and what follows it.
 fn first_word(words: Str) -> (Text, Str) {
-  (word, rest) = unicode.split_prefix_where(words, is_word_character)
+  (word, rest) = unicode.split_prefix_where(words, is_in_latin_word)
   (word.lower_ascii(), rest)
 }
 
