@@ -1,10 +1,20 @@
-// Finds the IP and MAC addresses in a log line. Their groups may look like words, so each address
-// has to be recognized whole.
+// Finds the IP, MAC and email addresses in a log line. Their parts may look like words, so each
+// address has to be recognized whole.
 import addr
-import ./characters { has_latin_word_at, is_in_latin_word }
+import ./characters {
+  ascii_word_bytes, has_latin_letter_at, has_latin_word_at, is_apostrophe, is_in_latin_word,
+  is_latin_letter,
+}
+import ./markers
 
-// Stands for an address. No line has one of its own, once its spacing has been evened out.
-pub const mark: u8 = '\t'
+// Returns the size of the address that `rest` begins with. The line has to be `marked` already,
+// since an email address may have an IP address as its host.
+pub fn size_of_next(rest: [u8]) -> Int? {
+  if rest.first() == markers.address { return email_size(rest) else 1 }
+  if has_latin_word_at(rest, 0) { email_size(rest) } else { none }
+}
+
+// ## IP and MAC addresses
 
 const hex_digits = ascii_set("0123456789abcdefABCDEF")
 const ip_bytes = ascii_set("0123456789abcdefABCDEF:.")
@@ -15,15 +25,15 @@ const path_links: [Str] = ["::", "_"]
 const mac_size = "00:00:00:00:00:00".size
 const max_ip_size = "0000:0000:0000:0000:0000:0000:255.255.255.255".size
 
-// Returns the line with a mark in place of each address. Addresses that overlap get one between
+// Returns the line with a marker in place of each of these. Addresses that overlap get one between
 // them, since in 12:aa:bb:cc:dd:ee:ff either end could be a part of the address.
 pub fn marked(line: [u8]) -> List<u8> {
   var output = List<u8>(), done = 0, at = 0, is_in_word = false
   while line.decode_char(at) is some((character, width)) {
-    if address_size(line[..at], line[at..], is_in_word) is some(size) {
+    if ip_or_mac_size(line[..at], line[at..], is_in_word) is some(size) {
       if at >= done {
         output.extend(line[done..at])
-        output.push(mark)
+        output.push(markers.address)
       }
 
       done = max(done, at + size)
@@ -37,7 +47,7 @@ pub fn marked(line: [u8]) -> List<u8> {
   output
 }
 
-fn address_size(before: [u8], rest: [u8], is_in_word: Bool) -> Int? {
+fn ip_or_mac_size(before: [u8], rest: [u8], is_in_word: Bool) -> Int? {
   if rest.starts_with("[") { return bracketed_size(rest) }
   if is_in_word { return none }
   if ip_size(rest) is some(size) and not is_in_path(before, rest, size) { return size }
@@ -94,4 +104,34 @@ fn begins_with_mac(rest: [u8]) -> Bool {
   mac = rest.slice(0, mac_size) else return false
   if mac[2] is not ':' | '-' or has_latin_word_at(rest, mac_size) { return false }
   mac.split(mac[2]).list().all(pair => pair.size == 2 and pair.skip(0, hex_digits) == 2)
+}
+
+// ## Email addresses
+
+const email_bytes = ascii_set_where(c => {
+  ascii_word_bytes.has(c) or c is '.' | '_' | '-' | '+' or c == markers.address
+})
+
+fn email_size(rest: [u8]) -> Int? {
+  var at_sign = end_of_email_part(rest, 0)
+  while is_apostrophe(rest, at_sign) { at_sign = end_of_email_part(rest, at_sign + 1) }
+  if rest.get(at_sign) != '@' { return none }
+  end = end_of_email_part(rest, at_sign + 1)
+  if is_host(rest[at_sign + 1..end]) { end } else { none }
+}
+
+// Letters of other scripts end an address, since some languages put no space after one.
+fn end_of_email_part(bytes: [u8], start: Int) -> Int {
+  var at = bytes.skip(start, email_bytes)
+  while bytes.decode_char(at) is some((character, width)) and is_latin_letter(character) {
+    at = bytes.skip(at + width, email_bytes)
+  }
+
+  at
+}
+
+// A number may have a point too, as in buy@1.5, but no part of it begins with a letter.
+fn is_host(name: [u8]) -> Bool {
+  has_named_part = name.split('.').list().any(part => has_latin_letter_at(part, 0))
+  name.has(markers.address) or (name.has('.') and has_named_part)
 }

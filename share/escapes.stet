@@ -1,10 +1,7 @@
 // Reads JSON's escapes, which would otherwise pass for parts of the words and values around them.
 // A backslash begins one only inside double quotes, since elsewhere it may be a name's, as in
 // CORP\tom.
-
-// Divides an escape such as \t from what's on either side, so that a pattern can still show it. No
-// line has one of its own, once its spacing has been evened out.
-pub const divider = "\n"
+import ./markers { divider }
 
 // Returns the line with its character in place of each \u escape, and with dividers around each
 // escape that stands for spacing.

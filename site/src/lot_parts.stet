@@ -1,6 +1,6 @@
 // The pieces that show a lot, wherever it appears.
 import ../../share/lots { Lot }
-import ../../share/patterns
+import ../../share/markers
 
 // A number in a circle, like a callout on a drawing.
 pub view LotNumber(number: Int) { <span class="lot-number">"{number}"</span> }
@@ -35,7 +35,7 @@ pub view LinesOf(lot: Lot) {
 
 view Pattern(text: Str) {
   <span class="pattern">
-    for i, words in text.split_text(patterns.blank).list() key i {
+    for i, words in text.split_text(markers.blank).list() key i {
       if i > 0 {
         <span class="blank" title="Any number or identifier">"#"</span>
       }
