@@ -28,7 +28,7 @@ fn with_blanks(line: [u8]) -> List<u8> {
     if value_size(pattern, rest) is some(size) {
       add_blank(edit pattern, rest)
       at += size
-    } else if ends_with_number(pattern) and padding.follows_number(line[..at], rest) {
+    } else if padding.follows_number(pattern, line, at) {
       at += 1
     } else {
       size = max(1, rest.skip(0, ascii_word_bytes))
@@ -44,7 +44,7 @@ fn with_blanks(line: [u8]) -> List<u8> {
 // the pattern so far.
 fn value_size(before: [u8], rest: [u8]) -> Int? {
   field_values.size_of_next(before, rest)
-    else padded_value_size(before, rest)
+    else padding.size_of_padded_value(before, rest)
     else addresses.size_of_next(rest)
     else identifiers.size_of_next(before, rest)
 }
@@ -56,26 +56,6 @@ const openers: [Str] = ["-", "+", ".", "::"]
 // What else holds the parts of one value together, as in a time or 1,200.
 const joiners: [Str] = ["", ",", ":", "_"]
 
-fn ends_with_number(pattern: [u8]) -> Bool {
-  (pattern.strip_suffix("%") else pattern).ends_with(blank)
-}
-
-// The value in "id= 5:" ends where it would with no padding. But one with a word in it is taken to
-// come after a field that's empty, as in "user= 2fa=failed".
-fn padded_value_size(before: [u8], rest: [u8]) -> Int? {
-  if not padding.precedes_number(before, rest) { return none }
-  if not field_values.ends_with_naming_field(before[..before.size - 1]) { return none }
-  value = rest[..try field_values.unquoted_size(rest)]
-  var at = 0
-  while at < value.size {
-    word = value[at..].span(ascii_word_bytes)
-    if not word.is_empty() and not identifiers.is_identifier(word) { return none }
-    at += max(1, word.size)
-  }
-
-  if field_values.is_ascii_with_digit(value) { value.size } else { none }
-}
-
 // Neither the number of a value's parts, its sign nor its padding makes a line different. `rest`
 // begins with the value.
 fn add_blank(edit pattern: List<u8>, rest: [u8]) {
@@ -84,9 +64,7 @@ fn add_blank(edit pattern: List<u8>, rest: [u8]) {
     if pattern.ends_with("{blank}{joiner}") { return pattern.truncate(pattern.size - joiner.size) }
   }
 
-  // An equals sign that has a space before it is always shown with one after it.
-  if pattern.ends_with(" =") { pattern.push(' ') }
-  if padding.precedes_number(pattern, rest) { pattern.truncate(pattern.size - 1) }
+  padding.even_out_before_number(edit pattern, rest)
   pattern.extend(blank)
 }
 
