@@ -2,8 +2,8 @@
 // that the server saves them with.
 part lot_claims
 
+import ./line_volumes { Unreadable }
 import ./patterns
-import ./periods
 import ./selectors { Selector, squeezed, with_single_stars }
 import ./volumes { Megabytes, bytes_in_megabyte, max_megabytes }
 
@@ -12,6 +12,9 @@ pub const max_lots = 500
 const max_paste_size = 400_000
 pub const max_line_size = 2_000
 const max_examples = 3
+
+// Each lot carries its section's name, so a longer heading is cut to this many bytes.
+const max_heading_size = 80
 
 pub data Lot {
   key number: Int,
@@ -122,12 +125,17 @@ pub fn read(paste: Str, chosen: [Selector] = []) -> Reading {
 
     if line.is_blank() { continue }
     if line.trim().strip_prefix("#") is some(heading) {
-      if not heading.is_blank() { section = heading.trim().first_bytes(80) }
+      if not heading.is_blank() { section = heading.trim().first_bytes(max_heading_size) }
       continue
     }
 
     add_line(edit groups, matches, section, line.trim()) catch problem {
-      problems.push("Line {index + 1} {problem.reason}.")
+      reason = match problem {
+        Unreadable(it) => it.reason
+        Problem(it) => it.reason
+      }
+
+      problems.push("Line {index + 1} {reason}.")
     }
   }
 
@@ -136,13 +144,12 @@ pub fn read(paste: Str, chosen: [Selector] = []) -> Reading {
   Reading { lots, problems }
 }
 
-table Problem  | reason: Str {
-  no_volume    | "doesn't begin with a daily volume, such as 250 MB or 1.5 GB"
-  other_period | "has a volume for another period than a day. If those words are the sample's own, write /day after the unit, as in 250 MB/day"
-  no_sample    | "has a volume but no sample"
-  too_long     | "is longer than 2,000 bytes"
-  too_large    | "brings its lot to more than a petabyte a day"
-  too_many     | "would make more than 500 lots"
+// Why a line is refused, apart from a volume that can't be read.
+table Problem | reason: Str {
+  no_sample   | "has a volume but no sample"
+  too_long    | "is longer than 2,000 bytes"
+  too_large   | "brings its lot to more than a petabyte a day"
+  too_many    | "would make more than 500 lots"
 }
 
 fn add_line(edit groups: Map<Kind, Group>, matches: [Text], section: Str, line: Str) {
@@ -181,42 +188,12 @@ fn add_line(edit groups: Map<Kind, Group>, matches: [Text], section: Str, line: 
   group.other_kinds.extend(sample.other_kinds)
 }
 
-const number_bytes = ascii_set("0123456789.,")
-const separators = ascii_set(" \t,|")
-const unit_ends = ascii_set(" \t,|/")
-
 fn read_sample(line: Str, matches: [Text] = []) -> Sample {
   claim if succeeds { has_first_kind(result, matches) }
 
-  (bytes, text) = volume_and_sample(line)
+  (bytes, text) = line_volumes.volume_and_sample(line)
   Sample(bytes, text, matches)
 }
-
-fn volume_and_sample(line: Str) -> (Int, Str) {
-  number_end = line.bytes.skip(0, number_bytes)
-  (number, after_number) = (line[..number_end], line[number_end..])
-  rest = after_number.trim()
-  unit_end = rest.bytes.find_in(unit_ends) else rest.size
-  (unit, after_unit) = (rest[..unit_end], rest[unit_end..])
-  if volumes.read_bytes(number, unit) is some(bytes) {
-    if after_period(after_unit) is some(text) { return (bytes, text) }
-    if after_unit.starts_with("/") { fail Problem.no_volume }
-    return (bytes, after_separators(after_unit))
-  }
-
-  // A spreadsheet's column needs no unit. Any other bare number may be the start of a log line.
-  if not after_number.starts_with("\t") or volumes.looks_like_unit(unit) { fail Problem.no_volume }
-  (volumes.read_bytes(number, "MB") else fail Problem.no_volume, after_period(rest) else rest)
-}
-
-// This is none if the words after a volume name no period, and fails unless it's a day.
-fn after_period(text: Str) -> Str? {
-  words = after_separators(text)
-  if periods.names_other_period(words) { fail Problem.other_period }
-  after_separators(try periods.after_day(words))
-}
-
-fn after_separators(text: Str) -> Str { text[text.bytes.skip(0, separators)..] }
 
 // Sections stay in the order that they were pasted in, and each has its largest lot first.
 fn numbered(groups: Map<Kind, Group>, chosen: [Selector], matches: [Text]) -> List<Lot> {
