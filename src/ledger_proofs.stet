@@ -189,7 +189,7 @@ pub proof fn pledges_are_charged_or_returned(book: Ledger, place: Size) {
 }
 
 // A team's refund is less than a megabyte away from the excess × its pledge ÷ all the pledges. A
-// rule in rules.stet keeps rescue pledges off a lot that's already kept.
+// rule in pledge_rules.stet keeps rescue pledges off a lot that's already kept.
 pub proof fn excess_returns_in_proportion(book: Ledger, place: Size, lot: Lot) {
   require place < book.credits.size and lot.volume > 0 and accounting.is_covered(book, lot)
   require accounting.backing(book.credits, book.first, lot) < lot.volume

@@ -1,5 +1,8 @@
 // What the server saves. rules.stet has the rules that every change has to follow.
+part auction_rules
+part pledge_rules
 part rules
+part team_rules
 part validity
 
 import server/members

@@ -1,4 +1,4 @@
-// These tests break each rule in rules.stet on purpose. The mutations never do, so nothing else
+// These tests break each of the store's rules on purpose. The mutations never do, so nothing else
 // would notice if a rule were weakened or removed.
 import ../share/web_and_jobs { selectors_of }
 import ./ledger { Credit, lot_of, pledges_of }

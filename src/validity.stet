@@ -1,4 +1,4 @@
-// What's true of all the saved rows, which the proofs in rules.stet start from. Every change is
+// What's true of all the saved rows, which some of the rules' proofs start from. Every change is
 // proved to keep `is_valid`, and a start tests it on the rows that another release has saved.
 part of state
 
