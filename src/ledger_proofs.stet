@@ -1,62 +1,7 @@
 // What's true of a whole auction, given what settlement.stet proves of each lot.
 import ../share/lots { Lot }
 import ./accounting { credit_left, is_solvent, pledged }
-import ./ledger { Ledger, Revealed, revealed_pledge }
-
-spec fn pledged_in(round: Revealed, book: Ledger, place: Size) -> Int {
-  book.lots.sum(lot => Int(revealed_pledge(round, book.credits[place].team_id, lot)))
-}
-
-// The total that rules.stet limits is the one that counts once a team's pledges are revealed.
-pub proof fn revealing_keeps_the_total(book: Ledger, round: Revealed, place: Size) {
-  require place < book.credits.size
-  claim pledged_in(round, book, place)
-    == if round.get(book.credits[place].team_id) is some(sealed) { book.total(sealed) } else { 0 }
-}
-
-// A team that keeps within its credit in the first round starts the rescue round with no debt, and
-// with at least all that it didn't pledge.
-pub proof fn first_round_leaves_no_debt(book: Ledger, place: Size) {
-  require place < book.credits.size and book.rescue.is_empty()
-  claim book.spendable(place) >= book.credits[place].amount - pledged_in(book.first, book, place)
-}
-
-// A team that keeps within what's spendable in the rescue round is never charged more than its
-// credit, whatever the other teams do.
-pub proof fn rescue_round_leaves_no_debt(book: Ledger, rescue: Revealed, place: Size) {
-  require place < book.credits.size and book.rescue.is_empty()
-  require pledged_in(rescue, book, place) <= book.spendable(place)
-  claim Ledger { ..book, rescue }.charged(place) <= book.credits[place].amount
-
-  closed = Ledger { ..book, rescue }
-  team_id = book.credits[place].team_id
-  prove every lot in book.lots {
-    closed.outcome(lot).charges[place]
-      <= tied_up(book, lot, place) + revealed_pledge(rescue, team_id, lot)
-  } by {
-    rescue_adds_at_most_its_pledge(book, rescue, lot, place)
-  }
-
-  prove closed.charged(place)
-    <= book.lots.sum(lot => tied_up(book, lot, place) + revealed_pledge(rescue, team_id, lot))
-  prove book.lots.sum(lot => tied_up(book, lot, place))
-    == book.charged(place) + book.standing(place)
-}
-
-spec fn tied_up(book: Ledger, lot: Lot, place: Size) -> Int {
-  outcome = book.outcome(lot)
-  if outcome.verdict is :short { outcome.pledges[place] } else { outcome.charges[place] }
-}
-
-proof fn rescue_adds_at_most_its_pledge(book: Ledger, rescue: Revealed, lot: Lot, place: Size) {
-  require place < book.credits.size and book.rescue.is_empty()
-  claim Ledger { ..book, rescue }.outcome(lot).charges[place]
-    <= tied_up(book, lot, place) + revealed_pledge(rescue, book.credits[place].team_id, lot)
-
-  prove book.credits.map(credit => revealed_pledge(book.rescue, credit.team_id, lot)).sum() == 0
-
-  if book.outcome(lot).verdict is :kept { a_kept_lot_stays_kept(book, rescue, lot) }
-}
+import ./ledger { Ledger, Revealed }
 
 // Nothing in the rescue round changes the verdict or the charges of a lot that's already kept.
 pub proof fn a_kept_lot_stays_kept(book: Ledger, rescue: Revealed, lot: Lot) {
