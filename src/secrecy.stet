@@ -36,61 +36,6 @@ fn reply_to<T, E>(call: fn() -> T fails E) -> Reply<T, E> {
   :answered(call() catch refusal { return :refused(refusal) })
 }
 
-pub fn board_is_blind(edit db: State, user: User, id: Text, secret: Secret) -> ProofOnly<Bool>
-    fails nothing {
-  claim result
-
-  before = reply_to(() => board.of(user, db, id))
-  secret.apply(edit db)
-  after = reply_to(() => board.of(user, db, id))
-  proof_only(identical(before, after))
-}
-
-pub fn list_is_blind(edit db: State, user: User, secret: Secret) -> ProofOnly<Bool> fails nothing {
-  claim result
-
-  before = reply_to(() => auctions.list(user, db))
-  secret.apply(edit db)
-  after = reply_to(() => auctions.list(user, db))
-  proof_only(identical(before, after))
-}
-
-pub fn wallet_is_blind(edit db: State, user: User, id: Text, secret: Secret) -> ProofOnly<Bool>
-    fails nothing {
-  claim result
-
-  if secret.is_known_to(db, user) { return proof_only(true) }
-  before = reply_to(() => pledges.wallet(user, db, id))
-  secret.apply(edit db)
-  after = reply_to(() => pledges.wallet(user, db, id))
-  proof_only(identical(before, after))
-}
-
-// So nobody can find a lot's sealed total by trying amounts on it.
-pub fn pledging_is_blind(
-  edit db: State,
-  user: User,
-  edit tx: Tx,
-  id: Text,
-  round: Round,
-  lot_number: Int,
-  change: Edit<Megabytes>,
-  secret: Secret,
-) -> ProofOnly<Bool> fails nothing {
-  claim result
-
-  if secret.is_known_to(db, user) { return proof_only(true) }
-  var other = copy db
-
-  // allow(lost-edit): only the replies are compared.
-  secret.apply(edit other)
-  before = reply_to(() => pledges.set(user, edit db, edit tx, id, round, lot_number, change))
-  after = reply_to(() => pledges.set(user, edit other, edit tx, id, round, lot_number, change))
-  proof_only(identical(before, after))
-}
-
-// ## Calls that depend on no sealed pledge, even the caller's own
-
 fn reads_alike<T, E>(db: State, secret: Secret, call: fn(State) -> T fails E) -> ProofOnly<Bool> {
   var other = copy db
 
@@ -129,6 +74,54 @@ spec fn look_alike(one: State, other: State) -> Bool {
     and identical(one.pastes, other.pastes)
     and identical(one.confirmed, other.confirmed)
     and identical(one.finished, other.finished)
+}
+
+// ## Calls that depend on the caller's own pledges, and on no other team's
+
+pub fn wallet_is_blind(db: State, user: User, id: Text, secret: Secret) -> ProofOnly<Bool>
+    fails nothing {
+  claim result
+
+  if secret.is_known_to(db, user) { return proof_only(true) }
+  reads_alike(db, secret, world => pledges.wallet(user, world, id))
+}
+
+// So nobody can find a lot's sealed total by trying amounts on it.
+pub fn pledging_is_blind(
+  edit db: State,
+  user: User,
+  edit tx: Tx,
+  id: Text,
+  round: Round,
+  lot_number: Int,
+  change: Edit<Megabytes>,
+  secret: Secret,
+) -> ProofOnly<Bool> fails nothing {
+  claim result
+
+  if secret.is_known_to(db, user) { return proof_only(true) }
+  var other = copy db
+
+  // allow(lost-edit): only the replies are compared.
+  secret.apply(edit other)
+  before = reply_to(() => pledges.set(user, edit db, edit tx, id, round, lot_number, change))
+  after = reply_to(() => pledges.set(user, edit other, edit tx, id, round, lot_number, change))
+  proof_only(identical(before, after))
+}
+
+// ## Calls that depend on no sealed pledge, even the caller's own
+
+pub fn board_is_blind(db: State, user: User, id: Text, secret: Secret) -> ProofOnly<Bool>
+    fails nothing {
+  claim result
+
+  reads_alike(db, secret, world => board.of(user, world, id))
+}
+
+pub fn list_is_blind(db: State, user: User, secret: Secret) -> ProofOnly<Bool> fails nothing {
+  claim result
+
+  reads_alike(db, secret, world => auctions.list(user, world))
 }
 
 pub fn roster_is_blind(db: State, accounts: Members, user: User, secret: Secret) -> ProofOnly<Bool>
