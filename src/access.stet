@@ -3,8 +3,9 @@
 import calls
 import server/backend { User }
 import server/private_rows
+import ../share/stages { Round }
 import ./roles { Role }
-import ./state { Auction, Round, Sheet, State }
+import ./state { Auction, Sheet, State }
 
 pub fn is_organizer(user: User) -> Bool { user.role >= Role.organizer.rank() }
 

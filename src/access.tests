@@ -3,13 +3,13 @@ import server/access_test { Customer }
 import server/request_search
 import server/scenarios { Reply, TestClient, anonymous }
 import server/two_worlds
+import ../share/stages { Round }
 import ./account { joined, signed_in }
 import ./ledger { Credit }
 import ./main { play }
 import ./people { id_of, invited, not_yet_joined }
 import ./quarter { Quarter, prepared, saving }
 import ./setup { Division }
-import ./state { Round }
 import ./teams { confirming, seated }
 import ./auctions
 import ./board

@@ -1,12 +1,11 @@
 // The list of auctions, which has one for each quarter.
 import server/backend { Staff, Tx, User }
 import ../share/lots
+import ../share/stages { Stage }
 import ./access
 import ./state { Auction, State }
 
 pub type Title = state.Title
-pub type Round = state.Round
-pub type Stage = state.Stage
 
 pub data Summary {
   key id: Text,

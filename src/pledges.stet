@@ -5,11 +5,12 @@ import server/backend { Tx, User }
 import server/private_rows { Private }
 import server/store
 import ../share/lots { Lot }
+import ../share/stages { Round }
 import ../share/volumes { Megabytes }
 import ./access
 import ./accounting
 import ./ledger { Ledger, Pledges, pledge_on }
-import ./state { Round, Sheet, State }
+import ./state { Sheet, State }
 
 pub data OwnPledge { key lot_number: Int, amount: Megabytes, author: Text }
 

@@ -8,6 +8,7 @@ import calls { Edit, ExportCall, Seen }
 import server/scenarios { TestClient }
 import ../share/rescue_lengths { RescueLength }
 import ../share/selectors { Selectors }
+import ../share/stages { Round }
 import ../share/web_and_jobs { selectors_of }
 import ../share/volumes { Megabytes }
 import ./account { signed_in }
@@ -16,7 +17,6 @@ import ./ledger { Credit }
 import ./pledges { Wallet }
 import ./rounds
 import ./setup { Division, Source }
-import ./state { Round }
 import ./teams { confirming, seated }
 
 pub data Quarter {

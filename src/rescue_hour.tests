@@ -3,13 +3,13 @@ import calls { Edit, ExportCall }
 import tasks
 import test_tabs { css }
 import server/scenarios { TestClient, kill, start, wait }
+import ../share/stages { Stage }
 import ./board
 import ./main { play }
 import ./people { id_of, not_yet_joined }
 import ./pledges
 import ./quarter { Lag, Quarter, opened }
 import ./rounds
-import ./state { Stage }
 import ./teams
 import ./two_lots { just_opened, today_at }
 

@@ -6,12 +6,13 @@ import server/jobs
 import server/private_rows
 import ../share/lots
 import ../share/rescue_lengths { RescueLength }
+import ../share/stages { Round }
 import ./access
 import ./accounting
 import ./ledger { Revealed }
 import ./ledger_proofs
 import ./setup { Setup }
-import ./state { Auction, Round, State, database }
+import ./state { Auction, State, database }
 
 // This can't be undone, so it's refused if the lines, the selectors or the credit aren't what the
 // organizer saw.

@@ -5,6 +5,7 @@ import calls { Edit, Seen }
 import server/backend { Staff, Tx, User }
 import server/members { Members }
 import server/private_rows { Private }
+import ../share/stages { Round }
 import ../share/volumes { Megabytes }
 import ./auctions
 import ./board
@@ -13,7 +14,7 @@ import ./people
 import ./pledges
 import ./rounds
 import ./setup
-import ./state { Round, Sheet, State }
+import ./state { Sheet, State }
 import ./teams
 
 // A change to what one team has pledged in one auction.

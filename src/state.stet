@@ -12,6 +12,7 @@ import server/store
 import ../share/lots
 import ../share/rescue_lengths { RescueLength }
 import ../share/selectors { Selectors }
+import ../share/stages { Round, Stage }
 import ../share/volumes { Megabytes }
 import ./accounting
 import ./ledger { Ledger, Pledges }
@@ -35,16 +36,6 @@ pub data SeatIndexes { team: store.Index<Text> }
 
 pub SeatIndexes is store.Indexes<Text, Seat> {
   fn add_keys(edit self, _user_id: Text, seat: Seat) { @team.add(seat.team_id) }
-}
-
-pub type Round = first | rescue
-pub type Stage = draft | bidding(round: Round, closes_at: Moment) | settled(at: Moment)
-
-pub table Stage.step(self) -> Int {
-  :draft               => 0
-  :bidding(:first, _)  => 1
-  :bidding(:rescue, _) => 2
-  :settled(_)          => 3
 }
 
 // Anyone who is signed in may see all of this.

@@ -2,13 +2,13 @@
 // should succeed. It only follows those that do, and checks after each that no harm has come.
 import calls { ExportCall }
 import server/scenarios { TestClient }
+import ../share/stages { Round }
 import ./main { play }
 import ./people { id_of, invited }
 import ./pledges
 import ./quarter { Quarter, prepared }
 import ./rounds
 import ./teams { confirming, seated }
-import ./state
 
 // Ann and Sam start on Red, and Bo on Blue. Green is empty.
 const names: [Str] = ["ann", "sam", "bo", "cy", "admin"]
@@ -38,7 +38,7 @@ data Player {
   readers: List<Int> = [],  // Whom she confirmed, or her team added afterwards.
 }
 
-data Game { q: Quarter, players: List<Player>, round: state.Round = :first }
+data Game { q: Quarter, players: List<Player>, round: Round = :first }
 
 fn Game.new() -> Game {
   q = prepared()

@@ -2,13 +2,13 @@
 // arithmetic. This shares no code with the ledger.
 import calls { Edit }
 import server/scenarios { TestClient }
+import ../share/stages { Round }
 import ./board { Board }
 import ./ledger { Credit }
 import ./main { play }
 import ./quarter { Quarter, prepared }
 import ./rounds
 import ./setup { Division }
-import ./state { Round }
 import ./teams { seated }
 import ./pledges
 

@@ -1,5 +1,5 @@
 // One auction. What's shown depends on how far it has got.
-import ../../src/auctions { Round, Stage }
+import ../../share/stages { Round, Stage }
 import ../../src/board { Board }
 import ../../src/pledges { Wallet }
 import ./bidding { BiddingCards, BiddingLots, LookupOffer, Upcoming }
@@ -70,17 +70,10 @@ view Opened(board: Board, wallet: Wallet?) {
 
 const step_names: [Str] = ["Prepare", "Sealed round", "Rescue round", "Manual"]
 
-table step_of(stage: Stage) -> Int {
-  :draft               => 0
-  :bidding(:first, _)  => 1
-  :bidding(:rescue, _) => 2
-  :settled(_)          => 3
-}
-
 view Progress(stage: Stage) {
   <ol class="progress" aria-label="Progress">
     for step, name in step_names key step {
-      <li aria-current={if step == step_of(stage) { "step" }}>
+      <li aria-current={if step == stage.step() { "step" }}>
         {name}
       </li>
     }

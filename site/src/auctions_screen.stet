@@ -2,9 +2,10 @@
 import icons { Icon }
 import router
 import widgets/dialog
+import ../../share/stages { Stage }
 import ../../share/volumes
 import ../../src/account
-import ../../src/auctions { Stage, Summary, Title }
+import ../../src/auctions { Summary, Title }
 import ../../src/head_starts
 import ./layout { Shell }
 import ./time_left { TimeLeft }

@@ -1,5 +1,5 @@
 // An auction while a round is open, and what members see of one that's being prepared.
-import ../../src/auctions { Round }
+import ../../share/stages { Round }
 import ../../src/board { Board, Standing }
 import ../../src/pledges { Wallet }
 import ./confirm_card { ConfirmCard }

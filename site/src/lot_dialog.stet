@@ -3,8 +3,8 @@ import editing { Draft }
 import form_state
 import widgets/dialog
 import widgets/toasts
+import ../../share/stages { Round }
 import ../../share/volumes { Megabytes }
-import ../../src/auctions { Round }
 import ../../src/board { Standing }
 import ../../src/pledges { Wallet }
 import ./lot_parts { LinesOf, LotNumber, OutOfReach }

@@ -3,7 +3,7 @@ import editing { Draft }
 import icons { Icon }
 import locale
 import widgets/dialog
-import ../../src/auctions { Round }
+import ../../share/stages { Round }
 import ../../src/board { Board }
 import ../../src/pledges { Wallet }
 import ../../src/rounds

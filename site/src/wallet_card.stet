@@ -1,7 +1,7 @@
 // Where a team's credit has gone.
 import icons { Icon }
+import ../../share/stages { Round }
 import ../../share/volumes
-import ../../src/auctions { Round }
 import ../../src/pledges { Wallet }
 
 pub view WalletCard(wallet: Wallet, round: Round) {
