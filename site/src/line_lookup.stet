@@ -2,7 +2,7 @@
 import ../../share/lots { max_line_size }
 import ../../src/board { Standing }
 import ../../share/volumes
-import ./lot_parts { LinesOf, LotNumber, OutOfReach }
+import ./lot_parts { LotLines, LotNumber, OutOfReach }
 
 // `verdict` draws what can be said or done about the lot that's found.
 pub view LineLookup(standings: List<Standing>, verdict: view(Standing)) {
@@ -41,7 +41,7 @@ view Answer(standings: List<Standing>, line: Str, verdict: view(Standing)) {
   if standings.first_where(it => @number == it.lot.number) is some(standing) {
     <div class="card row">
       <LotNumber number={standing.lot.number}/>
-      <div class="lines"><LinesOf lot={standing.lot}/></div>
+      <div class="lines"><LotLines lot={standing.lot}/></div>
       <span>"{volumes.show(standing.lot.volume)} a day"</span>
       if standing.is_out_of_reach { <OutOfReach/> }
       verdict(standing)

@@ -7,7 +7,7 @@ import ../../share/stages { Round }
 import ../../share/volumes { Megabytes }
 import ../../src/board { Standing }
 import ../../src/pledges { Wallet }
-import ./lot_parts { LinesOf, LotNumber, OutOfReach }
+import ./lot_parts { LotLines, LotNumber, OutOfReach }
 
 pub view LotDialog(standing: Standing, children: view(), on.close) {
   live lot = standing.lot
@@ -19,7 +19,7 @@ pub view LotDialog(standing: Standing, children: view(), on.close) {
         <h2>{@lot.section}</h2>
         <strong class="end">"{volumes.show(@lot.volume)} a day"</strong>
       </div>
-      <p><LinesOf lot={@lot}/></p>
+      <p><LotLines lot={@lot}/></p>
       if standing.is_out_of_reach {
         <p class="reach">
           <OutOfReach/>

@@ -11,26 +11,21 @@ pub view OutOfReach() {
   </span>
 }
 
-// Which lines a lot stands for. Only a selector's lot has a `name`, and `pattern` is then its
-// match.
-pub view LotLines(name: Text?, pattern: Str, exceptions: List<Int>) {
-  if name is some(selector_name) {
-    <strong class="selector-name">{selector_name}</strong>
+// Which lines a lot stands for. A selector's lot has its match as its `pattern`.
+pub view LotLines(lot: Lot) {
+  if lot.selector is some(origin) {
+    <strong class="selector-name">{origin.name}</strong>
     " "
-    <span class="pattern match">{pattern}</span>
+    <span class="pattern match">{lot.pattern}</span>
   } else {
-    <Pattern text={pattern}/>
+    <Pattern text={lot.pattern}/>
   }
-  if not exceptions.is_empty() {
+  if not lot.exceptions.is_empty() {
     " "
     <span class="except" title="Some lines that fit this belong to those lots">
-      "except {exceptions.map(number => "{number}").join(", ")}"
+      "except {lot.exceptions.map(number => "{number}").join(", ")}"
     </span>
   }
-}
-
-pub view LinesOf(lot: Lot) {
-  <LotLines name={copy lot.selector?.name} pattern={lot.pattern} exceptions={lot.exceptions}/>
 }
 
 view Pattern(text: Str) {

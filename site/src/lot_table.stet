@@ -1,18 +1,14 @@
 // The lots, with a team's own pledges beside them.
 import fields
 import extra/data_table
+import ../../share/lots { Lot }
 import ../../share/volumes
 import ../../src/board { Standing }
 import ../../src/pledges { Wallet }
 import ./lot_parts { LotLines, LotNumber, OutOfReach }
 
 data LotRow {
-  number: Int,
-  name: Text?,
-  pattern: Text,
-  exceptions: List<Int>,
-  section: Text,
-  volume: Int,
+  lot: Lot,
   shortfall: Int,
   is_out_of_reach: Bool,
   backers: Text,
@@ -27,12 +23,7 @@ fn LotRow.new(standing: Standing, wallet: Wallet?) -> LotRow {
   lot = standing.lot
   own = wallet?.pledges.first_where(pledge => pledge.lot_number == lot.number)
   LotRow {
-    number: lot.number,
-    name: lot.selector?.name,
-    pattern: lot.pattern,
-    exceptions: lot.exceptions,
-    section: lot.section,
-    volume: lot.volume,
+    lot,
     shortfall: standing.shortfall,
     is_out_of_reach: standing.is_out_of_reach,
     backers: standing.backers.map(it => "{it.team} {it.pledged.with_commas()}").join(" · "),
@@ -44,12 +35,12 @@ fn LotRow.new(standing: Standing, wallet: Wallet?) -> LotRow {
 
 fn columns_for(shows_shortfall: Bool, may_pledge: Bool) -> List<data_table.Column> {
   var columns: List<data_table.Column> = [
-    data_table.column("number", "Lot", width: 72, cell_class: "card-top"),
-    data_table.column("pattern", "Log line", cell_class: "wrap log-line", also_shows: [
-      "name", "section",
+    data_table.column("lot.number", "Lot", width: 72, cell_class: "card-top"),
+    data_table.column("lot.pattern", "Log line", cell_class: "wrap log-line", also_shows: [
+      "lot.selector.name", "lot.section",
     ]),
-    data_table.column("section", "Section", filter: true, hidden: true),
-    data_table.column("volume", "MB a day", width: 110),
+    data_table.column("lot.section", "Section", filter: true, hidden: true),
+    data_table.column("lot.volume", "MB a day", width: 110),
   ]
 
   if shows_shortfall {
@@ -76,24 +67,24 @@ pub view LotTable(
   live rows = standings.map(standing => LotRow(standing, wallet))
   live columns = columns_for(shows_shortfall, wallet is not none)
   live order = if shows_shortfall { "shortfall" } else { "" }
-  live table = data_table.table(@rows, row => "{row.number}", @columns, default_sort: @order)
+  live table = data_table.table(@rows, row => "{row.lot.number}", @columns, default_sort: @order)
 
   <data_table.DataTable table={@table} label="Lots" empty="There are no lots yet." class="lots">
     view cell(row, field) {
       match field {
-        "number" => <LotNumber number={row.number}/>
-        "pattern" => <div>
-          <LotLines name={row.name} pattern={row.pattern} exceptions={row.exceptions}/>
+        "lot.number" => <LotNumber number={row.lot.number}/>
+        "lot.pattern" => <div>
+          <LotLines lot={row.lot}/>
           if row.is_out_of_reach { " " <OutOfReach/> }
-          <small>{row.section}</small>
+          <small>{row.lot.section}</small>
         </div>
-        "volume" => <span class="volume">"{row.volume.with_commas()}"</span>
+        "lot.volume" => <span class="volume">"{row.lot.volume.with_commas()}"</span>
         "shortfall" => <Shortfall row={row}/>
         "pledge" => <OurPledge row={row}/>
         else => <ChooseButton
           row={row}
           may_pledge={wallet is not none}
-          on.choose={on.choose(row.number)}
+          on.choose={on.choose(row.lot.number)}
         />
       }
     }
@@ -104,7 +95,7 @@ view Shortfall(row: LotRow) {
   <div class="cover">
     <strong class="shortfall">"{row.shortfall.with_commas()}"</strong>
     <div class="gauge" aria-hidden="true">
-      <span class="pledged" style.flex-grow="{row.volume - row.shortfall}"></span>
+      <span class="pledged" style.flex-grow="{row.lot.volume - row.shortfall}"></span>
       <span class="ours" style.flex-grow="{min(row.pledge, row.shortfall)}"></span>
       <span style.flex-grow="{max(0, row.shortfall - row.pledge)}"></span>
     </div>
@@ -131,7 +122,7 @@ view OurPledge(row: LotRow) {
 view ChooseButton(row: LotRow, may_pledge: Bool, on.choose) {
   live verb = if not may_pledge { "Details" } else if row.pledge == 0 { "Pledge" } else { "Change" }
 
-  <button class="small choose" aria-label="{@verb}, lot {row.number}" on.click={on.choose()}>
+  <button class="small choose" aria-label="{@verb}, lot {row.lot.number}" on.click={on.choose()}>
     {@verb}
   </button>
 }

@@ -6,7 +6,7 @@ import ../../share/volumes
 import ../../src/board { Board, Standing }
 import ./accounts_table { AccountsTable }
 import ./exploded_view { ExplodedView }
-import ./lot_parts { LinesOf }
+import ./lot_parts { LotLines }
 import ./parts_list { PartsList }
 
 pub view Manual(board: Board) {
@@ -87,7 +87,7 @@ view Procedure(board: Board) {
         <ol class="selectors">
           for lot in @selected {
             action = if @kept.any(it => it.lot.number == lot.number) { "keep" } else { "remove" }
-            <li><LinesOf lot={lot}/> " is part {lot.number}: {action}."</li>
+            <li><LotLines lot={lot}/> " is part {lot.number}: {action}."</li>
           }
         </ol>
       </li>

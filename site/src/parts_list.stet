@@ -1,30 +1,18 @@
 // A list of decided lots, each marked keep or remove, with who paid for it.
 import fields
 import extra/data_table
+import ../../share/lots { Lot }
 import ../../src/board { Backer, Standing }
 import ./lot_parts { LotLines, LotNumber }
 
-data PartRow {
-  number: Int,
-  is_kept: Bool,
-  name: Text?,
-  pattern: Text,
-  exceptions: List<Int>,
-  volume: Int,
-  remark: Text,
-  payments: List<Text>,
-}
+data PartRow { lot: Lot, is_kept: Bool, remark: Text, payments: List<Text> }
 
 PartRow is fields.Fields
 
 fn PartRow.new(standing: Standing) -> PartRow {
   PartRow {
-    number: standing.lot.number,
+    lot: standing.lot,
     is_kept: standing.verdict is not :short,
-    name: standing.lot.selector?.name,
-    pattern: standing.lot.pattern,
-    exceptions: standing.lot.exceptions,
-    volume: standing.lot.volume,
     remark: match standing.verdict {
       :kept => ""
       :rescued => "Saved in the rescue round"
@@ -49,23 +37,23 @@ fn payment(backer: Backer) -> Text {
 pub view PartsList(standings: List<Standing>, label: Str) {
   live rows = standings.map(standing => PartRow(standing))
   live columns = [
-    data_table.column("number", "Part", width: 72, cell_class: "card-top"),
+    data_table.column("lot.number", "Part", width: 72, cell_class: "card-top"),
     data_table.column("is_kept", "Action", width: 130, cell_class: "card-top"),
-    data_table.column("pattern", "Log line", cell_class: "wrap log-line"),
-    data_table.column("volume", "MB a day", width: 110),
+    data_table.column("lot.pattern", "Log line", cell_class: "wrap log-line"),
+    data_table.column("lot.volume", "MB a day", width: 110),
     data_table.column("remark", "Pledges, in MB", sortable: false, width: 290, cell_class: "wrap"),
   ]
-  live table = data_table.table(@rows, row => "{row.number}", @columns, is_paged: false)
+  live table = data_table.table(@rows, row => "{row.lot.number}", @columns, is_paged: false)
 
   <data_table.Table table={@table} label={label} class="parts">
     view cell(row, field) {
       match field {
-        "number" => <LotNumber number={row.number}/>
+        "lot.number" => <LotNumber number={row.lot.number}/>
         "is_kept" => <Stamp is_kept={row.is_kept}/>
-        "pattern" => <div>
-          <LotLines name={row.name} pattern={row.pattern} exceptions={row.exceptions}/>
+        "lot.pattern" => <div>
+          <LotLines lot={row.lot}/>
         </div>
-        "volume" => "{row.volume.with_commas()}"
+        "lot.volume" => "{row.lot.volume.with_commas()}"
         else => <Payments row={row}/>
       }
     }

@@ -77,46 +77,29 @@ view Problems(problems: List<Text>) {
   </div>
 }
 
-data PreviewRow {
-  number: Int,
-  name: Text?,
-  pattern: Text,
-  exceptions: List<Int>,
-  section: Text,
-  line_count: Int,
-  volume: Int,
-}
+data PreviewRow { lot: Lot }
 
 PreviewRow is fields.Fields
 
 view Preview(found: List<Lot>) {
-  live rows = found.map(lot => PreviewRow {
-    number: lot.number,
-    name: lot.selector?.name,
-    pattern: lot.pattern,
-    exceptions: lot.exceptions,
-    section: lot.section,
-    line_count: lot.line_count,
-    volume: lot.volume,
-  })
-
+  live rows = found.map(lot => PreviewRow { lot })
   live columns = [
-    data_table.column("number", "Lot", width: 72, cell_class: "card-top"),
-    data_table.column("pattern", "Log line", cell_class: "wrap log-line"),
-    data_table.column("section", "Section", width: 200),
-    data_table.column("line_count", "Lines", width: 90),
-    data_table.column("volume", "MB a day", width: 120),
+    data_table.column("lot.number", "Lot", width: 72, cell_class: "card-top"),
+    data_table.column("lot.pattern", "Log line", cell_class: "wrap log-line"),
+    data_table.column("lot.section", "Section", width: 200),
+    data_table.column("lot.line_count", "Lines", width: 90),
+    data_table.column("lot.volume", "MB a day", width: 120),
   ]
-  live table = data_table.table(@rows, row => "{row.number}", @columns)
+  live table = data_table.table(@rows, row => "{row.lot.number}", @columns)
 
   <data_table.Table table={@table} label="Lots" class="preview">
     view cell(row, field) {
       match field {
-        "number" => <LotNumber number={row.number}/>
-        "pattern" => <div>
-          <LotLines name={row.name} pattern={row.pattern} exceptions={row.exceptions}/>
+        "lot.number" => <LotNumber number={row.lot.number}/>
+        "lot.pattern" => <div>
+          <LotLines lot={row.lot}/>
         </div>
-        "volume" => "{row.volume.with_commas()}"
+        "lot.volume" => "{row.lot.volume.with_commas()}"
         else => "{@table.cell_text(row, field)}"
       }
     }
