@@ -22,7 +22,6 @@ main > .sign-in { margin-top: 8vh }
 .sign-in-again[open] { display: grid; gap: 1rem }
 .sign-in-again > .row { order: -1 }
 .sign-in-again::backdrop { background: var(--background) }
-fieldset[name=code] { display: contents }
 .team > form.row { margin-top: auto; flex-wrap: nowrap }
 .members { display: grid; gap: 0.5rem; margin: 0; padding: 0; list-style: none }
 .credit-fields { display: grid; grid-template-columns: repeat(auto-fill, minmax(10.5rem, 1fr)); gap: 1rem }

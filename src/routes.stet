@@ -37,7 +37,6 @@ pub fn add(edit router: backend.Router) {
   parts_sheet.add_route(edit router)
   backend.add_sign_out(edit router, database)
   router.background(() => rounds.close_at_deadlines())
-  router.background(() => account_mail.send_codes(database))
   router.background(() => account_mail.send_links(database))
 }
 
