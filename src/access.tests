@@ -4,17 +4,17 @@ import server/request_search
 import server/scenarios { Reply, TestClient, anonymous }
 import server/two_worlds
 import ../share/stages { Round }
-import ./account { joined, signed_in }
-import ./ledger { Credit }
-import ./main { play }
-import ./people { id_of, invited, not_yet_joined }
-import ./quarter { Quarter, prepared, saving }
-import ./setup { Division }
-import ./teams { confirming, seated }
 import ./auctions
 import ./board
-import ./rounds
+import ./ledger { Credit }
+import ./main { play }
+import ./people
 import ./pledges
+import ./quarter { Quarter, prepared, saving }
+import ./rounds
+import ./setup { Division }
+import ./teams
+import ./users { confirming, id_of, invited, joined, not_yet_joined, seated, signed_in }
 
 // This fails if a user can see or change what's another's, or use what's only for organizers. It
 // finds each export by itself. What's meant for everyone is listed as `:shared`.
@@ -116,7 +116,7 @@ fn organize_around_red(q: Quarter, round: Round, invitee_id: Str) {
     and e.kind is :invalid
   _ = q.admin.send(Server.rounds.move_deadline(q.id, round, Edit.of(was, was + 1h)))
 
-  ann_id = copy q.admin.send(Server.teams.roster()).teams[0].members[0].id
+  ann_id = id_of(q.admin, "ann")
   expect q.admin.send(Server.teams.unseat(q.red, ann_id)) fails e and e.kind is :forbidden
   expect q.admin.send(Server.people.withdraw(ann_id)) fails e and e.code == "in_use"
   q.admin.send(Server.people.withdraw(invitee_id))

@@ -1,8 +1,8 @@
 import test_tabs { css }
 import server/scenarios { anonymous, wait }
-import ./account { joined, signed_in }
 import ./main { play }
 import ./quarter { prepared }
+import ./users { joined, signed_in }
 
 with scenarios
 

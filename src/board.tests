@@ -2,12 +2,13 @@
 import test_tabs { BrowserTab, css }
 import server/scenarios { becomes_true, wait }
 import ./main { play }
-import ./people { invited }
+import ./pledges
 import ./quarter { opened, prepared, prepared_with }
 import ./rounds
+import ./screens { widths }
 import ./selecting { in_rescue_round }
 import ./teams
-import ./pledges
+import ./users { invited }
 
 with scenarios
 
@@ -15,14 +16,6 @@ fn pledge(tab: BrowserTab, button: Str, amount: Str) {
   tab.click(button)
   tab.type(css("dialog input"), amount)
   tab.click("Seal pledge")
-}
-
-// The parts of a bar, in MB.
-pub fn widths(tab: BrowserTab, bar: Str) -> List<Int> {
-  List.filled_by(tab.count(css("{bar} > span")), i => {
-    style = tab.attribute(css("{bar} > :nth-child({i + 1})"), "style") else ""
-    style.replace("flex-grow:", "").replace(";", "").trim().to_int() else panic("it has a width")
-  })
 }
 
 test "before bidding opens, a member can read the lots but not pledge" with test_tabs {

@@ -3,11 +3,12 @@ import test_tabs { css }
 import server/scenarios { becomes_true, kill, start, wait }
 import ./head_starts
 import ./main { play }
-import ./people { not_yet_joined }
+import ./people
 import ./quarter { Quarter, prepared, settled }
 import ./rounds
-import ./teams { confirming }
+import ./teams
 import ./two_lots { just_opened }
+import ./users { confirming, id_of, not_yet_joined }
 
 with scenarios
 
@@ -67,7 +68,7 @@ test "a list isn't confirmed if someone has been swapped for another of the same
     with_the_first_di = confirming(q.ann, q.id)
     q.admin.send(Server.people.withdraw(di_id))
     q.admin.send(Server.people.invite("di", "di@elsewhere.example", :member))
-    others.sam.send(Server.teams.seat(q.red, people.id_of(q.admin, "di")))
+    others.sam.send(Server.teams.seat(q.red, id_of(q.admin, "di")))
     expect q.ann.send(with_the_first_di) fails e and e.code == "changed_elsewhere"
   })
 }
@@ -134,7 +135,7 @@ test "Sam's list has someone who is only invited, with her mark, and someone who
     office.type("Their name", "dee")
     office.type("Their email", "dee@ex\u{430}mple.com")
     office.click("Invite")
-    q.ann.send(Server.teams.seat(q.red, people.id_of(q.admin, "dee")))
+    q.ann.send(Server.teams.seat(q.red, id_of(q.admin, "dee")))
     q.admin.send(Server.people.set_disabled(others.ann_id, true))
 
     tab = others.sam.open_tab(q.address())

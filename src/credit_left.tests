@@ -6,11 +6,11 @@
 //     Lot 4  webhook sent  100 MB      and 100 MB of the storage isn't given out
 import test_tabs { BrowserTab, css }
 import server/scenarios { TestClient, becomes_true, kill, start, wait }
-import ./board { widths }
 import ./main { play }
 import ./quarter { Quarter, prepared, prepared_with }
 import ./rounds
-import ./teams { seated }
+import ./screens { widths }
+import ./users { seated }
 
 with scenarios
 

@@ -1,14 +1,13 @@
 // Whose email addresses a member is shown, so that she can judge who reads her pledges.
 import test_tabs { css }
 import server/scenarios
-import ./account { signed_in }
 import ./board
 import ./main { play }
-import ./people { invited, not_yet_joined }
-import ./pledges
-import ./two_lots { just_opened }
-import ./teams
 import ./people
+import ./pledges
+import ./teams
+import ./two_lots { just_opened }
+import ./users { invited, not_yet_joined, signed_in }
 
 with scenarios
 

@@ -1,10 +1,10 @@
 import test_tabs { css }
 import server/scenarios
-import ./account { joined, signed_in }
 import ./auctions
 import ./board
 import ./main { play }
 import ./quarter { settled }
+import ./users { joined, signed_in }
 
 with scenarios
 

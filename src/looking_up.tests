@@ -7,16 +7,10 @@ import ./head_starts
 import ./main { play }
 import ./quarter { Quarter, prepared_with }
 import ./rounds
+import ./screens { look_up, lookup_field }
 import ./selecting { in_rescue_round, with_usual_selectors }
 
 with scenarios
-
-const field = css(".lookup input")
-
-pub fn look_up(tab: BrowserTab, line: Str) -> Text {
-  tab.type(field, line)
-  tab.texts(css(".answer .card > *, .answer p")).join(" | ")
-}
 
 fn is_stored(tab: BrowserTab, text: Str) -> Bool {
   areas = [test_tabs.TabStorageArea.local, :session, :device, :tab, :unsent]
@@ -87,7 +81,7 @@ test "a bidder pledges on a line's lot, unless that's already kept" with test_ta
     q = in_rescue_round()
     tab = q.bo.open_tab(q.address())
     expect look_up(tab, "GET /login 504 3ms").ends_with("Already kept")
-    tab.type(field, "Mar 2 cron job done")
+    tab.type(lookup_field, "Mar 2 cron job done")
     tab.click("Pledge on this lot")
     tab.click("All it needs · 60")
     tab.click("Seal pledge")
@@ -99,12 +93,12 @@ test "there's no looking up before bidding opens, or for a visitor" with test_ta
   play(() => {
     q = with_usual_selectors()
     for client in [copy q.admin, copy q.ann] {
-      expect not client.open_tab(q.address()).is_visible(field)
+      expect not client.open_tab(q.address()).is_visible(lookup_field)
     }
 
     q.admin.send(q.opening(Clock.now() + 1h))
-    expect q.ann.open_tab(q.address()).is_visible(field)
-    expect not anonymous().open_tab(q.address()).is_visible(field)
+    expect q.ann.open_tab(q.address()).is_visible(lookup_field)
+    expect not anonymous().open_tab(q.address()).is_visible(lookup_field)
     expect anonymous().post_call(Server.board.of(q.id)).status() == 401
   })
 }
@@ -120,7 +114,7 @@ test "a line is looked up with no server, and isn't kept on the device" with tes
     expect not is_stored(tab, "hunter2")
 
     tab.reload()
-    expect tab.value(field) == "" and not tab.screen().contains("hunter2")
+    expect tab.value(lookup_field) == "" and not tab.screen().contains("hunter2")
   })
 }
 
@@ -132,18 +126,18 @@ test "a line that's being looked up as a round closes brings no notice, and stil
     seal_usual_pledges(q)
     (tab, since) = (q.bo.open_tab(q.address()), checkpoint())
     for (length, heading) in [(2h, "Lots that fell short"), (1h, "1. Procedure")] {
-      tab.type(field, "")  // So that the line is typed afresh in each round.
-      tab.type(field, "cache miss 77")
+      tab.type(lookup_field, "")  // So that the line is typed afresh in each round.
+      tab.type(lookup_field, "cache miss 77")
       wait(length)
       expect becomes_true(15s, () => tab.is_visible(heading))
       expect not tab.screen().contains("may not have been saved")
-      expect tab.value(field) == "cache miss 77" and not is_stored(tab, "miss 77")
-      expect tab.is_focused(field)
+      expect tab.value(lookup_field) == "cache miss 77" and not is_stored(tab, "miss 77")
+      expect tab.is_focused(lookup_field)
     }
 
     expect since.places_reached("miss 77").is_empty() and count_writes_containing("miss 77") == 0
     tab.reload()
-    expect tab.value(field) == "" and not tab.screen().contains("miss 77")
+    expect tab.value(lookup_field) == "" and not tab.screen().contains("miss 77")
   })
 }
 
@@ -153,10 +147,10 @@ test "a line doesn't follow its reader to another auction" with test_tabs {
     next = Quarter { ..q, id: q.admin.send(Server.head_starts.repeat(q.id, "Q2")) }
     q.admin.send(next.opening(Clock.now() + 2h))
     tab = q.bo.open_tab(q.address())
-    tab.type(field, "cache miss 77")
+    tab.type(lookup_field, "cache miss 77")
     tab.click(css("nav a", text: "Auctions"))
     tab.click(css("a[href='{next.address()}']"))
-    expect tab.value(field) == "" and not tab.screen().contains("miss 77")
+    expect tab.value(lookup_field) == "" and not tab.screen().contains("miss 77")
   })
 }
 
@@ -165,7 +159,7 @@ test "a pledge that's being typed as its round closes still brings a notice, wit
   play(() => {
     (q, _) = in_first_round()
     tab = q.bo.open_tab(q.address())
-    tab.type(field, "cache miss 77")
+    tab.type(lookup_field, "cache miss 77")
     tab.click("Pledge on this lot")
     tab.type(css("dialog input"), "123")
     q.admin.send(Server.rounds.close(q.id, :first))

@@ -1,7 +1,7 @@
 // Scenes run the real main on a simulated network, disk and clock. Each feature has its own file of
 // them.
 import server/scenarios
-import ./account { joined }  // so that stet eval has it
+import ./users { joined }  // so that stet eval has it
 
 // Put any settings that the server needs here, as in "LIMIT=5".
 pub fn scene_settings() -> List<Text> {

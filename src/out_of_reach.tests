@@ -3,9 +3,9 @@ import test_tabs { BrowserTab, css }
 import server/scenarios { becomes_true, kill, start, wait }
 import ./board
 import ./credit_left { drafted, in_first_round, seal_usual_pledges }
-import ./looking_up { look_up }
 import ./main { play }
 import ./rounds
+import ./screens { look_up }
 
 with scenarios
 

@@ -1,29 +1,9 @@
-import test_tabs { open_tab }
-import server/scenarios { TestClient, anonymous, checkpoint, kill, start }
-import ./account { mailed_code, signed_in }
+import test_tabs
+import server/scenarios { anonymous, checkpoint, kill, start }
 import ./main { play }
 import ./people
 import ./reset
-import ./roles { Role }
-
-// Returns someone whom the admin has invited, and their account's id.
-pub fn invited(name: Str, role: Role = :member, domain: Str = "example.com") -> (TestClient, Text) {
-  (admin, since) = (signed_in("admin"), checkpoint())
-  admin.send(Server.people.invite(name, "{name}@{domain}", role))
-  anonymous().send(Server.reset.set_password(mailed_code(name, since), "a-password"))
-  (signed_in(name, domain: domain), id_of(admin, name))
-}
-
-// Returns the id of someone who has been invited, and hasn't used their link.
-pub fn not_yet_joined(staff: TestClient, name: Str) -> Text {
-  staff.send(Server.people.invite(name, "{name}@example.com", :member))
-  id_of(staff, name)
-}
-
-pub fn id_of(staff: TestClient, name: Str) -> Text {
-  everyone = staff.send(Server.people.list())
-  copy (everyone.first_where(it => it.email.starts_with("{name}@")) else panic("not listed")).id
-}
+import ./users { id_of, invited, mailed_code, not_yet_joined, signed_in }
 
 test "an admin invites an organizer, demotes them, and disables them" with scenarios, test_tabs {
   play(() => {

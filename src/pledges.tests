@@ -1,9 +1,9 @@
 import tasks
 import server/scenarios { anonymous, kill, start, wait }
 import ./main { play }
-import ./people { invited }
 import ./quarter { Lag, opened, prepared }
-import ./teams { seated }
+import ./teams
+import ./users { invited, seated }
 
 with scenarios
 

@@ -9,15 +9,15 @@ import server/scenarios { TestClient }
 import ../share/rescue_lengths { RescueLength }
 import ../share/selectors { Selectors }
 import ../share/stages { Round }
-import ../share/web_and_jobs { selectors_of }
 import ../share/volumes { Megabytes }
-import ./account { signed_in }
+import ../share/web_and_jobs { selectors_of }
 import ./auctions
 import ./ledger { Credit }
 import ./pledges { Wallet }
 import ./rounds
 import ./setup { Division, Source }
-import ./teams { confirming, seated }
+import ./teams
+import ./users { confirming, seated, signed_in }
 
 pub data Quarter {
   id: Text,

@@ -5,10 +5,9 @@ import tasks
 import server/scenarios { TestClient }
 import ./board
 import ./main { play }
-import ./people { invited }
 import ./quarter { Quarter, prepared }
 import ./rounds
-import ./teams { seated }
+import ./users { invited, seated }
 
 // Amounts go up in steps of 100 MB, so that two or three pledges use up Red's credit.
 data Bid { lot: Place, steps: Steps }

@@ -6,12 +6,13 @@ import server/scenarios { TestClient, kill, start, wait }
 import ../share/stages { Stage }
 import ./board
 import ./main { play }
-import ./people { id_of, not_yet_joined }
+import ./people
 import ./pledges
 import ./quarter { Lag, Quarter, opened }
 import ./rounds
 import ./teams
 import ./two_lots { just_opened, today_at }
+import ./users { id_of, not_yet_joined }
 
 with scenarios
 

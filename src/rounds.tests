@@ -3,14 +3,15 @@ import tasks
 import test_tabs { css }
 import time
 import server/scenarios { TestClient, kill, start, wait }
-import ./main { play }
-import ./people { invited }
-import ./quarter { Lag, Quarter, opened, prepared, saving, settled }
 import ./auctions
-import ./teams { confirming }
-import ./pledges
 import ./board
+import ./main { play }
+import ./people
+import ./pledges
+import ./quarter { Lag, Quarter, opened, prepared, saving, settled }
+import ./teams
 import ./two_lots { just_opened }
+import ./users { confirming, id_of, invited }
 
 with scenarios
 
@@ -112,7 +113,7 @@ test "during a round, an organizer can't get anyone into a team that has members
     expect tab.is_visible("Add to Green") and not tab.is_visible("Add to Red")
     expect not tab.is_visible("Take ann off Red")
 
-    ann_id = copy q.admin.send(Server.teams.roster()).teams[0].members[0].id
+    ann_id = id_of(q.admin, "ann")
     expect q.admin.send(Server.teams.seat(q.red, cy_id)) fails e and e.kind is :forbidden
     expect q.admin.send(Server.teams.unseat(q.red, ann_id)) fails e
       and e.message == "While a round is open, only the team's own members can take someone off it."
@@ -303,7 +304,7 @@ test "an organizer can't empty a team by withdrawing, disabling or inviting its 
   play(() => {
     (q, (_, cy_id)) = (opened(), invited("cy"))
     _ = q.ann.send(q.pledge(:first, 1, 400))
-    ann_id = copy q.admin.send(Server.teams.roster()).teams[0].members[0].id
+    ann_id = id_of(q.admin, "ann")
     if each(false, true) { q.admin.send(Server.people.set_disabled(ann_id, true)) }
     expect q.admin.post_call(Server.people.invite("ann", "ann@example.com", :member)).status()
       == 409
@@ -315,7 +316,7 @@ test "an organizer can't empty a team by withdrawing, disabling or inviting its 
 test "teams can change again once the auction is settled" {
   play(() => {
     q = settled()
-    ann_id = copy q.admin.send(Server.teams.roster()).teams[0].members[0].id
+    ann_id = id_of(q.admin, "ann")
     q.admin.send(Server.teams.unseat(q.red, ann_id))
     q.admin.send(Server.teams.seat(q.blue, ann_id))
   })

@@ -8,10 +8,10 @@ import ../share/web_and_jobs { paste, usual }
 import ./board
 import ./head_starts
 import ./main { play }
-import ./people { invited }
 import ./quarter { Lag, Quarter, prepared_with, saving }
 import ./rounds
 import ./setup { Source }
+import ./users { invited }
 
 with scenarios
 

@@ -4,10 +4,10 @@ import server/scenarios { becomes_true }
 import ../share/web_and_jobs { paste, usual }
 import ./board
 import ./main { play }
-import ./people { invited }
 import ./quarter { Quarter, prepared_with, saving }
 import ./selecting { with_usual_selectors }
 import ./setup
+import ./users { invited }
 
 with scenarios
 

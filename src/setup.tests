@@ -1,10 +1,10 @@
 import test_tabs { css }
 import server/scenarios
-import ./account { joined, signed_in }
-import ./main { play }
 import ./auctions
+import ./main { play }
 import ./quarter { saving }
 import ./teams
+import ./users { joined, signed_in }
 
 with scenarios
 

@@ -5,11 +5,12 @@ import server/scenarios
 import server/scenarios { becomes_true, kill, start, wait }
 import ./head_starts
 import ./main { play }
-import ./people { id_of }
+import ./people
 import ./pledges
 import ./quarter { Lag, Quarter, prepared }
-import ./teams { seated }
+import ./teams
 import ./two_lots { just_opened }
+import ./users { id_of, seated }
 
 with scenarios
 

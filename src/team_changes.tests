@@ -4,11 +4,11 @@ import calls { ExportCall }
 import server/scenarios { TestClient }
 import ../share/stages { Round }
 import ./main { play }
-import ./people { id_of, invited }
 import ./pledges
 import ./quarter { Quarter, prepared }
 import ./rounds
-import ./teams { confirming, seated }
+import ./teams
+import ./users { confirming, id_of, invited, seated }
 
 // Ann and Sam start on Red, and Bo on Blue. Green is empty.
 const names: [Str] = ["ann", "sam", "bo", "cy", "admin"]

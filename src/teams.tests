@@ -1,24 +1,9 @@
-import calls { ExportCall }
 import test_tabs { css }
-import server/scenarios { TestClient }
-import ./account { joined, signed_in }
+import server/scenarios
 import ./main { play }
-import ./people { invited }
+import ./users { invited, joined, seated, signed_in }
 
 with scenarios
-
-// Invites someone, and puts them on a team.
-pub fn seated(organizer: TestClient, name: Str, team_id: Str) -> TestClient {
-  (member, id) = invited(name)
-  organizer.send(Server.teams.seat(team_id, id))
-  member
-}
-
-// The call that confirms a member's team's list, as she sees it now.
-pub fn confirming(member: TestClient, auction_id: Str) -> ExportCall<()> {
-  teams = member.send(Server.teams.roster()).teams
-  Server.teams.confirm(auction_id, Seen.of(teams.first_where(it => it.is_mine)?.members else []))
-}
 
 test "an organizer adds teams, but not the same one twice" with test_tabs {
   play(() => {

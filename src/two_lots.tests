@@ -6,9 +6,9 @@
 //     Cy and the organizer have no team.
 import time
 import server/scenarios { TestClient }
-import ./people { id_of, invited }
 import ./quarter { Quarter, prepared_with }
 import ./teams
+import ./users { id_of, invited }
 
 pub data People { sam: TestClient, cy: TestClient, ann_id: Text, sam_id: Text, cy_id: Text }
 

@@ -6,11 +6,12 @@ import ../share/stages { Round }
 import ./board { Board }
 import ./ledger { Credit }
 import ./main { play }
+import ./pledges
 import ./quarter { Quarter, prepared }
 import ./rounds
 import ./setup { Division }
-import ./teams { seated }
-import ./pledges
+import ./teams
+import ./users { seated }
 
 // Amounts go up in steps of 35 MB, so that lots are often covered and seldom divide evenly.
 data Move { team: Place, lot: Place, steps: Steps }

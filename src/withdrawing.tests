@@ -3,7 +3,7 @@ import test_tabs { BrowserTab, css }
 import server/scenarios { TestClient, wait }
 import ./main { play }
 import ./quarter { Quarter, prepared }
-import ./teams { seated }
+import ./users { seated }
 
 with scenarios
 
