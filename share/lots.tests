@@ -1,4 +1,4 @@
-import ./web_and_jobs { selectors_of, usual }
+import ./example_selectors { paste_to_select, selectors_of, usual_selectors }
 
 fn summary(paste: Str) -> List<Text> {
   read(paste).lots.map(lot => "{lot.number} {lot.section}: {lot.pattern} = {lot.volume}")
@@ -389,8 +389,8 @@ fn selected(paste: Str, pairs: [(Str, Str)]) -> List<Text> {
 }
 
 test "each selector's lines are one lot, and one that takes no line makes none" {
-  expect read(web_and_jobs.paste).lots.map(lot => Int(lot.volume)) == [12_040, 905, 60, 50]
-  expect selected(web_and_jobs.paste, usual) == [
+  expect read(paste_to_select).lots.map(lot => Int(lot.volume)) == [12_040, 905, 60, 50]
+  expect selected(paste_to_select, usual_selectors) == [
     "1 Web: `GET /pay <*> <*>` = 12000 except 3",
     "2 Web: `GET /cart <*> <*>` = 900 except 3",
     "3 Web: Server errors `GET * 5?? *` = 45",
@@ -400,9 +400,9 @@ test "each selector's lines are one lot, and one that takes no line makes none" 
 
 test "a line goes to the first selector that matches it" {
   cart: [(Str, Str)] = [("Cart", "GET /cart *")]
-  expect selected(web_and_jobs.paste, cart + usual)[1..3]
+  expect selected(paste_to_select, cart + usual_selectors)[1..3]
     == ["2 Web: Cart `GET /cart *` = 905", "3 Web: Server errors `GET * 5?? *` = 40 except 2"]
-  expect selected(web_and_jobs.paste, usual + cart)[1..3]
+  expect selected(paste_to_select, usual_selectors + cart)[1..3]
     == ["2 Web: Cart `GET /cart *` = 900 except 3", "3 Web: Server errors `GET * 5?? *` = 45"]
 }
 
@@ -437,7 +437,7 @@ test "the limits count lots after selectors" {
 }
 
 test "a line is looked up by the same rules, without the selectors that took no line" {
-  found = read(web_and_jobs.paste, selectors_of(usual)).lots
+  found = read(paste_to_select, selectors_of(usual_selectors)).lots
   (line, number) = each(
     ("GET /login 504 3ms", some(3)),
     (" GET  /pay\t500 3ms ", some(3)),
@@ -452,7 +452,7 @@ test "a line is looked up by the same rules, without the selectors that took no 
 }
 
 test "a lot that an earlier release grouped differently is known by its examples" {
-  found = read("{web_and_jobs.paste}\n1 MB took 850µs", selectors_of(usual)).lots
+  found = read("{paste_to_select}\n1 MB took 850µs", selectors_of(usual_selectors)).lots
   expect not found.any(lot => lot.has_outdated_pattern())
   expect Lot { ..found[4], pattern: "took <*>µs" }.has_outdated_pattern()
 }

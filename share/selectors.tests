@@ -47,7 +47,7 @@ table Letter | text: Str {
 type Piece = any_text | any_one | exactly(Letter)
 type Pieces = List<Piece> where it.size <= 7
 
-// The ticket's rule, tried in every way.
+// Tries every way in which a match could cover the line.
 fn fits_slowly(pieces: [Piece], line: [Letter]) -> Bool {
   match pieces.first() else return line.is_empty() {
     :any_text =>

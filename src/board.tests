@@ -3,10 +3,11 @@ import test_tabs { BrowserTab, css }
 import server/scenarios { becomes_true, wait }
 import ./main { play }
 import ./pledges
-import ./quarter { opened, prepared, prepared_with }
+import ./quarter {
+  opened, prepared, prepared_with, prepared_with_selectors, rescuing_with_selectors,
+}
 import ./rounds
 import ./screens { widths }
-import ./selecting { in_rescue_round }
 import ./teams
 import ./users { invited }
 
@@ -215,7 +216,7 @@ test "of two colleagues with the same lot open, the second is asked before repla
 test "a selector's lot is shown with its name and match, and any lot with its exceptions"
     with test_tabs {
   play(() => {
-    q = in_rescue_round()
+    q = rescuing_with_selectors()
     tab = q.ann.open_tab(q.address())
     expect tab.texts(css(".lots .selector-name, .lots .pattern, .lots .except"))
       == ["Cron", "* cron job done", "GET /cart # #", "except 3", "GET /pay # #", "except 3"]
@@ -241,7 +242,7 @@ test "a match is shown as it's written, and its lot can be searched for by name"
 test "the lots are searched by pattern, name and section, and not by examples or exceptions"
     with test_tabs {
   play(() => {
-    q = selecting.with_usual_selectors()
+    q = prepared_with_selectors()
     tab = q.ann.open_tab(q.address())
     for (words, numbers) in [
       ("cart", "2"), ("errors", "3"), ("jan", ""), ("jobs", "4"), ("3", "3"),
@@ -264,7 +265,7 @@ test "the lots are sorted by their patterns and matches, and not by their names"
 test "the rescue round shows what a team has standing on a lot, apart from its new pledge"
     with test_tabs {
   play(() => {
-    q = in_rescue_round()
+    q = rescuing_with_selectors()
     (tab, cell) = (q.ann.open_tab(q.address()), "tr:has([aria-label$=', lot 4'])")
     expect tab.texts(css("{cell} :is(.our-standing, .our-pledge)")) == ["50 MB standing"]
     expect tab.texts(css(".our-standing, .our-pledge")) == ["50 MB standing", "–", "–"]

@@ -4,10 +4,9 @@ import server/scenarios { becomes_true, kill, start, wait }
 import ./head_starts
 import ./main { play }
 import ./people
-import ./quarter { Quarter, prepared, settled }
+import ./quarter { Quarter, opened_with_sam, prepared, settled }
 import ./rounds
 import ./teams
-import ./two_lots { just_opened }
 import ./users { confirming, id_of, not_yet_joined }
 
 with scenarios
@@ -16,7 +15,7 @@ const unconfirmed = "Confirm your team's list before you pledge."
 
 test "Ann can't pledge until she has confirmed who will see it" {
   play(() => {
-    (q, others) = just_opened()
+    (q, others) = opened_with_sam()
     expect q.ann.send(q.pledge(:first, 2, 77)) fails e and e.message == unconfirmed
     q.confirm([copy others.sam])
     expect q.ann.send(q.pledge(:first, 2, 77)) fails e and e.message == unconfirmed
@@ -28,7 +27,7 @@ test "Ann can't pledge until she has confirmed who will see it" {
 
 test "until then she sees a teammate's pledge, but can't change or withdraw it" {
   play(() => {
-    (q, others) = just_opened()
+    (q, others) = opened_with_sam()
     q.confirm([copy others.sam])
     _ = others.sam.send(q.pledge(:first, 1, 40))
     expect q.ann.send(q.pledge(:first, 1, each(0, 50), was: 40)) fails e
@@ -39,7 +38,7 @@ test "until then she sees a teammate's pledge, but can't change or withdraw it" 
 
 test "a list that has changed isn't confirmed, and one that is lasts for just that auction" {
   play(() => {
-    (q, others) = just_opened()
+    (q, others) = opened_with_sam()
     of_the_two = confirming(q.ann, q.id)
     others.sam.send(Server.teams.seat(q.red, others.cy_id))
     expect q.ann.send(of_the_two) fails e and e.code == "changed_elsewhere"
@@ -62,7 +61,7 @@ test "a list that has changed isn't confirmed, and one that is lasts for just th
 
 test "a list isn't confirmed if someone has been swapped for another of the same name" {
   play(() => {
-    (q, others) = just_opened()
+    (q, others) = opened_with_sam()
     di_id = not_yet_joined(q.admin, "di")
     others.sam.send(Server.teams.seat(q.red, di_id))
     with_the_first_di = confirming(q.ann, q.id)
@@ -84,7 +83,7 @@ test "only a team's member confirms, and only while a round is open" {
 
 test "the bidding screen asks Ann once, and she can take Sam off there" with test_tabs {
   play(() => {
-    (q, _) = just_opened()
+    (q, _) = opened_with_sam()
     tab = q.ann.open_tab(q.address())
     expect tab.is_visible("These people will see your pledges,")
     expect tab.texts(css(".to-confirm :is(.name, .email)"))
@@ -114,7 +113,7 @@ test "the bidding screen asks Ann once, and she can take Sam off there" with tes
 
 test "a press just after the list has grown doesn't confirm it" with test_tabs {
   play(() => {
-    (q, others) = just_opened()
+    (q, others) = opened_with_sam()
     tab = q.ann.open_tab(q.address())
     others.sam.send(Server.teams.seat(q.red, others.cy_id))
     if each(false, true) {
@@ -130,7 +129,7 @@ test "a press just after the list has grown doesn't confirm it" with test_tabs {
 test "Sam's list has someone who is only invited, with her mark, and someone who is disabled"
     with test_tabs {
   play(() => {
-    (q, others) = just_opened()
+    (q, others) = opened_with_sam()
     office = q.admin.open_tab("/people")
     office.type("Their name", "dee")
     office.type("Their email", "dee@ex\u{430}mple.com")

@@ -5,15 +5,15 @@ import ./board
 import ./main { play }
 import ./people
 import ./pledges
+import ./quarter { opened_with_sam }
 import ./teams
-import ./two_lots { just_opened }
 import ./users { invited, not_yet_joined, signed_in }
 
 with scenarios
 
 test "Ann is shown her teammate's address and that of someone she might add, but not a rival's" {
   play(() => {
-    (q, _) = just_opened()
+    (q, _) = opened_with_sam()
     roster = q.ann.post_call(Server.teams.roster())
     expect roster.contains("sam@elsewhere.example") and roster.contains("cy@example.com")
     for reply in [
@@ -50,7 +50,7 @@ test "a team's member is shown every address but other teams', whether or not it
 
 test "the Teams screen shows a member those addresses, and marks a look-alike" with test_tabs {
   play(() => {
-    (q, _) = just_opened()
+    (q, _) = opened_with_sam()
     q.admin.send(Server.people.invite("Dee", "dee@ex\u{430}mple.com", :member))
     tab = q.ann.open_tab("/teams")
     expect tab.texts(css(".team .name")) == ["ann", "sam", "bo"]

@@ -1,14 +1,15 @@
-// Looking up a log line. selecting.tests has the auction.
+// Looking up a log line. quarter.tests has the auctions.
 import test_tabs { BrowserTab, css }
 import server/scenarios { anonymous, becomes_true, checkpoint, count_writes_containing, wait }
 import ./board
-import ./credit_left { in_first_round, seal_usual_pledges }
 import ./head_starts
 import ./main { play }
-import ./quarter { Quarter, prepared_with }
+import ./quarter {
+  Quarter, opened_with_cy, prepared_with, prepared_with_selectors, rescuing_with_selectors,
+  seal_usual_pledges,
+}
 import ./rounds
 import ./screens { look_up, lookup_field }
-import ./selecting { in_rescue_round, with_usual_selectors }
 
 with scenarios
 
@@ -22,7 +23,7 @@ fn is_stored(tab: BrowserTab, text: Str) -> Bool {
 
 test "anyone who is signed in is shown a line's lot, or told that it's in none" with test_tabs {
   play(() => {
-    q = in_rescue_round()
+    q = rescuing_with_selectors()
     tab = q.admin.open_tab(q.address())
     expect look_up(tab, "GET /login 504 3ms")
       == "3 | Server errors GET * 5?? * | 45 MB a day | Already kept"
@@ -66,7 +67,7 @@ test "the page finds the lot that the server made, through escapes, padding and 
 
 test "the manual says whether to keep a line or remove it" with test_tabs {
   play(() => {
-    q = in_rescue_round()
+    q = rescuing_with_selectors()
     wait(2h)
     tab = q.bo.open_tab(q.address())
     lines = ["GET /login 504 3ms", "Mar 2 cron job done", "GET /pay 201 1ms", "GET /pay 418 1ms"]
@@ -78,7 +79,7 @@ test "the manual says whether to keep a line or remove it" with test_tabs {
 
 test "a bidder pledges on a line's lot, unless that's already kept" with test_tabs {
   play(() => {
-    q = in_rescue_round()
+    q = rescuing_with_selectors()
     tab = q.bo.open_tab(q.address())
     expect look_up(tab, "GET /login 504 3ms").ends_with("Already kept")
     tab.type(lookup_field, "Mar 2 cron job done")
@@ -91,7 +92,7 @@ test "a bidder pledges on a line's lot, unless that's already kept" with test_ta
 
 test "there's no looking up before bidding opens, or for a visitor" with test_tabs {
   play(() => {
-    q = with_usual_selectors()
+    q = prepared_with_selectors()
     for client in [copy q.admin, copy q.ann] {
       expect not client.open_tab(q.address()).is_visible(lookup_field)
     }
@@ -105,7 +106,7 @@ test "there's no looking up before bidding opens, or for a visitor" with test_ta
 
 test "a line is looked up with no server, and isn't kept on the device" with test_tabs {
   play(() => {
-    q = in_rescue_round()
+    q = rescuing_with_selectors()
     tab = q.ann.open_tab(q.address())
     tab.set_network(:offline)
     expect look_up(tab, "hunter2 cron job done").starts_with("4 | Cron")
@@ -122,7 +123,7 @@ test "a line that's being looked up as a round closes brings no notice, and stil
     with test_tabs {
   set_time_limit(2m)
   play(() => {
-    (q, _) = in_first_round()
+    (q, _) = opened_with_cy()
     seal_usual_pledges(q)
     (tab, since) = (q.bo.open_tab(q.address()), checkpoint())
     for (length, heading) in [(2h, "Lots that fell short"), (1h, "1. Procedure")] {
@@ -143,7 +144,7 @@ test "a line that's being looked up as a round closes brings no notice, and stil
 
 test "a line doesn't follow its reader to another auction" with test_tabs {
   play(() => {
-    (q, _) = in_first_round()
+    (q, _) = opened_with_cy()
     next = Quarter { ..q, id: q.admin.send(Server.head_starts.repeat(q.id, "Q2")) }
     q.admin.send(next.opening(Clock.now() + 2h))
     tab = q.bo.open_tab(q.address())
@@ -157,7 +158,7 @@ test "a line doesn't follow its reader to another auction" with test_tabs {
 test "a pledge that's being typed as its round closes still brings a notice, without the line"
     with test_tabs {
   play(() => {
-    (q, _) = in_first_round()
+    (q, _) = opened_with_cy()
     tab = q.bo.open_tab(q.address())
     tab.type(lookup_field, "cache miss 77")
     tab.click("Pledge on this lot")

@@ -2,9 +2,8 @@
 import test_tabs { css }
 import server/scenarios { kill, start, wait }
 import ./main { play }
-import ./quarter { opened, prepared, saving, settled }
+import ./quarter { opened, prepared, rescuing_with_selectors, saving, settled }
 import ./rounds
-import ./selecting { in_rescue_round }
 
 with scenarios
 
@@ -128,7 +127,7 @@ test "a line that's timed in two units is one part, from the preview to the manu
 
 test "the manual lists the selectors in order, and marks each part's exceptions" with test_tabs {
   play(() => {
-    q = in_rescue_round()
+    q = rescuing_with_selectors()
     wait(2h)
     tab = q.bo.open_tab(q.address())
     expect tab.has_text(css(".procedure"), "The first match decides, ahead of any pattern.")

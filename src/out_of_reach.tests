@@ -1,9 +1,9 @@
-// Which lots are marked "Out of reach". credit_left.tests has the auction.
+// Which lots are marked "Out of reach". quarter.tests has the auction, under "With Cy".
 import test_tabs { BrowserTab, css }
 import server/scenarios { becomes_true, kill, start, wait }
 import ./board
-import ./credit_left { drafted, in_first_round, seal_usual_pledges }
 import ./main { play }
+import ./quarter { opened_with_cy, prepared_with_cy, seal_usual_pledges }
 import ./rounds
 import ./screens { look_up }
 
@@ -18,7 +18,7 @@ test "in the first round, a lot is marked just if it needs more than the teams' 
     with test_tabs {
   play(() => {
     volume = each(900, 901)
-    (q, _) = in_first_round(lot_1: volume)
+    (q, _) = opened_with_cy(lot_1: volume)
     expect marked(q.ann.open_tab(q.address())).join(" ") == if volume == 901 { "1" } else { "" }
   })
 }
@@ -26,7 +26,7 @@ test "in the first round, a lot is marked just if it needs more than the teams' 
 test "a watcher sees a mark as the rescue round opens, but none on a lot that needs just the total"
     with test_tabs {
   play(() => {
-    (q, _) = in_first_round()
+    (q, _) = opened_with_cy()
     tab = q.admin.open_tab(q.address())
     seal_usual_pledges(q)
     wait(15s)
@@ -53,7 +53,7 @@ test "a lot that's 1 MB out of reach still takes a pledge, which comes back in f
     with test_tabs {
   set_time_limit(2m)
   play(() => {
-    (q, cy) = in_first_round(lot_2: 601)
+    (q, cy) = opened_with_cy(lot_2: 601)
     seal_usual_pledges(q)
     q.admin.send(Server.rounds.close(q.id, :first))
     tab = cy.open_tab(q.address())
@@ -78,7 +78,7 @@ test "the pledge form says what a lot needs from the teams only if they have tha
     with test_tabs {
   play(() => {
     (volume, hint) = each((600, "It needs 360 MB, from one team or several."), (601, ""))
-    (q, cy) = in_first_round(lot_2: volume)
+    (q, cy) = opened_with_cy(lot_2: volume)
     seal_usual_pledges(q)
     q.admin.send(Server.rounds.close(q.id, :first))
     tab = cy.open_tab(q.address())
@@ -90,7 +90,7 @@ test "the pledge form says what a lot needs from the teams only if they have tha
 
 test "a lot that needs just the total is saved if every team pledges all that it has left" {
   play(() => {
-    (q, cy) = in_first_round()
+    (q, cy) = opened_with_cy()
     seal_usual_pledges(q)
     q.admin.send(Server.rounds.close(q.id, :first))
     accounts = cy.send(Server.board.of(q.id)).accounts
@@ -105,7 +105,7 @@ test "a lot that needs just the total is saved if every team pledges all that it
 
 test "credit that's spent on one lot puts another out of reach" with test_tabs {
   play(() => {
-    (q, cy) = in_first_round()
+    (q, cy) = opened_with_cy()
     seal_usual_pledges(q)
     _ = cy.send(q.pledge(:first, 4, 100))
     q.admin.send(Server.rounds.close(q.id, :first))
@@ -116,7 +116,7 @@ test "credit that's spent on one lot puts another out of reach" with test_tabs {
 test "no lot is marked before bidding opens, or in the manual" with test_tabs {
   set_time_limit(2m)
   play(() => {
-    (q, _) = drafted(lot_1: 901)
+    (q, _) = prepared_with_cy(lot_1: 901)
     tab = q.ann.open_tab(q.address())
     tab.click("Details, lot 1")
     expect tab.count(css(".out-of-reach")) == 0

@@ -2,10 +2,9 @@ import calls { Edit }
 import csv
 import test_tabs { css }
 import server/scenarios { anonymous, wait }
-import ../share/web_and_jobs { paste, usual }
+import ../share/example_selectors { paste_to_select, usual_selectors }
 import ./main { play }
-import ./quarter { Quarter, opened, prepared_with, settled }
-import ./selecting { in_rescue_round }
+import ./quarter { Quarter, opened, prepared_with, rescuing_with_selectors, settled }
 import ./teams
 
 with scenarios
@@ -38,7 +37,7 @@ fn rows_of(q: Quarter) -> List<List<Text>> {
 
 test "the last columns have a selector's name and order, and each part's exceptions" {
   play(() => {
-    expect rows_of(in_rescue_round()).map(row => row[1..].join("|")) == [
+    expect rows_of(rescuing_with_selectors()).map(row => row[1..].join("|")) == [
       "Action|Section|Pattern|MB a day|Example|Name|Order|Except",
       "remove|Web|GET /pay <*> <*>|12000|GET /pay 200 12ms|||3",
       "remove|Web|GET /cart <*> <*>|900|GET /cart 200 4ms|||3",
@@ -51,9 +50,9 @@ test "the last columns have a selector's name and order, and each part's excepti
 test "the order is the selectors' own, without those that took no line" {
   play(() => {
     q = prepared_with(
-      paste,
+      paste_to_select,
       [100, 100, 0],
-      usual.reversed() + [("Cart", "GET /cart *"), ("Slow", "* 12ms")],
+      usual_selectors.reversed() + [("Cart", "GET /cart *"), ("Slow", "* 12ms")],
     )
     q.admin.send(q.opening(Clock.now() + 1h))
     expect rows_of(q)[1..].map(row => row[6..].join("|"))
@@ -63,7 +62,7 @@ test "the order is the selectors' own, without those that took no line" {
 
 test "a part may have several exceptions" {
   play(() => {
-    q = prepared_with(paste, [100, 100, 0], [("Busy", "* 503 *"), usual[0]])
+    q = prepared_with(paste_to_select, [100, 100, 0], [("Busy", "* 503 *"), usual_selectors[0]])
     q.admin.send(q.opening(Clock.now() + 1h))
     expect rows_of(q)[1..5].map(row => copy row[8]) == ["3; 4", "3", "4", ""]
   })

@@ -8,10 +8,9 @@ import ./board
 import ./main { play }
 import ./people
 import ./pledges
-import ./quarter { Lag, Quarter, opened }
+import ./quarter { Lag, Quarter, opened, opened_with_sam, today_at }
 import ./rounds
 import ./teams
-import ./two_lots { just_opened, today_at }
 import ./users { id_of, not_yet_joined }
 
 with scenarios
@@ -31,7 +30,7 @@ fn moving_to(q: Quarter, closes_at: Moment) -> ExportCall<Moment> {
 // The first round closed at 10:00 with no pledges. It's 10:20, and Red has finished. A round closes
 // some milliseconds after its deadline, so this also returns just when the hour is up.
 fn waiting_for_blue() -> (Quarter, Moment) {
-  (q, _) = just_opened()
+  (q, _) = opened_with_sam()
   wait_until(today_at("10:20") + 1s)
   finish(q, q.ann)
   :bidding(:rescue, a_day_on) = stage(q) else panic("both lots are short")
@@ -40,7 +39,7 @@ fn waiting_for_blue() -> (Quarter, Moment) {
 
 test "the rescue round can't be closed in the second that it opens" {
   play(() => {
-    (q, _) = just_opened()
+    (q, _) = opened_with_sam()
     q.admin.send(Server.rounds.close(q.id, :first))
     expect q.admin.send(Server.rounds.close(q.id, :rescue)) fails e
       and e.message.starts_with("Not finished yet: Red, Blue.")
@@ -105,7 +104,7 @@ test "a team that has credit is waited for if it has any member, even an invited
 
 test "a team that has no credit isn't waited for" {
   play(() => {
-    (q, others) = just_opened()
+    (q, others) = opened_with_sam()
     q.admin.send(Server.teams.seat(q.green, others.cy_id))
     q.admin.send(Server.rounds.close(q.id, :first))
     for member in [q.ann, q.bo] { finish(q, member) }

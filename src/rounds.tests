@@ -8,9 +8,8 @@ import ./board
 import ./main { play }
 import ./people
 import ./pledges
-import ./quarter { Lag, Quarter, opened, prepared, saving, settled }
+import ./quarter { Lag, Quarter, opened, opened_with_sam, prepared, prepared_with, saving, settled }
 import ./teams
-import ./two_lots { just_opened }
 import ./users { confirming, id_of, invited }
 
 with scenarios
@@ -172,7 +171,7 @@ test "the rescue round spends what came back, and only on lots that are short" {
 
 test "a rescue round carries on after a restart, and settles on the pledges of both rounds" {
   play(() => {
-    q = quarter.prepared_with("100 MB alpha\n80 MB beta", [200, 100, 0])
+    q = prepared_with("100 MB alpha\n80 MB beta", [200, 100, 0])
     q.admin.send(q.opening(Clock.now() + 2h))
     q.confirm([copy q.ann, copy q.bo])
     _ = q.ann.send(q.pledge(:first, 1, 150))
@@ -190,7 +189,7 @@ test "a rescue round carries on after a restart, and settles on the pledges of b
 
 test "a kept lot's excess comes back, and can't be pledged on it again" {
   play(() => {
-    (q, _) = just_opened()
+    (q, _) = opened_with_sam()
     q.confirm([copy q.ann, copy q.bo])
     for member in [q.ann, q.bo] { _ = member.send(q.pledge(:first, 2, 60)) }
     q.admin.send(Server.rounds.close(q.id, :first))

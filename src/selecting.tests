@@ -3,31 +3,16 @@ import calls { Edit }
 import json
 import tasks
 import server/scenarios { kill, start, wait }
+import ../share/example_selectors { paste_to_select, usual_selectors }
 import ../share/selectors { Selector }
-import ../share/web_and_jobs { paste, usual }
 import ./board
 import ./head_starts
 import ./main { play }
-import ./quarter { Lag, Quarter, prepared_with, saving }
-import ./rounds
+import ./quarter { Lag, Quarter, prepared_with, prepared_with_selectors, saving }
 import ./setup { Source }
 import ./users { invited }
 
 with scenarios
-
-// Red and Blue have 100 MB each.
-pub fn with_usual_selectors() -> Quarter { prepared_with(paste, [100, 100, 0], usual) }
-
-// Server errors is kept, and Red has 50 MB standing on Cron. The round closes in an hour.
-pub fn in_rescue_round() -> Quarter {
-  q = with_usual_selectors()
-  q.admin.send(q.opening(Clock.now() + 1h))
-  q.confirm([copy q.ann, copy q.bo])
-  _ = (q.ann.send(q.pledge(:first, 3, 30)), q.ann.send(q.pledge(:first, 4, 50)))
-  _ = q.bo.send(q.pledge(:first, 3, 60))
-  q.admin.send(Server.rounds.close(q.id, :first))
-  q
-}
 
 fn volumes_in(q: Quarter, id: Str) -> List<Int> {
   q.ann.send(Server.board.of(id)).standings.map(it => Int(it.lot.volume))
@@ -35,21 +20,23 @@ fn volumes_in(q: Quarter, id: Str) -> List<Int> {
 
 fn saved_source(q: Quarter) -> Source { q.admin.send(Server.setup.current(q.id)).source }
 
-const renamed: [(Str, Str)] = [usual[0], usual[1], ("Kettles", "* 418 *")]
+const renamed: [(Str, Str)] = [usual_selectors[0], usual_selectors[1], ("Kettles", "* 418 *")]
 
 test "opening is refused until the organizer has seen a change to the selectors, which ends changes" {
   play(() => {
-    (q, (other, _)) = (with_usual_selectors(), invited("olga", :organizer))
-    expect q.ann.send(saving(q.admin, q.id, paste, renamed)) fails e and e.kind is :forbidden
+    (q, (other, _)) = (prepared_with_selectors(), invited("olga", :organizer))
+    expect q.ann.send(saving(q.admin, q.id, paste_to_select, renamed)) fails e
+      and e.kind is :forbidden
 
     opening = q.opening(Clock.now() + 1h)
-    _ = other.send(saving(other, q.id, paste, renamed))
+    _ = other.send(saving(other, q.id, paste_to_select, renamed))
     expect q.admin.send(opening) fails e and e.code == "changed_elsewhere"
     q.admin.send(q.opening(Clock.now() + 1h))
 
-    expect other.send(saving(other, q.id, paste, usual)) fails e
+    expect other.send(saving(other, q.id, paste_to_select, usual_selectors)) fails e
       and e.message == "Bidding has opened, so this auction can no longer be changed."
-    expect q.ann.send(saving(q.admin, q.id, paste, usual)) fails e and e.kind is :forbidden
+    expect q.ann.send(saving(q.admin, q.id, paste_to_select, usual_selectors)) fails e
+      and e.kind is :forbidden
     expect volumes_in(q, q.id) == [12_000, 900, 45, 110]
   })
 }
@@ -58,8 +45,9 @@ test "of an opening and a change to the selectors at once, just one is accepted"
   lags: (Lag, Lag),
 ) {
   play(() => {
-    (q, (other, _)) = (with_usual_selectors(), invited("olga", :organizer))
-    (opening, change) = (q.opening(Clock.now() + 1h), saving(other, q.id, paste, usual[1..]))
+    (q, (other, _)) = (prepared_with_selectors(), invited("olga", :organizer))
+    (opening, change) =
+      (q.opening(Clock.now() + 1h), saving(other, q.id, paste_to_select, usual_selectors[1..]))
     [is_open, is_changed] = tasks.map([true, false], is_opener => {
       wait(1ms * if is_opener { lags.0 } else { lags.1 })
       reply = if is_opener { q.admin.post_call(opening) } else { other.post_call(change) }
@@ -73,7 +61,7 @@ test "of an opening and a change to the selectors at once, just one is accepted"
 
 test "a copy has all of an auction's selectors, and goes its own way" {
   play(() => {
-    q = with_usual_selectors()
+    q = prepared_with_selectors()
     q.admin.send(q.opening(Clock.now() + 1h))
     kill()
     start([])
@@ -82,7 +70,7 @@ test "a copy has all of an auction's selectors, and goes its own way" {
     expect copied.selectors.map(it => Text(it.name)) == ["Server errors", "Cron", "Teapots"]
     expect copied == saved_source(q) and volumes_in(q, id) == [12_000, 900, 45, 110]
 
-    longer = Source { ..copied, paste: "{paste}\n70 MB Mar 2 cron job done" }
+    longer = Source { ..copied, paste: "{paste_to_select}\n70 MB Mar 2 cron job done" }
     _ = q.admin.send(Server.setup.save_lots(id, Edit.of(copied, longer)))
     expect volumes_in(q, id)[3] == 180 and volumes_in(q, q.id)[3] == 110
   })
@@ -90,7 +78,7 @@ test "a copy has all of an auction's selectors, and goes its own way" {
 
 test "a selector can bring a paste within 500 lots, and then can't be removed" {
   play(() => {
-    q = with_usual_selectors()
+    q = prepared_with_selectors()
     letters = "bcdfghjklm"
     pods = List
       .filled_by(600, n => {
@@ -109,10 +97,11 @@ test "a selector can bring a paste within 500 lots, and then can't be removed" {
 
 test "two selectors can't have names that read alike, or one id" {
   play(() => {
-    q = with_usual_selectors()
+    q = prepared_with_selectors()
     was = saved_source(q)
-    expect q.admin.send(saving(q.admin, q.id, paste, usual + [(" server  ERRORS", "x")])) fails e
-      and e.message == "There's already a selector with that name."
+    expect q.admin.send(
+      saving(q.admin, q.id, paste_to_select, usual_selectors + [(" server  ERRORS", "x")])
+    ) fails e and e.message == "There's already a selector with that name."
 
     twin = Selector { ..was.selectors[0], name: "Twin" }
     twins = Source { ..was, selectors: [was.selectors[0], twin] }

@@ -1,11 +1,10 @@
-// Editing the selectors on the page. share/web_and_jobs.tests has the paste and the usual ones.
+// Editing the selectors on the page. share/example_selectors.tests has the usual ones.
 import test_tabs { BrowserTab, css }
 import server/scenarios { becomes_true }
-import ../share/web_and_jobs { paste, usual }
+import ../share/example_selectors { paste_to_select, usual_selectors }
 import ./board
 import ./main { play }
-import ./quarter { Quarter, prepared_with, saving }
-import ./selecting { with_usual_selectors }
+import ./quarter { Quarter, prepared_with, prepared_with_selectors, saving }
 import ./setup
 import ./users { invited }
 
@@ -39,14 +38,14 @@ fn saved_names(q: Quarter) -> List<Text> {
 test "the preview follows the selectors as they're typed, and marks one that takes no line"
     with test_tabs {
   play(() => {
-    q = prepared_with(paste, [100, 100, 0])
+    q = prepared_with(paste_to_select, [100, 100, 0])
     tab = q.admin.open_tab(q.address())
     add(tab, "", "GET *")
     expect preview(tab)[0] == "1 | Unnamed GET * | Web | 5 | 12,945"
     tab.click("Remove selector 1")
     expect not tab.is_visible("Not saved yet")
 
-    for (name, match_text) in usual { add(tab, name, match_text) }
+    for (name, match_text) in usual_selectors { add(tab, name, match_text) }
     expect preview(tab) == [
       "1 | GET /pay # # except 3 | Web | 1 | 12,000",
       "2 | GET /cart # # except 3 | Web | 1 | 900",
@@ -56,7 +55,7 @@ test "the preview follows the selectors as they're typed, and marks one that tak
     expect tab.texts(css(".taken")) == ["Lot 3, 45 MB", "Lot 4, 110 MB", "Takes no line"]
     tab.type("Match of selector 1", "")
     expect tab.texts(css(".taken")) == ["Needs a valid match", "Lot 3, 110 MB", "Takes no line"]
-    tab.type("Match of selector 1", usual[0].1)
+    tab.type("Match of selector 1", usual_selectors[0].1)
 
     tab.click("Open bidding")
     expect tab.is_visible("Save your changes to the steps above first.")
@@ -70,7 +69,7 @@ test "the preview follows the selectors as they're typed, and marks one that tak
 
 test "moving a selector changes which lines it takes" with test_tabs {
   play(() => {
-    q = with_usual_selectors()
+    q = prepared_with_selectors()
     tab = q.admin.open_tab(q.address())
     add(tab, "Cart", "GET /cart *")
     move(tab, 4, -3)
@@ -94,7 +93,7 @@ test "moving a selector changes which lines it takes" with test_tabs {
 
 test "a bad name or match is pointed out at its field, and nothing is saved" with test_tabs {
   play(() => {
-    q = with_usual_selectors()
+    q = prepared_with_selectors()
     tab = q.admin.open_tab(q.address())
     bad_match = "Enter a match of up to 200 characters, with a character after each backslash."
     for (name, match_text, message) in [
@@ -115,7 +114,7 @@ test "a bad name or match is pointed out at its field, and nothing is saved" wit
 test "there's no adding a 51st selector" with test_tabs {
   play(() => {
     names = List.filled_by(49, n => "S{n}")
-    q = prepared_with(paste, [100, 100, 0], names.map(name => (name[..], "a")))
+    q = prepared_with(paste_to_select, [100, 100, 0], names.map(name => (name[..], "a")))
     tab = q.admin.open_tab(q.address())
     add(tab, "Last", "*")
     tab.click("Save lots")
@@ -126,10 +125,14 @@ test "there's no adding a 51st selector" with test_tabs {
 test "an organizer who is about to open bidding is stopped once by another's change"
     with test_tabs {
   play(() => {
-    (q, (other, _)) = (with_usual_selectors(), invited("olga", :organizer))
+    (q, (other, _)) = (prepared_with_selectors(), invited("olga", :organizer))
     tab = q.admin.open_tab(q.address())
     tab.click("Open bidding")
-    _ = other.send(saving(other, q.id, paste, [usual[0], usual[1], ("Kettles", "* 418 *")]))
+    _ = other.send(saving(other, q.id, paste_to_select, [
+      usual_selectors[0],
+      usual_selectors[1],
+      ("Kettles", "* 418 *"),
+    ]))
     if each(false, true) {
       expect becomes_true(15s, () => tab.value("Name of selector 3") == "Kettles")
     }
@@ -145,10 +148,10 @@ test "an organizer who is about to open bidding is stopped once by another's cha
 
 test "one organizer's selector and another's lines are both kept" with test_tabs {
   play(() => {
-    (q, (other, _)) = (with_usual_selectors(), invited("olga", :organizer))
+    (q, (other, _)) = (prepared_with_selectors(), invited("olga", :organizer))
     tab = q.admin.open_tab(q.address())
     add(tab, "Cart", "GET /cart *")
-    _ = other.send(saving(other, q.id, "{paste}\n70 MB GET /cart empty", usual))
+    _ = other.send(saving(other, q.id, "{paste_to_select}\n70 MB GET /cart empty", usual_selectors))
     expect becomes_true(15s, () => tab.is_visible("Lot 2, 970 MB"))
     for _ in 0..2 { tab.click("Save lots") }  // The first press only shows her the other's change.
     expect saved_names(q).size == 4 and q.ann.send(Server.board.of(q.id)).summary.volume == 13_125

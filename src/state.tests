@@ -1,6 +1,6 @@
 // These tests break each of the store's rules on purpose. The mutations never do, so nothing else
 // would notice if a rule were weakened or removed.
-import ../share/web_and_jobs { selectors_of }
+import ../share/example_selectors { selectors_of }
 import ./ledger { Credit, lot_of, pledges_of }
 
 // Olga is an organizer, and everyone else is a member.

@@ -7,16 +7,15 @@ import ./head_starts
 import ./main { play }
 import ./people
 import ./pledges
-import ./quarter { Lag, Quarter, prepared }
+import ./quarter { Lag, Quarter, opened_with_sam, prepared }
 import ./teams
-import ./two_lots { just_opened }
 import ./users { id_of, seated }
 
 with scenarios
 
 test "Ann takes Sam off, and he can't see or change her pledge" {
   play(() => {
-    (q, others) = just_opened()
+    (q, others) = opened_with_sam()
     q.ann.send(Server.teams.unseat(q.red, others.sam_id))
     q.confirm([copy q.ann])
     _ = q.ann.send(q.pledge(:first, 2, 77))
@@ -46,7 +45,7 @@ test "a teammate can take someone off at any time, and an organizer while no rou
 
 test "Sam can join no other team in either round, and can once the auction is settled" {
   play(() => {
-    (q, others) = just_opened()
+    (q, others) = opened_with_sam()
     q.ann.send(Server.teams.unseat(q.red, others.sam_id))
     for _ in 0..2 {
       expect q.admin.send(Server.teams.seat(q.red, others.sam_id)) fails e and e.kind is :forbidden
@@ -66,7 +65,7 @@ test "Sam can join no other team in either round, and can once the auction is se
 
 test "someone who was taken off is held until the last auction is settled, and not in a later one" {
   play(() => {
-    (q, others) = just_opened()
+    (q, others) = opened_with_sam()
     next = Quarter { ..q, id: q.admin.send(Server.head_starts.repeat(q.id, "Q2")) }
     q.ann.send(Server.teams.unseat(q.red, others.sam_id))
     is_overlapping = each(false, true)
@@ -82,7 +81,7 @@ test "when Ann and Sam take each other off at once, one is left, with the team's
   lags: [Lag; 2],
 ) {
   play(() => {
-    (q, others) = just_opened()
+    (q, others) = opened_with_sam()
     q.confirm([copy others.sam])
     _ = others.sam.send(q.pledge(:first, 1, 40))
     expect q.ann.send(Server.teams.unseat(q.red, others.ann_id)) fails e
@@ -111,7 +110,7 @@ test "when Ann and Sam take each other off at once, one is left, with the team's
 
 test "Ann takes Sam off on the Teams screen, and the pledges leave his" with test_tabs {
   play(() => {
-    (q, others) = just_opened()
+    (q, others) = opened_with_sam()
     q.confirm([copy q.ann])
     _ = q.ann.send(q.pledge(:first, 2, 77))
     (anns, sams) = (q.ann.open_tab("/teams"), others.sam.open_tab(q.address()))

@@ -1,7 +1,7 @@
-// The paste and the selectors that most tests of selectors use.
+// The selectors that most tests use, and a paste for them to take lines from.
 import ./selectors { Match, Name, Selector }
 
-pub const paste = """
+pub const paste_to_select = """
   # Web
   12000 MB GET /pay 200 12ms
   30 MB GET /pay 500 9ms
@@ -13,7 +13,7 @@ pub const paste = """
   50 MB Feb 1 cron job done
   """
 
-pub const usual: [(Str, Str)] = [
+pub const usual_selectors: [(Str, Str)] = [
   ("Server errors", "GET * 5?? *"), ("Cron", "* cron job done"), ("Teapots", "* 418 *"),
 ]
 
