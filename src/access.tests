@@ -66,7 +66,7 @@ test "nobody outside a team can tell what it has pledged, or whether it has" wit
   // Closing the round is meant to reveal the pledges.
   two_worlds.run(play, except: ["POST /_calls/rounds/close"], worlds => {
     (q, invitee_id) = opened_with_invitee()
-    if round is :rescue { q.admin.send(Server.rounds.close(q.id, :first)) }
+    if round is :rescue { q.close(:first) }
     _ = q.bo.send(q.pledge(round, 2, 100))
     outsiders = [copy q.admin, copy q.bo, anonymous()]
     _ = worlds.secretly(
@@ -90,13 +90,12 @@ fn opened_with_invitee() -> (Quarter, Text) {
   q.admin.send(Server.teams.seat(q.blue, invitee_id))
   q.admin.send(Server.teams.unseat(q.blue, invitee_id))
   q.admin.send(Server.teams.seat(q.red, invitee_id))
-  q.admin.send(q.opening(Clock.now() + 2h))
-  q.confirm([copy q.ann, copy q.bo])
+  q.open([copy q.ann, copy q.bo])
   (q, invitee_id)
 }
 
 fn try_to_organize(outsiders: [TestClient], q: Quarter, round: Round, invitee_id: Str) {
-  :bidding(_, was) = q.bo.send(Server.board.of(q.id)).summary.stage else panic("it has opened")
+  :bidding(_, was) = q.stage() else panic("it has opened")
   for outsider in outsiders {
     for reply in [
       outsider.post_call(Server.rounds.move_deadline(q.id, round, Edit.of(was, was + 1h))),

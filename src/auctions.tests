@@ -43,7 +43,7 @@ test "the list follows an auction from stage to stage" with test_tabs {
     q = prepared()
     tab = q.ann.open_tab("/")
     expect tab.texts(css(".auctions .badge")) == ["Being prepared"]
-    q.admin.send(q.opening(Clock.now() + 10m))
+    q.open(length: 10m)
     for (time_passed, stage) in [
       (1m, "Sealed round open"),
       (10m, "Rescue round open"),
@@ -65,7 +65,7 @@ test "a deadline that's under three days away is given in hours, which keep up w
 
   play(() => {
     q = prepared()
-    q.admin.send(q.opening(Clock.now() + left))
+    q.open(length: left)
     (list, round) = (q.ann.open_tab("/"), q.ann.open_tab(q.address()))
     for words in [at_first, later] {
       expect list.has_text(css(".auctions"), "Closes {words}")

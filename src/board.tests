@@ -6,7 +6,6 @@ import ./pledges
 import ./quarter {
   opened, prepared, prepared_with, prepared_with_selectors, rescuing_with_selectors,
 }
-import ./rounds
 import ./screens { widths }
 import ./teams
 import ./users { invited }
@@ -93,7 +92,7 @@ test "a pledge that arrives just after the round closes is refused, and its make
     tab = q.ann.open_tab(q.address())
     tab.set_network(:late_request(2s))
     pledge(tab, "Pledge, lot 1", "200")
-    q.admin.send(Server.rounds.close(q.id, :first))
+    q.close(:first)
     expect becomes_true(10s, () => tab.has_text(css("body"), "That round has closed"))
     expect q.wallet(q.ann).free == 500
   })
@@ -105,7 +104,7 @@ test "the rescue round shows each shortfall, smallest first, and what a team has
     q = opened()
     _ = (q.ann.send(q.pledge(:first, 2, 300)), q.ann.send(q.pledge(:first, 3, 40)))
     _ = (q.bo.send(q.pledge(:first, 2, 100)), q.bo.send(q.pledge(:first, 3, 110)))
-    q.admin.send(Server.rounds.close(q.id, :first))
+    q.close(:first)
 
     tab = q.ann.open_tab(q.address())
     expect tab.texts(css(".shortfall")) == ["50", "100", "600"]
@@ -160,7 +159,7 @@ test "a team that has finished can still keep a lot, and the rescue round is the
     expect q.wallet(q.ann).sealed == 100
     expect member.texts(css(".finished li")) == ["Red has finished", "Blue", "Green"]
 
-    q.admin.send(Server.rounds.close(q.id, :first))
+    q.close(:first)
     expect becomes_true(15s, () => organizer.texts(css("[aria-current=step]")) == ["Rescue round"])
     organizer.click("Close round")
     expect organizer.texts(css("dialog p"))
@@ -187,10 +186,10 @@ test "a question about closing the first round can't close the rescue round" wit
     q = opened()
     tab = q.admin.open_tab(q.address())
     tab.click("Close round")
-    q.admin.send(Server.rounds.close(q.id, :first))
+    q.close(:first)
     expect becomes_true(15s, () => tab.has_text(css("body"), "Lots that fell short"))
     if tab.is_visible("Close it") { tab.click("Close it") }
-    expect q.ann.send(Server.board.of(q.id)).summary.stage is :bidding(:rescue, _)
+    expect q.stage() is :bidding(:rescue, _)
   })
 }
 

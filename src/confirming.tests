@@ -1,11 +1,9 @@
 // Each member confirms her team's list before she pledges, since those people see her pledges.
 import test_tabs { css }
 import server/scenarios { becomes_true, kill, start, wait }
-import ./head_starts
 import ./main { play }
 import ./people
-import ./quarter { Quarter, opened_with_sam, prepared, settled }
-import ./rounds
+import ./quarter { opened_with_sam, prepared, settled }
 import ./teams
 import ./users { confirming, id_of, not_yet_joined }
 
@@ -47,14 +45,14 @@ test "a list that has changed isn't confirmed, and one that is lasts for just th
     q.confirm([copy q.ann])
     _ = q.ann.send(q.pledge(:first, 1, 10))
     others.sam.send(Server.teams.seat(q.red, not_yet_joined(q.admin, "di")))
-    q.admin.send(Server.rounds.close(q.id, :first))
+    q.close(:first)
     kill()
     start([])
     _ = q.ann.send(q.pledge(:rescue, 1, 10))
 
     wait(25h)
-    next = Quarter { ..q, id: q.admin.send(Server.head_starts.repeat(q.id, "Q2")) }
-    q.admin.send(next.opening(Clock.now() + 2h))
+    next = q.repeated()
+    next.open()
     expect q.ann.send(next.pledge(:first, 1, 10)) fails e and e.message == unconfirmed
   })
 }
@@ -104,7 +102,7 @@ test "the bidding screen asks Ann once, and she can take Sam off there" with tes
     tab.click("Seal pledge")
     expect tab.texts(css(".wallet dd")) == ["77 MB", "73 MB"]
 
-    q.admin.send(Server.rounds.close(q.id, :first))
+    q.close(:first)
     tab.reload()
     expect tab.is_visible("Lots that fell short") and tab.count(css(".to-confirm")) == 0
     expect q.admin.open_tab(q.address()).count(css(".to-confirm")) == 0

@@ -3,7 +3,6 @@ import test_tabs { BrowserTab, css }
 import server/scenarios { becomes_true, kill, start, wait }
 import ./main { play }
 import ./quarter { opened_with_cy, prepared, prepared_with_cy, seal_usual_pledges }
-import ./rounds
 import ./screens { widths }
 
 with scenarios
@@ -30,7 +29,7 @@ test "the bars give just the credit until bidding opens, and then all of it is l
     (q, _) = prepared_with_cy()
     tab = q.ann.open_tab(q.address())
     expect figures(tab) == ["500 MB", "300 MB", "100 MB"]
-    q.admin.send(q.opening(Clock.now() + 2h))
+    q.open()
     expect becomes_true(15s, () => figures(tab) == untouched)
   })
 }
@@ -40,7 +39,7 @@ test "charges and standing pledges are used, and an excess that has come back is
   play(() => {
     (q, _) = opened_with_cy()
     seal_usual_pledges(q)
-    q.admin.send(Server.rounds.close(q.id, :first))
+    q.close(:first)
     tab = q.bo.open_tab(q.address())
     expect figures(tab) == after_usual_pledges
     expect widths(tab, ".shares li:nth-child(2) .bar") == [125, 175, 200]
@@ -53,7 +52,7 @@ test "a team that has spent all of its credit has nothing left" with test_tabs {
     (q, cy) = opened_with_cy()
     seal_usual_pledges(q)
     _ = cy.send(q.pledge(:first, 4, 100))
-    q.admin.send(Server.rounds.close(q.id, :first))
+    q.close(:first)
     expect figures(cy.open_tab(q.address()))[2..]
       == ["0 of 100 MB left", "The teams have 260 MB left in all."]
   })
@@ -81,7 +80,7 @@ test "a sealed pledge moves no bar in either round, on anyone's screen" with tes
     wait(15s)
     for tab in tabs { expect figures(tab) == untouched }
 
-    q.admin.send(Server.rounds.close(q.id, :first))
+    q.close(:first)
     _ = q.ann.send(q.pledge(:rescue, 2, 135))
     wait(15s)
     expect tabs[0].texts(css(".wallet dd")).last() == "0 MB"
@@ -92,7 +91,7 @@ test "a sealed pledge moves no bar in either round, on anyone's screen" with tes
 test "a team with no member counts in the total, since it can still be given one" with test_tabs {
   play(() => {
     q = prepared()
-    q.admin.send(q.opening(Clock.now() + 2h))
+    q.open()
     expect figures(q.ann.open_tab(q.address())) == untouched
   })
 }

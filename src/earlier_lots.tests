@@ -4,10 +4,8 @@ import test_tabs { css }
 import server/members
 import server/saved_state
 import server/scenarios { kill, start, wait }
-import ./board
-import ./head_starts
 import ./main { scene_settings }
-import ./quarter { Quarter, opened, prepared, saving }
+import ./quarter { opened, prepared, saving }
 import ./roles { Role }
 import ./state { database }
 
@@ -42,16 +40,12 @@ fn restart_with_lines(lines: Str) {
 
 const one_lot = "900 MB took 850µs\n100 MB took 1.2ms"
 
-fn volumes_in(q: Quarter, id: Str) -> List<Int> {
-  q.ann.send(Server.board.of(id)).standings.map(it => Int(it.lot.volume))
-}
-
 test "bidding opens on the lots that the organizer's preview shows" {
   play(() => {
     q = prepared()
     restart_with_lines(one_lot)
-    q.admin.send(q.opening(Clock.now() + 2h))
-    expect volumes_in(q, q.id) == [1000]
+    q.open()
+    expect q.volumes() == [1000]
   })
 }
 
@@ -68,9 +62,9 @@ test "an auction that has opened keeps its lots, and a copy of it gets them afre
   play(() => {
     q = opened()
     restart_with_lines(one_lot)
-    copy_id = q.admin.send(Server.head_starts.repeat(q.id, "Q2"))
-    expect volumes_in(q, q.id) == [600, 300, 200, 100]
-    expect volumes_in(q, copy_id) == [1000]
+    next = q.repeated()
+    expect q.volumes() == [600, 300, 200, 100]
+    expect next.volumes() == [1000]
   })
 }
 
@@ -85,13 +79,13 @@ test "a draft with a volume for another period shows its lines, and opens once t
     expect tab.value("Sample lines") == hourly
     tab.click("Open bidding")
     tab.click("Open")
-    expect q.ann.send(Server.board.of(q.id)).summary.stage is :draft
+    expect q.stage() is :draft
     expect tab.has_text(css(".problems"), "Line 1 has a volume for another period")
     expect tab.has_text(css(".form-error"), "Line 1 has a volume for another period")
 
     _ = q.admin.send(saving(q.admin, q.id, hourly.replace("5 GB hourly", "120 GB")))
-    q.admin.send(q.opening(Clock.now() + 2h))
-    expect volumes_in(q, q.id) == [120_000, 100]
+    q.open()
+    expect q.volumes() == [120_000, 100]
   })
 }
 
@@ -100,9 +94,9 @@ test "an auction that has opened settles as it would have, though one of its lin
     q = opened()
     _ = q.ann.send(q.pledge(:first, 2, 300))
     restart_with_lines(hourly)
-    expect volumes_in(q, q.id) == [600, 300, 200, 100] and q.wallet(q.ann).sealed == 300
+    expect q.volumes() == [600, 300, 200, 100] and q.wallet(q.ann).sealed == 300
     wait(4h)
-    shown = q.ann.send(Server.board.of(q.id))
+    shown = q.board()
     expect shown.summary.stage is :settled(_) and shown.summary.volume_kept == 300
     expect shown.accounts.map(it => it.charged) == [300, 0, 0]
   })

@@ -2,13 +2,11 @@
 import test_tabs { BrowserTab, css }
 import server/scenarios { anonymous, becomes_true, checkpoint, count_writes_containing, wait }
 import ./board
-import ./head_starts
 import ./main { play }
 import ./quarter {
-  Quarter, opened_with_cy, prepared_with, prepared_with_selectors, rescuing_with_selectors,
+  opened_with_cy, prepared_with, prepared_with_selectors, rescuing_with_selectors,
   seal_usual_pledges,
 }
-import ./rounds
 import ./screens { look_up, lookup_field }
 
 with scenarios
@@ -54,7 +52,7 @@ test "the page finds the lot that the server made, through escapes, padding and 
     ]
 
     q = prepared_with(paste.join("\n"), [500, 300, 100])
-    q.admin.send(q.opening(Clock.now() + 2h))
+    q.open()
     tab = q.admin.open_tab(q.address())
     expect look_up(tab, "cache miss 9") == "1 | cache miss # | 5,000 MB a day | Out of reach"
     expect look_up(tab, `{"log":"order_id=7\tfailed\n"}`)
@@ -97,7 +95,7 @@ test "there's no looking up before bidding opens, or for a visitor" with test_ta
       expect not client.open_tab(q.address()).is_visible(lookup_field)
     }
 
-    q.admin.send(q.opening(Clock.now() + 1h))
+    q.open(length: 1h)
     expect q.ann.open_tab(q.address()).is_visible(lookup_field)
     expect not anonymous().open_tab(q.address()).is_visible(lookup_field)
     expect anonymous().post_call(Server.board.of(q.id)).status() == 401
@@ -145,8 +143,8 @@ test "a line that's being looked up as a round closes brings no notice, and stil
 test "a line doesn't follow its reader to another auction" with test_tabs {
   play(() => {
     (q, _) = opened_with_cy()
-    next = Quarter { ..q, id: q.admin.send(Server.head_starts.repeat(q.id, "Q2")) }
-    q.admin.send(next.opening(Clock.now() + 2h))
+    next = q.repeated()
+    next.open()
     tab = q.bo.open_tab(q.address())
     tab.type(lookup_field, "cache miss 77")
     tab.click(css("nav a", text: "Auctions"))
@@ -163,7 +161,7 @@ test "a pledge that's being typed as its round closes still brings a notice, wit
     tab.type(lookup_field, "cache miss 77")
     tab.click("Pledge on this lot")
     tab.type(css("dialog input"), "123")
-    q.admin.send(Server.rounds.close(q.id, :first))
+    q.close(:first)
     expect becomes_true(15s, () => tab.screen().contains("may not have been saved"))
     expect tab.screen().contains("“123”") and not tab.screen().contains("“cache miss 77”")
     expect tab.is_visible("Lots that fell short") and not tab.is_visible("Seal pledge")

@@ -3,7 +3,6 @@ import test_tabs { css }
 import server/scenarios { kill, start, wait }
 import ./main { play }
 import ./quarter { opened, prepared, rescuing_with_selectors, saving, settled }
-import ./rounds
 
 with scenarios
 
@@ -74,8 +73,7 @@ test "a long section is written in ranges, and only its largest parts are drawn"
     q = prepared()
     paste = List.filled_by(15, i => "{50 - i} MB {"x".repeat(i + 1)}").join("\n")
     _ = q.admin.send(saving(q.admin, q.id, paste))
-    q.admin.send(q.opening(Clock.now() + 1h))
-    q.confirm([copy q.ann])
+    q.open([copy q.ann], length: 1h)
     for number in [3, 7, 8] { _ = q.ann.send(q.pledge(:first, number, 50)) }
     wait(3h)
 
@@ -112,10 +110,9 @@ test "a line that's timed in two units is one part, from the preview to the manu
     }
 
     tab.click("Save credit")
-    q.admin.send(q.opening(Clock.now() + 2h))
-    q.confirm([copy q.ann, copy q.bo])
+    q.open([copy q.ann, copy q.bo])
     _ = (q.ann.send(q.pledge(:first, 1, 600)), q.bo.send(q.pledge(:first, 1, 600)))
-    q.admin.send(Server.rounds.close(q.id, :first))
+    q.close(:first)
 
     tab.reload()
     expect tab.texts(css("[aria-current=step]")) == ["Manual"]

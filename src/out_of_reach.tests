@@ -4,7 +4,6 @@ import server/scenarios { becomes_true, kill, start, wait }
 import ./board
 import ./main { play }
 import ./quarter { opened_with_cy, prepared_with_cy, seal_usual_pledges }
-import ./rounds
 import ./screens { look_up }
 
 with scenarios
@@ -32,7 +31,7 @@ test "a watcher sees a mark as the rescue round opens, but none on a lot that ne
     wait(15s)
     expect marked(tab).is_empty()
 
-    q.admin.send(Server.rounds.close(q.id, :first))
+    q.close(:first)
     expect becomes_true(15s, () => marked(tab) == ["1"])
     expect tab.texts(css(".shortfall")) == ["100", "360", "900"]
     expect look_up(tab, "health check 77").ends_with("900 MB a day | Out of reach")
@@ -55,7 +54,7 @@ test "a lot that's 1 MB out of reach still takes a pledge, which comes back in f
   play(() => {
     (q, cy) = opened_with_cy(lot_2: 601)
     seal_usual_pledges(q)
-    q.admin.send(Server.rounds.close(q.id, :first))
+    q.close(:first)
     tab = cy.open_tab(q.address())
     expect marked(tab) == ["1", "2"]
     expect look_up(tab, "cache miss 77")
@@ -80,7 +79,7 @@ test "the pledge form says what a lot needs from the teams only if they have tha
     (volume, hint) = each((600, "It needs 360 MB, from one team or several."), (601, ""))
     (q, cy) = opened_with_cy(lot_2: volume)
     seal_usual_pledges(q)
-    q.admin.send(Server.rounds.close(q.id, :first))
+    q.close(:first)
     tab = cy.open_tab(q.address())
     tab.click("Pledge, lot 2")
     expect tab.texts(css("dialog .effect")).join("") == hint
@@ -92,7 +91,7 @@ test "a lot that needs just the total is saved if every team pledges all that it
   play(() => {
     (q, cy) = opened_with_cy()
     seal_usual_pledges(q)
-    q.admin.send(Server.rounds.close(q.id, :first))
+    q.close(:first)
     accounts = cy.send(Server.board.of(q.id)).accounts
     for place, member in [copy q.ann, copy q.bo, copy cy] {
       _ = member.send(q.pledge(:rescue, 2, accounts[place].left))
@@ -108,7 +107,7 @@ test "credit that's spent on one lot puts another out of reach" with test_tabs {
     (q, cy) = opened_with_cy()
     seal_usual_pledges(q)
     _ = cy.send(q.pledge(:first, 4, 100))
-    q.admin.send(Server.rounds.close(q.id, :first))
+    q.close(:first)
     expect marked(cy.open_tab(q.address())) == ["1", "2"]
   })
 }
@@ -122,7 +121,7 @@ test "no lot is marked before bidding opens, or in the manual" with test_tabs {
     expect tab.count(css(".out-of-reach")) == 0
     tab.click("Close")
 
-    q.admin.send(q.opening(Clock.now() + 2h))
+    q.open()
     expect becomes_true(15s, () => marked(tab) == ["1"])
 
     wait(4h)

@@ -54,7 +54,7 @@ test "the order is the selectors' own, without those that took no line" {
       [100, 100, 0],
       usual_selectors.reversed() + [("Cart", "GET /cart *"), ("Slow", "* 12ms")],
     )
-    q.admin.send(q.opening(Clock.now() + 1h))
+    q.open(length: 1h)
     expect rows_of(q)[1..].map(row => row[6..].join("|"))
       == ["Slow|4|", "Cart|3|3", "Server errors|2|", "Cron|1|"]
   })
@@ -63,7 +63,7 @@ test "the order is the selectors' own, without those that took no line" {
 test "a part may have several exceptions" {
   play(() => {
     q = prepared_with(paste_to_select, [100, 100, 0], [("Busy", "* 503 *"), usual_selectors[0]])
-    q.admin.send(q.opening(Clock.now() + 1h))
+    q.open(length: 1h)
     expect rows_of(q)[1..5].map(row => copy row[8]) == ["3; 4", "3", "4", ""]
   })
 }
@@ -71,8 +71,7 @@ test "a part may have several exceptions" {
 // Red and Blue have pledged 150 MB and 50 MB on the selector's lot, and nothing more.
 fn with_marks_kept() -> Quarter {
   q = prepared_with("100 MB -- mark 1\n50 MB ping", [200, 100, 0], [("Marks", "-- *")])
-  q.admin.send(q.opening(Clock.now() + 1h))
-  q.confirm([copy q.ann, copy q.bo])
+  q.open([copy q.ann, copy q.bo], length: 1h)
   _ = (q.ann.send(q.pledge(:first, 1, 150)), q.bo.send(q.pledge(:first, 1, 50)))
   q
 }

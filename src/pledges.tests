@@ -27,8 +27,7 @@ test "four colleagues pledge 200 MB at once from 500, and exactly two succeed" (
   play(() => {
     q = prepared()
     colleagues = ["cy", "di", "ed", "flo"].map(name => seated(q.admin, name, q.red))
-    q.admin.send(q.opening(Clock.now() + 2h))
-    q.confirm(colleagues)
+    q.open(colleagues)
     simulate(only: [], () => {
       replies = tasks.map_index(4, i => {
         wait(1ms * lags[i])
@@ -61,8 +60,7 @@ test "a pledge needs a team with credit, a round that's open and a real lot" {
     pledging = q.pledge(:first, 1, 10)
     expect q.ann.send(pledging) fails e and e.message == "That round hasn't opened yet."
 
-    q.admin.send(q.opening(Clock.now() + 2h))
-    q.confirm([copy q.ann])
+    q.open([copy q.ann])
     expect anonymous().send(pledging) fails e and e.kind is :signed_out
     expect q.admin.send(pledging) fails e and e.message == "You have to be on a team to pledge."
     expect cy.send(pledging) fails e and e.message == "Your team has no credit in this auction."

@@ -5,9 +5,11 @@ import server/scenarios { TestClient }
 import ../share/example_selectors { paste_to_select, selectors_of, usual_selectors }
 import ../share/rescue_lengths { RescueLength }
 import ../share/selectors { Selectors }
-import ../share/stages { Round }
+import ../share/stages { Round, Stage }
 import ../share/volumes { Megabytes }
 import ./auctions
+import ./board { Board }
+import ./head_starts
 import ./ledger { Credit }
 import ./pledges { Wallet }
 import ./rounds
@@ -62,12 +64,31 @@ pub fn saving(
   }))
 }
 
+// Opens the first round, and then each of `members` confirms her team's list. The rescue round will
+// last for an hour.
+pub fn Quarter.open(self, members: [TestClient] = [], length: Duration = 2h) {
+  @admin.send(@opening(Clock.now() + length))
+  @confirm(members)
+}
+
+// The call that opens it on the setup as it is now.
 pub fn Quarter.opening(self, closes_at: Moment, rescue: RescueLength = :hour) -> ExportCall<()> {
   Server.rounds.open(@id, Seen.of(@admin.send(Server.setup.current(@id))), closes_at, rescue)
 }
 
 pub fn Quarter.confirm(self, members: [TestClient]) {
   for member in members { member.send(confirming(member, @id)) }
+}
+
+pub fn Quarter.finish_rescue(self, members: [TestClient]) {
+  for member in members { member.send(Server.pledges.set_finished(@id, :rescue, true)) }
+}
+
+pub fn Quarter.close(self, round: Round) { @admin.send(Server.rounds.close(@id, round)) }
+
+// A copy of it, for the next quarter.
+pub fn Quarter.repeated(self) -> Quarter {
+  Quarter { ..self, id: @admin.send(Server.head_starts.repeat(@id, "Q2")) }
 }
 
 pub fn Quarter.address(self) -> Text { "/auctions/{@id}" }
@@ -82,6 +103,10 @@ pub fn Quarter.pledge(
 ) -> ExportCall<Megabytes> {
   Server.pledges.set(@id, round, lot_number, Edit.of(Megabytes(was), Megabytes(amount)))
 }
+
+pub fn Quarter.board(self) -> Board { @bo.send(Server.board.of(@id)) }
+pub fn Quarter.stage(self) -> Stage { @board().summary.stage }
+pub fn Quarter.volumes(self) -> List<Int> { @board().standings.map(it => Int(it.lot.volume)) }
 
 pub fn Quarter.wallet(self, member: TestClient) -> Wallet {
   member.send(Server.pledges.wallet(@id)) else panic("they have no credit")
@@ -106,13 +131,10 @@ const lines = """
 
 pub fn prepared() -> Quarter { prepared_with(lines, [500, 300, 100]) }
 
-// The first round closes in two hours, and the rescue round lasts for one. Ann and Bo have
-// confirmed their teams' lists.
 pub fn opened() -> Quarter {
-  quarter = prepared()
-  quarter.admin.send(quarter.opening(Clock.now() + 2h))
-  quarter.confirm([copy quarter.ann, copy quarter.bo])
-  quarter
+  q = prepared()
+  q.open([copy q.ann, copy q.bo])
+  q
 }
 
 // Lot 2 is kept with an excess, lot 3 is rescued with one, lot 1 fails and lot 4 gets no pledges.
@@ -126,13 +148,10 @@ pub fn settled() -> Quarter {
     _ = q.bo.send(q.pledge(:first, lot_number, amount))
   }
 
-  q.admin.send(Server.rounds.close(q.id, :first))
+  q.close(:first)
   _ = (q.ann.send(q.pledge(:rescue, 3, 100)), q.bo.send(q.pledge(:rescue, 1, 15)))
-  for member in [q.ann, q.bo] {
-    member.send(Server.pledges.set_finished(q.id, :rescue, true))
-  }
-
-  q.admin.send(Server.rounds.close(q.id, :rescue))
+  q.finish_rescue([copy q.ann, copy q.bo])
+  q.close(:rescue)
   q
 }
 
@@ -181,8 +200,7 @@ pub fn prepared_with_cy(lot_1: Int = 900, lot_2: Int = 600) -> (Quarter, TestCli
 
 pub fn opened_with_cy(lot_1: Int = 900, lot_2: Int = 600) -> (Quarter, TestClient) {
   (q, cy) = prepared_with_cy(lot_1: lot_1, lot_2: lot_2)
-  q.admin.send(q.opening(Clock.now() + 2h))
-  q.confirm([copy q.ann, copy q.bo, copy cy])
+  q.open([copy q.ann, copy q.bo, copy cy])
   (q, cy)
 }
 
@@ -206,10 +224,9 @@ pub fn prepared_with_selectors() -> Quarter {
 // Server errors is kept, and Red has 50 MB standing on Cron. The round closes in an hour.
 pub fn rescuing_with_selectors() -> Quarter {
   q = prepared_with_selectors()
-  q.admin.send(q.opening(Clock.now() + 1h))
-  q.confirm([copy q.ann, copy q.bo])
+  q.open([copy q.ann, copy q.bo], length: 1h)
   _ = (q.ann.send(q.pledge(:first, 3, 30)), q.ann.send(q.pledge(:first, 4, 50)))
   _ = q.bo.send(q.pledge(:first, 3, 60))
-  q.admin.send(Server.rounds.close(q.id, :first))
+  q.close(:first)
   q
 }

@@ -89,8 +89,7 @@ test "pledges and closings that overlap act as if they came one at a time" (
     q = prepared()
     colleagues = [copy q.ann, seated(q.admin, "cy", q.red), seated(q.admin, "di", q.red)]
     organizers = [copy q.admin, invited("olga", :organizer).0]
-    q.admin.send(q.opening(Clock.now() + 2h))
-    q.confirm(colleagues)
+    q.open(colleagues)
 
     history = concurrency_check.merge(tasks.map_index(5, i => {
       if i < 3 {

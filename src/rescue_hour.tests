@@ -2,9 +2,7 @@
 import calls { Edit, ExportCall }
 import tasks
 import test_tabs { css }
-import server/scenarios { TestClient, kill, start, wait }
-import ../share/stages { Stage }
-import ./board
+import server/scenarios { kill, start, wait }
 import ./main { play }
 import ./people
 import ./pledges
@@ -16,14 +14,9 @@ import ./users { id_of, not_yet_joined }
 with scenarios
 
 fn wait_until(moment: Moment) { wait(moment - Clock.now()) }
-fn stage(q: Quarter) -> Stage { q.bo.send(Server.board.of(q.id)).summary.stage }
-
-fn finish(q: Quarter, member: TestClient) {
-  member.send(Server.pledges.set_finished(q.id, :rescue, true))
-}
 
 fn moving_to(q: Quarter, closes_at: Moment) -> ExportCall<Moment> {
-  :bidding(round, was) = stage(q) else panic("a round is open")
+  :bidding(round, was) = q.stage() else panic("a round is open")
   Server.rounds.move_deadline(q.id, round, Edit.of(was, closes_at))
 }
 
@@ -32,15 +25,15 @@ fn moving_to(q: Quarter, closes_at: Moment) -> ExportCall<Moment> {
 fn waiting_for_blue() -> (Quarter, Moment) {
   (q, _) = opened_with_sam()
   wait_until(today_at("10:20") + 1s)
-  finish(q, q.ann)
-  :bidding(:rescue, a_day_on) = stage(q) else panic("both lots are short")
+  q.finish_rescue([copy q.ann])
+  :bidding(:rescue, a_day_on) = q.stage() else panic("both lots are short")
   (q, a_day_on - 23h)
 }
 
 test "the rescue round can't be closed in the second that it opens" {
   play(() => {
     (q, _) = opened_with_sam()
-    q.admin.send(Server.rounds.close(q.id, :first))
+    q.close(:first)
     expect q.admin.send(Server.rounds.close(q.id, :rescue)) fails e
       and e.message.starts_with("Not finished yet: Red, Blue.")
   })
@@ -55,9 +48,9 @@ test "in its first hour, the rescue round closes once the last team has finished
         == "Not finished yet: Blue. You can close the rescue round anyway in 40 minutes, at 11:00:01 UTC."
 
     wait_until(today_at("10:30"))
-    finish(q, q.bo)
+    q.finish_rescue([copy q.bo])
     q.admin.send(closing)
-    expect stage(q) is :settled(_)
+    expect q.stage() is :settled(_)
   })
 }
 
@@ -70,14 +63,14 @@ test "if a team never finishes, the rescue round can be closed after an hour" {
     expect q.admin.send(Server.rounds.close(q.id, :rescue)) fails e
       and e.message.contains("in 1 minute,")
     wait_until(eleven)
-    q.admin.send(Server.rounds.close(q.id, :rescue))
+    q.close(:rescue)
   })
 }
 
 test "the rescue round's deadline can't be moved into its first hour, even if all have finished" {
   play(() => {
     (q, eleven) = waiting_for_blue()
-    if each(false, true) { finish(q, q.bo) }
+    if each(false, true) { q.finish_rescue([copy q.bo]) }
     expect q.admin.send(moving_to(q, each(today_at("10:45"), eleven - 1ms))) fails e
       and e.message
         == "A rescue round lasts at least an hour. This one's first hour ends in 40 minutes, at 11:00:01 UTC."
@@ -88,8 +81,8 @@ test "the rescue round's deadline can't be moved into its first hour, even if al
 test "a team that has credit is waited for if it has any member, even an invited or a disabled one" {
   play(() => {
     q = opened()
-    q.admin.send(Server.rounds.close(q.id, :first))
-    finish(q, q.ann)
+    q.close(:first)
+    q.finish_rescue([copy q.ann])
     q.admin.send(Server.people.set_disabled(id_of(q.admin, "bo"), true))
     is_green_staffed = each(false, true)
     if is_green_staffed {
@@ -106,9 +99,9 @@ test "a team that has no credit isn't waited for" {
   play(() => {
     (q, others) = opened_with_sam()
     q.admin.send(Server.teams.seat(q.green, others.cy_id))
-    q.admin.send(Server.rounds.close(q.id, :first))
-    for member in [q.ann, q.bo] { finish(q, member) }
-    q.admin.send(Server.rounds.close(q.id, :rescue))
+    q.close(:first)
+    q.finish_rescue([copy q.ann, copy q.bo])
+    q.close(:rescue)
   })
 }
 
@@ -117,8 +110,8 @@ test "of closing the rescue round and a team's taking back its word, just one su
 ) {
   play(() => {
     q = opened()
-    q.admin.send(Server.rounds.close(q.id, :first))
-    for member in [q.ann, q.bo] { finish(q, member) }
+    q.close(:first)
+    q.finish_rescue([copy q.ann, copy q.bo])
     simulate(only: [], () => {
       are_done = tasks.map_index(2, i => {
         wait(1ms * lags[i])
@@ -131,7 +124,7 @@ test "of closing the rescue round and a team's taking back its word, just one su
         reply.status() < 300
       })
 
-      expect are_done[0] != are_done[1] and (stage(q) is :settled(_)) == are_done[0]
+      expect are_done[0] != are_done[1] and (q.stage() is :settled(_)) == are_done[0]
     })
   })
 }

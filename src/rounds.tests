@@ -4,11 +4,10 @@ import test_tabs { css }
 import time
 import server/scenarios { TestClient, kill, start, wait }
 import ./auctions
-import ./board
 import ./main { play }
 import ./people
 import ./pledges
-import ./quarter { Lag, Quarter, opened, opened_with_sam, prepared, prepared_with, saving, settled }
+import ./quarter { Lag, opened, opened_with_sam, prepared, prepared_with, saving, settled }
 import ./teams
 import ./users { confirming, id_of, invited }
 
@@ -56,7 +55,7 @@ test "the organizer is warned of a team just when nobody can pledge its credit" 
     }
 
     is_warned = q.admin.open_tab(q.address()).texts(css(".alert")).any(it => it.contains("Green"))
-    q.admin.send(q.opening(Clock.now() + 1h))
+    q.open(length: 1h)
     for member in members {
       // They're disabled or teamless.
       _ = member.send(confirming(member, q.id)) catch _ { continue }
@@ -121,22 +120,20 @@ test "during a round, an organizer can't get anyone into a team that has members
   })
 }
 
-fn summary(q: Quarter) -> auctions.Summary { q.bo.send(Server.board.of(q.id)).summary }
-
 test "each round closes at its deadline, and a late pledge isn't carried into the next" {
   play(() => {
     q = opened()
     _ = q.ann.send(q.pledge(:first, 3, 150))
     wait(119m)
-    expect summary(q).stage is :bidding(:first, _)
+    expect q.stage() is :bidding(:first, _)
     wait(2m)
-    expect summary(q).stage is :bidding(:rescue, _)
+    expect q.stage() is :bidding(:rescue, _)
     expect q.bo.send(q.pledge(:first, 3, 50)) fails e
       and e.message.contains("That round has closed")
 
     _ = q.bo.send(q.pledge(:rescue, 3, 50))
     wait(1h)
-    expect summary(q).stage is :settled(_) and summary(q).volume_kept == 200
+    expect q.stage() is :settled(_) and q.board().summary.volume_kept == 200
     expect q.bo.send(q.pledge(:rescue, 4, 100)) fails e
       and e.message.contains("That round has closed")
   })
@@ -149,7 +146,7 @@ test "an outage over the deadline doesn't use up the rescue round" {
     wait(24h)
     start([])
     wait(59m)
-    expect summary(q).stage is :bidding(:rescue, _)
+    expect q.stage() is :bidding(:rescue, _)
   })
 }
 
@@ -158,7 +155,7 @@ test "the rescue round spends what came back, and only on lots that are short" {
     q = opened()
     _ = (q.ann.send(q.pledge(:first, 2, 300)), q.ann.send(q.pledge(:first, 1, 200)))
     _ = q.bo.send(q.pledge(:first, 2, 100))
-    q.admin.send(Server.rounds.close(q.id, :first))
+    q.close(:first)
 
     // Red pays three quarters of lot 2.
     expect q.wallet(q.ann)
@@ -172,18 +169,17 @@ test "the rescue round spends what came back, and only on lots that are short" {
 test "a rescue round carries on after a restart, and settles on the pledges of both rounds" {
   play(() => {
     q = prepared_with("100 MB alpha\n80 MB beta", [200, 100, 0])
-    q.admin.send(q.opening(Clock.now() + 2h))
-    q.confirm([copy q.ann, copy q.bo])
+    q.open([copy q.ann, copy q.bo])
     _ = q.ann.send(q.pledge(:first, 1, 150))
     _ = (q.bo.send(q.pledge(:first, 1, 50)), q.bo.send(q.pledge(:first, 2, 30)))
-    q.admin.send(Server.rounds.close(q.id, :first))
+    q.close(:first)
     _ = q.ann.send(q.pledge(:rescue, 2, 70))
 
     kill()
     start([])
     expect (q.wallet(q.ann).free, q.wallet(q.bo).free) == (55, 45)
     wait(2h)
-    expect q.bo.send(Server.board.of(q.id)).accounts.map(it => it.charged) == [131, 49]
+    expect q.board().accounts.map(it => it.charged) == [131, 49]
   })
 }
 
@@ -192,10 +188,10 @@ test "a kept lot's excess comes back, and can't be pledged on it again" {
     (q, _) = opened_with_sam()
     q.confirm([copy q.ann, copy q.bo])
     for member in [q.ann, q.bo] { _ = member.send(q.pledge(:first, 2, 60)) }
-    q.admin.send(Server.rounds.close(q.id, :first))
+    q.close(:first)
     expect q.ann.send(q.pledge(:rescue, 2, 60)) fails e and e.message == "Lot 2 is already kept."
 
-    shown = q.ann.send(Server.board.of(q.id))
+    shown = q.board()
     expect shown.standings[1].verdict is :kept and q.wallet(q.ann).free == 100
     expect shown.accounts.map(it => (it.charged, it.excess)) == [(50, 10), (50, 10)]
   })
@@ -210,11 +206,10 @@ test "if nothing is short, there's no rescue round" {
   play(() => {
     q = prepared()
     _ = q.admin.send(saving(q.admin, q.id, "10 MB ping"))
-    q.admin.send(q.opening(Clock.now() + 1h))
-    q.confirm([copy q.ann])
+    q.open([copy q.ann], length: 1h)
     _ = q.ann.send(q.pledge(:first, 1, 10))
-    q.admin.send(Server.rounds.close(q.id, :first))
-    expect summary(q).stage is :settled(_)
+    q.close(:first)
+    expect q.stage() is :settled(_)
   })
 }
 
@@ -236,8 +231,8 @@ test "when two organizers close a round as a pledge arrives, it closes once, and
       })
 
       expect statuses[1..].count(status => status < 300) == 1
-      expect summary(q).stage is :bidding(:rescue, _)
-      expect summary(q).volume_kept == if statuses[0] == 200 { 100 } else { 0 }
+      expect q.stage() is :bidding(:rescue, _)
+      expect q.board().summary.volume_kept == if statuses[0] == 200 { 100 } else { 0 }
     })
   })
 }
@@ -255,8 +250,8 @@ test "a pledge that arrives around the deadline is counted just if it was accept
     reply = simulate(only: [], () => q.ann.post_call(q.pledge(:first, 4, 100)))
     expect (is_early and reply.status() == 200) or reply.contains("That round has closed")
     wait(2s)
-    expect summary(q).stage is :bidding(:rescue, _)
-    expect summary(q).volume_kept == if reply.status() == 200 { 100 } else { 0 }
+    expect q.stage() is :bidding(:rescue, _)
+    expect q.board().summary.volume_kept == if reply.status() == 200 { 100 } else { 0 }
   })
 }
 
@@ -267,7 +262,7 @@ test "a crash while a round is closing loses no pledge, and closes no second rou
     same_call = q.admin.with_header("idempotency-key", "closing")
     _ = simulate(() => same_call.post_call(Server.rounds.close(q.id, :first)))
     same_call.send(Server.rounds.close(q.id, :first))
-    expect summary(q).stage is :bidding(:rescue, _) and summary(q).volume_kept == 200
+    expect q.stage() is :bidding(:rescue, _) and q.board().summary.volume_kept == 200
     expect q.wallet(q.ann) is pledges.Wallet { charged: 150, sealed: 0, free: 350, .. }
   })
 }
@@ -275,7 +270,7 @@ test "a crash while a round is closing loses no pledge, and closes no second rou
 test "only an organizer moves a deadline, and not into the past" {
   play(() => {
     q = opened()
-    :bidding(_, was) = summary(q).stage else panic("it has opened")
+    :bidding(_, was) = q.stage() else panic("it has opened")
     later = Server.rounds.move_deadline(q.id, :first, Edit.of(was, was + 1h))
     expect q.ann.send(later) fails e and e.kind is :forbidden
     expect q.admin.send(Server.rounds.move_deadline(q.id, :first, Edit.of(was, was - 3h))) fails e

@@ -5,18 +5,12 @@ import tasks
 import server/scenarios { kill, start, wait }
 import ../share/example_selectors { paste_to_select, usual_selectors }
 import ../share/selectors { Selector }
-import ./board
-import ./head_starts
 import ./main { play }
 import ./quarter { Lag, Quarter, prepared_with, prepared_with_selectors, saving }
 import ./setup { Source }
 import ./users { invited }
 
 with scenarios
-
-fn volumes_in(q: Quarter, id: Str) -> List<Int> {
-  q.ann.send(Server.board.of(id)).standings.map(it => Int(it.lot.volume))
-}
 
 fn saved_source(q: Quarter) -> Source { q.admin.send(Server.setup.current(q.id)).source }
 
@@ -31,13 +25,13 @@ test "opening is refused until the organizer has seen a change to the selectors,
     opening = q.opening(Clock.now() + 1h)
     _ = other.send(saving(other, q.id, paste_to_select, renamed))
     expect q.admin.send(opening) fails e and e.code == "changed_elsewhere"
-    q.admin.send(q.opening(Clock.now() + 1h))
+    q.open(length: 1h)
 
     expect other.send(saving(other, q.id, paste_to_select, usual_selectors)) fails e
       and e.message == "Bidding has opened, so this auction can no longer be changed."
     expect q.ann.send(saving(q.admin, q.id, paste_to_select, usual_selectors)) fails e
       and e.kind is :forbidden
-    expect volumes_in(q, q.id) == [12_000, 900, 45, 110]
+    expect q.volumes() == [12_000, 900, 45, 110]
   })
 }
 
@@ -55,24 +49,24 @@ test "of an opening and a change to the selectors at once, just one is accepted"
     }) else panic("there were two")
 
     expect is_open != is_changed
-    expect volumes_in(q, q.id) == if is_open { [12_000, 900, 45, 110] } else { [12_040, 905, 110] }
+    expect q.volumes() == if is_open { [12_000, 900, 45, 110] } else { [12_040, 905, 110] }
   })
 }
 
 test "a copy has all of an auction's selectors, and goes its own way" {
   play(() => {
     q = prepared_with_selectors()
-    q.admin.send(q.opening(Clock.now() + 1h))
+    q.open(length: 1h)
     kill()
     start([])
-    id = q.admin.send(Server.head_starts.repeat(q.id, "Q2"))
-    copied = q.admin.send(Server.setup.current(id)).source
+    next = q.repeated()
+    copied = saved_source(next)
     expect copied.selectors.map(it => Text(it.name)) == ["Server errors", "Cron", "Teapots"]
-    expect copied == saved_source(q) and volumes_in(q, id) == [12_000, 900, 45, 110]
+    expect copied == saved_source(q) and next.volumes() == [12_000, 900, 45, 110]
 
     longer = Source { ..copied, paste: "{paste_to_select}\n70 MB Mar 2 cron job done" }
-    _ = q.admin.send(Server.setup.save_lots(id, Edit.of(copied, longer)))
-    expect volumes_in(q, id)[3] == 180 and volumes_in(q, q.id)[3] == 110
+    _ = q.admin.send(Server.setup.save_lots(next.id, Edit.of(copied, longer)))
+    expect next.volumes()[3] == 180 and q.volumes()[3] == 110
   })
 }
 
@@ -91,7 +85,7 @@ test "a selector can bring a paste within 500 lots, and then can't be removed" {
     expect q.admin.send(saving(q.admin, q.id, pods)) fails e and e.message == too_many
     saved = q.admin.send(saving(q.admin, q.id, pods, [("Pods", "pod * ready")]))
     expect q.admin.send(saving(q.admin, q.id, pods)) fails e and e.message == too_many
-    expect saved_source(q) == saved and volumes_in(q, q.id) == [600]
+    expect saved_source(q) == saved and q.volumes() == [600]
   })
 }
 

@@ -2,7 +2,6 @@
 import test_tabs { BrowserTab, css }
 import server/scenarios { becomes_true }
 import ../share/example_selectors { paste_to_select, usual_selectors }
-import ./board
 import ./main { play }
 import ./quarter { Quarter, prepared_with, prepared_with_selectors, saving }
 import ./setup
@@ -138,7 +137,7 @@ test "an organizer who is about to open bidding is stopped once by another's cha
     }
 
     tab.click("Open")
-    expect q.ann.send(Server.board.of(q.id)).summary.stage is :draft
+    expect q.stage() is :draft
     expect becomes_true(15s, () => tab.value("Name of selector 3") == "Kettles")
     tab.click("Open bidding")
     tab.click("Open")
@@ -154,6 +153,6 @@ test "one organizer's selector and another's lines are both kept" with test_tabs
     _ = other.send(saving(other, q.id, "{paste_to_select}\n70 MB GET /cart empty", usual_selectors))
     expect becomes_true(15s, () => tab.is_visible("Lot 2, 970 MB"))
     for _ in 0..2 { tab.click("Save lots") }  // The first press only shows her the other's change.
-    expect saved_names(q).size == 4 and q.ann.send(Server.board.of(q.id)).summary.volume == 13_125
+    expect saved_names(q).size == 4 and q.board().summary.volume == 13_125
   })
 }

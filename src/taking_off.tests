@@ -3,11 +3,10 @@ import tasks
 import test_tabs { css }
 import server/scenarios
 import server/scenarios { becomes_true, kill, start, wait }
-import ./head_starts
 import ./main { play }
 import ./people
 import ./pledges
-import ./quarter { Lag, Quarter, opened_with_sam, prepared }
+import ./quarter { Lag, opened_with_sam, prepared }
 import ./teams
 import ./users { id_of, seated }
 
@@ -33,7 +32,7 @@ test "a teammate can take someone off at any time, and an organizer while no rou
     (actor, actor_id) = (seated(q.admin, "di", actor_team), id_of(q.admin, "di"))
     (is_organizer, is_open, is_herself) = (each(false, true), each(false, true), each(false, true))
     if is_organizer { q.admin.send(Server.people.set_role(actor_id, :organizer)) }
-    if is_open { q.admin.send(q.opening(Clock.now() + 1h)) }
+    if is_open { q.open(length: 1h) }
 
     (team_id, id) = if is_herself { (actor_team, actor_id) } else { (q.red, cy_id) }
     is_allowed = (actor_team == q.red and not is_herself) or (is_organizer and not is_open)
@@ -66,12 +65,12 @@ test "Sam can join no other team in either round, and can once the auction is se
 test "someone who was taken off is held until the last auction is settled, and not in a later one" {
   play(() => {
     (q, others) = opened_with_sam()
-    next = Quarter { ..q, id: q.admin.send(Server.head_starts.repeat(q.id, "Q2")) }
+    next = q.repeated()
     q.ann.send(Server.teams.unseat(q.red, others.sam_id))
     is_overlapping = each(false, true)
-    if is_overlapping { q.admin.send(next.opening(Clock.now() + 48h)) }
+    if is_overlapping { next.open(length: 48h) }
     wait(26h)
-    if not is_overlapping { q.admin.send(next.opening(Clock.now() + 48h)) }
+    if not is_overlapping { next.open(length: 48h) }
     expect q.bo.post_call(Server.teams.seat(q.blue, others.sam_id)).status()
       == if is_overlapping { 400 } else { 200 }
   })

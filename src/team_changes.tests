@@ -43,7 +43,7 @@ data Game { q: Quarter, players: List<Player>, round: Round = :first }
 fn Game.new() -> Game {
   q = prepared()
   clients = [copy q.ann, seated(q.admin, "sam", q.red), copy q.bo, invited("cy").0, copy q.admin]
-  q.admin.send(q.opening(Clock.now() + 2h))
+  q.open()
   places: List<Place?> = [0, 0, 1, none, none]
   var game = Game {
     q,

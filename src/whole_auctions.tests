@@ -8,7 +8,6 @@ import ./ledger { Credit }
 import ./main { play }
 import ./pledges
 import ./quarter { Quarter, prepared }
-import ./rounds
 import ./setup { Division }
 import ./teams
 import ./users { seated }
@@ -46,8 +45,7 @@ fn opened_with_four_teams(credits: [Int]) -> (Quarter, List<TestClient>) {
     seated(q.admin, "cy", q.green),
     seated(q.admin, "di", gold),
   ]
-  q.admin.send(q.opening(Clock.now() + 2h))
-  q.confirm(bidders)
+  q.open(bidders)
   (q, bidders)
 }
 
@@ -70,7 +68,7 @@ fn play_round(
   }
 
   // The pledges are still sealed, so they make no difference to this.
-  shown = q.bo.send(Server.board.of(q.id))
+  shown = q.board()
   expect shown.accounts.map(it => it.left) == budgets and shown.total_left == budgets.sum()
   expect shown.standings.map(it => it.is_out_of_reach) == needs.map(need => need > budgets.sum())
 
@@ -79,8 +77,8 @@ fn play_round(
     bidder.send(Server.pledges.set_finished(q.id, round, true))
   }
 
-  q.admin.send(Server.rounds.close(q.id, round))
-  for lot, standing in q.bo.send(Server.board.of(q.id)).standings {
+  q.close(round)
+  for lot, standing in q.board().standings {
     if shown.standings[lot].is_out_of_reach { expect standing.verdict is :short }
   }
 
@@ -123,7 +121,7 @@ fn check_refunds(shown: Board, pledged: Grid) {
 fn check_auction(first: [Move], rescue: [Move], credits: [Int] = ample_credits) {
   (q, bidders) = opened_with_four_teams(credits)
   var pledged = play_round(q, bidders, :first, first, credits, volumes)
-  halfway = q.bo.send(Server.board.of(q.id))
+  halfway = q.board()
   check_charges(halfway, pledged)
   check_refunds(halfway, pledged)
 
@@ -146,7 +144,7 @@ fn check_auction(first: [Move], rescue: [Move], credits: [Int] = ample_credits) 
     for lot in 0..4 { pledged[team][lot] += added[team][lot] }
   }
 
-  result_board = q.bo.send(Server.board.of(q.id))
+  result_board = q.board()
   check_charges(result_board, pledged)
   check_refunds(result_board, pledged)
   expect result_board.accounts.all(account => account.charged <= account.credit)

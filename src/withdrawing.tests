@@ -17,8 +17,7 @@ fn open_dialog(tab: BrowserTab) {
 fn with_dialog_open(amount: Int) -> (Quarter, TestClient, BrowserTab) {
   q = prepared()
   al = seated(q.admin, "al", q.red)
-  q.admin.send(q.opening(Clock.now() + 2h))
-  q.confirm([copy q.ann, copy al])
+  q.open([copy q.ann, copy al])
   _ = al.send(q.pledge(:first, 1, amount))
   tab = q.ann.open_tab(q.address())
   open_dialog(tab)
