@@ -1,8 +1,10 @@
 // What the manual shows. Each figure here was worked out by hand from the pledges in quarter.tests.
+import calls { Edit }
 import test_tabs { css }
 import server/scenarios { kill, start, wait }
 import ./main { play }
-import ./quarter { opened, prepared, rescuing_with_selectors, saving, settled }
+import ./quarter { opened, opened_with_marks, prepared, rescuing_with_selectors, saving, settled }
+import ./teams
 
 with scenarios
 
@@ -147,5 +149,15 @@ test "the manual lists the selectors in order, and marks each part's exceptions"
       "Red gets back 50",
     ]
     expect not tab.screen().contains("Teapots")
+  })
+}
+
+test "a team that's renamed has its new name in a past manual" with test_tabs {
+  play(() => {
+    q = opened_with_marks()
+    wait(3h)
+    _ = q.admin.send(Server.teams.rename(q.red, Edit.of("Red", "Rust")))
+    expect q.bo.open_tab(q.address()).texts(css(".accounts :is(td:first-child, td:last-child)"))
+      == ["Rust", "75", "Blue", "25"]
   })
 }

@@ -1,11 +1,10 @@
-import calls { Edit }
 import csv
-import test_tabs { css }
 import server/scenarios { anonymous, wait }
 import ../share/example_selectors { paste_to_select, usual_selectors }
 import ./main { play }
-import ./quarter { Quarter, opened, prepared_with, rescuing_with_selectors, settled }
-import ./teams
+import ./quarter {
+  Quarter, opened, opened_with_marks, prepared_with, rescuing_with_selectors, settled,
+}
 
 with scenarios
 
@@ -68,27 +67,9 @@ test "a part may have several exceptions" {
   })
 }
 
-// Red and Blue have pledged 150 MB and 50 MB on the selector's lot, and nothing more.
-fn with_marks_kept() -> Quarter {
-  q = prepared_with("100 MB -- mark 1\n50 MB ping", [200, 100, 0], [("Marks", "-- *")])
-  q.open([copy q.ann, copy q.bo], length: 1h)
-  _ = (q.ann.send(q.pledge(:first, 1, 150)), q.bo.send(q.pledge(:first, 1, 50)))
-  q
-}
-
 test "text that could be run as a formula has an apostrophe before it" {
   play(() => {
-    expect rows_of(with_marks_kept())[1]
+    expect rows_of(opened_with_marks())[1]
       == ["1", "keep", "General", "'-- *", "100", "'-- mark 1", "Marks", "1", ""]
-  })
-}
-
-test "a team that's renamed has its new name in a past manual" with test_tabs {
-  play(() => {
-    q = with_marks_kept()
-    wait(3h)
-    _ = q.admin.send(Server.teams.rename(q.red, Edit.of("Red", "Rust")))
-    expect q.bo.open_tab(q.address()).texts(css(".accounts :is(td:first-child, td:last-child)"))
-      == ["Rust", "75", "Blue", "25"]
   })
 }

@@ -230,3 +230,12 @@ pub fn rescuing_with_selectors() -> Quarter {
   q.close(:first)
   q
 }
+
+// Its lots are the selector Marks, of 100 MB, and ping. Red has 200 MB of credit and Blue 100 MB,
+// and they pledge 150 MB and 50 MB on Marks.
+pub fn opened_with_marks() -> Quarter {
+  q = prepared_with("100 MB -- mark 1\n50 MB ping", [200, 100, 0], [("Marks", "-- *")])
+  q.open([copy q.ann, copy q.bo], length: 1h)
+  _ = (q.ann.send(q.pledge(:first, 1, 150)), q.bo.send(q.pledge(:first, 1, 50)))
+  q
+}

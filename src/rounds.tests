@@ -9,7 +9,7 @@ import ./people
 import ./pledges
 import ./quarter { Lag, opened, opened_with_sam, prepared, prepared_with, saving, settled }
 import ./teams
-import ./users { confirming, id_of, invited }
+import ./users { confirming, invited }
 
 with scenarios
 
@@ -101,22 +101,6 @@ test "an auction that has opened can't be changed, deleted or opened again" {
     ] {
       expect reply.contains("Bidding has opened")
     }
-  })
-}
-
-test "during a round, an organizer can't get anyone into a team that has members" with test_tabs {
-  play(() => {
-    (q, (_, cy_id), (_, di_id)) = (opened(), invited("cy"), invited("di"))
-    tab = q.admin.open_tab("/teams")
-    expect tab.is_visible("Add to Green") and not tab.is_visible("Add to Red")
-    expect not tab.is_visible("Take ann off Red")
-
-    ann_id = id_of(q.admin, "ann")
-    expect q.admin.send(Server.teams.seat(q.red, cy_id)) fails e and e.kind is :forbidden
-    expect q.admin.send(Server.teams.unseat(q.red, ann_id)) fails e
-      and e.message == "While a round is open, only the team's own members can take someone off it."
-    q.ann.send(Server.teams.seat(q.red, cy_id))
-    q.admin.send(Server.teams.seat(q.green, di_id))
   })
 }
 
@@ -278,40 +262,5 @@ test "only an organizer moves a deadline, and not into the past" {
     _ = q.admin.send(later)
     wait(150m)
     _ = q.ann.send(q.pledge(:first, 1, 5))
-  })
-}
-
-test "withdrawing an invitation during a round frees its seat" {
-  play(() => {
-    q = opened()
-    q.admin.send(Server.people.invite("cy", "cy@example.com", :member))
-    invitee =
-      q.admin.send(Server.people.list()).first_where(it => it.is_invited) else panic("cy is")
-    q.admin.send(Server.teams.seat(q.green, invitee.id))
-    q.admin.send(Server.people.withdraw(invitee.id))
-    green = copy q.admin.send(Server.teams.roster()).teams[2]
-    expect green.members.is_empty() and green.may_add
-  })
-}
-
-test "an organizer can't empty a team by withdrawing, disabling or inviting its member again" {
-  play(() => {
-    (q, (_, cy_id)) = (opened(), invited("cy"))
-    _ = q.ann.send(q.pledge(:first, 1, 400))
-    ann_id = id_of(q.admin, "ann")
-    if each(false, true) { q.admin.send(Server.people.set_disabled(ann_id, true)) }
-    expect q.admin.post_call(Server.people.invite("ann", "ann@example.com", :member)).status()
-      == 409
-    expect q.admin.send(Server.people.withdraw(ann_id)) fails e and e.code == "in_use"
-    expect q.admin.send(Server.teams.seat(q.red, cy_id)) fails e and e.kind is :forbidden
-  })
-}
-
-test "teams can change again once the auction is settled" {
-  play(() => {
-    q = settled()
-    ann_id = id_of(q.admin, "ann")
-    q.admin.send(Server.teams.unseat(q.red, ann_id))
-    q.admin.send(Server.teams.seat(q.blue, ann_id))
   })
 }

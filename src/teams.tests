@@ -1,7 +1,9 @@
 import test_tabs { css }
 import server/scenarios
 import ./main { play }
-import ./users { invited, joined, seated, signed_in }
+import ./people
+import ./quarter { opened, settled }
+import ./users { id_of, invited, joined, seated, signed_in }
 
 with scenarios
 
@@ -76,5 +78,58 @@ test "a member can add a colleague to their own team, and to no other" {
       and e.message == "That person is already on a team."
     expect admin.send(Server.teams.unseat(blue, bo_id)) fails e
       and e.message == "That person has already left the team."
+  })
+}
+
+// ## While a round is open
+
+test "during a round, an organizer can't get anyone into a team that has members" with test_tabs {
+  play(() => {
+    (q, (_, cy_id), (_, di_id)) = (opened(), invited("cy"), invited("di"))
+    tab = q.admin.open_tab("/teams")
+    expect tab.is_visible("Add to Green") and not tab.is_visible("Add to Red")
+    expect not tab.is_visible("Take ann off Red")
+
+    ann_id = id_of(q.admin, "ann")
+    expect q.admin.send(Server.teams.seat(q.red, cy_id)) fails e and e.kind is :forbidden
+    expect q.admin.send(Server.teams.unseat(q.red, ann_id)) fails e
+      and e.message == "While a round is open, only the team's own members can take someone off it."
+    q.ann.send(Server.teams.seat(q.red, cy_id))
+    q.admin.send(Server.teams.seat(q.green, di_id))
+  })
+}
+
+test "withdrawing an invitation during a round frees its seat" {
+  play(() => {
+    q = opened()
+    q.admin.send(Server.people.invite("cy", "cy@example.com", :member))
+    invitee =
+      q.admin.send(Server.people.list()).first_where(it => it.is_invited) else panic("cy is")
+    q.admin.send(Server.teams.seat(q.green, invitee.id))
+    q.admin.send(Server.people.withdraw(invitee.id))
+    green = copy q.admin.send(Server.teams.roster()).teams[2]
+    expect green.members.is_empty() and green.may_add
+  })
+}
+
+test "an organizer can't empty a team by withdrawing, disabling or inviting its member again" {
+  play(() => {
+    (q, (_, cy_id)) = (opened(), invited("cy"))
+    _ = q.ann.send(q.pledge(:first, 1, 400))
+    ann_id = id_of(q.admin, "ann")
+    if each(false, true) { q.admin.send(Server.people.set_disabled(ann_id, true)) }
+    expect q.admin.post_call(Server.people.invite("ann", "ann@example.com", :member)).status()
+      == 409
+    expect q.admin.send(Server.people.withdraw(ann_id)) fails e and e.code == "in_use"
+    expect q.admin.send(Server.teams.seat(q.red, cy_id)) fails e and e.kind is :forbidden
+  })
+}
+
+test "teams can change again once the auction is settled" {
+  play(() => {
+    q = settled()
+    ann_id = id_of(q.admin, "ann")
+    q.admin.send(Server.teams.unseat(q.red, ann_id))
+    q.admin.send(Server.teams.seat(q.blue, ann_id))
   })
 }
