@@ -1,7 +1,7 @@
 import random { Rng }
+import ./drawn_values { pick }
 import ./grouping { lots_of }
 import ./lots
-import ./patterns { pick }
 
 fn if_readable(line: Str) -> (Int, Str)? {
   volume_and_sample(line) catch _ { none }

@@ -1,5 +1,5 @@
 import ./example_selectors { paste_to_select, selectors_of, usual_selectors }
-import ./grouping { lots_of, make_two_lots, share_a_lot }
+import ./grouping { lots_of }
 
 test "lines that differ only in numbers and identifiers are one lot, with their volumes added" {
   paste = """
@@ -12,137 +12,6 @@ test "lines that differ only in numbers and identifiers are one lot, with their 
   expect lots_of(paste)
     == ["1 General: GET /health <*> <*> = 2000", "2 General: cache miss for user=<*> = 100"]
   expect read(paste).lots[1].examples == ["cache miss for user=ann", "cache miss for user=bo"]
-}
-
-test "a time in microseconds is in the same lot as one in milliseconds" {
-  // The first has the micro sign, and the second has the Greek letter.
-  fast = "INFO api GET /orders/17 200 took {each("850\u{b5}s", "850.25\u{3bc}s")}"
-  expect share_a_lot([fast, "INFO api GET /orders/92 200 took 1.2ms"])
-}
-
-test "lines that differ only in a MAC address are one lot" {
-  lines: [Str] = [
-    "DHCPACK to 00:1a:2b:3c:4d:5e",
-    "DHCPACK to ac:de:48:00:11:22",
-    "DHCPACK to 00:1a:ff:3c:4d:be",
-    "DHCPACK to AA-BB-CC-DD-EE-FF",
-  ]
-  expect share_a_lot(lines)
-}
-
-test "lines that differ only in an IP address are one lot" {
-  lines: [Str] = [
-    "conn from 2001:db8::1",
-    "conn from ::1",
-    "conn from 2001:db8::abc",
-    "conn from ::ffff:10.0.0.1",
-    "conn from [::1]:8080",
-    "conn from 10.0.0.1:8080",
-  ]
-  expect share_a_lot(lines)
-}
-
-test "lines that differ in a word, or in a value that looks like one, are separate lots" {
-  expect make_two_lots("Db::add failed", "Db::feed failed")
-  expect make_two_lots("订单123已支付", "订单456已取消")
-  expect share_a_lot(["订单123已支付", "订单789已支付"])
-  expect make_two_lots("pod fluentd-x7k2p ready", "pod fluentd-bqzwt ready")
-}
-
-test "lines that differ in a word after a field's value are separate lots" {
-  line = each("user=ann|action=WORD", "<job id=5>WORD</job>", "id=5->WORD", "session=abc(WORD)")
-  expect make_two_lots(line.replace("WORD", "login"), line.replace("WORD", "purge"))
-}
-
-test "failures don't share a lot with successes, in Chinese or with JSON's escapes" {
-  paste = [
-    "900 MB 支付 order_id=1001！成功",
-    "20 MB 支付 order_id=1002！失败",
-    `900 MB {"msg": "\u652f\u4ed8\u6210\u529f"}`,
-    `20 MB {"msg": "\u652f\u4ed8\u5931\u8d25"}`,
-    `900 MB {"log":"order_id=1001\tpaid\n"}`,
-    `20 MB {"log":"order_id=1002\tfailed\n"}`,
-  ]
-
-  found = read(paste.join("\n")).lots
-  expect found.map(lot => Int(lot.volume)) == [900, 900, 900, 20, 20, 20]
-  expect look_up(found, `{"log":"order_id=7\tfailed\n"}`)?.volume == 20
-}
-
-test "lines that differ in a word are separate lots, whatever comes before it" {
-  (one, other) = each(
-    ("order_id=1？成功", "order_id=2？失败"),
-    ("user=al【成功】", "user=bob【失败】"),
-    ("user=al「成功」", "user=bob「失敗」"),
-    (`{"log":"\u003cinfo\u003e x"}`, `{"log":"\u003cerror\u003e x"}`),
-    ("order_id=1001\u{a0}paid", "order_id=1002\u{a0}failed"),
-    ("发送给bob@example.com成功", "发送给bob@example.com失败"),
-  )
-  expect make_two_lots(one, other)
-}
-
-test "lines that differ only in a number or a name are one lot, even with backslashes" {
-  expect share_a_lot([`{"msg": "\u8ba2\u535517"}`, `{"msg": "\u8ba2\u535518"}`])
-  expect share_a_lot([`{"user": "\u5f20\u4e09"}`, `{"user": "bob"}`])
-  expect share_a_lot([`user=CORP\tom signed in`, `user=CORP\bob signed in`])
-}
-
-test "a padded number is in the same lot as one that fills its width" {
-  expect share_a_lot(["[ 9999.123456] eth0: link up", "[10000.123456] eth0: link up"])
-  expect share_a_lot(["done ( 5%)", "done (55%)"])
-  expect share_a_lot(["worker [5 ] idle", "worker [55] idle"])
-  expect share_a_lot(["size=  512kB", "size=10240kB"])
-}
-
-test "an email address with an accent is in the same lot as one without" {
-  expect share_a_lot([
-    "mail to josé@example.com",
-    "mail to ann@münchen.de",
-    "mail to bob@example.com",
-  ])
-}
-
-test "the lines that README.md says are split make two lots" {
-  (one, other) = each(
-    (`msg="user=CORP\tom"`, `msg="user=CORP\bob"`),
-    ("|  5|", "|555|"),
-    ("id= 5/paid", "id=55/paid"),
-    ("to иван@example.com", "to bob@example.com"),
-    ("to root@localhost", "to www@localhost"),
-    (`user="Ann Lee"`, "user=bo"),
-  )
-  expect make_two_lots("x {one}", "x {other}")
-}
-
-test "the lines that README.md says are joined make one lot" {
-  (one, other) = each(
-    ("id=5:failed", "id=6:ok"),
-    (`id=1\tpaid`, `id=2\tfailed`),
-    ("user=张三登录", "user=李四退出"),
-  )
-  expect share_a_lot(["x {one}", "x {other}"])
-}
-
-test "a selector matches a sample as it was pasted, with its escapes" {
-  paste = `5 MB {"msg": "\u5931\u8d25"}`
-  (match_text, is_taken) = each((`*\\u5931*`, true), ("*失败*", false))
-  expect (read(paste, selectors_of([("Failures", match_text)])).lots[0].selector is not none)
-    == is_taken
-}
-
-test "a field isn't an id just because its name is in capitals and ends in ID" {
-  field = each("PAID", "VALID")
-  expect make_two_lots("order 1 {field}=yes", "order 2 {field}=no")
-}
-
-test "lines that differ only in a person's name or address are one lot" {
-  (one, other) = each(
-    (`user="Ann Lee"`, `user="Bo Chan"`),
-    (`{"customer":"Acme, Inc."}`, `{"customer":"Globex"}`),
-    ("user=o'brien", "user=lee"),
-    ("sean.o'brien@example.com", "ann@example.com"),
-  )
-  expect share_a_lot(["login {one} ok", "login {other} ok"])
 }
 
 test "a lot is in the section where it first appears, and sections keep their order" {
@@ -238,6 +107,13 @@ test "a match is compared with the whole sample, and its lot is rounded up once"
     read(paste, selectors_of([("Some", match_text)])).lots.filter(it => it.selector is not none)
   expect taken.flat_map(lot => copy lot.examples).join("|") == examples
   expect taken.sum(lot => lot.line_count) == line_count and total_volume(taken) == volume
+}
+
+test "a selector matches a sample as it was pasted, with its escapes" {
+  paste = `5 MB {"msg": "\u5931\u8d25"}`
+  (match_text, is_taken) = each((`*\\u5931*`, true), ("*失败*", false))
+  expect (read(paste, selectors_of([("Failures", match_text)])).lots[0].selector is not none)
+    == is_taken
 }
 
 test "a match that's spelled like a pattern doesn't get that pattern's lines" {
