@@ -80,7 +80,7 @@ test "the word after a field's value is kept, whatever space, mark or symbol of 
     divider = Char.of(u32(code)) else continue
     if unicode.category(divider).label[0] is not 'P' | 'S' | 'Z' { continue }
 
-    // README.md gives these as parts of a name.
+    // NOTES.md gives these as parts of a name.
     if (value, divider) is ("ann" | "张三", '’') | ("张三", '·' | '・' | '･') { continue }
     line = "id={value}{divider}purged"
     expect (line, pattern_of(line)) == (line, "id=<*>{divider}purged")

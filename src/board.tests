@@ -1,22 +1,16 @@
 // What the bidding screen shows. quarter.tests has the lots and the teams.
-import test_tabs { BrowserTab, css }
+import test_tabs { css }
 import server/scenarios { becomes_true, wait }
 import ./main { play }
 import ./pledges
 import ./quarter {
   opened, prepared, prepared_with, prepared_with_selectors, rescuing_with_selectors,
 }
-import ./screens { widths }
+import ./screens { pledge, widths }
 import ./teams
 import ./users { invited }
 
 with scenarios
-
-fn pledge(tab: BrowserTab, button: Str, amount: Str) {
-  tab.click(button)
-  tab.type(css("dialog input"), amount)
-  tab.click("Seal pledge")
-}
 
 test "before bidding opens, a member can read the lots but not pledge" with test_tabs {
   play(() => {

@@ -7,6 +7,12 @@ pub fn sign_in_by_form(tab: BrowserTab, name: Str, password: Str) {
   tab.click("Sign in")
 }
 
+pub fn pledge(tab: BrowserTab, button: Str, amount: Str) {
+  tab.click(button)
+  tab.type(css("dialog input"), amount)
+  tab.click("Seal pledge")
+}
+
 // The parts of a bar, in MB.
 pub fn widths(tab: BrowserTab, bar: Str) -> List<Int> {
   List.filled_by(tab.count(css("{bar} > span")), i => {
