@@ -40,8 +40,8 @@ pub fn is_apostrophe(bytes: [u8], at: Int) -> Bool {
 }
 
 // ## Words in any script with spaces
-// A field's value may be a name in any script. Where a language puts spaces between its words, a
-// letter that touches the value has to be a part of it.
+// A field's value may be in any script, so this says where one that begins as a number ends. If a
+// language puts spaces between its words, a letter that touches the number is taken to go with it.
 
 pub fn is_in_spaced_word(character: Char) -> Bool {
   not is_unspaced(character) and unicode.is_word_char(character)
