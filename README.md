@@ -3,7 +3,7 @@
 When a shared log store is too full, teams use this app to decide which kinds of log line stay searchable. An organizer pastes sample lines with their daily volumes, and each kind of line becomes a *lot*. She divides the storage among the teams as credit, and they make sealed pledges on the lots that they rely on. A lot is kept if its pledges cover its volume, so teams can share its cost. After one rescue round, the result is a workshop manual whose numbered parts are marked keep or remove.
 
 ## Running an auction
-Start the server, open the address that it prints, and sign in.
+Start the server, open the address that it prints, and sign in. Then follow these steps, or press "Load a sample quarter" to start from a larger auction.
 
     ADMIN_EMAIL=you@example.com ADMIN_PASSWORD=a-long-password stet run
 
